@@ -1,0 +1,98 @@
+// Stretches of whole minutes, which are numbered from the start of 1970.
+
+// It includes `start` and not `end`, so one span can begin as another ends without overlapping it.
+pub data Span { start: Int, end: Int } where start < end
+
+pub fn Span.minutes(self) -> Int { @end - @start }
+
+// How many of the spans include this minute.
+pub spec fn depth(spans: [Span], minute: Int) -> Int {
+  spans.count(span => span.start <= minute < span.end)
+}
+
+// Returns the minutes that `count` or more of the spans include, in order. With a count of one,
+// that's their union.
+pub fn covered_by_at_least(count: Int, spans: [Span]) -> List<Span> {
+  require count >= 1
+
+  // Each such minute appears exactly once, and no other does.
+  claim every minute: Int { depth(result, minute) == Int(depth(spans, minute) >= count) }
+
+  starts = spans.map(span => span.start).sorted()
+  ends = spans.map(span => span.end).sorted()
+
+  prove every minute: Int {
+    depth(spans, minute) == passed(starts, minute) - passed(ends, minute)
+  } by {
+    depth_from_edges(spans, minute)
+    passed_in_any_order(starts, spans.map(span => span.start), minute)
+    passed_in_any_order(ends, spans.map(span => span.end), minute)
+  }
+
+  // From ends[i - 1] to ends[i], exactly i spans have ended. So there are enough once i + count
+  // have started.
+  var covered = List<Span>()
+  if count > spans.size { return covered }
+  for i in 0..spans.size - count + 1 {
+    invariant every minute: Int {
+      depth(covered, minute) == Int(depth(spans, minute) >= count and passed(ends, minute) < i)
+    }
+
+    enough_from = starts[i + count - 1]
+    start = if i == 0 { enough_from } else { max(enough_from, ends[i - 1]) }
+    prove every minute: Int {
+      (start <= minute < ends[i]) == (depth(spans, minute) >= count and passed(ends, minute) == i)
+    } by {
+      passed_in_order(starts, i + count - 1, minute)
+      passed_in_order(ends, i, minute)
+      if i > 0 { passed_in_order(ends, i - 1, minute) }
+    }
+
+    if start < ends[i] { append(edit covered, Span { start, end: ends[i] }) }
+  }
+
+  covered
+}
+
+fn append(edit spans: List<Span>, next: Span) {
+  claim every minute: Int {
+    depth(spans, minute) == depth(old spans, minute) + Int(next.start <= minute < next.end)
+  }
+
+  if spans.last() is some(last) and last.end == next.start {
+    spans[spans.size - 1] = Span { start: last.start, end: next.end }
+  } else {
+    spans.push(next)
+  }
+}
+
+// ## Lemmas
+
+spec fn passed(edges: [Int], minute: Int) -> Int { edges.count(edge => edge <= minute) }
+
+proof fn depth_from_edges(spans: [Span], minute: Int) {
+  claim depth(spans, minute)
+    == passed(spans.map(span => span.start), minute) - passed(spans.map(span => span.end), minute)
+}
+
+proof fn passed_in_any_order(a: [Int], b: [Int], minute: Int) {
+  require is_permutation(a, b)
+  claim passed(a, minute) == passed(b, minute)
+}
+
+proof fn passed_in_order(edges: [Int], at: Int, minute: Int) {
+  require 0 <= at < edges.size
+  require every i in 0..edges.size {
+    every j in i..edges.size { edges[i] <= edges[j] }
+  }
+
+  claim (edges[at] <= minute) == (at < passed(edges, minute))
+
+  prove passed(edges, minute) == passed(edges[..at], minute) + passed(edges[at..], minute)
+
+  if edges[at] <= minute {
+    prove passed(edges[..at], minute) == at
+  } else {
+    prove passed(edges[at..], minute) == 0
+  }
+}
