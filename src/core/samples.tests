@@ -11,3 +11,15 @@ pub fn system(name: Name, restart_minutes: Size = 0, needs: List<Group> = []) ->
 pub fn business(name: Name, restart_minutes: Size = 0, needs: List<Group> = []) -> Definition {
   Definition { name, protected: true, restart_minutes, needs }
 }
+
+// A shop needs any two of three web servers, which take five minutes to restart. Only web-3 needs
+// the switch, which takes ten.
+pub fn shop() -> List<Definition> {
+  [
+    business("shop", 0, [any_of(2, ["web-1", "web-2", "web-3"])]),
+    system("web-1", 5),
+    system("web-2", 5),
+    system("web-3", 5, [all_of(["switch"])]),
+    system("switch", 10),
+  ]
+}

@@ -66,6 +66,16 @@ fn append(edit spans: List<Span>, next: Span) {
   }
 }
 
+// Returns the first minute from `from` on that one of the spans includes.
+pub fn first_minute(spans: [Span], from: Int) -> Int? {
+  claim if result is some(first) { first >= from and depth(spans, first) > 0 }
+  claim every minute: Int {
+    if minute >= from and depth(spans, minute) > 0 { result is some(first) and first <= minute }
+  }
+
+  spans.filter(span => span.end > from).map(span => max(span.start, from)).min()
+}
+
 // ## Lemmas
 
 spec fn passed(edges: [Int], minute: Int) -> Int { edges.count(edge => edge <= minute) }

@@ -1,0 +1,99 @@
+// Small generated estates, and a slow simulation of them that calls none of the code. It goes by
+// names and countdown timers, where the code goes by layers and spans.
+import ./catalog { Catalog, Definition, Group, Name }
+import ./rules { Job }
+import ./spans { Span }
+
+pub data Work { id: Int, services: List<Name>, start: Int, end: Int }
+
+pub fn work(id: Int, service: Name, start: Int, end: Int) -> Work {
+  Work { id, services: [service], start, end }
+}
+
+pub fn Work.job(self, catalog: Catalog) -> Job {
+  services = @services.map(name => catalog.position(name) else panic("no such service"))
+  Job { id: @id, services, span: Span { start: @start, end: @end } }
+}
+
+// Every generated estate has recovered by this minute.
+pub const horizon = 150
+
+// Returns the services that are down in each minute up to the horizon.
+pub fn run(definitions: [Definition], plan: [Work]) -> List<Set<Text>> {
+  var history = List<Set<Text>>(), timers = List.filled(definitions.size, 0)
+  for minute in 0..horizon {
+    var stopped = Set<Text>(), down = Set<Text>()
+    for _ in definitions {  // Each round spreads failures by at least one layer.
+      for at, service in definitions {
+        is_worked_on =
+          plan.any(work => work.start <= minute < work.end and work.services.has(service.name))
+        is_supported = service.needs.all(group => {
+          group.members.count(name => not down.has(name))
+            >= (group.at_least else group.members.size)
+        })
+
+        if is_worked_on or not is_supported { stopped.add(service.name) }
+        if stopped.has(service.name) or timers[at] > 0 { down.add(service.name) }
+      }
+    }
+
+    for at, service in definitions {
+      timers[at] = if stopped.has(service.name) { service.restart_minutes } else { timers[at] - 1 }
+    }
+
+    history.push(down)
+  }
+
+  history
+}
+
+type Few = Int where 0 <= it <= 5
+type Start = Int where 0 <= it <= 30
+
+data GroupSeed { members: [Few; 3], at_least: Few }
+data ServiceSeed { protected: Bool, restart_minutes: Few, need: GroupSeed, second_need: GroupSeed? }
+data WorkSeed { service: Few, second_service: Few?, start: Start, length: Few }
+
+// Three servers, and three services that each need some of those before them.
+pub data Estate { server_restarts: [Few; 3], services: [ServiceSeed; 3], works: [WorkSeed; 6] }
+
+fn name(number: Int) -> Name { "s{number}" }
+
+fn GroupSeed.group(self, below: Int) -> Group {
+  var members = List<Name>()
+  for at, member in @members { members.push_unique(name((member + at) % below)) }
+  Group { members, at_least: 1 + @at_least % members.size }
+}
+
+pub fn Estate.definitions(self) -> List<Definition> {
+  var definitions = List<Definition>()
+  for at, restart_minutes in @server_restarts {
+    definitions.push(Definition { name: name(at), protected: false, restart_minutes, needs: [] })
+  }
+
+  for seed in @services {
+    number = definitions.size
+    var needs: List<Group> = [seed.need.group(number)]
+    if seed.second_need is some(second) { needs.push(second.group(number)) }
+    protected = seed.protected or number == 5
+    definitions.push(Definition {
+      name: name(number),
+      protected,
+      restart_minutes: seed.restart_minutes,
+      needs,
+    })
+  }
+
+  definitions.reversed()
+}
+
+pub fn Estate.plan(self) -> List<Work> {
+  var plan = List<Work>()
+  for id, seed in @works {
+    var services: List<Name> = [name((seed.service + id) % 3)]
+    if seed.second_service is some(second) { services.push(name(second)) }
+    plan.push(Work { id, services, start: seed.start, end: seed.start + 1 + 2 * seed.length })
+  }
+
+  plan
+}
