@@ -1,0 +1,24 @@
+import ./model { Work, work }
+import ./samples
+
+fn blamed(plan: [Work], minute: Int) -> List<Int> {
+  catalog = Catalog.of(samples.shop())
+  shop = catalog.position("shop") else panic("no shop")
+  jobs = plan.map(each => each.job(catalog))
+  responsible_jobs(catalog, jobs, support_of(catalog, shop), shop, minute).map(job => job.id)
+}
+
+test "a job that has ended is blamed while the layers above it restart" {
+  expect blamed([work(1, "switch", 0, 60), work(2, "web-2", 0, 9), work(3, "web-1", 74, 90)], 74)
+    == [1, 3]
+}
+
+test "a job that makes no difference isn't blamed" {
+  plan = [work(1, "web-3", 0, 60), work(2, "web-1", 0, 60), work(3, "switch", 0, 60)]
+  expect blamed(plan, 0) == [2, 3]
+}
+
+test "a job can be responsible by itself" {
+  both = Work { id: 2, services: ["web-1", "web-2"], start: 0, end: 1 }
+  expect blamed([work(1, "web-1", 0, 60), both], 0) == [2]
+}
