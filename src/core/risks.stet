@@ -1,0 +1,167 @@
+// Lists the protected services that some jobs would take down: when, for how long, and why.
+import ./blame { downtime_at, is_responsible, responsible_jobs, support_of }
+import ./catalog { Catalog }
+import ./downtime { downtimes, is_downtime, protected_scope }
+import ./laws
+import ./rules { Job, is_down }
+import ./spans { Span, depth, first_minute }
+
+// The culprits keep a service down for the whole span.
+pub data Outage { span: Span, culprits: List<Job> }
+
+// The outages are in order and don't overlap. Where one combination of jobs takes over from
+// another, a new outage begins.
+pub data Risk { service: Size, minutes: Int, outages: List<Outage> }
+
+pub spec fn minutes_down(
+  catalog: Catalog,
+  jobs: [Job],
+  service: Size,
+  start: Int,
+  end: Int,
+) -> Int {
+  range_list(start, end).count(minute => is_down(catalog, jobs, service, minute))
+}
+
+spec fn is_explained(outage: Outage, catalog: Catalog, jobs: [Job], service: Size) -> Bool {
+  is_responsible(outage.culprits, catalog, jobs, service, outage.span.start) and every minute: Int {
+    if outage.span.start <= minute < outage.span.end {
+      is_down(catalog, outage.culprits, service, minute)
+    }
+  }
+}
+
+spec fn is_accurate(risk: Risk, catalog: Catalog, jobs: [Job], period: Span) -> Bool {
+  risk.minutes == minutes_down(catalog, jobs, risk.service, period.start, period.end)
+    and every outage in risk.outages { is_explained(outage, catalog, jobs, risk.service) }
+}
+
+spec fn is_at_risk(catalog: Catalog, jobs: [Job], service: Size, period: Span) -> Bool {
+  service < catalog.services.size and catalog.services[service].protected and any minute: Int {
+    period.start <= minute < period.end and is_down(catalog, jobs, service, minute)
+  }
+}
+
+pub fn risks_in(catalog: Catalog, jobs: [Job], period: Span) -> List<Risk> {
+  claim every risk in result {
+    is_at_risk(catalog, jobs, risk.service, period) and is_accurate(risk, catalog, jobs, period)
+  }
+
+  claim every service in 0..catalog.services.size {
+    if is_at_risk(catalog, jobs, service, period) {
+      any risk in result { risk.service == service }
+    }
+  }
+
+  down = downtimes(catalog, jobs, protected_scope(catalog))
+  var risks = List<Risk>()
+  for service, spans in down {
+    invariant every risk in risks {
+      is_at_risk(catalog, jobs, risk.service, period) and is_accurate(risk, catalog, jobs, period)
+    }
+
+    invariant every done in 0..service {
+      if is_at_risk(catalog, jobs, done, period) {
+        any risk in risks { risk.service == done }
+      }
+    }
+
+    if not catalog.services[service].protected { continue }
+    prove is_downtime(spans, catalog, jobs, service)
+    if first_minute(spans, period.start) is some(first) and first < period.end {
+      prove is_at_risk(catalog, jobs, service, period)
+      risks.push(explain(catalog, jobs, service, spans, period))
+    } else {
+      prove not is_at_risk(catalog, jobs, service, period)
+    }
+  }
+
+  risks
+}
+
+fn explain(catalog: Catalog, jobs: [Job], service: Size, down: [Span], period: Span) -> Risk {
+  proved require is_downtime(down, catalog, jobs, service)
+  claim result.service == service and is_accurate(result, catalog, jobs, period)
+
+  scope = support_of(catalog, service)
+  var outages = List<Outage>(), minutes = 0, done = period.start
+  while first_minute(down, done) is some(start) and start < period.end {
+    invariant period.start <= done <= period.end
+    invariant minutes == minutes_down(catalog, jobs, service, period.start, done)
+    invariant every outage in outages { is_explained(outage, catalog, jobs, service) }
+
+    outage = outage_from(catalog, jobs, scope, service, Span { start, end: period.end })
+    proof count_stretch(catalog, jobs, service, period.start, done, start, false)
+    proof count_stretch(catalog, jobs, service, period.start, start, outage.span.end, true)
+    minutes += outage.span.minutes()
+    done = outage.span.end
+    outages.push(outage)
+  }
+
+  proof count_stretch(catalog, jobs, service, period.start, done, period.end, false)
+  Risk { service, minutes, outages }
+}
+
+// Returns the outage that begins with this period, cut off at the period's end.
+fn outage_from(
+  catalog: Catalog,
+  jobs: [Job],
+  scope: [Bool],
+  service: Size,
+  period: Span,
+) -> Outage {
+  proved require downtime.includes_its_support(catalog, scope)
+    and service < scope.size
+    and scope[service]
+  proved require is_down(catalog, jobs, service, period.start)
+  claim result.span.start == period.start and result.span.end <= period.end
+  claim is_explained(result, catalog, jobs, service)
+  claim every minute: Int {
+    if result.span.start <= minute < result.span.end { is_down(catalog, jobs, service, minute) }
+  }
+
+  culprits = responsible_jobs(catalog, jobs, scope, service, period.start)
+  caused =
+    downtime_at(catalog, culprits, scope, service, period.start) else panic("the culprits cause it")
+  prove every minute: Int {
+    if caused.start <= minute < caused.end { is_down(catalog, jobs, service, minute) }
+  } by {
+    laws.same_work_same_outage(
+      catalog,
+      jobs,
+      culprits,
+      scope,
+      minute - catalog.longest_recovery,
+      minute,
+      service,
+      minute,
+    )
+  }
+
+  Outage { span: Span { start: period.start, end: min(caused.end, period.end) }, culprits }
+}
+
+// Extends a count over a stretch in which the service is always down, or always up.
+proof fn count_stretch(
+  catalog: Catalog,
+  jobs: [Job],
+  service: Size,
+  origin: Int,
+  start: Int,
+  end: Int,
+  is_out: Bool,
+) {
+  require Int.min_value() <= origin <= start <= end <= Int.max_value()
+  require every minute: Int {
+    if start <= minute < end { is_down(catalog, jobs, service, minute) == is_out }
+  }
+
+  decreases end - start
+  claim minutes_down(catalog, jobs, service, origin, end)
+    == minutes_down(catalog, jobs, service, origin, start) + if is_out { end - start } else { 0 }
+
+  if start < end {
+    count_stretch(catalog, jobs, service, origin, start, end - 1, is_out)
+    prove is_down(catalog, jobs, service, end - 1) == is_out
+  }
+}
