@@ -1,7 +1,7 @@
 // Facts that follow from rules.stet, which let the searches skip most of the calendar.
 import ./catalog { Catalog }
 import ./downtime { includes_its_support }
-import ./rules { Job, is_down, is_in_maintenance, is_stopped, is_unmet, working }
+import ./rules { Job, is_delayed, is_down, is_in_maintenance, is_stopped, is_unmet, working }
 
 // From the minute `first` to `last`, `more` takes down all that `fewer` does in this scope.
 pub spec fn has_same_work(more: [Job], fewer: [Job], scope: [Bool], first: Int, last: Int) -> Bool {
@@ -28,28 +28,130 @@ pub proof fn same_work_same_outage(
   require includes_its_support(catalog, scope), service < scope.size, scope[service]
   require has_same_work(more, fewer, scope, first, last)
   require first + catalog.recovery[service] <= minute <= last
-  decreases service
+  decreases (service, 1)
   claim if is_down(catalog, fewer, service, minute) { is_down(catalog, more, service, minute) }
 
-  needs = catalog.services[service].needs
   since = minute - catalog.services[service].restart_minutes
   prove every earlier: Int {
     if since <= earlier <= minute and is_stopped(catalog, fewer, service, earlier) {
       is_stopped(catalog, more, service, earlier)
     }
   } by {
-    prove every need in needs {
-      if is_unmet(catalog, fewer, service, need, earlier) {
-        is_unmet(catalog, more, service, need, earlier)
+    same_work_same_stop(catalog, more, fewer, scope, first, last, service, earlier)
+  }
+}
+
+proof fn same_work_same_stop(
+  catalog: Catalog,
+  more: [Job],
+  fewer: [Job],
+  scope: [Bool],
+  first: Int,
+  last: Int,
+  service: Size,
+  minute: Int,
+) {
+  require includes_its_support(catalog, scope), service < scope.size, scope[service]
+  require has_same_work(more, fewer, scope, first, last)
+  require first + catalog.recovery[service] - catalog.services[service].restart_minutes <= minute
+  require Int.min_value() <= minute <= min(last, Int.max_value())
+  decreases (service, 0)
+  claim if is_stopped(catalog, fewer, service, minute) {
+    is_stopped(catalog, more, service, minute)
+  }
+
+  prove every need in catalog.services[service].needs {
+    if is_unmet(catalog, fewer, service, need, minute) {
+      is_unmet(catalog, more, service, need, minute)
+    }
+  } by {
+    prove every member in need.members {
+      if is_down(catalog, fewer, member, minute) { is_down(catalog, more, member, minute) }
+    } by {
+      same_work_same_outage(catalog, more, fewer, scope, first, last, member, minute)
+    }
+
+    no_more_working(catalog, service, need.members, fewer, minute, more, minute)
+  }
+}
+
+// Whatever is down at some minute from `first` to `last` is down at `last` too.
+pub spec fn nothing_recovers(
+  catalog: Catalog,
+  jobs: [Job],
+  scope: [Bool],
+  first: Int,
+  last: Int,
+) -> Bool {
+  every service in 0..scope.size {
+    every minute: Int {
+      if scope[service] and first <= minute <= last and is_down(catalog, jobs, service, minute) {
+        is_down(catalog, jobs, service, last)
+      }
+    }
+  }
+}
+
+// Putting a job off doesn't cure an outage, unless something recovers in the meantime.
+pub proof fn delay_keeps_outage(
+  catalog: Catalog,
+  others: [Job],
+  job: Job,
+  later: Job,
+  scope: [Bool],
+  service: Size,
+  minute: Int,
+) {
+  require includes_its_support(catalog, scope), service < scope.size, scope[service]
+  require is_delayed(later, job), job.span.start <= minute <= Int.max_value()
+  require nothing_recovers(catalog, others, scope, job.span.start, later.span.start)
+  require is_down(catalog, others + [job], service, minute)
+  decreases service
+  claim is_down(catalog, others + [later], service, max(minute, later.span.start))
+
+  then = max(minute, later.span.start)
+  long_ago = minute - catalog.longest_recovery
+  since = minute - catalog.services[service].restart_minutes
+  if is_down(catalog, others, service, minute) {
+    prove is_down(catalog, others, service, then)
+    same_work_same_outage(catalog, others + [later], others, scope, long_ago, then, service, then)
+  } else {
+    // The job has a part in whatever stopped the service, so that stop moves along with it.
+    prove every stop: Int {
+      if since <= stop <= minute and is_stopped(catalog, others + [job], service, stop) {
+        is_stopped(catalog, others + [later], service, max(stop, later.span.start))
       }
     } by {
-      prove every member in need.members {
-        if is_down(catalog, fewer, member, earlier) { is_down(catalog, more, member, earlier) }
-      } by {
-        same_work_same_outage(catalog, more, fewer, scope, first, last, member, earlier)
+      prove not is_stopped(catalog, others, service, stop)
+      if stop < job.span.start {
+        same_work_same_stop(catalog, others, others + [job], scope, long_ago, stop, service, stop)
       }
 
-      no_more_working(catalog, service, need.members, fewer, earlier, more, earlier)
+      prove stop >= job.span.start
+      moved = max(stop, later.span.start)
+      prove every need in catalog.services[service].needs {
+        if is_unmet(catalog, others + [job], service, need, stop) {
+          is_unmet(catalog, others + [later], service, need, moved)
+        }
+      } by {
+        prove every member in need.members {
+          if is_down(catalog, others + [job], member, stop) {
+            is_down(catalog, others + [later], member, moved)
+          }
+        } by {
+          delay_keeps_outage(catalog, others, job, later, scope, member, stop)
+        }
+
+        no_more_working(
+          catalog,
+          service,
+          need.members,
+          others + [job],
+          stop,
+          others + [later],
+          moved,
+        )
+      }
     }
   }
 }

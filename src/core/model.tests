@@ -16,7 +16,7 @@ pub fn Work.job(self, catalog: Catalog) -> Job {
 }
 
 // Every generated estate has recovered by this minute.
-pub const horizon = 150
+pub const horizon = 100
 
 // Returns the services that are down in each minute up to the horizon.
 pub fn run(definitions: [Definition], plan: [Work]) -> List<Set<Text>> {
@@ -96,4 +96,21 @@ pub fn Estate.plan(self) -> List<Work> {
   }
 
   plan
+}
+
+pub fn is_harmless(definitions: [Definition], plan: [Work]) -> Bool {
+  run(definitions, plan)
+    .all(down => not definitions.any(service => service.protected and down.has(service.name)))
+}
+
+// Generated work ends by minute 41, and four layers take 20 minutes to restart at most.
+pub fn first_safe_start(definitions: [Definition], approved: [Work], wanted: Work) -> Int? {
+  if not is_harmless(definitions, [wanted]) { return none }
+  for start in wanted.start..=61 {
+    var plan = copy approved
+    plan.push(Work { ..wanted, start, end: start + wanted.end - wanted.start })
+    if is_harmless(definitions, plan) { return start }
+  }
+
+  panic("harmless work fits after all the rest")
 }

@@ -69,3 +69,10 @@ pub spec fn is_safe(catalog: Catalog, jobs: [Job], from: Int) -> Bool {
     }
   }
 }
+
+// It's the same work, for as long, and it starts no earlier.
+pub spec fn is_delayed(later: Job, job: Job) -> Bool {
+  later.services == job.services
+    and later.span.start >= job.span.start
+    and later.span.end - later.span.start == job.span.end - job.span.start
+}

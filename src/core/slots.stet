@@ -1,0 +1,199 @@
+// Finds the first time at which a job can be done safely.
+import ./blame { responsible_jobs, support_of }
+import ./catalog { Catalog }
+import ./downtime { downtimes, first_outage, includes_its_support, protected_scope }
+import ./laws { delay_keeps_outage, nothing_recovers, same_work_same_outage }
+import ./rules { Job, is_delayed, is_down, is_safe }
+import ./spans { Span, depth }
+
+// Every start from the job's own until `limit` causes an outage. With no limit, all of them do.
+pub spec fn clashes_until(catalog: Catalog, approved: [Job], job: Job, limit: Int?) -> Bool {
+  every later: Job {
+    if is_delayed(later, job) and is_before(later.span.start, limit) {
+      not is_safe(catalog, approved + [later], later.span.start)
+    }
+  }
+}
+
+spec fn is_before(minute: Int, limit: Int?) -> Bool {
+  if limit is some(end) { minute < end } else { true }
+}
+
+// Returns the job's own span if that's safe, or else the first later one that is. It's none if
+// there will never be one, because the job causes an outage by itself.
+pub fn next_safe_slot(catalog: Catalog, approved: [Job], job: Job) -> Span? {
+  claim if result is some(span) {
+    is_delayed(Job { ..job, span }, job) and adds_no_outage(catalog, approved, Job { ..job, span })
+  }
+
+  claim clashes_until(catalog, approved, job, result?.start)
+
+  scope = protected_scope(catalog)
+  var span = job.span
+  loop {
+    invariant is_delayed(Job { ..job, span }, job)
+    invariant clashes_until(catalog, approved, job, span.start)
+
+    moved = Job { ..copy job, span }
+    clash = first_clash(catalog, approved, scope, moved) else return span
+    start = try next_chance(catalog, approved, moved, clash)
+    span = Span { start, end: start + job.span.minutes() }
+  }
+}
+
+// A protected service is only ever down with the job if it would have been without it.
+pub spec fn adds_no_outage(catalog: Catalog, approved: [Job], job: Job) -> Bool {
+  every service in 0..catalog.services.size {
+    every minute: Int {
+      if catalog.services[service].protected
+          and is_down(catalog, approved + [job], service, minute) {
+        is_down(catalog, approved, service, minute)
+      }
+    }
+  }
+}
+
+// A protected service that's down at this minute, and the approved jobs that have a part in that.
+data Clash { service: Size, minute: Int, others: List<Job> }
+
+spec fn is_clash(clash: Clash, catalog: Catalog, approved: [Job], job: Job) -> Bool {
+  clash.service < catalog.services.size
+    and catalog.services[clash.service].protected
+    and clash.minute >= job.span.start
+    and every other in clash.others { approved.has(other) }
+    and is_down(catalog, clash.others + [job], clash.service, clash.minute)
+}
+
+fn first_clash(catalog: Catalog, approved: [Job], scope: [Bool], job: Job) -> Clash? {
+  proved require includes_its_support(catalog, scope)
+  proved require every at, service in catalog.services {
+    if service.protected { scope[at] }
+  }
+
+  claim if result is some(clash) { is_clash(clash, catalog, approved, job) }
+  claim if result is none { adds_no_outage(catalog, approved, job) }
+
+  first = job.span.start - catalog.longest_recovery
+  last = job.span.end + catalog.longest_recovery
+  var nearby = approved.filter(other => other.span.start <= last and first < other.span.end)
+  nearby.push(job)
+  prove laws.has_same_work(nearby, approved + [job], scope, first, last)
+
+  (service, minute) = first_outage(
+    catalog,
+    downtimes(catalog, nearby, scope),
+    job.span.start,
+  ) else {
+    proof nearby_jobs_decide(catalog, approved, nearby, scope, job)
+    return none
+  }
+
+  support = support_of(catalog, service)
+  culprits = responsible_jobs(catalog, nearby, support, service, minute)
+  others = culprits.filter(other => other != job)
+  prove every culprit in culprits { (others + [job]).has(culprit) }
+  proof same_work_same_outage(
+    catalog,
+    others + [job],
+    culprits,
+    scope,
+    first,
+    minute,
+    service,
+    minute,
+  )
+  Clash { service, minute, others }
+}
+
+// Returns the first start that might avoid this clash.
+fn next_chance(catalog: Catalog, approved: [Job], job: Job, clash: Clash) -> Int? {
+  proved require is_clash(clash, catalog, approved, job)
+  claim if result is some(start) { start > job.span.start }
+  claim clashes_until(catalog, approved, job, result)
+
+  Clash { service, minute, others } = clash
+  support = support_of(catalog, service)
+  recovery = next_recovery(catalog, others, support, job.span.start)
+  prove every later: Job {
+    if is_delayed(later, job) and is_before(later.span.start, recovery) {
+      not is_safe(catalog, approved + [later], later.span.start)
+    }
+  } by {
+    then = max(minute, later.span.start)
+    long_ago = then - catalog.longest_recovery
+    delay_keeps_outage(catalog, others, job, later, support, service, minute)
+    same_work_same_outage(
+      catalog,
+      approved + [later],
+      others + [later],
+      support,
+      long_ago,
+      then,
+      service,
+      then,
+    )
+  }
+
+  recovery
+}
+
+// Returns the first minute after `from` at which something in the scope comes back up.
+fn next_recovery(catalog: Catalog, jobs: [Job], scope: [Bool], from: Int) -> Int? {
+  proved require includes_its_support(catalog, scope)
+  claim if result is some(minute) { minute > from }
+  claim every last: Int {
+    if is_before(last, result) { nothing_recovers(catalog, jobs, scope, from, last) }
+  }
+
+  down = downtimes(catalog, jobs, scope)
+  var next: Int? = none
+  for spans in down {
+    for span in spans {
+      if span.end > from { next = min(span.end, next else span.end) }
+    }
+  }
+
+  prove every spans in down {
+    every span in spans {
+      if span.end > from { not is_before(span.end, next) }
+    }
+  }
+
+  next
+}
+
+// A job can't affect any minute before it starts, or after everything has had time to restart.
+proof fn nearby_jobs_decide(
+  catalog: Catalog,
+  approved: [Job],
+  nearby: [Job],
+  scope: [Bool],
+  job: Job,
+) {
+  reach = catalog.longest_recovery
+  all = approved + [job]
+
+  require includes_its_support(catalog, scope)
+  require every at, service in catalog.services {
+    if service.protected { scope[at] }
+  }
+
+  require laws.has_same_work(nearby, all, scope, job.span.start - reach, job.span.end + reach)
+  require is_safe(catalog, nearby, job.span.start)
+
+  claim adds_no_outage(catalog, approved, job)
+
+  prove every service in 0..catalog.services.size {
+    every minute: Int {
+      if catalog.services[service].protected and is_down(catalog, all, service, minute) {
+        is_down(catalog, approved, service, minute)
+      }
+    }
+  } by {
+    if job.span.start <= minute <= job.span.end + reach {
+      same_work_same_outage(catalog, nearby, all, scope, minute - reach, minute, service, minute)
+    } else {
+      same_work_same_outage(catalog, approved, all, scope, minute - reach, minute, service, minute)
+    }
+  }
+}
