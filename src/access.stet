@@ -1,12 +1,14 @@
 // Who is calling, and which rows they may change. A statement takes each table from one of these
 // functions, so a handler can't forget a check.
 
+import error
 import json { Json }
 import keys
 import sql { Row }
 import server/auth
 import server/http
 import server/tables
+import server/verbs
 
 // ## Callers
 
@@ -15,7 +17,18 @@ pub type Role = engineer | owner | manager | admin
 pub Role is Json
 pub Role is Row
 
+const owner_rank = 1
+const manager_rank = 2
+claim owner_rank == Int(Role.owner) and manager_rank == Int(Role.manager)
+
+pub type User = http.SignedIn<Text>
+pub type SystemOwner = verbs.HasRole<Text, owner_rank>
+pub type Manager = verbs.HasRole<Text, manager_rank>
 pub type Admin = http.Staff<Text>
+
+pub fn account_id(user: User) -> Int { user.id.to_int() else panic("sign_in gives numbers") }
+
+fn is_manager(user: User) -> Bool { user.role >= manager_rank }
 
 // The first migration adds this account.
 const admin_id: Str = "1"
@@ -44,3 +57,41 @@ pub type Accounts {}
 Accounts is tables.Shared { name = "account" }
 
 pub fn accounts(_: Admin) -> sql.Writable<Accounts, sql.Everyone> { Accounts.rows() }
+
+// ## Services
+// Everyone can see them all, since a clash is between different teams' systems.
+
+pub type Services {}
+
+Services is tables.Shared {
+  name = "service"
+  fixed = ["name"]
+}
+
+pub fn services(_: User) -> sql.Rows<Services> { Services.rows().read_only() }
+
+pub fn services_to_add(_: SystemOwner) -> sql.Writable<Services, sql.Everyone> { Services.rows() }
+pub fn services_to_hand_over(_: Manager) -> sql.Writable<Services, sql.Everyone> { Services.rows() }
+
+// Fails with 403 unless the caller may change a service that has this owner.
+pub fn services_to_change(
+  by: SystemOwner,
+  owner_id: Int,
+  lifts_protection: Bool,
+) -> sql.Writable<Services, sql.Everyone> {
+  claim succeeds
+    == (by.caller.role >= Int(Role.manager)
+      or (account_id(by.caller) == owner_id and not lifts_protection))
+
+  if not is_manager(by.caller) {
+    if account_id(by.caller) != owner_id {
+      fail error.forbidden("Only its owner or a change manager can change a service.")
+    }
+
+    if lifts_protection {
+      fail error.forbidden("Only a change manager can lift a protection.")
+    }
+  }
+
+  Services.rows().where("owner_id = {owner_id}")
+}

@@ -21,5 +21,16 @@ pub Migrations is db.Schema {
         insert into account (name, role) values ('admin', 'admin')
         """,
     ),
+    db.step(
+      "create_service",
+      """
+        create table service (
+          name text primary key,
+          owner_id bigint not null references account,
+          protected boolean not null,
+          restart_minutes bigint not null check (restart_minutes >= 0),
+          needs jsonb not null)
+        """,
+    ),
   ]
 }

@@ -11,9 +11,12 @@ import server/http
 import ./access { Role }
 import ./accounts
 import ./database
+import ./failures
+import ./services
 
 fn add_routes(edit router: http.Router<Text>) {
   accounts.add_routes(edit router)
+  services.add_routes(edit router)
   router.health("/healthz", () => true)
 }
 
@@ -27,7 +30,7 @@ fn main() {
     fail config.invalid("ADMIN_TOKEN", "it's under 16 bytes, so it could be guessed")
   }
 
-  http_config = http.Config { max_body: 65_536, staff_role: Int(Role.admin) }
+  http_config = http.Config { max_body: 256 << 10, staff_role: Int(Role.admin) }
 
   // Check the settings first, since a migration can't be undone.
   http_config.validate(host)
@@ -46,7 +49,7 @@ fn main() {
         port,
         http_config,
         request => access.sign_in(request, admin_token),
-        http.json_errors,
+        failures.respond,
         add_routes,
       )
     }

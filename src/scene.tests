@@ -3,7 +3,7 @@
 import json
 import keys { FakeKeys }
 import server/db { Schema }
-import server/scenarios { TestClient, as_user }
+import server/scenarios { Reply, TestClient, as_user }
 import server/test_db
 import ./access { Role }
 import ./database
@@ -28,4 +28,32 @@ pub fn hire(name: Str, role: Role) -> TestClient {
   body = json.object().text("name", name).text("role", role.name).finish()
   id = admin().post("/accounts", body).int_at("id")
   with_token(name, admin().post("/accounts/{id}/token", "").text_at("token"))
+}
+
+pub fn record(
+  client: TestClient,
+  name: Str,
+  restart_minutes: Int = 0,
+  needs: Str = "[]",
+  protected: Bool = false,
+) -> Reply {
+  client.put(
+    "/services/{name}",
+    "\{\"protected\":{protected},\"restart_minutes\":{restart_minutes},\"needs\":{needs}}",
+  )
+}
+
+pub const two_web_servers: Str = `[{"members":["web-1","web-2","web-3"],"at_least":2}]`
+
+// The shop needs any two of three web servers, and only web-3 needs the switch.
+pub fn record_shop(owner: TestClient) {
+  expect record(owner, "switch", 10).status() == 201
+  expect record(owner, "web-1", 5).status() == 201
+  expect record(owner, "web-2", 5).status() == 201
+  expect record(owner, "web-3", 5, `[{"members":["switch"]}]`).status() == 201
+  expect record(owner, "shop", 0, two_web_servers, protected: true).status() == 201
+}
+
+pub fn is_refused(reply: Reply, status: Int, code: Str) -> Bool {
+  reply.status() == status and reply.text_at("code") == code
 }

@@ -1,0 +1,109 @@
+// System owners record their services, and what each of them needs.
+import error
+import json { Json }
+import sql { Row }
+import server/db { Page, Tx }
+import server/http
+import server/owned
+import server/verbs { Verbs }
+import ./access { Manager, SystemOwner, User }
+import ./core/catalog { Catalog, Definition, Group, Name }
+import ./failures
+
+pub fn add_routes(edit router: http.Router<Text>) {
+  router.read("GET /services", list)
+  router.read("GET /services/:name", show)
+  router.write("PUT /services/:name", record)
+  router.change("PUT /services/:name/owner", hand_over)
+}
+
+data Service is Json {
+  name: Name,
+  owner_id: Int,
+  protected: Bool,
+  restart_minutes: Size,
+  needs: json.AsText<List<Group>>,
+}
+
+Service is Row { keyed_by = ["name"] }
+
+fn Service.definition(self) -> Definition {
+  Definition {
+    name: @name,
+    protected: @protected,
+    restart_minutes: @restart_minutes,
+    needs: @needs.value,
+  }
+}
+
+fn list(user: User, paging: owned.Wanted<100>) -> Page<Service> {
+  db.page<Service>(access.services(user), "name", paging.page())
+}
+
+fn show(user: User, name: Name) -> Service {
+  error.found(db.find<Service>(access.services(user), name))
+}
+
+type RestartMinutes = Int where 0 <= it <= 7 * 24 * 60
+
+// No field has a default, so that leaving one out can't drop a need or a protection.
+data Description is Json { protected: Bool, restart_minutes: RestartMinutes, needs: List<Group> }
+
+// Adds the service, or replaces its description.
+fn record(by: SystemOwner, name: Str, description: Description) -> http.Response {
+  valid_name = error.check_field(
+    "name",
+    Name.of(name),
+    "must be 1 to 100 of a-z, 0-9, '-', '_' and '.', and not start with '.'",
+  )
+  Description { protected, restart_minutes, needs } = description
+  db.transaction(tx => {
+    services = tx.all<Service>("select * from {access.services(by.caller)} order by name")
+    existing = services.first_where(service => service.name == name)
+    rows = if existing is some(before) {
+      access.services_to_change(
+        by,
+        before.owner_id,
+        lifts_protection: before.protected and not protected,
+      )
+    } else {
+      access.services_to_add(by)
+    }
+
+    owner_id = existing?.owner_id else access.account_id(by.caller)
+    service = Service {
+      name: valid_name,
+      owner_id,
+      protected,
+      restart_minutes,
+      needs: json.AsText(needs),
+    }
+
+    var definitions = services.filter(other => other.name != name).map(other => other.definition())
+    definitions.push(service.definition())
+    _ = checked_catalog(definitions)
+
+    if existing is some(before) { tx.save(rows, before, service) } else { tx.insert(rows, service) }
+    http.json(if existing is none { 201 } else { 200 }, json.encode(service))
+  })
+}
+
+fn checked_catalog(definitions: [Definition]) -> Catalog {
+  Catalog.of(definitions) catch flaw {
+    fail match flaw {
+      :unknown_service(name) => failures.unknown_service(name)
+      :cycle(names) => failures.about_services(
+        error.new(422, "A service can't need itself, through any layers.", code: "cycle"),
+        names,
+      )
+    }
+  }
+}
+
+data NewOwner is Json { owner_id: Int }
+
+fn hand_over(manager: Manager, edit tx: Tx, name: Name, new: NewOwner) {
+  tx.must_change(
+    "update {access.services_to_hand_over(manager)} set owner_id = {new.owner_id} where name = {name}"
+  )
+}
