@@ -7,6 +7,7 @@ import keys
 import sql { Row }
 import server/auth
 import server/http
+import server/row_ids
 import server/tables
 import server/verbs
 
@@ -94,4 +95,36 @@ pub fn services_to_change(
   }
 
   Services.rows().where("owner_id = {owner_id}")
+}
+
+// ## Windows
+
+pub type Windows {}
+
+// What a manager approves is what they saw, since a request can't be edited.
+Windows is tables.Shared {
+  name = "maintenance_window"
+  fixed = ["title", "services", "starts_at", "requested_by"]
+}
+
+pub Windows is row_ids.Table {
+  Key = Int
+  fn column() -> row_ids.Column { Windows.whole().ids_in("id") }
+}
+
+pub fn windows(_: User) -> sql.Rows<Windows> { Windows.rows().read_only() }
+
+pub fn own_requests(user: User) -> sql.Writable<Windows, sql.Everyone> {
+  Windows.rows().restrict_to("requested_by = {account_id(user)} and status = 'requested'")
+}
+
+// Fails with 403 unless the caller may cancel or finish a window that this account requested.
+pub fn windows_to_end(user: User, requested_by: Int) -> sql.Writable<Windows, sql.Everyone> {
+  claim succeeds == (user.role >= Int(Role.manager) or account_id(user) == requested_by)
+
+  if not is_manager(user) and account_id(user) != requested_by {
+    fail error.forbidden("Only whoever requested a window, or a change manager, can end it.")
+  }
+
+  Windows.rows().where("requested_by = {requested_by}")
 }

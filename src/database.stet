@@ -32,5 +32,22 @@ pub Migrations is db.Schema {
           needs jsonb not null)
         """,
     ),
+    db.step(
+      "create_maintenance_window",
+      """
+        create table maintenance_window (
+          id bigserial primary key,
+          title text not null,
+          services text[] not null,
+          starts_at timestamptz not null check (extract(second from starts_at) = 0),
+          ends_at timestamptz not null check (extract(second from ends_at) = 0),
+          status text not null default 'requested'
+            check (status in ('requested', 'approved', 'rejected', 'canceled')),
+          requested_by bigint not null references account,
+          decided_by bigint references account,
+          check (starts_at < ends_at));
+        create index window_by_status on maintenance_window (status, ends_at)
+        """,
+    ),
   ]
 }

@@ -13,10 +13,12 @@ import ./accounts
 import ./database
 import ./failures
 import ./services
+import ./windows
 
 fn add_routes(edit router: http.Router<Text>) {
   accounts.add_routes(edit router)
   services.add_routes(edit router)
+  windows.add_routes(edit router)
   router.health("/healthz", () => true)
 }
 

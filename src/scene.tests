@@ -57,3 +57,21 @@ pub fn record_shop(owner: TestClient) {
 pub fn is_refused(reply: Reply, status: Int, code: Str) -> Bool {
   reply.status() == status and reply.text_at("code") == code
 }
+
+// A time on the day after the scene begins.
+pub fn at(time: Str) -> Text { "2027-03-02T{time}:00Z" }
+
+pub fn send_request(
+  client: TestClient,
+  services: List<Text>,
+  starts_at: Str,
+  ends_at: Str,
+) -> Reply {
+  body = json.object().text("title", "Patching").put("services", services)
+  client.post("/windows", body.text("starts_at", starts_at).text("ends_at", ends_at).finish())
+}
+
+// Returns the window's id.
+pub fn request(client: TestClient, service: Str, start: Str, end: Str) -> Int {
+  send_request(client, [service], at(start), at(end)).int_at("id")
+}

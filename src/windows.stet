@@ -1,0 +1,123 @@
+// Engineers request maintenance windows, and call them off.
+import error
+import json { Json }
+import sql { Row }
+import time { Timestamp }
+import server/db { Page, Tx }
+import server/http { Created }
+import server/owned
+import server/row
+import server/row_ids { Id }
+import server/verbs { Verbs }
+import ./access { User, Windows }
+import ./core/catalog { Name }
+import ./core/spans { Span }
+import ./failures
+import ./minutes { WholeMinute }
+
+pub fn add_routes(edit router: http.Router<Text>) {
+  router.read("GET /windows", list)
+  router.query("GET /windows/:id", find)
+  router.change("POST /windows", request)
+  router.change("POST /windows/:id/cancel", cancel)
+}
+
+pub type Status = requested | approved | rejected | canceled
+pub Status is Json
+pub Status is Row
+
+pub data Window is Json, Row {
+  id: Id<Windows>,
+  title: Text,
+  services: List<Text>,
+  starts_at: Timestamp,
+  ends_at: Timestamp,
+  status: Status,
+  requested_by: Int,
+  decided_by: Int?,  // Who last changed the status.
+}
+
+pub fn Window.span(self) -> Span {
+  Span { start: minutes.of(@starts_at), end: minutes.of(@ends_at) }
+}
+
+pub fn find(user: User, edit tx: Tx, id: Id<Windows>) -> Window {
+  error.found(tx.find<Window>(access.windows(user), id))
+}
+
+data Filter is http.Query {
+  status: Status?,
+  service: Name?,
+  from: WholeMinute?,
+  until: WholeMinute?,
+}
+
+fn list(user: User, filter: Filter, paging: owned.Wanted<100>) -> Page<Window> {
+  var rows = access.windows(user)
+  if filter.status is some(status) { rows = rows.where("status = {status}") }
+  if filter.service is some(service) { rows = rows.where("{service} = any(services)") }
+  if filter.from is some(from) { rows = rows.where("ends_at > {from}") }
+  if filter.until is some(until) { rows = rows.where("starts_at < {until}") }
+  db.page<Window>(rows, "id", paging.page())
+}
+
+type Title = Text where 1 <= it.char_count() <= 200
+
+type Targets = List<Name>
+  where not it.is_empty() and Set.of(it).size == it.size,
+    "must list one or more services, each once"
+
+data NewWindow is Json {
+  title: Title,
+  services: Targets,
+  starts_at: WholeMinute,
+  ends_at: WholeMinute,
+}
+
+fn request(user: User, edit tx: Tx, new: NewWindow) -> Created<Window> {
+  error.check(new.starts_at < new.ends_at, "A window has to end after it starts.")
+  if minutes.of(new.starts_at) < minutes.now() {
+    fail error.new(422, "A window can't start in the past.", code: "in_the_past")
+  }
+
+  known = Set.of(
+    tx.all<Text>("select name from {access.services(user)} where name = any({new.services})")
+  )
+  for name in new.services {
+    if not known.has(name) { fail failures.unknown_service(name) }
+  }
+
+  Created(row.required(tx.execute_one<Window>("""
+    insert into {access.own_requests(user)} (title, services, starts_at, ends_at, requested_by)
+    values ({new.title}, {new.services}::text[], {new.starts_at}, {new.ends_at},
+      {access.account_id(user)})
+    returning *
+    """)))
+}
+
+fn cancel(user: User, edit tx: Tx, id: Id<Windows>) -> Window {
+  window = find(user, edit tx, id)
+  rows = access.windows_to_end(user, window.requested_by)
+  window.check_withdrawal(minutes.now())
+  canceled = Window { ..window, status: :canceled, decided_by: access.account_id(user) }
+  tx.save(rows, window, canceled)
+  canceled
+}
+
+// Fails unless the window can still be canceled or rejected.
+pub fn Window.check_withdrawal(self, now: Int) {
+  // Its services may be down or restarting, so they mustn't be counted as spares again.
+  claim if @status == :approved and minutes.of(@starts_at) <= now { fails }
+
+  match @status {
+    :requested => {}
+    :approved => if @span().start <= now {
+      fail error.conflict("This window has begun, so it can only be finished.", code: "has_begun")
+    }
+    :rejected | :canceled => fail @closed()
+  }
+}
+
+pub fn Window.closed(self) -> error.Error {
+  error.conflict("This window was {@status}.", code: "closed")
+}

@@ -1,0 +1,84 @@
+import keys
+import server/scenarios
+import ./scene { at, hire, is_refused, record_shop, send_request, with_server }
+
+with scenarios
+with Keys, keys.KeyChecks = scene.test_keys()
+
+test "an engineer requests a window in any time zone, and it's kept in UTC" {
+  with_server(() => {
+    record_shop(hire("olga", :owner))
+    eve = hire("eve", :engineer)
+    reply = send_request(eve, ["web-1"], "2027-03-02T03:00:00+01:00", at("04:00"))
+    expect reply.status() == 201 and reply.text_at("status") == "requested"
+    expect reply.text_at("starts_at") == at("02:00") and reply.int_at("requested_by") == 3
+    expect eve.get("/windows/{reply.int_at("id")}").body == reply.body
+  })
+}
+
+test "a window needs known services, and whole minutes that are still to come" {
+  with_server(() => {
+    olga = hire("olga", :owner)
+    record_shop(olga)
+    expect is_refused(
+      send_request(olga, ["web-9"], at("02:00"), at("03:00")),
+      422,
+      "unknown_service",
+    )
+    expect is_refused(
+      send_request(olga, ["web-1"], "2027-03-01T08:59:00Z", at("03:00")),
+      422,
+      "in_the_past",
+    )
+    expect send_request(olga, [], at("02:00"), at("03:00")).status() == 400
+    for end in [
+      "2027-03-02T02:00:00Z", "2027-03-02T03:00:30Z", "2027-03-02T03:00:00.5Z",
+      "3000-01-01T00:00:00Z",
+    ] {
+      expect send_request(olga, ["web-1"], at("02:00"), end).status() == 400
+    }
+
+    expect olga.get("/windows").int_at("items.size") == 0
+  })
+}
+
+test "windows are listed by status, service and time" {
+  with_server(() => {
+    olga = hire("olga", :owner)
+    record_shop(olga)
+    early = scene.request(olga, "web-1", "02:00", "03:00")
+    late = scene.request(olga, "web-2", "03:00", "04:00")
+    expect olga.post("/windows/{late}/cancel", "").status() == 200
+    cases: List<(Text, Int)> = [
+      ("status=requested", early),
+      ("service=web-2", late),
+      ("from={at("03:00")}", late),
+      ("until={at("03:00")}", early),
+    ]
+    for (query, id) in cases {
+      listed = olga.get("/windows?{query}")
+      expect listed.int_at("items.size") == 1 and listed.int_at("items.0.id") == id
+    }
+  })
+}
+
+test "only whoever requested a window, or a manager, cancels it" {
+  with_server(() => {
+    (olga, eve, mia) = (hire("olga", :owner), hire("eve", :engineer), hire("mia", :manager))
+    record_shop(olga)
+    id = scene.request(eve, "web-1", "02:00", "03:00")
+    expect olga.post("/windows/{id}/cancel", "").status() == 403
+    expect mia.post("/windows/{id}/cancel", "").text_at("status") == "canceled"
+    expect is_refused(eve.post("/windows/{id}/cancel", ""), 409, "closed")
+  })
+}
+
+test "a retry doesn't request twice, even if a reply is lost" {
+  with_server(() => {
+    expect scene.record(scene.admin(), "web-1").status() == 201
+    eve = hire("eve", :engineer).with_header("idempotency-key", "k")
+    _ = simulate(only: [:lost_reply], () => send_request(eve, ["web-1"], at("02:00"), at("03:00")))
+    expect send_request(eve, ["web-1"], at("02:00"), at("03:00")).status() == 201
+    expect eve.get("/windows").int_at("items.size") == 1
+  })
+}
