@@ -12,6 +12,7 @@ import ./access { Role }
 import ./accounts
 import ./database
 import ./failures
+import ./reviews
 import ./services
 import ./windows
 
@@ -19,6 +20,7 @@ fn add_routes(edit router: http.Router<Text>) {
   accounts.add_routes(edit router)
   services.add_routes(edit router)
   windows.add_routes(edit router)
+  reviews.add_routes(edit router)
   router.health("/healthz", () => true)
 }
 

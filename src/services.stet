@@ -36,6 +36,15 @@ fn Service.definition(self) -> Definition {
   }
 }
 
+fn load_all(user: User, edit tx: Tx) -> List<Service> {
+  tx.all<Service>("select * from {access.services(user)} order by name")
+}
+
+pub fn load_catalog(user: User, edit tx: Tx) -> Catalog {
+  definitions = load_all(user, edit tx).map(service => service.definition())
+  Catalog.of(definitions) catch _ { panic("a flawed catalog is never saved") }
+}
+
 fn list(user: User, paging: owned.Wanted<100>) -> Page<Service> {
   db.page<Service>(access.services(user), "name", paging.page())
 }
@@ -58,7 +67,7 @@ fn record(by: SystemOwner, name: Str, description: Description) -> http.Response
   )
   Description { protected, restart_minutes, needs } = description
   db.transaction(tx => {
-    services = tx.all<Service>("select * from {access.services(by.caller)} order by name")
+    services = load_all(by.caller, edit tx)
     existing = services.first_where(service => service.name == name)
     rows = if existing is some(before) {
       access.services_to_change(

@@ -1,0 +1,87 @@
+// What change managers are told: the services at risk, the windows responsible and the next safe
+// slot. These can take a while, so call them outside a transaction, in `request.compute`.
+import json { Json }
+import time { Timestamp }
+import ./calendar { Calendar }
+import ./core/risks { Risk, risks_in }
+import ./core/rules { Job }
+import ./core/slots { next_safe_slot }
+import ./core/spans { Span }
+import ./minutes
+import ./windows { Window }
+
+pub data Outage { starts_at: Timestamp, ends_at: Timestamp, responsible_windows: List<Int> }
+pub data ServiceAtRisk { service: Text, outage_minutes: Int, outages: List<Outage> }
+
+// `windows` has the details of each one that's responsible for an outage.
+pub data Clashes { at_risk: List<ServiceAtRisk> = [], windows: List<Window> = [] }
+pub Clashes is Json
+
+pub fn clashes(calendar: Calendar, period: Span) -> Clashes {
+  risks = risks_in(calendar.catalog, calendar.jobs, period)
+  at_risk = risks.map(risk => describe(calendar, risk)).sorted_by(each => each.service[..])
+  var blamed = Set<Int>()
+  for service in at_risk {
+    for outage in service.outages { blamed.extend(outage.responsible_windows) }
+  }
+
+  Clashes { at_risk, windows: blamed.keys().sorted().map(id => calendar.window(id)) }
+}
+
+fn describe(calendar: Calendar, risk: Risk) -> ServiceAtRisk {
+  ServiceAtRisk {
+    service: calendar.catalog.services[risk.service].name,
+    outage_minutes: risk.minutes,
+    outages: risk.outages.map(outage => Outage {
+      starts_at: minutes.timestamp(outage.span.start),
+      ends_at: minutes.timestamp(outage.span.end),
+      responsible_windows: outage.culprits.map(job => job.id).sorted(),
+    }),
+  }
+}
+
+pub type Verdict = safe | clash | too_late
+pub data Slot { starts_at: Timestamp, ends_at: Timestamp }
+
+pub data Assessment {
+  verdict: Verdict,
+  at_risk: List<ServiceAtRisk> = [],
+  windows: List<Window> = [],
+  next_safe_slot: Slot?,
+}
+
+pub Assessment is Json { writes_null = true }
+
+// Says what would happen if the window went ahead, along with the approved ones in the calendar.
+pub fn assess(calendar: Calendar, window: Window) -> Assessment {
+  job = calendar.job_for(window)
+
+  // Neither an approval nor a change to a service is saved if it would make this untrue.
+  if window.status == :approved {
+    return Assessment { verdict: :safe, next_safe_slot: slot(job.span) }
+  }
+
+  if job.span.start < calendar.now {
+    start = calendar.now + 1
+    soonest = Job { ..job, span: Span { start, end: start + job.span.minutes() } }
+    return Assessment { verdict: :too_late, next_safe_slot: find_slot(calendar, soonest) }
+  }
+
+  var supposed = copy calendar
+  supposed.add(window)
+  Clashes { at_risk, windows } = clashes(supposed, calendar.future())
+  Assessment {
+    verdict: if at_risk.is_empty() { :safe } else { :clash },
+    at_risk,
+    windows,
+    next_safe_slot: find_slot(calendar, job),
+  }
+}
+
+fn find_slot(calendar: Calendar, job: Job) -> Slot? {
+  next_safe_slot(calendar.catalog, calendar.jobs, job).map(span => slot(span))
+}
+
+fn slot(span: Span) -> Slot {
+  Slot { starts_at: minutes.timestamp(span.start), ends_at: minutes.timestamp(span.end) }
+}
