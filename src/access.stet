@@ -118,6 +118,8 @@ pub fn own_requests(user: User) -> sql.Writable<Windows, sql.Everyone> {
   Windows.rows().restrict_to("requested_by = {account_id(user)} and status = 'requested'")
 }
 
+pub fn windows_to_decide(_: Manager) -> sql.Writable<Windows, sql.Everyone> { Windows.rows() }
+
 // Fails with 403 unless the caller may cancel or finish a window that this account requested.
 pub fn windows_to_end(user: User, requested_by: Int) -> sql.Writable<Windows, sql.Everyone> {
   claim succeeds == (user.role >= Int(Role.manager) or account_id(user) == requested_by)

@@ -1,6 +1,7 @@
-// Refusals that name the services at fault.
+// Refusals that say more than a message and a code.
 import error
-import json
+import format
+import json { Json }
 import server/http
 
 pub fn about_services(take failure: error.Error, names: [Text]) -> error.Error {
@@ -18,4 +19,12 @@ pub fn respond(request: http.Request, failure: error.Error) -> http.Response {
     .text("code", failure.code)
     .put("services", names.map(((_, name)) => name))
   http.json(failure.status, body.finish())
+}
+
+data Conflict<T> { error: Text, code: Text, details: format.Flat<T> }
+Conflict<T: Json> is Json
+
+// Returns a 409 that has the fields of `details` beside the usual ones.
+pub fn conflict<T: Json + Owned>(message: Str, code: Str, take details: T) -> http.Response {
+  http.json(409, json.encode(Conflict { error: message, code, details: format.Flat(details) }))
 }

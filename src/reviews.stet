@@ -1,16 +1,23 @@
 // Change managers assess requested windows, and decide on them.
+import json
 import server/db { Tx }
 import server/http
 import server/row_ids { Id }
 import server/verbs { Verbs }
-import ./access { User, Windows }
+import ./access { Manager, User, Windows }
 import ./calendar { Calendar }
+import ./core/downtime { keeps_protected_up }
+import ./core/rules { is_safe }
+import ./failures
+import ./minutes
 import ./reports { Assessment }
 import ./services
-import ./windows
+import ./windows { Window }
 
 pub fn add_routes(edit router: http.Router<Text>) {
   router.read("GET /windows/:id/assessment", assess)
+  router.write("POST /windows/:id/approve", approve)
+  router.change("POST /windows/:id/reject", reject)
 }
 
 fn load_calendar(user: User, edit tx: Tx) -> Calendar {
@@ -22,4 +29,62 @@ fn assess(user: User, request: http.Request, id: Id<Windows>) -> Assessment {
   (window, calendar) =
     db.snapshot(tx => (windows.find(user, edit tx, id), load_calendar(user, edit tx)))
   request.compute(() => reports.assess(calendar, window))
+}
+
+type Decision = approved(Window) | refused(Window, Calendar)
+
+// Approving twice is harmless, so a client can simply retry.
+fn approve(manager: Manager, request: http.Request, id: Id<Windows>) -> http.Response {
+  match db.transaction(tx => decide(manager, edit tx, id)) {
+    :approved(window) => http.json(200, json.encode(window))
+    :refused(window, calendar) => {
+      assessment = request.compute(() => reports.assess(calendar, window))
+      failures.conflict(
+        "This window can't go ahead at that time.",
+        assessment.verdict.name,
+        assessment,
+      )
+    }
+  }
+}
+
+// The transaction is serializable, so the calendar that it checks is still current at the commit.
+fn decide(manager: Manager, edit tx: Tx, id: Id<Windows>) -> Decision {
+  window = windows.find(manager.caller, edit tx, id)
+  match window.status {
+    :requested => {}
+    :approved => return :approved(window)
+    :rejected | :canceled => fail window.closed()
+  }
+
+  calendar = load_calendar(manager.caller, edit tx)
+  if not can_approve(calendar, window) { return :refused(window, calendar) }
+  :approved(save_approval(manager, edit tx, calendar, window))
+}
+
+fn can_approve(calendar: Calendar, window: Window) -> Bool {
+  claim result
+    == (window.span().start >= calendar.now
+      and is_safe(calendar.catalog, calendar.jobs + [calendar.job_for(window)], calendar.now))
+
+  var jobs = copy calendar.jobs
+  jobs.push(calendar.job_for(window))
+  window.span().start >= calendar.now and keeps_protected_up(calendar.catalog, jobs, calendar.now)
+}
+
+fn save_approval(manager: Manager, edit tx: Tx, calendar: Calendar, window: Window) -> Window {
+  proved require can_approve(calendar, window)
+
+  approved = Window { ..window, status: :approved, decided_by: access.account_id(manager.caller) }
+  tx.save(access.windows_to_decide(manager), window, approved)
+  approved
+}
+
+// This also takes back an approval, until the window begins.
+fn reject(manager: Manager, edit tx: Tx, id: Id<Windows>) -> Window {
+  window = windows.find(manager.caller, edit tx, id)
+  window.check_withdrawal(minutes.now())
+  rejected = Window { ..window, status: :rejected, decided_by: access.account_id(manager.caller) }
+  tx.save(access.windows_to_decide(manager), window, rejected)
+  rejected
 }

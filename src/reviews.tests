@@ -1,6 +1,7 @@
 import keys
-import server/scenarios { wait }
-import ./scene { at, hire, record_shop, request, send_request, with_server }
+import tasks
+import server/scenarios { kill, start, wait }
+import ./scene { act, at, hire, is_refused, record_shop, request, send_request, with_server }
 
 with scenarios
 with Keys, keys.KeyChecks = scene.test_keys()
@@ -36,9 +37,77 @@ test "a request whose start has passed is offered a slot that's still to come" {
     record_shop(mia)
     id = send_request(mia, ["web-1"], "2027-03-01T09:01:00Z", "2027-03-01T10:01:00Z").int_at("id")
     wait(2m)
+    expect is_refused(act(mia, "approve", id), 409, "too_late")
     assessment = mia.get("/windows/{id}/assessment")
     expect assessment.text_at("verdict") == "too_late"
     expect assessment.json_at("next_safe_slot")
       == `{"starts_at":"2027-03-01T09:03:00Z","ends_at":"2027-03-01T10:03:00Z"}`
+  })
+}
+
+test "two jobs that are harmless alone aren't both approved, and the offered slot is" {
+  with_server(() => {
+    (eve, mia) = (hire("eve", :engineer), hire("mia", :manager))
+    record_shop(mia)
+    first = request(eve, "switch", "02:00", "03:00")
+    second = request(eve, "web-1", "03:00", "04:00")
+    expect mia.get("/windows/{second}/assessment").text_at("verdict") == "safe"
+    expect act(mia, "approve", first).int_at("decided_by") == 3
+
+    kill()
+    start([])
+    refusal = act(mia, "approve", second)
+    expect is_refused(refusal, 409, "clash")
+    expect refusal.json_at("at_risk")
+      == `[{"service":"shop","outage_minutes":15,"outages":[`
+        + `{"starts_at":"2027-03-02T03:00:00Z","ends_at":"2027-03-02T03:15:00Z","responsible_windows":[1,2]}]}]`
+    expect refusal.json_at("windows.0") == mia.get("/windows/{first}").body
+    expect refusal.text_at("next_safe_slot.starts_at") == at("03:15")
+    expect mia.get("/windows/{second}").text_at("status") == "requested"
+
+    expect act(mia, "approve", request(eve, "web-1", "03:14", "04:14")).status() == 409
+    expect act(mia, "approve", request(eve, "web-1", "03:15", "04:15")).status() == 200
+  })
+}
+
+test "only a manager decides, and a withdrawn approval frees its time for good" {
+  withdrawal = each("reject", "cancel")
+  with_server(() => {
+    (olga, mia) = (hire("olga", :owner), hire("mia", :manager))
+    record_shop(olga)
+    first = request(olga, "web-1", "02:00", "03:00")
+    expect act(olga, "approve", first).status() == 403
+      and act(olga, "reject", first).status() == 403
+    expect act(mia, "approve", first).status() == 200 and act(mia, "approve", first).status() == 200
+    expect mia.get("/windows/{first}/assessment").text_at("verdict") == "safe"
+
+    expect act(mia, withdrawal, first).status() == 200
+    expect is_refused(act(mia, "approve", first), 409, "closed")
+    expect act(mia, "approve", request(olga, "web-2", "02:00", "03:00")).status() == 200
+  })
+}
+
+test "of three clashing windows that are approved at once, exactly one gets through" {
+  with_server(() => {
+    mia = hire("mia", :manager)
+    record_shop(mia)
+    ids = ["web-1", "web-2", "switch"].map(name => request(mia, name, "02:00", "03:00"))
+    statuses = tasks.map_index(3, i => act(mia, "approve", ids[i]).status())
+    expect statuses.sorted() == [200, 409, 409]
+    expect mia.get("/windows?status=approved").int_at("items.size") == 1
+  })
+}
+
+test "lost replies and retries don't approve both of two clashing windows" {
+  set_time_limit(120s)
+  with_server(() => {
+    manager = scene.admin()
+    record_shop(manager)
+    ids = ["web-1", "web-2"].map(name => request(manager, name, "02:00", "03:00"))
+    _ = simulate(
+      only: [:lost_reply],
+      () => tasks.map_index(2, i => act(manager, "approve", ids[i])),
+    )
+    expect ids.map(id => act(manager, "approve", id).status()).sorted() == [200, 409]
   })
 }

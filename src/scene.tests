@@ -75,3 +75,8 @@ pub fn send_request(
 pub fn request(client: TestClient, service: Str, start: Str, end: Str) -> Int {
   send_request(client, [service], at(start), at(end)).int_at("id")
 }
+
+// Sends an action such as "approve" or "cancel".
+pub fn act(client: TestClient, action: Str, id: Int) -> Reply {
+  client.post("/windows/{id}/{action}", "")
+}
