@@ -7,8 +7,11 @@ import server/http
 import server/owned
 import server/verbs { Verbs }
 import ./access { Manager, SystemOwner, User }
+import ./calendar { Calendar }
 import ./core/catalog { Catalog, Definition, Group, Name }
+import ./core/downtime { keeps_protected_up }
 import ./failures
+import ./reports
 
 pub fn add_routes(edit router: http.Router<Text>) {
   router.read("GET /services", list)
@@ -58,43 +61,62 @@ type RestartMinutes = Int where 0 <= it <= 7 * 24 * 60
 // No field has a default, so that leaving one out can't drop a need or a protection.
 data Description is Json { protected: Bool, restart_minutes: RestartMinutes, needs: List<Group> }
 
+type Outcome = added(Service) | replaced(Service) | refused(Calendar)
+
 // Adds the service, or replaces its description.
-fn record(by: SystemOwner, name: Str, description: Description) -> http.Response {
+fn record(
+  by: SystemOwner,
+  request: http.Request,
+  name: Str,
+  description: Description,
+) -> http.Response {
   valid_name = error.check_field(
     "name",
     Name.of(name),
     "must be 1 to 100 of a-z, 0-9, '-', '_' and '.', and not start with '.'",
   )
-  Description { protected, restart_minutes, needs } = description
-  db.transaction(tx => {
-    services = load_all(by.caller, edit tx)
-    existing = services.first_where(service => service.name == name)
-    rows = if existing is some(before) {
-      access.services_to_change(
-        by,
-        before.owner_id,
-        lifts_protection: before.protected and not protected,
+  match db.transaction(tx => try_to_record(by, edit tx, valid_name, description)) {
+    :added(service) => http.json(201, json.encode(service))
+    :replaced(service) => http.json(200, json.encode(service))
+    :refused(calendar) => {
+      clashes = request.compute(() => reports.clashes(calendar, calendar.future()))
+      failures.conflict(
+        "With this change, approved windows would cause an outage.",
+        "clash",
+        clashes,
       )
-    } else {
-      access.services_to_add(by)
     }
+  }
+}
 
-    owner_id = existing?.owner_id else access.account_id(by.caller)
-    service = Service {
-      name: valid_name,
-      owner_id,
-      protected,
-      restart_minutes,
-      needs: json.AsText(needs),
-    }
+fn try_to_record(by: SystemOwner, edit tx: Tx, name: Name, description: Description) -> Outcome {
+  Description { protected, restart_minutes, needs } = description
+  services = load_all(by.caller, edit tx)
+  existing = services.first_where(service => service.name == name)
+  rows = if existing is some(before) {
+    lifts_protection = before.protected and not protected
+    access.services_to_change(by, before.owner_id, lifts_protection)
+  } else {
+    access.services_to_add(by)
+  }
 
-    var definitions = services.filter(other => other.name != name).map(other => other.definition())
-    definitions.push(service.definition())
-    _ = checked_catalog(definitions)
+  owner_id = existing?.owner_id else access.account_id(by.caller)
+  service = Service { name, owner_id, protected, restart_minutes, needs: json.AsText(needs) }
+  var definitions = services.filter(other => other.name != name).map(other => other.definition())
+  definitions.push(service.definition())
 
-    if existing is some(before) { tx.save(rows, before, service) } else { tx.insert(rows, service) }
-    http.json(if existing is none { 201 } else { 200 }, json.encode(service))
-  })
+  calendar = Calendar.load(by.caller, edit tx, checked_catalog(definitions))
+  if not keeps_protected_up(calendar.catalog, calendar.jobs, calendar.now) {
+    return :refused(calendar)
+  }
+
+  if existing is some(before) {
+    tx.save(rows, before, service)
+    :replaced(service)
+  } else {
+    tx.insert(rows, service)
+    :added(service)
+  }
 }
 
 fn checked_catalog(definitions: [Definition]) -> Catalog {

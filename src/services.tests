@@ -1,6 +1,7 @@
 import keys
+import tasks
 import server/scenarios
-import ./scene { hire, is_refused, record_shop, two_web_servers, with_server }
+import ./scene { act, hire, is_refused, record_shop, request, two_web_servers, with_server }
 
 with scenarios
 with Keys, keys.KeyChecks = scene.test_keys()
@@ -54,5 +55,62 @@ test "a cycle, an unknown member or a bad field is refused, and nothing is saved
       == 400
     expect olga.put("/services/shop", `{"protected":true,"restart_minutes":0}`).status() == 400
     expect olga.get("/services").body == before
+  })
+}
+
+const the_switch: Str = `[{"members":["switch"]}]`
+
+test "a new need, a longer restart or a new protection can't make approved windows clash" {
+  with_server(() => {
+    mia = hire("mia", :manager)
+    record_shop(mia)
+    first = request(mia, "switch", "02:00", "03:00")
+    for id in [first, request(mia, "web-1", "03:15", "04:00")] {
+      expect act(mia, "approve", id).status() == 200
+    }
+
+    before = mia.get("/services").body
+
+    slower = scene.record(mia, "switch", 11)
+    expect is_refused(slower, 409, "clash") and slower.int_at("at_risk.0.outage_minutes") == 1
+    expect slower.json_at("at_risk.0.outages.0.responsible_windows") == "[1,2]"
+    expect is_refused(scene.record(mia, "web-2", 5, the_switch), 409, "clash")
+    expect is_refused(scene.record(mia, "web-1", 5, protected: true), 409, "clash")
+    expect is_refused(scene.record(mia, "phones", 0, the_switch, protected: true), 409, "clash")
+    expect mia.get("/services").body == before
+
+    expect act(mia, "reject", first).status() == 200
+    expect scene.record(mia, "web-2", 5, the_switch).status() == 200
+  })
+}
+
+test "when an approval races a change that makes it unsafe, only one is saved" {
+  with_server(() => {
+    (olga, mia) = (hire("olga", :owner), hire("mia", :manager))
+    record_shop(olga)
+    id = request(olga, "switch", "02:00", "03:00")
+    statuses = tasks.map_index(2, i => {
+      reply = if i == 0 {
+        act(mia, "approve", id)
+      } else {
+        scene.record(olga, "web-2", 5, the_switch)
+      }
+
+      reply.status()
+    })
+
+    expect statuses.sorted() == [200, 409]
+  })
+}
+
+test "two changes at once can't make a cycle, or give a service two owners" {
+  with_server(() => {
+    owners = [hire("olga", :owner), hire("omar", :owner)]
+    record_shop(owners[0])
+    changes = [("web-1", `[{"members":["web-2"]}]`), ("web-2", `[{"members":["web-1"]}]`)]
+    statuses =
+      tasks.map_index(2, i => scene.record(owners[0], changes[i].0, 5, changes[i].1).status())
+    expect statuses.sorted() == [200, 422]
+    expect tasks.map_index(2, i => scene.record(owners[i], "db").status()).sorted() == [201, 403]
   })
 }
