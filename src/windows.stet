@@ -20,6 +20,7 @@ pub fn add_routes(edit router: http.Router<Text>) {
   router.query("GET /windows/:id", find)
   router.change("POST /windows", request)
   router.change("POST /windows/:id/cancel", cancel)
+  router.change("POST /windows/:id/finish", finish)
 }
 
 pub type Status = requested | approved | rejected | canceled
@@ -102,6 +103,28 @@ fn cancel(user: User, edit tx: Tx, id: Id<Windows>) -> Window {
   canceled = Window { ..window, status: :canceled, decided_by: access.account_id(user) }
   tx.save(rows, window, canceled)
   canceled
+}
+
+// Ends a window early, at the end of this minute. Its services still get their time to restart.
+fn finish(user: User, edit tx: Tx, id: Id<Windows>) -> Window {
+  window = find(user, edit tx, id)
+  rows = access.windows_to_end(user, window.requested_by)
+  finished = Window { ..window, ends_at: minutes.timestamp(window.early_end(minutes.now())) }
+  tx.save(rows, window, finished)
+  finished
+}
+
+fn Window.early_end(self, now: Int) -> Int {
+  // A window never grows past what was approved.
+  claim if succeeds {
+    max(now, minutes.of(@starts_at)) < result <= minutes.of(@ends_at)
+  }
+
+  if @status != :approved or not (@span().start <= now < @span().end) {
+    fail error.conflict("This window isn't under way.", code: "not_under_way")
+  }
+
+  now + 1
 }
 
 // Fails unless the window can still be canceled or rejected.

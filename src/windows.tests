@@ -1,6 +1,6 @@
 import keys
-import server/scenarios
-import ./scene { at, hire, is_refused, record_shop, send_request, with_server }
+import server/scenarios { wait }
+import ./scene { act, at, hire, is_refused, record_shop, send_request, with_server }
 
 with scenarios
 with Keys, keys.KeyChecks = scene.test_keys()
@@ -80,5 +80,31 @@ test "a retry doesn't request twice, even if a reply is lost" {
     _ = simulate(only: [:lost_reply], () => send_request(eve, ["web-1"], at("02:00"), at("03:00")))
     expect send_request(eve, ["web-1"], at("02:00"), at("03:00")).status() == 201
     expect eve.get("/windows").int_at("items.size") == 1
+  })
+}
+
+fn today(time: Str) -> Text { "2027-03-01T{time}:00Z" }
+
+test "a window that has begun can only be finished, and its restarts still count" {
+  with_server(() => {
+    (eve, ed, mia) = (hire("eve", :engineer), hire("ed", :engineer), hire("mia", :manager))
+    record_shop(mia)
+    running = send_request(eve, ["switch"], today("09:01"), today("12:00")).int_at("id")
+    expect act(mia, "approve", running).status() == 200
+    expect is_refused(act(eve, "finish", running), 409, "not_under_way")
+
+    wait(1m)
+    expect is_refused(act(eve, "cancel", running), 409, "has_begun")
+    expect is_refused(act(mia, "reject", running), 409, "has_begun")
+    expect act(ed, "finish", running).status() == 403
+    expect act(eve, "finish", running).text_at("ends_at") == today("09:02")
+
+    // It's now 09:16. The switch is back, but web-3 has a minute of its restart left.
+    wait(15m)
+    expect is_refused(act(eve, "finish", running), 409, "not_under_way")
+    refusal =
+      act(mia, "approve", send_request(ed, ["web-1"], today("09:16"), today("10:00")).int_at("id"))
+    expect is_refused(refusal, 409, "clash")
+      and refusal.text_at("next_safe_slot.starts_at") == today("09:17")
   })
 }
