@@ -18,6 +18,7 @@ pub fn add_routes(edit router: http.Router<Text>) {
   router.read("GET /services/:name", show)
   router.write("PUT /services/:name", record)
   router.change("PUT /services/:name/owner", hand_over)
+  router.change("DELETE /services/:name", delete)
 }
 
 data Service is Json {
@@ -137,4 +138,27 @@ fn hand_over(manager: Manager, edit tx: Tx, name: Name, new: NewOwner) {
   tx.must_change(
     "update {access.services_to_hand_over(manager)} set owner_id = {new.owner_id} where name = {name}"
   )
+}
+
+fn delete(by: SystemOwner, edit tx: Tx, name: Name) {
+  services = load_all(by.caller, edit tx)
+  service = services.first_where(each => each.name == name) else fail error.not_found()
+  rows = access.services_to_change(by, service.owner_id, lifts_protection: service.protected)
+
+  dependents = services.filter(other => other.needs.value.any(group => group.members.has(name)))
+  if not dependents.is_empty() {
+    failure = error.conflict("Other services need this one.", code: "needed")
+    fail failures.about_services(failure, dependents.map(other => other.name))
+  }
+
+  open_window = tx.one<Int>("""
+    select id from {access.windows(by.caller)}
+    where status in ('requested', 'approved') and ends_at > {Clock.now()} and {name} = any(services)
+    order by id limit 1
+    """)
+  if open_window is some(id) {
+    fail error.conflict("Window {id} is for this service.", code: "has_window")
+  }
+
+  tx.delete(rows, service)
 }

@@ -114,3 +114,22 @@ test "two changes at once can't make a cycle, or give a service two owners" {
     expect tasks.map_index(2, i => scene.record(owners[i], "db").status()).sorted() == [201, 403]
   })
 }
+
+test "a service is deleted once nothing needs it and no work on it is planned" {
+  with_server(() => {
+    (olga, mia) = (hire("olga", :owner), hire("mia", :manager))
+    record_shop(olga)
+    needed = olga.delete("/services/web-1")
+    expect is_refused(needed, 409, "needed") and needed.json_at("services") == `["shop"]`
+    expect olga.delete("/services/shop").status() == 403
+    expect mia.delete("/services/shop").status() == 204
+
+    id = request(olga, "web-1", "02:00", "03:00")
+    expect is_refused(olga.delete("/services/web-1"), 409, "has_window")
+    expect act(olga, "cancel", id).status() == 200
+    expect hire("omar", :owner).delete("/services/web-1").status() == 403
+    expect olga.delete("/services/web-1").status() == 204
+    expect olga.get("/services/web-1").status() == 404
+    expect olga.get("/windows/{id}/assessment").status() == 200
+  })
+}
