@@ -29,6 +29,17 @@ pub fn Calendar.load(user: User, edit tx: Tx, take catalog: Catalog) -> Calendar
   calendar
 }
 
+// Supposes that every request goes ahead, apart from those that it's too late to approve.
+pub fn Calendar.add_requests(edit self, user: User, edit tx: Tx) {
+  now = minutes.timestamp(@now)
+  requested = tx.all<Window>("""
+    select * from {access.windows(user)}
+    where status = 'requested' and ends_at > {now} and starts_at >= {now}
+    order by id
+    """)
+  for window in take requested { @add(window) }
+}
+
 // Supposes that the window goes ahead. Nothing is saved.
 pub fn Calendar.add(edit self, take window: Window) {
   job = @job_for(window)

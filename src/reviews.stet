@@ -1,4 +1,5 @@
 // Change managers assess requested windows, and decide on them.
+import error
 import json
 import server/db { Tx }
 import server/http
@@ -8,13 +9,15 @@ import ./access { Manager, User, Windows }
 import ./calendar { Calendar }
 import ./core/downtime { keeps_protected_up }
 import ./core/rules { is_safe }
+import ./core/spans { Span }
 import ./failures
-import ./minutes
-import ./reports { Assessment }
+import ./minutes { WholeMinute }
+import ./reports { Assessment, Clashes }
 import ./services
 import ./windows { Window }
 
 pub fn add_routes(edit router: http.Router<Text>) {
+  router.read("GET /clashes", list_clashes)
   router.read("GET /windows/:id/assessment", assess)
   router.write("POST /windows/:id/approve", approve)
   router.change("POST /windows/:id/reject", reject)
@@ -23,6 +26,23 @@ pub fn add_routes(edit router: http.Router<Text>) {
 fn load_calendar(user: User, edit tx: Tx) -> Calendar {
   catalog = services.load_catalog(user, edit tx)
   Calendar.load(user, edit tx, catalog)
+}
+
+data Period is http.Query { from: WholeMinute?, until: WholeMinute? }
+
+// Says what would happen if every request were approved.
+fn list_clashes(user: User, request: http.Request, period: Period) -> Clashes {
+  calendar = db.snapshot(tx => {
+    var supposed = load_calendar(user, edit tx)
+    supposed.add_requests(user, edit tx)
+    supposed
+  })
+
+  future = calendar.future()
+  start = if period.from is some(from) { max(minutes.of(from), future.start) } else { future.start }
+  end = if period.until is some(until) { minutes.of(until) } else { future.end }
+  error.check(start < end, "The period has to end in the future, and after it starts.")
+  request.compute(() => reports.clashes(calendar, Span { start, end }))
 }
 
 fn assess(user: User, request: http.Request, id: Id<Windows>) -> Assessment {

@@ -111,3 +111,30 @@ test "lost replies and retries don't approve both of two clashing windows" {
     expect ids.map(id => act(manager, "approve", id).status()).sorted() == [200, 409]
   })
 }
+
+test "clashes between requests are listed before any of them is approved" {
+  with_server(() => {
+    mia = hire("mia", :manager)
+    record_shop(mia)
+    any_web_server = `[{"members":["web-1","web-2","web-3"],"at_least":1}]`
+    expect scene.record(mia, "blog", 2, any_web_server, protected: true).status() == 201
+    _ = request(mia, "web-1", "02:00", "03:00")
+    expect mia.get("/clashes").body == `{"at_risk":[],"windows":[]}`
+
+    _ = request(mia, "web-2", "02:30", "03:30")
+    third = request(mia, "switch", "02:45", "03:00")
+    clashes = mia.get("/clashes")
+    expect clashes.text_at("at_risk.0.service") == "blog"
+      and clashes.int_at("at_risk.0.outage_minutes") == 22
+    expect clashes.json_at("at_risk.0.outages.0.responsible_windows") == "[1,2,3]"
+    expect clashes.text_at("at_risk.1.service") == "shop"
+      and clashes.int_at("at_risk.1.outage_minutes") == 45
+    expect mia.get("/clashes?from={at("02:35")}&until={at("02:45")}")
+        .int_at("at_risk.0.outage_minutes")
+      == 10
+    expect mia.get("/clashes?from={at("02:35")}&until={at("02:35")}").status() == 400
+
+    expect act(mia, "cancel", third).status() == 200
+    expect mia.get("/clashes").int_at("at_risk.size") == 1
+  })
+}
