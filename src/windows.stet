@@ -64,9 +64,7 @@ fn list(user: User, filter: Filter, paging: owned.Wanted<100>) -> Page<Window> {
 
 type Title = Text where 1 <= it.char_count() <= 200
 
-type Targets = List<Name>
-  where not it.is_empty() and Set.of(it).size == it.size,
-    "must list one or more services, each once"
+type Targets = List<Name> where not it.is_empty(), "must list a service"
 
 data NewWindow is Json {
   title: Title,
@@ -81,16 +79,16 @@ fn request(user: User, edit tx: Tx, new: NewWindow) -> Created<Window> {
     fail error.new(422, "A window can't start in the past.", code: "in_the_past")
   }
 
-  known = Set.of(
-    tx.all<Text>("select name from {access.services(user)} where name = any({new.services})")
-  )
-  for name in new.services {
+  services = Set.of(new.services).keys()
+  known =
+    Set.of(tx.all<Text>("select name from {access.services(user)} where name = any({services})"))
+  for name in services {
     if not known.has(name) { fail failures.unknown_service(name) }
   }
 
   Created(row.required(tx.execute_one<Window>("""
     insert into {access.own_requests(user)} (title, services, starts_at, ends_at, requested_by)
-    values ({new.title}, {new.services}::text[], {new.starts_at}, {new.ends_at},
+    values ({new.title}, {services}::text[], {new.starts_at}, {new.ends_at},
       {access.account_id(user)})
     returning *
     """)))

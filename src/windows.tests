@@ -42,6 +42,15 @@ test "a window needs known services, and whole minutes that are still to come" {
   })
 }
 
+test "a service that a request lists twice is kept once" {
+  with_server(() => {
+    record_shop(scene.admin())
+    reply = send_request(scene.admin(), ["web-1", "web-1"], at("02:00"), at("03:00"))
+    expect reply.json_at("services") == `["web-1"]`
+    expect act(scene.admin(), "approve", reply.int_at("id")).status() == 200
+  })
+}
+
 test "windows are listed by status, service and time" {
   with_server(() => {
     olga = hire("olga", :owner)

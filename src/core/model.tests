@@ -98,9 +98,20 @@ pub fn Estate.plan(self) -> List<Work> {
   plan
 }
 
+// Has an entry for each protected service that's ever down.
+pub fn outage_minutes(definitions: [Definition], plan: [Work]) -> Map<Text, Int> {
+  var totals = Map<Text, Int>()
+  for down in run(definitions, plan) {
+    for service in definitions {
+      if service.protected and down.has(service.name) { totals.increment(service.name) }
+    }
+  }
+
+  totals
+}
+
 pub fn is_harmless(definitions: [Definition], plan: [Work]) -> Bool {
-  run(definitions, plan)
-    .all(down => not definitions.any(service => service.protected and down.has(service.name)))
+  outage_minutes(definitions, plan).is_empty()
 }
 
 // Generated work ends by minute 41, and four layers take 20 minutes to restart at most.
