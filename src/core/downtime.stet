@@ -72,7 +72,7 @@ pub fn downtimes(catalog: Catalog, jobs: [Job], scope: [Bool]) -> List<List<Span
   proved require includes_its_support(catalog, scope)
   claim result.size == catalog.services.size
   claim every service, spans in result {
-    if scope[service] { is_downtime(spans, catalog, jobs, service) }
+    if scope[service] { is_downtime(spans, catalog, jobs, service) } else { spans.is_empty() }
   }
 
   maintenance = maintenance_spans(jobs, catalog.services.size)
@@ -80,7 +80,7 @@ pub fn downtimes(catalog: Catalog, jobs: [Job], scope: [Bool]) -> List<List<Span
   for service in 0..catalog.services.size {
     invariant down.size == service
     invariant every lower, spans in down {
-      if scope[lower] { is_downtime(spans, catalog, jobs, lower) }
+      if scope[lower] { is_downtime(spans, catalog, jobs, lower) } else { spans.is_empty() }
     }
 
     if not scope[service] {

@@ -29,13 +29,22 @@ pub fn next_safe_slot(catalog: Catalog, approved: [Job], job: Job) -> Span? {
   claim clashes_until(catalog, approved, job, result?.start)
 
   scope = protected_scope(catalog)
-  var span = job.span
+  var span = job.span, last_at_risk: Size? = none
   loop {
     invariant is_delayed(Job { ..job, span }, job)
     invariant clashes_until(catalog, approved, job, span.start)
 
     moved = Job { ..copy job, span }
-    clash = first_clash(catalog, approved, scope, moved) else return span
+
+    // The service that ruled out the last start usually rules out this one, and is quick to check.
+    repeat = if last_at_risk is some(service) {
+      first_clash(catalog, approved, support_of(catalog, service), moved)
+    } else {
+      none
+    }
+
+    clash = repeat else first_clash(catalog, approved, scope, moved) else return span
+    last_at_risk = clash.service
     start = try next_chance(catalog, approved, moved, clash)
     span = Span { start, end: start + job.span.minutes() }
   }
@@ -64,14 +73,19 @@ spec fn is_clash(clash: Clash, catalog: Catalog, approved: [Job], job: Job) -> B
     and is_down(catalog, clash.others + [job], clash.service, clash.minute)
 }
 
+spec fn has_all_protected(catalog: Catalog, scope: [Bool]) -> Bool {
+  every at, service in catalog.services {
+    if service.protected { at < scope.size and scope[at] }
+  }
+}
+
+// Only looks at the protected services that are in the scope.
 fn first_clash(catalog: Catalog, approved: [Job], scope: [Bool], job: Job) -> Clash? {
   proved require includes_its_support(catalog, scope)
-  proved require every at, service in catalog.services {
-    if service.protected { scope[at] }
-  }
-
   claim if result is some(clash) { is_clash(clash, catalog, approved, job) }
-  claim if result is none { adds_no_outage(catalog, approved, job) }
+  claim if result is none and has_all_protected(catalog, scope) {
+    adds_no_outage(catalog, approved, job)
+  }
 
   first = job.span.start - catalog.longest_recovery
   last = job.span.end + catalog.longest_recovery
@@ -84,7 +98,10 @@ fn first_clash(catalog: Catalog, approved: [Job], scope: [Bool], job: Job) -> Cl
     downtimes(catalog, nearby, scope),
     job.span.start,
   ) else {
-    proof nearby_jobs_decide(catalog, approved, nearby, scope, job)
+    proof if has_all_protected(catalog, scope) {
+      nearby_jobs_decide(catalog, approved, nearby, scope, job)
+    }
+
     return none
   }
 
@@ -174,10 +191,7 @@ proof fn nearby_jobs_decide(
   all = approved + [job]
 
   require includes_its_support(catalog, scope)
-  require every at, service in catalog.services {
-    if service.protected { scope[at] }
-  }
-
+  require has_all_protected(catalog, scope)
   require laws.has_same_work(nearby, all, scope, job.span.start - reach, job.span.end + reach)
   require is_safe(catalog, nearby, job.span.start)
 
