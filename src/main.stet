@@ -18,9 +18,15 @@ import ./windows
 
 fn add_routes(edit router: http.Router<Text>) {
   accounts.add_routes(edit router)
-  services.add_routes(edit router)
   windows.add_routes(edit router)
-  reviews.add_routes(edit router)
+
+  // These check the whole calendar inside a transaction, which may only be idle for three seconds.
+  // Their reports are worked out afterward, and may take longer.
+  router.with(http.Options { cpu: 2s, slow: :finish }, group => {
+    services.add_routes(edit group)
+    reviews.add_routes(edit group)
+  })
+
   router.health("/healthz", () => true)
 }
 

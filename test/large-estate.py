@@ -1,0 +1,103 @@
+#!/usr/bin/env python3
+"""Times each route on 5,000 services and 10,000 approved windows, and on the largest bodies."""
+import json
+import os
+import subprocess
+import time
+
+from harness import at, expect, server, service, window
+
+APPS = 1000
+HOSTS = [f"host-{number}" for number in range(3 * APPS)]
+
+
+def psql(statement, lines=""):
+    command = ["psql", "-q", os.environ["DATABASE_URL"], "-c", statement]
+    subprocess.run(command, input=lines, text=True, check=True)
+
+
+def copy_into(table, rows):
+    psql(f"copy {table} from stdin", "".join("\t".join(map(str, row)) + "\n" for row in rows))
+
+
+def add_services(services):
+    copy_into("service (name, owner_id, protected, restart_minutes, needs)", (
+        (name, 1, each["protected"], each["restart_minutes"], json.dumps(each["needs"]))
+        for name, each in services.items()))
+
+
+def add_windows(status, windows):
+    copy_into("maintenance_window (title, services, starts_at, ends_at, status, requested_by)", (
+        ("Patching", "{%s}" % name, at(start), at(end), status, 1) for name, start, end in windows))
+
+
+def timed(label, *request):
+    began = time.monotonic()
+    reply = expect(*request)
+    print(f"{time.monotonic() - began:6.2f} s  {label}", flush=True)
+    return reply
+
+
+def approve(label, status, services, start, end):
+    window_id = expect(201, "POST", "/windows", window(services, start, end))["id"]
+    reply = timed(label, status, "POST", f"/windows/{window_id}/approve")
+    if status == 409:  # A refused window is still a request, which /clashes would count.
+        expect(200, "POST", f"/windows/{window_id}/reject")
+    return reply
+
+
+with server():
+    # Each app needs two of its three hosts, and each host needs either core switch.
+    estate = {"core-a": service(10), "core-b": service(10)}
+    for host in HOSTS:
+        estate[host] = service(5, [{"members": ["core-a", "core-b"], "at_least": 1}])
+    for app in range(APPS):
+        estate[f"pool-{app}"] = service(1, [{"members": HOSTS[3 * app:3 * app + 3], "at_least": 2}])
+        estate[f"app-{app}"] = service(2, [{"members": [f"pool-{app}"]}], protected=True)
+    add_services(estate)
+    add_windows("approved", ((HOSTS[3 * (n % APPS)], 50 * n, 50 * n + 60) for n in range(10_000)))
+
+    approve("a safe approval", 200, ["core-a"], 0, 30 * 24 * 60)
+    report = approve("a refusal with every app at risk", 409, ["core-b"], 10, 11)
+    assert [risk["outage_minutes"] for risk in report["at_risk"]] == [19] * APPS
+    assert report["next_safe_slot"]["starts_at"] == at(30 * 24 * 60 + 10)
+
+    report = approve("a refusal of work on every host", 409, HOSTS, 0, 60)
+    assert len(report["at_risk"]) == APPS and report["next_safe_slot"] is None
+
+    fleet = service(0, [{"members": HOSTS}], protected=True)
+    report = timed("a change that makes every window clash", 409, "PUT", "/services/fleet", fleet)
+    assert len(report["windows"]) == 10_000
+
+    # Now the spare can only be worked on once every other window is over.
+    timed("the largest service", 201, "PUT", "/services/fleet", service(0, [{"members": HOSTS}] * 6))
+    timed("a small service", 201, "PUT", "/services/spare", service())
+    backup = service(0, [{"members": ["fleet", "spare"], "at_least": 1}], protected=True)
+    expect(201, "PUT", "/services/backup", backup)
+    report = approve("a slot that's behind 2,000 windows", 409, ["spare"], 400_000, 400_001)
+    assert report["next_safe_slot"]["starts_at"] == at(50 * 9_999 + 65)
+    timed("a deletion", 204, "DELETE", "/services/backup")
+
+    add_windows("requested", ((HOSTS[3 * (n % APPS) + 1], 50 * n, 50 * n + 60) for n in range(10_000)))
+    report = timed("10,000 clashing requests", 200, "GET", "/clashes")
+    assert [risk["outage_minutes"] for risk in report["at_risk"]] == [10 * 68] * APPS
+
+    # A chain of 2,000 layers, each of which takes as long as it may to restart.
+    week = 7 * 24 * 60
+    chain = {f"layer-{n}": service(week, [{"members": [f"layer-{n - 1}"]}], n == 1999) for n in range(1, 2000)}
+    add_services({"layer-0": service(week), **chain})
+    report = approve("a refusal through 2,000 layers", 409, ["layer-0"], 0, 1)
+    assert report["at_risk"][0]["outage_minutes"] == 1 + 2000 * week
+
+    # Every app feels each of the 1,000 windows on a feed that one of its hosts needs.
+    add_services({"feed": service(5)})
+    psql("""update service set needs = needs || '[{"members": ["feed"]}]'
+            where name = any('{%s}')""" % ",".join(HOSTS[::3]))
+    add_windows("approved", (("feed", 500 * n, 500 * n + 60) for n in range(1000)))
+    approve("an approval among a million stretches of downtime", 200, ["feed"], 100, 160)
+    window_id = expect(201, "POST", "/windows", window([HOSTS[1]], 0, 480))["id"]
+    report = timed("an assessment that fits none of their gaps", 200, "GET", f"/windows/{window_id}/assessment")
+    assert report["next_safe_slot"]["starts_at"] == at(500 * 999 + 70)
+
+    timed("a page of services", 200, "GET", "/services")
+    timed("a page of windows", 200, "GET", "/windows?service=layer-0")
