@@ -20,3 +20,23 @@
 5. The next safe slot is safe, and no earlier one is. A harmless window is never called a clash.
 6. Only a change manager approves a window or lifts a protection, and nobody else changes another
    person's service or window.
+
+## Other rules
+- A time is RFC 3339 in any offset, on a whole minute before the year 3000. Others are refused, and
+  never rounded. Replies are in UTC.
+- A window includes its first minute and not its `ends_at`. Restarts come after that, so engineers
+  shouldn't add them to the window.
+- A window can be requested and approved until its first minute is over. After that it's `too_late`,
+  and is offered a slot from the next minute on.
+- A window can't be edited, so a manager approves what they saw. To take an offered slot, or to run
+  late, request another. An offered slot isn't reserved, and takes no account of other requests.
+- A window whose approval was refused stays `requested`. `rejected` and `canceled` are final.
+- A manager may approve their own request.
+- If several combinations would each cause the same minutes of outage, one of them is named. So
+  assess again after withdrawing a window.
+- An owner may protect their service. Only a manager lifts that, or deletes a protected service.
+- A changed service is judged as if it had always been that way. So a new need on something that was
+  just worked on can be refused until the restarts would be over.
+- A service can't need itself through any layers, so members are recorded before what needs them.
+- A name has 1 to 100 of `a-z 0-9 - _ .`, and doesn't start with a dot. A title has up to 200
+  characters, a restart takes up to a week, and a request's body has up to 256 KiB.

@@ -1,4 +1,100 @@
 # Maintenance Window Clashes
 
 An HTTP service on Postgres that finds maintenance windows which are harmless alone, but cause an
-outage together.
+outage together. Owners record what their services need, engineers request windows, and a change
+manager can approve a window only if every protected service stays up. A refusal names the services
+at risk, the windows responsible and the next safe slot.
+
+A service is **down** while a window covers it or one of its groups has too few working members,
+and then for its `restart_minutes`. A member that's down for any reason isn't working.
+
+## Running it
+
+    stet build
+    export ADMIN_TOKEN=$(openssl rand -hex 16)
+    kit/bin/with-database tmp/main &
+
+That listens on 127.0.0.1:8080, and starts a development database from the installed Postgres (14 or
+later). In production, run the program itself with `DATABASE_URL`, `ADMIN_TOKEN`, `HOST`, `PORT` and
+`HOSTS` (the names that it answers to). Any number of copies can share a database.
+
+## An example
+
+A shop needs any two of three web servers, and one of those needs a switch.
+
+    api() { curl -s -w '\n' -X "$1" "127.0.0.1:8080$2" -H "Authorization: Bearer $ADMIN_TOKEN" ${3:+--json "$3"}; }
+
+    api PUT /services/switch '{"protected": false, "restart_minutes": 10, "needs": []}'
+    api PUT /services/web-1 '{"protected": false, "restart_minutes": 5, "needs": []}'
+    api PUT /services/web-2 '{"protected": false, "restart_minutes": 5, "needs": []}'
+    api PUT /services/web-3 '{"protected": false, "restart_minutes": 5, "needs": [{"members": ["switch"]}]}'
+    api PUT /services/shop '{"protected": true, "restart_minutes": 0,
+      "needs": [{"members": ["web-1", "web-2", "web-3"], "at_least": 2}]}'
+
+    api POST /windows '{"title": "Firmware", "services": ["switch"],
+      "starts_at": "2040-03-02T02:00:00Z", "ends_at": "2040-03-02T03:00:00Z"}'
+    api POST /windows '{"title": "Kernel", "services": ["web-1"],
+      "starts_at": "2040-03-02T03:00:00Z", "ends_at": "2040-03-02T04:00:00Z"}'
+    api POST /windows/1/approve
+    api POST /windows/2/approve
+
+The windows don't overlap, but the switch and then web-3 take until 03:15 to restart. So the last
+call gets a 409, in which `windows` has the details of both:
+
+    {"error": "This window can't go ahead at that time.", "code": "clash", "verdict": "clash",
+     "at_risk": [{"service": "shop", "outage_minutes": 15, "outages": [
+       {"starts_at": "2040-03-02T03:00:00Z", "ends_at": "2040-03-02T03:15:00Z", "responsible_windows": [1, 2]}]}],
+     "windows": […],
+     "next_safe_slot": {"starts_at": "2040-03-02T03:15:00Z", "ends_at": "2040-03-02T04:15:00Z"}}
+
+## Routes
+
+The roles are `engineer`, `owner`, `manager` and `admin`, and each may also do what those before it
+may. Every route but `GET /healthz` needs a bearer token.
+
+| Route | Who | What it does |
+|-|-|-|
+| `POST /accounts` | Admin | Adds an account, from `name` and `role` |
+| `POST /accounts/:id/token` | Admin | Returns a new token, and ends the last one |
+| `PUT /services/:name` | Any owner adds one. Its owner or a manager changes it | Records `protected`, `restart_minutes` and `needs`. Every group has to be met, and one with no `at_least` needs all its members |
+| `PUT /services/:name/owner` | Manager | Hands it to `owner_id` |
+| `DELETE /services/:name` | Its owner, or a manager | Deletes it, unless another service or an open window needs it |
+| `GET /services`, `GET /services/:name` | Any role | Shows services |
+| `POST /windows` | Any role | Requests a window, from `title`, `services`, `starts_at` and `ends_at` |
+| `GET /windows`, `GET /windows/:id` | Any role | Shows windows. Filter by `status`, `service`, `from` and `until` |
+| `GET /windows/:id/assessment` | Any role | Says what it would do beside the approved windows. `verdict` is `safe`, `clash` or `too_late`. `next_safe_slot` is null if it causes an outage by itself |
+| `GET /clashes` | Any role | Says what would happen if every request were approved. Narrow it by `from` and `until` |
+| `POST /windows/:id/approve` | Manager | Approves it, or replies 409 with the assessment |
+| `POST /windows/:id/reject` | Manager | Rejects a request, or takes back an approval before it begins |
+| `POST /windows/:id/cancel` | Its requester, or a manager | Calls off a request, or an approved window before it begins |
+| `POST /windows/:id/finish` | Its requester, or a manager | Ends a window that's under way. Restarts still follow |
+
+The lists of services and windows have up to 100 `items`, and a `next` to pass as `after`. A failure
+has an `error`, and may have a `code`, and the `field` or `services` at fault. To retry a request for
+a window safely, send an `Idempotency-Key`. NOTES.md has the smaller rules, and the open questions.
+
+## What's proved and what's tested
+
+These are **proved** for any services and windows, once they've been loaded and put in layers.
+src/core/rules.stet has the minute-by-minute meaning of "down" that they rest on.
+
+- The check for an approval passes exactly when the window's start hasn't passed, and no protected
+  service would be down from now on. The same test of outages decides on a change to a service.
+- The services at risk are exactly the protected ones that would be down. Each one's total is the
+  number of minutes in which it's down, so none is counted twice.
+- The responsible windows cause the whole of their outage by themselves. Leave out any one, and
+  the rest of them don't cause its first minute.
+- The next safe slot adds no outage, and every earlier start, from the requested one on, has one.
+  If no slot is found, no start is safe.
+- The checks on who may change a service or end a window let in just its owner or requester, and
+  managers. Only a manager passes the check for lifting a protection.
+
+These are **only tested**: loading the right rows, putting services in layers and refusing cycles,
+acting on each check, converting times, writing replies, each route's role, that a service's listed
+outages cover all of its downtime, and that the searches end. Requests that race are kept apart by
+serializable transactions, which is tested with lost replies and with two real copies. The whole
+server is also compared with a separate simulation on generated estates. Inputs and arithmetic
+overflow are **checked at run time**.
+
+With 5,000 services and 10,000 approved windows, an approval took 20 ms, and a refusal with 1,000
+services at risk 80 ms. The slowest report tried, a slot behind 10,000 windows in a row, took 5 s.
