@@ -48,19 +48,17 @@ pub fn responsible_jobs(
 
   var needed = 0
   while needed < suspects.size {
-    invariant 0 <= needed <= suspects.size
-    invariant every job in suspects { jobs.has(job) }
+    // The suspects still cause the outage, and each of the first `needed` has a part in it.
     invariant is_down(catalog, suspects, service, minute)
+    invariant every job in suspects { jobs.has(job) }
     invariant every at in 0..needed { not is_down(catalog, suspects.without(at), service, minute) }
 
     var others = copy suspects
     _ = others.remove(needed)
-    prove others == suspects.without(needed)
     if downtime_at(catalog, others, scope, service, minute) is none {
       needed += 1
     } else {
       prove every at in 0..needed { not is_down(catalog, others.without(at), service, minute) } by {
-        prove every job in others.without(at) { suspects.without(at).has(job) }
         same_work_same_outage(
           catalog,
           suspects.without(at),
@@ -97,9 +95,6 @@ pub fn downtime_at(
   }
 
   down = downtimes(catalog, jobs, scope)
-  prove every other: Int {
-    (depth(down[service], other) > 0) == is_down(catalog, jobs, service, other)
-  }
 
   down[service].first_where(span => span.start <= minute < span.end)
 }

@@ -28,15 +28,6 @@ pub fn with_support(catalog: Catalog, wanted: [Bool]) -> List<Bool> {
 
   var scope = copy wanted
   for service in reverse 0..wanted.size {
-    invariant scope.size == wanted.size
-    invariant every other in 0..wanted.size {
-      if wanted[other] { scope[other] }
-    }
-
-    invariant every other in service..wanted.size {
-      if scope[other] { includes_members(scope, catalog.services[other].needs) }
-    }
-
     if scope[service] { add_members(edit scope, catalog.services[service].needs) }
   }
 
@@ -79,9 +70,6 @@ pub fn downtimes(catalog: Catalog, jobs: [Job], scope: [Bool]) -> List<List<Span
   var down = List<List<Span>>()
   for service in 0..catalog.services.size {
     invariant down.size == service
-    invariant every lower, spans in down {
-      if scope[lower] { is_downtime(spans, catalog, jobs, lower) } else { spans.is_empty() }
-    }
 
     if not scope[service] {
       down.push([])
@@ -108,7 +96,6 @@ fn maintenance_spans(jobs: [Job], service_count: Size) -> List<List<Span>> {
 
   var maintenance = List.filled(service_count, List<Span>())
   for at, job in jobs {
-    invariant maintenance.size == service_count
     invariant every service, spans in maintenance {
       every minute: Int {
         (depth(spans, minute) > 0) == is_in_maintenance(jobs[..at], service, minute)
@@ -117,7 +104,6 @@ fn maintenance_spans(jobs: [Job], service_count: Size) -> List<List<Span>> {
 
     spec before = maintenance
     for done, target in job.services {
-      invariant maintenance.size == service_count
       invariant every service, spans in maintenance {
         every minute: Int {
           (depth(spans, minute) > 0)
@@ -156,15 +142,7 @@ fn with_shortfalls(maintenance: [Span], needs: [Need], down: [List<Span>]) -> Li
   }
 
   var stops = copy maintenance
-  for at, need in needs {
-    invariant every minute: Int {
-      (depth(stops, minute) > 0)
-        == (depth(maintenance, minute) > 0
-          or any done in 0..at { is_short(needs[done], down, minute) })
-    }
-
-    stops.append(shortfalls(need, down))
-  }
+  for need in needs { stops.append(shortfalls(need, down)) }
 
   stops
 }

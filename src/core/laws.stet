@@ -70,8 +70,6 @@ proof fn same_work_same_stop(
     } by {
       same_work_same_outage(catalog, more, fewer, scope, first, last, member, minute)
     }
-
-    no_more_working(catalog, service, need.members, fewer, minute, more, minute)
   }
 }
 
@@ -113,7 +111,6 @@ pub proof fn delay_keeps_outage(
   long_ago = minute - catalog.longest_recovery
   since = minute - catalog.services[service].restart_minutes
   if is_down(catalog, others, service, minute) {
-    prove is_down(catalog, others, service, then)
     same_work_same_outage(catalog, others + [later], others, scope, long_ago, then, service, then)
   } else {
     // The job has a part in whatever stopped the service, so that stop moves along with it.
@@ -122,12 +119,10 @@ pub proof fn delay_keeps_outage(
         is_stopped(catalog, others + [later], service, max(stop, later.span.start))
       }
     } by {
-      prove not is_stopped(catalog, others, service, stop)
       if stop < job.span.start {
         same_work_same_stop(catalog, others, others + [job], scope, long_ago, stop, service, stop)
       }
 
-      prove stop >= job.span.start
       moved = max(stop, later.span.start)
       prove every need in catalog.services[service].needs {
         if is_unmet(catalog, others + [job], service, need, stop) {
@@ -141,46 +136,7 @@ pub proof fn delay_keeps_outage(
         } by {
           delay_keeps_outage(catalog, others, job, later, scope, member, stop)
         }
-
-        no_more_working(
-          catalog,
-          service,
-          need.members,
-          others + [job],
-          stop,
-          others + [later],
-          moved,
-        )
       }
     }
-  }
-}
-
-proof fn no_more_working(
-  catalog: Catalog,
-  service: Size,
-  members: [Size],
-  jobs: [Job],
-  minute: Int,
-  other_jobs: [Job],
-  other_minute: Int,
-) {
-  require every member in members {
-    if is_down(catalog, jobs, member, minute) { is_down(catalog, other_jobs, member, other_minute) }
-  }
-
-  claim working(catalog, other_jobs, service, members, other_minute)
-    <= working(catalog, jobs, service, members, minute)
-
-  if members.size > 0 {
-    no_more_working(
-      catalog,
-      service,
-      members[..members.size - 1],
-      jobs,
-      minute,
-      other_jobs,
-      other_minute,
-    )
   }
 }

@@ -60,19 +60,9 @@ pub fn risks_in(catalog: Catalog, jobs: [Job], period: Span) -> List<Risk> {
       is_at_risk(catalog, jobs, risk.service, period) and is_accurate(risk, catalog, jobs, period)
     }
 
-    invariant every done in 0..service {
-      if is_at_risk(catalog, jobs, done, period) {
-        any risk in risks { risk.service == done }
-      }
-    }
-
     if not catalog.services[service].protected { continue }
-    prove is_downtime(spans, catalog, jobs, service)
     if first_minute(spans, period.start) is some(first) and first < period.end {
-      prove is_at_risk(catalog, jobs, service, period)
       risks.push(explain(catalog, jobs, service, spans, period))
-    } else {
-      prove not is_at_risk(catalog, jobs, service, period)
     }
   }
 
@@ -86,11 +76,11 @@ fn explain(catalog: Catalog, jobs: [Job], service: Size, down: [Span], period: S
   scope = support_of(catalog, service)
   var outages = List<Outage>(), minutes = 0, done = period.start
   while first_minute(down, done) is some(start) and start < period.end {
-    invariant period.start <= done <= period.end
     invariant minutes == minutes_down(catalog, jobs, service, period.start, done)
-    invariant every outage in outages { is_explained(outage, catalog, jobs, service) }
 
     outage = outage_from(catalog, jobs, scope, service, Span { start, end: period.end })
+
+    // The service is up until the outage starts, and then down for all of it.
     proof count_stretch(catalog, jobs, service, period.start, done, start, false)
     proof count_stretch(catalog, jobs, service, period.start, start, outage.span.end, true)
     minutes += outage.span.minutes()
@@ -162,6 +152,5 @@ proof fn count_stretch(
 
   if start < end {
     count_stretch(catalog, jobs, service, origin, start, end - 1, is_out)
-    prove is_down(catalog, jobs, service, end - 1) == is_out
   }
 }

@@ -31,7 +31,7 @@ pub fn next_safe_slot(catalog: Catalog, approved: [Job], job: Job) -> Span? {
   scope = protected_scope(catalog)
   var span = job.span, last_at_risk: Size? = none
   loop {
-    invariant is_delayed(Job { ..job, span }, job)
+    // Every start that has been skipped would cause an outage.
     invariant clashes_until(catalog, approved, job, span.start)
 
     moved = Job { ..copy job, span }
@@ -91,7 +91,6 @@ fn first_clash(catalog: Catalog, approved: [Job], scope: [Bool], job: Job) -> Cl
   last = job.span.end + catalog.longest_recovery
   var nearby = approved.filter(other => other.span.start <= last and first < other.span.end)
   nearby.push(job)
-  prove laws.has_same_work(nearby, approved + [job], scope, first, last)
 
   (service, minute) = first_outage(
     catalog,
@@ -108,7 +107,6 @@ fn first_clash(catalog: Catalog, approved: [Job], scope: [Bool], job: Job) -> Cl
   support = support_of(catalog, service)
   culprits = responsible_jobs(catalog, nearby, support, service, minute)
   others = culprits.filter(other => other != job)
-  prove every culprit in culprits { (others + [job]).has(culprit) }
   proof same_work_same_outage(
     catalog,
     others + [job],

@@ -26,7 +26,6 @@ pub fn covered_by_at_least(count: Int, spans: [Span]) -> List<Span> {
   } by {
     depth_from_edges(spans, minute)
     passed_in_any_order(starts, spans.map(span => span.start), minute)
-    passed_in_any_order(ends, spans.map(span => span.end), minute)
   }
 
   // From ends[i - 1] to ends[i], exactly i spans have ended. So there are enough once i + count
@@ -98,11 +97,5 @@ proof fn passed_in_order(edges: [Int], at: Int, minute: Int) {
 
   claim (edges[at] <= minute) == (at < passed(edges, minute))
 
-  prove passed(edges, minute) == passed(edges[..at], minute) + passed(edges[at..], minute)
-
-  if edges[at] <= minute {
-    prove passed(edges[..at], minute) == at
-  } else {
-    prove passed(edges[at..], minute) == 0
-  }
+  if edges[at] <= minute { prove passed(edges[..at], minute) == at }
 }
