@@ -15,11 +15,11 @@ pub fn Work.job(self, catalog: Catalog) -> Job {
   Job { id: @id, services, span: Span { start: @start, end: @end } }
 }
 
-// Every generated estate has recovered by this minute.
-pub const horizon = 100
-
-// Returns the services that are down in each minute up to the horizon.
+// Returns the services that are down in each minute, until all of them have recovered, and for at
+// least 100 minutes.
 pub fn run(definitions: [Definition], plan: [Work]) -> List<Set<Text>> {
+  last_end = plan.map(work => work.end).max() else 0
+  horizon = max(100, last_end + definitions.sum(service => service.restart_minutes))
   var history = List<Set<Text>>(), timers = List.filled(definitions.size, 0)
   for minute in 0..horizon {
     var stopped = Set<Text>(), down = Set<Text>()
@@ -57,7 +57,7 @@ data WorkSeed { service: Few, second_service: Few?, start: Start, length: Few }
 // Three servers, and three services that each need some of those before them.
 pub data Estate { server_restarts: [Few; 3], services: [ServiceSeed; 3], works: [WorkSeed; 6] }
 
-fn name(number: Int) -> Name { "s{number}" }
+pub fn name(number: Int) -> Name { "s{number}" }
 
 fn GroupSeed.group(self, below: Int) -> Group {
   var members = List<Name>()
@@ -98,29 +98,35 @@ pub fn Estate.plan(self) -> List<Work> {
   plan
 }
 
-// Has an entry for each protected service that's ever down.
-pub fn outage_minutes(definitions: [Definition], plan: [Work]) -> Map<Text, Int> {
+// Has an entry for each protected service that's down at `from` or later.
+pub fn outage_minutes(definitions: [Definition], plan: [Work], from: Int = 0) -> Map<Text, Int> {
   var totals = Map<Text, Int>()
-  for down in run(definitions, plan) {
+  for minute, down in run(definitions, plan) {
     for service in definitions {
-      if service.protected and down.has(service.name) { totals.increment(service.name) }
+      if minute >= from and service.protected and down.has(service.name) {
+        totals.increment(service.name)
+      }
     }
   }
 
   totals
 }
 
-pub fn is_harmless(definitions: [Definition], plan: [Work]) -> Bool {
-  outage_minutes(definitions, plan).is_empty()
+pub fn is_harmless(definitions: [Definition], plan: [Work], from: Int = 0) -> Bool {
+  outage_minutes(definitions, plan, from).is_empty()
 }
 
-// Generated work ends by minute 41, and four layers take 20 minutes to restart at most.
-pub fn first_safe_start(definitions: [Definition], approved: [Work], wanted: Work) -> Int? {
+pub fn first_safe_start(
+  definitions: [Definition],
+  approved: [Work],
+  wanted: Work,
+  from: Int = 0,
+) -> Int? {
   if not is_harmless(definitions, [wanted]) { return none }
-  for start in wanted.start..=61 {
+  for start in wanted.start..1000 {
     var plan = copy approved
     plan.push(Work { ..wanted, start, end: start + wanted.end - wanted.start })
-    if is_harmless(definitions, plan) { return start }
+    if is_harmless(definitions, plan, from) { return start }
   }
 
   panic("harmless work fits after all the rest")

@@ -1,0 +1,121 @@
+// Whole histories of calls, in which the server has to agree with the simulation after every step.
+import keys
+import random
+import server/scenarios
+import ./core/catalog { Definition, Group, Name }
+import ./core/model { Estate }
+import ./core/samples { all_of, any_of, business, system }
+import ./office { Office }
+import ./scene { with_server }
+
+with scenarios
+with Keys, keys.KeyChecks = scene.test_keys()
+
+// An estate has s0 to s5, so s6 is unknown until a step records it.
+const name_count = 7
+
+fn some_service(edit rng: random.Rng) -> Name {
+  model.name(if rng.below(4) == 0 { rng.below(name_count) } else { rng.below(3) })
+}
+
+// Its members are mostly in lower layers, so that only some changes make a cycle.
+fn some_definition(edit rng: random.Rng) -> Definition {
+  number = rng.below(name_count)
+  below = if rng.below(5) == 0 { name_count } else { number }
+  var needs = List<Group>()
+  for _ in 0..min(rng.below(3), below) {
+    var members = List<Name>()
+    for _ in 0..3 { members.push_unique(model.name(rng.below(below))) }
+    at_least = rng.below(members.size + 1)
+    needs.push(if at_least == 0 { all_of(members) } else { any_of(at_least, members) })
+  }
+
+  protected = rng.below(10) < number
+  Definition { name: model.name(number), protected, restart_minutes: rng.below(6), needs }
+}
+
+fn request_some_work(edit office: Office, edit rng: random.Rng) {
+  var services: List<Name> = [some_service(edit rng)]
+  if rng.below(5) == 0 { services.push(some_service(edit rng)) }
+  office.request(services, delay: rng.below(10) - 1, length: 1 + rng.below(10))
+}
+
+fn take_step(edit office: Office, edit rng: random.Rng) {
+  count = office.window_count()
+  if count == 0 { return request_some_work(edit office, edit rng) }
+  recent = count - 1 - rng.below(min(count, 4))
+  match rng.below(20) {
+    0..=4 => {
+      request_some_work(edit office, edit rng)
+      office.approve(office.window_count() - 1)
+    }
+    5 => request_some_work(edit office, edit rng)
+    6 => office.approve(rng.below(count))
+    7 => office.withdraw(recent, if rng.below(2) == 0 { "cancel" } else { "reject" })
+    8 | 9 => office.finish(recent)
+    10 => office.list_clashes()
+    11 => office.list_clashes((rng.below(8) - 3, rng.below(16) - 1))
+    12..=14 => office.record(some_definition(edit rng))
+    15 => office.delete(model.name(name_count - 1 - rng.below(1 + rng.below(name_count))))
+    else => office.pass(1 + rng.below(6))
+  }
+}
+
+// The steps come from a seed, since a generated list is seldom long enough to fill a calendar.
+test "a generated history agrees with the simulation" (estate: Estate, seed: u64) {
+  set_time_limit(120s)
+  with_server(() => {
+    var office = Office(), rng = random.new(seed)
+    for _, service in reverse estate.definitions() { office.record(service) }
+    for _ in 0..40 {
+      take_step(edit office, edit rng)
+      office.check_saved()
+    }
+  })
+}
+
+fn shop_office() -> Office {
+  var office = Office()
+  for at in [4, 3, 2, 1, 0] { office.record(samples.shop()[at]) }
+  office
+}
+
+test "a window that has ended counts until the last layer has restarted, and no longer" {
+  with_server(() => {
+    var office = shop_office()
+    office.request(["switch"], delay: 0, length: 1)
+    office.approve(0)
+    office.pass(15)
+    office.request(["web-1"], delay: 0, length: 5)
+    expect office.assess(1) == "clash"
+    office.pass(1)
+    office.request(["web-1"], delay: 0, length: 5)
+    office.approve(2)
+
+    // With one more minute to restart, the switch's old window matters again.
+    office.record(system("switch", 11))
+    expect office.services.has(system("switch", 10))
+    office.check_saved()
+  })
+}
+
+test "a service that's deleted and recorded again still has its restart to finish" {
+  with_server(() => {
+    var office = shop_office()
+    office.record(system("cache", 10))
+    office.request(["cache", "web-1"], delay: 0, length: 2)
+    office.approve(0)
+    office.pass(2)
+    office.delete("cache")
+
+    // The rest of that window still counts.
+    office.request(["web-2"], delay: 0, length: 5)
+    expect office.assess(1) == "clash"
+    office.record(business("cache", 10))
+    expect office.services.size == 5
+    office.pass(10)
+    office.record(business("cache", 10))
+    expect office.services.size == 6
+    office.check_saved()
+  })
+}
