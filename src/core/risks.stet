@@ -3,7 +3,7 @@ import ./blame { downtime_at, is_responsible, responsible_jobs, support_of }
 import ./catalog { Catalog }
 import ./downtime { downtimes, is_downtime, protected_scope }
 import ./laws
-import ./rules { Job, is_down }
+import ./rules { Job, is_down, is_safe }
 import ./spans { Span, depth, first_minute }
 
 // The culprits keep a service down for the whole span.
@@ -31,9 +31,33 @@ spec fn is_explained(outage: Outage, catalog: Catalog, jobs: [Job], service: Siz
   }
 }
 
-spec fn is_accurate(risk: Risk, catalog: Catalog, jobs: [Job], period: Span) -> Bool {
+// Each one ends before the next starts, or just as it does, and all of them are in the period.
+spec fn are_in_order(outages: [Outage], start: Int, end: Int) -> Bool {
+  every at, outage in outages {
+    start <= outage.span.start
+      and outage.span.end <= end
+      and every later in at + 1..outages.size { outage.span.end <= outages[later].span.start }
+  }
+}
+
+spec fn is_listed(outages: [Outage], minute: Int) -> Bool {
+  any outage in outages { outage.span.start <= minute < outage.span.end }
+}
+
+spec fn total_minutes(outages: [Outage]) -> Int {
+  outages.sum(outage => outage.span.end - outage.span.start)
+}
+
+pub spec fn is_accurate(risk: Risk, catalog: Catalog, jobs: [Job], period: Span) -> Bool {
   risk.minutes == minutes_down(catalog, jobs, risk.service, period.start, period.end)
+    and risk.minutes == total_minutes(risk.outages)
+    and are_in_order(risk.outages, period.start, period.end)
     and every outage in risk.outages { is_explained(outage, catalog, jobs, risk.service) }
+    and every minute: Int {
+      if period.start <= minute < period.end {
+        is_listed(risk.outages, minute) == is_down(catalog, jobs, risk.service, minute)
+      }
+    }
 }
 
 spec fn is_at_risk(catalog: Catalog, jobs: [Job], service: Size, period: Span) -> Bool {
@@ -51,6 +75,16 @@ pub fn risks_in(catalog: Catalog, jobs: [Job], period: Span) -> List<Risk> {
     if is_at_risk(catalog, jobs, service, period) {
       any risk in result { risk.service == service }
     }
+  }
+
+  // No service is listed twice.
+  claim every at, risk in result {
+    every later in at + 1..result.size { risk.service < result[later].service }
+  }
+
+  // With no end to the period, an empty list means just what an approval asks for.
+  claim if period.end == Int.max_value() {
+    result.is_empty() == is_safe(catalog, jobs, period.start)
   }
 
   down = downtimes(catalog, jobs, protected_scope(catalog))
@@ -77,6 +111,12 @@ fn explain(catalog: Catalog, jobs: [Job], service: Size, down: [Span], period: S
   var outages = List<Outage>(), minutes = 0, done = period.start
   while first_minute(down, done) is some(start) and start < period.end {
     invariant minutes == minutes_down(catalog, jobs, service, period.start, done)
+    invariant minutes == total_minutes(outages) and are_in_order(outages, period.start, done)
+    invariant every minute: Int {
+      if period.start <= minute < done {
+        is_listed(outages, minute) == is_down(catalog, jobs, service, minute)
+      }
+    }
 
     outage = outage_from(catalog, jobs, scope, service, Span { start, end: period.end })
 
