@@ -35,7 +35,8 @@ pub type Catalog {
   positions: Map<Text, Size> = Map(),
 }
   claim @recovery.size == @services.size
-  claim every _, position in @positions { position < @services.size }
+  claim every name, at in @positions { at < @services.size and @services[at].name == name }
+  claim every at, service in @services { @positions.get(service.name) == at }
   claim every at, service in @services {
     service.restart_minutes <= @recovery[at] <= @longest_recovery and every need in service.needs {
       every member in need.members {
@@ -44,10 +45,40 @@ pub type Catalog {
     }
   }
 
+// The need has the group's members, in the same order, and asks for as many of them.
+pub spec fn is_same_need(need: Need, group: Group, layers: [Service]) -> Bool {
+  need.at_least == (group.at_least else group.members.size)
+    and need.members.size == group.members.size
+    and every at, member in need.members {
+      member < layers.size and layers[member].name == group.members[at]
+    }
+}
+
+pub spec fn is_same_service(service: Service, definition: Definition, layers: [Service]) -> Bool {
+  service.name == definition.name
+    and service.protected == definition.protected
+    and service.restart_minutes == definition.restart_minutes
+    and service.needs.size == definition.needs.size
+    and every at, need in service.needs { is_same_need(need, definition.needs[at], layers) }
+}
+
+// The layers have each service just as it was recorded, and no other.
+pub spec fn is_layering(catalog: Catalog, definitions: [Definition]) -> Bool {
+  layers = catalog.services
+  every definition in definitions {
+    any service in layers { is_same_service(service, definition, layers) }
+  }
+    and every service in layers {
+      any definition in definitions { is_same_service(service, definition, layers) }
+    }
+}
+
 pub type Flaw = unknown_service(Text) | cycle(List<Text>)
 
 // Fails with a Flaw if a member isn't defined, or a service needs itself through any layers.
 pub fn Catalog.of(definitions: [Definition]) -> Catalog {
+  claim if succeeds { is_layering(result, definitions) }
+
   var numbers = Map<Text, Int>()
   for number, definition in definitions { numbers[definition.name] = number }
 
@@ -60,11 +91,22 @@ pub fn Catalog.of(definitions: [Definition]) -> Catalog {
   }
 
   var catalog = Catalog {}
-  for number in order { catalog.add(definitions[number]) }
+  for done, number in order {
+    invariant catalog.services.size == done and every at, service in catalog.services {
+      is_same_service(service, definitions[order[at]], catalog.services)
+    }
+
+    catalog.add(definitions[number])
+  }
+
   catalog
 }
 
 fn Catalog.add(edit self, definition: Definition) {
+  require @position(definition.name) is none
+  claim @services.size == old @services.size + 1 and @services.starts_with(old @services)
+  claim is_same_service(@services[@services.size - 1], definition, @services)
+
   needs = definition.needs.map(group => @need_for(group))
   recovery = definition.restart_minutes + @slowest_member(needs)
   Definition { name, protected, restart_minutes, .. } = definition
@@ -76,7 +118,7 @@ fn Catalog.add(edit self, definition: Definition) {
 }
 
 fn Catalog.need_for(self, group: Group) -> Need {
-  claim every member in result.members { member < @services.size }
+  claim is_same_need(result, group, @services)
 
   members = group.members.map(name => @position(name) else panic("members are added first"))
   Need { members, at_least: group.at_least else group.members.size }
@@ -95,4 +137,9 @@ fn Catalog.slowest_member(self, needs: [Need]) -> Size {
   slowest
 }
 
-pub fn Catalog.position(self, name: Str) -> Size? { @positions.get(name) }
+pub fn Catalog.position(self, name: Str) -> Size? {
+  claim every at, service in @services { (result == at) == (service.name == name) }
+  claim if result is some(at) { at < @services.size }
+
+  @positions.get(name)
+}
