@@ -13,8 +13,23 @@ fn is_whole_minute(timestamp: Timestamp) -> Bool {
 }
 
 // Returns the minute that this time falls in.
-pub fn of(timestamp: Timestamp) -> Int { timestamp.to_parts().0.floor_div(60) }
+pub fn of(timestamp: Timestamp) -> Int {
+  claim never panics
+  claim result * 60 <= timestamp.to_parts().0 < result * 60 + 60
+
+  timestamp.to_parts().0.floor_div(60)
+}
 
 pub fn now() -> Int { of(Timestamp.of(Clock.now())) }
 
-pub fn timestamp(minute: Int) -> Timestamp { Timestamp.of(Moment.from_seconds(minute * 60)) }
+// A Timestamp has the years 0 to 9999.
+const first_minute = -1_036_120_320
+const last_minute = 4_223_371_679
+
+// Returns the start of this minute, or the nearest time that can be written.
+pub fn timestamp(minute: Int) -> Timestamp {
+  claim if first_minute <= minute <= last_minute { result.to_parts() == (minute * 60, 0) }
+  claim of(result) == minute.clamp(first_minute, last_minute)
+
+  Timestamp.of(Moment.from_seconds(minute * 60))
+}

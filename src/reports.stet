@@ -25,7 +25,8 @@ pub fn clashes(calendar: Calendar, period: Span) -> Clashes {
     for outage in service.outages { blamed.extend(outage.responsible_windows) }
   }
 
-  Clashes { at_risk, windows: blamed.keys().sorted().map(id => calendar.window(id)) }
+  windows = calendar.windows.filter(window => blamed.has(window.id.value))
+  Clashes { at_risk, windows: windows.sorted_by(window => window.id.value) }
 }
 
 fn describe(calendar: Calendar, risk: Risk) -> ServiceAtRisk {
