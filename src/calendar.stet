@@ -1,19 +1,24 @@
 // The stored windows that still matter, in core/'s terms.
+import time { Timestamp }
 import server/db { Tx }
 import ./access { User }
-import ./core/catalog { Catalog }
-import ./core/rules { Job }
+import ./core/catalog { Catalog, Definition, is_layering }
+import ./core/downtime { keeps_protected_up }
+import ./core/rules { Job, is_safe }
 import ./core/spans { Span }
 import ./minutes
+import ./records { is_recent_part, keeps_rule_one }
 import ./windows { Window }
 
-// There's a job for each window, in the same order.
+// There's a job for each window, in the same order. Windows that had ended by `since` are left out.
 pub type Calendar {
   pub readonly catalog: Catalog,
   pub readonly now: Int,
+  pub readonly since: Timestamp,
   pub readonly windows: List<Window> = [],
   pub readonly jobs: List<Job> = [],
 }
+  claim minutes.of(@since) <= max(@now - @catalog.longest_recovery, minutes.first_minute)
   claim @jobs.size == @windows.size
   claim every at, job in @jobs { is_job_for(job, @windows[at], @catalog) }
 
@@ -30,15 +35,48 @@ pub spec fn is_job_for(job: Job, window: Window, catalog: Catalog) -> Bool {
 // Loads the approved windows, including any that ended so lately that a service may be restarting.
 pub fn Calendar.load(user: User, edit tx: Tx, take catalog: Catalog) -> Calendar {
   now = minutes.now()
-  approved = tx.all<Window>("""
-    select * from {access.windows(user)}
-    where status = 'approved' and ends_at > {minutes.timestamp(now - catalog.longest_recovery)}
-    order by id
-    """)
-
-  var calendar = Calendar { catalog, now }
+  since = minutes.timestamp(now - catalog.longest_recovery)
+  approved = windows.load_approved(user, edit tx, since)
+  var calendar = Calendar { catalog, now, since }
   for window in take approved { calendar.add(window) }
   calendar
+}
+
+// It's what would be loaded if these were all of the saved services and windows.
+pub spec fn Calendar.shows(self, services: [Definition], table: [Window]) -> Bool {
+  is_layering(@catalog, services) and is_recent_part(@windows, table, @since)
+}
+
+pub fn Calendar.is_safe(self) -> Bool {
+  claim result == is_safe(@catalog, @jobs, @now)
+  claim every services: List<Definition>, table: List<Window> {
+    if @shows(services, table) { result == keeps_rule_one(services, table, @now) }
+  } by {
+    recent_windows_decide(self, @jobs, @windows, services, table)
+  }
+
+  keeps_protected_up(@catalog, @jobs, @now)
+}
+
+pub fn Calendar.can_approve(self, window: Window) -> Bool {
+  claim result
+    == (window.span().start >= @now and is_safe(@catalog, @jobs + [@job_for(window)], @now))
+
+  spec approved = Window { ..window, status: :approved }
+  claim every services: List<Definition>, table: List<Window> {
+    if @shows(services, table) {
+      result
+        == (minutes.of(window.starts_at) >= @now
+          and keeps_rule_one(services, table + [approved], @now))
+    }
+  } by {
+    jobs = @jobs + [@job_for(window)]
+    recent_windows_decide(self, jobs, @windows + [approved], services, table + [approved])
+  }
+
+  var all = copy @jobs
+  all.push(@job_for(window))
+  window.span().start >= @now and keeps_protected_up(@catalog, all, @now)
 }
 
 // Supposes that every request goes ahead, apart from those that it's too late to approve.
@@ -68,3 +106,28 @@ pub fn Calendar.job_for(self, window: Window) -> Job {
 }
 
 pub fn Calendar.future(self) -> Span { Span { start: @now, end: Int.max_value() } }
+
+// The windows that were left unloaded can't matter from now on, whatever they are.
+proof fn recent_windows_decide(
+  calendar: Calendar,
+  jobs: [Job],
+  loaded: [Window],
+  services: [Definition],
+  table: [Window],
+) {
+  catalog = calendar.catalog
+
+  require is_layering(catalog, services), is_recent_part(loaded, table, calendar.since)
+  require jobs.size == loaded.size, every at, job in jobs { is_job_for(job, loaded[at], catalog) }
+
+  claim is_safe(catalog, jobs, calendar.now) == keeps_rule_one(services, table, calendar.now)
+
+  approved = table.filter(window => window.status == :approved)
+  first = calendar.now - catalog.longest_recovery
+  prove records.is_same_work(catalog, jobs, loaded, first)
+  prove every window in approved {
+    if max(first, minutes.of(window.starts_at)) < minutes.of(window.ends_at) { loaded.has(window) }
+  }
+
+  records.layers_decide(catalog, jobs, services, approved, calendar.now)
+}

@@ -23,7 +23,7 @@ pub fn of(timestamp: Timestamp) -> Int {
 pub fn now() -> Int { of(Timestamp.of(Clock.now())) }
 
 // A Timestamp has the years 0 to 9999.
-const first_minute = -1_036_120_320
+pub const first_minute = -1_036_120_320
 const last_minute = 4_223_371_679
 
 // Returns the start of this minute, or the nearest time that can be written.

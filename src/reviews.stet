@@ -7,8 +7,6 @@ import server/row_ids { Id }
 import server/verbs { Verbs }
 import ./access { Manager, User, Windows }
 import ./calendar { Calendar }
-import ./core/downtime { keeps_protected_up }
-import ./core/rules { is_safe }
 import ./core/spans { Span }
 import ./failures
 import ./minutes { WholeMinute }
@@ -78,22 +76,12 @@ fn decide(manager: Manager, edit tx: Tx, id: Id<Windows>) -> Decision {
   }
 
   calendar = load_calendar(manager.caller, edit tx)
-  if not can_approve(calendar, window) { return :refused(window, calendar) }
+  if not calendar.can_approve(window) { return :refused(window, calendar) }
   :approved(save_approval(manager, edit tx, calendar, window))
 }
 
-fn can_approve(calendar: Calendar, window: Window) -> Bool {
-  claim result
-    == (window.span().start >= calendar.now
-      and is_safe(calendar.catalog, calendar.jobs + [calendar.job_for(window)], calendar.now))
-
-  var jobs = copy calendar.jobs
-  jobs.push(calendar.job_for(window))
-  window.span().start >= calendar.now and keeps_protected_up(calendar.catalog, jobs, calendar.now)
-}
-
 fn save_approval(manager: Manager, edit tx: Tx, calendar: Calendar, window: Window) -> Window {
-  proved require can_approve(calendar, window)
+  proved require calendar.can_approve(window)
 
   approved = Window { ..window, status: :approved, decided_by: access.account_id(manager.caller) }
   tx.save(access.windows_to_decide(manager), window, approved)

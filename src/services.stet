@@ -9,7 +9,6 @@ import server/verbs { Verbs }
 import ./access { Manager, SystemOwner, User }
 import ./calendar { Calendar }
 import ./core/catalog { Catalog, Definition, Group, Name }
-import ./core/downtime { keeps_protected_up }
 import ./failures
 import ./reports
 
@@ -107,9 +106,7 @@ fn try_to_record(by: SystemOwner, edit tx: Tx, name: Name, description: Descript
   definitions.push(service.definition())
 
   calendar = Calendar.load(by.caller, edit tx, checked_catalog(definitions))
-  if not keeps_protected_up(calendar.catalog, calendar.jobs, calendar.now) {
-    return :refused(calendar)
-  }
+  if not calendar.is_safe() { return :refused(calendar) }
 
   if existing is some(before) {
     tx.save(rows, before, service)

@@ -46,6 +46,15 @@ pub fn find(user: User, edit tx: Tx, id: Id<Windows>) -> Window {
   error.found(tx.find<Window>(access.windows(user), id))
 }
 
+// Returns the approved windows that end after this time.
+pub fn load_approved(user: User, edit tx: Tx, since: Timestamp) -> List<Window> {
+  tx.all<Window>("""
+    select * from {access.windows(user)}
+    where status = 'approved' and ends_at > {since}
+    order by id
+    """)
+}
+
 data Filter is http.Query {
   status: Status?,
   service: Name?,

@@ -1,0 +1,266 @@
+// Rule 1, stated of the rows as they're saved: services by name, and windows by their times. These
+// definitions never run. The lemmas show that core/, with its layers and jobs, agrees with them.
+import time { Timestamp }
+import ./core/catalog { Catalog, Definition, Name, is_layering, is_same_service }
+import ./core/rules { Job }
+import ./minutes
+import ./windows { Window }
+
+// From the minute `now` on, the approved windows never take a protected service down.
+pub spec fn keeps_rule_one(services: [Definition], table: [Window], now: Int) -> Bool {
+  stays_up(services, table.filter(window => window.status == :approved), now)
+}
+
+// No protected service is down from `from` on, if all of these windows go ahead.
+pub spec fn stays_up(services: [Definition], windows: [Window], from: Int) -> Bool {
+  every service in services {
+    every minute: Int, layers: Int {
+      if service.protected and minute >= from {
+        not is_down(services, windows, service.name, minute, layers)
+      }
+    }
+  }
+}
+
+// A service is down while it's stopped, and then for as long as it takes to restart. This only
+// follows what it needs through so many `layers`, and the rule is about any number of those.
+pub spec fn is_down(
+  services: [Definition],
+  windows: [Window],
+  name: Str,
+  minute: Int,
+  layers: Int,
+) -> Bool {
+  decreases (layers, 0, 0)
+
+  layers > 0 and any service in services {
+    service.name == name and any earlier: Int {
+      minute - service.restart_minutes <= earlier <= minute
+        and is_stopped(services, windows, service, earlier, layers - 1)
+    }
+  }
+}
+
+spec fn is_stopped(
+  services: [Definition],
+  windows: [Window],
+  service: Definition,
+  minute: Int,
+  layers: Int,
+) -> Bool {
+  decreases (layers, 2, 0)
+
+  is_in_maintenance(windows, service.name, minute) or any group in service.needs {
+    working(services, windows, group.members, minute, layers)
+      < (group.at_least else group.members.size)
+  }
+}
+
+// Counts the members that aren't down, for any reason.
+spec fn working(
+  services: [Definition],
+  windows: [Window],
+  members: [Name],
+  minute: Int,
+  layers: Int,
+) -> Int {
+  decreases (layers, 1, members.size)
+
+  last = members.last() else return 0
+  working(services, windows, members[..members.size - 1], minute, layers)
+    + Int(not is_down(services, windows, last, minute, layers))
+}
+
+pub spec fn is_in_maintenance(windows: [Window], name: Str, minute: Int) -> Bool {
+  any window in windows {
+    window.services.has(name)
+      and minutes.of(window.starts_at) <= minute < minutes.of(window.ends_at)
+  }
+}
+
+// These are the table's approved windows, less any that ended by the time `since`.
+pub spec fn is_recent_part(loaded: [Window], table: [Window], since: Timestamp) -> Bool {
+  every window in loaded { window.status == :approved and table.has(window) }
+    and every window in table {
+      if window.status == :approved and window.ends_at > since { loaded.has(window) }
+    }
+}
+
+// ## The layers agree
+
+// From the minute `first` on, the jobs take down just the services that the windows do.
+pub spec fn is_same_work(catalog: Catalog, jobs: [Job], windows: [Window], first: Int) -> Bool {
+  every at, service in catalog.services {
+    every minute: Int {
+      if minute >= first {
+        rules.is_in_maintenance(jobs, at, minute)
+          == is_in_maintenance(windows, service.name, minute)
+      }
+    }
+  }
+}
+
+// Work that ended before the slowest chain of restarts could have begun makes no difference.
+pub proof fn layers_decide(
+  catalog: Catalog,
+  jobs: [Job],
+  services: [Definition],
+  windows: [Window],
+  from: Int,
+) {
+  first = from - catalog.longest_recovery
+
+  require is_layering(catalog, services), is_same_work(catalog, jobs, windows, first)
+
+  claim rules.is_safe(catalog, jobs, from) == stays_up(services, windows, from)
+
+  prove every at, service in catalog.services {
+    every minute: Int, layers: Int {
+      if minute >= from {
+        agrees(
+          is_down(services, windows, service.name, minute, layers),
+          rules.is_down(catalog, jobs, at, minute),
+          layers > at,
+        )
+      }
+    }
+  } by {
+    down_in_both(catalog, jobs, services, windows, first, at, minute, layers)
+  }
+
+  prove every at, service in catalog.services {
+    every minute: Int {
+      if minute >= from and rules.is_down(catalog, jobs, at, minute) {
+        is_down(services, windows, service.name, minute, at + 1)
+      }
+    }
+  } by {
+    down_in_both(catalog, jobs, services, windows, first, at, minute, at + 1)
+  }
+}
+
+// Too few layers can only miss an outage.
+spec fn agrees(by_name: Bool, by_position: Bool, has_all_layers: Bool) -> Bool {
+  if has_all_layers { by_name == by_position } else { not by_name or by_position }
+}
+
+proof fn down_in_both(
+  catalog: Catalog,
+  jobs: [Job],
+  services: [Definition],
+  windows: [Window],
+  first: Int,
+  at: Size,
+  minute: Int,
+  layers: Int,
+) {
+  require is_layering(catalog, services), is_same_work(catalog, jobs, windows, first)
+  require at < catalog.services.size, first + catalog.recovery[at] <= minute
+  decreases (at, 2, 0)
+  claim agrees(
+    is_down(services, windows, catalog.services[at].name, minute, layers),
+    rules.is_down(catalog, jobs, at, minute),
+    layers > at,
+  )
+
+  layer = catalog.services[at]
+  prove every service in services {
+    if service.name == layer.name { is_same_service(layer, service, catalog.services) }
+  }
+
+  prove every service in services {
+    every earlier: Int {
+      if service.name == layer.name and minute - layer.restart_minutes <= earlier {
+        agrees(
+          is_stopped(services, windows, service, earlier, layers - 1),
+          rules.is_stopped(catalog, jobs, at, earlier),
+          layers > at,
+        )
+      }
+    }
+  } by {
+    stopped_in_both(catalog, jobs, services, windows, first, at, service, earlier, layers - 1)
+  }
+}
+
+proof fn stopped_in_both(
+  catalog: Catalog,
+  jobs: [Job],
+  services: [Definition],
+  windows: [Window],
+  first: Int,
+  at: Size,
+  service: Definition,
+  minute: Int,
+  layers: Int,
+) {
+  require is_layering(catalog, services), is_same_work(catalog, jobs, windows, first)
+  require at < catalog.services.size
+  require is_same_service(catalog.services[at], service, catalog.services)
+  require first + catalog.recovery[at] - service.restart_minutes <= minute
+  require Int.min_value() <= minute <= Int.max_value()
+  decreases (at, 1, 0)
+  claim agrees(
+    is_stopped(services, windows, service, minute, layers),
+    rules.is_stopped(catalog, jobs, at, minute),
+    layers >= at,
+  )
+
+  prove every number, need in catalog.services[at].needs {
+    group = service.needs[number]
+    agrees(
+      working(services, windows, group.members, minute, layers) < need.at_least,
+      rules.is_unmet(catalog, jobs, at, need, minute),
+      layers >= at,
+    )
+  } by {
+    names = service.needs[number].members
+    working_in_both(
+      catalog, jobs, services, windows, first, at, need.members, names, minute, layers,
+    )
+  }
+}
+
+proof fn working_in_both(
+  catalog: Catalog,
+  jobs: [Job],
+  services: [Definition],
+  windows: [Window],
+  first: Int,
+  at: Size,
+  members: [Size],
+  names: [Name],
+  minute: Int,
+  layers: Int,
+) {
+  require is_layering(catalog, services), is_same_work(catalog, jobs, windows, first)
+  require at < catalog.services.size, members.size == names.size
+  require every number, member in members {
+    member < at
+      and catalog.services[member].name == names[number]
+      and first + catalog.recovery[member] <= minute
+  }
+
+  decreases (at, 0, members.size)
+
+  by_name = working(services, windows, names, minute, layers)
+  by_position = rules.working(catalog, jobs, at, members, minute)
+  claim by_name >= by_position and (layers < at or by_name == by_position)
+
+  if members.last() is some(last) {
+    rest = members.size - 1
+    down_in_both(catalog, jobs, services, windows, first, last, minute, layers)
+    working_in_both(
+      catalog,
+      jobs,
+      services,
+      windows,
+      first,
+      at,
+      members[..rest],
+      names[..rest],
+      minute,
+      layers,
+    )
+  }
+}
