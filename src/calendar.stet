@@ -34,11 +34,26 @@ pub spec fn is_job_for(job: Job, window: Window, catalog: Catalog) -> Bool {
 
 // Loads the approved windows, including any that ended so lately that a service may be restarting.
 pub fn Calendar.load(user: User, edit tx: Tx, take catalog: Catalog) -> Calendar {
+  claim if succeeds {
+    identical(result.catalog, old catalog)
+      and last minutes.now returned now
+      and last windows.load_approved(_, _, since) returned loaded
+      and result.now == now
+      and result.since == since
+      and result.windows == loaded
+  }
+
   now = minutes.now()
   since = minutes.timestamp(now - catalog.longest_recovery)
   approved = windows.load_approved(user, edit tx, since)
   var calendar = Calendar { catalog, now, since }
-  for window in take approved { calendar.add(window) }
+  spec loaded = approved
+  for at, window in take approved {
+    invariant calendar.windows == loaded[..at]
+
+    calendar.add(window)
+  }
+
   calendar
 }
 
@@ -92,6 +107,9 @@ pub fn Calendar.add_requests(edit self, user: User, edit tx: Tx) {
 
 // Supposes that the window goes ahead. Nothing is saved.
 pub fn Calendar.add(edit self, take window: Window) {
+  claim @windows == old @windows + [old window] and @jobs == old @jobs + [@job_for(old window)]
+  claim identical(@catalog, old @catalog) and @now == old @now and @since == old @since
+
   job = @job_for(window)
   @windows.push(window)
   @jobs.push(job)

@@ -12,9 +12,70 @@ import ./access { Role }
 import ./accounts
 import ./database
 import ./failures
+import ./minutes
+import ./records { is_recent_part, keeps_rule_one }
 import ./reviews
 import ./services
-import ./windows
+import ./windows { Window }
+
+// ## What's saved
+// These claims cover every route, including any that's added later. A check only counts if it's
+// about rows that were loaded in the same transaction, and nothing has made it stale since.
+
+// Only these functions write to the database.
+claim never uses Db.write except [
+  accounts.add_account,
+  accounts.replace_token,
+  reviews.reject,
+  reviews.save_approval,
+  services.delete,
+  services.hand_over,
+  services.save,
+  windows.cancel,
+  windows.finish,
+  windows.request,
+  db.Database.migrate,
+]
+
+// An approval keeps rule 1, whatever else the table holds beside the rows that were loaded.
+claim before reviews.save_approval(_, _, _, window) inside db.transaction {
+  last services.load_all returned recorded
+    and last minutes.now returned now
+    and last windows.load_approved(_, _, since) returned loaded
+    and every table: List<Window> {
+      if is_recent_part(loaded, table, since) {
+        approved = Window { ..window, status: :approved }
+        keeps_rule_one(services.definitions(recorded), table + [approved], now)
+      }
+    }
+}
+
+claim before reviews.save_approval(_, _, _, window) inside db.transaction {
+  last windows.find returned window
+    and after reviews.save_approval(_, _, _, _) returned _ { windows.load_approved called }
+    and not services.save called
+}
+
+// So does a new or changed service.
+claim before services.save(_, _, _, service) inside db.transaction {
+  last services.load_all returned recorded
+    and last minutes.now returned now
+    and last windows.load_approved(_, _, since) returned loaded
+    and every table: List<Window> {
+      if is_recent_part(loaded, table, since) {
+        keeps_rule_one(services.definitions_with(recorded, service), table, now)
+      }
+    }
+}
+
+claim before services.save(_, _, existing, service) inside db.transaction {
+  last services.load_all returned recorded
+    and existing == recorded.first_where(each => each.name == service.name)
+    and after services.save(_, _, _, _) returned _ { services.load_all called }
+    and not reviews.save_approval called
+}
+
+// ## Starting up
 
 fn add_routes(edit router: http.Router<Text>) {
   accounts.add_routes(edit router)

@@ -6,7 +6,7 @@ import server/db { Page, Tx }
 import server/http
 import server/owned
 import server/verbs { Verbs }
-import ./access { Manager, SystemOwner, User }
+import ./access { Manager, Services, SystemOwner, User }
 import ./calendar { Calendar }
 import ./core/catalog { Catalog, Definition, Group, Name }
 import ./failures
@@ -39,13 +39,24 @@ fn Service.definition(self) -> Definition {
   }
 }
 
+pub fn definitions(services: [Service]) -> List<Definition> {
+  services.map(service => service.definition())
+}
+
+// What will be recorded once this service has been saved.
+pub fn definitions_with(services: [Service], changed: Service) -> List<Definition> {
+  var all = services.filter(other => other.name != changed.name).map(other => other.definition())
+  all.push(changed.definition())
+  all
+}
+
 fn load_all(user: User, edit tx: Tx) -> List<Service> {
   tx.all<Service>("select * from {access.services(user)} order by name")
 }
 
 pub fn load_catalog(user: User, edit tx: Tx) -> Catalog {
-  definitions = load_all(user, edit tx).map(service => service.definition())
-  Catalog.of(definitions) catch _ { panic("a flawed catalog is never saved") }
+  services = load_all(user, edit tx)
+  Catalog.of(definitions(services)) catch _ { panic("a flawed catalog is never saved") }
 }
 
 fn list(user: User, paging: owned.Wanted<100>) -> Page<Service> {
@@ -102,23 +113,22 @@ fn try_to_record(by: SystemOwner, edit tx: Tx, name: Name, description: Descript
 
   owner_id = existing?.owner_id else access.account_id(by.caller)
   service = Service { name, owner_id, protected, restart_minutes, needs: json.AsText(needs) }
-  var definitions = services.filter(other => other.name != name).map(other => other.definition())
-  definitions.push(service.definition())
-
-  calendar = Calendar.load(by.caller, edit tx, checked_catalog(definitions))
+  calendar = Calendar.load(by.caller, edit tx, checked_catalog(definitions_with(services, service)))
   if not calendar.is_safe() { return :refused(calendar) }
 
-  if existing is some(before) {
-    tx.save(rows, before, service)
-    :replaced(service)
-  } else {
-    tx.insert(rows, service)
-    :added(service)
-  }
+  save(edit tx, rows, existing, service)
+  if existing is none { :added(service) } else { :replaced(service) }
 }
 
-fn checked_catalog(definitions: [Definition]) -> Catalog {
-  Catalog.of(definitions) catch flaw {
+type Rows = sql.Writable<Services, sql.Everyone>
+
+// main.stet says what has to be true of each call.
+fn save(edit tx: Tx, rows: Rows, existing: Service?, service: Service) {
+  if existing is some(before) { tx.save(rows, before, service) } else { tx.insert(rows, service) }
+}
+
+fn checked_catalog(changed: [Definition]) -> Catalog {
+  Catalog.of(changed) catch flaw {
     fail match flaw {
       :unknown_service(name) => failures.unknown_service(name)
       :cycle(names) => failures.about_services(
