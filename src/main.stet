@@ -26,14 +26,12 @@ import ./windows { Window }
 claim never uses Db.write except [
   accounts.add_account,
   accounts.replace_token,
-  reviews.reject,
   reviews.save_approval,
-  services.delete,
   services.hand_over,
+  services.remove,
   services.save,
-  windows.cancel,
-  windows.finish,
   windows.request,
+  windows.save_reduced,
   db.Database.migrate,
 ]
 
@@ -73,6 +71,26 @@ claim before services.save(_, _, existing, service) inside db.transaction {
     and existing == recorded.first_where(each => each.name == service.name)
     and after services.save(_, _, _, _) returned _ { services.load_all called }
     and not reviews.save_approval called
+}
+
+// Any other change to a window only takes work away, which can't break rule 1.
+claim before windows.save_reduced(_, _, window, reduced) inside db.change {
+  last windows.find returned window and records.is_reduction(reduced, window)
+}
+
+// Work that has begun still counts, up to the end of this minute, so its restarts do too.
+claim before windows.save_reduced(_, _, window, reduced) inside db.change {
+  last minutes.now returned now
+    and if window.status == :approved and minutes.of(window.starts_at) <= now {
+      reduced.status == :approved and minutes.of(reduced.ends_at) > now
+    }
+}
+
+// Nothing needs a service that's deleted, so it can't go on to pass for a working spare.
+claim before services.remove(_, _, service) inside db.change {
+  last services.load_all returned recorded and every other in recorded {
+    every group in other.needs.value { not group.members.has(service.name) }
+  }
 }
 
 // ## Starting up

@@ -86,6 +86,115 @@ pub spec fn is_recent_part(loaded: [Window], table: [Window], since: Timestamp) 
     }
 }
 
+// ## Taking things away
+
+// It's the same work, it ends no later, and it hasn't gained an approval.
+pub spec fn is_reduction(reduced: Window, window: Window) -> Bool {
+  reduced.services == window.services
+    and reduced.starts_at == window.starts_at
+    and minutes.of(reduced.ends_at) <= minutes.of(window.ends_at)
+    and (reduced.status != :approved or window.status == :approved)
+}
+
+// Once rule 1 holds, it goes on holding as time passes, services are deleted, requests are added,
+// and windows are withdrawn or cut short.
+pub proof fn less_keeps_rule_one(
+  services: [Definition],
+  table: [Window],
+  now: Int,
+  later_services: [Definition],
+  later_table: [Window],
+  later: Int,
+) {
+  require keeps_rule_one(services, table, now), later >= now
+  require every service in later_services { services.has(service) }
+  require every reduced in later_table {
+    reduced.status != :approved or any window in table { is_reduction(reduced, window) }
+  }
+
+  claim keeps_rule_one(later_services, later_table, later)
+
+  more = table.filter(window => window.status == :approved)
+  fewer = later_table.filter(window => window.status == :approved)
+  prove is_covered(fewer, more)
+  prove every service in later_services {
+    every minute: Int, layers: Int {
+      if is_down(later_services, fewer, service.name, minute, layers) {
+        is_down(services, more, service.name, minute, layers)
+      }
+    }
+  } by {
+    still_down(later_services, fewer, services, more, service.name, minute, layers)
+  }
+}
+
+spec fn is_covered(fewer: [Window], more: [Window]) -> Bool {
+  every reduced in fewer {
+    any window in more { is_reduction(reduced, window) }
+  }
+}
+
+proof fn still_down(
+  some_services: [Definition],
+  fewer: [Window],
+  services: [Definition],
+  more: [Window],
+  name: Str,
+  minute: Int,
+  layers: Int,
+) {
+  require is_covered(fewer, more), every service in some_services { services.has(service) }
+  decreases (layers, 0, 0)
+  claim if is_down(some_services, fewer, name, minute, layers) {
+    is_down(services, more, name, minute, layers)
+  }
+
+  if layers > 0 {
+    prove every service in some_services {
+      every earlier: Int {
+        if is_stopped(some_services, fewer, service, earlier, layers - 1) {
+          is_stopped(services, more, service, earlier, layers - 1)
+        }
+      }
+    } by {
+      prove every group in service.needs {
+        working(services, more, group.members, earlier, layers - 1)
+          <= working(some_services, fewer, group.members, earlier, layers - 1)
+      } by {
+        no_more_working(some_services, fewer, services, more, group.members, earlier, layers - 1)
+      }
+    }
+  }
+}
+
+proof fn no_more_working(
+  some_services: [Definition],
+  fewer: [Window],
+  services: [Definition],
+  more: [Window],
+  members: [Name],
+  minute: Int,
+  layers: Int,
+) {
+  require is_covered(fewer, more), every service in some_services { services.has(service) }
+  decreases (layers, 1, members.size)
+  claim working(services, more, members, minute, layers)
+    <= working(some_services, fewer, members, minute, layers)
+
+  if members.last() is some(last) {
+    still_down(some_services, fewer, services, more, last, minute, layers)
+    no_more_working(
+      some_services,
+      fewer,
+      services,
+      more,
+      members[..members.size - 1],
+      minute,
+      layers,
+    )
+  }
+}
+
 // ## The layers agree
 
 // From the minute `first` on, the jobs take down just the services that the windows do.

@@ -93,6 +93,6 @@ fn reject(manager: Manager, edit tx: Tx, id: Id<Windows>) -> Window {
   window = windows.find(manager.caller, edit tx, id)
   window.check_withdrawal(minutes.now())
   rejected = Window { ..window, status: :rejected, decided_by: access.account_id(manager.caller) }
-  tx.save(access.windows_to_decide(manager), window, rejected)
+  windows.save_reduced(edit tx, access.windows_to_decide(manager), window, rejected)
   rejected
 }

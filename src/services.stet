@@ -167,5 +167,8 @@ fn delete(by: SystemOwner, edit tx: Tx, name: Name) {
     fail error.conflict("Window {id} is for this service.", code: "has_window")
   }
 
-  tx.delete(rows, service)
+  remove(edit tx, rows, service)
 }
+
+// main.stet says what has to be true of each call.
+fn remove(edit tx: Tx, rows: Rows, service: Service) { tx.delete(rows, service) }

@@ -108,7 +108,7 @@ fn cancel(user: User, edit tx: Tx, id: Id<Windows>) -> Window {
   rows = access.windows_to_end(user, window.requested_by)
   window.check_withdrawal(minutes.now())
   canceled = Window { ..window, status: :canceled, decided_by: access.account_id(user) }
-  tx.save(rows, window, canceled)
+  save_reduced(edit tx, rows, window, canceled)
   canceled
 }
 
@@ -117,8 +117,16 @@ fn finish(user: User, edit tx: Tx, id: Id<Windows>) -> Window {
   window = find(user, edit tx, id)
   rows = access.windows_to_end(user, window.requested_by)
   finished = Window { ..window, ends_at: minutes.timestamp(window.early_end(minutes.now())) }
-  tx.save(rows, window, finished)
+  save_reduced(edit tx, rows, window, finished)
   finished
+}
+
+type Rows = sql.Writable<Windows, sql.Everyone>
+
+// Saves a window that has been withdrawn or cut short. main.stet says what has to be true of each
+// call.
+pub fn save_reduced(edit tx: Tx, rows: Rows, window: Window, reduced: Window) {
+  tx.save(rows, window, reduced)
 }
 
 fn Window.early_end(self, now: Int) -> Int {
