@@ -50,6 +50,7 @@ claim before reviews.save_approval(_, _, _, window) inside db.transaction {
 
 claim before reviews.save_approval(_, _, _, window) inside db.transaction {
   last windows.find returned window
+    and window.status == :requested
     and after reviews.save_approval(_, _, _, _) returned _ { windows.load_approved called }
     and not services.save called
 }
@@ -91,6 +92,37 @@ claim before services.remove(_, _, service) inside db.change {
   last services.load_all returned recorded and every other in recorded {
     every group in other.needs.value { not group.members.has(service.name) }
   }
+}
+
+// ## Who saves it
+// This is rule 6. The claims read the saved rows, so a handler can't check the wrong owner. Saving
+// an approval and handing a service over take a Manager, which only the router can make.
+
+// A service keeps its owner, who may change it, but not lift its protection.
+claim before services.save(_, _, existing, service) inside db.transaction {
+  if existing is some(before) {
+    service.owner_id == before.owner_id
+      and last access.services_to_change(by, _, _) returned _
+      and (by.caller.role >= Int(Role.manager)
+        or (access.account_id(by.caller) == before.owner_id
+          and (service.protected or not before.protected)))
+  }
+}
+
+claim before services.remove(_, _, service) inside db.change {
+  last services.load_all returned recorded
+    and recorded.has(service)
+    and last access.services_to_change(by, _, _) returned _
+    and (by.caller.role >= Int(Role.manager)
+      or (access.account_id(by.caller) == service.owner_id and not service.protected))
+}
+
+// Whoever requested a window may end it, but only a manager rejects one.
+claim before windows.save_reduced(_, _, window, reduced) inside db.change {
+  access.windows_to_decide called
+    or (last access.windows_to_end(user, _) returned _
+      and (user.role >= Int(Role.manager) or access.account_id(user) == window.requested_by)
+      and (reduced.status != :rejected or window.status == :rejected))
 }
 
 // ## Starting up
