@@ -3,8 +3,9 @@
 import json { Json }
 import time { Timestamp }
 import ./calendar { Calendar }
+import ./core/catalog { Catalog }
 import ./core/risks { Risk, risks_in }
-import ./core/rules { Job }
+import ./core/rules { Job, is_safe }
 import ./core/slots { next_safe_slot }
 import ./core/spans { Span }
 import ./minutes
@@ -18,6 +19,10 @@ pub data Clashes { at_risk: List<ServiceAtRisk> = [], windows: List<Window> = []
 pub Clashes is Json
 
 pub fn clashes(calendar: Calendar, period: Span) -> Clashes {
+  claim if period.end == Int.max_value() {
+    result.at_risk.is_empty() == is_safe(calendar.catalog, calendar.jobs, period.start)
+  }
+
   risks = risks_in(calendar.catalog, calendar.jobs, period)
   at_risk = risks.map(risk => describe(calendar, risk)).sorted_by(each => each.service[..])
   var blamed = Set<Int>()
@@ -55,17 +60,20 @@ pub Assessment is Json { writes_null = true }
 
 // Says what would happen if the window went ahead, along with the approved ones in the calendar.
 pub fn assess(calendar: Calendar, window: Window) -> Assessment {
-  job = calendar.job_for(window)
+  claim (result.verdict == :safe)
+    == if window.status == :approved { calendar.is_safe() } else { calendar.can_approve(window) }
 
-  // Neither an approval nor a change to a service is saved if it would make this untrue.
-  if window.status == :approved {
-    return Assessment { verdict: :safe, next_safe_slot: slot(job.span) }
-  }
+  claim (result.verdict == :too_late)
+    == (window.status != :approved and minutes.of(window.starts_at) < calendar.now)
+
+  claim (result.verdict == :clash) == not result.at_risk.is_empty()
+
+  job = calendar.job_for(window)
+  if window.status == :approved { return assess_approved(calendar, job) }
 
   if job.span.start < calendar.now {
-    start = calendar.now + 1
-    soonest = Job { ..job, span: Span { start, end: start + job.span.minutes() } }
-    return Assessment { verdict: :too_late, next_safe_slot: find_slot(calendar, soonest) }
+    next = find_slot(calendar.catalog, calendar.jobs, soonest(job, calendar.now))
+    return Assessment { verdict: :too_late, next_safe_slot: next }
   }
 
   var supposed = copy calendar
@@ -75,12 +83,30 @@ pub fn assess(calendar: Calendar, window: Window) -> Assessment {
     verdict: if at_risk.is_empty() { :safe } else { :clash },
     at_risk,
     windows,
-    next_safe_slot: find_slot(calendar, job),
+    next_safe_slot: find_slot(calendar.catalog, calendar.jobs, job),
   }
 }
 
-fn find_slot(calendar: Calendar, job: Job) -> Slot? {
-  next_safe_slot(calendar.catalog, calendar.jobs, job).map(span => slot(span))
+// No route saves a clash, but another program's write or a restored backup could bring one in.
+fn assess_approved(calendar: Calendar, job: Job) -> Assessment {
+  Clashes { at_risk, windows } = clashes(calendar, calendar.future())
+  if at_risk.is_empty() {
+    return Assessment { verdict: :safe, next_safe_slot: slot(job.span) }
+  }
+
+  others = calendar.jobs.filter(other => other.id != job.id)
+  next = find_slot(calendar.catalog, others, soonest(job, calendar.now))
+  Assessment { verdict: :clash, at_risk, windows, next_safe_slot: next }
+}
+
+// Moves a job whose start has passed to the next minute.
+fn soonest(job: Job, now: Int) -> Job {
+  start = if job.span.start < now { now + 1 } else { job.span.start }
+  Job { ..job, span: Span { start, end: start + job.span.minutes() } }
+}
+
+fn find_slot(catalog: Catalog, approved: [Job], job: Job) -> Slot? {
+  next_safe_slot(catalog, approved, job).map(span => slot(span))
 }
 
 fn slot(span: Span) -> Slot {

@@ -68,6 +68,11 @@ fn approve(manager: Manager, request: http.Request, id: Id<Windows>) -> http.Res
 
 // The transaction is serializable, so the calendar that it checks is still current at the commit.
 fn decide(manager: Manager, edit tx: Tx, id: Id<Windows>) -> Decision {
+  // A request is only refused if it's too late or would clash, so its verdict is never `safe`.
+  claim if succeeds and result is :refused(window, calendar) {
+    window.status == :requested and not calendar.can_approve(window)
+  }
+
   window = windows.find(manager.caller, edit tx, id)
   match window.status {
     :requested => {}

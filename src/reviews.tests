@@ -1,6 +1,10 @@
 import keys
+import sql
 import tasks
 import server/scenarios { kill, start, wait }
+import server/test_db
+import ./database
+import ./main as server
 import ./scene { act, at, hire, is_refused, record_shop, request, send_request, with_server }
 
 with scenarios
@@ -84,6 +88,34 @@ test "only a manager decides, and a withdrawn approval frees its time for good" 
     expect act(mia, withdrawal, first).status() == 200
     expect is_refused(act(mia, "approve", first), 409, "closed")
     expect act(mia, "approve", request(olga, "web-2", "02:00", "03:00")).status() == 200
+  })
+}
+
+test "a clash that another program has saved isn't called safe, and can be withdrawn" {
+  inserts: List<Sql> = [
+    """
+      insert into service (name, owner_id, protected, restart_minutes, needs) values
+        ('a', 1, false, 5, '[]'),
+        ('b', 1, false, 5, '[]'),
+        ('shop', 1, true, 0, '[\{"members": ["a", "b"], "at_least": 1}]')
+      """,
+    """
+      insert into maintenance_window (title, services, starts_at, ends_at, status, requested_by) values
+        ('First', array['a'], '2027-03-02 02:00Z', '2027-03-02 03:00Z', 'approved', 1),
+        ('Second', array['b'], '2027-03-02 02:30Z', '2027-03-02 03:30Z', 'approved', 1)
+      """,
+  ]
+
+  test_db.run(server.main, database.Migrations.steps, inserts: inserts, scene: () => {
+    mia = hire("mia", :manager)
+    assessment = mia.get("/windows/2/assessment")
+    expect assessment.text_at("verdict") == "clash"
+    expect assessment.int_at("at_risk.0.outage_minutes") == 35
+    expect assessment.json_at("at_risk.0.outages.0.responsible_windows") == "[1,2]"
+    expect assessment.text_at("next_safe_slot.starts_at") == at("03:05")
+
+    expect act(mia, "reject", 2).status() == 200
+    expect mia.get("/windows/1/assessment").text_at("verdict") == "safe"
   })
 }
 

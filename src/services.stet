@@ -101,6 +101,8 @@ fn record(
 }
 
 fn try_to_record(by: SystemOwner, edit tx: Tx, name: Name, description: Description) -> Outcome {
+  claim if succeeds and result is :refused(calendar) { not calendar.is_safe() }
+
   Description { protected, restart_minutes, needs } = description
   services = load_all(by.caller, edit tx)
   existing = services.first_where(service => service.name == name)
