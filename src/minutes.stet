@@ -26,10 +26,14 @@ pub fn now() -> Int { of(Timestamp.of(Clock.now())) }
 pub const first_minute = -1_036_120_320
 const last_minute = 4_223_371_679
 
+pub spec fn is_time_of(time: Timestamp, minute: Int) -> Bool {
+  of(time) == max(first_minute, min(minute, last_minute))
+}
+
 // Returns the start of this minute, or the nearest time that can be written.
 pub fn timestamp(minute: Int) -> Timestamp {
   claim if first_minute <= minute <= last_minute { result.to_parts() == (minute * 60, 0) }
-  claim of(result) == minute.clamp(first_minute, last_minute)
+  claim is_time_of(result, minute)
 
   Timestamp.of(Moment.from_seconds(minute * 60))
 }

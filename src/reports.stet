@@ -5,10 +5,10 @@ import time { Timestamp }
 import ./calendar { Calendar }
 import ./core/catalog { Catalog }
 import ./core/risks { Risk, risks_in }
-import ./core/rules { Job, is_safe }
-import ./core/slots { next_safe_slot }
+import ./core/rules { Job, is_delayed, is_safe }
+import ./core/slots { adds_no_outage, clashes_until, next_safe_slot }
 import ./core/spans { Span }
-import ./minutes
+import ./minutes { is_time_of }
 import ./windows { Window }
 
 pub data Outage { starts_at: Timestamp, ends_at: Timestamp, responsible_windows: List<Int> }
@@ -18,7 +18,33 @@ pub data ServiceAtRisk { service: Text, outage_minutes: Int, outages: List<Outag
 pub data Clashes { at_risk: List<ServiceAtRisk> = [], windows: List<Window> = [] }
 pub Clashes is Json
 
+// The entry has the risk's service, total, times and windows.
+spec fn describes(entry: ServiceAtRisk, risk: Risk, catalog: Catalog) -> Bool {
+  risk.service < catalog.services.size
+    and entry.service == catalog.services[risk.service].name
+    and entry.outage_minutes == risk.minutes
+    and entry.outages.size == risk.outages.size
+    and every at, outage in risk.outages {
+      shown = entry.outages[at]
+      is_time_of(shown.starts_at, outage.span.start)
+        and is_time_of(shown.ends_at, outage.span.end)
+        and is_permutation(shown.responsible_windows, outage.culprits.map(job => job.id))
+    }
+}
+
+// There's an entry for each risk, and no other.
+spec fn lists(entries: [ServiceAtRisk], found: [Risk], catalog: Catalog) -> Bool {
+  entries.size == found.size
+    and every risk in found {
+      any entry in entries { describes(entry, risk, catalog) }
+    }
+    and every entry in entries {
+      any risk in found { describes(entry, risk, catalog) }
+    }
+}
+
 pub fn clashes(calendar: Calendar, period: Span) -> Clashes {
+  claim lists(result.at_risk, risks_in(calendar.catalog, calendar.jobs, period), calendar.catalog)
   claim if period.end == Int.max_value() {
     result.at_risk.is_empty() == is_safe(calendar.catalog, calendar.jobs, period.start)
   }
@@ -35,6 +61,8 @@ pub fn clashes(calendar: Calendar, period: Span) -> Clashes {
 }
 
 fn describe(calendar: Calendar, risk: Risk) -> ServiceAtRisk {
+  claim describes(result, risk, calendar.catalog)
+
   ServiceAtRisk {
     service: calendar.catalog.services[risk.service].name,
     outage_minutes: risk.minutes,
@@ -58,6 +86,19 @@ pub data Assessment {
 
 pub Assessment is Json { writes_null = true }
 
+// The slot is the first one from the job's own start on that adds no outage. With no slot, every
+// start has one.
+spec fn is_first_slot(offered: Slot?, catalog: Catalog, approved: [Job], job: Job) -> Bool {
+  shown = offered else return clashes_until(catalog, approved, job, none)
+  any moved: Job {
+    is_time_of(shown.starts_at, moved.span.start)
+      and is_time_of(shown.ends_at, moved.span.end)
+      and is_delayed(moved, job)
+      and adds_no_outage(catalog, approved, moved)
+      and clashes_until(catalog, approved, job, moved.span.start)
+  }
+}
+
 // Says what would happen if the window went ahead, along with the approved ones in the calendar.
 pub fn assess(calendar: Calendar, window: Window) -> Assessment {
   claim (result.verdict == :safe)
@@ -67,6 +108,17 @@ pub fn assess(calendar: Calendar, window: Window) -> Assessment {
     == (window.status != :approved and minutes.of(window.starts_at) < calendar.now)
 
   claim (result.verdict == :clash) == not result.at_risk.is_empty()
+
+  spec wanted = calendar.job_for(window)
+  claim if window.status != :approved and result.verdict != :too_late {
+    found = risks_in(calendar.catalog, calendar.jobs + [wanted], calendar.future())
+    lists(result.at_risk, found, calendar.catalog)
+  }
+
+  claim if window.status != :approved {
+    from = soonest(wanted, calendar.now)
+    is_first_slot(result.next_safe_slot, calendar.catalog, calendar.jobs, from)
+  }
 
   job = calendar.job_for(window)
   if window.status == :approved { return assess_approved(calendar, job) }
@@ -101,11 +153,15 @@ fn assess_approved(calendar: Calendar, job: Job) -> Assessment {
 
 // Moves a job whose start has passed to the next minute.
 fn soonest(job: Job, now: Int) -> Job {
+  claim is_delayed(result, job) and now <= result.span.start <= max(job.span.start, now + 1)
+
   start = if job.span.start < now { now + 1 } else { job.span.start }
   Job { ..job, span: Span { start, end: start + job.span.minutes() } }
 }
 
 fn find_slot(catalog: Catalog, approved: [Job], job: Job) -> Slot? {
+  claim is_first_slot(result, catalog, approved, job)
+
   next_safe_slot(catalog, approved, job).map(span => slot(span))
 }
 
