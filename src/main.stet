@@ -20,7 +20,7 @@ import ./windows { Window }
 
 // ## What's saved
 // These claims cover every route, including any that's added later. A check only counts if it's
-// about rows that were loaded in the same transaction, and nothing has made it stale since.
+// about rows that were loaded in the same transaction. records.stet states rule 1.
 
 // Only these functions write to the database.
 claim never uses Db.write except [
@@ -48,6 +48,7 @@ claim before reviews.save_approval(_, _, _, window) inside db.transaction {
     }
 }
 
+// It's a stored request, and no earlier write has made the check stale.
 claim before reviews.save_approval(_, _, _, window) inside db.transaction {
   last windows.find returned window
     and window.status == :requested
@@ -55,7 +56,7 @@ claim before reviews.save_approval(_, _, _, window) inside db.transaction {
     and not services.save called
 }
 
-// So does a new or changed service.
+// A new or changed service keeps rule 1 too.
 claim before services.save(_, _, _, service) inside db.transaction {
   last services.load_all returned recorded
     and last minutes.now returned now
@@ -67,6 +68,7 @@ claim before services.save(_, _, _, service) inside db.transaction {
     }
 }
 
+// It replaces the stored service of that name, and no earlier write has made the check stale.
 claim before services.save(_, _, existing, service) inside db.transaction {
   last services.load_all returned recorded
     and existing == recorded.first_where(each => each.name == service.name)
@@ -109,6 +111,7 @@ claim before services.save(_, _, existing, service) inside db.transaction {
   }
 }
 
+// Deleting a protected service would lift its protection too.
 claim before services.remove(_, _, service) inside db.change {
   last services.load_all returned recorded
     and recorded.has(service)

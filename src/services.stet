@@ -31,6 +31,9 @@ data Service is Json {
 Service is Row { keyed_by = ["name"] }
 
 fn Service.definition(self) -> Definition {
+  claim result.name == @name and result.protected == @protected
+  claim result.restart_minutes == @restart_minutes and result.needs == @needs.value
+
   Definition {
     name: @name,
     protected: @protected,
@@ -40,11 +43,22 @@ fn Service.definition(self) -> Definition {
 }
 
 pub fn definitions(services: [Service]) -> List<Definition> {
+  claim result.size == services.size
+  claim every at, service in services { result[at] == service.definition() }
+
   services.map(service => service.definition())
 }
 
 // What will be recorded once this service has been saved.
 pub fn definitions_with(services: [Service], changed: Service) -> List<Definition> {
+  claim result.has(changed.definition())
+  claim every other in services { other.name == changed.name or result.has(other.definition()) }
+  claim every definition in result {
+    definition == changed.definition()
+      or (definition.name != changed.name
+        and any other in services { other.definition() == definition })
+  }
+
   var all = services.filter(other => other.name != changed.name).map(other => other.definition())
   all.push(changed.definition())
   all
