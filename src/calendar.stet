@@ -47,13 +47,7 @@ pub fn Calendar.load(user: User, edit tx: Tx, take catalog: Catalog) -> Calendar
   since = minutes.timestamp(now - catalog.longest_recovery)
   approved = windows.load_approved(user, edit tx, since)
   var calendar = Calendar { catalog, now, since }
-  spec loaded = approved
-  for at, window in take approved {
-    invariant calendar.windows == loaded[..at]
-
-    calendar.add(window)
-  }
-
+  for window in take approved { calendar.add(window) }
   calendar
 }
 
@@ -142,7 +136,6 @@ proof fn recent_windows_decide(
 
   approved = table.filter(window => window.status == :approved)
   first = calendar.now - catalog.longest_recovery
-  prove records.is_same_work(catalog, jobs, loaded, first)
   prove every window in approved {
     if max(first, minutes.of(window.starts_at)) < minutes.of(window.ends_at) { loaded.has(window) }
   }

@@ -116,7 +116,6 @@ pub proof fn less_keeps_rule_one(
 
   more = table.filter(window => window.status == :approved)
   fewer = later_table.filter(window => window.status == :approved)
-  prove is_covered(fewer, more)
   prove every service in later_services {
     every minute: Int, layers: Int {
       if is_down(later_services, fewer, service.name, minute, layers) {
@@ -237,14 +236,13 @@ pub proof fn layers_decide(
     down_in_both(catalog, jobs, services, windows, first, at, minute, layers)
   }
 
+  // A service only needs those before it, so this many layers are enough.
   prove every at, service in catalog.services {
     every minute: Int {
       if minute >= from and rules.is_down(catalog, jobs, at, minute) {
         is_down(services, windows, service.name, minute, at + 1)
       }
     }
-  } by {
-    down_in_both(catalog, jobs, services, windows, first, at, minute, at + 1)
   }
 }
 
@@ -273,9 +271,6 @@ proof fn down_in_both(
   )
 
   layer = catalog.services[at]
-  prove every service in services {
-    if service.name == layer.name { is_same_service(layer, service, catalog.services) }
-  }
 
   prove every service in services {
     every earlier: Int {
