@@ -31,6 +31,9 @@
 - A window can't be edited, so a manager approves what they saw. To take an offered slot, or to run
   late, request another. An offered slot isn't reserved, and takes no account of other requests.
 - A window whose approval was refused stays `requested`. `rejected` and `canceled` are final.
+- A rejected or canceled window is assessed as if it had been requested again.
+- If another program saves windows that clash, an approved window's verdict is `clash`. No approval
+  or change to a service is then saved if an outage would remain, but windows can be withdrawn.
 - A manager may approve their own request.
 - If several combinations would each cause the same minutes of outage, one of them is named. So
   assess again after withdrawing a window.

@@ -75,26 +75,64 @@ a window safely, send an `Idempotency-Key`. NOTES.md has the smaller rules, and 
 
 ## What's proved and what's tested
 
-These are **proved** for any services and windows, once they've been loaded and put in layers.
-src/core/rules.stet has the minute-by-minute meaning of "down" that they rest on.
+src/records.stet says what "down" means for the saved rows, minute by minute, and src/core/rules.stet
+says the same of the services in layers. The two are proved to agree.
 
+### What's saved
+
+These are **proved** for every route, including any that's added later. The claims are in
+src/main.stet, with the list of the only functions that may write.
+
+- An approval, or a new or changed service, is only saved if the approved windows then take no
+  protected service down from now on. That's checked against rows loaded in the same transaction.
+  The windows that aren't loaded, because they ended long enough ago, can't change the answer.
+- Canceling, rejecting or finishing a window only takes work away, and never work that has begun.
+  A service is only deleted if no other needs it. None of those can cause an outage.
+- Only a service's owner or a manager changes or deletes it, and only a manager lifts its protection
+  or deletes a protected one. Only a window's requester or a manager ends it.
+
+**These proofs stop at the SQL.** They trust that each query returns the rows that it should, that
+the listed functions write just what they're given, that a new window is only a request, and that
+handing a service over changes only its owner. They also trust that transactions are serializable,
+and that the clock doesn't go back. They don't cover migrations or another program's writes, though
+an assessment reports a clash that got in that way.
+
+### What's worked out
+
+These are **proved** for any services and windows, once they've been loaded.
+
+- The layers have every recorded service and no other, each with its protection, restart time,
+  members and `at_least`. A window takes down every recorded service that it names, for its minutes.
 - The check for an approval passes exactly when the window's start hasn't passed, and no protected
   service would be down from now on. The same test of outages decides on a change to a service.
-- The services at risk are exactly the protected ones that would be down. Each one's total is the
-  number of minutes in which it's down, so none is counted twice.
+  So a harmless request or change is never refused as a clash.
+- A request's verdict is `safe` exactly when that check would pass, and `too_late` exactly when its
+  start has passed. An approved window's is `safe` exactly when the approved windows cause no outage
+  from now on.
+- The services at risk are exactly the protected ones that would be down, each listed once. Its
+  outages are in order, don't overlap, cover just the minutes in which it's down, and add up to its
+  total. So no minute is counted twice.
 - The responsible windows cause the whole of their outage by themselves. Leave out any one, and
   the rest of them don't cause its first minute.
-- The next safe slot adds no outage, and every earlier start, from the requested one on, has one.
-  If no slot is found, no start is safe.
-- The checks on who may change a service or end a window let in just its owner or requester, and
-  managers. Only a manager passes the check for lifting a protection.
+- A request's next safe slot adds no outage, and every earlier start has one, from the requested one
+  on, or from the next minute if that has passed. If no slot is found, no start is safe.
 
-These are **only tested**: loading the right rows, putting services in layers and refusing cycles,
-acting on each check, converting times, writing replies, each route's role, that a service's listed
-outages cover all of its downtime, and that the searches end. Requests that race are kept apart by
-serializable transactions, which is tested with lost replies and with two real copies. The whole
-server is also compared with a separate simulation on generated estates. Inputs and arithmetic
-overflow are **checked at run time**.
+**These proofs stop at the reply's record,** before it's written as JSON. They're about calls that
+return, and a time after the year 9999 is given as the end of that year.
+
+### What isn't proved
+
+These are **only tested**: the SQL, which role each route asks for, signing in, refusing cycles and
+unknown members and nothing else, the period and the requests that `/clashes` looks at, the details
+in a reply's `windows`, an approved window's slot, that valid calls succeed, and that the searches
+end. Requests that race are tested with lost replies and with two real copies.
+
+The whole server is compared with a separate minute-by-minute simulation, on generated histories.
+They record, change and delete services, request, approve, withdraw and finish windows, let time
+pass and ask for `/clashes`. Each reply is checked, down to the responsible windows, and so are the
+saved rows after every step.
+
+Inputs, the caller's role and arithmetic overflow are **checked at run time**.
 
 With 5,000 services and 10,000 approved windows, an approval took 20 ms, and a refusal with 1,000
 services at risk 80 ms. The slowest report tried, a slot behind 10,000 windows in a row, took 5 s.
