@@ -86,8 +86,9 @@ src/main.stet, with the list of the only functions that may write.
 - An approval, or a new or changed service, is only saved if the approved windows then take no
   protected service down from now on. That's checked against rows loaded in the same transaction.
   The windows that aren't loaded, because they ended long enough ago, can't change the answer.
-- Canceling, rejecting or finishing a window only takes work away, and never work that has begun.
-  A service is only deleted if no other needs it. None of those can cause an outage.
+- Canceling, rejecting or finishing a window only takes work away. Approved work that has begun
+  still counts up to the end of this minute. A service is only deleted if no other needs it. None of
+  those changes can cause an outage.
 - Only a service's owner or a manager changes or deletes it, and only a manager lifts its protection
   or deletes a protected one. Only a window's requester or a manager ends it.
 
@@ -122,10 +123,10 @@ return, and a time after the year 9999 is given as the end of that year.
 
 ### What isn't proved
 
-These are **only tested**: the SQL, which role each route asks for, signing in, refusing cycles and
-unknown members and nothing else, the period and the requests that `/clashes` looks at, the details
-in a reply's `windows`, an approved window's slot, that valid calls succeed, and that the searches
-end. Requests that race are tested with lost replies and with two real copies.
+These are **only tested**: the SQL, which role each route asks for, signing in, which services are
+refused as cycles or for an unknown member, the period and the requests that `/clashes` looks at, the
+details in a reply's `windows`, an approved window's slot, that valid calls succeed, and that the
+searches end. Requests that race are tested with lost replies and with two real copies.
 
 The whole server is compared with a separate minute-by-minute simulation, on generated histories.
 They record, change and delete services, request, approve, withdraw and finish windows, let time

@@ -153,7 +153,8 @@ fn assess_approved(calendar: Calendar, job: Job) -> Assessment {
 
 // Moves a job whose start has passed to the next minute.
 fn soonest(job: Job, now: Int) -> Job {
-  claim is_delayed(result, job) and now <= result.span.start <= max(job.span.start, now + 1)
+  claim is_delayed(result, job)
+  claim if job.span.start >= now { result == job } else { result.span.start == now + 1 }
 
   start = if job.span.start < now { now + 1 } else { job.span.start }
   Job { ..job, span: Span { start, end: start + job.span.minutes() } }
