@@ -1,50 +1,9 @@
 #!/usr/bin/env python3
 """Times each route on 5,000 services and 10,000 approved windows, and on the largest bodies."""
-import json
-import os
-import subprocess
-import time
-
-from harness import at, expect, server, service, window
+from harness import add_services, add_windows, approve, at, expect, psql, server, service, timed, window
 
 APPS = 1000
 HOSTS = [f"host-{number}" for number in range(3 * APPS)]
-
-
-def psql(statement, lines=""):
-    command = ["psql", "-q", os.environ["DATABASE_URL"], "-c", statement]
-    subprocess.run(command, input=lines, text=True, check=True)
-
-
-def copy_into(table, rows):
-    psql(f"copy {table} from stdin", "".join("\t".join(map(str, row)) + "\n" for row in rows))
-
-
-def add_services(services):
-    copy_into("service (name, owner_id, protected, restart_minutes, needs)", (
-        (name, 1, each["protected"], each["restart_minutes"], json.dumps(each["needs"]))
-        for name, each in services.items()))
-
-
-def add_windows(status, windows):
-    copy_into("maintenance_window (title, services, starts_at, ends_at, status, requested_by)", (
-        ("Patching", "{%s}" % name, at(start), at(end), status, 1) for name, start, end in windows))
-
-
-def timed(label, *request):
-    began = time.monotonic()
-    reply = expect(*request)
-    print(f"{time.monotonic() - began:6.2f} s  {label}", flush=True)
-    return reply
-
-
-def approve(label, status, services, start, end):
-    window_id = expect(201, "POST", "/windows", window(services, start, end))["id"]
-    reply = timed(label, status, "POST", f"/windows/{window_id}/approve")
-    if status == 409:  # A refused window is still a request, which /clashes would count.
-        expect(200, "POST", f"/windows/{window_id}/reject")
-    return reply
-
 
 with server():
     # Each app needs two of its three hosts, and each host needs either core switch.
