@@ -1,0 +1,49 @@
+#!/usr/bin/env python3
+"""Reports arrive within the server's 30 s when hundreds of windows overlap."""
+from harness import add_services, add_windows, approve, at, psql, server, service, timed
+
+APPS = 1000
+HOSTS = [f"host-{number}" for number in range(3 * APPS)]
+
+
+def start_again():
+    psql("truncate service, maintenance_window restart identity")
+    add_services({host: service(5) for host in HOSTS})
+
+
+def one_host_too_many():
+    """Every app runs on one cluster, and all of its spares are taken."""
+    add_services({"cluster": service(1, [{"members": HOSTS, "at_least": 2000}])})
+    add_services({f"app-{n}": service(2, [{"members": ["cluster"]}], True) for n in range(APPS)})
+    add_windows("approved", ((host, 0, 120) for host in HOSTS[:1000]))
+    report = approve("one host too many", 409, [HOSTS[1000]], 0, 60)
+    outage = {"starts_at": at(0), "ends_at": at(68), "responsible_windows": list(range(1, 1002))}
+    assert [risk["outages"] for risk in report["at_risk"]] == [[outage]] * APPS
+    assert report["next_safe_slot"]["starts_at"] == at(125)
+
+
+def repeated_requests():
+    """An engineer's script has sent the same request again and again."""
+    add_services({f"app-{n}": service(2, [{"members": HOSTS[:2], "at_least": 1}], True) for n in range(APPS)})
+    add_windows("requested", [(HOSTS[0], 0, 60)] * 2000 + [(HOSTS[1], 0, 60)])
+    report = timed("2,000 copies of a request", 200, "GET", "/clashes")
+    assert [risk["outage_minutes"] for risk in report["at_risk"]] == [67] * APPS
+    assert [each["services"] for each in report["windows"]] == [[HOSTS[0]], [HOSTS[1]]]
+
+
+def slow_restart():
+    """A spare takes a week to restart, so a week's windows may have a part in each clash."""
+    add_services({
+        "fleet": service(0, [{"members": HOSTS}]),
+        "spare": service(7 * 24 * 60),
+        "backup": service(0, [{"members": ["fleet", "spare"], "at_least": 1}], True),
+    })
+    add_windows("approved", ((host, 10 * n, 10 * n + 10) for n, host in enumerate(HOSTS[:2000])))
+    report = approve("a slot for a spare that's slow to restart", 409, ["spare"], 0, 1)
+    assert report["next_safe_slot"]["starts_at"] == at(10 * 2000 + 5)
+
+
+with server():
+    for case in one_host_too_many, repeated_requests, slow_restart:
+        start_again()
+        case()
