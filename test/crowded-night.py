@@ -1,5 +1,7 @@
 #!/usr/bin/env python3
 """Reports arrive within the server's 30 s when hundreds of windows overlap."""
+import random
+
 from harness import add_services, add_windows, approve, at, psql, server, service, timed
 
 APPS = 1000
@@ -43,7 +45,32 @@ def slow_restart():
     assert report["next_safe_slot"]["starts_at"] == at(10 * 2000 + 5)
 
 
+def drawn_night(seed):
+    """Apps share clusters, by way of their own servers, and every host is patched in one night."""
+    draw = random.Random(seed)
+    size = draw.choice([300, 1000, 1000])
+    clusters = {f"cluster-{n}": HOSTS[n * size:(n + 1) * size] for n in range(draw.randint(1, 3))}
+    estate = {name: service(1, [{"members": hosts, "at_least": size // 3}]) for name, hosts in clusters.items()}
+    for app in range(APPS):
+        estate[f"vm-{app}"] = service(draw.randrange(10), [{"members": [draw.choice(list(clusters))]}])
+        estate[f"app-{app}"] = service(draw.randrange(30), [{"members": [f"vm-{app}"]}], True)
+    add_services(estate)
+
+    for hosts in clusters.values():
+        width, copies = draw.choice([1, 1, 1, 5, 50]), draw.randint(1, 4)
+        batches = [",".join(hosts[first:first + width]) for first in range(0, size, width)] * copies
+        draw.shuffle(batches)
+        add_windows("requested", ((batch, draw.randrange(60), draw.choice([120, 180])) for batch in batches))
+
+    report = timed(f"the night of seed {seed}", 200, "GET", "/clashes")
+    assert len(report["at_risk"]) == APPS
+
+
 with server():
     for case in one_host_too_many, repeated_requests, slow_restart:
         start_again()
         case()
+
+    for seed in range(8):
+        start_again()
+        drawn_night(seed)
