@@ -46,17 +46,18 @@ pub fn responsible_jobs(
 
   proof same_work_same_outage(catalog, suspects, jobs, scope, since, minute, service, minute)
 
-  var needed = 0
+  // There may be thousands of bystanders, so try leaving out a whole batch of suspects at a time.
+  var needed = 0, batch = suspects.size / 2
   while needed < suspects.size {
     // The suspects still cause the outage, and each of the first `needed` has a part in it.
     invariant is_down(catalog, suspects, service, minute)
     invariant every job in suspects { jobs.has(job) }
     invariant every at in 0..needed { not is_down(catalog, suspects.without(at), service, minute) }
 
-    var others = copy suspects
-    _ = others.remove(needed)
+    batch = batch.clamp(1, suspects.size - needed)
+    others = suspects[..needed] + suspects[needed + batch..]
     if downtime_at(catalog, others, scope, service, minute) is none {
-      needed += 1
+      if batch == 1 { needed += 1 } else { batch /= 2 }
     } else {
       prove every at in 0..needed { not is_down(catalog, others.without(at), service, minute) } by {
         same_work_same_outage(
@@ -72,6 +73,7 @@ pub fn responsible_jobs(
       }
 
       suspects = others
+      batch *= 2
     }
   }
 
