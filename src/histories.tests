@@ -119,3 +119,19 @@ test "a service that's deleted and recorded again still has its restart to finis
     office.check_saved()
   })
 }
+
+test "services that share a large combination of windows each get a responsible one" {
+  set_time_limit(120s)
+  with_server(() => {
+    var office = Office()
+    hosts = List.filled_by(11, number => model.name(number))
+    for host in hosts { office.record(system(host)) }
+
+    // The first two go down with ten hosts, and the last with nine, so it mustn't blame all ten.
+    office.record(business("x", 0, [any_of(2, hosts)]))
+    office.record(business("y", 3, [any_of(2, hosts)]))
+    office.record(business("z", 1, [any_of(3, hosts)]))
+    for at, host in hosts { office.request([host], delay: 0, length: 20 - at) }
+    office.list_clashes()
+  })
+}

@@ -1,13 +1,14 @@
 // Lists the protected services that some jobs would take down: when, for how long, and why.
-import ./blame { downtime_at, is_responsible, responsible_jobs, support_of }
+import ./blame { downtime_at, is_responsible, support_of }
 import ./catalog { Catalog }
 import ./downtime { downtimes, is_downtime, protected_scope }
+import ./findings { Culprits, Findings }
 import ./laws
 import ./rules { Job, is_down, is_safe }
 import ./spans { Span, depth, first_minute }
 
 // The culprits keep a service down for the whole span.
-pub data Outage { span: Span, culprits: List<Job> }
+pub data Outage { span: Span, culprits: Culprits }
 
 // The outages are in order and don't overlap. Where one combination of jobs takes over from
 // another, a new outage begins.
@@ -88,28 +89,38 @@ pub fn risks_in(catalog: Catalog, jobs: [Job], period: Span) -> List<Risk> {
   }
 
   down = downtimes(catalog, jobs, protected_scope(catalog))
-  var risks = List<Risk>()
+  var risks = List<Risk>(), known = Findings(catalog)
   for service, spans in down {
+    invariant known.are_sound(catalog, jobs)
     invariant every risk in risks {
       is_at_risk(catalog, jobs, risk.service, period) and is_accurate(risk, catalog, jobs, period)
     }
 
     if not catalog.services[service].protected { continue }
     if first_minute(spans, period.start) is some(first) and first < period.end {
-      risks.push(explain(catalog, jobs, service, spans, period))
+      risks.push(explain(catalog, jobs, service, spans, period, edit known))
     }
   }
 
   risks
 }
 
-fn explain(catalog: Catalog, jobs: [Job], service: Size, down: [Span], period: Span) -> Risk {
-  proved require is_downtime(down, catalog, jobs, service)
+fn explain(
+  catalog: Catalog,
+  jobs: [Job],
+  service: Size,
+  down: [Span],
+  period: Span,
+  edit known: Findings,
+) -> Risk {
+  proved require is_downtime(down, catalog, jobs, service) and known.are_sound(catalog, jobs)
+  claim known.are_sound(catalog, jobs)
   claim result.service == service and is_accurate(result, catalog, jobs, period)
 
   scope = support_of(catalog, service)
   var outages = List<Outage>(), minutes = 0, done = period.start
   while first_minute(down, done) is some(start) and start < period.end {
+    invariant known.are_sound(catalog, jobs)
     invariant minutes == minutes_down(catalog, jobs, service, period.start, done)
     invariant minutes == total_minutes(outages) and are_in_order(outages, period.start, done)
     invariant every minute: Int {
@@ -118,7 +129,7 @@ fn explain(catalog: Catalog, jobs: [Job], service: Size, down: [Span], period: S
       }
     }
 
-    outage = outage_from(catalog, jobs, scope, service, Span { start, end: period.end })
+    outage = outage_from(catalog, jobs, scope, service, Span { start, end: period.end }, edit known)
 
     // The service is up until the outage starts, and then down for all of it.
     proof count_stretch(catalog, jobs, service, period.start, done, start, false)
@@ -139,18 +150,20 @@ fn outage_from(
   scope: [Bool],
   service: Size,
   period: Span,
+  edit known: Findings,
 ) -> Outage {
   proved require downtime.includes_its_support(catalog, scope)
     and service < scope.size
     and scope[service]
-  proved require is_down(catalog, jobs, service, period.start)
+  proved require is_down(catalog, jobs, service, period.start) and known.are_sound(catalog, jobs)
+  claim known.are_sound(catalog, jobs)
   claim result.span.start == period.start and result.span.end <= period.end
   claim is_explained(result, catalog, jobs, service)
   claim every minute: Int {
     if result.span.start <= minute < result.span.end { is_down(catalog, jobs, service, minute) }
   }
 
-  culprits = responsible_jobs(catalog, jobs, scope, service, period.start)
+  culprits = known.blame(catalog, jobs, scope, service, period.start)
   caused =
     downtime_at(catalog, culprits, scope, service, period.start) else panic("the culprits cause it")
   prove every minute: Int {

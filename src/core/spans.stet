@@ -10,6 +10,12 @@ pub spec fn depth(spans: [Span], minute: Int) -> Int {
   spans.count(span => span.start <= minute < span.end)
 }
 
+pub fn includes(spans: [Span], minute: Int) -> Bool {
+  claim result == (depth(spans, minute) > 0)
+
+  spans.any(span => span.start <= minute < span.end)
+}
+
 // Returns the minutes that `count` or more of the spans include, in order. With a count of one,
 // that's their union.
 pub fn covered_by_at_least(count: Int, spans: [Span]) -> List<Span> {
