@@ -45,6 +45,15 @@ def slow_restart():
     assert report["next_safe_slot"]["starts_at"] == at(10 * 2000 + 5)
 
 
+def busy_elsewhere():
+    """There are more requests than one report can hold, but not in the period that's asked about."""
+    add_services({"app": service(0, [{"members": HOSTS[:2], "at_least": 1}], True)})
+    add_windows("requested", [(HOSTS[0], 1000, 1060), (HOSTS[1], 1000, 1060)])
+    add_windows("requested", [(",".join(HOSTS), 2000, 2060)] * 1200)
+    report = timed("a quiet period", 200, "GET", f"/clashes?until={at(2000)}")
+    assert [risk["outage_minutes"] for risk in report["at_risk"]] == [65]
+
+
 def drawn_night(seed):
     """Apps share clusters, by way of their own servers, and every host is patched in one night."""
     draw = random.Random(seed)
@@ -67,7 +76,7 @@ def drawn_night(seed):
 
 
 with server():
-    for case in one_host_too_many, repeated_requests, slow_restart:
+    for case in one_host_too_many, repeated_requests, slow_restart, busy_elsewhere:
         start_again()
         case()
 
