@@ -135,3 +135,13 @@ test "services that share a large combination of windows each get a responsible 
     office.list_clashes()
   })
 }
+
+test "every period shows the clashes in it, even those of requests that are only restarting" {
+  set_time_limit(120s)
+  with_server(() => {
+    var office = shop_office()
+    office.request(["switch"], delay: 1, length: 1)
+    office.request(["web-1"], delay: 3, length: 20)
+    for minute in 0..19 { office.list_clashes((minute, minute + 1)) }
+  })
+}

@@ -2,7 +2,7 @@
 """Reports arrive within the server's 30 s when hundreds of windows overlap."""
 import random
 
-from harness import add_services, add_windows, approve, at, psql, server, service, timed
+from harness import add_services, add_windows, approve, at, expect, psql, server, service, timed
 
 APPS = 1000
 HOSTS = [f"host-{number}" for number in range(3 * APPS)]
@@ -49,9 +49,11 @@ def busy_elsewhere():
     """There are more requests than one report can hold, but not in the period that's asked about."""
     add_services({"app": service(0, [{"members": HOSTS[:2], "at_least": 1}], True)})
     add_windows("requested", [(HOSTS[0], 1000, 1060), (HOSTS[1], 1000, 1060)])
-    add_windows("requested", [(",".join(HOSTS), 2000, 2060)] * 1200)
-    report = timed("a quiet period", 200, "GET", f"/clashes?until={at(2000)}")
-    assert [risk["outage_minutes"] for risk in report["at_risk"]] == [65]
+    for busy_from, period in (2000, f"until={at(2000)}"), (0, f"from={at(65)}&until={at(2000)}"):
+        before = expect(200, "GET", f"/clashes?{period}")
+        assert [risk["outage_minutes"] for risk in before["at_risk"]] == [65]
+        add_windows("requested", [(",".join(HOSTS), busy_from, busy_from + 60)] * 1200)
+        assert timed("a quiet period", 200, "GET", f"/clashes?{period}") == before
 
 
 def drawn_night(seed):
