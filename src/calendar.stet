@@ -88,12 +88,15 @@ pub fn Calendar.can_approve(self, window: Window) -> Bool {
   window.span().start >= @now and keeps_protected_up(@catalog, all, @now)
 }
 
-// Supposes that every request goes ahead, apart from those that it's too late to approve.
-pub fn Calendar.add_requests(edit self, user: User, edit tx: Tx) {
+// Supposes that every request which could affect the period goes ahead, apart from those that it's
+// too late to approve.
+pub fn Calendar.add_requests(edit self, user: User, edit tx: Tx, period: Span) {
   now = minutes.timestamp(@now)
+  since = minutes.timestamp(max(@now, period.start - @catalog.longest_recovery))
+  until = minutes.timestamp(min(period.end, minutes.last_minute))
   requested = tx.all<Window>("""
     select * from {access.windows(user)}
-    where status = 'requested' and ends_at > {now} and starts_at >= {now}
+    where status = 'requested' and ends_at > {since} and starts_at >= {now} and starts_at < {until}
     order by id
     """)
   for window in take requested { @add(window) }

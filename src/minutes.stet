@@ -24,7 +24,7 @@ pub fn now() -> Int { of(Timestamp.of(Clock.now())) }
 
 // A Timestamp has the years 0 to 9999.
 pub const first_minute = -1_036_120_320
-const last_minute = 4_223_371_679
+pub const last_minute = 4_223_371_679
 
 pub spec fn is_time_of(time: Timestamp, minute: Int) -> Bool {
   of(time) == max(first_minute, min(minute, last_minute))

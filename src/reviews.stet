@@ -28,19 +28,24 @@ fn load_calendar(user: User, edit tx: Tx) -> Calendar {
 
 data Period is http.Query { from: WholeMinute?, until: WholeMinute? }
 
+// Fails with 400 if none of the period is still to come.
+fn Period.part_in(self, future: Span) -> Span {
+  start = if @from is some(from) { max(minutes.of(from), future.start) } else { future.start }
+  end = if @until is some(until) { minutes.of(until) } else { future.end }
+  error.check(start < end, "The period has to end in the future, and after it starts.")
+  Span { start, end }
+}
+
 // Says what would happen if every request were approved.
 fn list_clashes(user: User, request: http.Request, period: Period) -> Clashes {
-  calendar = db.snapshot(tx => {
+  (calendar, span) = db.snapshot(tx => {
     var supposed = load_calendar(user, edit tx)
-    supposed.add_requests(user, edit tx)
-    supposed
+    wanted = period.part_in(supposed.future())
+    supposed.add_requests(user, edit tx, wanted)
+    (supposed, wanted)
   })
 
-  future = calendar.future()
-  start = if period.from is some(from) { max(minutes.of(from), future.start) } else { future.start }
-  end = if period.until is some(until) { minutes.of(until) } else { future.end }
-  error.check(start < end, "The period has to end in the future, and after it starts.")
-  request.compute(() => reports.clashes(calendar, Span { start, end }))
+  request.compute(() => reports.clashes(calendar, span))
 }
 
 fn assess(user: User, request: http.Request, id: Id<Windows>) -> Assessment {
