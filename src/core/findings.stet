@@ -94,8 +94,8 @@ fn downtimes_without_one(catalog: Catalog, jobs: [Job], scope: [Bool]) -> List<L
     down = downtimes(catalog, jobs[..at] + jobs[at + 1..], scope)
     for service, spans in down {
       if spans.is_empty() { continue }
-      both = all[service] + spans
-      all[service] = covered_by_at_least(1, both)
+      all[service].extend(spans)
+      all[service] = covered_by_at_least(1, all[service])
     }
   }
 
