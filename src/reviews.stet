@@ -78,6 +78,12 @@ fn decide(manager: Manager, edit tx: Tx, id: Id<Windows>) -> Decision {
     window.status == :requested and not calendar.can_approve(window)
   }
 
+  // Nobody is told to go ahead with a window unless it's saved as approved.
+  claim if succeeds and result is :approved(window) {
+    window.status == :approved
+      and (last save_approval returned window or last windows.find(_, _, id) returned window)
+  }
+
   window = windows.find(manager.caller, edit tx, id)
   match window.status {
     :requested => {}

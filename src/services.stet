@@ -117,6 +117,15 @@ fn record(
 fn try_to_record(by: SystemOwner, edit tx: Tx, name: Name, description: Description) -> Outcome {
   claim if succeeds and result is :refused(calendar) { not calendar.is_safe() }
 
+  // An owner who's told that their description was recorded can rely on all of it.
+  claim if succeeds and result is :added(service) | :replaced(service) {
+    save(_, _, _, service) returned _
+      and service.name == name
+      and service.protected == description.protected
+      and service.restart_minutes == description.restart_minutes
+      and service.needs.value == description.needs
+  }
+
   Description { protected, restart_minutes, needs } = description
   services = load_all(by.caller, edit tx)
   existing = services.first_where(service => service.name == name)
