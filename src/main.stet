@@ -10,6 +10,7 @@ import server/db { Db }
 import server/http
 import ./access { Role }
 import ./accounts
+import ./core/catalog { Catalog, is_layering }
 import ./database
 import ./failures
 import ./minutes
@@ -76,9 +77,21 @@ claim before services.save(_, _, existing, service) inside db.transaction {
     and not reviews.save_approval called
 }
 
+// The services still go into layers, so none needs itself, or a spare that doesn't exist.
+claim before services.save(_, _, _, service) inside db.transaction {
+  last services.load_all returned recorded
+    and last Catalog.of returned layers
+    and is_layering(layers, services.definitions_with(recorded, service))
+}
+
 // Any other change to a window only takes work away, which can't break rule 1.
 claim before windows.save_reduced(_, _, window, reduced) inside db.change {
   last windows.find returned window and records.is_reduction(reduced, window)
+}
+
+// A withdrawal is final, so nobody can undo a manager's rejection.
+claim before windows.save_reduced(_, _, window, reduced) inside db.change {
+  window.status is :requested | :approved and reduced.status != :requested
 }
 
 // Work that has begun still counts, up to the end of this minute, so its restarts do too.
@@ -100,7 +113,7 @@ claim before services.remove(_, _, service) inside db.change {
 // This is rule 6. The claims read the saved rows, so a handler can't check the wrong owner. Saving
 // an approval and handing a service over take a Manager, which only the router can make.
 
-// A service keeps its owner, who may change it, but not lift its protection.
+// A service belongs to whoever added it, who may change it, but not lift its protection.
 claim before services.save(_, _, existing, service) inside db.transaction {
   if existing is some(before) {
     service.owner_id == before.owner_id
@@ -108,6 +121,8 @@ claim before services.save(_, _, existing, service) inside db.transaction {
       and (by.caller.role >= Int(Role.manager)
         or (access.account_id(by.caller) == before.owner_id
           and (service.protected or not before.protected)))
+  } else {
+    last access.services_to_add(by) returned _ and service.owner_id == access.account_id(by.caller)
   }
 }
 
