@@ -20,7 +20,12 @@ pub fn of(timestamp: Timestamp) -> Int {
   timestamp.to_parts().0.floor_div(60)
 }
 
-pub fn now() -> Int { of(Timestamp.of(Clock.now())) }
+pub fn now() -> Int {
+  claim last Clock.now returned time
+    and result == max(first_minute, min(time.ms().floor_div(60_000), last_minute))
+
+  of(Timestamp.of(Clock.now()))
+}
 
 // A Timestamp has the years 0 to 9999.
 pub const first_minute = -1_036_120_320
