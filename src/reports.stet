@@ -115,6 +115,11 @@ pub fn assess(calendar: Calendar, window: Window) -> Assessment {
     lists(result.at_risk, found, calendar.catalog)
   }
 
+  claim if window.status == :approved {
+    found = risks_in(calendar.catalog, calendar.jobs, calendar.future())
+    lists(result.at_risk, found, calendar.catalog)
+  }
+
   claim if window.status != :approved {
     from = soonest(wanted, calendar.now)
     is_first_slot(result.next_safe_slot, calendar.catalog, calendar.jobs, from)

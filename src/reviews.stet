@@ -7,6 +7,7 @@ import server/row_ids { Id }
 import server/verbs { Verbs }
 import ./access { Manager, User, Windows }
 import ./calendar { Calendar }
+import ./core/catalog { is_layering }
 import ./core/spans { Span }
 import ./failures
 import ./minutes { WholeMinute }
@@ -49,6 +50,15 @@ fn list_clashes(user: User, request: http.Request, period: Period) -> Clashes {
 }
 
 fn assess(user: User, request: http.Request, id: Id<Windows>) -> Assessment {
+  // What's assessed is the stored window, beside all of the services and just the approved windows.
+  claim before reports.assess(calendar, window) {
+    last windows.find(_, _, id) returned window
+      and last services.load_all returned recorded
+      and last windows.load_approved returned approved
+      and is_layering(calendar.catalog, services.definitions(recorded))
+      and calendar.windows == approved
+  }
+
   (window, calendar) =
     db.snapshot(tx => (windows.find(user, edit tx, id), load_calendar(user, edit tx)))
   request.compute(() => reports.assess(calendar, window))
