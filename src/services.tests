@@ -133,3 +133,24 @@ test "a service is deleted once nothing needs it and no work on it is planned" {
     expect olga.get("/windows/{id}/assessment").status() == 200
   })
 }
+
+test "when a deletion races a new need or a request for that service, only one is saved" {
+  is_request = each(false, true)
+  with_server(() => {
+    olga = hire("olga", :owner)
+    expect scene.record(olga, "switch").status() == 201
+    statuses = tasks.map_index(2, i => {
+      reply = if i == 0 {
+        olga.delete("/services/switch")
+      } else if is_request {
+        scene.send_request(olga, ["switch"], scene.at("02:00"), scene.at("03:00"))
+      } else {
+        scene.record(olga, "web-1", 5, the_switch)
+      }
+
+      reply.status()
+    })
+
+    expect statuses == [204, 422] or statuses == [409, 201]
+  })
+}
