@@ -10,6 +10,20 @@
   and take approvals back, but nothing here could tell the engineers who rely on them.
 - **Are "business services" the protected ones?** This assumes so. Servers, databases and business
   services are all *services*, and only the protected ones are reported as being at risk.
+- **May an owner weaken a protected service's needs without a manager?** They may, even down to no
+  needs, which leaves only work on the service itself to refuse. The other choice is to have a manager
+  agree to any change that weakens it or anything below it.
+- **Is a service that's down still down after its needs or restart time are cut?** The change is taken
+  as a correction, so it counts as a spare at once. If it was really moved off a stopped switch, it may
+  still be restarting. The other choice is to refuse such a change until the service is back up.
+- **Should an existing clash stop unrelated work?** If another program has saved one, every approval is
+  refused as a `clash` until it's withdrawn or over. The other choice is to allow what adds no outage.
+- **How much may one account store?** There's no quota. About 600 requests that each name 5,000
+  services make `/clashes` fail for a period that has them all. About 70 of the largest services leave
+  no memory to record another. A manager can reject or delete them. A quota needs your real sizes.
+- **Can the servers' clocks be trusted?** Each copy uses its own. One that's a minute slow lets a window
+  be canceled in its first minute, and then counts its services as spares. The other choice is the
+  database's clock, which all copies would share.
 
 ## Rules that must always hold
 1. The approved windows never take a protected service down, even if two managers approve at the
@@ -17,13 +31,15 @@
 2. A spare never counts as working while something that it needs has failed, or while it restarts.
 3. A minute of downtime is counted once, however many windows overlap in it.
 4. The windows that are blamed for an outage do cause it together, and none of them is a bystander.
-5. The next safe slot is safe, and no earlier one is. A harmless window is never called a clash.
+5. The next safe slot is safe, and no earlier one is. A harmless window is never called a clash,
+   unless the approved windows already have one.
 6. Only a change manager approves a window or lifts a protection, and nobody else changes another
    person's service or window.
 
 ## Other rules
 - A time is RFC 3339 in any offset, on a whole minute before the year 3000. Others are refused, and
-  never rounded. Replies are in UTC.
+  never rounded, though a leap second is read as the next minute. Replies are in UTC. An offered slot
+  may be past 2999, and then can't be requested.
 - A window includes its first minute and not its `ends_at`. Restarts come after that, so engineers
   shouldn't add them to the window.
 - A window can be requested and approved until its first minute is over. After that it's `too_late`,
@@ -34,10 +50,12 @@
 - A rejected or canceled window is assessed as if it had been requested again.
 - If another program saves windows that clash, an approved window's verdict is `clash`. No approval
   or change to a service is then saved if an outage would remain, but windows can be withdrawn.
+- A call that began up to a few seconds before its token was replaced may still go through.
 - A manager may approve their own request.
 - If several combinations would each cause the same minutes of outage, one of them is named. So
   assess again after withdrawing a window.
 - An owner may protect their service. Only a manager lifts that, or deletes a protected service.
+- A service can be handed to an engineer, but only a manager can then change it.
 - A changed service is judged as if it had always been that way. So a new need on something that was
   just worked on can be refused until the restarts would be over.
 - A service can't need itself through any layers, so members are recorded before what needs them.

@@ -16,7 +16,8 @@ and then for its `restart_minutes`. A member that's down for any reason isn't wo
 
 That listens on 127.0.0.1:8080, and starts a development database from the installed Postgres (14 or
 later). In production, run the program itself with `DATABASE_URL`, `ADMIN_TOKEN`, `HOST`, `PORT` and
-`HOSTS` (the names that it answers to). Any number of copies can share a database.
+`HOSTS` (the names that it answers to). Any number of copies can share a database, as long as their
+clocks agree.
 
 ## An example
 
@@ -86,11 +87,17 @@ src/main.stet, with the list of the only functions that may write.
 - An approval, or a new or changed service, is only saved if the approved windows then take no
   protected service down from now on. That's checked against rows loaded in the same transaction.
   The windows that aren't loaded, because they ended long enough ago, can't change the answer.
+- A service is only saved if all of its members exist, and it doesn't need itself through any layers.
 - Canceling, rejecting or finishing a window only takes work away. Approved work that has begun
   still counts up to the end of this minute. A service is only deleted if no other needs it. None of
-  those changes can cause an outage.
-- Only a service's owner or a manager changes or deletes it, and only a manager lifts its protection
-  or deletes a protected one. Only a window's requester or a manager ends it.
+  those changes can cause an outage. A canceled or rejected window never changes again.
+- A new service belongs to whoever added it. Only its owner or a manager changes its description or
+  deletes it, and only a manager lifts its protection or deletes a protected one. A window is only
+  ended by its requester, a manager, or a route for managers. Who can call those routes, to approve,
+  reject or hand over, is only tested.
+
+It's also proved that the transactions of `approve` and `PUT /services/:name` only report success
+for what has been saved.
 
 **These proofs stop at the SQL.** They trust that each query returns the rows that it should, that
 the listed functions write just what they're given, that a new window is only a request, and that
@@ -106,13 +113,14 @@ These are **proved** for any services and windows, once they've been loaded.
   members and `at_least`. A window takes down every recorded service that it names, for its minutes.
 - The check for an approval passes exactly when the window's start hasn't passed, and no protected
   service would be down from now on. The same test of outages decides on a change to a service.
-  So a harmless request or change is never refused as a clash.
+  So a harmless one isn't refused as a clash, unless the approved windows already have one.
+- The assessment route reports on the stored window, with the loaded services and approved windows.
 - A request's verdict is `safe` exactly when that check would pass, and `too_late` exactly when its
   start has passed. An approved window's is `safe` exactly when the approved windows cause no outage
   from now on.
 - The services at risk are exactly the protected ones that would be down, each listed once. Its
   outages are in order, don't overlap, cover just the minutes in which it's down, and add up to its
-  total. So no minute is counted twice.
+  total. So no minute is counted twice. A request that's `too_late` lists none.
 - The responsible windows cause the whole of their outage by themselves. Leave out any one, and
   the rest of them don't cause its first minute.
 - A request's next safe slot adds no outage, and every earlier start has one, from the requested one
@@ -123,10 +131,11 @@ return, and a time after the year 9999 is given as the end of that year.
 
 ### What isn't proved
 
-These are **only tested**: the SQL, which role each route asks for, signing in, which services are
-refused as cycles or for an unknown member, the period and the requests that `/clashes` looks at, the
-details in a reply's `windows`, an approved window's slot, that valid calls succeed, and that the
-searches end. Requests that race are tested with lost replies and with two real copies.
+These are **only tested**: the SQL, which role each route asks for, signing in, that a sound service
+isn't refused as a cycle or for an unknown member, the period and the requests that `/clashes` looks
+at, the details in a reply's `windows`, an approved window's slot, the HTTP statuses, that valid calls
+succeed, and that the searches end. Requests that race are tested with lost replies and with two real
+copies.
 
 The whole server is compared with a separate minute-by-minute simulation, on generated histories.
 They record, change and delete services, request, approve, withdraw and finish windows, let time
@@ -136,4 +145,7 @@ saved rows after every step.
 Inputs, the caller's role and arithmetic overflow are **checked at run time**.
 
 With 5,000 services and 10,000 approved windows, an approval took 20 ms, and a refusal with 1,000
-services at risk 80 ms. The slowest report tried, a slot behind 10,000 windows in a row, took 5 s.
+services at risk 80 ms. Blaming the same 1,000 windows for each of 1,000 services took 0.5 s, and a
+slot behind 10,000 windows in a row took 4 to 12 s. A report fails if it needs over 30 s or 256 MiB,
+as when 1,000 services each have a different combination of 1,000 windows. An approval that's refused
+then gets a 5xx in place of its 409.
