@@ -49,9 +49,10 @@ pub fn responsible_jobs(
   // There may be thousands of bystanders, so try leaving out a whole batch of suspects at a time.
   var needed = 0, batch = suspects.size / 2
   while needed < suspects.size {
-    // The suspects still cause the outage, and each of the first `needed` has a part in it.
+    // The suspects still cause the outage.
     invariant is_down(catalog, suspects, service, minute)
-    invariant every job in suspects { jobs.has(job) }
+
+    // Each of the first `needed` has a part in it.
     invariant every at in 0..needed { not is_down(catalog, suspects.without(at), service, minute) }
 
     batch = batch.clamp(1, suspects.size - needed)

@@ -69,8 +69,6 @@ fn Findings.remember(edit self, catalog: Catalog, jobs: [Job], culprits: Culprit
 
   by_fewer = downtimes_without_one(catalog, culprits, with_support(catalog, is_hit))
   for service, caused in down {
-    invariant @are_sound(catalog, jobs)
-
     if is_hit[service] {
       @by_service[service].push(Finding { culprits, caused, caused_by_fewer: by_fewer[service] })
     }
@@ -87,6 +85,7 @@ fn downtimes_without_one(catalog: Catalog, jobs: [Job], scope: [Bool]) -> List<L
 
   var all = List.filled(scope.size, List<Span>())
   for at in 0..jobs.size {
+    // Each service has its downtime from all of the trials so far.
     invariant all.size == scope.size and every service, spans in all {
       if scope[service] { covers_trials(spans, catalog, jobs, service, at) }
     }

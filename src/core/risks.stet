@@ -120,7 +120,6 @@ fn explain(
   scope = support_of(catalog, service)
   var outages = List<Outage>(), minutes = 0, done = period.start
   while first_minute(down, done) is some(start) and start < period.end {
-    invariant known.are_sound(catalog, jobs)
     invariant minutes == minutes_down(catalog, jobs, service, period.start, done)
     invariant minutes == total_minutes(outages) and are_in_order(outages, period.start, done)
     invariant every minute: Int {
@@ -131,8 +130,10 @@ fn explain(
 
     outage = outage_from(catalog, jobs, scope, service, Span { start, end: period.end }, edit known)
 
-    // The service is up until the outage starts, and then down for all of it.
+    // The service is up until the outage starts.
     proof count_stretch(catalog, jobs, service, period.start, done, start, false)
+
+    // Then it's down for all of the outage.
     proof count_stretch(catalog, jobs, service, period.start, start, outage.span.end, true)
     minutes += outage.span.minutes()
     done = outage.span.end

@@ -102,6 +102,4 @@ proof fn passed_in_order(edges: [Int], at: Int, minute: Int) {
   }
 
   claim (edges[at] <= minute) == (at < passed(edges, minute))
-
-  if edges[at] <= minute { prove passed(edges[..at], minute) == at }
 }
