@@ -1,29 +1,11 @@
 # Notes
 
 ## Open questions for the owner
-- **Does a service restart after its dependency comes back?** The spec doesn't say, so this takes
-  the safer reading: it does. Restart times therefore add up through the layers.
-- **May a window take down a protected service itself?** Its support would be intact, but its users
-  would have an outage, so it's refused. A change manager has to lift the protection first.
-- **What if a newly recorded need makes approved windows clash?** The record is refused, and the
-  reply names the windows, one of which has to be withdrawn first. The other choice is to save it
-  and take approvals back, but nothing here could tell the engineers who rely on them.
-- **Are "business services" the protected ones?** This assumes so. Servers, databases and business
-  services are all *services*, and only the protected ones are reported as being at risk.
-- **May an owner weaken a protected service's needs without a manager?** They may, even down to no
-  needs, which leaves only work on the service itself to refuse. The other choice is to have a manager
-  agree to any change that weakens it or anything below it.
 - **Is a service that's down still down after its needs or restart time are cut?** The change is taken
   as a correction, so it counts as a spare at once. If it was really moved off a stopped switch, it may
   still be restarting. The other choice is to refuse such a change until the service is back up.
 - **Should an existing clash stop unrelated work?** If another program has saved one, every approval is
   refused as a `clash` until it's withdrawn or over. The other choice is to allow what adds no outage.
-- **How much may one account store?** There's no quota. About 600 requests that each name 5,000
-  services make `/clashes` fail for a period that has them all. About 70 of the largest services leave
-  no memory to record another. A manager can reject or delete them. A quota needs your real sizes.
-- **Can the servers' clocks be trusted?** Each copy uses its own. One that's a minute slow lets a window
-  be canceled in its first minute, and then counts its services as spares. The other choice is the
-  database's clock, which all copies would share.
 
 ## Rules that must always hold
 1. The approved windows never take a protected service down, even if two managers approve at the
@@ -37,6 +19,18 @@
    person's service or window.
 
 ## Other rules
+- Servers, databases and business services are all *services*. The business services are the
+  protected ones, and only those are reported as being at risk.
+- A service restarts after what it needs has come back, so restart times add up through the layers.
+- Work on a protected service itself is refused. A manager has to lift the protection first.
+- A change to a service that makes approved windows clash is refused. The reply names the windows,
+  one of which has to be withdrawn first.
+- An owner may weaken a protected service's needs without a manager, even down to none.
+- There's no quota. About 600 requests that each name 5,000 services make `/clashes` fail for a period
+  that has them all. About 70 of the largest services leave no memory to record another. A manager
+  can reject or delete them.
+- Each copy trusts its own clock. One that's a minute slow lets a window be canceled in its first
+  minute, and then counts its services as spares.
 - A time is RFC 3339 in any offset, on a whole minute before the year 3000. Others are refused, and
   never rounded, though a leap second is read as the next minute. Replies are in UTC. An offered slot
   may be past 2999, and then can't be requested.
