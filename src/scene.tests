@@ -58,6 +58,8 @@ pub fn is_refused(reply: Reply, status: Int, code: Str) -> Bool {
   reply.status() == status and reply.text_at("code") == code
 }
 
+pub fn today(time: Str) -> Text { "2027-03-01T{time}:00Z" }
+
 // A time on the day after the scene begins.
 pub fn at(time: Str) -> Text { "2027-03-02T{time}:00Z" }
 

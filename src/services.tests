@@ -1,7 +1,9 @@
 import keys
 import tasks
-import server/scenarios
-import ./scene { act, hire, is_refused, record_shop, request, two_web_servers, with_server }
+import server/scenarios { Reply, TestClient, wait }
+import ./scene {
+  act, admin, hire, is_refused, record_shop, request, today, two_web_servers, with_server,
+}
 
 with scenarios
 with Keys, keys.KeyChecks = scene.test_keys()
@@ -152,5 +154,120 @@ test "when a deletion races a new need or a request for that service, only one i
     })
 
     expect statuses == [204, 422] or statuses == [409, 201]
+  })
+}
+
+// ## Services that are down
+
+const either_web_server: Str = `[{"members":["web-1","web-2"],"at_least":1}]`
+
+// Only web-1 needs the switch, and it takes 30 minutes to restart.
+fn record_small_shop(owner: TestClient) {
+  expect scene.record(owner, "switch").status() == 201
+  expect scene.record(owner, "web-1", 30, the_switch).status() == 201
+  expect scene.record(owner, "web-2").status() == 201
+  expect scene.record(owner, "shop", 0, either_web_server, protected: true).status() == 201
+}
+
+// The work begins an hour into the scene.
+fn approve_work_on_switch() {
+  id = scene.send_request(admin(), ["switch"], today("10:00"), today("11:00")).int_at("id")
+  expect act(admin(), "approve", id).status() == 200
+}
+
+fn is_still_down(reply: Reply, services: Str) -> Bool {
+  is_refused(reply, 409, "still_down") and reply.json_at("services") == services
+}
+
+test "only a manager's change lets a server that's down pass for a spare" {
+  with_server(() => {
+    (olga, mia) = (hire("olga", :owner), hire("mia", :manager))
+    record_small_shop(olga)
+    approve_work_on_switch()
+    wait(1h)
+
+    before = olga.get("/services").body
+    expect is_still_down(scene.record(olga, "web-1", 30), `["web-1"]`)
+    expect olga.get("/services").body == before
+
+    id = scene.send_request(olga, ["web-2"], today("10:02"), today("10:20")).int_at("id")
+    assessment = olga.get("/windows/{id}/assessment")
+    expect assessment.text_at("verdict") == "clash"
+    expect assessment.text_at("at_risk.0.service") == "shop"
+    expect assessment.int_at("at_risk.0.outage_minutes") == 18
+    expect assessment.json_at("next_safe_slot")
+      == `{"starts_at":"2027-03-01T11:30:00Z","ends_at":"2027-03-01T11:48:00Z"}`
+
+    expect scene.record(olga, "web-1", 30, the_switch).status() == 200
+    expect is_still_down(scene.record(olga, "web-1", 29, the_switch), `["web-1"]`)
+    expect scene.record(olga, "web-1", 40, the_switch).status() == 200
+    expect olga.get("/windows/{id}/assessment").json_at("next_safe_slot")
+      == `{"starts_at":"2027-03-01T11:40:00Z","ends_at":"2027-03-01T11:58:00Z"}`
+
+    expect scene.record(mia, "web-1", 40).status() == 200
+    expect olga.get("/windows/{id}/assessment").text_at("verdict") == "safe"
+  })
+}
+
+test "an owner's change is refused from the window's first minute until every layer is back" {
+  cases: List<(Int, Text?)> = [
+    (-1, none),
+    (0, `["rack","web-1"]`),
+    (30, `["rack","web-1"]`),
+    (89, `["web-1"]`),
+    (90, none),
+  ]
+  (minute, still_down) = cases[each(0..cases.size)]
+  with_server(() => {
+    olga = hire("olga", :owner)
+    expect scene.record(olga, "switch").status() == 201
+    expect scene.record(olga, "rack", 0, the_switch).status() == 201
+    expect scene.record(olga, "web-1", 30, `[{"members":["rack"]}]`).status() == 201
+    approve_work_on_switch()
+    wait(1h + 1m * minute)
+
+    reply = scene.record(olga, "rack")
+    match still_down {
+      some(services) => expect is_still_down(reply, services)
+      none => expect reply.status() == 200
+    }
+  })
+}
+
+test "a window that has ended still counts against a change that would forget it" {
+  with_server(() => {
+    olga = hire("olga", :owner)
+    record_small_shop(olga)
+    approve_work_on_switch()
+    wait(2h + 29m)
+    expect is_still_down(scene.record(olga, "web-1", 0, the_switch), `["web-1"]`)
+  })
+}
+
+test "an owner can't delete a server that's down, and so record it again as a spare" {
+  with_server(() => {
+    olga = hire("olga", :owner)
+    record_small_shop(olga)
+    approve_work_on_switch()
+    wait(1h)
+
+    expect scene.record(olga, "shop", 0, `[{"members":["web-2"]}]`, protected: true).status() == 200
+    expect is_still_down(olga.delete("/services/web-1"), `["web-1"]`)
+    expect admin().delete("/services/web-1").status() == 204
+  })
+}
+
+test "every other refusal comes before still_down" {
+  with_server(() => {
+    (olga, omar) = (hire("olga", :owner), hire("omar", :owner))
+    record_small_shop(olga)
+    approve_work_on_switch()
+    wait(1h)
+
+    expect scene.record(omar, "web-1").status() == 403
+    expect is_refused(scene.record(olga, "web-1", 0, `[{"members":["x"]}]`), 422, "unknown_service")
+    expect is_refused(scene.record(olga, "web-1", 0, `[{"members":["shop"]}]`), 422, "cycle")
+    expect is_refused(scene.record(olga, "web-1", 0, the_switch, protected: true), 409, "clash")
+    expect is_refused(olga.delete("/services/web-1"), 409, "needed")
   })
 }

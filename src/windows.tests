@@ -1,6 +1,6 @@
 import keys
 import server/scenarios { wait }
-import ./scene { act, at, hire, is_refused, record_shop, send_request, with_server }
+import ./scene { act, at, hire, is_refused, record_shop, send_request, today, with_server }
 
 with scenarios
 with Keys, keys.KeyChecks = scene.test_keys()
@@ -91,8 +91,6 @@ test "a retry doesn't request twice, even if a reply is lost" {
     expect eve.get("/windows").int_at("items.size") == 1
   })
 }
-
-fn today(time: Str) -> Text { "2027-03-01T{time}:00Z" }
 
 test "a window that has begun can only be finished, and its restarts still count" {
   with_server(() => {
