@@ -1,9 +1,6 @@
 # Notes
 
 ## Open questions for the owner
-- **Is a service that's down still down after its needs or restart time are cut?** The change is taken
-  as a correction, so it counts as a spare at once. If it was really moved off a stopped switch, it may
-  still be restarting. The other choice is to refuse such a change until the service is back up.
 - **Should an existing clash stop unrelated work?** If another program has saved one, every approval is
   refused as a `clash` until it's withdrawn or over. The other choice is to allow what adds no outage.
 
@@ -17,6 +14,7 @@
    unless the approved windows already have one.
 6. Only a change manager approves a window or lifts a protection, and nobody else changes another
    person's service or window.
+7. Only a manager's or admin's change to a service can make one that's down count as working sooner.
 
 ## Other rules
 - Servers, databases and business services are all *services*. The business services are the
@@ -25,7 +23,7 @@
 - Work on a protected service itself is refused. A manager has to lift the protection first.
 - A change to a service that makes approved windows clash is refused. The reply names the windows,
   one of which has to be withdrawn first.
-- An owner may weaken a protected service's needs without a manager, even down to none.
+- An owner may weaken a protected service's needs without a manager, down to none, within rule 7.
 - There's no quota. About 600 requests that each name 5,000 services make `/clashes` fail for a period
   that has them all. About 70 of the largest services leave no memory to record another. A manager
   can reject or delete them.

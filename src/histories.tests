@@ -18,6 +18,11 @@ fn some_service(edit rng: random.Rng) -> Name {
   model.name(if rng.below(4) == 0 { rng.below(name_count) } else { rng.below(3) })
 }
 
+// These are less likely to be needed by another.
+fn some_upper_service(edit rng: random.Rng) -> Name {
+  model.name(name_count - 1 - rng.below(1 + rng.below(name_count)))
+}
+
 // Its members are mostly in lower layers, so that only some changes make a cycle.
 fn some_definition(edit rng: random.Rng) -> Definition {
   number = rng.below(name_count)
@@ -44,7 +49,7 @@ fn take_step(edit office: Office, edit rng: random.Rng) {
   count = office.window_count()
   if count == 0 { return request_some_work(edit office, edit rng) }
   recent = count - 1 - rng.below(min(count, 4))
-  match rng.below(20) {
+  match rng.below(23) {
     0..=4 => {
       request_some_work(edit office, edit rng)
       office.approve(office.window_count() - 1)
@@ -56,7 +61,9 @@ fn take_step(edit office: Office, edit rng: random.Rng) {
     10 => office.list_clashes()
     11 => office.list_clashes((rng.below(8) - 3, rng.below(16) - 1))
     12..=14 => office.record(some_definition(edit rng))
-    15 => office.delete(model.name(name_count - 1 - rng.below(1 + rng.below(name_count))))
+    15 => office.delete(some_upper_service(edit rng))
+    16 | 17 => office.record(some_definition(edit rng), by: :owner)
+    18 => office.delete(some_upper_service(edit rng), by: :owner)
     else => office.pass(1 + rng.below(6))
   }
 }
@@ -66,10 +73,38 @@ test "a generated history agrees with the simulation" (estate: Estate, seed: u64
   set_time_limit(120s)
   with_server(() => {
     var office = Office(), rng = random.new(seed)
-    for _, service in reverse estate.definitions() { office.record(service) }
-    for _ in 0..40 {
+    for _, service in reverse estate.definitions() { office.record(service, by: :owner) }
+    for _ in 0..46 {
       take_step(edit office, edit rng)
       office.check_saved()
+    }
+  })
+}
+
+// Nothing starts out protected, so that all of the work is approved, and every layer goes down.
+test "an owner's changes during work agree with the simulation" (estate: Estate, seed: u64) {
+  set_time_limit(120s)
+  with_server(() => {
+    var office = Office(), rng = random.new(seed)
+    for _, service in reverse estate.definitions() {
+      office.record(Definition { ..service, protected: false }, by: :owner)
+    }
+
+    for at, work in estate.plan() {
+      office.request(work.services, delay: work.start, length: work.end - work.start)
+      office.approve(at)
+    }
+
+    for _ in 0..20 {
+      service = copy rng.choice(office.services) else break
+      match rng.below(5) {
+        0 | 1 => office.record(Definition { ..service, restart_minutes: rng.below(6) }, by: :owner)
+        2 | 3 => office.record(some_definition(edit rng), by: :owner)
+        else => office.delete(some_upper_service(edit rng), by: :owner)
+      }
+
+      office.check_saved()
+      office.pass(rng.below(4))
     }
   })
 }

@@ -14,14 +14,14 @@ import ./core/catalog { Catalog, is_layering }
 import ./database
 import ./failures
 import ./minutes
-import ./records { is_recent_part, keeps_rule_one }
+import ./records { is_recent_part, keeps_rule_one, keeps_rule_seven }
 import ./reviews
 import ./services
 import ./windows { Window }
 
 // ## What's saved
 // These claims cover every route, including any that's added later. A check only counts if it's
-// about rows that were loaded in the same transaction. records.stet states rule 1.
+// about rows that were loaded in the same transaction. records.stet states rules 1 and 7.
 
 // Only these functions write to the database.
 claim never uses Db.write except [
@@ -107,6 +107,34 @@ claim before services.remove(_, _, service) inside db.change {
   last services.load_all returned recorded and every other in recorded {
     every group in other.needs.value { not group.members.has(service.name) }
   }
+}
+
+// Only a manager's change to a service brings any service back sooner.
+claim before services.save(_, _, _, service) inside db.transaction {
+  (last access.services_to_change(by, _, _) returned _ and by.caller.role >= Int(Role.manager))
+    or (last services.load_all returned recorded
+      and last minutes.now returned now
+      and last windows.load_approved(_, _, since) returned loaded
+      and every table: List<Window> {
+        if is_recent_part(loaded, table, since) {
+          changed = services.definitions_with(recorded, service)
+          keeps_rule_seven(services.definitions(recorded), changed, table, now)
+        }
+      })
+}
+
+// The same goes for a deletion, after which the name could be recorded again with no needs.
+claim before services.remove(_, _, service) inside db.change {
+  (last access.services_to_change(by, _, _) returned _ and by.caller.role >= Int(Role.manager))
+    or (last services.load_all returned recorded
+      and last minutes.now returned now
+      and last windows.load_approved(_, _, since) returned loaded
+      and every table: List<Window> {
+        if is_recent_part(loaded, table, since) {
+          rest = services.definitions_without(recorded, service.name)
+          keeps_rule_seven(services.definitions(recorded), rest, table, now)
+        }
+      })
 }
 
 // ## Who saves it

@@ -2,7 +2,7 @@
 // reply against the simulation. Times are in minutes since the scene began.
 import json
 import time { Timestamp }
-import server/scenarios { Reply, wait }
+import server/scenarios { Reply, TestClient, wait }
 import ./core/catalog { Definition, Name }
 import ./core/model { Work }
 import ./scene { act, admin, is_refused }
@@ -13,6 +13,8 @@ pub type Office {
   pub readonly services: List<Definition> = [],
   windows: List<Booking> = [],
   now: Int = 0,
+  owner: TestClient,
+  owned: Set<Text> = Set(),  // The other services are the admin's.
 }
 
 const scene_start = 1_803_891_600  // 2027-03-01T09:00:00Z
@@ -23,7 +25,7 @@ fn time_of(minute: Int) -> Text {
 
 fn minute_of(time: Str) -> Int { (Timestamp.parse(time).to_parts().0 - scene_start) / 60 }
 
-pub fn Office.new() -> Office { Office {} }
+pub fn Office.new() -> Office { Office { owner: scene.hire("olga", :owner) } }
 pub fn Office.window_count(self) -> Size { @windows.size }
 fn Office.has_service(self, name: Str) -> Bool { @services.any(service => service.name == name) }
 
@@ -131,37 +133,63 @@ fn has_cycle(services: [Definition]) -> Bool {
   not left.is_empty()
 }
 
-pub fn Office.record(edit self, service: Definition) {
+pub type Caller = owner | admin
+
+fn Office.client(self, by: Caller) -> TestClient { if by == :owner { @owner } else { admin() } }
+
+fn Office.is_forbidden(self, by: Caller, name: Str, stays_protected: Bool) -> Bool {
+  service = @services.first_where(each => each.name == name) else return false
+  by == :owner and (not @owned.has(name) or (service.protected and not stays_protected))
+}
+
+fn check_still_down(reply: Reply, names: List<Name>) {
+  expect is_refused(reply, 409, "still_down") and reply.json_at("services") == json.encode(names)
+}
+
+pub fn Office.record(edit self, service: Definition, by: Caller = :admin) {
   groups = json.encode(service.needs)
-  reply = scene.record(admin(), service.name, service.restart_minutes, groups, service.protected)
+  reply = scene.record(@client(by), service.name, service.restart_minutes, groups, service.protected)
   var changed = @services.filter(other => other.name != service.name)
   changed.push(service)
   members = service.needs.flat_map(group => group.members)
-  if members.any(name => name != service.name and not @has_service(name)) {
+  sooner = model.back_sooner(@services, changed, @approved(), @now)
+  if @is_forbidden(by, service.name, service.protected) {
+    expect reply.status() == 403
+  } else if members.any(name => name != service.name and not @has_service(name)) {
     expect is_refused(reply, 422, "unknown_service")
   } else if has_cycle(changed) {
     expect is_refused(reply, 422, "cycle")
   } else if not model.is_harmless(changed, @approved(), @now) {
     expect is_refused(reply, 409, "clash")
     @check_report(reply, changed, @approved(), @now)
+  } else if by == :owner and not sooner.is_empty() {
+    check_still_down(reply, sooner)
   } else {
     expect reply.status() == if @has_service(service.name) { 200 } else { 201 }
+    if by == :owner { @owned.add(service.name) }
     @services = changed
   }
 }
 
-pub fn Office.delete(edit self, name: Name) {
-  reply = admin().delete("/services/{name}")
+pub fn Office.delete(edit self, name: Name, by: Caller = :admin) {
+  reply = @client(by).delete("/services/{name}")
+  rest = @services.filter(other => other.name != name)
+  sooner = model.back_sooner(@services, rest, @approved(), @now)
   open = @windows.filter(window => window.status == "requested" or window.status == "approved")
   if not @has_service(name) {
     expect reply.status() == 404
+  } else if @is_forbidden(by, name, stays_protected: false) {
+    expect reply.status() == 403
   } else if @services.any(other => needs(other, name)) {
     expect is_refused(reply, 409, "needed")
   } else if open.any(window => window.work.end > @now and window.work.services.has(name)) {
     expect is_refused(reply, 409, "has_window")
+  } else if by == :owner and not sooner.is_empty() {
+    check_still_down(reply, sooner)
   } else {
     expect reply.status() == 204
-    @services.retain(other => other.name != name)
+    @services = rest
+    @owned.retain(other => other != name)
   }
 }
 

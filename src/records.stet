@@ -1,4 +1,4 @@
-// Rule 1, stated of the rows as they're saved: services by name, and windows by their times. These
+// Rules 1 and 7, stated of the saved rows: services by name, and windows by their times. These
 // definitions never run. The lemmas show that core/, with its layers and jobs, agrees with them.
 import time { Timestamp }
 import ./core/catalog { Catalog, Definition, Name, is_layering, is_same_service }
@@ -18,6 +18,45 @@ pub spec fn stays_up(services: [Definition], windows: [Window], from: Int) -> Bo
       if service.protected and minute >= from {
         not is_down(services, windows, service.name, minute, layers)
       }
+    }
+  }
+}
+
+// No service is back sooner for the change from `before` to `after`, given the approved windows.
+pub spec fn keeps_rule_seven(
+  before: [Definition],
+  after: [Definition],
+  table: [Window],
+  now: Int,
+) -> Bool {
+  approved = table.filter(window => window.status == :approved)
+  every service in before { not is_back_sooner(before, after, approved, service.name, now) }
+}
+
+// There's a minute by which the service is back with the change, and wouldn't be without it. Nothing
+// says that a deleted service is down, so it's back at once.
+pub spec fn is_back_sooner(
+  before: [Definition],
+  after: [Definition],
+  windows: [Window],
+  name: Str,
+  now: Int,
+) -> Bool {
+  any last: Int {
+    stays_down(before, windows, name, now, last) and not stays_down(after, windows, name, now, last)
+  }
+}
+
+pub spec fn stays_down(
+  services: [Definition],
+  windows: [Window],
+  name: Str,
+  first: Int,
+  last: Int,
+) -> Bool {
+  every minute: Int {
+    if first <= minute <= last {
+      any layers: Int { is_down(services, windows, name, minute, layers) }
     }
   }
 }

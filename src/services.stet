@@ -49,6 +49,16 @@ pub fn definitions(services: [Service]) -> List<Definition> {
   services.map(service => service.definition())
 }
 
+// What will be recorded once this service has been deleted.
+pub fn definitions_without(services: [Service], name: Str) -> List<Definition> {
+  claim every other in services { other.name == name or result.has(other.definition()) }
+  claim every definition in result {
+    definition.name != name and any other in services { other.definition() == definition }
+  }
+
+  services.filter(other => other.name != name).map(other => other.definition())
+}
+
 // What will be recorded once this service has been saved.
 pub fn definitions_with(services: [Service], changed: Service) -> List<Definition> {
   claim result.has(changed.definition())
@@ -59,7 +69,7 @@ pub fn definitions_with(services: [Service], changed: Service) -> List<Definitio
         and any other in services { other.definition() == definition })
   }
 
-  var all = services.filter(other => other.name != changed.name).map(other => other.definition())
+  var all = definitions_without(services, changed.name)
   all.push(changed.definition())
   all
 }

@@ -131,3 +131,16 @@ pub fn first_safe_start(
 
   panic("harmless work fits after all the rest")
 }
+
+// The first minute from `now` on in which the service is up.
+pub fn back_at(history: [Set<Text>], service: Str, now: Int) -> Int {
+  var minute = now
+  while minute < history.size and history[minute].has(service) { minute += 1 }
+  minute
+}
+
+pub fn back_sooner(before: [Definition], after: [Definition], plan: [Work], now: Int) -> List<Name> {
+  (was, would_be) = (run(before, plan), run(after, plan))
+  names = before.map(service => service.name).sorted()
+  names.filter(each => back_at(would_be, each, now) < back_at(was, each, now))
+}
