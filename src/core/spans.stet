@@ -81,6 +81,19 @@ pub fn first_minute(spans: [Span], from: Int) -> Int? {
   spans.filter(span => span.end > from).map(span => max(span.start, from)).min()
 }
 
+// Returns the first minute from `from` on that none of the spans includes.
+pub fn first_gap(spans: [Span], from: Int) -> Int {
+  claim result >= from and depth(spans, result) == 0
+  claim every minute: Int {
+    if from <= minute < result { depth(spans, minute) > 0 }
+  }
+
+  var gap = from
+  while spans.first_where(span => span.start <= gap < span.end) is some(span) { gap = span.end }
+
+  gap
+}
+
 // ## Lemmas
 
 spec fn passed(edges: [Int], minute: Int) -> Int { edges.count(edge => edge <= minute) }
