@@ -48,6 +48,8 @@
   assess again after withdrawing a window.
 - An owner may protect their service. Only a manager lifts that, or deletes a protected service.
 - A service can be handed to an engineer, but only a manager can then change it.
+- Deleting a service counts as a change under rule 7, since its name could be recorded again as one
+  that's up. So an owner gets `still_down` for one that's down. Every other refusal comes first.
 - A changed service is judged as if it had always been that way. So a new need on something that was
   just worked on can be refused until the restarts would be over.
 - A service can't need itself through any layers, so members are recorded before what needs them.

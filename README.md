@@ -6,7 +6,13 @@ manager can approve a window only if every protected service stays up. A refusal
 at risk, the windows responsible and the next safe slot.
 
 A service is **down** while a window covers it or one of its groups has too few working members,
-and then for its `restart_minutes`. A member that's down for any reason isn't working.
+and then for its `restart_minutes`. A member that's down for any reason isn't working. A service is
+**back** at the first minute, from this one on, in which the approved windows leave it up.
+
+An owner can't change or delete a service if any service, in any layer, would then be back sooner.
+That gets a 409 with the code `still_down`, and their names in `services`. **A manager or an admin
+still can,** and it counts as a correction: the service is taken to have always been that way. So if
+it was really moved off a stopped switch, it may count as a spare while it's still restarting.
 
 ## Running it
 
@@ -87,6 +93,8 @@ src/main.stet, with the list of the only functions that may write.
 - An approval, or a new or changed service, is only saved if the approved windows then take no
   protected service down from now on. That's checked against rows loaded in the same transaction.
   The windows that aren't loaded, because they ended long enough ago, can't change the answer.
+- Unless a manager or an admin does it, adding, changing or deleting a service never brings any
+  service back sooner. That's checked against the same rows.
 - A service is only saved if all of its members exist, and it doesn't need itself through any layers.
 - Canceling, rejecting or finishing a window only takes work away. Approved work that has begun
   still counts up to the end of this minute. A service is only deleted if no other needs it. None of
@@ -114,6 +122,7 @@ These are **proved** for any services and windows, once they've been loaded.
 - The check for an approval passes exactly when the window's start hasn't passed, and no protected
   service would be down from now on. The same test of outages decides on a change to a service.
   So a harmless one isn't refused as a clash, unless the approved windows already have one.
+- The check for `still_down` finds exactly the services that would be back sooner.
 - The assessment route reports on the stored window, with the loaded services and approved windows.
 - A request's verdict is `safe` exactly when that check would pass, and `too_late` exactly when its
   start has passed. An approved window's is `safe` exactly when the approved windows cause no outage

@@ -98,6 +98,9 @@ pub fn services_to_change(
   Services.rows().where("owner_id = {owner_id}")
 }
 
+// A manager's change counts as a correction, so it may bring a service that's down back sooner.
+pub fn may_correct_services(by: SystemOwner) -> Bool { is_manager(by.caller) }
+
 // ## Windows
 
 pub type Windows {}

@@ -2,12 +2,13 @@
 import time { Timestamp }
 import server/db { Tx }
 import ./access { User }
-import ./core/catalog { Catalog, Definition, is_layering }
+import ./core/catalog { Catalog, Definition, Name, is_layering }
+import ./core/comebacks { comebacks }
 import ./core/downtime { keeps_protected_up }
 import ./core/rules { Job, is_safe }
 import ./core/spans { Span }
 import ./minutes
-import ./records { is_recent_part, keeps_rule_one }
+import ./records { approved_in, is_back_at, is_back_sooner, is_recent_part, keeps_rule_one }
 import ./windows { Window }
 
 // There's a job for each window, in the same order. Windows that had ended by `since` are left out.
@@ -33,7 +34,13 @@ pub spec fn is_job_for(job: Job, window: Window, catalog: Catalog) -> Bool {
 }
 
 // Loads the approved windows, including any that ended so lately that a service may be restarting.
-pub fn Calendar.load(user: User, edit tx: Tx, take catalog: Catalog) -> Calendar {
+// If the catalog is to replace a `former` one, that goes for its services too.
+pub fn Calendar.load(
+  user: User,
+  edit tx: Tx,
+  take catalog: Catalog,
+  former: Catalog? = none,
+) -> Calendar {
   claim if succeeds {
     identical(result.catalog, old catalog)
       and last minutes.now returned now
@@ -43,12 +50,19 @@ pub fn Calendar.load(user: User, edit tx: Tx, take catalog: Catalog) -> Calendar
       and result.windows == loaded
   }
 
+  claim if succeeds and former is some(other) { result.reaches_back_for(other) }
+
   now = minutes.now()
-  since = minutes.timestamp(now - catalog.longest_recovery)
+  since = minutes.timestamp(now - max(catalog.longest_recovery, former?.longest_recovery else 0))
   approved = windows.load_approved(user, edit tx, since)
   var calendar = Calendar { catalog, now, since }
   for window in take approved { calendar.add(window) }
   calendar
+}
+
+// No window that was left out could still have one of this catalog's services down.
+pub spec fn Calendar.reaches_back_for(self, catalog: Catalog) -> Bool {
+  minutes.of(@since) <= max(@now - catalog.longest_recovery, minutes.first_minute)
 }
 
 // It's what would be loaded if these were all of the saved services and windows.
@@ -88,6 +102,71 @@ pub fn Calendar.can_approve(self, window: Window) -> Bool {
   window.span().start >= @now and keeps_protected_up(@catalog, all, @now)
 }
 
+// Returns the services that are back sooner than they were with the former catalog, sorted by name.
+pub fn Calendar.back_sooner(self, former: Catalog) -> List<Name> {
+  proved require @reaches_back_for(former)
+  claim every before: List<Definition>, after: List<Definition>, table: List<Window> {
+    if is_layering(former, before) and @shows(after, table) {
+      approved = approved_in(table)
+      every service in before {
+        result.has(service.name) == is_back_sooner(before, after, approved, service.name, @now)
+      }
+    }
+  }
+
+  claim every name in result { former.position(name) is not none }
+
+  names = former.services.map(service => service.name)
+  (was, will_be) = (@back_at(former, names), @back_at(@catalog, names))
+  var sooner = List<Name>()
+  for at, name in names {
+    invariant every listed in sooner { names[..at].has(listed) }
+    invariant every done in 0..at { sooner.has(names[done]) == (will_be[done] < was[done]) }
+
+    if will_be[at] < was[at] { sooner.push(name) }
+  }
+
+  prove every before: List<Definition>, after: List<Definition>, table: List<Window> {
+    every at, name in names {
+      if is_layering(former, before) and @shows(after, table) {
+        (will_be[at] < was[at]) == is_back_sooner(before, after, approved_in(table), name, @now)
+      }
+    }
+  } by {
+    records.comebacks_decide(before, after, approved_in(table), name, @now, was[at], will_be[at])
+  }
+
+  sooner.sorted()
+}
+
+// Returns the minute at which each of these services is back, if this is the catalog.
+fn Calendar.back_at(self, catalog: Catalog, names: [Name]) -> List<Int> {
+  proved require @reaches_back_for(catalog)
+  claim result.size == names.size
+  claim every services: List<Definition>, table: List<Window> {
+    if is_layering(catalog, services) and is_recent_part(@windows, table, @since) {
+      every at, name in names {
+        is_back_at(services, approved_in(table), name, @now, result[at])
+      }
+    }
+  }
+
+  jobs = @windows.map(window => job_in(catalog, window))
+  back = comebacks(catalog, jobs, @now)
+  prove every services: List<Definition>, table: List<Window> {
+    every at, service in catalog.services {
+      if is_layering(catalog, services) and is_recent_part(@windows, table, @since) {
+        is_back_at(services, approved_in(table), service.name, @now, back[at])
+      }
+    }
+  } by {
+    recent_work_is_loaded(self, catalog, jobs, @windows, table)
+    records.same_comeback(catalog, jobs, services, approved_in(table), at, @now, back[at])
+  }
+
+  names.map(name => if catalog.position(name) is some(at) { back[at] } else { @now })
+}
+
 // Supposes that every request which could affect the period goes ahead, apart from those that it's
 // too late to approve.
 pub fn Calendar.add_requests(edit self, user: User, edit tx: Tx, period: Span) {
@@ -112,11 +191,17 @@ pub fn Calendar.add(edit self, take window: Window) {
   @jobs.push(job)
 }
 
-// A name that isn't in the catalog is a deleted service's, which nothing can need.
 pub fn Calendar.job_for(self, window: Window) -> Job {
   claim is_job_for(result, window, @catalog)
 
-  services = window.services.filter_map(name => @catalog.position(name))
+  job_in(@catalog, window)
+}
+
+// A name that isn't in the catalog is a deleted service's, which nothing can need.
+fn job_in(catalog: Catalog, window: Window) -> Job {
+  claim is_job_for(result, window, catalog)
+
+  services = window.services.filter_map(name => catalog.position(name))
   Job { id: window.id.value, services, span: window.span() }
 }
 
@@ -137,11 +222,25 @@ proof fn recent_windows_decide(
 
   claim is_safe(catalog, jobs, calendar.now) == keeps_rule_one(services, table, calendar.now)
 
-  approved = table.filter(window => window.status == :approved)
+  recent_work_is_loaded(calendar, catalog, jobs, loaded, table)
+  records.layers_decide(catalog, jobs, services, approved_in(table), calendar.now)
+}
+
+proof fn recent_work_is_loaded(
+  calendar: Calendar,
+  catalog: Catalog,
+  jobs: [Job],
+  loaded: [Window],
+  table: [Window],
+) {
+  require calendar.reaches_back_for(catalog), is_recent_part(loaded, table, calendar.since)
+  require jobs.size == loaded.size, every at, job in jobs { is_job_for(job, loaded[at], catalog) }
+
+  approved = approved_in(table)
   first = calendar.now - catalog.longest_recovery
+  claim records.is_same_work(catalog, jobs, approved, first)
+
   prove every window in approved {
     if max(first, minutes.of(window.starts_at)) < minutes.of(window.ends_at) { loaded.has(window) }
   }
-
-  records.layers_decide(catalog, jobs, services, approved, calendar.now)
 }

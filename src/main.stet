@@ -49,11 +49,14 @@ claim before reviews.save_approval(_, _, _, window) inside db.transaction {
     }
 }
 
-// It's a stored request, and no earlier write has made the check stale.
+// It's a stored request.
 claim before reviews.save_approval(_, _, _, window) inside db.transaction {
-  last windows.find returned window
-    and window.status == :requested
-    and after reviews.save_approval(_, _, _, _) returned _ { windows.load_approved called }
+  last windows.find returned window and window.status == :requested
+}
+
+// No earlier write has made the check stale.
+claim before reviews.save_approval(_, _, _, _) inside db.transaction {
+  after reviews.save_approval(_, _, _, _) returned _ { windows.load_approved called }
     and not services.save called
 }
 

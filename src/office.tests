@@ -135,7 +135,9 @@ fn has_cycle(services: [Definition]) -> Bool {
 
 pub type Caller = owner | admin
 
-fn Office.client(self, by: Caller) -> TestClient { if by == :owner { @owner } else { admin() } }
+fn Office.client(self, by: Caller) -> TestClient {
+  if by == :owner { @owner } else { admin() }
+}
 
 fn Office.is_forbidden(self, by: Caller, name: Str, stays_protected: Bool) -> Bool {
   service = @services.first_where(each => each.name == name) else return false
@@ -148,7 +150,8 @@ fn check_still_down(reply: Reply, names: List<Name>) {
 
 pub fn Office.record(edit self, service: Definition, by: Caller = :admin) {
   groups = json.encode(service.needs)
-  reply = scene.record(@client(by), service.name, service.restart_minutes, groups, service.protected)
+  reply =
+    scene.record(@client(by), service.name, service.restart_minutes, groups, service.protected)
   var changed = @services.filter(other => other.name != service.name)
   changed.push(service)
   members = service.needs.flat_map(group => group.members)

@@ -2,13 +2,18 @@
 // definitions never run. The lemmas show that core/, with its layers and jobs, agrees with them.
 import time { Timestamp }
 import ./core/catalog { Catalog, Definition, Name, is_layering, is_same_service }
+import ./core/comebacks
 import ./core/rules { Job }
 import ./minutes
 import ./windows { Window }
 
+pub spec fn approved_in(table: [Window]) -> [Window] {
+  table.filter(window => window.status == :approved)
+}
+
 // From the minute `now` on, the approved windows never take a protected service down.
 pub spec fn keeps_rule_one(services: [Definition], table: [Window], now: Int) -> Bool {
-  stays_up(services, table.filter(window => window.status == :approved), now)
+  stays_up(services, approved_in(table), now)
 }
 
 // No protected service is down from `from` on, if all of these windows go ahead.
@@ -29,12 +34,14 @@ pub spec fn keeps_rule_seven(
   table: [Window],
   now: Int,
 ) -> Bool {
-  approved = table.filter(window => window.status == :approved)
-  every service in before { not is_back_sooner(before, after, approved, service.name, now) }
+  approved = approved_in(table)
+  every service in before {
+    not is_back_sooner(before, after, approved, service.name, now)
+  }
 }
 
-// There's a minute by which the service is back with the change, and wouldn't be without it. Nothing
-// says that a deleted service is down, so it's back at once.
+// There's a minute by which the service is back with the change, and wouldn't be without it.
+// Nothing says that a deleted service is down, so it's back at once.
 pub spec fn is_back_sooner(
   before: [Definition],
   after: [Definition],
@@ -44,6 +51,19 @@ pub spec fn is_back_sooner(
 ) -> Bool {
   any last: Int {
     stays_down(before, windows, name, now, last) and not stays_down(after, windows, name, now, last)
+  }
+}
+
+// It's the first minute from `now` on in which the service is up.
+pub spec fn is_back_at(
+  services: [Definition],
+  windows: [Window],
+  name: Str,
+  now: Int,
+  back: Int,
+) -> Bool {
+  every last: Int {
+    stays_down(services, windows, name, now, last) == (last < back)
   }
 }
 
@@ -153,8 +173,8 @@ pub proof fn less_keeps_rule_one(
 
   claim keeps_rule_one(later_services, later_table, later)
 
-  more = table.filter(window => window.status == :approved)
-  fewer = later_table.filter(window => window.status == :approved)
+  more = approved_in(table)
+  fewer = approved_in(later_table)
   prove every service in later_services {
     every minute: Int, layers: Int {
       if is_down(later_services, fewer, service.name, minute, layers) {
@@ -163,6 +183,23 @@ pub proof fn less_keeps_rule_one(
     }
   } by {
     still_down(later_services, fewer, services, more, service.name, minute, layers)
+  }
+}
+
+// Whatever is down is still down once a service has been added.
+pub proof fn adding_keeps_rule_seven(before: [Definition], after: [Definition], now: Int) {
+  require every service in before { after.has(service) }
+  claim every table: List<Window> { keeps_rule_seven(before, after, table, now) } by {
+    approved = approved_in(table)
+    prove every service in before {
+      every minute: Int, layers: Int {
+        if is_down(before, approved, service.name, minute, layers) {
+          is_down(after, approved, service.name, minute, layers)
+        }
+      }
+    } by {
+      still_down(before, approved, after, approved, service.name, minute, layers)
+    }
   }
 }
 
@@ -283,6 +320,53 @@ pub proof fn layers_decide(
       }
     }
   }
+}
+
+pub proof fn same_comeback(
+  catalog: Catalog,
+  jobs: [Job],
+  services: [Definition],
+  windows: [Window],
+  at: Size,
+  from: Int,
+  back: Int,
+) {
+  first = from - catalog.longest_recovery
+
+  require is_layering(catalog, services), is_same_work(catalog, jobs, windows, first)
+  require at < catalog.services.size, comebacks.is_back_at(catalog, jobs, at, from, back)
+  require Int.min_value() <= back <= Int.max_value()
+
+  name = catalog.services[at].name
+  claim is_back_at(services, windows, name, from, back)
+
+  prove every layers: Int { not is_down(services, windows, name, back, layers) } by {
+    down_in_both(catalog, jobs, services, windows, first, at, back, layers)
+  }
+
+  prove every minute: Int {
+    if from <= minute < back { is_down(services, windows, name, minute, at + 1) }
+  } by {
+    down_in_both(catalog, jobs, services, windows, first, at, minute, at + 1)
+  }
+}
+
+pub proof fn comebacks_decide(
+  before: [Definition],
+  after: [Definition],
+  windows: [Window],
+  name: Str,
+  now: Int,
+  was: Int,
+  will_be: Int,
+) {
+  require is_back_at(before, windows, name, now, was),
+    is_back_at(after, windows, name, now, will_be)
+  require Int.min_value() <= will_be <= Int.max_value()
+  claim is_back_sooner(before, after, windows, name, now) == (will_be < was)
+
+  prove not stays_down(after, windows, name, now, will_be)
+  prove stays_down(before, windows, name, now, will_be) == (will_be < was)
 }
 
 // Too few layers can only miss an outage.

@@ -10,6 +10,7 @@ import ./access { Manager, Services, SystemOwner, User }
 import ./calendar { Calendar }
 import ./core/catalog { Catalog, Definition, Group, Name }
 import ./failures
+import ./records
 import ./reports
 
 pub fn add_routes(edit router: http.Router<Text>) {
@@ -78,8 +79,9 @@ fn load_all(user: User, edit tx: Tx) -> List<Service> {
   tx.all<Service>("select * from {access.services(user)} order by name")
 }
 
-pub fn load_catalog(user: User, edit tx: Tx) -> Catalog {
-  services = load_all(user, edit tx)
+pub fn load_catalog(user: User, edit tx: Tx) -> Catalog { saved_catalog(load_all(user, edit tx)) }
+
+fn saved_catalog(services: [Service]) -> Catalog {
   Catalog.of(definitions(services)) catch _ { panic("a flawed catalog is never saved") }
 }
 
@@ -148,11 +150,41 @@ fn try_to_record(by: SystemOwner, edit tx: Tx, name: Name, description: Descript
 
   owner_id = existing?.owner_id else access.account_id(by.caller)
   service = Service { name, owner_id, protected, restart_minutes, needs: json.AsText(needs) }
-  calendar = Calendar.load(by.caller, edit tx, checked_catalog(definitions_with(services, service)))
+
+  // Nothing needs a new service yet, so it can't bring another back sooner.
+  former = if existing is none or access.may_correct_services(by) {
+    none
+  } else {
+    some(saved_catalog(services))
+  }
+
+  catalog = checked_catalog(definitions_with(services, service))
+  calendar = Calendar.load(by.caller, edit tx, catalog, former)
   if not calendar.is_safe() { return :refused(calendar) }
+  if former is some(saved) { check_none_back_sooner(calendar, saved) }
+  proof if existing is none {
+    records.adding_keeps_rule_seven(
+      definitions(services),
+      definitions_with(services, service),
+      calendar.now,
+    )
+  }
 
   save(edit tx, rows, existing, service)
   if existing is none { :added(service) } else { :replaced(service) }
+}
+
+fn check_none_back_sooner(calendar: Calendar, former: Catalog) {
+  proved require calendar.reaches_back_for(former)
+
+  sooner = calendar.back_sooner(former)
+  if not sooner.is_empty() {
+    failure = error.conflict(
+      "Only a change manager can make a service that's down count as working sooner.",
+      code: "still_down",
+    )
+    fail failures.about_services(failure, sooner)
+  }
 }
 
 type Rows = sql.Writable<Services, sql.Everyone>
@@ -200,6 +232,13 @@ fn delete(by: SystemOwner, edit tx: Tx, name: Name) {
     """)
   if open_window is some(id) {
     fail error.conflict("Window {id} is for this service.", code: "has_window")
+  }
+
+  // Otherwise an owner could delete a service that's down, and record it again as one that's up.
+  if not access.may_correct_services(by) {
+    former = saved_catalog(services)
+    rest = checked_catalog(definitions_without(services, name))
+    check_none_back_sooner(Calendar.load(by.caller, edit tx, rest, former), former)
   }
 
   remove(edit tx, rows, service)

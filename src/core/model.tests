@@ -139,7 +139,12 @@ pub fn back_at(history: [Set<Text>], service: Str, now: Int) -> Int {
   minute
 }
 
-pub fn back_sooner(before: [Definition], after: [Definition], plan: [Work], now: Int) -> List<Name> {
+pub fn back_sooner(
+  before: [Definition],
+  after: [Definition],
+  plan: [Work],
+  now: Int,
+) -> List<Name> {
   (was, would_be) = (run(before, plan), run(after, plan))
   names = before.map(service => service.name).sorted()
   names.filter(each => back_at(would_be, each, now) < back_at(was, each, now))
