@@ -119,6 +119,66 @@ test "a clash that another program has saved isn't called safe, and can be withd
   })
 }
 
+// Another program has approved windows 1 and 2, which take both of pay's servers down.
+fn with_saved_clash(steps: fn()) {
+  inserts: List<Sql> = [
+    """
+      insert into service (name, owner_id, protected, restart_minutes, needs) values
+        ('pay-1', 1, false, 10, '[]'),
+        ('pay-2', 1, false, 10, '[]'),
+        ('pay', 1, true, 0, '[\{"members": ["pay-1", "pay-2"], "at_least": 1}]'),
+        ('mail-1', 1, false, 0, '[]'),
+        ('mail-2', 1, false, 0, '[]'),
+        ('mail', 1, true, 0, '[\{"members": ["mail-1", "mail-2"], "at_least": 1}]')
+      """,
+    """
+      insert into maintenance_window (title, services, starts_at, ends_at, status, requested_by) values
+        ('First', array['pay-1'], '2040-03-02 02:00Z', '2040-03-02 03:00Z', 'approved', 1),
+        ('Second', array['pay-2'], '2040-03-02 02:00Z', '2040-03-02 03:00Z', 'approved', 1)
+      """,
+  ]
+
+  test_db.run(server.main, database.Migrations.steps, inserts: inserts, scene: steps)
+}
+
+fn request_next_day(services: List<Text>) -> Int {
+  send_request(scene.admin(), services, "2040-03-03T02:00:00Z", "2040-03-03T03:00:00Z").int_at("id")
+}
+
+test "a saved clash blocks every window, harmless or not, until a manager clears it" {
+  with_saved_clash(() => {
+    mia = hire("mia", :manager)
+    (harmless, harmful) = (request_next_day(["mail-1"]), request_next_day(["mail-1", "mail-2"]))
+    assessments = [harmless, harmful, 1].map(id => mia.get("/windows/{id}/assessment"))
+    refusals = [harmless, harmful].map(id => act(mia, "approve", id))
+    for reply in assessments + refusals {
+      expect reply.text_at("verdict") == "blocked" and reply.json_at("next_safe_slot") == "null"
+      expect reply.json_at("at_risk")
+        == `[{"service":"pay","outage_minutes":70,"outages":[`
+          + `{"starts_at":"2040-03-02T02:00:00Z","ends_at":"2040-03-02T03:10:00Z","responsible_windows":[1,2]}]}]`
+      expect reply.json_at("windows") == mia.get("/windows?status=approved").json_at("items")
+    }
+
+    expect refusals.all(reply => is_refused(reply, 409, "blocked"))
+    expect mia.get("/windows/{harmless}").text_at("status") == "requested"
+
+    expect act(mia, "reject", 2).status() == 200
+    expect mia.get("/windows/{harmless}/assessment").text_at("verdict") == "safe"
+    expect act(mia, "approve", harmless).text_at("status") == "approved"
+    rejected = mia.get("/windows/2/assessment")
+    expect rejected.text_at("verdict") == "clash"
+    expect rejected.json_at("next_safe_slot")
+      == `{"starts_at":"2040-03-02T03:10:00Z","ends_at":"2040-03-02T04:10:00Z"}`
+  })
+}
+
+test "a saved clash is still a clash to /clashes and to a change to a service" {
+  with_saved_clash(() => {
+    expect scene.admin().get("/clashes").text_at("at_risk.0.service") == "pay"
+    expect is_refused(scene.record(scene.admin(), "mail-1", 5), 409, "clash")
+  })
+}
+
 test "of three clashing windows that are approved at once, exactly one gets through" {
   with_server(() => {
     mia = hire("mia", :manager)
