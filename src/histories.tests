@@ -109,6 +109,29 @@ test "an owner's changes during work agree with the simulation" (estate: Estate,
   })
 }
 
+test "a history in which another program saves clashes agrees with the simulation" (
+  estate: Estate,
+  seed: u64,
+) {
+  set_time_limit(120s)
+  with_server(() => {
+    var office = Office(), rng = random.new(seed)
+    for _, service in reverse estate.definitions() { office.record(service, by: :owner) }
+    office.request([model.name(0)], delay: 5, length: 10)
+    for _ in 0..20 {
+      if rng.below(4) == 0 {
+        request_some_work(edit office, edit rng)
+        office.force_approval(office.window_count() - 1)
+      }
+
+      was_blocked = office.is_blocked()
+      take_step(edit office, edit rng)
+      _ = office.assess(rng.below(office.window_count()))
+      if was_blocked { office.check_rows() } else { office.check_saved() }
+    }
+  })
+}
+
 fn shop_office() -> Office {
   var office = Office()
   for at in [4, 3, 2, 1, 0] { office.record(samples.shop()[at]) }

@@ -2,7 +2,9 @@
 // reply against the simulation. Times are in minutes since the scene began.
 import json
 import time { Timestamp }
+import server/db
 import server/scenarios { Reply, TestClient, wait }
+import server/test_db
 import ./core/catalog { Definition, Name }
 import ./core/model { Work }
 import ./scene { act, admin, is_refused }
@@ -32,6 +34,8 @@ fn Office.has_service(self, name: Str) -> Bool { @services.any(service => servic
 fn Office.approved(self) -> List<Work> {
   @windows.filter(window => window.status == "approved").map(window => window.work)
 }
+
+pub fn Office.is_blocked(self) -> Bool { not model.is_harmless(@services, @approved(), @now) }
 
 pub fn Office.pass(edit self, minutes: Int) {
   wait(1m * minutes)
@@ -69,13 +73,23 @@ pub fn Office.approve(edit self, at: Size) {
   reply = act(admin(), "approve", window.work.id)
   if window.status == "canceled" or window.status == "rejected" {
     expect is_refused(reply, 409, "closed")
-  } else if verdict == "safe" {
+  } else if verdict == "safe" or window.status == "approved" {
     expect reply.status() == 200
     @windows[at].status = "approved"
   } else {
     expect is_refused(reply, 409, verdict)
     @check_assessment(reply, window)
   }
+}
+
+// Another program approves the window, with no check.
+pub fn Office.force_approval(edit self, at: Size) {
+  id = @windows[at].work.id
+  with db.Pool = db.new_pool(), db.Db = test_db.of_scene() {
+    _ = db.execute(db.unchecked("update maintenance_window set status = 'approved' where id = {id}"))
+  }
+
+  @windows[at].status = "approved"
 }
 
 // The action is "cancel" or "reject".
@@ -200,6 +214,11 @@ pub fn Office.delete(edit self, name: Name, by: Caller = :admin) {
 
 // The server has saved just what's in the lists, and that keeps every protected service up.
 pub fn Office.check_saved(self) {
+  @check_rows()
+  expect not @is_blocked()
+}
+
+pub fn Office.check_rows(self) {
   services = admin().get("/services")
   expect services.int_at("items.size") == @services.size
   for at, service in @services.sorted_by(each => each.name[..]) {
@@ -212,8 +231,6 @@ pub fn Office.check_saved(self) {
   windows = admin().get("/windows")
   expect windows.int_at("items.size") == @windows.size
   for at, window in @windows { check_window(windows, "items.{at}", window) }
-
-  expect model.is_harmless(@services, @approved(), @now)
 }
 
 fn check_window(reply: Reply, path: Str, window: Booking) {
@@ -229,14 +246,19 @@ fn Office.check_assessment(self, reply: Reply, window: Booking) {
   length = wanted.end - wanted.start
   if window.status != "approved" and wanted.start < @now {
     expect reply.text_at("verdict") == "too_late"
+    expect reply.json_at("at_risk") == "[]" and reply.json_at("windows") == "[]"
     wanted = Work { ..wanted, start: @now + 1, end: @now + 1 + length }
+    if @is_blocked() { return @check_slot_adds_no_outage(reply, wanted) }
+  } else if @is_blocked() {
+    expect reply.text_at("verdict") == "blocked" and reply.json_at("next_safe_slot") == "null"
+    return @check_report(reply, @services, plan, @now)
   } else {
     plan.push_unique(wanted)
     is_safe = model.is_harmless(@services, plan, @now)
     expect reply.text_at("verdict") == if is_safe { "safe" } else { "clash" }
+    @check_report(reply, @services, plan, @now)
   }
 
-  @check_report(reply, @services, plan, @now)
   slot = if window.status == "approved" {
     some(wanted.start)
   } else {
@@ -249,6 +271,19 @@ fn Office.check_assessment(self, reply: Reply, window: Booking) {
   } else {
     expect reply.json_at("next_safe_slot") == "null"
   }
+}
+
+// No start is safe beside a saved clash, but a request that's too late is still offered one.
+fn Office.check_slot_adds_no_outage(self, reply: Reply, wanted: Work) {
+  has_slot = reply.json_at("next_safe_slot") != "null"
+  expect has_slot == model.is_harmless(@services, [wanted])
+  if not has_slot { return }
+
+  start = minute_of(reply.text_at("next_safe_slot.starts_at"))
+  end = minute_of(reply.text_at("next_safe_slot.ends_at"))
+  expect start >= wanted.start and end - start == wanted.end - wanted.start
+  expect model.outage_minutes(@services, @approved() + [Work { ..wanted, start, end }])
+    == model.outage_minutes(@services, @approved())
 }
 
 fn minutes_down(services: [Definition], plan: [Work], name: Str) -> List<Int> {

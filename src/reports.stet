@@ -109,7 +109,10 @@ pub fn assess(calendar: Calendar, window: Window) -> Assessment {
 
   claim (result.verdict == :clash) == not result.at_risk.is_empty()
 
+  // A harmless window is never called a clash.
   spec wanted = calendar.job_for(window)
+  claim if result.verdict == :clash { not adds_no_outage(calendar.catalog, calendar.jobs, wanted) }
+
   claim if window.status != :approved and result.verdict != :too_late {
     found = risks_in(calendar.catalog, calendar.jobs + [wanted], calendar.future())
     lists(result.at_risk, found, calendar.catalog)
