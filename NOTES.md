@@ -1,8 +1,7 @@
 # Notes
 
 ## Open questions for the owner
-- **Should an existing clash stop unrelated work?** If another program has saved one, every approval is
-  refused as a `clash` until it's withdrawn or over. The other choice is to allow what adds no outage.
+None.
 
 ## Rules that must always hold
 1. The approved windows never take a protected service down, even if two managers approve at the
@@ -11,7 +10,7 @@
 3. A minute of downtime is counted once, however many windows overlap in it.
 4. The windows that are blamed for an outage do cause it together, and none of them is a bystander.
 5. The next safe slot is safe, and no earlier one is. A harmless window is never called a clash,
-   unless the approved windows already have one.
+   and nothing is approved while the approved windows have one.
 6. Only a change manager approves a window or lifts a protection, and nobody else changes another
    person's service or window.
 7. Only a manager's or admin's change to a service can make one that's down count as working sooner.
@@ -40,8 +39,10 @@
   late, request another. An offered slot isn't reserved, and takes no account of other requests.
 - A window whose approval was refused stays `requested`. `rejected` and `canceled` are final.
 - A rejected or canceled window is assessed as if it had been requested again.
-- If another program saves windows that clash, an approved window's verdict is `clash`. No approval
-  or change to a service is then saved if an outage would remain, but windows can be withdrawn.
+- If another program saves windows that clash, no change to a service is saved while an outage would
+  remain, but windows can be withdrawn. A request that's `too_late` is still offered a slot, which adds
+  no outage, but can't be approved until that clash is cleared or over.
+- Approving a window that's already approved changes nothing and succeeds, even while it's `blocked`.
 - A call that began up to a few seconds before its token was replaced may still go through.
 - A manager may approve their own request.
 - If several combinations would each cause the same minutes of outage, one of them is named. So

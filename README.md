@@ -69,12 +69,16 @@ may. Every route but `GET /healthz` needs a bearer token.
 | `GET /services`, `GET /services/:name` | Any role | Shows services |
 | `POST /windows` | Any role | Requests a window, from `title`, `services`, `starts_at` and `ends_at` |
 | `GET /windows`, `GET /windows/:id` | Any role | Shows windows. Filter by `status`, `service`, `from` and `until` |
-| `GET /windows/:id/assessment` | Any role | Says what it would do beside the approved windows. `verdict` is `safe`, `clash` or `too_late`. `next_safe_slot` is null if it causes an outage by itself |
+| `GET /windows/:id/assessment` | Any role | Says what it would do beside the approved windows. `verdict` is `safe`, `clash`, `blocked` or `too_late`. `next_safe_slot` is null if it's blocked, or causes an outage by itself |
 | `GET /clashes` | Any role | Says what would happen if every request were approved. Narrow it by `from` and `until` |
 | `POST /windows/:id/approve` | Manager | Approves it, or replies 409 with the assessment |
 | `POST /windows/:id/reject` | Manager | Rejects a request, or takes back an approval before it begins |
 | `POST /windows/:id/cancel` | Its requester, or a manager | Calls off a request, or an approved window before it begins |
 | `POST /windows/:id/finish` | Its requester, or a manager | Ends a window that's under way. Restarts still follow |
+
+Another program could save approved windows that clash. While those would take a protected service
+down from now on, nothing is approved, and every verdict but `too_late` becomes `blocked`. `at_risk`
+and `windows` then describe just the approved windows' outages, which a manager has to clear.
 
 The lists of services and windows have up to 100 `items`, and a `next` to pass as `after`. A failure
 has an `error`, and may have a `code`, and the `field` or `services` at fault. To retry a request for
@@ -121,19 +125,21 @@ These are **proved** for any services and windows, once they've been loaded.
   members and `at_least`. A window takes down every recorded service that it names, for its minutes.
 - The check for an approval passes exactly when the window's start hasn't passed, and no protected
   service would be down from now on. The same test of outages decides on a change to a service.
-  So a harmless one isn't refused as a clash, unless the approved windows already have one.
+  No approval passes it while the approved windows already have a clash.
 - The check for `still_down` finds exactly the services that would be back sooner.
 - The assessment route reports on the stored window, with the loaded services and approved windows.
 - A request's verdict is `safe` exactly when that check would pass, and `too_late` exactly when its
   start has passed. An approved window's is `safe` exactly when the approved windows cause no outage
-  from now on.
+  from now on. Unless it's `too_late`, any window's is `blocked` exactly when they do cause one. It
+  then lists just their outages, and has no slot.
+- A window is only called a `clash` if it adds an outage of its own.
 - The services at risk are exactly the protected ones that would be down, each listed once. Its
   outages are in order, don't overlap, cover just the minutes in which it's down, and add up to its
   total. So no minute is counted twice. A request that's `too_late` lists none.
 - The responsible windows cause the whole of their outage by themselves. Leave out any one, and
   the rest of them don't cause its first minute.
 - A request's next safe slot adds no outage, and every earlier start has one, from the requested one
-  on, or from the next minute if that has passed. If no slot is found, no start is safe.
+  on, or from the next minute if that has passed. If it has no slot and isn't `blocked`, no start is safe.
 
 **These proofs stop at the reply's record,** before it's written as JSON. They're about calls that
 return, and a time after the year 9999 is given as the end of that year.
@@ -147,9 +153,9 @@ succeed, and that the searches end. Requests that race are tested with lost repl
 copies.
 
 The whole server is compared with a separate minute-by-minute simulation, on generated histories.
-They record, change and delete services, request, approve, withdraw and finish windows, let time
-pass and ask for `/clashes`. Each reply is checked, down to the responsible windows, and so are the
-saved rows after every step.
+They record, change and delete services as an owner and as an admin, request, approve, withdraw and
+finish windows, let time pass and ask for `/clashes`. In some, another program saves clashes. Each
+reply is checked, down to the responsible windows, and so are the saved rows after every step.
 
 Inputs, the caller's role and arithmetic overflow are **checked at run time**.
 

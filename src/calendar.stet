@@ -5,6 +5,7 @@ import ./access { User }
 import ./core/catalog { Catalog, Definition, Name, is_layering }
 import ./core/comebacks { comebacks }
 import ./core/downtime { keeps_protected_up }
+import ./core/laws
 import ./core/rules { Job, is_safe }
 import ./core/spans { Span }
 import ./minutes
@@ -84,6 +85,11 @@ pub fn Calendar.is_safe(self) -> Bool {
 pub fn Calendar.can_approve(self, window: Window) -> Bool {
   claim result
     == (window.span().start >= @now and is_safe(@catalog, @jobs + [@job_for(window)], @now))
+
+  // Nothing is approved while the approved windows have a clash.
+  claim if result { is_safe(@catalog, @jobs, @now) } by {
+    laws.safe_without_job(@catalog, @jobs, @job_for(window), @now)
+  }
 
   spec approved = Window { ..window, status: :approved }
   claim every services: List<Definition>, table: List<Window> {

@@ -86,7 +86,9 @@ pub fn Office.approve(edit self, at: Size) {
 pub fn Office.force_approval(edit self, at: Size) {
   id = @windows[at].work.id
   with db.Pool = db.new_pool(), db.Db = test_db.of_scene() {
-    _ = db.execute(db.unchecked("update maintenance_window set status = 'approved' where id = {id}"))
+    _ = db.execute(
+      db.unchecked("update maintenance_window set status = 'approved' where id = {id}")
+    )
   }
 
   @windows[at].status = "approved"

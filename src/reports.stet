@@ -4,6 +4,7 @@ import json { Json }
 import time { Timestamp }
 import ./calendar { Calendar }
 import ./core/catalog { Catalog }
+import ./core/laws
 import ./core/risks { Risk, risks_in }
 import ./core/rules { Job, is_delayed, is_safe }
 import ./core/slots { adds_no_outage, clashes_until, next_safe_slot }
@@ -74,7 +75,7 @@ fn describe(calendar: Calendar, risk: Risk) -> ServiceAtRisk {
   }
 }
 
-pub type Verdict = safe | clash | too_late
+pub type Verdict = safe | clash | blocked | too_late
 pub data Slot { starts_at: Timestamp, ends_at: Timestamp }
 
 pub data Assessment {
@@ -101,39 +102,63 @@ spec fn is_first_slot(offered: Slot?, catalog: Catalog, approved: [Job], job: Jo
 
 // Says what would happen if the window went ahead, along with the approved ones in the calendar.
 pub fn assess(calendar: Calendar, window: Window) -> Assessment {
+  spec wanted = calendar.job_for(window)
+  spec has_saved_clash = not is_safe(calendar.catalog, calendar.jobs, calendar.now)
+
+  // For a request, this is just when `Calendar.can_approve` passes.
   claim (result.verdict == :safe)
-    == if window.status == :approved { calendar.is_safe() } else { calendar.can_approve(window) }
+    == if window.status == :approved {
+      not has_saved_clash
+    } else {
+      wanted.span.start >= calendar.now
+        and is_safe(calendar.catalog, calendar.jobs + [wanted], calendar.now)
+    }
 
   claim (result.verdict == :too_late)
     == (window.status != :approved and minutes.of(window.starts_at) < calendar.now)
 
-  claim (result.verdict == :clash) == not result.at_risk.is_empty()
+  claim (result.verdict == :blocked) == (result.verdict != :too_late and has_saved_clash)
+  claim (result.verdict is :clash | :blocked) == not result.at_risk.is_empty()
 
   // A harmless window is never called a clash.
-  spec wanted = calendar.job_for(window)
   claim if result.verdict == :clash { not adds_no_outage(calendar.catalog, calendar.jobs, wanted) }
 
-  claim if window.status != :approved and result.verdict != :too_late {
+  claim if window.status != :approved and result.verdict is :safe | :clash {
     found = risks_in(calendar.catalog, calendar.jobs + [wanted], calendar.future())
     lists(result.at_risk, found, calendar.catalog)
   }
 
-  claim if window.status == :approved {
+  claim if window.status == :approved or result.verdict == :blocked {
     found = risks_in(calendar.catalog, calendar.jobs, calendar.future())
     lists(result.at_risk, found, calendar.catalog)
   }
 
-  claim if window.status != :approved {
+  claim if result.verdict == :blocked { result.next_safe_slot is none }
+  claim if window.status != :approved and result.verdict != :blocked {
     from = soonest(wanted, calendar.now)
     is_first_slot(result.next_safe_slot, calendar.catalog, calendar.jobs, from)
   }
 
   job = calendar.job_for(window)
-  if window.status == :approved { return assess_approved(calendar, job) }
-
-  if job.span.start < calendar.now {
+  if window.status != :approved and job.span.start < calendar.now {
     next = find_slot(calendar.catalog, calendar.jobs, soonest(job, calendar.now))
     return Assessment { verdict: :too_late, next_safe_slot: next }
+  }
+
+  // No route saves a clash, but another program's write or a restored backup could bring one in.
+  saved = clashes(calendar, calendar.future())
+  if not saved.at_risk.is_empty() {
+    proof laws.safe_without_job(calendar.catalog, calendar.jobs, job, calendar.now)
+    return Assessment {
+      verdict: :blocked,
+      at_risk: saved.at_risk,
+      windows: saved.windows,
+      next_safe_slot: none,
+    }
+  }
+
+  if window.status == :approved {
+    return Assessment { verdict: :safe, next_safe_slot: slot(job.span) }
   }
 
   var supposed = copy calendar
@@ -145,18 +170,6 @@ pub fn assess(calendar: Calendar, window: Window) -> Assessment {
     windows,
     next_safe_slot: find_slot(calendar.catalog, calendar.jobs, job),
   }
-}
-
-// No route saves a clash, but another program's write or a restored backup could bring one in.
-fn assess_approved(calendar: Calendar, job: Job) -> Assessment {
-  Clashes { at_risk, windows } = clashes(calendar, calendar.future())
-  if at_risk.is_empty() {
-    return Assessment { verdict: :safe, next_safe_slot: slot(job.span) }
-  }
-
-  others = calendar.jobs.filter(other => other.id != job.id)
-  next = find_slot(calendar.catalog, others, soonest(job, calendar.now))
-  Assessment { verdict: :clash, at_risk, windows, next_safe_slot: next }
 }
 
 // Moves a job whose start has passed to the next minute.

@@ -72,18 +72,20 @@ fn approve(manager: Manager, request: http.Request, id: Id<Windows>) -> http.Res
     :approved(window) => http.json(200, json.encode(window))
     :refused(window, calendar) => {
       assessment = request.compute(() => reports.assess(calendar, window))
-      failures.conflict(
-        "This window can't go ahead at that time.",
-        assessment.verdict.name,
-        assessment,
-      )
+      message: Str = if assessment.verdict == :blocked {
+        "Approved windows already clash, so nothing can be approved until that's cleared."
+      } else {
+        "This window can't go ahead at that time."
+      }
+
+      failures.conflict(message, assessment.verdict.name, assessment)
     }
   }
 }
 
 // The transaction is serializable, so the calendar that it checks is still current at the commit.
 fn decide(manager: Manager, edit tx: Tx, id: Id<Windows>) -> Decision {
-  // A request is only refused if it's too late or would clash, so its verdict is never `safe`.
+  // A request is only refused if it's too late, blocked or a clash, so it's never `safe`.
   claim if succeeds and result is :refused(window, calendar) {
     window.status == :requested and not calendar.can_approve(window)
   }

@@ -109,12 +109,13 @@ test "a clash that another program has saved isn't called safe, and can be withd
   test_db.run(server.main, database.Migrations.steps, inserts: inserts, scene: () => {
     mia = hire("mia", :manager)
     assessment = mia.get("/windows/2/assessment")
-    expect assessment.text_at("verdict") == "clash"
+    expect assessment.text_at("verdict") == "blocked"
     expect assessment.int_at("at_risk.0.outage_minutes") == 35
     expect assessment.json_at("at_risk.0.outages.0.responsible_windows") == "[1,2]"
-    expect assessment.text_at("next_safe_slot.starts_at") == at("03:05")
+    expect assessment.json_at("next_safe_slot") == "null"
 
     expect act(mia, "reject", 2).status() == 200
+    expect mia.get("/windows/2/assessment").text_at("next_safe_slot.starts_at") == at("03:05")
     expect mia.get("/windows/1/assessment").text_at("verdict") == "safe"
   })
 }

@@ -1,7 +1,9 @@
 // Facts that follow from rules.stet, which let the searches skip most of the calendar.
 import ./catalog { Catalog }
 import ./downtime { includes_its_support }
-import ./rules { Job, is_delayed, is_down, is_in_maintenance, is_stopped, is_unmet, working }
+import ./rules {
+  Job, is_delayed, is_down, is_in_maintenance, is_safe, is_stopped, is_unmet, working,
+}
 
 // From the minute `first` to `last`, `more` takes down all that `fewer` does in this scope.
 pub spec fn has_same_work(more: [Job], fewer: [Job], scope: [Bool], first: Int, last: Int) -> Bool {
@@ -70,6 +72,23 @@ proof fn same_work_same_stop(
     } by {
       same_work_same_outage(catalog, more, fewer, scope, first, last, member, minute)
     }
+  }
+}
+
+// One more job can't cure an outage.
+pub proof fn safe_without_job(catalog: Catalog, others: [Job], job: Job, from: Int) {
+  claim if is_safe(catalog, others + [job], from) { is_safe(catalog, others, from) }
+
+  scope = catalog.services.map(_ => true)
+  prove every service in 0..scope.size {
+    every minute: Int {
+      if is_down(catalog, others, service, minute) {
+        is_down(catalog, others + [job], service, minute)
+      }
+    }
+  } by {
+    long_ago = minute - catalog.longest_recovery
+    same_work_same_outage(catalog, others + [job], others, scope, long_ago, minute, service, minute)
   }
 }
 
