@@ -1,6 +1,10 @@
 import keys
+import sql
 import tasks
 import server/scenarios { Reply, TestClient, wait }
+import server/test_db
+import ./database
+import ./main as server
 import ./scene {
   act, admin, hire, is_refused, record_shop, request, today, two_web_servers, with_server,
 }
@@ -269,5 +273,43 @@ test "every other refusal comes before still_down" {
     expect is_refused(scene.record(olga, "web-1", 0, `[{"members":["shop"]}]`), 422, "cycle")
     expect is_refused(scene.record(olga, "web-1", 0, the_switch, protected: true), 409, "clash")
     expect is_refused(olga.delete("/services/web-1"), 409, "needed")
+  })
+}
+
+// ## Handing over
+
+fn hand_to(manager: TestClient, service: Str, id: Int) -> Reply {
+  manager.put("/services/{service}/owner", "\{\"owner_id\":{id}}")
+}
+
+test "a service isn't handed to an engineer, or to no account" {
+  with_server(() => {
+    (olga, _, mia) = (hire("olga", :owner), hire("eve", :engineer), hire("mia", :manager))
+    expect scene.record(olga, "web-1").status() == 201
+    for id in [3, 999] {
+      refusal = hand_to(mia, "web-1", id)
+      expect is_refused(refusal, 422, "not_an_owner") and refusal.text_at("field") == "owner_id"
+      expect mia.get("/services/web-1").int_at("owner_id") == 2
+      expect hand_to(mia, "nothing", id).status() == 404
+    }
+
+    expect hand_to(mia, "web-1", 4).status() == 204
+    expect mia.get("/services/web-1").int_at("owner_id") == 4
+  })
+}
+
+test "a service that an engineer already holds stays theirs until it's handed on" {
+  inserts: List<Sql> = [
+    "insert into account (name, role) values ('eve', 'engineer')",
+    """
+      insert into service (name, owner_id, protected, restart_minutes, needs)
+      values ('web-1', 2, false, 0, '[]')
+      """,
+  ]
+
+  test_db.run(server.main, database.Migrations.steps, inserts: inserts, scene: () => {
+    expect scene.record(admin(), "web-1", 5).int_at("owner_id") == 2
+    expect hand_to(admin(), "web-1", 1).status() == 204
+    expect admin().get("/services/web-1").int_at("owner_id") == 1
   })
 }
