@@ -3,6 +3,7 @@ import sql
 import tasks
 import server/scenarios { Reply, TestClient, wait }
 import server/test_db
+import ./access { Role }
 import ./database
 import ./main as server
 import ./scene {
@@ -295,6 +296,21 @@ test "a service isn't handed to an engineer, or to no account" {
 
     expect hand_to(mia, "web-1", 4).status() == 204
     expect mia.get("/services/web-1").int_at("owner_id") == 4
+  })
+}
+
+test "a service can be handed to just those who could add one, and its owner can always change it" {
+  role = each(Role.all)
+  id = each(-1, 0, 1, 2, 3, 4, Int.max_value())
+  with_server(() => {
+    accounts = Map.of_pairs([(1, admin()), (2, hire("olga", :owner)), (3, hire("ann", role))])
+    expect scene.record(accounts[2], "web-1").status() == 201
+    can_keep_one = accounts.get(id) is some(heir) and scene.record(heir, "trial").status() == 201
+
+    reply = hand_to(admin(), "web-1", id)
+    expect if can_keep_one { reply.status() == 204 } else { is_refused(reply, 422, "not_an_owner") }
+    owner_id = if can_keep_one { id } else { 2 }
+    expect scene.record(accounts[owner_id], "web-1", 5).int_at("owner_id") == owner_id
   })
 }
 
