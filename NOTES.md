@@ -48,7 +48,8 @@ None.
 - If several combinations would each cause the same minutes of outage, one of them is named. So
   assess again after withdrawing a window.
 - An owner may protect their service. Only a manager lifts that, or deletes a protected service.
-- A service can be handed to an engineer, but only a manager can then change it.
+- A service that an engineer already holds stays theirs until it's handed on, and only a manager can
+  change it.
 - Deleting a service counts as a change under rule 7, since its name could be recorded again as one
   that's up. So an owner gets `still_down` for one that's down. Every other refusal comes first.
 - A changed service is judged as if it had always been that way. So a new need on something that was

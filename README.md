@@ -64,7 +64,7 @@ may. Every route but `GET /healthz` needs a bearer token.
 | `POST /accounts` | Admin | Adds an account, from `name` and `role` |
 | `POST /accounts/:id/token` | Admin | Returns a new token, and ends the last one. It's refused for account 1, whose only token is `ADMIN_TOKEN` |
 | `PUT /services/:name` | Any owner adds one. Its owner or a manager changes it | Records `protected`, `restart_minutes` and `needs`. Every group has to be met, and one with no `at_least` needs all its members |
-| `PUT /services/:name/owner` | Manager | Hands it to `owner_id` |
+| `PUT /services/:name/owner` | Manager | Hands it to `owner_id`, who has to be an owner, a manager or an admin. Any other id gets 422 `not_an_owner` |
 | `DELETE /services/:name` | Its owner, or a manager | Deletes it, unless another service or an open window needs it |
 | `GET /services`, `GET /services/:name` | Any role | Shows services |
 | `POST /windows` | Any role | Requests a window, from `title`, `services`, `starts_at` and `ends_at` |

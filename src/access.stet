@@ -60,6 +60,13 @@ Accounts is tables.Shared { name = "account" }
 
 pub fn accounts(_: Admin) -> sql.Writable<Accounts, sql.Everyone> { Accounts.rows() }
 
+pub data Account is Row { id: Int, name: Text, role: Role }
+
+// Anyone can see these columns. A statement that starts from them can't reach a token's hash.
+pub fn directory(_: User) -> sql.Rows<Account> { "select id, name, role from {Accounts.rows()}" }
+
+pub fn Account.may_own_services(self) -> Bool { Int(@role) >= owner_rank }
+
 // ## Services
 // Everyone can see them all, since a clash is between different teams' systems.
 

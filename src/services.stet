@@ -6,7 +6,7 @@ import server/db { Page, Tx }
 import server/http
 import server/owned
 import server/verbs { Verbs }
-import ./access { Manager, Services, SystemOwner, User }
+import ./access { Account, Manager, Services, SystemOwner, User }
 import ./calendar { Calendar }
 import ./core/catalog { Catalog, Definition, Group, Name }
 import ./failures
@@ -209,6 +209,14 @@ fn checked_catalog(changed: [Definition]) -> Catalog {
 data NewOwner is Json { owner_id: Int }
 
 fn hand_over(manager: Manager, edit tx: Tx, name: Name, new: NewOwner) {
+  _ = error.found(tx.find<Service>(access.services(manager.caller), name))
+  heir = tx.find<Account>(access.directory(manager.caller), new.owner_id)
+  if not (heir is some(account) and account.may_own_services()) {
+    failure =
+      error.new(422, "must be the id of an owner, a manager or an admin", code: "not_an_owner")
+    fail error.with_field(failure, "owner_id")
+  }
+
   tx.must_change(
     "update {access.services_to_hand_over(manager)} set owner_id = {new.owner_id} where name = {name}"
   )

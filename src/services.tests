@@ -37,7 +37,7 @@ test "only its owner or a manager changes a service, and only a manager lifts a 
     expect scene.record(mia, "shop", 0, two_web_servers).int_at("owner_id") == 2
 
     expect omar.put("/services/web-1/owner", `{"owner_id":3}`).status() == 403
-    expect mia.put("/services/web-1/owner", `{"owner_id":99}`).status() == 409
+    expect mia.put("/services/web-1/owner", `{"owner_id":99}`).status() == 422
     expect mia.put("/services/web-1/owner", `{"owner_id":3}`).status() == 204
     expect scene.record(omar, "web-1").status() == 200
     expect scene.record(olga, "web-1").status() == 403
