@@ -61,6 +61,7 @@ may. Every route but `GET /healthz` needs a bearer token.
 
 | Route | Who | What it does |
 |-|-|-|
+| `GET /accounts`, `GET /accounts/:id` | Any role | Shows each account's `id`, `name` and `role`, in order of id |
 | `POST /accounts` | Admin | Adds an account, from `name` and `role` |
 | `POST /accounts/:id/token` | Admin | Returns a new token, and ends the last one. It's refused for account 1, whose only token is `ADMIN_TOKEN` |
 | `PUT /services/:name` | Any owner adds one. Its owner or a manager changes it | Records `protected`, `restart_minutes` and `needs`. Every group has to be met, and one with no `at_least` needs all its members |
@@ -80,9 +81,10 @@ Another program could save approved windows that clash. While those would take a
 down from now on, nothing is approved, and every verdict but `too_late` becomes `blocked`. `at_risk`
 and `windows` then describe just the approved windows' outages, which a manager has to clear.
 
-The lists of services and windows have up to 100 `items`, and a `next` to pass as `after`. A failure
-has an `error`, and may have a `code`, and the `field` or `services` at fault. To retry a request for
-a window safely, send an `Idempotency-Key`. NOTES.md has the smaller rules, and the open questions.
+The lists of accounts, services and windows have up to 100 `items`, and a `next` to pass as `after`.
+A failure has an `error`, and may have a `code`, and the `field` or `services` at fault. To retry a
+request for a window safely, send an `Idempotency-Key`. NOTES.md has the smaller rules, and the open
+questions.
 
 ## What's proved and what's tested
 
@@ -146,11 +148,12 @@ return, and a time after the year 9999 is given as the end of that year.
 
 ### What isn't proved
 
-These are **only tested**: the SQL, which role each route asks for, signing in, that a sound service
-isn't refused as a cycle or for an unknown member, the period and the requests that `/clashes` looks
-at, the details in a reply's `windows`, an approved window's slot, the HTTP statuses, that valid calls
-succeed, and that the searches end. Requests that race are tested with lost replies and with two real
-copies.
+These are **only tested**: the SQL, which role each route asks for, signing in, that reading accounts
+shows nothing of a token, who can be handed a service, that a sound service isn't refused as a cycle
+or for an unknown member, the period and the requests that `/clashes` looks at, the details in a
+reply's `windows`, the order of its `services`, a safe approved window's slot, the HTTP statuses, that
+valid calls succeed, and that the searches end. Requests that race are tested with lost replies and
+with two real copies.
 
 The whole server is compared with a separate minute-by-minute simulation, on generated histories.
 They record, change and delete services as an owner and as an admin, request, approve, withdraw and

@@ -60,7 +60,7 @@ Accounts is tables.Shared { name = "account" }
 
 pub fn accounts(_: Admin) -> sql.Writable<Accounts, sql.Everyone> { Accounts.rows() }
 
-pub data Account is Row { id: Int, name: Text, role: Role }
+pub data Account is Json, Row { id: Int, name: Text, role: Role }
 
 // Anyone can see these columns. A statement that starts from them can't reach a token's hash.
 pub fn directory(_: User) -> sql.Rows<Account> { "select id, name, role from {Accounts.rows()}" }

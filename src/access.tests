@@ -26,7 +26,7 @@ fn set_up_team(name: Str) -> Customer {
   Customer {
     people: [manager, owner, engineer],
     staff: [admin()],
-    staff_only: ["/accounts/*"],
+    staff_only: ["POST PUT PATCH DELETE /accounts/*"],
     refused: [
       (engineer, "POST PUT DELETE /* except /windows /windows/:id/cancel /windows/:id/finish"),
       (
@@ -38,6 +38,10 @@ fn set_up_team(name: Str) -> Customer {
       ([owner, engineer], "select * from service where owner_id = {manager_id}"),
       ([owner, engineer], "select protected from service where name = {shop}"),
       ([owner, engineer], "select * from maintenance_window where requested_by = {manager_id}"),
+    ],
+    never_sees: [
+      ([manager, owner, engineer], "select encode(token_hash, 'hex') from account"),
+      ([manager, owner, engineer], "select encode(token_hash, 'base64') from account"),
     ],
   }
 }

@@ -1,19 +1,30 @@
-// Admins add accounts, and hand out their tokens.
+// Admins add accounts, and hand out their tokens. Anyone can look up a name and a role.
 import error
 import json { Json }
 import sql { Row }
 import server/auth
-import server/db { Tx }
+import server/db { Page, Tx }
 import server/http { Created }
+import server/owned
 import server/row
 import server/verbs { Verbs }
-import ./access { Admin, Role }
+import ./access { Account, Admin, Role, User }
 
 pub fn add_routes(edit router: http.Router<Text>) {
+  router.read("GET /accounts", list)
+  router.read("GET /accounts/:id", show)
   router.change("POST /accounts", add_account)
 
   // A token is never stored, so a retry can't be sent the same one. It gets a new one.
   router.change("POST /accounts/:id/token", replace_token, key: :ignored)
+}
+
+fn list(user: User, paging: owned.Wanted<100>) -> Page<Account> {
+  db.page<Account>(access.directory(user), "id", paging.page())
+}
+
+fn show(user: User, id: Int) -> Account {
+  error.found(db.find<Account>(access.directory(user), id))
 }
 
 type Name = Text where 1 <= it.char_count() <= 100

@@ -38,3 +38,30 @@ test "a token that's stored for the first admin doesn't work beside the setting"
     expect is_signed_in(admin())
   })
 }
+
+test "any role can read each account's id, name and role, and nothing else" {
+  with_server(() => {
+    clients = [admin(), hire("olga", :owner), hire("eve", :engineer), hire("mia", :manager)]
+    for client in clients {
+      expect client.get("/accounts").json_at("items")
+        == `[{"id":1,"name":"admin","role":"admin"},{"id":2,"name":"olga","role":"owner"},`
+          + `{"id":3,"name":"eve","role":"engineer"},{"id":4,"name":"mia","role":"manager"}]`
+      expect client.get("/accounts/2").body == `{"id":2,"name":"olga","role":"owner"}`
+      expect client.get("/accounts/999").status() == 404
+    }
+  })
+}
+
+test "accounts are listed in order of id, 100 to a page" {
+  inserts: List<Sql> = [
+    "insert into account (name, role) select 'eve', 'engineer' from generate_series(2, 101)",
+  ]
+  test_db.run(server.main, database.Migrations.steps, inserts: inserts, scene: () => {
+    expect admin().post("/accounts/2/token", "").status() == 201  // This moves its row to the end.
+    first = admin().get("/accounts")
+    expect first.int_at("items.size") == 100
+    for at in 0..100 { expect first.int_at("items.{at}.id") == at + 1 }
+    expect admin().get("/accounts?after={first.text_at("next")}").json_at("items")
+      == `[{"id":101,"name":"eve","role":"engineer"}]`
+  })
+}
