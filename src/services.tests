@@ -277,6 +277,22 @@ test "every other refusal comes before still_down" {
   })
 }
 
+test "of two changes at once that only together bring a server back sooner, one is refused" {
+  with_server(() => {
+    olga = hire("olga", :owner)
+    racks = ["rack-1", "rack-2"]
+    expect scene.record(olga, "switch").status() == 201
+    for rack in racks {
+      expect scene.record(olga, rack, 0, the_switch).status() == 201
+    }
+
+    expect scene.record(olga, "web-1", 30, `[{"members":["rack-1","rack-2"]}]`).status() == 201
+    approve_work_on_switch()
+    wait(2h)  // The racks are back, and web-1 is restarting.
+    expect tasks.map_index(2, i => scene.record(olga, racks[i]).status()).sorted() == [200, 409]
+  })
+}
+
 // ## Handing over
 
 fn hand_to(manager: TestClient, service: Str, id: Int) -> Reply {

@@ -11,15 +11,16 @@ import time
 TOKEN = secrets.token_hex(16)
 PORT = int(os.environ["PORT"])
 TOMORROW = datetime.datetime.now(datetime.timezone.utc) + datetime.timedelta(days=1)
+NOW = -24 * 60  # Minutes are counted from this time tomorrow.
 
 
 def at(minute):
     return (TOMORROW + datetime.timedelta(minutes=minute)).strftime("%Y-%m-%dT%H:%M:00Z")
 
 
-def call(method, path, body=None, port=PORT):
+def call(method, path, body=None, token=TOKEN, port=PORT):
     """Returns the status and the decoded body."""
-    headers = {"authorization": f"Bearer {TOKEN}", "content-type": "application/json"}
+    headers = {"authorization": f"Bearer {token}", "content-type": "application/json"}
     with contextlib.closing(http.client.HTTPConnection("127.0.0.1", port, timeout=60)) as connection:
         connection.request(method, path, None if body is None else json.dumps(body), headers)
         reply = connection.getresponse()
@@ -27,8 +28,8 @@ def call(method, path, body=None, port=PORT):
     return reply.status, json.loads(text) if text.startswith(b"{") else text
 
 
-def expect(status, method, path, body=None):
-    actual, reply = call(method, path, body)
+def expect(status, method, path, body=None, token=TOKEN):
+    actual, reply = call(method, path, body, token)
     assert actual == status, (method, path, actual, str(reply)[:500])
     return reply
 

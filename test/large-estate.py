@@ -1,6 +1,6 @@
 #!/usr/bin/env python3
 """Times each route on 5,000 services and 10,000 approved windows, and on the largest bodies."""
-from harness import add_services, add_windows, approve, at, expect, psql, server, service, timed, window
+from harness import NOW, add_services, add_windows, approve, at, expect, psql, server, service, timed, window
 
 APPS = 1000
 HOSTS = [f"host-{number}" for number in range(3 * APPS)]
@@ -60,3 +60,31 @@ with server():
 
     timed("a page of services", 200, "GET", "/services")
     timed("a page of windows", 200, "GET", "/windows?service=layer-0")
+
+    # Every service is now an owner's. 3,000 are down, and so they'll be in 10,000 more windows.
+    owner_id = expect(201, "POST", "/accounts", {"name": "olga", "role": "owner"})["id"]
+    owner = expect(201, "POST", f"/accounts/{owner_id}/token")["token"]
+    desks = sorted(f"desk-{number}" for number in range(3000))
+    on_mains = service(5, [{"members": ["mains"]}])
+    add_services({"mains": service(), "floor": on_mains})
+    add_services({desk: service(5, [{"members": ["floor"]}]) for desk in desks})
+    psql(f"update service set owner_id = {owner_id}")
+    add_windows("approved", (("mains", NOW + 100 * n, NOW + 100 * n + 60) for n in range(10_001)))
+
+    timed("an owner's change", 200, "PUT", "/services/floor", on_mains, owner)
+    refusal = timed("an owner's change that brings 3,000 back", 409, "PUT", "/services/floor", service(5), owner)
+    assert refusal["services"] == desks + ["floor"]
+    timed("an owner's deletion", 204, "DELETE", "/services/fleet", None, owner)
+
+    # With the gaps filled, nothing on the mains is back until the last of those windows is over.
+    add_windows("approved", (("mains", NOW + 100 * n + 60, NOW + 100 * n + 100) for n in range(10_000)))
+    refusal = timed("a deletion during 20,000 windows in a row", 409, "DELETE", "/services/desk-0", None, owner)
+    assert refusal["services"] == ["desk-0"]
+
+    psql("insert into account (name, role) select 'eve', 'engineer' from generate_series(1, 100000)")
+    timed("a page of accounts", 200, "GET", "/accounts")
+    timed("a handover", 204, "PUT", "/services/floor/owner", {"owner_id": 1})
+
+    add_windows("approved", [("core-b", 10, 11)])
+    report = approve("a request that's blocked by every app's outage", 409, ["spare"], 0, 60)
+    assert report["code"] == "blocked" and len(report["at_risk"]) == APPS
