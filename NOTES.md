@@ -1,7 +1,10 @@
 # Notes
 
 ## Open questions for the owner
-None.
+- **Should rule 7 allow for a window that's ended after the change?** A change is judged by the windows
+  as they stand. So an owner may move a server that's down onto something that's down for longer. If
+  that window is then finished early, the server counts as a spare sooner than it first would have. The
+  other choice is to refuse every owner's change to a service that's down, or to what it needs.
 
 ## Rules that must always hold
 1. The approved windows never take a protected service down, even if two managers approve at the

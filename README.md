@@ -141,7 +141,8 @@ These are **proved** for any services and windows, once they've been loaded.
 - The responsible windows cause the whole of their outage by themselves. Leave out any one, and
   the rest of them don't cause its first minute.
 - A request's next safe slot adds no outage, and every earlier start has one, from the requested one
-  on, or from the next minute if that has passed. If it has no slot and isn't `blocked`, no start is safe.
+  on, or from the next minute if that has passed. If it has no slot and isn't `blocked`, no start is
+  safe.
 
 **These proofs stop at the reply's record,** before it's written as JSON. They're about calls that
 return, and a time after the year 9999 is given as the end of that year.
@@ -166,4 +167,5 @@ With 5,000 services and 10,000 approved windows, an approval took 20 ms, and a r
 services at risk 80 ms. Blaming the same 1,000 windows for each of 1,000 services took 0.5 s, and a
 slot behind 10,000 windows in a row took 4 to 12 s. A report fails if it needs over 30 s or 256 MiB,
 as when 1,000 services each have a different combination of 1,000 windows. An approval that's refused
-then gets a 5xx in place of its 409.
+then gets a 5xx in place of its 409. An owner's change or deletion took about 0.1 s with 10,000
+services, 3,000 of which were down, and 30,000 approved windows.
