@@ -57,8 +57,9 @@ claim before reviews.save_approval(_, _, _, window) inside db.transaction {
 // No earlier write has made the check stale.
 claim before reviews.save_approval(_, _, _, _) inside db.transaction {
   after reviews.save_approval(_, _, _, _) returned _ { windows.load_approved called }
-    and not services.save called
 }
+
+claim before reviews.save_approval(_, _, _, _) inside db.transaction { not services.save called }
 
 // A new or changed service keeps rule 1 too.
 claim before services.save(_, _, _, service) inside db.transaction {
