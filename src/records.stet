@@ -364,9 +364,6 @@ pub proof fn comebacks_decide(
     is_back_at(after, windows, name, now, will_be)
   require Int.min_value() <= will_be <= Int.max_value()
   claim is_back_sooner(before, after, windows, name, now) == (will_be < was)
-
-  prove not stays_down(after, windows, name, now, will_be)
-  prove stays_down(before, windows, name, now, will_be) == (will_be < was)
 }
 
 // Too few layers can only miss an outage.
