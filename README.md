@@ -100,7 +100,8 @@ src/main.stet, with the list of the only functions that may write.
   protected service down from now on. That's checked against rows loaded in the same transaction.
   The windows that aren't loaded, because they ended long enough ago, can't change the answer.
 - Unless a manager or an admin does it, adding, changing or deleting a service never brings any
-  service back sooner. That's checked against the same rows.
+  service back sooner. That goes by the approved windows at the time, and not by what's left if one
+  is later withdrawn or finished early.
 - A service is only saved if all of its members exist, and it doesn't need itself through any layers.
 - Canceling, rejecting or finishing a window only takes work away. Approved work that has begun
   still counts up to the end of this minute. A service is only deleted if no other needs it. None of
