@@ -153,7 +153,7 @@ return, and a time after the year 9999 is given as the end of that year.
 These are **only tested**: the SQL, which role each route asks for, signing in, that reading accounts
 shows nothing of a token, who can be handed a service, that a sound service isn't refused as a cycle
 or for an unknown member, the period and the requests that `/clashes` looks at, the details in a
-reply's `windows`, the order of its `services`, a safe approved window's slot, the HTTP statuses, that
+reply's `windows`, the names in its `services`, a safe approved window's slot, the HTTP statuses, that
 valid calls succeed, and that the searches end. Requests that race are tested with lost replies and
 with two real copies.
 
