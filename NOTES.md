@@ -1,10 +1,10 @@
 # Notes
 
 ## Open questions for the owner
-- **Should rule 7 allow for a window that's ended after the change?** A change is judged by the windows
-  as they stand. So an owner may move a server that's down onto something that's down for longer. If
-  that window is then finished early, the server counts as a spare sooner than it first would have. The
-  other choice is to refuse every owner's change to a service that's down, or to what it needs.
+- **Should an owner be able to take their service out of a freeze?** A freeze covers what its services
+  need at the time. So an owner who drops a need, or deletes a named service, frees what was under it,
+  and a manager can then approve work there. The need can't be put back until that work has begun or
+  is withdrawn. The other choice is to leave such changes to managers.
 
 ## Rules that must always hold
 1. The approved windows never take a protected service down, even if two managers approve at the
@@ -12,11 +12,19 @@
 2. A spare never counts as working while something that it needs has failed, or while it restarts.
 3. A minute of downtime is counted once, however many windows overlap in it.
 4. The windows that are blamed for an outage do cause it together, and none of them is a bystander.
-5. The next safe slot is safe, and no earlier one is. A harmless window is never called a clash,
-   and nothing is approved while the approved windows have one.
+5. The next safe slot is safe and permitted, and no earlier one is both. A harmless window is never
+   called a clash, and nothing is approved while the approved windows have one.
 6. Only a change manager approves a window or lifts a protection, and nobody else changes another
    person's service or window.
 7. Only a manager's or admin's change to a service can make one that's down count as working sooner.
+   That goes by the windows as they stand at the change. So an owner may move a server that's down onto
+   something that's down for longer, and it's back sooner if that window is then finished early.
+8. Every approved window that hasn't begun is permitted, even when approvals, scheduling, freezes and
+   changes to services race.
+9. Only scheduling moves a window, and only a request: never earlier, never past its `latest_end`, and
+   never changing its length or services.
+10. Scheduling never takes a protected service down, and leaves no request unplaced that would still
+    fit. Where hours apply, that only goes for the 366 days in which a slot is looked for.
 
 ## Other rules
 - Servers, databases and business services are all *services*. The business services are the
@@ -38,8 +46,20 @@
   shouldn't add them to the window.
 - A window can be requested and approved until its first minute is over. After that it's `too_late`,
   and is offered a slot from the next minute on.
-- A window can't be edited, so a manager approves what they saw. To take an offered slot, or to run
-  late, request another. An offered slot isn't reserved, and takes no account of other requests.
+- A window can't be edited, so a manager approves what they saw. To take an offered slot without a
+  `latest_end`, or to run late, request another. Neither an offered slot nor a preview is reserved, and
+  a slot takes no account of other requests.
+- A window that's moved keeps its `latest_end`, and no record of the time that was first asked for.
+- Once a request's own time is over, it doesn't keep its services from being deleted, whatever its
+  `latest_end`. It can still be scheduled.
+- An approved window's slot is its own time, even if it has begun and a freeze now covers it.
+- `PUT /services/:name` replaces the whole description, so leaving out `hours` removes them.
+- A period whose `until` is its `from` lasts 24 hours. A zone's name is case-sensitive.
+- A null `hours`, `latest_end` or freeze's `services` counts as left out. An empty `services` gets 400.
+- A freeze may already be over, and is listed until it's lifted. It keeps the name of a service that's
+  deleted, and covers whatever is next recorded under that name.
+- If another program, or a zone's new rules, leave an approved window unpermitted, no freeze or change
+  to a service is saved while it would stay so. That ends when it begins or is withdrawn.
 - A window whose approval was refused stays `requested`. `rejected` and `canceled` are final.
 - A rejected or canceled window is assessed as if it had been requested again.
 - If another program saves windows that clash, no change to a service is saved while an outage would
