@@ -49,5 +49,6 @@ pub Migrations is db.Schema {
         create index window_by_status on maintenance_window (status, ends_at)
         """,
     ),
+    db.step("add_service_hours", "alter table service add column hours jsonb"),
   ]
 }

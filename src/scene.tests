@@ -36,12 +36,17 @@ pub fn record(
   restart_minutes: Int = 0,
   needs: Str = "[]",
   protected: Bool = false,
+  hours: Str? = none,
 ) -> Reply {
+  rest: Text = if hours is some(given) { ",\"hours\":{given}" } else { "" }
   client.put(
     "/services/{name}",
-    "\{\"protected\":{protected},\"restart_minutes\":{restart_minutes},\"needs\":{needs}}",
+    "\{\"protected\":{protected},\"restart_minutes\":{restart_minutes},\"needs\":{needs}{rest}}",
   )
 }
+
+pub const saturday_nights: Str =
+  `{"zone":"UTC","weekly":[{"day":"sat","from":"22:00","until":"02:00"}]}`
 
 pub const two_web_servers: Str = `[{"members":["web-1","web-2","web-3"],"at_least":2}]`
 

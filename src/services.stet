@@ -9,6 +9,7 @@ import server/verbs { Verbs }
 import ./access { Account, Manager, Services, SystemOwner, User }
 import ./calendar { Calendar }
 import ./core/catalog { Catalog, Definition, Group, Name }
+import ./core/hours { Hours }
 import ./failures
 import ./records
 import ./reports
@@ -27,6 +28,7 @@ data Service is Json {
   protected: Bool,
   restart_minutes: Size,
   needs: json.AsText<List<Group>>,
+  hours: json.AsText<Hours>?,
 }
 
 Service is Row { keyed_by = ["name"] }
@@ -34,12 +36,14 @@ Service is Row { keyed_by = ["name"] }
 fn Service.definition(self) -> Definition {
   claim result.name == @name and result.protected == @protected
   claim result.restart_minutes == @restart_minutes and result.needs == @needs.value
+  claim result.hours == @hours?.value
 
   Definition {
     name: @name,
     protected: @protected,
     restart_minutes: @restart_minutes,
     needs: @needs.value,
+    hours: @hours?.value,
   }
 }
 
@@ -95,8 +99,13 @@ fn show(user: User, name: Name) -> Service {
 
 type RestartMinutes = Int where 0 <= it <= 7 * 24 * 60
 
-// No field has a default, so that leaving one out can't drop a need or a protection.
-data Description is Json { protected: Bool, restart_minutes: RestartMinutes, needs: List<Group> }
+// Only `hours` is optional, so that leaving a field out can't drop a need or a protection.
+data Description is Json {
+  protected: Bool,
+  restart_minutes: RestartMinutes,
+  needs: List<Group>,
+  hours: Hours?,
+}
 
 type Outcome = added(Service) | replaced(Service) | refused(Calendar)
 
@@ -136,9 +145,10 @@ fn try_to_record(by: SystemOwner, edit tx: Tx, name: Name, description: Descript
       and service.protected == description.protected
       and service.restart_minutes == description.restart_minutes
       and service.needs.value == description.needs
+      and service.hours?.value == description.hours
   }
 
-  Description { protected, restart_minutes, needs } = description
+  Description { protected, restart_minutes, needs, hours } = description
   services = load_all(by.caller, edit tx)
   existing = services.first_where(service => service.name == name)
   rows = if existing is some(before) {
@@ -149,7 +159,14 @@ fn try_to_record(by: SystemOwner, edit tx: Tx, name: Name, description: Descript
   }
 
   owner_id = existing?.owner_id else access.account_id(by.caller)
-  service = Service { name, owner_id, protected, restart_minutes, needs: json.AsText(needs) }
+  service = Service {
+    name,
+    owner_id,
+    protected,
+    restart_minutes,
+    needs: json.AsText(needs),
+    hours: hours.map(given => json.AsText(given)),
+  }
 
   // Nothing needs a new service yet, so it can't bring another back sooner.
   former = if existing is none or access.may_correct_services(by) {

@@ -345,3 +345,33 @@ test "a service that an engineer already holds stays theirs until it's handed on
     expect admin().get("/services/web-1").int_at("owner_id") == 1
   })
 }
+
+test "a service's hours are shown until a description leaves them out" {
+  with_server(() => {
+    olga = hire("olga", :owner)
+    added = scene.record(olga, "db", hours: scene.saturday_nights)
+    expect added.json_at("hours") == scene.saturday_nights
+    expect olga.get("/services/db").body == added.body
+    expect scene.record(olga, "db").status() == 200
+    expect not olga.get("/services/db").body.contains("hours")
+  })
+}
+
+fn record_hours(zone: Str = "UTC", day: Str = "sun", time: Str = "23:59", count: Size = 1) -> Int {
+  period = json.object().text("day", day).text("from", "00:00").text("until", time).finish()
+  hours = "\{\"zone\":\"{zone}\",\"weekly\":[{List.filled(count, period).join(",")}]}"
+  scene.record(admin(), "db", hours: hours).status()
+}
+
+test "hours need a known zone, and 1 to 50 periods with real days and times" {
+  with_server(() => {
+    for zone in ["Mars/Base", "", "europe/london", "+01:00"] { expect record_hours(zone) == 400 }
+    for day in ["Sun", "sunday", ""] { expect record_hours(day: day) == 400 }
+    for time in ["24:00", "12:60", "2:00", "02:00:00", "+2:00", "02.00", "0é00", ""] {
+      expect record_hours(time: time) == 400
+    }
+
+    expect record_hours(count: 0) == 400 and record_hours(count: 51) == 400
+    expect record_hours("Europe/London", count: 50) == 201
+  })
+}

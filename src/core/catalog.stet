@@ -2,6 +2,7 @@
 // service by its position in that order.
 import graph
 import json { Json }
+import ./hours { Hours }
 
 // ## What an owner records
 
@@ -20,12 +21,25 @@ pub data Group { members: List<Name>, at_least: Int? = none }
 
 pub Group is Json
 
-pub data Definition { name: Name, protected: Bool, restart_minutes: Size, needs: List<Group> }
+pub data Definition {
+  name: Name,
+  protected: Bool,
+  restart_minutes: Size,
+  needs: List<Group>,
+  hours: Hours? = none,
+}
 
 // ## The layers
 
 pub data Need { members: List<Size>, at_least: Size } where 1 <= at_least <= members.size
-pub data Service { name: Name, protected: Bool, restart_minutes: Size, needs: List<Need> }
+
+pub data Service {
+  name: Name,
+  protected: Bool,
+  restart_minutes: Size,
+  needs: List<Need>,
+  hours: Hours?,
+}
 
 // `recovery` says how long each service may stay down after the last job below it has ended.
 pub type Catalog {
@@ -58,6 +72,7 @@ pub spec fn is_same_service(service: Service, definition: Definition, layers: [S
   service.name == definition.name
     and service.protected == definition.protected
     and service.restart_minutes == definition.restart_minutes
+    and service.hours == definition.hours
     and service.needs.size == definition.needs.size
     and every at, need in service.needs { is_same_need(need, definition.needs[at], layers) }
 }
@@ -109,10 +124,10 @@ fn Catalog.add(edit self, definition: Definition) {
 
   needs = definition.needs.map(group => @need_for(group))
   recovery = definition.restart_minutes + @slowest_member(needs)
-  Definition { name, protected, restart_minutes, .. } = definition
+  Definition { name, protected, restart_minutes, hours, .. } = definition
 
   @positions[name] = @services.size
-  @services.push(Service { name, protected, restart_minutes, needs })
+  @services.push(Service { name, protected, restart_minutes, needs, hours })
   @recovery.push(recovery)
   @longest_recovery = max(@longest_recovery, recovery)
 }
