@@ -1,6 +1,9 @@
 // Small generated estates, and a slow simulation of them that calls none of the code. It goes by
 // names and countdown timers, where the code goes by layers and spans.
+import tzdata
+import zone { Zone }
 import ./catalog { Catalog, Definition, Group, Name }
+import ./hours { Hours }
 import ./rules { Job }
 import ./spans { Span }
 
@@ -148,4 +151,23 @@ pub fn back_sooner(
   (was, would_be) = (run(before, plan), run(after, plan))
   names = before.map(service => service.name).sorted()
   names.filter(each => back_at(would_be, each, now) < back_at(was, each, now))
+}
+
+// ## Hours
+
+pub fn clocks_of(hours: Hours) -> Zone { tzdata.load(hours.zone) else panic("no such zone") }
+
+// Looks at the local calendar and clock. The minute is counted from 1970.
+pub fn is_within(hours: Hours, clocks: Zone, minute: Int) -> Bool {
+  wall = clocks.to_local(Moment.from_seconds(60 * minute))
+  (today, time) = (wall.date.weekday() - 1, wall.time.ms_since_midnight() / 60_000)
+  hours.weekly.any(period => {
+    is_overnight = period.until.minute <= period.from.minute
+    is_before_end = time < period.until.minute
+    if Int(period.day) == today {
+      time >= period.from.minute and (is_overnight or is_before_end)
+    } else {
+      Int(period.day) == (today + 6) % 7 and is_overnight and is_before_end
+    }
+  })
 }

@@ -1,5 +1,6 @@
 // Catalogs for the tests in this folder.
 import ./catalog { Definition, Group, Name }
+import ./hours { Day, Period, TimeOfDay }
 
 pub fn any_of(at_least: Int, members: List<Name>) -> Group { Group { members, at_least } }
 pub fn all_of(members: List<Name>) -> Group { Group { members } }
@@ -23,3 +24,9 @@ pub fn shop() -> List<Definition> {
     system("switch", 10),
   ]
 }
+
+pub fn period(day: Day, from: Str, until: Str) -> Period {
+  Period { day, from: time_of_day(from), until: time_of_day(until) }
+}
+
+fn time_of_day(text: Str) -> TimeOfDay { TimeOfDay.read(text) else panic("it isn't a time") }
