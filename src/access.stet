@@ -141,3 +141,16 @@ pub fn windows_to_end(user: User, requested_by: Int) -> sql.Writable<Windows, sq
 
   Windows.rows().where("requested_by = {requested_by}")
 }
+
+// ## Freezes
+
+pub type Freezes {}
+Freezes is tables.Shared { name = "change_freeze" }
+
+pub Freezes is row_ids.Table {
+  Key = Int
+  fn column() -> row_ids.Column { Freezes.whole().ids_in("id") }
+}
+
+pub fn freezes(_: User) -> sql.Rows<Freezes> { Freezes.rows().read_only() }
+pub fn freezes_to_change(_: Manager) -> sql.Writable<Freezes, sql.Everyone> { Freezes.rows() }

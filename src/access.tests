@@ -2,6 +2,7 @@ import keys
 import server/access_test { Customer }
 import server/scenarios
 import server/test_db
+import ./march
 import ./scene { act, admin, hire, request, with_server }
 
 with scenarios
@@ -22,6 +23,7 @@ fn set_up_team(name: Str) -> Customer {
   _ = request(engineer, "{name}-db", "02:00", "03:00")
   running = scene.send_request(manager, ["{name}-db"], "2027-03-01T09:00:00Z", scene.at("01:00"))
   expect act(manager, "approve", running.int_at("id")).status() == 200
+  expect march.freeze(manager, [shop], "03-03T00:00", "03-06T00:00").status() == 201
 
   Customer {
     people: [manager, owner, engineer],
@@ -38,6 +40,7 @@ fn set_up_team(name: Str) -> Customer {
       ([owner, engineer], "select * from service where owner_id = {manager_id}"),
       ([owner, engineer], "select protected from service where name = {shop}"),
       ([owner, engineer], "select * from maintenance_window where requested_by = {manager_id}"),
+      ([owner, engineer], "select * from change_freeze"),
     ],
     never_sees: [
       ([manager, owner, engineer], "select encode(token_hash, 'hex') from account"),

@@ -50,5 +50,19 @@ pub Migrations is db.Schema {
         """,
     ),
     db.step("add_service_hours", "alter table service add column hours jsonb"),
+
+    // An older build would approve work in a freeze or outside hours, so it mustn't start.
+    db.step(
+      "create_change_freeze",
+      """
+        create table change_freeze (
+          id bigserial primary key,
+          title text not null,
+          services text[],
+          starts_at timestamptz not null check (extract(second from starts_at) = 0),
+          ends_at timestamptz not null check (extract(second from ends_at) = 0),
+          check (starts_at < ends_at))
+        """,
+    ).block_rollback(),
   ]
 }

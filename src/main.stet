@@ -13,6 +13,7 @@ import ./accounts
 import ./core/catalog { Catalog, is_layering }
 import ./database
 import ./failures
+import ./freezes
 import ./minutes
 import ./records { is_recent_part, keeps_rule_one, keeps_rule_seven }
 import ./reviews
@@ -27,6 +28,8 @@ import ./windows { Window }
 claim never uses Db.write except [
   accounts.add_account,
   accounts.replace_token,
+  freezes.insert,
+  freezes.lift,
   reviews.save_approval,
   services.hand_over,
   services.remove,
@@ -186,6 +189,7 @@ fn add_routes(edit router: http.Router<Text>) {
   router.with(http.Options { cpu: 2s, slow: :finish }, group => {
     services.add_routes(edit group)
     reviews.add_routes(edit group)
+    freezes.add_routes(edit group)
   })
 
   router.health("/healthz", () => true)

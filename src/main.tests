@@ -22,7 +22,7 @@ test "a stranger can read nothing but the health check" {
     expect anonymous().get("/healthz").status() == 200
     for path in [
       "/services", "/services/a", "/windows", "/windows/1", "/windows/1/assessment", "/clashes",
-      "/accounts", "/accounts/1",
+      "/accounts", "/accounts/1", "/freezes",
     ] {
       expect anonymous().get(path).status() == 401
     }

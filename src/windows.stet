@@ -71,9 +71,9 @@ fn list(user: User, filter: Filter, paging: owned.Wanted<100>) -> Page<Window> {
   db.page<Window>(rows, "id", paging.page())
 }
 
-type Title = Text where 1 <= it.char_count() <= 200
+pub type Title = Text where 1 <= it.char_count() <= 200
 
-type Targets = List<Name> where not it.is_empty(), "must list a service"
+pub type Targets = List<Name> where not it.is_empty(), "must list a service"
 
 data NewWindow is Json {
   title: Title,
@@ -88,19 +88,25 @@ fn request(user: User, edit tx: Tx, new: NewWindow) -> Created<Window> {
     fail error.new(422, "A window can't start in the past.", code: "in_the_past")
   }
 
-  services = Set.of(new.services).keys()
-  known =
-    Set.of(tx.all<Text>("select name from {access.services(user)} where name = any({services})"))
-  for name in services {
-    if not known.has(name) { fail failures.unknown_service(name) }
-  }
-
+  services = known_services(user, edit tx, new.services)
   Created(row.required(tx.execute_one<Window>("""
     insert into {access.own_requests(user)} (title, services, starts_at, ends_at, requested_by)
     values ({new.title}, {services}::text[], {new.starts_at}, {new.ends_at},
       {access.account_id(user)})
     returning *
     """)))
+}
+
+// Returns each name once, and fails with 422 if one isn't a service's.
+pub fn known_services(user: User, edit tx: Tx, names: Targets) -> List<Text> {
+  services = Set.of(names).keys().map(name => Text(name))
+  known =
+    Set.of(tx.all<Text>("select name from {access.services(user)} where name = any({services})"))
+  for name in services {
+    if not known.has(name) { fail failures.unknown_service(name) }
+  }
+
+  services
 }
 
 fn cancel(user: User, edit tx: Tx, id: Id<Windows>) -> Window {

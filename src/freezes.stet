@@ -1,0 +1,63 @@
+// Change managers freeze work for a time, on some services or on all of them.
+import error
+import json { Json }
+import sql { Row }
+import time { Timestamp }
+import server/db { Page, Tx }
+import server/http { Created }
+import server/owned
+import server/row
+import server/row_ids { Id }
+import server/verbs { Verbs }
+import ./access { Freezes, Manager, User }
+import ./minutes { WholeMinute }
+import ./windows { Targets, Title }
+
+pub fn add_routes(edit router: http.Router<Text>) {
+  router.read("GET /freezes", list)
+  router.change("POST /freezes", add)
+  router.change("DELETE /freezes/:id", lift)
+}
+
+pub data Freeze is Json, Row {
+  id: Id<Freezes>,
+  title: Text,
+  services: List<Text>?,  // With none, it covers everything.
+  starts_at: Timestamp,
+  ends_at: Timestamp,
+}
+
+fn list(user: User, paging: owned.Wanted<100>) -> Page<Freeze> {
+  db.page<Freeze>(access.freezes(user), "id", paging.page())
+}
+
+data NewFreeze is Json {
+  title: Title,
+  services: Targets?,
+  starts_at: WholeMinute,
+  ends_at: WholeMinute,
+}
+
+fn add(manager: Manager, edit tx: Tx, new: NewFreeze) -> Created<Freeze> {
+  error.check(new.starts_at < new.ends_at, "A freeze has to end after it starts.")
+  var names: List<Text>? = none
+  if new.services is some(given) {
+    names = windows.known_services(manager.caller, edit tx, given)
+  }
+
+  Created(insert(manager, edit tx, new, names))
+}
+
+fn insert(manager: Manager, edit tx: Tx, new: NewFreeze, names: List<Text>?) -> Freeze {
+  listed = names else []
+  row.required(tx.execute_one<Freeze>("""
+    insert into {access.freezes_to_change(manager)} (title, services, starts_at, ends_at)
+    values ({new.title}, nullif({listed}::text[], '\{}'), {new.starts_at}, {new.ends_at})
+    returning *
+    """))
+}
+
+// `must_change` fails with 404 if no row matches.
+fn lift(manager: Manager, edit tx: Tx, id: Id<Freezes>) {
+  tx.must_change("delete from {access.freezes_to_change(manager)} where id = {id}")
+}

@@ -1,0 +1,29 @@
+// Helpers for the scenes about hours, freezes and scheduling. Times are written like "03-05T12:00",
+// and are in 2040, when March 3 is a Saturday.
+import json
+import server/scenarios { Reply, TestClient, kill, start, wait }
+import ./scene { act, admin, record }
+
+pub fn at(time: Str) -> Text { "2040-{time}:00Z" }
+
+// The shop needs any two of three web servers, and only web-1 needs the switch.
+pub fn record_estate(web_hours: Str? = none) {
+  for name in ["switch", "printer", "db"] { expect record(admin(), name).status() == 201 }
+  for (name, needs) in [("web-1", `[{"members":["switch"]}]`), ("web-2", "[]"), ("web-3", "[]")] {
+    expect record(admin(), name, 10, needs, hours: web_hours).status() == 201
+  }
+
+  expect record(admin(), "shop", 0, scene.two_web_servers, protected: true).status() == 201
+}
+
+// Returns the window's id.
+pub fn request(service: Str, from: Str, until: Str) -> Int {
+  scene.send_request(admin(), [service], at(from), at(until)).int_at("id")
+}
+
+pub fn freeze(client: TestClient, services: List<Text>?, from: Str, until: Str) -> Reply {
+  var body =
+    json.object().text("title", "Sale").text("starts_at", at(from)).text("ends_at", at(until))
+  if services is some(names) { body = body.put("services", names) }
+  client.post("/freezes", body.finish())
+}
