@@ -18,12 +18,19 @@ spec fn includes_members(scope: [Bool], needs: [Need]) -> Bool {
   }
 }
 
+// Something in the scope has this service in one of its groups.
+pub spec fn is_member_in(catalog: Catalog, scope: [Bool], service: Size) -> Bool {
+  any above in service + 1..min(scope.size, catalog.services.size) {
+    scope[above] and any need in catalog.services[above].needs { need.members.has(service) }
+  }
+}
+
 // Returns these services along with everything that they need, through all the layers.
 pub fn with_support(catalog: Catalog, wanted: [Bool]) -> List<Bool> {
   require wanted.size == catalog.services.size
   claim includes_its_support(catalog, result)
   claim every service in 0..wanted.size {
-    if wanted[service] { result[service] }
+    result[service] == (wanted[service] or is_member_in(catalog, result, service))
   }
 
   var scope = copy wanted

@@ -5,6 +5,8 @@ pub data Span { start: Int, end: Int } where start < end
 
 pub fn Span.minutes(self) -> Int { @end - @start }
 
+pub fn Span.overlaps(self, other: Span) -> Bool { @start < other.end and other.start < @end }
+
 // How many of the spans include this minute.
 pub spec fn depth(spans: [Span], minute: Int) -> Int {
   spans.count(span => span.start <= minute < span.end)
