@@ -5,9 +5,10 @@ import time { Timestamp }
 import ./calendar { Calendar }
 import ./core/catalog { Catalog }
 import ./core/laws
+import ./core/limits { Limits }
 import ./core/risks { Risk, risks_in }
 import ./core/rules { Job, is_delayed, is_safe }
-import ./core/slots { adds_no_outage, clashes_until, next_safe_slot }
+import ./core/slots { adds_no_outage, nothing_fits_until, next_safe_slot }
 import ./core/spans { Span }
 import ./minutes { is_time_of }
 import ./windows { Window }
@@ -90,13 +91,13 @@ pub Assessment is Json { writes_null = true }
 // The slot is the first one from the job's own start on that adds no outage. With no slot, every
 // start has one.
 spec fn is_first_slot(offered: Slot?, catalog: Catalog, approved: [Job], job: Job) -> Bool {
-  shown = offered else return clashes_until(catalog, approved, job, none)
+  shown = offered else return nothing_fits_until(catalog, approved, job, Limits {}, none)
   any moved: Job {
     is_time_of(shown.starts_at, moved.span.start)
       and is_time_of(shown.ends_at, moved.span.end)
       and is_delayed(moved, job)
       and adds_no_outage(catalog, approved, moved)
-      and clashes_until(catalog, approved, job, moved.span.start)
+      and nothing_fits_until(catalog, approved, job, Limits {}, moved.span.start)
   }
 }
 
@@ -184,7 +185,7 @@ fn soonest(job: Job, now: Int) -> Job {
 fn find_slot(catalog: Catalog, approved: [Job], job: Job) -> Slot? {
   claim is_first_slot(result, catalog, approved, job)
 
-  next_safe_slot(catalog, approved, job).map(span => slot(span))
+  next_safe_slot(catalog, approved, job, Limits {}).map(span => slot(span))
 }
 
 fn slot(span: Span) -> Slot {

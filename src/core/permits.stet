@@ -3,6 +3,7 @@
 import ./catalog { Catalog }
 import ./downtime { with_support }
 import ./hours { Hours, Timetable, Zones }
+import ./limits { Limits }
 import ./spans { Span }
 
 // What a freeze rules out. With no services, that's work on any of them.
@@ -42,6 +43,11 @@ spec fn is_needed(catalog: Catalog, named: [Text], service: Size) -> Bool {
         is_needed(catalog, named, above)
           and any need in catalog.services[above].needs { need.members.has(service) }
       })
+}
+
+// Where hours apply, a slot is only looked for up to 366 days after the first start that's tried.
+pub spec fn is_in_reach(catalog: Catalog, names: [Text], first_start: Int, start: Int) -> Bool {
+  start <= first_start + 366 * 24 * 60 or every name in names { hours_of(catalog, name) is none }
 }
 
 // ## Checking it
@@ -123,6 +129,31 @@ pub fn Permits.broken_bans(self, names: [Text], span: Span) -> List<Int> {
   }
 
   ids.sorted()
+}
+
+const search_minutes = 366 * 24 * 60
+
+// Returns the limits on a slot for work on these services.
+pub fn Permits.limits(self, names: [Text], first_start: Int) -> Limits {
+  claim every span: Span {
+    result.allow(span)
+      == (is_permitted(@catalog, @bans, names, span)
+        and is_in_reach(@catalog, names, first_start, span.start))
+  }
+
+  var limits = Limits { timetables: names.filter_map(name => @timetable(name)) }
+  if not limits.timetables.is_empty() { limits.last_start = first_start + search_minutes }
+  for number, ban in @bans {
+    if @ban_applies(number, names) { limits.frozen.push(ban.span) }
+  }
+
+  limits
+}
+
+fn Permits.timetable(self, name: Str) -> Timetable? {
+  claim result?.hours == hours_of(@catalog, name)
+
+  @timetables[try @catalog.position(name)]
 }
 
 fn Permits.ban_applies(self, number: Size, names: [Text]) -> Bool {

@@ -1,4 +1,5 @@
 import ./catalog { Definition }
+import ./hours { Day }
 import ./samples { period, shop, system }
 
 fn ban(id: Int, services: List<Text>?) -> Ban {
@@ -30,4 +31,15 @@ test "only the hours of the services that are named count" {
   expect permits.allow(["web-3", "switch"], Span { start: 0, end: 60 })
   expect permits.outside_hours(["web-3", "printer", "web-1"], Span { start: 0, end: 61 })
     == ["web-1", "web-3"]
+}
+
+test "only where hours apply, a slot has to start within 366 days" {
+  hours = Hours { zone: "UTC", weekly: Day.all.map(day => period(day, "00:00", "00:00")) }
+  catalog = Catalog.of([Definition { ..system("db"), hours }, system("printer")])
+  wanted = Span { start: 0, end: 60 }
+  for end in [527_040, 527_041] {
+    permits = Permits.of(catalog, [Ban { id: 1, services: none, span: Span { start: 0, end } }])
+    expect permits.limits(["printer"], 0).first_fit(wanted)?.start == end
+    expect (permits.limits(["printer", "db"], 0).first_fit(wanted) is none) == (end > 527_040)
+  }
 }

@@ -3,11 +3,12 @@ import ./blame { responsible_jobs, support_of }
 import ./catalog { Catalog }
 import ./downtime { downtimes, first_outage, includes_its_support, protected_scope }
 import ./laws { delay_keeps_outage, nothing_recovers, same_work_same_outage }
+import ./limits { Limits }
 import ./rules { Job, is_delayed, is_down, is_safe }
 import ./spans { Span, depth }
 
 // Every start from the job's own until `limit` causes an outage. With no limit, all of them do.
-pub spec fn clashes_until(catalog: Catalog, approved: [Job], job: Job, limit: Int?) -> Bool {
+spec fn clashes_until(catalog: Catalog, approved: [Job], job: Job, limit: Int?) -> Bool {
   every later: Job {
     if is_delayed(later, job) and is_before(later.span.start, limit) {
       not is_safe(catalog, approved + [later], later.span.start)
@@ -19,21 +20,38 @@ spec fn is_before(minute: Int, limit: Int?) -> Bool {
   if limit is some(end) { minute < end } else { true }
 }
 
-// Returns the job's own span if that's safe, or else the first later one that is. It's none if
-// there will never be one, because the job causes an outage by itself.
-pub fn next_safe_slot(catalog: Catalog, approved: [Job], job: Job) -> Span? {
+// Every start from the job's own until `end` is outside the limits, or causes an outage.
+pub spec fn nothing_fits_until(
+  catalog: Catalog,
+  approved: [Job],
+  job: Job,
+  limits: Limits,
+  end: Int?,
+) -> Bool {
+  every later: Job {
+    if is_delayed(later, job) and is_before(later.span.start, end) and limits.allow(later.span) {
+      not is_safe(catalog, approved + [later], later.span.start)
+    }
+  }
+}
+
+// Returns the job's own span if that's safe and within the limits, or else the first later one that
+// is. It's none if there will never be one, as when the job causes an outage by itself.
+pub fn next_safe_slot(catalog: Catalog, approved: [Job], job: Job, limits: Limits) -> Span? {
+  claim if result is some(span) { limits.allow(span) }
   claim if result is some(span) {
     is_delayed(Job { ..job, span }, job) and adds_no_outage(catalog, approved, Job { ..job, span })
   }
 
-  claim clashes_until(catalog, approved, job, result?.start)
+  claim nothing_fits_until(catalog, approved, job, limits, result?.start)
 
   scope = protected_scope(catalog)
   var span = job.span, last_at_risk: Size? = none
   loop {
-    // Every start that has been skipped would cause an outage.
-    invariant clashes_until(catalog, approved, job, span.start)
+    // Every start that has been skipped is outside the limits, or would cause an outage.
+    invariant nothing_fits_until(catalog, approved, job, limits, span.start)
 
+    span = try limits.first_fit(span)
     moved = Job { ..copy job, span }
 
     // The service that ruled out the last start usually rules out this one, and is quick to check.
@@ -46,7 +64,7 @@ pub fn next_safe_slot(catalog: Catalog, approved: [Job], job: Job) -> Span? {
     clash = repeat else first_clash(catalog, approved, scope, moved) else return span
     last_at_risk = clash.service
     start = try next_chance(catalog, approved, moved, clash)
-    span = Span { start, end: start + job.span.minutes() }
+    span = span.moved_to(start)
   }
 }
 

@@ -1,10 +1,21 @@
 import ./catalog { Definition }
+import ./hours { Hours, Zones }
 import ./model { Estate, Work, work }
-import ./samples { any_of, business, shop, system }
+import ./samples { any_of, business, period, shop, system }
 
-fn slot(definitions: [Definition], approved: [Work], wanted: Work) -> Int? {
+fn slot(
+  definitions: [Definition],
+  approved: [Work],
+  wanted: Work,
+  limits: Limits = Limits {},
+) -> Int? {
   catalog = Catalog.of(definitions)
-  next_safe_slot(catalog, approved.map(each => each.job(catalog)), wanted.job(catalog))?.start
+  next_safe_slot(
+    catalog,
+    approved.map(each => each.job(catalog)),
+    wanted.job(catalog),
+    limits,
+  )?.start
 }
 
 test "a safe job stays where it is, and a clashing one waits for every restart" {
@@ -16,6 +27,21 @@ test "a gap has to fit the job and its own restart" {
   approved = [work(1, "web-1", 0, 60), work(2, "web-1", 100, 160)]
   expect slot(shop(), approved, work(3, "web-2", 0, 30)) == 65
   expect slot(shop(), approved, work(3, "web-2", 0, 31)) == 165
+}
+
+// Minute 0 is on a Thursday.
+test "a slot gets past clashes, freezes and closed hours in turn, up to its last start" {
+  var zones = Zones()
+  weekly = [period(:thu, "00:00", "01:30"), period(:thu, "03:00", "09:00")]
+  limits = Limits {
+    timetables: [zones.timetable(Hours { zone: "UTC", weekly })],
+    frozen: [Span { start: 330, end: 400 }, Span { start: 170, end: 200 }],
+  }
+
+  approved = [work(1, "web-1", 0, 60), work(2, "web-1", 220, 300)]
+  wanted = work(3, "web-2", 0, 30)
+  expect slot(shop(), approved, wanted, Limits { ..limits, last_start: 400 }) == 400
+  expect slot(shop(), approved, wanted, Limits { ..limits, last_start: 399 }) is none
 }
 
 test "a job that causes an outage by itself has no slot" {

@@ -7,6 +7,13 @@ pub fn Span.minutes(self) -> Int { @end - @start }
 
 pub fn Span.overlaps(self, other: Span) -> Bool { @start < other.end and other.start < @end }
 
+pub fn Span.moved_to(self, start: Int) -> Span { Span { start, end: start + @minutes() } }
+
+// It's as long, and starts no earlier.
+pub spec fn is_shifted(later: Span, span: Span) -> Bool {
+  later.start >= span.start and later.end - later.start == span.end - span.start
+}
+
 // How many of the spans include this minute.
 pub spec fn depth(spans: [Span], minute: Int) -> Int {
   spans.count(span => span.start <= minute < span.end)
