@@ -10,6 +10,9 @@ import server/row
 import server/row_ids { Id }
 import server/verbs { Verbs }
 import ./access { Freezes, Manager, User }
+import ./core/catalog { Catalog }
+import ./core/permits { Ban, Permits }
+import ./core/spans { Span }
 import ./minutes { WholeMinute }
 import ./windows { Targets, Title }
 
@@ -25,6 +28,30 @@ pub data Freeze is Json, Row {
   services: List<Text>?,  // With none, it covers everything.
   starts_at: Timestamp,
   ends_at: Timestamp,
+}
+
+fn Freeze.ban(self) -> Ban {
+  claim result.id == @id.value and result.services == @services
+  claim result.span.start == minutes.of(@starts_at) and result.span.end == minutes.of(@ends_at)
+
+  span = Span { start: minutes.of(@starts_at), end: minutes.of(@ends_at) }
+  Ban { id: @id.value, services: @services, span }
+}
+
+pub fn bans(freezes: [Freeze]) -> List<Ban> {
+  claim result.size == freezes.size and every at, freeze in freezes { result[at] == freeze.ban() }
+
+  freezes.map(freeze => freeze.ban())
+}
+
+// Returns the freezes that end after this time.
+fn load(user: User, edit tx: Tx, since: Timestamp) -> List<Freeze> {
+  tx.all<Freeze>("select * from {access.freezes(user)} where ends_at > {since} order by id")
+}
+
+// They're only right for work that starts at the time `since`, or later.
+pub fn load_permits(user: User, edit tx: Tx, catalog: Catalog, since: Timestamp) -> Permits {
+  Permits.of(catalog, bans(load(user, edit tx, since)))
 }
 
 fn list(user: User, paging: owned.Wanted<100>) -> Page<Freeze> {

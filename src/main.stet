@@ -52,6 +52,16 @@ claim before reviews.save_approval(_, _, _, window) inside db.transaction {
     }
 }
 
+// It's permitted. The freezes that weren't loaded are over before it starts.
+claim before reviews.save_approval(_, _, _, window) inside db.transaction {
+  last services.load_all returned recorded
+    and last Catalog.of returned layers
+    and is_layering(layers, services.definitions(recorded))
+    and last freezes.load(_, _, since) returned frozen
+    and since == window.starts_at
+    and records.is_permitted(window, layers, freezes.bans(frozen))
+}
+
 // It's a stored request.
 claim before reviews.save_approval(_, _, _, window) inside db.transaction {
   last windows.find returned window and window.status == :requested

@@ -1,10 +1,18 @@
 // Helpers for the scenes about hours, freezes and scheduling. Times are written like "03-05T12:00",
 // and are in 2040, when March 3 is a Saturday.
 import json
+import time { Timestamp }
 import server/scenarios { Reply, TestClient, kill, start, wait }
 import ./scene { act, admin, record }
 
 pub fn at(time: Str) -> Text { "2040-{time}:00Z" }
+
+// The server is stopped meanwhile, so that it doesn't run thirteen years of its timers.
+pub fn wait_until(time: Str) {
+  kill()
+  wait(Moment.from_seconds(Timestamp.parse(at(time)).to_parts().0) - Clock.now())
+  start([])
+}
 
 // The shop needs any two of three web servers, and only web-1 needs the switch.
 pub fn record_estate(web_hours: Str? = none) {
@@ -26,4 +34,10 @@ pub fn freeze(client: TestClient, services: List<Text>?, from: Str, until: Str) 
     json.object().text("title", "Sale").text("starts_at", at(from)).text("ends_at", at(until))
   if services is some(names) { body = body.put("services", names) }
   client.post("/freezes", body.finish())
+}
+
+pub fn assessment(id: Int) -> Reply { admin().get("/windows/{id}/assessment") }
+
+pub fn slot(from: Str, until: Str) -> Text {
+  json.object().text("starts_at", at(from)).text("ends_at", at(until)).finish()
 }

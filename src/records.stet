@@ -3,7 +3,9 @@
 import time { Timestamp }
 import ./core/catalog { Catalog, Definition, Name, is_layering, is_same_service }
 import ./core/comebacks
+import ./core/permits { Ban }
 import ./core/rules { Job }
+import ./core/spans { Span }
 import ./minutes
 import ./windows { Window }
 
@@ -143,6 +145,12 @@ pub spec fn is_recent_part(loaded: [Window], table: [Window], since: Timestamp) 
     and every window in table {
       if window.status == :approved and window.ends_at > since { loaded.has(window) }
     }
+}
+
+// All of its minutes are within its services' hours, and outside the freezes that cover them.
+pub spec fn is_permitted(window: Window, catalog: Catalog, bans: [Ban]) -> Bool {
+  (start, end) = (minutes.of(window.starts_at), minutes.of(window.ends_at))
+  start < end and permits.is_permitted(catalog, bans, window.services, Span { start, end })
 }
 
 // ## Taking things away

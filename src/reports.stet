@@ -6,6 +6,7 @@ import ./calendar { Calendar }
 import ./core/catalog { Catalog }
 import ./core/laws
 import ./core/limits { Limits }
+import ./core/permits { Permits, is_permitted }
 import ./core/risks { Risk, risks_in }
 import ./core/rules { Job, is_delayed, is_safe }
 import ./core/slots { adds_no_outage, nothing_fits_until, next_safe_slot }
@@ -76,44 +77,62 @@ fn describe(calendar: Calendar, risk: Risk) -> ServiceAtRisk {
   }
 }
 
-pub type Verdict = safe | clash | blocked | too_late
+pub type Verdict = safe | not_permitted | clash | blocked | too_late
 pub data Slot { starts_at: Timestamp, ends_at: Timestamp }
 
 pub data Assessment {
   verdict: Verdict,
   at_risk: List<ServiceAtRisk> = [],
   windows: List<Window> = [],
-  next_safe_slot: Slot?,
+  outside_hours: List<Text>,
+  freezes: List<Int>,
+  next_safe_slot: Slot? = none,
 }
 
 pub Assessment is Json { writes_null = true }
 
-// The slot is the first one from the job's own start on that adds no outage. With no slot, every
-// start has one.
-spec fn is_first_slot(offered: Slot?, catalog: Catalog, approved: [Job], job: Job) -> Bool {
-  shown = offered else return nothing_fits_until(catalog, approved, job, Limits {}, none)
+// The slot is the first one from the job's own start on that's within the limits and adds no
+// outage. With no slot, there's no such start.
+spec fn is_first_slot(
+  offered: Slot?,
+  catalog: Catalog,
+  approved: [Job],
+  job: Job,
+  limits: Limits,
+) -> Bool {
+  shown = offered else return nothing_fits_until(catalog, approved, job, limits, none)
   any moved: Job {
     is_time_of(shown.starts_at, moved.span.start)
       and is_time_of(shown.ends_at, moved.span.end)
       and is_delayed(moved, job)
+      and limits.allow(moved.span)
       and adds_no_outage(catalog, approved, moved)
-      and nothing_fits_until(catalog, approved, job, Limits {}, moved.span.start)
+      and nothing_fits_until(catalog, approved, job, limits, moved.span.start)
   }
 }
 
 // Says what would happen if the window went ahead, along with the approved ones in the calendar.
-pub fn assess(calendar: Calendar, window: Window) -> Assessment {
+pub fn assess(calendar: Calendar, permits: Permits, window: Window) -> Assessment {
   spec wanted = calendar.job_for(window)
   spec has_saved_clash = not is_safe(calendar.catalog, calendar.jobs, calendar.now)
 
   // For a request, this is just when `Calendar.can_approve` passes.
-  claim (result.verdict == :safe)
+  claim (result.verdict is :safe | :not_permitted)
     == if window.status == :approved {
       not has_saved_clash
     } else {
       wanted.span.start >= calendar.now
         and is_safe(calendar.catalog, calendar.jobs + [wanted], calendar.now)
     }
+
+  claim if result.verdict is :safe | :not_permitted {
+    (result.verdict == :safe)
+      == (window.status == :approved
+        or is_permitted(permits.catalog, permits.bans, window.services, wanted.span))
+  }
+
+  claim result.outside_hours == permits.outside_hours(window.services, wanted.span)
+  claim result.freezes == permits.broken_bans(window.services, wanted.span)
 
   claim (result.verdict == :too_late)
     == (window.status != :approved and minutes.of(window.starts_at) < calendar.now)
@@ -124,7 +143,7 @@ pub fn assess(calendar: Calendar, window: Window) -> Assessment {
   // A harmless window is never called a clash.
   claim if result.verdict == :clash { not adds_no_outage(calendar.catalog, calendar.jobs, wanted) }
 
-  claim if window.status != :approved and result.verdict is :safe | :clash {
+  claim if window.status != :approved and result.verdict is :safe | :not_permitted | :clash {
     found = risks_in(calendar.catalog, calendar.jobs + [wanted], calendar.future())
     lists(result.at_risk, found, calendar.catalog)
   }
@@ -137,13 +156,18 @@ pub fn assess(calendar: Calendar, window: Window) -> Assessment {
   claim if result.verdict == :blocked { result.next_safe_slot is none }
   claim if window.status != :approved and result.verdict != :blocked {
     from = soonest(wanted, calendar.now)
-    is_first_slot(result.next_safe_slot, calendar.catalog, calendar.jobs, from)
+    limits = permits.limits(window.services, from.span.start)
+    is_first_slot(result.next_safe_slot, calendar.catalog, calendar.jobs, from, limits)
   }
 
   job = calendar.job_for(window)
+  outside_hours = permits.outside_hours(window.services, job.span)
+  freezes = permits.broken_bans(window.services, job.span)
+  first_try = soonest(job, calendar.now)
+  limits = permits.limits(window.services, first_try.span.start)
   if window.status != :approved and job.span.start < calendar.now {
-    next = find_slot(calendar.catalog, calendar.jobs, soonest(job, calendar.now))
-    return Assessment { verdict: :too_late, next_safe_slot: next }
+    next_safe_slot = find_slot(calendar.catalog, calendar.jobs, first_try, limits)
+    return Assessment { verdict: :too_late, outside_hours, freezes, next_safe_slot }
   }
 
   // No route saves a clash, but another program's write or a restored backup could bring one in.
@@ -154,23 +178,28 @@ pub fn assess(calendar: Calendar, window: Window) -> Assessment {
       verdict: :blocked,
       at_risk: saved.at_risk,
       windows: saved.windows,
-      next_safe_slot: none,
+      outside_hours,
+      freezes,
     }
   }
 
   if window.status == :approved {
-    return Assessment { verdict: :safe, next_safe_slot: slot(job.span) }
+    return Assessment { verdict: :safe, outside_hours, freezes, next_safe_slot: slot(job.span) }
   }
 
   var supposed = copy calendar
   supposed.add(window)
   Clashes { at_risk, windows } = clashes(supposed, calendar.future())
-  Assessment {
-    verdict: if at_risk.is_empty() { :safe } else { :clash },
-    at_risk,
-    windows,
-    next_safe_slot: find_slot(calendar.catalog, calendar.jobs, job),
+  verdict: Verdict = if not at_risk.is_empty() {
+    :clash
+  } else if outside_hours.is_empty() and freezes.is_empty() {
+    :safe
+  } else {
+    :not_permitted
   }
+
+  next_safe_slot = find_slot(calendar.catalog, calendar.jobs, job, limits)
+  Assessment { verdict, at_risk, windows, outside_hours, freezes, next_safe_slot }
 }
 
 // Moves a job whose start has passed to the next minute.
@@ -182,10 +211,10 @@ fn soonest(job: Job, now: Int) -> Job {
   Job { ..job, span: Span { start, end: start + job.span.minutes() } }
 }
 
-fn find_slot(catalog: Catalog, approved: [Job], job: Job) -> Slot? {
-  claim is_first_slot(result, catalog, approved, job)
+fn find_slot(catalog: Catalog, approved: [Job], job: Job, limits: Limits) -> Slot? {
+  claim is_first_slot(result, catalog, approved, job, limits)
 
-  next_safe_slot(catalog, approved, job, Limits {}).map(span => slot(span))
+  next_safe_slot(catalog, approved, job, limits).map(span => slot(span))
 }
 
 fn slot(span: Span) -> Slot {

@@ -8,8 +8,10 @@ import server/verbs { Verbs }
 import ./access { Manager, User, Windows }
 import ./calendar { Calendar }
 import ./core/catalog { is_layering }
+import ./core/permits { Permits }
 import ./core/spans { Span }
 import ./failures
+import ./freezes
 import ./minutes { WholeMinute }
 import ./reports { Assessment, Clashes }
 import ./services
@@ -51,7 +53,7 @@ fn list_clashes(user: User, request: http.Request, period: Period) -> Clashes {
 
 fn assess(user: User, request: http.Request, id: Id<Windows>) -> Assessment {
   // What's assessed is the stored window, beside all of the services and just the approved windows.
-  claim before reports.assess(calendar, window) {
+  claim before reports.assess(calendar, _, window) {
     last windows.find(_, _, id) returned window
       and last services.load_all returned recorded
       and last windows.load_approved returned approved
@@ -59,19 +61,31 @@ fn assess(user: User, request: http.Request, id: Id<Windows>) -> Assessment {
       and calendar.windows == approved
   }
 
-  (window, calendar) =
-    db.snapshot(tx => (windows.find(user, edit tx, id), load_calendar(user, edit tx)))
-  request.compute(() => reports.assess(calendar, window))
+  // It's held to those services' hours, and to every freeze that isn't over when it starts.
+  claim before reports.assess(calendar, permits, window) {
+    last freezes.load(_, _, since) returned frozen
+      and since == window.starts_at
+      and permits.bans == freezes.bans(frozen)
+      and identical(permits.catalog, calendar.catalog)
+  }
+
+  (window, calendar, permits) = db.snapshot(tx => {
+    (found, approved) = (windows.find(user, edit tx, id), load_calendar(user, edit tx))
+    allowed = freezes.load_permits(user, edit tx, approved.catalog, found.starts_at)
+    (found, approved, allowed)
+  })
+
+  request.compute(() => reports.assess(calendar, permits, window))
 }
 
-type Decision = approved(Window) | refused(Window, Calendar)
+type Decision = approved(Window) | refused(Window, Calendar, Permits)
 
 // Approving twice is harmless, so a client can simply retry.
 fn approve(manager: Manager, request: http.Request, id: Id<Windows>) -> http.Response {
   match db.transaction(tx => decide(manager, edit tx, id)) {
     :approved(window) => http.json(200, json.encode(window))
-    :refused(window, calendar) => {
-      assessment = request.compute(() => reports.assess(calendar, window))
+    :refused(window, calendar, permits) => {
+      assessment = request.compute(() => reports.assess(calendar, permits, window))
       message: Str = if assessment.verdict == :blocked {
         "Approved windows already clash, so nothing can be approved until that's cleared."
       } else {
@@ -85,9 +99,10 @@ fn approve(manager: Manager, request: http.Request, id: Id<Windows>) -> http.Res
 
 // The transaction is serializable, so the calendar that it checks is still current at the commit.
 fn decide(manager: Manager, edit tx: Tx, id: Id<Windows>) -> Decision {
-  // A request is only refused if it's too late, blocked or a clash, so it's never `safe`.
-  claim if succeeds and result is :refused(window, calendar) {
-    window.status == :requested and not calendar.can_approve(window)
+  // A request is only refused if it's too late, blocked, a clash or not permitted.
+  claim if succeeds and result is :refused(window, calendar, permits) {
+    window.status == :requested
+      and not (calendar.can_approve(window) and permits.allow(window.services, window.span()))
   }
 
   // Nobody is told to go ahead with a window unless it's saved as approved.
@@ -104,7 +119,11 @@ fn decide(manager: Manager, edit tx: Tx, id: Id<Windows>) -> Decision {
   }
 
   calendar = load_calendar(manager.caller, edit tx)
-  if not calendar.can_approve(window) { return :refused(window, calendar) }
+  permits = freezes.load_permits(manager.caller, edit tx, calendar.catalog, window.starts_at)
+  if not (calendar.can_approve(window) and permits.allow(window.services, window.span())) {
+    return :refused(window, calendar, permits)
+  }
+
   :approved(save_approval(manager, edit tx, calendar, window))
 }
 
