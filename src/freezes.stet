@@ -10,10 +10,14 @@ import server/row
 import server/row_ids { Id }
 import server/verbs { Verbs }
 import ./access { Freezes, Manager, User }
+import ./calendar { Calendar }
 import ./core/catalog { Catalog }
 import ./core/permits { Ban, Permits }
 import ./core/spans { Span }
+import ./failures
 import ./minutes { WholeMinute }
+import ./records { keeps_rule_eight }
+import ./reviews
 import ./windows { Targets, Title }
 
 pub fn add_routes(edit router: http.Router<Text>) {
@@ -30,7 +34,7 @@ pub data Freeze is Json, Row {
   ends_at: Timestamp,
 }
 
-fn Freeze.ban(self) -> Ban {
+pub fn Freeze.ban(self) -> Ban {
   claim result.id == @id.value and result.services == @services
   claim result.span.start == minutes.of(@starts_at) and result.span.end == minutes.of(@ends_at)
 
@@ -45,13 +49,29 @@ pub fn bans(freezes: [Freeze]) -> List<Ban> {
 }
 
 // Returns the freezes that end after this time.
-fn load(user: User, edit tx: Tx, since: Timestamp) -> List<Freeze> {
+pub fn load(user: User, edit tx: Tx, since: Timestamp) -> List<Freeze> {
   tx.all<Freeze>("select * from {access.freezes(user)} where ends_at > {since} order by id")
 }
 
 // They're only right for work that starts at the time `since`, or later.
 pub fn load_permits(user: User, edit tx: Tx, catalog: Catalog, since: Timestamp) -> Permits {
   Permits.of(catalog, bans(load(user, edit tx, since)))
+}
+
+// Fails with 409 unless every approved window that hasn't begun is permitted.
+pub fn check_all_permitted(calendar: Calendar, frozen: [Ban]) {
+  claim succeeds == keeps_rule_eight(calendar.catalog, frozen, calendar.windows, calendar.now)
+
+  permits = Permits.of(calendar.catalog, frozen)
+  unpermitted = calendar.windows.filter(window => {
+    window.span().start > calendar.now and not permits.allow(window.services, window.span())
+  })
+
+  if not unpermitted.is_empty() {
+    failure =
+      error.conflict("Approved windows would no longer be permitted.", code: "not_permitted")
+    fail failures.about_windows(failure, unpermitted)
+  }
 }
 
 fn list(user: User, paging: owned.Wanted<100>) -> Page<Freeze> {
@@ -66,20 +86,29 @@ data NewFreeze is Json {
 }
 
 fn add(manager: Manager, edit tx: Tx, new: NewFreeze) -> Created<Freeze> {
-  error.check(new.starts_at < new.ends_at, "A freeze has to end after it starts.")
-  var names: List<Text>? = none
-  if new.services is some(given) {
-    names = windows.known_services(manager.caller, edit tx, given)
+  NewFreeze { title, starts_at, ends_at, .. } = new
+  error.check(starts_at < ends_at, "A freeze has to end after it starts.")
+
+  // It gets its real id when it's saved.
+  var freeze = Freeze { id: Id<Freezes>(0), title, services: none, starts_at, ends_at }
+  if new.services is some(names) {
+    freeze.services = windows.known_services(manager.caller, edit tx, names)
   }
 
-  Created(insert(manager, edit tx, new, names))
+  calendar = reviews.load_calendar(manager.caller, edit tx)
+  check_all_permitted(
+    calendar,
+    bans(load(manager.caller, edit tx, calendar.since)) + [freeze.ban()],
+  )
+  Created(insert(manager, edit tx, freeze))
 }
 
-fn insert(manager: Manager, edit tx: Tx, new: NewFreeze, names: List<Text>?) -> Freeze {
-  listed = names else []
+// main.stet says what has to be true of each call.
+fn insert(manager: Manager, edit tx: Tx, freeze: Freeze) -> Freeze {
+  names = freeze.services else []
   row.required(tx.execute_one<Freeze>("""
     insert into {access.freezes_to_change(manager)} (title, services, starts_at, ends_at)
-    values ({new.title}, nullif({listed}::text[], '\{}'), {new.starts_at}, {new.ends_at})
+    values ({freeze.title}, nullif({names}::text[], '\{}'), {freeze.starts_at}, {freeze.ends_at})
     returning *
     """))
 }

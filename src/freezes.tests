@@ -1,7 +1,8 @@
 import keys
-import server/scenarios
-import ./march { freeze, record_estate }
-import ./scene { admin, hire, is_refused, with_server }
+import tasks
+import server/scenarios { Reply }
+import ./march { freeze, record_estate, request }
+import ./scene { act, admin, hire, is_refused, record, saturday_nights, with_server }
 
 with scenarios
 with Keys, keys.KeyChecks = scene.test_keys()
@@ -43,5 +44,78 @@ test "a freeze is checked like a window, except that it may have begun" {
     expect admin().post("/freezes", begun.replace("00Z", "30Z")).status() == 400
     expect admin().post("/freezes", begun).status() == 201
     expect admin().get("/freezes").int_at("items.size") == 1
+  })
+}
+
+fn is_refused_for(reply: Reply, ids: [Int]) -> Bool {
+  windows = ids.map(id => admin().get("/windows/{id}").body)
+  is_refused(reply, 409, "not_permitted") and reply.json_at("windows") == "[{windows.join(",")}]"
+}
+
+const needs_printer: Str = `[{"members":["printer"]}]`
+
+test "no freeze or change leaves an approved window unpermitted, until it has begun" {
+  with_server(() => {
+    mia = hire("mia", :manager)
+    record_estate()
+    expect act(mia, "approve", request("printer", "03-05T12:00", "03-05T13:00")).status() == 200
+    expect is_refused_for(freeze(mia, none, "03-05T00:00", "03-06T00:00"), [1])
+    expect mia.get("/freezes").json_at("items") == "[]"
+    expect freeze(mia, ["shop"], "03-05T00:00", "03-06T00:00").status() == 201
+
+    before = mia.get("/services").body
+    expect is_refused_for(record(mia, "web-2", 10, needs_printer), [1])
+    expect is_refused_for(record(mia, "printer", hours: saturday_nights), [1])
+    expect mia.get("/services").body == before
+
+    march.wait_until("03-05T11:59")
+    expect is_refused_for(freeze(mia, none, "03-05T00:00", "03-06T00:00"), [1])
+    march.wait_until("03-05T12:00")
+    expect freeze(mia, none, "03-05T00:00", "03-06T00:00").status() == 201
+    expect mia.get("/windows/1").text_at("status") == "approved"
+    expect march.assessment(1).text_at("verdict") == "safe"
+    expect march.assessment(1).json_at("freezes") == "[2]"
+  })
+}
+
+test "a refusal lists each window that's affected in order of id, and other refusals come first" {
+  with_server(() => {
+    olga = hire("olga", :owner)
+    scene.record_shop(olga)
+    for (name, day) in [("web-1", "07"), ("web-2", "06"), ("web-1", "05")] {
+      expect act(admin(), "approve", request(name, "03-{day}T12:00", "03-{day}T13:00")).status()
+        == 200
+    }
+
+    expect is_refused_for(record(olga, "web-1", 5, hours: saturday_nights), [1, 3])
+    expect is_refused(record(olga, "web-1", 1440, hours: saturday_nights), 409, "clash")
+    march.wait_until("03-05T12:00")
+    expect is_refused(record(olga, "web-1", 4, hours: saturday_nights), 409, "still_down")
+    expect is_refused_for(record(olga, "web-1", 5, hours: saturday_nights), [1])
+  })
+}
+
+test "a freeze covers a service that's deleted and recorded again" {
+  with_server(() => {
+    record_estate()
+    expect freeze(admin(), ["db"], "03-05T00:00", "03-06T00:00").status() == 201
+    expect admin().delete("/services/db").status() == 204
+    expect act(admin(), "approve", request("printer", "03-05T12:00", "03-05T13:00")).status() == 200
+    expect is_refused_for(record(admin(), "db", 0, needs_printer), [1])
+  })
+}
+
+test "of an approval, a freeze and a need that would join them, exactly two get through" {
+  with_server(() => {
+    record_estate()
+    id = request("printer", "03-05T12:00", "03-05T13:00")
+    replies = tasks.map_index(3, turn => match turn {
+      0 => act(admin(), "approve", id)
+      1 => freeze(admin(), ["shop"], "03-05T00:00", "03-06T00:00")
+      else => record(admin(), "web-2", 10, needs_printer)
+    })
+
+    expect replies.count(reply => reply.status() < 300) == 2
+    expect replies.count(reply => is_refused(reply, 409, "not_permitted")) == 1
   })
 }

@@ -15,7 +15,7 @@ import ./database
 import ./failures
 import ./freezes
 import ./minutes
-import ./records { is_recent_part, keeps_rule_one, keeps_rule_seven }
+import ./records { is_recent_part, keeps_rule_eight, keeps_rule_one, keeps_rule_seven }
 import ./reviews
 import ./services
 import ./windows { Window }
@@ -99,6 +99,28 @@ claim before services.save(_, _, _, service) inside db.transaction {
   last services.load_all returned recorded
     and last Catalog.of returned layers
     and is_layering(layers, services.definitions_with(recorded, service))
+}
+
+// Those layers keep rule 8. The windows and freezes that weren't loaded are already over.
+claim before services.save(_, _, _, _) inside db.transaction {
+  last Catalog.of returned layers
+    and last minutes.now returned now
+    and last windows.load_approved(_, _, since) returned loaded
+    and last freezes.load(_, _, since) returned frozen
+    and minutes.of(since) <= now
+    and keeps_rule_eight(layers, freezes.bans(frozen), loaded, now)
+}
+
+// So does a new freeze.
+claim before freezes.insert(_, _, freeze) inside db.change {
+  last services.load_all returned recorded
+    and last Catalog.of returned layers
+    and is_layering(layers, services.definitions(recorded))
+    and last minutes.now returned now
+    and last windows.load_approved(_, _, since) returned loaded
+    and last freezes.load(_, _, since) returned frozen
+    and minutes.of(since) <= now
+    and keeps_rule_eight(layers, freezes.bans(frozen) + [freeze.ban()], loaded, now)
 }
 
 // Any other change to a window only takes work away, which can't break rule 1.

@@ -147,6 +147,15 @@ pub spec fn is_recent_part(loaded: [Window], table: [Window], since: Timestamp) 
     }
 }
 
+// Every approved window that hasn't begun by the minute `now` is permitted.
+pub spec fn keeps_rule_eight(catalog: Catalog, bans: [Ban], table: [Window], now: Int) -> Bool {
+  every window in table {
+    if window.status == :approved and minutes.of(window.starts_at) > now {
+      is_permitted(window, catalog, bans)
+    }
+  }
+}
+
 // All of its minutes are within its services' hours, and outside the freezes that cover them.
 pub spec fn is_permitted(window: Window, catalog: Catalog, bans: [Ban]) -> Bool {
   (start, end) = (minutes.of(window.starts_at), minutes.of(window.ends_at))

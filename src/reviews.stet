@@ -24,7 +24,7 @@ pub fn add_routes(edit router: http.Router<Text>) {
   router.change("POST /windows/:id/reject", reject)
 }
 
-fn load_calendar(user: User, edit tx: Tx) -> Calendar {
+pub fn load_calendar(user: User, edit tx: Tx) -> Calendar {
   catalog = services.load_catalog(user, edit tx)
   Calendar.load(user, edit tx, catalog)
 }

@@ -11,6 +11,7 @@ import ./calendar { Calendar }
 import ./core/catalog { Catalog, Definition, Group, Name }
 import ./core/hours { Hours }
 import ./failures
+import ./freezes
 import ./records
 import ./reports
 
@@ -179,6 +180,8 @@ fn try_to_record(by: SystemOwner, edit tx: Tx, name: Name, description: Descript
   calendar = Calendar.load(by.caller, edit tx, catalog, former)
   if not calendar.is_safe() { return :refused(calendar) }
   if former is some(saved) { check_none_back_sooner(calendar, saved) }
+  frozen = freezes.load(by.caller, edit tx, calendar.since)
+  freezes.check_all_permitted(calendar, freezes.bans(frozen))
   proof if existing is none {
     records.adding_keeps_rule_seven(
       definitions(services),
