@@ -115,7 +115,7 @@ pub type Windows {}
 // What a manager approves is what they saw, since a request can't be edited.
 Windows is tables.Shared {
   name = "maintenance_window"
-  fixed = ["title", "services", "starts_at", "requested_by"]
+  fixed = ["title", "services", "starts_at", "latest_end", "requested_by"]
 }
 
 pub Windows is row_ids.Table {

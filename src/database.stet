@@ -64,5 +64,9 @@ pub Migrations is db.Schema {
           check (starts_at < ends_at))
         """,
     ).block_rollback(),
+    db.step(
+      "add_window_latest_end",
+      "alter table maintenance_window add column latest_end timestamptz check (ends_at <= latest_end)",
+    ),
   ]
 }

@@ -24,9 +24,15 @@ pub fn record_estate(web_hours: Str? = none) {
   expect record(admin(), "shop", 0, scene.two_web_servers, protected: true).status() == 201
 }
 
+pub fn send_request(service: Text, from: Str, until: Str, latest_end: Str? = none) -> Reply {
+  var body = json.object().text("title", "Patching").put("services", List.filled(1, service))
+  if latest_end is some(time) { body = body.text("latest_end", at(time)) }
+  admin().post("/windows", body.text("starts_at", at(from)).text("ends_at", at(until)).finish())
+}
+
 // Returns the window's id.
-pub fn request(service: Str, from: Str, until: Str) -> Int {
-  scene.send_request(admin(), [service], at(from), at(until)).int_at("id")
+pub fn request(service: Text, from: Str, until: Str, latest_end: Str? = none) -> Int {
+  send_request(service, from, until, latest_end).int_at("id")
 }
 
 pub fn freeze(client: TestClient, services: List<Text>?, from: Str, until: Str) -> Reply {

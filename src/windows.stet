@@ -33,6 +33,7 @@ pub data Window is Json, Row {
   services: List<Text>,
   starts_at: Timestamp,
   ends_at: Timestamp,
+  latest_end: Timestamp?,  // Scheduling may move a request later, if it ends by then.
   status: Status,
   requested_by: Int,
   decided_by: Int?,  // Who last changed the status.
@@ -80,18 +81,24 @@ data NewWindow is Json {
   services: Targets,
   starts_at: WholeMinute,
   ends_at: WholeMinute,
+  latest_end: WholeMinute?,
 }
 
 fn request(user: User, edit tx: Tx, new: NewWindow) -> Created<Window> {
   error.check(new.starts_at < new.ends_at, "A window has to end after it starts.")
+  if new.latest_end is some(latest) {
+    error.check(new.ends_at <= latest, "A window's latest_end can't be before its ends_at.")
+  }
+
   if minutes.of(new.starts_at) < minutes.now() {
     fail error.new(422, "A window can't start in the past.", code: "in_the_past")
   }
 
   services = known_services(user, edit tx, new.services)
   Created(row.required(tx.execute_one<Window>("""
-    insert into {access.own_requests(user)} (title, services, starts_at, ends_at, requested_by)
-    values ({new.title}, {services}::text[], {new.starts_at}, {new.ends_at},
+    insert into {access.own_requests(user)}
+      (title, services, starts_at, ends_at, latest_end, requested_by)
+    values ({new.title}, {services}::text[], {new.starts_at}, {new.ends_at}, {new.latest_end},
       {access.account_id(user)})
     returning *
     """)))

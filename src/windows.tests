@@ -1,5 +1,10 @@
 import keys
+import sql
 import server/scenarios { wait }
+import server/test_db
+import ./database
+import ./main as server
+import ./march
 import ./scene { act, at, hire, is_refused, record_shop, send_request, today, with_server }
 
 with scenarios
@@ -113,5 +118,37 @@ test "a window that has begun can only be finished, and its restarts still count
       act(mia, "approve", send_request(ed, ["web-1"], today("09:16"), today("10:00")).int_at("id"))
     expect is_refused(refusal, 409, "clash")
       and refusal.text_at("next_safe_slot.starts_at") == today("09:17")
+  })
+}
+
+test "a latest_end is a whole minute that's no earlier than the end, and is only shown if given" {
+  with_server(() => {
+    march.record_estate()
+    for latest in ["03-05T12:59", "03-05T24:00", ""] {
+      expect march.send_request("db", "03-05T12:00", "03-05T13:00", latest).status() == 400
+    }
+
+    reply = march.send_request("db", "03-05T12:00", "03-05T13:00", "03-05T13:00")
+    expect reply.text_at("latest_end") == march.at("03-05T13:00")
+    expect scene.admin().get("/windows/1").body == reply.body
+    expect not march.send_request("db", "03-05T12:00", "03-05T13:00").body.contains("latest_end")
+  })
+}
+
+test "rows from before hours and latest_end are shown as they were, and can be approved" {
+  inserts: List<Sql> = [
+    "insert into service values ('db', 1, false, 5, '[]')",
+    """
+      insert into maintenance_window (title, services, starts_at, ends_at, requested_by)
+      values ('Old', array['db'], '2040-03-05 12:00Z', '2040-03-05 13:00Z', 1)
+      """,
+  ]
+
+  test_db.run(server.main, database.Migrations.steps[..5], inserts: inserts, scene: () => {
+    expect scene.admin().get("/services/db").body
+      == `{"name":"db","owner_id":1,"protected":false,"restart_minutes":5,"needs":[]}`
+    expect act(scene.admin(), "approve", 1).body
+      == `{"id":1,"title":"Old","services":["db"],"starts_at":"2040-03-05T12:00:00Z",`
+        + `"ends_at":"2040-03-05T13:00:00Z","status":"approved","requested_by":1,"decided_by":1}`
   })
 }
