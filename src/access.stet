@@ -112,10 +112,11 @@ pub fn may_correct_services(by: SystemOwner) -> Bool { is_manager(by.caller) }
 
 pub type Windows {}
 
-// What a manager approves is what they saw, since a request can't be edited.
+// What a manager approves is what they saw, since a request can't be edited. Only scheduling may
+// move its start, which main.stet claims.
 Windows is tables.Shared {
   name = "maintenance_window"
-  fixed = ["title", "services", "starts_at", "latest_end", "requested_by"]
+  fixed = ["title", "services", "latest_end", "requested_by"]
 }
 
 pub Windows is row_ids.Table {

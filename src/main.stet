@@ -17,6 +17,7 @@ import ./freezes
 import ./minutes
 import ./records { is_recent_part, keeps_rule_eight, keeps_rule_one, keeps_rule_seven }
 import ./reviews
+import ./scheduling
 import ./services
 import ./windows { Window }
 
@@ -31,6 +32,7 @@ claim never uses Db.write except [
   freezes.insert,
   freezes.lift,
   reviews.save_approval,
+  scheduling.save,
   services.hand_over,
   services.remove,
   services.save,
@@ -222,6 +224,7 @@ fn add_routes(edit router: http.Router<Text>) {
     services.add_routes(edit group)
     reviews.add_routes(edit group)
     freezes.add_routes(edit group)
+    scheduling.add_routes(edit group)
   })
 
   router.health("/healthz", () => true)

@@ -2,9 +2,7 @@
 // reply against the simulation. Times are in minutes since the scene began.
 import json
 import time { Timestamp }
-import server/db
 import server/scenarios { Reply, TestClient, wait }
-import server/test_db
 import ./core/catalog { Definition, Name }
 import ./core/model { Work }
 import ./scene { act, admin, is_refused }
@@ -82,15 +80,8 @@ pub fn Office.approve(edit self, at: Size) {
   }
 }
 
-// Another program approves the window, with no check.
 pub fn Office.force_approval(edit self, at: Size) {
-  id = @windows[at].work.id
-  with db.Pool = db.new_pool(), db.Db = test_db.of_scene() {
-    _ = db.execute(
-      db.unchecked("update maintenance_window set status = 'approved' where id = {id}")
-    )
-  }
-
+  scene.force_approval(@windows[at].work.id)
   @windows[at].status = "approved"
 }
 

@@ -9,7 +9,7 @@ import ./core/limits { Limits }
 import ./core/permits { Permits, is_permitted }
 import ./core/risks { Risk, risks_in }
 import ./core/rules { Job, is_delayed, is_safe }
-import ./core/slots { adds_no_outage, nothing_fits_until, next_safe_slot }
+import ./core/slots { adds_no_outage, nothing_fits_until, next_safe_slot, soonest }
 import ./core/spans { Span }
 import ./minutes { is_time_of }
 import ./windows { Window }
@@ -200,15 +200,6 @@ pub fn assess(calendar: Calendar, permits: Permits, window: Window) -> Assessmen
 
   next_safe_slot = find_slot(calendar.catalog, calendar.jobs, job, limits)
   Assessment { verdict, at_risk, windows, outside_hours, freezes, next_safe_slot }
-}
-
-// Moves a job whose start has passed to the next minute.
-fn soonest(job: Job, now: Int) -> Job {
-  claim is_delayed(result, job)
-  claim if job.span.start >= now { result == job } else { result.span.start == now + 1 }
-
-  start = if job.span.start < now { now + 1 } else { job.span.start }
-  Job { ..job, span: Span { start, end: start + job.span.minutes() } }
 }
 
 fn find_slot(catalog: Catalog, approved: [Job], job: Job, limits: Limits) -> Slot? {

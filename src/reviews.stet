@@ -78,6 +78,9 @@ fn assess(user: User, request: http.Request, id: Id<Windows>) -> Assessment {
   request.compute(() => reports.assess(calendar, permits, window))
 }
 
+pub const blocked_message: Str =
+  "Approved windows already clash, so nothing can be approved until that's cleared."
+
 type Decision = approved(Window) | refused(Window, Calendar, Permits)
 
 // Approving twice is harmless, so a client can simply retry.
@@ -87,7 +90,7 @@ fn approve(manager: Manager, request: http.Request, id: Id<Windows>) -> http.Res
     :refused(window, calendar, permits) => {
       assessment = request.compute(() => reports.assess(calendar, permits, window))
       message: Str = if assessment.verdict == :blocked {
-        "Approved windows already clash, so nothing can be approved until that's cleared."
+        blocked_message
       } else {
         "This window can't go ahead at that time."
       }

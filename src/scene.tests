@@ -87,3 +87,17 @@ pub fn request(client: TestClient, service: Str, start: Str, end: Str) -> Int {
 pub fn act(client: TestClient, action: Str, id: Int) -> Reply {
   client.post("/windows/{id}/{action}", "")
 }
+
+pub fn send_batch(client: TestClient, ids: List<Int>, preview: Bool = false) -> Reply {
+  body = json.object().put("windows", ids)
+  client.post("/schedule", (if preview { body.put("preview", true) } else { body }).finish())
+}
+
+// Another program approves the window, with no check.
+pub fn force_approval(id: Int) {
+  with db.Pool = db.new_pool(), db.Db = test_db.of_scene() {
+    _ = db.execute(
+      db.unchecked("update maintenance_window set status = 'approved' where id = {id}")
+    )
+  }
+}

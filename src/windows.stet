@@ -47,6 +47,17 @@ pub fn find(user: User, edit tx: Tx, id: Id<Windows>) -> Window {
   error.found(tx.find<Window>(access.windows(user), id))
 }
 
+// Returns them in the same order, and fails with 404 if any is unknown.
+pub fn find_all(user: User, edit tx: Tx, ids: [Int]) -> List<Window> {
+  found = tx.all<Window>("""
+    select * from {access.windows(user)}
+    where id = any({ids})
+    order by array_position({ids}::bigint[], id)
+    """)
+  if found.size < ids.size { fail error.not_found() }
+  found
+}
+
 // Returns the approved windows that end after this time.
 pub fn load_approved(user: User, edit tx: Tx, since: Timestamp) -> List<Window> {
   tx.all<Window>("""

@@ -1,7 +1,9 @@
 // Finds the first time at which a job can be done safely.
 import ./blame { responsible_jobs, support_of }
 import ./catalog { Catalog }
-import ./downtime { downtimes, first_outage, includes_its_support, protected_scope }
+import ./downtime {
+  downtimes, first_outage, includes_its_support, keeps_protected_up, protected_scope,
+}
 import ./laws { delay_keeps_outage, nothing_recovers, same_work_same_outage }
 import ./limits { Limits }
 import ./rules { Job, is_delayed, is_down, is_safe }
@@ -68,6 +70,20 @@ pub fn next_safe_slot(catalog: Catalog, approved: [Job], job: Job, limits: Limit
   }
 }
 
+// Moves a job whose start has passed to the next minute.
+pub fn soonest(job: Job, now: Int) -> Job {
+  claim is_delayed(result, job)
+  claim if job.span.start >= now { result == job } else { result.span.start == now + 1 }
+
+  start = if job.span.start < now { now + 1 } else { job.span.start }
+  Job { ..job, span: Span { start, end: start + job.span.minutes() } }
+}
+
+// Only looks at the jobs that are near this one.
+pub fn is_harmless(catalog: Catalog, approved: [Job], job: Job) -> Bool {
+  keeps_protected_up(catalog, with_nearby(catalog, approved, job), job.span.start)
+}
+
 // A protected service is only ever down with the job if it would have been without it.
 pub spec fn adds_no_outage(catalog: Catalog, approved: [Job], job: Job) -> Bool {
   every service in 0..catalog.services.size {
@@ -105,11 +121,7 @@ fn first_clash(catalog: Catalog, approved: [Job], scope: [Bool], job: Job) -> Cl
     adds_no_outage(catalog, approved, job)
   }
 
-  first = job.span.start - catalog.longest_recovery
-  last = job.span.end + catalog.longest_recovery
-  var nearby = approved.filter(other => other.span.start <= last and first < other.span.end)
-  nearby.push(job)
-
+  nearby = with_nearby(catalog, approved, job)
   (service, minute) = first_outage(
     catalog,
     downtimes(catalog, nearby, scope),
@@ -130,12 +142,20 @@ fn first_clash(catalog: Catalog, approved: [Job], scope: [Bool], job: Job) -> Cl
     others + [job],
     culprits,
     scope,
-    first,
+    job.span.start - catalog.longest_recovery,
     minute,
     service,
     minute,
   )
   Clash { service, minute, others }
+}
+
+fn with_nearby(catalog: Catalog, approved: [Job], job: Job) -> List<Job> {
+  first = job.span.start - catalog.longest_recovery
+  last = job.span.end + catalog.longest_recovery
+  var nearby = approved.filter(other => other.span.start <= last and first < other.span.end)
+  nearby.push(job)
+  nearby
 }
 
 // Returns the first start that might avoid this clash.

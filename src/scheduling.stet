@@ -1,0 +1,90 @@
+// A change manager approves many requests at once, and moves those that have to wait.
+import json { Json }
+import time { Timestamp }
+import server/db { Tx }
+import server/http
+import server/verbs { Verbs }
+import ./access { Manager }
+import ./calendar { Calendar }
+import ./failures
+import ./freezes
+import ./plans { Placement }
+import ./reports
+import ./reviews
+import ./windows { Window }
+
+pub fn add_routes(edit router: http.Router<Text>) { router.write("POST /schedule", schedule) }
+
+type Ids = List<Int>
+  where 1 <= it.size <= 1000, "must list 1 to 1,000 windows",
+    Set.of(it).size == it.size, "can't list a window twice"
+
+// The most important window comes first.
+data Batch is Json { windows: Ids, preview: Bool = false }
+
+data Placed { id: Int, starts_at: Timestamp, ends_at: Timestamp }
+data Schedule is Json { placed: List<Placed> = [], unplaced: List<Int> = [] }
+
+type Outcome = scheduled(Schedule) | blocked(Calendar)
+
+// An approved window stays where it is, so a client can simply retry.
+fn schedule(manager: Manager, request: http.Request, batch: Batch) -> http.Response {
+  match db.transaction(tx => try_to_schedule(manager, edit tx, batch)) {
+    :scheduled(reply) => http.json(200, json.encode(reply))
+    :blocked(calendar) => {
+      clashes = request.compute(() => reports.clashes(calendar, calendar.future()))
+      failures.conflict(reviews.blocked_message, "blocked", clashes)
+    }
+  }
+}
+
+// The transaction is serializable, so what it plans around is still current at the commit.
+fn try_to_schedule(manager: Manager, edit tx: Tx, batch: Batch) -> Outcome {
+  listed = windows.find_all(manager.caller, edit tx, batch.windows)
+  if listed.first_where(window => window.status is :rejected | :canceled) is some(withdrawn) {
+    fail withdrawn.closed()
+  }
+
+  var calendar = reviews.load_calendar(manager.caller, edit tx)
+  if not calendar.is_safe() { return :blocked(calendar) }
+
+  permits = freezes.load_permits(manager.caller, edit tx, calendar.catalog, calendar.since)
+  requests = listed.filter(window => window.status == :requested)
+  var idle_since = Clock.monotonic()
+  placements =
+    plans.place(edit calendar, permits, requests, () => keep_alive(edit tx, edit idle_since))
+  if not batch.preview { save(manager, edit tx, placements) }
+  :scheduled(describe(listed, placements))
+}
+
+// A large plan can take longer than a transaction may be idle. Waiting for a statement also gives
+// the other requests on this core a turn.
+fn keep_alive(edit tx: Tx, edit idle_since: MonotonicTime) {
+  if Clock.monotonic() - idle_since < 50ms { return }
+  _ = tx.one<Int>("select 1")
+  idle_since = Clock.monotonic()
+}
+
+// main.stet says what has to be true of each call.
+fn save(manager: Manager, edit tx: Tx, take placements: List<Placement>) {
+  decided_by = access.account_id(manager.caller)
+  for placement in take placements {
+    Placement { request, window } = take placement
+    tx.save(access.windows_to_decide(manager), request, Window { ..window, decided_by })
+  }
+}
+
+fn describe(listed: [Window], placements: [Placement]) -> Schedule {
+  var reply = Schedule {}
+  for before in listed {
+    window = placements.first_where(each => each.request.id == before.id)?.window else before
+    Window { id, starts_at, ends_at, status, .. } = window
+    if status == :approved {
+      reply.placed.push(Placed { id: id.value, starts_at, ends_at })
+    } else {
+      reply.unplaced.push(id.value)
+    }
+  }
+
+  reply
+}
