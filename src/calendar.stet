@@ -51,6 +51,7 @@ pub fn Calendar.load(
       and result.windows == loaded
   }
 
+  claim if succeeds { minutes.of(result.since) <= result.now }
   claim if succeeds and former is some(other) { result.reaches_back_for(other) }
 
   now = minutes.now()

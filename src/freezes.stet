@@ -18,7 +18,7 @@ import ./failures
 import ./minutes { WholeMinute }
 import ./records { keeps_rule_eight }
 import ./reviews
-import ./windows { Targets, Title }
+import ./windows { Targets, Title, Window }
 
 pub fn add_routes(edit router: http.Router<Text>) {
   router.read("GET /freezes", list)
@@ -63,9 +63,16 @@ pub fn check_all_permitted(calendar: Calendar, frozen: [Ban]) {
   claim succeeds == keeps_rule_eight(calendar.catalog, frozen, calendar.windows, calendar.now)
 
   permits = Permits.of(calendar.catalog, frozen)
-  unpermitted = calendar.windows.filter(window => {
-    window.span().start > calendar.now and not permits.allow(window.services, window.span())
-  })
+  var unpermitted = List<Window>()
+  for at, window in calendar.windows {
+    invariant unpermitted.is_empty()
+      == keeps_rule_eight(calendar.catalog, frozen, calendar.windows[..at], calendar.now)
+
+    span = window.span()
+    if span.start > calendar.now and not permits.allow(window.services, span) {
+      unpermitted.push(window)
+    }
+  }
 
   if not unpermitted.is_empty() {
     failure =

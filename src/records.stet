@@ -147,12 +147,10 @@ pub spec fn is_recent_part(loaded: [Window], table: [Window], since: Timestamp) 
     }
 }
 
-// Every approved window that hasn't begun by the minute `now` is permitted.
-pub spec fn keeps_rule_eight(catalog: Catalog, bans: [Ban], table: [Window], now: Int) -> Bool {
-  every window in table {
-    if window.status == :approved and minutes.of(window.starts_at) > now {
-      is_permitted(window, catalog, bans)
-    }
+// Each of the approved windows that hasn't begun by the minute `now` is permitted.
+pub spec fn keeps_rule_eight(catalog: Catalog, bans: [Ban], approved: [Window], now: Int) -> Bool {
+  every window in approved {
+    if minutes.of(window.starts_at) > now { is_permitted(window, catalog, bans) }
   }
 }
 

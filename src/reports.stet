@@ -192,7 +192,7 @@ pub fn assess(calendar: Calendar, permits: Permits, window: Window) -> Assessmen
   Clashes { at_risk, windows } = clashes(supposed, calendar.future())
   verdict: Verdict = if not at_risk.is_empty() {
     :clash
-  } else if outside_hours.is_empty() and freezes.is_empty() {
+  } else if permits.allow(window.services, job.span) {
     :safe
   } else {
     :not_permitted

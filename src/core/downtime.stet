@@ -126,11 +126,11 @@ fn maintenance_spans(jobs: [Job], service_count: Size) -> List<List<Span>> {
   maintenance
 }
 
-spec fn is_listed(down: [List<Span>], service: Size, minute: Int) -> Bool {
+pub spec fn is_listed(down: [List<Span>], service: Size, minute: Int) -> Bool {
   service < down.size and depth(down[service], minute) > 0
 }
 
-spec fn is_short(need: Need, down: [List<Span>], minute: Int) -> Bool {
+pub spec fn is_short(need: Need, down: [List<Span>], minute: Int) -> Bool {
   need.members.size - need.members.count(member => is_listed(down, member, minute)) < need.at_least
 }
 
@@ -141,7 +141,7 @@ spec fn lists_members_once(down: [List<Span>], need: Need) -> Bool {
   }
 }
 
-fn with_shortfalls(maintenance: [Span], needs: [Need], down: [List<Span>]) -> List<Span> {
+pub fn with_shortfalls(maintenance: [Span], needs: [Need], down: [List<Span>]) -> List<Span> {
   proved require every need in needs { lists_members_once(down, need) }
   claim every minute: Int {
     (depth(result, minute) > 0)

@@ -75,20 +75,61 @@ proof fn same_work_same_stop(
   }
 }
 
+pub proof fn more_work_keeps_outages(catalog: Catalog, more: [Job], fewer: [Job]) {
+  require every job in fewer { more.has(job) }
+  claim every service in 0..catalog.services.size {
+    every minute: Int {
+      if is_down(catalog, fewer, service, minute) { is_down(catalog, more, service, minute) }
+    }
+  } by {
+    scope = catalog.services.map(_ => true)
+    long_ago = minute - catalog.longest_recovery
+    same_work_same_outage(catalog, more, fewer, scope, long_ago, minute, service, minute)
+  }
+}
+
 // One more job can't cure an outage.
 pub proof fn safe_without_job(catalog: Catalog, others: [Job], job: Job, from: Int) {
   claim if is_safe(catalog, others + [job], from) { is_safe(catalog, others, from) }
 
-  scope = catalog.services.map(_ => true)
-  prove every service in 0..scope.size {
-    every minute: Int {
-      if is_down(catalog, others, service, minute) {
-        is_down(catalog, others + [job], service, minute)
-      }
+  more_work_keeps_outages(catalog, others + [job], others)
+}
+
+// What a job takes down by itself goes down just the same if the job is put off.
+pub proof fn downtime_moves_with_job(
+  catalog: Catalog,
+  others: [Job],
+  job: Job,
+  later: Job,
+  service: Size,
+  minute: Int,
+) {
+  delay = later.span.start - job.span.start
+
+  require is_delayed(later, job), minute + delay <= Int.max_value()
+  require is_down(catalog, [job], service, minute)
+  decreases service
+
+  claim is_down(catalog, others + [later], service, minute + delay)
+
+  prove every stop: Int {
+    if stop <= minute and is_stopped(catalog, [job], service, stop) {
+      is_stopped(catalog, others + [later], service, stop + delay)
     }
   } by {
-    long_ago = minute - catalog.longest_recovery
-    same_work_same_outage(catalog, others + [job], others, scope, long_ago, minute, service, minute)
+    prove every need in catalog.services[service].needs {
+      if is_unmet(catalog, [job], service, need, stop) {
+        is_unmet(catalog, others + [later], service, need, stop + delay)
+      }
+    } by {
+      prove every member in need.members {
+        if is_down(catalog, [job], member, stop) {
+          is_down(catalog, others + [later], member, stop + delay)
+        }
+      } by {
+        downtime_moves_with_job(catalog, others, job, later, member, stop)
+      }
+    }
   }
 }
 

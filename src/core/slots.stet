@@ -1,13 +1,12 @@
 // Finds the first time at which a job can be done safely.
 import ./blame { responsible_jobs, support_of }
 import ./catalog { Catalog }
-import ./downtime {
-  downtimes, first_outage, includes_its_support, keeps_protected_up, protected_scope,
-}
+import ./downtime { downtimes, first_outage, includes_its_support, protected_scope }
 import ./laws { delay_keeps_outage, nothing_recovers, same_work_same_outage }
 import ./limits { Limits }
 import ./rules { Job, is_delayed, is_down, is_safe }
-import ./spans { Span, depth }
+import ./spans { Span, depth, is_shifted }
+import ./surveys { Survey }
 
 // Every start from the job's own until `limit` causes an outage. With no limit, all of them do.
 spec fn clashes_until(catalog: Catalog, approved: [Job], job: Job, limit: Int?) -> Bool {
@@ -48,25 +47,34 @@ pub fn next_safe_slot(catalog: Catalog, approved: [Job], job: Job, limits: Limit
   claim nothing_fits_until(catalog, approved, job, limits, result?.start)
 
   scope = protected_scope(catalog)
+  var survey = try Survey.of(catalog, job)
   var span = job.span, last_at_risk: Size? = none
   loop {
     // Every start that has been skipped is outside the limits, or would cause an outage.
     invariant nothing_fits_until(catalog, approved, job, limits, span.start)
+    invariant is_shifted(span, job.span) and survey.is_sound(catalog, approved, job)
 
     span = try limits.first_fit(span)
-    moved = Job { ..copy job, span }
+    if survey.next_start(span.start) == span.start {
+      moved = Job { ..copy job, span }
 
-    // The service that ruled out the last start usually rules out this one, and is quick to check.
-    repeat = if last_at_risk is some(service) {
-      first_clash(catalog, approved, support_of(catalog, service), moved)
-    } else {
-      none
+      // The service that ruled out the last start usually rules out this one, and is quick to
+      // check.
+      repeat = if last_at_risk is some(service) {
+        first_clash(catalog, approved, support_of(catalog, service), moved)
+      } else {
+        none
+      }
+
+      clash = repeat else first_clash(catalog, approved, scope, moved) else return span
+      last_at_risk = clash.service
+      survey.learn(catalog, approved, job, span.start, clash.minute)
+      if survey.next_start(span.start) == span.start {
+        span = span.moved_to(try next_chance(catalog, approved, moved, clash))
+      }
     }
 
-    clash = repeat else first_clash(catalog, approved, scope, moved) else return span
-    last_at_risk = clash.service
-    start = try next_chance(catalog, approved, moved, clash)
-    span = span.moved_to(start)
+    span = span.moved_to(survey.next_start(span.start))
   }
 }
 
@@ -81,7 +89,10 @@ pub fn soonest(job: Job, now: Int) -> Job {
 
 // Only looks at the jobs that are near this one.
 pub fn is_harmless(catalog: Catalog, approved: [Job], job: Job) -> Bool {
-  keeps_protected_up(catalog, with_nearby(catalog, approved, job), job.span.start)
+  claim if result { adds_no_outage(catalog, approved, job) }
+  claim result or not is_safe(catalog, approved + [job], job.span.start)
+
+  first_clash(catalog, approved, protected_scope(catalog), job) is none
 }
 
 // A protected service is only ever down with the job if it would have been without it.
@@ -96,15 +107,15 @@ pub spec fn adds_no_outage(catalog: Catalog, approved: [Job], job: Job) -> Bool 
   }
 }
 
-// A protected service that's down at this minute, and the approved jobs that have a part in that.
-data Clash { service: Size, minute: Int, others: List<Job> }
+// A protected service that's down at this minute, given the job and those that are near it.
+data Clash { service: Size, minute: Int, nearby: List<Job> }
 
 spec fn is_clash(clash: Clash, catalog: Catalog, approved: [Job], job: Job) -> Bool {
   clash.service < catalog.services.size
     and catalog.services[clash.service].protected
     and clash.minute >= job.span.start
-    and every other in clash.others { approved.has(other) }
-    and is_down(catalog, clash.others + [job], clash.service, clash.minute)
+    and every other in clash.nearby { other == job or approved.has(other) }
+    and is_down(catalog, clash.nearby, clash.service, clash.minute)
 }
 
 spec fn has_all_protected(catalog: Catalog, scope: [Bool]) -> Bool {
@@ -121,7 +132,11 @@ fn first_clash(catalog: Catalog, approved: [Job], scope: [Bool], job: Job) -> Cl
     adds_no_outage(catalog, approved, job)
   }
 
-  nearby = with_nearby(catalog, approved, job)
+  first = job.span.start - catalog.longest_recovery
+  last = job.span.end + catalog.longest_recovery
+  var nearby = approved.filter(other => other.span.start <= last and first < other.span.end)
+  nearby.push(job)
+
   (service, minute) = first_outage(
     catalog,
     downtimes(catalog, nearby, scope),
@@ -134,28 +149,8 @@ fn first_clash(catalog: Catalog, approved: [Job], scope: [Bool], job: Job) -> Cl
     return none
   }
 
-  support = support_of(catalog, service)
-  culprits = responsible_jobs(catalog, nearby, support, service, minute)
-  others = culprits.filter(other => other != job)
-  proof same_work_same_outage(
-    catalog,
-    others + [job],
-    culprits,
-    scope,
-    job.span.start - catalog.longest_recovery,
-    minute,
-    service,
-    minute,
-  )
-  Clash { service, minute, others }
-}
-
-fn with_nearby(catalog: Catalog, approved: [Job], job: Job) -> List<Job> {
-  first = job.span.start - catalog.longest_recovery
-  last = job.span.end + catalog.longest_recovery
-  var nearby = approved.filter(other => other.span.start <= last and first < other.span.end)
-  nearby.push(job)
-  nearby
+  proof laws.more_work_keeps_outages(catalog, approved + [job], nearby)
+  Clash { service, minute, nearby }
 }
 
 // Returns the first start that might avoid this clash.
@@ -164,8 +159,11 @@ fn next_chance(catalog: Catalog, approved: [Job], job: Job, clash: Clash) -> Int
   claim if result is some(start) { start > job.span.start }
   claim clashes_until(catalog, approved, job, result)
 
-  Clash { service, minute, others } = clash
+  Clash { service, minute, nearby } = clash
   support = support_of(catalog, service)
+  culprits = responsible_jobs(catalog, nearby, support, service, minute)
+  others = culprits.filter(other => other != job)
+  proof laws.more_work_keeps_outages(catalog, others + [job], culprits)
   recovery = next_recovery(catalog, others, support, job.span.start)
   prove every later: Job {
     if is_delayed(later, job) and is_before(later.span.start, recovery) {
