@@ -214,6 +214,19 @@ fn job_in(catalog: Catalog, window: Window) -> Job {
 
 pub fn Calendar.future(self) -> Span { Span { start: @now, end: Int.max_value() } }
 
+// The calendar has the windows that were loaded, and then some that are about to be saved.
+pub proof fn Calendar.additions_keep_rule_one(self, loaded: [Window], added: [Window]) {
+  require is_safe(@catalog, @jobs, @now), @windows == loaded + added
+  require every window in added { window.status == :approved }
+  claim every services: List<Definition>, table: List<Window> {
+    if is_layering(@catalog, services) and is_recent_part(loaded, table, @since) {
+      keeps_rule_one(services, table + added, @now)
+    }
+  } by {
+    recent_windows_decide(self, @jobs, @windows, services, table + added)
+  }
+}
+
 // The windows that were left unloaded can't matter from now on, whatever they are.
 proof fn recent_windows_decide(
   calendar: Calendar,

@@ -11,6 +11,7 @@ import server/http
 import ./access { Role }
 import ./accounts
 import ./core/catalog { Catalog, is_layering }
+import ./core/permits { Permits }
 import ./database
 import ./failures
 import ./freezes
@@ -23,7 +24,7 @@ import ./windows { Window }
 
 // ## What's saved
 // These claims cover every route, including any that's added later. A check only counts if it's
-// about rows that were loaded in the same transaction. records.stet states rules 1 and 7.
+// about rows that were loaded in the same transaction. records.stet states the rules.
 
 // Only these functions write to the database.
 claim never uses Db.write except [
@@ -32,7 +33,7 @@ claim never uses Db.write except [
   freezes.insert,
   freezes.lift,
   reviews.save_approval,
-  scheduling.save,
+  scheduling.save_plan,
   services.hand_over,
   services.remove,
   services.save,
@@ -74,7 +75,58 @@ claim before reviews.save_approval(_, _, _, _) inside db.transaction {
   after reviews.save_approval(_, _, _, _) returned _ { windows.load_approved called }
 }
 
-claim before reviews.save_approval(_, _, _, _) inside db.transaction { not services.save called }
+claim before reviews.save_approval(_, _, _, _) inside db.transaction {
+  not services.save called and not scheduling.save_plan called
+}
+
+// A schedule keeps rule 1, with all of its windows together.
+claim before scheduling.save_plan(_, _, placements) inside db.transaction {
+  last services.load_all returned recorded
+    and last minutes.now returned now
+    and last windows.load_approved(_, _, since) returned loaded
+    and every table: List<Window> {
+      if is_recent_part(loaded, table, since) {
+        placed = placements.map(each => each.window)
+        keeps_rule_one(services.definitions(recorded), table + placed, now)
+      }
+    }
+}
+
+// Each is permitted.
+claim before scheduling.save_plan(_, _, placements) inside db.transaction {
+  last services.load_all returned recorded
+    and last freezes.load returned frozen
+    and last Permits.of returned permits
+    and is_layering(permits.catalog, services.definitions(recorded))
+    and permits.bans == freezes.bans(frozen)
+    and every each in placements {
+      records.is_permitted(each.window, permits.catalog, permits.bans)
+    }
+}
+
+// None is too late, and the freezes that weren't loaded are already over.
+claim before scheduling.save_plan(_, _, placements) inside db.transaction {
+  last minutes.now returned now
+    and last freezes.load(_, _, since) returned _
+    and minutes.of(since) <= now
+    and every each in placements { now <= minutes.of(each.window.starts_at) }
+}
+
+// Each is a stored request, and keeps rule 9.
+claim before scheduling.save_plan(_, _, placements) inside db.transaction {
+  last windows.find_all returned listed and every each in placements {
+    listed.has(each.request) and records.is_placement(each.window, each.request)
+  }
+}
+
+// No earlier write has made the plan stale.
+claim before scheduling.save_plan(_, _, _) inside db.transaction {
+  after scheduling.save_plan(_, _, _) returned _ { windows.load_approved called }
+}
+
+claim before scheduling.save_plan(_, _, _) inside db.transaction {
+  not reviews.save_approval called and not services.save called
+}
 
 // A new or changed service keeps rule 1 too.
 claim before services.save(_, _, _, service) inside db.transaction {
@@ -94,6 +146,7 @@ claim before services.save(_, _, existing, service) inside db.transaction {
     and existing == recorded.first_where(each => each.name == service.name)
     and after services.save(_, _, _, _) returned _ { services.load_all called }
     and not reviews.save_approval called
+    and not scheduling.save_plan called
 }
 
 // The services still go into layers, so none needs itself, or a spare that doesn't exist.

@@ -1,5 +1,5 @@
-// Rules 1 and 7, stated of the saved rows: services by name, and windows by their times. These
-// definitions never run. The lemmas show that core/, with its layers and jobs, agrees with them.
+// Rules 1, 7, 8 and 9, stated of the saved rows: services by name, and windows by their times.
+// These definitions never run. The lemmas show that core/, with its layers and jobs, agrees.
 import time { Timestamp }
 import ./core/catalog { Catalog, Definition, Name, is_layering, is_same_service }
 import ./core/comebacks
@@ -158,6 +158,20 @@ pub spec fn keeps_rule_eight(catalog: Catalog, bans: [Ban], approved: [Window], 
 pub spec fn is_permitted(window: Window, catalog: Catalog, bans: [Ban]) -> Bool {
   (start, end) = (minutes.of(window.starts_at), minutes.of(window.ends_at))
   start < end and permits.is_permitted(catalog, bans, window.services, Span { start, end })
+}
+
+// Rule 9. It's the same request, but approved. If it has moved, then it's later, it's as long, and
+// it ends by its `latest_end`.
+pub spec fn is_placement(window: Window, request: Window) -> Bool {
+  delay = minutes.of(window.starts_at) - minutes.of(request.starts_at)
+  unmoved = Window { ..request, status: :approved }
+  request.status == :requested
+    and (window == unmoved
+      or (window == Window { ..unmoved, starts_at: window.starts_at, ends_at: window.ends_at }
+        and delay >= 0
+        and minutes.of(window.ends_at) == minutes.of(request.ends_at) + delay
+        and request.latest_end is some(latest)
+        and minutes.of(window.ends_at) <= minutes.of(latest)))
 }
 
 // ## Taking things away

@@ -9,6 +9,7 @@ import ./calendar { Calendar }
 import ./failures
 import ./freezes
 import ./plans { Placement }
+import ./records
 import ./reports
 import ./reviews
 import ./windows { Window }
@@ -40,6 +41,15 @@ fn schedule(manager: Manager, request: http.Request, batch: Batch) -> http.Respo
 
 // The transaction is serializable, so what it plans around is still current at the commit.
 fn try_to_schedule(manager: Manager, edit tx: Tx, batch: Batch) -> Outcome {
+  claim if batch.preview { save_plan never called }
+
+  // Nobody is told to go ahead with a window unless it's saved as approved, at that time.
+  claim if succeeds and result is :scheduled(reply) and not batch.preview {
+    last windows.find_all returned listed
+      and last save_plan(_, _, placements) returned _
+      and every shown in reply.placed { is_approved(shown, listed, placements) }
+  }
+
   listed = windows.find_all(manager.caller, edit tx, batch.windows)
   if listed.first_where(window => window.status is :rejected | :canceled) is some(withdrawn) {
     fail withdrawn.closed()
@@ -50,10 +60,12 @@ fn try_to_schedule(manager: Manager, edit tx: Tx, batch: Batch) -> Outcome {
 
   permits = freezes.load_permits(manager.caller, edit tx, calendar.catalog, calendar.since)
   requests = listed.filter(window => window.status == :requested)
+  spec approved = calendar.windows
   var idle_since = Clock.monotonic()
   placements =
     plans.place(edit calendar, permits, requests, () => keep_alive(edit tx, edit idle_since))
-  if not batch.preview { save(manager, edit tx, placements) }
+  proof calendar.additions_keep_rule_one(approved, placements.map(each => each.window))
+  if not batch.preview { save_plan(manager, edit tx, placements) }
   :scheduled(describe(listed, placements))
 }
 
@@ -66,7 +78,7 @@ fn keep_alive(edit tx: Tx, edit idle_since: MonotonicTime) {
 }
 
 // main.stet says what has to be true of each call.
-fn save(manager: Manager, edit tx: Tx, take placements: List<Placement>) {
+fn save_plan(manager: Manager, edit tx: Tx, take placements: List<Placement>) {
   decided_by = access.account_id(manager.caller)
   for placement in take placements {
     Placement { request, window } = take placement
@@ -74,7 +86,21 @@ fn save(manager: Manager, edit tx: Tx, take placements: List<Placement>) {
   }
 }
 
+spec fn is_approved(shown: Placed, listed: [Window], placements: [Placement]) -> Bool {
+  any window in listed { shown.is_of(window) }
+    or any each in placements { shown.is_of(each.window) }
+}
+
+spec fn Placed.is_of(self, window: Window) -> Bool {
+  window.status == :approved
+    and window.id.value == @id
+    and window.starts_at == @starts_at
+    and window.ends_at == @ends_at
+}
+
 fn describe(listed: [Window], placements: [Placement]) -> Schedule {
+  claim every shown in result.placed { is_approved(shown, listed, placements) }
+
   var reply = Schedule {}
   for before in listed {
     window = placements.first_where(each => each.request.id == before.id)?.window else before

@@ -76,7 +76,10 @@ proof fn same_work_same_stop(
 }
 
 pub proof fn more_work_keeps_outages(catalog: Catalog, more: [Job], fewer: [Job]) {
-  require every job in fewer { more.has(job) }
+  require every job in fewer {
+    any same in more { same.services == job.services and same.span == job.span }
+  }
+
   claim every service in 0..catalog.services.size {
     every minute: Int {
       if is_down(catalog, fewer, service, minute) { is_down(catalog, more, service, minute) }

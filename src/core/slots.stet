@@ -90,7 +90,13 @@ pub fn soonest(job: Job, now: Int) -> Job {
 // Only looks at the jobs that are near this one.
 pub fn is_harmless(catalog: Catalog, approved: [Job], job: Job) -> Bool {
   claim if result { adds_no_outage(catalog, approved, job) }
-  claim result or not is_safe(catalog, approved + [job], job.span.start)
+  claim every same: Job {
+    if not result and same.services == job.services and same.span == job.span {
+      not is_safe(catalog, approved + [same], job.span.start)
+    }
+  } by {
+    laws.more_work_keeps_outages(catalog, approved + [same], approved + [job])
+  }
 
   first_clash(catalog, approved, protected_scope(catalog), job) is none
 }
