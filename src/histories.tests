@@ -3,6 +3,7 @@ import keys
 import random
 import server/scenarios
 import ./core/catalog { Definition, Group, Name }
+import ./core/hours { Hours, Period, TimeOfDay }
 import ./core/model { Estate }
 import ./core/samples { all_of, any_of, business, system }
 import ./office { Office }
@@ -128,6 +129,77 @@ test "a history in which another program saves clashes agrees with the simulatio
       take_step(edit office, edit rng)
       _ = office.assess(rng.below(office.window_count()))
       if was_blocked { office.check_rows() } else { office.check_saved() }
+    }
+  })
+}
+
+// A scene begins on a Monday, when it's 14:45 in Kathmandu.
+fn some_hours(edit rng: random.Rng) -> Hours {
+  weekly = List.filled_by(1 + rng.below(6), _ => {
+    from = 14 * 60 + 35 + rng.below(60)
+    Period {
+      day: :mon,
+      from: TimeOfDay { minute: from },
+      until: TimeOfDay { minute: from + rng.below(25) },
+    }
+  })
+
+  Hours { zone: "Asia/Kathmandu", weekly }
+}
+
+fn schedule_some_work(edit office: Office, edit rng: random.Rng) {
+  var places = List<Size>()
+  for _ in 0..1 + rng.below(4) {
+    slack = if rng.below(4) == 0 { none } else { some(rng.below(60)) }
+    services = List.filled_by(1 + rng.below(5) / 4, _ => model.name(rng.below(3)))
+    office.request(services, delay: rng.below(10), length: 1 + rng.below(8), slack: slack)
+    places.push_unique(Size.of(office.window_count() - 1) else return)
+  }
+
+  places.push_unique(rng.below(office.window_count()))
+  rng.shuffle(edit places)
+  office.pass(rng.below(3))
+  office.schedule(places, preview: rng.below(4) == 0)
+  _ = office.assess(places[0])
+}
+
+fn take_planning_step(edit office: Office, edit rng: random.Rng) {
+  match rng.below(14) {
+    0..=2 => schedule_some_work(edit office, edit rng)
+    3 | 4 => {
+      service = copy rng.choice(office.services) else return
+      office.record(Definition { ..service, hours: some_hours(edit rng) }, by: :owner)
+    }
+    5 | 6 => office.freeze([some_upper_service(edit rng)], rng.below(30) - 5, 1 + rng.below(10))
+    7 => office.freeze(none, rng.below(30) - 5, 1 + rng.below(10))
+    8 => office.lift_last_freeze()
+    else => take_step(edit office, edit rng)
+  }
+}
+
+test "a history of hours, freezes and scheduling agrees with the simulation" (
+  estate: Estate,
+  seed: u64,
+) {
+  set_time_limit(120s)
+  with_server(() => {
+    var office = Office(), rng = random.new(seed)
+    for _, service in reverse estate.definitions() {
+      hours = if rng.below(3) == 0 { some(some_hours(edit rng)) } else { none }
+      office.record(Definition { ..service, hours }, by: :owner)
+    }
+
+    for _ in 0..30 {
+      take_planning_step(edit office, edit rng)
+      office.check_saved()
+      expect office.is_all_permitted()
+    }
+
+    // Then another program approves windows, whether or not they clash or are permitted.
+    for _ in 0..min(office.window_count(), 5) {
+      office.force_approval(rng.below(office.window_count()))
+      take_planning_step(edit office, edit rng)
+      office.check_rows()
     }
   })
 }

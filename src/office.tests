@@ -1,17 +1,18 @@
 // Sends calls to the real server, keeps plain lists of what it should have saved, and checks each
 // reply against the simulation. Times are in minutes since the scene began.
-import json
+import json { Json }
 import time { Timestamp }
 import server/scenarios { Reply, TestClient, wait }
 import ./core/catalog { Definition, Name }
-import ./core/model { Work }
+import ./core/model { Freeze, Work }
 import ./scene { act, admin, is_refused }
 
-data Booking { work: Work, status: Text }
+data Booking { work: Work, status: Text, latest_end: Int? }
 
 pub type Office {
   pub readonly services: List<Definition> = [],
   windows: List<Booking> = [],
+  freezes: List<Freeze> = [],
   now: Int = 0,
   owner: TestClient,
   owned: Set<Text> = Set(),  // The other services are the admin's.
@@ -24,6 +25,25 @@ fn time_of(minute: Int) -> Text {
 }
 
 fn minute_of(time: Str) -> Int { (Timestamp.parse(time).to_parts().0 - scene_start) / 60 }
+
+data Body is Json {
+  title: Text,
+  services: List<Name>?,
+  starts_at: Text,
+  ends_at: Text,
+  latest_end: Text?,
+}
+
+fn body_for(services: List<Name>?, start: Int, end: Int, latest: Int? = none) -> Text {
+  latest_end = latest.map(minute => time_of(minute))
+  json.encode(Body {
+    title: "Patching",
+    services,
+    starts_at: time_of(start),
+    ends_at: time_of(end),
+    latest_end,
+  })
+}
 
 pub fn Office.new() -> Office { Office { owner: scene.hire("olga", :owner) } }
 pub fn Office.window_count(self) -> Size { @windows.size }
@@ -43,17 +63,24 @@ pub fn Office.pass(edit self, minutes: Int) {
 // ## Windows
 // They're known by their place in the list, from 0.
 
-pub fn Office.request(edit self, services: List<Name>, delay: Int, length: Int) {
+// With some slack, it has a `latest_end` that's this many minutes after its end.
+pub fn Office.request(
+  edit self,
+  services: List<Name>,
+  delay: Int,
+  length: Int,
+  slack: Int? = none,
+) {
   (start, end) = (@now + delay, @now + delay + length)
-  reply =
-    scene.send_request(admin(), services.map(name => Text(name)), time_of(start), time_of(end))
+  latest_end = slack.map(minutes => end + minutes)
+  reply = admin().post("/windows", body_for(services, start, end, latest_end))
   if delay < 0 {
     expect is_refused(reply, 422, "in_the_past")
   } else if not services.all(name => @has_service(name)) {
     expect is_refused(reply, 422, "unknown_service")
   } else {
     work = Work { id: reply.int_at("id"), services: Set.of(services).keys(), start, end }
-    @windows.push(Booking { work, status: "requested" })
+    @windows.push(Booking { work, status: "requested", latest_end })
   }
 }
 
@@ -87,7 +114,7 @@ pub fn Office.force_approval(edit self, at: Size) {
 
 // The action is "cancel" or "reject".
 pub fn Office.withdraw(edit self, at: Size, action: Str) {
-  Booking { work, status } = copy @windows[at]
+  Booking { work, status, .. } = copy @windows[at]
   reply = act(admin(), action, work.id)
   if status == "canceled" or status == "rejected" {
     expect is_refused(reply, 409, "closed")
@@ -100,7 +127,7 @@ pub fn Office.withdraw(edit self, at: Size, action: Str) {
 }
 
 pub fn Office.finish(edit self, at: Size) {
-  Booking { work, status } = copy @windows[at]
+  Booking { work, status, .. } = copy @windows[at]
   reply = act(admin(), "finish", work.id)
   if status == "approved" and work.start <= @now < work.end {
     expect reply.status() == 200
@@ -122,6 +149,120 @@ pub fn Office.list_clashes(self, period: (Int, Int)? = none) {
   } else {
     expect reply.status() == 400
   }
+}
+
+pub fn Office.schedule(edit self, places: List<Size>, preview: Bool) {
+  reply = scene.send_batch(admin(), places.map(at => @windows[at].work.id), preview)
+  if places.any(at => @windows[at].status == "canceled" or @windows[at].status == "rejected") {
+    expect is_refused(reply, 409, "closed")
+  } else if @is_blocked() {
+    expect is_refused(reply, 409, "blocked")
+  } else {
+    before = copy @windows
+    for may_move in [false, true] {
+      for at in places { @try_to_place(at, may_move) }
+    }
+
+    check_schedule(reply, places.map(at => @windows[at]))
+    if preview { @windows = before }
+  }
+}
+
+fn Office.try_to_place(edit self, at: Size, may_move: Bool) {
+  Booking { work, status, latest_end } = copy @windows[at]
+  if status != "requested" { return }
+  slot = @next_slot(@earliest(work)) else return
+  if slot == work or (may_move and latest_end is some(latest) and slot.end <= latest) {
+    @windows[at] = Booking { work: slot, status: "approved", latest_end }
+  }
+}
+
+fn check_schedule(reply: Reply, listed: [Booking]) {
+  placed = listed.filter(window => window.status == "approved")
+  expect reply.int_at("placed.size") == placed.size
+  for at, window in placed {
+    expect reply.int_at("placed.{at}.id") == window.work.id
+    check_times(reply, "placed.{at}", window.work)
+  }
+
+  unplaced = listed.filter(window => window.status != "approved")
+  expect reply.json_at("unplaced") == json.encode(unplaced.map(window => window.work.id))
+}
+
+// ## Hours and freezes
+
+pub fn Office.freeze(edit self, services: List<Name>?, delay: Int, length: Int) {
+  (start, end) = (@now + delay, @now + delay + length)
+  reply = admin().post("/freezes", body_for(services, start, end))
+  freeze = Freeze { id: 0, services, start, end }
+  affected = @unpermitted(@services, @freezes + [freeze])
+  if services is some(names) and not names.all(name => @has_service(name)) {
+    expect is_refused(reply, 422, "unknown_service")
+  } else if not affected.is_empty() {
+    check_not_permitted(reply, affected)
+  } else {
+    @freezes.push(Freeze { ..freeze, id: reply.int_at("id") })
+  }
+}
+
+pub fn Office.lift_last_freeze(edit self) {
+  freeze = @freezes.pop() else return
+  expect admin().delete("/freezes/{freeze.id}").status() == 204
+}
+
+fn outside_hours(services: [Definition], work: Work) -> List<Name> {
+  var names = List<Name>()
+  for service in services {
+    if not work.services.has(service.name) { continue }
+    hours = service.hours else continue
+    clocks = model.clocks_of(hours)
+    for minute in work.start..work.end {
+      if not model.is_within(hours, clocks, scene_start / 60 + minute) {
+        names.push_unique(service.name)
+      }
+    }
+  }
+
+  names.sorted()
+}
+
+fn broken_freezes(services: [Definition], freezes: [Freeze], work: Work) -> List<Int> {
+  overlapping = freezes.filter(freeze => max(freeze.start, work.start) < min(freeze.end, work.end))
+  overlapping.filter(freeze => freeze.covers(services, work)).map(freeze => freeze.id)
+}
+
+fn is_permitted(services: [Definition], freezes: [Freeze], work: Work) -> Bool {
+  outside_hours(services, work).is_empty() and broken_freezes(services, freezes, work).is_empty()
+}
+
+// Returns the approved windows that haven't begun, and wouldn't be permitted.
+fn Office.unpermitted(self, services: [Definition], freezes: [Freeze]) -> List<Booking> {
+  coming = @windows.filter(window => window.status == "approved" and window.work.start > @now)
+  coming.filter(window => not is_permitted(services, freezes, window.work))
+}
+
+fn check_not_permitted(reply: Reply, windows: [Booking]) {
+  expect is_refused(reply, 409, "not_permitted") and reply.int_at("windows.size") == windows.size
+  for at, window in windows { check_window(reply, "windows.{at}", window) }
+}
+
+fn Office.earliest(self, work: Work) -> Work {
+  if work.start < @now { work.moved_to(@now + 1) } else { work }
+}
+
+// No history has a change of the clocks or lasts a day, so eight days are as good as 366.
+fn Office.next_slot(self, wanted: Work) -> Work? {
+  if not model.is_harmless(@services, [wanted]) { return none }
+  approved = @approved()
+  all_up =
+    (approved.map(work => work.end).max() else 0) + @services.sum(each => each.restart_minutes)
+  for start in wanted.start..8 * 24 * 60 {
+    work = wanted.moved_to(start)
+    if not is_permitted(@services, @freezes, work) { continue }
+    if start >= all_up or model.is_harmless(@services, approved + [work], @now) { return work }
+  }
+
+  none
 }
 
 // ## Services
@@ -157,12 +298,20 @@ fn check_still_down(reply: Reply, names: List<Name>) {
 
 pub fn Office.record(edit self, service: Definition, by: Caller = :admin) {
   groups = json.encode(service.needs)
-  reply =
-    scene.record(@client(by), service.name, service.restart_minutes, groups, service.protected)
+  hours = service.hours.map(given => json.encode(given))
+  reply = scene.record(
+    @client(by),
+    service.name,
+    service.restart_minutes,
+    groups,
+    service.protected,
+    hours,
+  )
   var changed = @services.filter(other => other.name != service.name)
   changed.push(service)
   members = service.needs.flat_map(group => group.members)
   sooner = model.back_sooner(@services, changed, @approved(), @now)
+  affected = @unpermitted(changed, @freezes)
   if @is_forbidden(by, service.name, service.protected) {
     expect reply.status() == 403
   } else if members.any(name => name != service.name and not @has_service(name)) {
@@ -174,6 +323,8 @@ pub fn Office.record(edit self, service: Definition, by: Caller = :admin) {
     @check_report(reply, changed, @approved(), @now)
   } else if by == :owner and not sooner.is_empty() {
     check_still_down(reply, sooner)
+  } else if not affected.is_empty() {
+    check_not_permitted(reply, affected)
   } else {
     expect reply.status() == if @has_service(service.name) { 200 } else { 201 }
     if by == :owner { @owned.add(service.name) }
@@ -211,6 +362,8 @@ pub fn Office.check_saved(self) {
   expect not @is_blocked()
 }
 
+pub fn Office.is_all_permitted(self) -> Bool { @unpermitted(@services, @freezes).is_empty() }
+
 pub fn Office.check_rows(self) {
   services = admin().get("/services")
   expect services.int_at("items.size") == @services.size
@@ -221,6 +374,8 @@ pub fn Office.check_rows(self) {
     expect services.json_at("items.{at}.needs") == json.encode(service.needs)
   }
 
+  expect admin().get("/freezes").int_at("items.size") == @freezes.size
+
   windows = admin().get("/windows")
   expect windows.int_at("items.size") == @windows.size
   for at, window in @windows { check_window(windows, "items.{at}", window) }
@@ -230,17 +385,22 @@ fn check_window(reply: Reply, path: Str, window: Booking) {
   expect reply.int_at("{path}.id") == window.work.id
   expect reply.text_at("{path}.status") == window.status
   expect reply.json_at("{path}.services") == json.encode(window.work.services)
-  expect reply.text_at("{path}.starts_at") == time_of(window.work.start)
-  expect reply.text_at("{path}.ends_at") == time_of(window.work.end)
+  check_times(reply, path, window.work)
+}
+
+fn check_times(reply: Reply, path: Str, work: Work) {
+  expect reply.text_at("{path}.starts_at") == time_of(work.start)
+  expect reply.text_at("{path}.ends_at") == time_of(work.end)
 }
 
 fn Office.check_assessment(self, reply: Reply, window: Booking) {
   var wanted = copy window.work, plan = @approved()
-  length = wanted.end - wanted.start
+  expect reply.json_at("outside_hours") == json.encode(outside_hours(@services, wanted))
+  expect reply.json_at("freezes") == json.encode(broken_freezes(@services, @freezes, wanted))
   if window.status != "approved" and wanted.start < @now {
     expect reply.text_at("verdict") == "too_late"
     expect reply.json_at("at_risk") == "[]" and reply.json_at("windows") == "[]"
-    wanted = Work { ..wanted, start: @now + 1, end: @now + 1 + length }
+    wanted = @earliest(wanted)
     if @is_blocked() { return @check_slot_adds_no_outage(reply, wanted) }
   } else if @is_blocked() {
     expect reply.text_at("verdict") == "blocked" and reply.json_at("next_safe_slot") == "null"
@@ -248,19 +408,15 @@ fn Office.check_assessment(self, reply: Reply, window: Booking) {
   } else {
     plan.push_unique(wanted)
     is_safe = model.is_harmless(@services, plan, @now)
-    expect reply.text_at("verdict") == if is_safe { "safe" } else { "clash" }
+    may_go_ahead = window.status == "approved" or is_permitted(@services, @freezes, wanted)
+    expect reply.text_at("verdict")
+      == if not is_safe { "clash" } else if may_go_ahead { "safe" } else { "not_permitted" }
     @check_report(reply, @services, plan, @now)
   }
 
-  slot = if window.status == "approved" {
-    some(wanted.start)
-  } else {
-    model.first_safe_start(@services, @approved(), wanted, @now)
-  }
-
-  if slot is some(start) {
-    expect reply.text_at("next_safe_slot.starts_at") == time_of(start)
-    expect reply.text_at("next_safe_slot.ends_at") == time_of(start + length)
+  slot = if window.status == "approved" { some(wanted) } else { @next_slot(wanted) }
+  if slot is some(work) {
+    check_times(reply, "next_safe_slot", work)
   } else {
     expect reply.json_at("next_safe_slot") == "null"
   }
@@ -269,12 +425,13 @@ fn Office.check_assessment(self, reply: Reply, window: Booking) {
 // No start is safe beside a saved clash, but a request that's too late is still offered one.
 fn Office.check_slot_adds_no_outage(self, reply: Reply, wanted: Work) {
   has_slot = reply.json_at("next_safe_slot") != "null"
-  expect has_slot == model.is_harmless(@services, [wanted])
+  expect has_slot == (Office { ..self, windows: [] }.next_slot(wanted) is not none)
   if not has_slot { return }
 
   start = minute_of(reply.text_at("next_safe_slot.starts_at"))
   end = minute_of(reply.text_at("next_safe_slot.ends_at"))
   expect start >= wanted.start and end - start == wanted.end - wanted.start
+  expect is_permitted(@services, @freezes, wanted.moved_to(start))
   expect model.outage_minutes(@services, @approved() + [Work { ..wanted, start, end }])
     == model.outage_minutes(@services, @approved())
 }

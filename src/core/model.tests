@@ -13,6 +13,10 @@ pub fn work(id: Int, service: Name, start: Int, end: Int) -> Work {
   Work { id, services: [service], start, end }
 }
 
+pub fn Work.moved_to(self, start: Int) -> Work {
+  Work { ..self, start, end: start + @end - @start }
+}
+
 pub fn Work.job(self, catalog: Catalog) -> Job {
   services = @services.map(name => catalog.position(name) else panic("no such service"))
   Job { id: @id, services, span: Span { start: @start, end: @end } }
@@ -170,4 +174,21 @@ pub fn is_within(hours: Hours, clocks: Zone, minute: Int) -> Bool {
       Int(period.day) == (today + 6) % 7 and is_overnight and is_before_end
     }
   })
+}
+
+// ## Freezes
+
+pub data Freeze { id: Int, services: List<Name>?, start: Int, end: Int }
+
+pub fn Freeze.covers(self, definitions: [Definition], work: Work) -> Bool {
+  var covered = Set.of(@services else return true)
+  for _ in definitions {  // Each round goes down by at least one layer.
+    for service in definitions {
+      if covered.has(service.name) {
+        covered.extend(service.needs.flat_map(group => group.members))
+      }
+    }
+  }
+
+  work.services.any(each => covered.has(each))
 }
