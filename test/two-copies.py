@@ -1,8 +1,9 @@
 #!/usr/bin/env python3
-"""Two copies of the server race to approve more windows than a cluster can spare."""
+"""Two copies of the server race to approve more windows than a cluster can spare, and to
+schedule work while it's frozen or its hours change."""
 from concurrent.futures import ThreadPoolExecutor
 
-from harness import PORT, call, expect, server, service, window
+from harness import PORT, at, call, expect, server, service, window
 
 with server(PORT), server(PORT + 1):
     nodes = [f"node-{number}" for number in range(12)]
@@ -21,3 +22,28 @@ with server(PORT), server(PORT + 1):
         assert statuses == [200] * 3 + [409] * 9, statuses
 
     assert len(expect(200, "GET", "/windows?status=approved")["items"]) == 30
+
+    def race(*calls):
+        with ThreadPoolExecutor(len(calls)) as pool:
+            return list(pool.map(lambda turn: call(*calls[turn], port=PORT + turn % 2), range(len(calls))))
+
+    # Four overlapping batches place every window once, and agree on where.
+    for start in range(2000, 7000, 1000):
+        requests = [{**window([node], start, start + 60), "latest_end": at(start + 900)} for node in nodes]
+        ids = [expect(201, "POST", "/windows", each)["id"] for each in requests]
+        for status, reply in race(*(("POST", "/schedule", {"windows": ids[n:n + 6]}) for n in (0, 2, 4, 6))):
+            assert status == 200 and reply["unplaced"] == [], reply
+            for placed in reply["placed"]:
+                assessment = expect(200, "GET", f"/windows/{placed['id']}/assessment")
+                assert assessment["verdict"] == "safe"
+                assert assessment["next_safe_slot"]["starts_at"] == placed["starts_at"]
+
+    one_minute = {"zone": "UTC", "weekly": [{"day": "mon", "from": "00:00", "until": "00:01"}]}
+    for number, start in enumerate(range(8000, 12_000, 100)):
+        name = f"printer-{number}"
+        expect(201, "PUT", f"/services/{name}", service())
+        request = window([name], start, start + 60)
+        batch = {"windows": [expect(201, "POST", "/windows", request)["id"]]}
+        rivals = ("POST", "/freezes", request), ("PUT", f"/services/{name}", {**service(), "hours": one_minute})
+        (_, reply), (status, _) = race(("POST", "/schedule", batch), rivals[number % 2])
+        assert status == (409 if reply["placed"] else [201, 200][number % 2]), (reply, status)
