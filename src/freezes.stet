@@ -50,7 +50,9 @@ pub fn bans(freezes: [Freeze]) -> List<Ban> {
 
 // Returns the freezes that end after this time.
 pub fn load(user: User, edit tx: Tx, since: Timestamp) -> List<Freeze> {
-  tx.all<Freeze>("select * from {access.freezes(user)} where ends_at > {since} order by id")
+  tx.all<Freeze>(
+    "select * from {access.freezes(user)} where ends_at > {since} order by starts_at, id"
+  )
 }
 
 // They're only right for work that starts at the time `since`, or later.

@@ -4,7 +4,7 @@ import ./spans { Span, is_shifted }
 
 pub data Limits {
   timetables: List<Timetable> = [],
-  frozen: List<Span> = [],
+  frozen: List<Span> = [],  // A search is quickest if they're in order of time.
   last_start: Int = Int.max_value(),
 }
 
@@ -43,7 +43,18 @@ fn Limits.next_chance(self, span: Span) -> Int? {
   }
 
   if span.start > @last_start { return none }
-  if @frozen.first_where(freeze => freeze.overlaps(span)) is some(freeze) { return freeze.end }
+  var thawed = span
+  for at, freeze in @frozen {
+    invariant is_shifted(thawed, span)
+    invariant thawed.start > span.start or every other in @frozen[..at] { not other.overlaps(span) }
+    invariant every later: Span {
+      if is_shifted(later, span) and @allow(later) { thawed.start <= later.start }
+    }
+
+    if freeze.overlaps(thawed) { thawed = span.moved_to(freeze.end) }
+  }
+
+  if thawed.start > span.start { return thawed.start }
   for timetable in @timetables {
     start = try timetable.first_start(span, @last_start)
     if start > span.start { return start }
