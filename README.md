@@ -3,7 +3,8 @@
 An HTTP service on Postgres that finds maintenance windows which are harmless alone, but cause an
 outage together. Owners record what their services need, engineers request windows, and a change
 manager can approve a window only if every protected service stays up. A refusal names the services
-at risk, the windows responsible and the next safe slot.
+at risk, the windows responsible and the next safe slot. A manager can also schedule many requests
+together, within each service's hours and around freezes.
 
 A service is **down** while a window covers it or one of its groups has too few working members,
 and then for its `restart_minutes`. A member that's down for any reason isn't working. A service is
@@ -23,7 +24,8 @@ it was really moved off a stopped switch, it may count as a spare while it's sti
 That listens on 127.0.0.1:8080, and starts a development database from the installed Postgres (14 or
 later). In production, run the program itself with `DATABASE_URL`, `ADMIN_TOKEN`, `HOST`, `PORT` and
 `HOSTS` (the names that it answers to). Any number of copies can share a database, as long as their
-clocks agree.
+clocks agree. A build from before hours and freezes would ignore them, so stop those copies when you
+upgrade. They won't start again on the upgraded database.
 
 ## An example
 
@@ -64,41 +66,72 @@ may. Every route but `GET /healthz` needs a bearer token.
 | `GET /accounts`, `GET /accounts/:id` | Any role | Shows each account's `id`, `name` and `role`, in order of id |
 | `POST /accounts` | Admin | Adds an account, from `name` and `role` |
 | `POST /accounts/:id/token` | Admin | Returns a new token, and ends the last one. It's refused for account 1, whose only token is `ADMIN_TOKEN` |
-| `PUT /services/:name` | Any owner adds one. Its owner or a manager changes it | Records `protected`, `restart_minutes` and `needs`. Every group has to be met, and one with no `at_least` needs all its members |
+| `PUT /services/:name` | Any owner adds one. Its owner or a manager changes it | Records `protected`, `restart_minutes`, `needs` and optionally `hours`. Every group has to be met, and one with no `at_least` needs all its members |
 | `PUT /services/:name/owner` | Manager | Hands it to `owner_id`, who has to be an owner, a manager or an admin. Any other id gets 422 `not_an_owner` |
 | `DELETE /services/:name` | Its owner, or a manager | Deletes it, unless another service or an open window needs it |
 | `GET /services`, `GET /services/:name` | Any role | Shows services |
-| `POST /windows` | Any role | Requests a window, from `title`, `services`, `starts_at` and `ends_at` |
+| `POST /windows` | Any role | Requests a window, from `title`, `services`, `starts_at`, `ends_at` and optionally `latest_end` |
 | `GET /windows`, `GET /windows/:id` | Any role | Shows windows. Filter by `status`, `service`, `from` and `until` |
-| `GET /windows/:id/assessment` | Any role | Says what it would do beside the approved windows. `verdict` is `safe`, `clash`, `blocked` or `too_late`. `next_safe_slot` is null if it's blocked, or causes an outage by itself |
+| `GET /windows/:id/assessment` | Any role | Says what it would do beside the approved windows. `verdict` is `safe`, `not_permitted`, `clash`, `blocked` or `too_late`. `next_safe_slot` is null if it's blocked, causes an outage by itself, or has hours and no slot within 366 days |
 | `GET /clashes` | Any role | Says what would happen if every request were approved. Narrow it by `from` and `until` |
 | `POST /windows/:id/approve` | Manager | Approves it, or replies 409 with the assessment |
 | `POST /windows/:id/reject` | Manager | Rejects a request, or takes back an approval before it begins |
 | `POST /windows/:id/cancel` | Its requester, or a manager | Calls off a request, or an approved window before it begins |
 | `POST /windows/:id/finish` | Its requester, or a manager | Ends a window that's under way. Restarts still follow |
+| `POST /schedule` | Manager | Approves as many of 1 to 1,000 `windows` as fit, in order. With `"preview": true`, it saves nothing |
+| `POST /freezes` | Manager | Adds a freeze, from `title`, `starts_at`, `ends_at` and optionally `services` |
+| `GET /freezes` | Any role | Shows freezes, in order of id |
+| `DELETE /freezes/:id` | Manager | Lifts it |
 
 Another program could save approved windows that clash. While those would take a protected service
 down from now on, nothing is approved, and every verdict but `too_late` becomes `blocked`. `at_risk`
 and `windows` then describe just the approved windows' outages, which a manager has to clear.
 
-The lists of accounts, services and windows have up to 100 `items`, and a `next` to pass as `after`.
-A failure has an `error`, and may have a `code`, and the `field` or `services` at fault. To retry a
-request for a window safely, send an `Idempotency-Key`. NOTES.md has the smaller rules, and the open
-questions.
+The lists of accounts, services, windows and freezes have up to 100 `items`, and a `next` to pass as
+`after`. A failure has an `error`, and may have a `code`, and the `field`, `services` or `windows` at
+fault. To retry a request for a window or a freeze safely, send an `Idempotency-Key`. NOTES.md has the
+smaller rules, and the open questions.
+
+## Hours, freezes and scheduling
+
+A service's `hours` have 1 to 50 weekly periods, on the clocks of an IANA zone. `until` is excluded,
+and falls on the next day unless it's later than `from`. The zones' rules are built into the program,
+so a change to them needs a new build.
+
+    {"zone": "Europe/London", "weekly": [{"day": "sat", "from": "22:00", "until": "02:00"}]}
+
+A freeze covers its `services` and all that they currently need, spares included, or everything if it
+names none. A window is **permitted** if all its minutes are within the hours of each service that it
+names, and outside every freeze that covers one. Restarts don't count. Every assessment lists what the
+window breaks, in `outside_hours` and `freezes`, and a request's slot is both safe and permitted.
+
+A freeze or a change to a service gets 409 `not_permitted` if it would leave approved windows
+unpermitted, with their details in `windows`. Work that has begun carries on.
+
+`POST /schedule` takes the most important id first. It approves each request that fits as it stands.
+Then it moves each of the rest to its next safe slot, if that ends by its `latest_end`. The reply has
+`placed`, with each `id`, `starts_at` and `ends_at`, and the `unplaced` ids, which stay requests. It's
+all saved together. The whole call is refused for an unknown id (404), a withdrawn window (409
+`closed`), or a clash among the approved windows (409 `blocked`, with `at_risk` and `windows`).
 
 ## What's proved and what's tested
 
 src/records.stet says what "down" means for the saved rows, minute by minute, and src/core/rules.stet
-says the same of the services in layers. The two are proved to agree.
+says the same of the services in layers. The two are proved to agree. src/core/permits.stet says what
+"permitted" means.
 
 ### What's saved
 
 These are **proved** for every route, including any that's added later. The claims are in
 src/main.stet, with the list of the only functions that may write.
 
-- An approval, or a new or changed service, is only saved if the approved windows then take no
-  protected service down from now on. That's checked against rows loaded in the same transaction.
+- An approval, a schedule, or a new or changed service is only saved if the approved windows then take
+  no protected service down from now on. That's checked against rows loaded in the same transaction.
   The windows that aren't loaded, because they ended long enough ago, can't change the answer.
+- A window is only approved or scheduled at a time when it's permitted. A freeze or a service is only
+  saved if every approved window that hasn't begun is then permitted.
+- Only scheduling changes a window's start, and only a request's. It's never earlier, in the past or
+  past its `latest_end`, and it keeps its length and services. A preview saves nothing.
 - Unless a manager or an admin does it, adding, changing or deleting a service never brings any
   service back sooner. That goes by the approved windows at the time, and not by what's left if one
   is later withdrawn or finished early.
@@ -111,8 +144,8 @@ src/main.stet, with the list of the only functions that may write.
   ended by its requester, a manager, or a route for managers. Who can call those routes, to approve,
   reject or hand over, is only tested.
 
-It's also proved that the transactions of `approve` and `PUT /services/:name` only report success
-for what has been saved.
+It's also proved that the transactions of `approve`, `/schedule` and `PUT /services/:name` only
+report success for what has been saved, apart from a preview.
 
 **These proofs stop at the SQL.** They trust that each query returns the rows that it should, that
 the listed functions write just what they're given, that a new window is only a request, and that
@@ -125,25 +158,31 @@ an assessment reports a clash that got in that way.
 These are **proved** for any services and windows, once they've been loaded.
 
 - The layers have every recorded service and no other, each with its protection, restart time,
-  members and `at_least`. A window takes down every recorded service that it names, for its minutes.
+  hours, members and `at_least`. A window takes down every recorded service that it names, for its
+  minutes.
 - The check for an approval passes exactly when the window's start hasn't passed, and no protected
   service would be down from now on. The same test of outages decides on a change to a service.
   No approval passes it while the approved windows already have a clash.
 - The check for `still_down` finds exactly the services that would be back sooner.
 - The assessment route reports on the stored window, with the loaded services and approved windows.
-- A request's verdict is `safe` exactly when that check would pass, and `too_late` exactly when its
-  start has passed. An approved window's is `safe` exactly when the approved windows cause no outage
-  from now on. Unless it's `too_late`, any window's is `blocked` exactly when they do cause one. It
-  then lists just their outages, and has no slot.
+- A request's verdict is `safe` or `not_permitted` exactly when the check for an approval would pass,
+  and is then `safe` exactly when it's permitted. It's `too_late` exactly when its start has passed.
+  An approved window's is `safe` exactly when the approved windows cause no outage from now on.
+  Unless it's `too_late`, any window's is `blocked` exactly when they do cause one. It then lists just
+  their outages, and has no slot.
+- `outside_hours` and `freezes` have exactly what the window breaks, through any change of the clocks.
+  That trusts the library for each zone's offsets.
 - A window is only called a `clash` if it adds an outage of its own.
 - The services at risk are exactly the protected ones that would be down, each listed once. Its
   outages are in order, don't overlap, cover just the minutes in which it's down, and add up to its
   total. So no minute is counted twice. A request that's `too_late` lists none.
 - The responsible windows cause the whole of their outage by themselves. Leave out any one, and
   the rest of them don't cause its first minute.
-- A request's next safe slot adds no outage, and every earlier start has one, from the requested one
-  on, or from the next minute if that has passed. If it has no slot and isn't `blocked`, no start is
-  safe.
+- A request's next safe slot is permitted and adds no outage. Every earlier start has an outage or isn't
+  permitted, from the requested one on, or from the next minute if that has passed. If it has no slot
+  and isn't `blocked`, no start is both safe and permitted, up to 366 days on where hours apply.
+- A schedule leaves no request unplaced that would still fit, as it stands or by its `latest_end`,
+  within those same 366 days.
 
 **These proofs stop at the reply's record,** before it's written as JSON. They're about calls that
 return, and a time after the year 9999 is given as the end of that year.
@@ -154,19 +193,27 @@ These are **only tested**: the SQL, which role each route asks for, signing in, 
 shows nothing of a token, who can be handed a service, that a sound service isn't refused as a cycle
 or for an unknown member, the period and the requests that `/clashes` looks at, the details in a
 reply's `windows`, the names in its `services`, a safe approved window's slot, the HTTP statuses, that
-valid calls succeed, and that the searches end. Requests that race are tested with lost replies and
-with two real copies.
+valid calls succeed, and that the searches end. So are reading and showing hours, which requests a
+schedule favors, that it moves each no further than it must, that its reply lists every id in order,
+and that a preview's is the same. Requests that race are tested with lost replies and with two real
+copies.
 
 The whole server is compared with a separate minute-by-minute simulation, on generated histories.
 They record, change and delete services as an owner and as an admin, request, approve, withdraw and
-finish windows, let time pass and ask for `/clashes`. In some, another program saves clashes. Each
-reply is checked, down to the responsible windows, and so are the saved rows after every step.
+finish windows, set hours, add and lift freezes, schedule, let time pass and ask for `/clashes`. In
+some, another program saves clashes. Each reply is checked, down to the responsible windows, and so
+are the saved rows after every step.
 
 Inputs, the caller's role and arithmetic overflow are **checked at run time**.
 
 With 5,000 services and 10,000 approved windows, an approval took 20 ms, and a refusal with 1,000
 services at risk 80 ms. Blaming the same 1,000 windows for each of 1,000 services took 0.5 s, and a
-slot behind 10,000 windows in a row took 4 to 12 s. A report fails if it needs over 30 s or 256 MiB,
+slot behind 2,000 windows in a row took up to 2 s. A report fails if it needs over 30 s or 256 MiB,
 as when 1,000 services each have a different combination of 1,000 windows. An approval that's refused
 then gets a 5xx in place of its 409. An owner's change or deletion took about 0.1 s with 10,000
 services, 3,000 of which were down, and 30,000 approved windows.
+
+Scheduling 600 requests on 700 services took 0.1 to 0.7 s, even when they all had to take turns. It
+took 5 s when 350 services each had 350 members, and 8 s when each request named 350 services. 1,000
+requests among 5,000 services and 10,000 approved windows took 2.4 s. A schedule is worked out in its
+transaction, so it fails with a 5xx, and saves nothing, if one request's slot takes over 2 s to find.
