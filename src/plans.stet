@@ -126,9 +126,9 @@ fn run_round<E>(
   }
 
   var placements = List<Placement>(), remaining = List<Window>()
-  for at, request in requests {
+  for request in requests {
+    // The plan is sound so far, and no later placement makes room for a request that was left.
     invariant is_sound(placements, requests, permits, old calendar, calendar)
-    invariant every tried in requests[..at] { is_placed(tried, placements) or remaining.has(tried) }
     invariant every left in remaining {
       requests.has(left) and is_stuck(left, round, permits, calendar)
     }

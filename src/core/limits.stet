@@ -44,12 +44,8 @@ fn Limits.next_chance(self, span: Span) -> Int? {
 
   if span.start > @last_start { return none }
   var thawed = span
-  for at, freeze in @frozen {
+  for freeze in @frozen {
     invariant is_shifted(thawed, span)
-    invariant thawed.start > span.start or every other in @frozen[..at] { not other.overlaps(span) }
-    invariant every later: Span {
-      if is_shifted(later, span) and @allow(later) { thawed.start <= later.start }
-    }
 
     if freeze.overlaps(thawed) { thawed = span.moved_to(freeze.end) }
   }

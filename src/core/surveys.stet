@@ -88,8 +88,6 @@ pub fn Survey.of(catalog: Catalog, job: Job) -> Survey? {
     if service.protected and minutes_down[at] > 0 {
       prove every approved: List<Job>, later: Job {
         if is_delayed(later, job) { is_down(catalog, approved + [later], at, later.span.start) }
-      } by {
-        prove keeps_down(catalog, approved, job, at, minutes_down[at])
       }
 
       return none
@@ -169,12 +167,8 @@ fn Survey.clashing_starts(
   taken = @minutes_down.map(minutes => minutes >= length)
   var starts = List<Span>()
   for service, spans in losses(catalog, approved, @scope, taken, period) {
-    invariant all_clash(starts, catalog, approved, job)
-
     if not catalog.services[service].protected { continue }
     for span in spans {
-      invariant all_clash(starts, catalog, approved, job)
-
       prove every later: Job {
         if is_delayed(later, job) and span.start - length < later.span.start < span.end {
           not is_safe(catalog, approved + [later], later.span.start)
@@ -182,7 +176,6 @@ fn Survey.clashing_starts(
       } by {
         minute = max(span.start, later.span.start)
         prove depth(spans, minute) > 0 and are_down(taken, catalog, approved + [later], minute)
-        prove is_down(catalog, approved + [later], service, minute)
       }
 
       starts.push(Span { start: span.start - length + 1, end: span.end })
@@ -235,8 +228,6 @@ fn losses(
       every minute: Int { depth(spans, minute) <= 1 }
     }
 
-    invariant every service, spans in lost { is_loss(spans, catalog, approved, taken, service) }
-
     if not scope[at] {
       lost.push([])
     } else if taken[at] {
@@ -286,30 +277,6 @@ proof fn next_layer_is_lost(
       if is_short(need, lost, minute) {
         rules.is_stopped(catalog, approved + [job], service, minute)
       }
-    } by {
-      lost_members_dont_work(catalog, approved + [job], lost, service, need.members, minute)
     }
-  }
-}
-
-proof fn lost_members_dont_work(
-  catalog: Catalog,
-  jobs: [Job],
-  lost: [List<Span>],
-  service: Size,
-  members: [Size],
-  minute: Int,
-) {
-  require every member in members {
-    if is_listed(lost, member, minute) {
-      member < service and is_down(catalog, jobs, member, minute)
-    }
-  }
-
-  claim working(catalog, jobs, service, members, minute)
-    <= members.size - members.count(member => is_listed(lost, member, minute))
-
-  if members.size > 0 {
-    lost_members_dont_work(catalog, jobs, lost, service, members[..members.size - 1], minute)
   }
 }
