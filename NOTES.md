@@ -1,15 +1,16 @@
 # Notes
 
 ## Open questions for the owner
-- **Should an owner be able to take their service out of a freeze?** A freeze covers what its services
-  need at the time. So an owner who drops a need, or deletes a named service, frees what was under it,
-  and a manager can then approve work there. The need can't be put back until that work has begun or
-  is withdrawn. The other choice is to leave such changes to managers.
+- **Should a rename be refused for what still names a deleted service?** A freeze or an open window
+  that has the new name applies to the renamed service. Where that would break rule 1 or 8, the rename
+  gets 409 `clash` or `not_permitted`, though the ticket lists neither. The other choice is to strike
+  the deleted service's name from those freezes and windows.
 
 ## Rules that must always hold
 1. The approved windows never take a protected service down, even if two managers approve at the
    same moment, or an owner changes what a service needs afterward.
-2. A spare never counts as working while something that it needs has failed, or while it restarts.
+2. A spare never counts as working while something that it needs has failed, or while it restarts,
+   even if either is renamed meanwhile.
 3. A minute of downtime is counted once, however many windows overlap in it.
 4. The windows that are blamed for an outage do cause it together, and none of them is a bystander.
 5. The next safe slot is safe and permitted, and no earlier one is both. A harmless window is never
@@ -20,11 +21,16 @@
    That goes by the windows as they stand at the change. So an owner may move a server that's down onto
    something that's down for longer, and it's back sooner if that window is then finished early.
 8. Every approved window that hasn't begun is permitted, even when approvals, scheduling, freezes and
-   changes to services race.
+   changes to services race. A freeze goes by what its services need at the time. So an owner can take
+   something out of it, by dropping a need or deleting a named service, and a manager still has to
+   approve the work. The need can't be put back until that work has begun or is withdrawn.
 9. Only scheduling moves a window, and only a request: never earlier, never past its `latest_end`, and
    never changing its length or services.
 10. Scheduling never takes a protected service down, and leaves no request unplaced that would still
     fit. Where hours apply, that only goes for the 366 days in which a slot is looked for.
+11. A rename is saved everywhere or nowhere. Even when it races with other calls, no group, freeze,
+    request or approved window that hasn't ended is left with the old name.
+12. A rename never changes a window's times, status, requester or `decided_by`.
 
 ## Other rules
 - Servers, databases and business services are all *services*. The business services are the
@@ -57,7 +63,13 @@
 - A period whose `until` is its `from` lasts 24 hours. A zone's name is case-sensitive.
 - A null `hours`, `latest_end` or freeze's `services` counts as left out. An empty `services` gets 400.
 - A freeze may already be over, and is listed until it's lifted. It keeps the name of a service that's
-  deleted, and covers whatever is next recorded under that name.
+  deleted, and covers whatever is next recorded under that name, or renamed to it.
+- A rename reaches freezes that are over too. In a list that has both names, the new one takes the old
+  one's position.
+- A window that goes on showing an old name is still about the renamed service, in its restarts and its
+  assessment. It has nothing to do with the next service to have that name.
+- A service that's recorded under a deleted one's name takes on its ended and withdrawn windows, and so
+  its restart. One that's renamed to it doesn't, and after that no service does.
 - If another program, or a zone's new rules, leave an approved window unpermitted, no freeze or change
   to a service is saved while it would stay so. That ends when it begins or is withdrawn.
 - A window whose approval was refused stays `requested`. `rejected` and `canceled` are final.
