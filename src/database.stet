@@ -68,5 +68,9 @@ pub Migrations is db.Schema {
       "add_window_latest_end",
       "alter table maintenance_window add column latest_end timestamptz check (ends_at <= latest_end)",
     ),
+    db.step(
+      "add_window_former_names",
+      "alter table maintenance_window add column former_names text[]",
+    ),
   ]
 }

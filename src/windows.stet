@@ -1,5 +1,6 @@
 // Engineers request maintenance windows, and call them off.
 import error
+import format
 import json { Json }
 import sql { Row }
 import time { Timestamp }
@@ -27,16 +28,53 @@ pub type Status = requested | approved | rejected | canceled
 pub Status is Json
 pub Status is Row
 
-pub data Window is Json, Row {
+pub data Window is Row {
   id: Id<Windows>,
   title: Text,
-  services: List<Text>,
+  services: List<Text>,       // What it takes down, by the names that they have now.
+  former_names: List<Text>?,  // What it shows instead, if a rename came after it was over.
   starts_at: Timestamp,
   ends_at: Timestamp,
   latest_end: Timestamp?,  // Scheduling may move a request later, if it ends by then.
   status: Status,
   requested_by: Int,
   decided_by: Int?,  // Who last changed the status.
+}
+
+pub fn Window.shown_names(self) -> List<Text> { @former_names else @services }
+
+data WindowView is Json {
+  id: Id<Windows>,
+  title: Text,
+  services: List<Text>,
+  starts_at: Timestamp,
+  ends_at: Timestamp,
+  latest_end: Timestamp?,
+  status: Status,
+  requested_by: Int,
+  decided_by: Int?,
+}
+
+fn Window.view(self) -> WindowView {
+  Window { id, title, starts_at, ends_at, latest_end, status, requested_by, decided_by, .. } = self
+  services = @shown_names()
+  WindowView {
+    id,
+    title,
+    services,
+    starts_at,
+    ends_at,
+    latest_end,
+    status,
+    requested_by,
+    decided_by,
+  }
+}
+
+// Every reply has the view. No request has a whole window, so none is read.
+pub Window is Json {
+  fn put_to(self, edit out: json.Out, levels: format.Levels) { @view().put_to(edit out, levels) }
+  fn get_from<I: format.Reader of json.In>(edit _input: I, _: format.Levels) -> Window? { none }
 }
 
 pub fn Window.span(self) -> Span {
@@ -77,7 +115,10 @@ data Filter is http.Query {
 fn list(user: User, filter: Filter, paging: owned.Wanted<100>) -> Page<Window> {
   var rows = access.windows(user)
   if filter.status is some(status) { rows = rows.where("status = {status}") }
-  if filter.service is some(service) { rows = rows.where("{service} = any(services)") }
+  if filter.service is some(service) {
+    rows = rows.where("{service} = any(coalesce(former_names, services))")
+  }
+
   if filter.from is some(from) { rows = rows.where("ends_at > {from}") }
   if filter.until is some(until) { rows = rows.where("starts_at < {until}") }
   db.page<Window>(rows, "id", paging.page())

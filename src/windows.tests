@@ -152,3 +152,20 @@ test "rows from before hours and latest_end are shown as they were, and can be a
         + `"ends_at":"2040-03-05T13:00:00Z","status":"approved","requested_by":1,"decided_by":1}`
   })
 }
+
+test "a window with former names shows those, and is listed under them" {
+  inserts: List<Sql> = [
+    """
+      insert into maintenance_window
+        (title, services, former_names, starts_at, ends_at, status, requested_by)
+      values ('Old', array['db-a'], array['db'], '2020-03-05 12:00Z', '2020-03-05 13:00Z', 'approved', 1)
+      """,
+  ]
+
+  test_db.run(server.main, database.Migrations.steps, inserts: inserts, scene: () => {
+    shown = scene.admin().get("/windows/1")
+    expect shown.json_at("services") == `["db"]` and not shown.contains("db-a")
+    expect scene.admin().get("/windows?service=db").json_at("items") == "[{shown.body}]"
+    expect scene.admin().get("/windows?service=db-a").json_at("items") == "[]"
+  })
+}
