@@ -23,7 +23,7 @@ pub fn add_routes(edit router: http.Router<Text>) {
   router.change("DELETE /services/:name", delete)
 }
 
-data Service is Json {
+pub data Service is Json {
   name: Name,
   owner_id: Int,
   protected: Bool,
@@ -32,7 +32,7 @@ data Service is Json {
   hours: json.AsText<Hours>?,
 }
 
-Service is Row { keyed_by = ["name"] }
+pub Service is Row { keyed_by = ["name"] }
 
 fn Service.definition(self) -> Definition {
   claim result.name == @name and result.protected == @protected

@@ -81,6 +81,15 @@ pub fn Window.span(self) -> Span {
   Span { start: minutes.of(@starts_at), end: minutes.of(@ends_at) }
 }
 
+// It's only the record of what was done, since it was withdrawn, or was approved and has ended.
+pub fn Window.is_record(self, now: Int) -> Bool {
+  match @status {
+    :requested => false
+    :approved => @span().end <= now
+    :rejected | :canceled => true
+  }
+}
+
 pub fn find(user: User, edit tx: Tx, id: Id<Windows>) -> Window {
   error.found(tx.find<Window>(access.windows(user), id))
 }
