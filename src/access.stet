@@ -81,6 +81,7 @@ pub fn services(_: User) -> sql.Rows<Services> { Services.rows().read_only() }
 
 pub fn services_to_add(_: SystemOwner) -> sql.Writable<Services, sql.Everyone> { Services.rows() }
 pub fn services_to_hand_over(_: Manager) -> sql.Writable<Services, sql.Everyone> { Services.rows() }
+pub fn services_to_rename(_: Manager) -> sql.Writable<Services, sql.Everyone> { Services.rows() }
 
 // Fails with 403 unless the caller may change a service that has this owner.
 pub fn services_to_change(
@@ -113,10 +114,10 @@ pub fn may_correct_services(by: SystemOwner) -> Bool { is_manager(by.caller) }
 pub type Windows {}
 
 // What a manager approves is what they saw, since a request can't be edited. Only scheduling may
-// move its start, which main.stet claims.
+// move its start, and only a rename may change its services, which main.stet claims.
 Windows is tables.Shared {
   name = "maintenance_window"
-  fixed = ["title", "services", "latest_end", "requested_by"]
+  fixed = ["title", "latest_end", "requested_by"]
 }
 
 pub Windows is row_ids.Table {
@@ -131,6 +132,7 @@ pub fn own_requests(user: User) -> sql.Writable<Windows, sql.Everyone> {
 }
 
 pub fn windows_to_decide(_: Manager) -> sql.Writable<Windows, sql.Everyone> { Windows.rows() }
+pub fn windows_to_rename(_: Manager) -> sql.Writable<Windows, sql.Everyone> { Windows.rows() }
 
 // Fails with 403 unless the caller may cancel or finish a window that this account requested.
 pub fn windows_to_end(user: User, requested_by: Int) -> sql.Writable<Windows, sql.Everyone> {

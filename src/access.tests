@@ -14,7 +14,8 @@ fn set_up_team(name: Str) -> Customer {
   engineer = hire("{name}-engineer", :engineer)
 
   manager_id = scene.record(manager, "{name}-db").int_at("owner_id")
-  expect scene.record(manager, "{name}-spare").status() == 201
+  expect scene.record(manager, "{name}-extra").status() == 201
+  expect scene.rename(manager, "{name}-extra", "{name}-spare").status() == 200
   shop: Text = "{name}-shop"
   expect scene.record(owner, shop, protected: true).status() == 201
   expect manager.put("/services/{name}-db/owner", "\{\"owner_id\":{manager_id}}").status() == 204

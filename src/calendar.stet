@@ -188,6 +188,13 @@ pub fn Calendar.add_requests(edit self, user: User, edit tx: Tx, period: Span) {
   for window in take requested { @add(window) }
 }
 
+// Supposes that these windows had been loaded instead. Nothing is saved.
+pub fn Calendar.with_windows(self, take windows: List<Window>) -> Calendar {
+  var calendar = Calendar { catalog: @catalog, now: @now, since: @since }
+  for window in take windows { calendar.add(window) }
+  calendar
+}
+
 // Supposes that the window goes ahead. Nothing is saved.
 pub fn Calendar.add(edit self, take window: Window) {
   claim @windows == old @windows + [old window] and @jobs == old @jobs + [@job_for(old window)]

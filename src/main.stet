@@ -17,6 +17,7 @@ import ./failures
 import ./freezes
 import ./minutes
 import ./records { is_recent_part, keeps_rule_eight, keeps_rule_one, keeps_rule_seven }
+import ./renaming
 import ./reviews
 import ./scheduling
 import ./services
@@ -32,6 +33,7 @@ claim never uses Db.write except [
   accounts.replace_token,
   freezes.insert,
   freezes.lift,
+  renaming.save,
   reviews.save_approval,
   scheduling.save_plan,
   services.hand_over,
@@ -275,6 +277,7 @@ fn add_routes(edit router: http.Router<Text>) {
   // Their reports are worked out afterward, and may take longer.
   router.with(http.Options { cpu: 2s, slow: :finish }, group => {
     services.add_routes(edit group)
+    renaming.add_routes(edit group)
     reviews.add_routes(edit group)
     freezes.add_routes(edit group)
     scheduling.add_routes(edit group)

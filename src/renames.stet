@@ -5,8 +5,7 @@ import ./freezes { Freeze }
 import ./services { Service }
 import ./windows { Window }
 
-// It's made in the minute `now`.
-pub data Rename { from: Name, to: Name, now: Int } where from != to
+pub data Rename { from: Name, to: Name } where from != to
 
 pub fn Rename.service(self, service: Service) -> Service {
   needs = service.needs.value.map(group => @group(group))
@@ -27,19 +26,15 @@ pub fn Rename.freeze(self, freeze: Freeze) -> Freeze {
 }
 
 // A window that's only a record goes on showing the names that it had.
-pub fn Rename.window(self, window: Window) -> Window {
-  followed = @follow(window)
-  if window.is_record(@now) { followed } else { Window { ..followed, former_names: none } }
+pub fn Rename.window(self, window: Window, now: Int) -> Window {
+  followed = @follow(window, now)
+  if window.is_record(now) { followed } else { Window { ..followed, former_names: none } }
 }
 
 // Changes what the window takes down, but not what it shows. Even a record follows the service,
 // which may still be restarting from it. But a deleted service's record mustn't take it down.
-pub fn Rename.follow(self, window: Window) -> Window {
-  services = if window.is_record(@now) {
-    @displace(window.services)
-  } else {
-    @list(window.services)
-  }
+pub fn Rename.follow(self, window: Window, now: Int) -> Window {
+  services = if window.is_record(now) { @displace(window.services) } else { @list(window.services) }
 
   Window { ..window, services, former_names: window.shown_names() }
 }

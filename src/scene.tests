@@ -45,6 +45,10 @@ pub fn record(
   )
 }
 
+pub fn rename(client: TestClient, name: Str, new_name: Str) -> Reply {
+  client.post("/services/{name}/rename", json.object().text("name", new_name).finish())
+}
+
 pub const saturday_nights: Str =
   `{"zone":"UTC","weekly":[{"day":"sat","from":"22:00","until":"02:00"}]}`
 

@@ -80,13 +80,13 @@ pub fn definitions_with(services: [Service], changed: Service) -> List<Definitio
   all
 }
 
-fn load_all(user: User, edit tx: Tx) -> List<Service> {
+pub fn load_all(user: User, edit tx: Tx) -> List<Service> {
   tx.all<Service>("select * from {access.services(user)} order by name")
 }
 
 pub fn load_catalog(user: User, edit tx: Tx) -> Catalog { saved_catalog(load_all(user, edit tx)) }
 
-fn saved_catalog(services: [Service]) -> Catalog {
+pub fn saved_catalog(services: [Service]) -> Catalog {
   Catalog.of(definitions(services)) catch _ { panic("a flawed catalog is never saved") }
 }
 
@@ -125,15 +125,13 @@ fn record(
   match db.transaction(tx => try_to_record(by, edit tx, valid_name, description)) {
     :added(service) => http.json(201, json.encode(service))
     :replaced(service) => http.json(200, json.encode(service))
-    :refused(calendar) => {
-      clashes = request.compute(() => reports.clashes(calendar, calendar.future()))
-      failures.conflict(
-        "With this change, approved windows would cause an outage.",
-        "clash",
-        clashes,
-      )
-    }
+    :refused(calendar) => refuse_clash(request, calendar)
   }
+}
+
+pub fn refuse_clash(request: http.Request, calendar: Calendar) -> http.Response {
+  clashes = request.compute(() => reports.clashes(calendar, calendar.future()))
+  failures.conflict("With this change, approved windows would cause an outage.", "clash", clashes)
 }
 
 fn try_to_record(by: SystemOwner, edit tx: Tx, name: Name, description: Description) -> Outcome {
