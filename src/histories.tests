@@ -204,6 +204,58 @@ test "a history of hours, freezes and scheduling agrees with the simulation" (
   })
 }
 
+fn some_free_name(office: Office, edit rng: random.Rng) -> Name? {
+  names = List.filled_by(name_count, number => model.name(number))
+  free = names.filter(name => not office.services.any(service => service.name == name))
+  rng.choice(free)
+}
+
+// The new name is usually one that's free, and has often been used before.
+fn rename_some_service(edit office: Office, edit rng: random.Rng) {
+  free = if rng.below(5) == 0 { none } else { some_free_name(office, edit rng) }
+  new_name = free else some_service(edit rng)
+  office.rename(model.name(rng.below(name_count)), new_name)
+}
+
+// Deletes a service that a freeze, an ended window or a late request still names.
+fn leave_a_name_behind(edit office: Office, edit rng: random.Rng) {
+  name = some_free_name(office, edit rng) else return
+  office.record(system(name, rng.below(6)))
+  at = office.window_count()
+  office.request([name], delay: 0, length: 2, slack: 30)
+  match rng.below(4) {
+    0 => office.approve(at)
+    1 => office.withdraw(at, "cancel")
+    2 => office.freeze([name], delay: 0, length: 20)
+    else => {}
+  }
+
+  office.pass(2)
+  office.delete(name)
+  office.schedule([at], preview: false)
+}
+
+test "a history with renames agrees with the simulation" (estate: Estate, seed: u64) {
+  set_time_limit(120s)
+  with_server(() => {
+    var office = Office(), rng = random.new(seed)
+    for _, service in reverse estate.definitions() { office.record(service, by: :owner) }
+    office.request([model.name(0)], delay: 5, length: 10)
+    for _ in 0..30 {
+      match rng.below(8) {
+        0..=2 => rename_some_service(edit office, edit rng)
+        3 => leave_a_name_behind(edit office, edit rng)
+        4 | 5 => take_planning_step(edit office, edit rng)
+        else => take_step(edit office, edit rng)
+      }
+
+      _ = office.assess(rng.below(office.window_count()))
+      office.check_saved()
+      expect office.is_all_permitted()
+    }
+  })
+}
+
 fn shop_office() -> Office {
   var office = Office()
   for at in [4, 3, 2, 1, 0] { office.record(samples.shop()[at]) }
@@ -247,6 +299,19 @@ test "a service that's deleted and recorded again still has its restart to finis
     office.record(business("cache", 10))
     expect office.services.size == 6
     office.check_saved()
+  })
+}
+
+test "a withdrawn window is still in a freeze of everything once its service's name is taken" {
+  with_server(() => {
+    var office = shop_office()
+    office.record(system("cache"))
+    office.request(["cache"], delay: 5, length: 5)
+    office.withdraw(0, "cancel")
+    office.freeze(none, delay: 0, length: 20)
+    office.delete("cache")
+    office.rename("shop", "cache")
+    expect office.assess(0) == "not_permitted"
   })
 }
 

@@ -3,11 +3,12 @@
 import json { Json }
 import time { Timestamp }
 import server/scenarios { Reply, TestClient, wait }
-import ./core/catalog { Definition, Name }
+import ./core/catalog { Definition, Group, Name }
 import ./core/model { Freeze, Work }
 import ./scene { act, admin, is_refused }
 
-data Booking { work: Work, status: Text, latest_end: Int? }
+// `shown` has the names in replies, and the work has what those services are called now.
+data Booking { work: Work, shown: List<Name>, status: Text, latest_end: Int? }
 
 pub type Office {
   pub readonly services: List<Definition> = [],
@@ -80,7 +81,7 @@ pub fn Office.request(
     expect is_refused(reply, 422, "unknown_service")
   } else {
     work = Work { id: reply.int_at("id"), services: Set.of(services).keys(), start, end }
-    @windows.push(Booking { work, status: "requested", latest_end })
+    @windows.push(Booking { work, shown: work.services, status: "requested", latest_end })
   }
 }
 
@@ -169,11 +170,11 @@ pub fn Office.schedule(edit self, places: List<Size>, preview: Bool) {
 }
 
 fn Office.try_to_place(edit self, at: Size, may_move: Bool) {
-  Booking { work, status, latest_end } = copy @windows[at]
+  Booking { work, shown, status, latest_end } = copy @windows[at]
   if status != "requested" { return }
   slot = @next_slot(@earliest(work)) else return
   if slot == work or (may_move and latest_end is some(latest) and slot.end <= latest) {
-    @windows[at] = Booking { work: slot, status: "approved", latest_end }
+    @windows[at] = Booking { work: slot, shown, status: "approved", latest_end }
   }
 }
 
@@ -354,6 +355,64 @@ pub fn Office.delete(edit self, name: Name, by: Caller = :admin) {
   }
 }
 
+pub fn Office.rename(edit self, name: Name, new_name: Name) {
+  reply = scene.rename(admin(), name, new_name)
+  if not @has_service(name) {
+    expect reply.status() == 404
+  } else if new_name == name {
+    expect reply.status() == 200
+  } else if @has_service(new_name) {
+    expect is_refused(reply, 409, "name_taken")
+  } else {
+    after = @renamed(name, new_name)
+    affected = after.unpermitted(after.services, after.freezes).map(window => window.work.id)
+    if after.is_blocked() {
+      expect is_refused(reply, 409, "clash")
+      @check_report(reply, after.services, after.approved(), @now)
+    } else if not affected.is_empty() {
+      check_not_permitted(reply, @windows.filter(window => affected.has(window.work.id)))
+    } else {
+      expect reply.status() == 200
+      self = after
+    }
+  }
+}
+
+fn Office.renamed(self, name: Name, new_name: Name) -> Office {
+  var after = copy self
+  if @owned.has(name) { after.owned.add(new_name) }
+  after.owned.retain(other => other != name)
+  for edit service in after.services {
+    if service.name == name { service.name = new_name }
+    for edit group in service.needs {
+      group = Group { ..group, members: substitute(group.members, name, new_name) }
+    }
+  }
+
+  for edit freeze in after.freezes {
+    freeze.services = freeze.services.map(names => substitute(names, name, new_name))
+  }
+
+  for edit window in after.windows {
+    if window.status == "requested" or (window.status == "approved" and window.work.end > @now) {
+      window.work.services = substitute(window.work.services, name, new_name)
+      if window.work.services.has(new_name) { window.shown = window.work.services }
+    } else {
+      others = substitute(window.work.services, new_name, "long-gone")
+      window.work.services = substitute(others, name, new_name)
+    }
+  }
+
+  after
+}
+
+fn substitute(names: [Name], name: Name, new_name: Name) -> List<Name> {
+  var changed = copy names
+  changed[names.find(name) else return changed] = new_name
+  if names.find(new_name) is some(twin) { _ = changed.remove(twin) }
+  changed
+}
+
 // ## Checks
 
 // The server has saved just what's in the lists, and that keeps every protected service up.
@@ -374,7 +433,12 @@ pub fn Office.check_rows(self) {
     expect services.json_at("items.{at}.needs") == json.encode(service.needs)
   }
 
-  expect admin().get("/freezes").int_at("items.size") == @freezes.size
+  freezes = admin().get("/freezes")
+  expect freezes.int_at("items.size") == @freezes.size
+  for at, freeze in @freezes {
+    names = freeze.services else continue
+    expect freezes.json_at("items.{at}.services") == json.encode(names)
+  }
 
   windows = admin().get("/windows")
   expect windows.int_at("items.size") == @windows.size
@@ -384,7 +448,7 @@ pub fn Office.check_rows(self) {
 fn check_window(reply: Reply, path: Str, window: Booking) {
   expect reply.int_at("{path}.id") == window.work.id
   expect reply.text_at("{path}.status") == window.status
-  expect reply.json_at("{path}.services") == json.encode(window.work.services)
+  expect reply.json_at("{path}.services") == json.encode(window.shown)
   check_times(reply, path, window.work)
 }
 

@@ -31,19 +31,27 @@ pub fn Rename.window(self, window: Window, now: Int) -> Window {
   if window.is_record(now) { followed } else { Window { ..followed, former_names: none } }
 }
 
+// Stands for a deleted service whose name another has taken. No service can be called this.
+const nameless: Str = ""
+
 // Changes what the window takes down, but not what it shows. Even a record follows the service,
 // which may still be restarting from it. But a deleted service's record mustn't take it down.
 pub fn Rename.follow(self, window: Window, now: Int) -> Window {
-  services = if window.is_record(now) { @displace(window.services) } else { @list(window.services) }
+  names = if window.is_record(now) {
+    substitute(window.services, @to, nameless)
+  } else {
+    window.services
+  }
 
-  Window { ..window, services, former_names: window.shown_names() }
+  Window { ..window, services: @list(names), former_names: window.shown_names() }
 }
 
+// A list may have the new name already, from a deleted service, and mustn't get it twice.
 fn Rename.list(self, names: [Text]) -> List<Text> {
-  if names.has(@from) { @displace(names) } else { names }
+  if not names.has(@from) { return names }
+  substitute(names.filter(name => name != @to), @from, @to)
 }
 
-// Puts the new name in the old one's place, and leaves out any deleted service that had it.
-fn Rename.displace(self, names: [Text]) -> List<Text> {
-  names.filter(name => name != @to).map(name => if name == @from { Text(@to) } else { name })
+fn substitute(names: [Text], from: Str, to: Str) -> List<Text> {
+  names.map(name => if name == from { Text(to) } else { name })
 }

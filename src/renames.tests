@@ -41,5 +41,5 @@ test "a record follows the service through two renames, and shows its first name
 
 test "a deleted service's record doesn't pass to the one that takes its name" {
   renamed = a_to_b.window(window_on(["b", "x"], :approved, 100), now)
-  expect renamed.services == ["x"] and renamed.shown_names() == ["b", "x"]
+  expect renamed.services == [nameless, "x"] and renamed.shown_names() == ["b", "x"]
 }
