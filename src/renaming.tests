@@ -1,5 +1,6 @@
 import json
 import keys
+import tasks
 import server/scenarios { Reply, TestClient }
 import ./march { assessment, freeze, request, slot, wait_until }
 import ./scene { act, admin, hire, is_refused, record, with_server }
@@ -200,5 +201,43 @@ test "a rename can't turn a deleted service's approved work into an outage, or w
     expect is_refused(scene.rename(mia, "web-1", "store"), 409, "not_permitted")
     expect everything() == before
     expect scene.rename(mia, "web-2", "store").status() == 200
+  })
+}
+
+fn use_old_name(engineer: TestClient, way: Int) -> Reply {
+  match way {
+    0 => scene.send_request(engineer, ["web-1"], scene.at("12:00"), scene.at("13:00"))
+    1 => freeze(admin(), ["web-1"], "03-03T00:00", "03-06T00:00")
+    else => record(admin(), "blog", 0, `[{"members":["web-1"]}]`)
+  }
+}
+
+test "a request, a freeze or a need that races with a rename is refused, or is renamed too" {
+  set_time_limit(120s)
+  with_server(() => {
+    (mia, eve) = (set_up().manager, hire("eve", :engineer))
+    (way, renamer) = (each(0..3), each(0..2))
+    replies = tasks.map_index(2, turn => {
+      if turn == renamer { scene.rename(mia, "web-1", "web-a") } else { use_old_name(eve, way) }
+    })
+
+    (rival, saved) = (replies[1 - renamer], everything())
+    expect replies[renamer].status() == 200 and not saved.contains("web-1")
+    expect is_refused(rival, 422, "unknown_service")
+      or (rival.status() == 201 and saved.contains(rival.body.replace("web-1", "web-a")))
+  })
+}
+
+test "a rename whose replies are lost is saved everywhere or nowhere" {
+  set_time_limit(120s)
+  with_server(() => {
+    mia = set_up().manager
+    expect act(mia, "approve", request("web-1", "03-07T12:00", "03-07T13:00")).status() == 200
+    expect freeze(mia, ["web-1"], "03-03T00:00", "03-06T00:00").status() == 201
+    before = everything()
+    reply = simulate(only: [:lost_reply], () => scene.rename(mia, "web-1", "web-0"))
+    after = everything()
+    expect after == before.replace("web-1", "web-0")
+      or (after == before and reply.end is not :status(200))
   })
 }

@@ -81,6 +81,11 @@ with server():
     refusal = timed("a deletion during 20,000 windows in a row", 409, "DELETE", "/services/desk-0", None, owner)
     assert refusal["services"] == ["desk-0"]
 
+    timed("a rename in 3,000 groups", 200, "POST", "/services/core-a/rename", {"name": "core-c"})
+    timed("a rename in 20,000 windows", 200, "POST", "/services/mains/rename", {"name": "grid"})
+    assert expect(200, "GET", f"/services/{HOSTS[-1]}")["needs"][0]["members"] == ["core-c", "core-b"]
+    assert expect(200, "GET", "/windows?service=mains")["items"] == []
+
     psql("insert into account (name, role) select 'eve', 'engineer' from generate_series(1, 100000)")
     timed("a page of accounts", 200, "GET", "/accounts")
     timed("a handover", 204, "PUT", "/services/floor/owner", {"owner_id": 1})

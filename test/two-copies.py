@@ -1,6 +1,6 @@
 #!/usr/bin/env python3
-"""Two copies of the server race to approve more windows than a cluster can spare, and to
-schedule work while it's frozen or its hours change."""
+"""Two copies of the server race to approve more windows than a cluster can spare, to
+schedule work while it's frozen or its hours change, and to use a name while it's being changed."""
 from concurrent.futures import ThreadPoolExecutor
 
 from harness import PORT, at, call, expect, server, service, window
@@ -47,3 +47,30 @@ with server(PORT), server(PORT + 1):
         rivals = ("POST", "/freezes", request), ("PUT", f"/services/{name}", {**service(), "hours": one_minute})
         (_, reply), (status, _) = race(("POST", "/schedule", batch), rivals[number % 2])
         assert status == (409 if reply["placed"] else [201, 200][number % 2]), (reply, status)
+
+    # Whatever gets in before a rename is renamed too, and the rest is refused.
+    for number, start in enumerate(range(13_000, 16_000, 100)):
+        old, new = f"old-{number}", f"new-{number}"
+        expect(201, "PUT", f"/services/{old}", service())
+        window_id = expect(201, "POST", "/windows", window([old], start, start + 10))["id"]
+        requested, renamed, frozen, needed, approved = (status for status, _ in race(
+            ("POST", "/windows", window([old], start, start + 10)),
+            ("POST", f"/services/{old}/rename", {"name": new}),
+            ("POST", "/freezes", window([old], start + 20, start + 30)),
+            ("PUT", f"/services/user-{number}", service(0, [{"members": [old]}])),
+            ("POST", f"/windows/{window_id}/approve")))
+        assert renamed == approved == 200 and {requested, frozen, needed} <= {201, 422}
+        assert expect(200, "GET", f"/windows?service={old}")["items"] == []
+        statuses = [each["status"] for each in expect(200, "GET", f"/windows?service={new}")["items"]]
+        assert statuses == ["approved"] + ["requested"] * (requested == 201)
+        names = [freeze["services"] for freeze in expect(200, "GET", "/freezes")["items"]]
+        assert [old] not in names and ([new] in names) == (frozen == 201)
+        user = expect(200 if needed == 201 else 404, "GET", f"/services/user-{number}")
+        assert needed == 422 or user["needs"] == [{"members": [new]}]
+
+    # Only one service gets a name, and a service only gets one.
+    for number in range(0, 30, 3):
+        rivals = (("POST", f"/services/new-{number + n}/rename", {"name": f"prize-{number}"}) for n in (0, 1))
+        assert sorted(status for status, _ in race(*rivals)) == [200, 409]
+        rivals = (("POST", f"/services/new-{number + 2}/rename", {"name": f"{side}-{number}"}) for side in "ab")
+        assert sorted(status for status, _ in race(*rivals)) == [200, 404]
