@@ -14,6 +14,7 @@ pub fn Rename.service(self, service: Service) -> Service {
 
 // Every member is a recorded service, so none has the new name already.
 fn Rename.group(self, group: Group) -> Group {
+  if not group.members.has(@from) { return group }
   Group { ..group, members: group.members.map(member => @name(member)) }
 }
 

@@ -58,7 +58,8 @@ fn try_to_rename(manager: Manager, edit tx: Tx, name: Str, new_name: Name) -> Ou
 // main.stet says what has to be true of each call.
 fn save(manager: Manager, edit tx: Tx, rename: Rename, recorded: [Service], now: Int) {
   for service in recorded {
-    save_service(manager, edit tx, service, rename.service(service))
+    renamed = rename.service(service)
+    if renamed != service { save_service(manager, edit tx, service, renamed) }
   }
 
   for freeze in tx.all<Freeze>(
