@@ -102,7 +102,7 @@ pub spec fn is_down(
   }
 }
 
-spec fn is_stopped(
+pub spec fn is_stopped(
   services: [Definition],
   windows: [Window],
   service: Definition,
@@ -118,7 +118,7 @@ spec fn is_stopped(
 }
 
 // Counts the members that aren't down, for any reason.
-spec fn working(
+pub spec fn working(
   services: [Definition],
   windows: [Window],
   members: [Name],

@@ -34,7 +34,7 @@ pub data Service is Json {
 
 pub Service is Row { keyed_by = ["name"] }
 
-fn Service.definition(self) -> Definition {
+pub fn Service.definition(self) -> Definition {
   claim result.name == @name and result.protected == @protected
   claim result.restart_minutes == @restart_minutes and result.needs == @needs.value
   claim result.hours == @hours?.value

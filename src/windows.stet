@@ -83,6 +83,8 @@ pub fn Window.span(self) -> Span {
 
 // It's only the record of what was done, since it was withdrawn, or was approved and has ended.
 pub fn Window.is_record(self, now: Int) -> Bool {
+  claim result != (@status == :requested or (@status == :approved and now < minutes.of(@ends_at)))
+
   match @status {
     :requested => false
     :approved => @span().end <= now
