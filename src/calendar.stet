@@ -190,6 +190,9 @@ pub fn Calendar.add_requests(edit self, user: User, edit tx: Tx, period: Span) {
 
 // Supposes that these windows had been loaded instead. Nothing is saved.
 pub fn Calendar.with_windows(self, take windows: List<Window>) -> Calendar {
+  claim result.windows == old windows
+  claim identical(result.catalog, @catalog) and result.now == @now and result.since == @since
+
   var calendar = Calendar { catalog: @catalog, now: @now, since: @since }
   for window in take windows { calendar.add(window) }
   calendar

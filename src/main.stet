@@ -78,7 +78,7 @@ claim before reviews.save_approval(_, _, _, _) inside db.transaction {
 }
 
 claim before reviews.save_approval(_, _, _, _) inside db.transaction {
-  not services.save called and not scheduling.save_plan called
+  not services.save called and not scheduling.save_plan called and not renaming.save called
 }
 
 // A schedule keeps rule 1, with all of its windows together.
@@ -127,7 +127,7 @@ claim before scheduling.save_plan(_, _, _) inside db.transaction {
 }
 
 claim before scheduling.save_plan(_, _, _) inside db.transaction {
-  not reviews.save_approval called and not services.save called
+  not reviews.save_approval called and not services.save called and not renaming.save called
 }
 
 // A new or changed service keeps rule 1 too.
@@ -149,6 +149,7 @@ claim before services.save(_, _, existing, service) inside db.transaction {
     and after services.save(_, _, _, _) returned _ { services.load_all called }
     and not reviews.save_approval called
     and not scheduling.save_plan called
+    and not renaming.save called
 }
 
 // The services still go into layers, so none needs itself, or a spare that doesn't exist.
@@ -178,6 +179,47 @@ claim before freezes.insert(_, _, freeze) inside db.change {
     and last freezes.load(_, _, since) returned frozen
     and minutes.of(since) <= now
     and keeps_rule_eight(layers, freezes.bans(frozen) + [freeze.ban()], loaded, now)
+}
+
+// A rename keeps rule 1, even if an approved window already had the new name.
+claim before renaming.save(_, _, rename, recorded, now) inside db.transaction {
+  last services.load_all returned recorded
+    and last minutes.now returned now
+    and last windows.load_approved(_, _, since) returned loaded
+    and every table: List<Window>, renamed: List<Window> {
+      if is_recent_part(loaded, table, since) and rename.has_same_windows(renamed, table, now) {
+        keeps_rule_one(services.definitions(rename.services(recorded)), renamed, now)
+      }
+    }
+}
+
+// It keeps rule 8, even if a freeze did.
+claim before renaming.save(_, _, rename, recorded, now) inside db.transaction {
+  last Catalog.of returned layers
+    and is_layering(layers, services.definitions(rename.services(recorded)))
+    and last windows.load_approved(_, _, since) returned loaded
+    and last freezes.load(_, _, since) returned frozen
+    and minutes.of(since) <= now
+    and keeps_rule_eight(
+      layers,
+      freezes.bans(rename.freezes(frozen)),
+      rename.follow_all(loaded, now),
+      now,
+    )
+}
+
+// It never merges two services.
+claim before renaming.save(_, _, rename, recorded, _) inside db.transaction {
+  any service in recorded { service.name == rename.from }
+    and every service in recorded { service.name != rename.to }
+}
+
+// No earlier write has made its checks stale.
+claim before renaming.save(_, _, _, _, _) inside db.transaction {
+  after renaming.save(_, _, _, _, _) returned _ { services.load_all called }
+    and not reviews.save_approval called
+    and not scheduling.save_plan called
+    and not services.save called
 }
 
 // Any other change to a window only takes work away, which can't break rule 1.

@@ -1,8 +1,11 @@
 // What each saved row becomes when a service is renamed.
 import json
-import ./core/catalog { Definition, Group, Name }
+import ./calendar { Calendar }
+import ./core/catalog { Definition, Group, Name, is_layering }
+import ./core/rules { is_safe }
 import ./freezes { Freeze }
-import ./records { is_down, is_stopped, working }
+import ./minutes
+import ./records { approved_in, is_down, is_recent_part, is_stopped, keeps_rule_one, working }
 import ./services { Service }
 import ./windows { Window }
 
@@ -53,7 +56,14 @@ pub spec fn Rename.is_same_work(self, after: Window, before: Window, now: Int) -
     }
 }
 
+pub spec fn Rename.has_same_windows(self, after: [Window], before: [Window], now: Int) -> Bool {
+  after.size == before.size and every at, window in before { @is_same_work(after[at], window, now) }
+}
+
 // ## Doing it
+
+pub fn Rename.services(self, all: [Service]) -> List<Service> { all.map(each => @service(each)) }
+pub fn Rename.freezes(self, all: [Freeze]) -> List<Freeze> { all.map(each => @freeze(each)) }
 
 pub fn Rename.service(self, service: Service) -> Service {
   claim result.owner_id == service.owner_id
@@ -114,6 +124,12 @@ pub fn Rename.follow(self, window: Window, now: Int) -> Window {
   Window { ..window, services: @list(names), former_names: window.shown_names() }
 }
 
+pub fn Rename.follow_all(self, all: [Window], now: Int) -> List<Window> {
+  claim @has_same_windows(result, all, now)
+
+  all.map(window => @follow(window, now))
+}
+
 // A list may have the new name already, from a deleted service, and mustn't get it twice.
 fn Rename.list(self, names: [Text]) -> List<Text> {
   claim @is_same_list(result, names)
@@ -135,8 +151,7 @@ pub spec data Estate { services: List<Definition>, windows: List<Window> }
 // Nothing had the new name, and each row has been renamed.
 pub spec fn Rename.is_same_estate(self, after: Estate, before: Estate, now: Int) -> Bool {
   after.services.size == before.services.size
-    and after.windows.size == before.windows.size
-    and every at, window in before.windows { @is_same_work(after.windows[at], window, now) }
+    and @has_same_windows(after.windows, before.windows, now)
     and every at, service in before.services {
       @is_same_service(after.services[at], service)
         and service.name != @to
@@ -258,4 +273,66 @@ proof fn Rename.keeps_spares(
     @keeps_downtime(after, before, now, last, minute, layers)
     @keeps_spares(after, before, now, renamed[..rest], members[..rest], minute, layers)
   }
+}
+
+// ## The windows that weren't loaded can't matter
+
+// The calendar has the windows that were loaded, once they've followed the service.
+pub proof fn Rename.loaded_windows_decide(self, calendar: Calendar, loaded: [Window]) {
+  (catalog, jobs, now, since) = (calendar.catalog, calendar.jobs, calendar.now, calendar.since)
+
+  require is_safe(catalog, jobs, now), @has_same_windows(calendar.windows, loaded, now)
+
+  claim every services: List<Definition>, table: List<Window>, renamed: List<Window> {
+    if is_layering(catalog, services)
+        and is_recent_part(loaded, table, since)
+        and @has_same_windows(renamed, table, now) {
+      keeps_rule_one(services, renamed, now)
+    }
+  } by {
+    @recent_work_is_loaded(calendar, loaded, table, renamed)
+    records.layers_decide(catalog, jobs, services, approved_in(renamed), now)
+  }
+}
+
+proof fn Rename.recent_work_is_loaded(
+  self,
+  calendar: Calendar,
+  loaded: [Window],
+  table: [Window],
+  renamed: [Window],
+) {
+  (catalog, jobs, now, since) = (calendar.catalog, calendar.jobs, calendar.now, calendar.since)
+
+  require @has_same_windows(calendar.windows, loaded, now)
+  require is_recent_part(loaded, table, since), @has_same_windows(renamed, table, now)
+
+  approved = approved_in(renamed)
+  first = now - catalog.longest_recovery
+  claim records.is_same_work(catalog, jobs, approved, first)
+
+  prove every at, window in renamed {
+    if window.status == :approved
+        and max(first, minutes.of(window.starts_at)) < minutes.of(window.ends_at) {
+      loaded.has(table[at]) and any other in calendar.windows { is_alike(other, window) }
+    }
+  }
+
+  prove every at, window in calendar.windows {
+    table.has(loaded[at])
+      and any other in renamed { other.status == :approved and is_alike(other, window) }
+  }
+
+  prove every name: Name, minute: Int {
+    if minute >= first {
+      records.is_in_maintenance(approved, name, minute)
+        == records.is_in_maintenance(calendar.windows, name, minute)
+    }
+  }
+}
+
+spec fn is_alike(one: Window, other: Window) -> Bool {
+  one.starts_at == other.starts_at
+    and one.ends_at == other.ends_at
+    and every name: Name { one.services.has(name) == other.services.has(name) }
 }

@@ -35,6 +35,18 @@ fn rename_service(
 
 // The transaction is serializable, so no call that races with it can save the old name.
 fn try_to_rename(manager: Manager, edit tx: Tx, name: Str, new_name: Name) -> Outcome {
+  claim if succeeds and result is :refused(calendar) { not calendar.is_safe() and not save called }
+  claim if new_name == name { save never called }
+
+  // Nobody is told of a new name unless it has been saved.
+  claim if succeeds and result is :renamed(service) {
+    service.name == new_name
+      and (new_name == name
+        or (last save(_, _, rename, _, _) returned _
+          and rename.from == name
+          and rename.to == new_name))
+  }
+
   recorded = services.load_all(manager.caller, edit tx)
   service = recorded.first_where(each => each.name == name) else fail error.not_found()
   if new_name == name { return :renamed(service) }
@@ -44,12 +56,13 @@ fn try_to_rename(manager: Manager, edit tx: Tx, name: Str, new_name: Name) -> Ou
 
   // A freeze or an approved window may have the new name already, from a deleted service.
   rename = Rename { from: service.name, to: new_name }
-  catalog = services.saved_catalog(recorded.map(each => rename.service(each)))
+  catalog = services.saved_catalog(rename.services(recorded))
   loaded = Calendar.load(manager.caller, edit tx, catalog)
-  calendar = loaded.with_windows(loaded.windows.map(window => rename.follow(window, loaded.now)))
+  calendar = loaded.with_windows(rename.follow_all(loaded.windows, loaded.now))
   if not calendar.is_safe() { return :refused(calendar) }
+  proof rename.loaded_windows_decide(calendar, loaded.windows)
   frozen = freezes.load(manager.caller, edit tx, calendar.since)
-  freezes.check_all_permitted(calendar, freezes.bans(frozen.map(freeze => rename.freeze(freeze))))
+  freezes.check_all_permitted(calendar, freezes.bans(rename.freezes(frozen)))
 
   save(manager, edit tx, rename, recorded, calendar.now)
   :renamed(rename.service(service))
