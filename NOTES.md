@@ -64,6 +64,8 @@
 - A null `hours`, `latest_end` or freeze's `services` counts as left out. An empty `services` gets 400.
 - A freeze may already be over, and is listed until it's lifted. It keeps the name of a service that's
   deleted, and covers whatever is next recorded under that name, or renamed to it.
+- A rename is a change to a service, so it's refused too while a saved clash or unpermitted window
+  would remain.
 - A rename reaches freezes that are over too. In a list that has both names, the new one takes the old
   one's position.
 - A window that goes on showing an old name is still about the renamed service, in its restarts and its

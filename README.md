@@ -25,7 +25,8 @@ That listens on 127.0.0.1:8080, and starts a development database from the insta
 later). In production, run the program itself with `DATABASE_URL`, `ADMIN_TOKEN`, `HOST`, `PORT` and
 `HOSTS` (the names that it answers to). Any number of copies can share a database, as long as their
 clocks agree. A build from before hours and freezes would ignore them, so stop those copies when you
-upgrade. They won't start again on the upgraded database.
+upgrade. They won't start again on the upgraded database. A build from before renaming judges windows
+correctly, but shows the new names in ended and withdrawn ones too.
 
 ## An example
 
@@ -68,6 +69,7 @@ may. Every route but `GET /healthz` needs a bearer token.
 | `POST /accounts/:id/token` | Admin | Returns a new token, and ends the last one. It's refused for account 1, whose only token is `ADMIN_TOKEN` |
 | `PUT /services/:name` | Any owner adds one. Its owner or a manager changes it | Records `protected`, `restart_minutes`, `needs` and optionally `hours`. Every group has to be met, and one with no `at_least` needs all its members |
 | `PUT /services/:name/owner` | Manager | Hands it to `owner_id`, who has to be an owner, a manager or an admin. Any other id gets 422 `not_an_owner` |
+| `POST /services/:name/rename` | Manager | Gives it a new `name`, and replies with the service. Another service's name gets 409 `name_taken` |
 | `DELETE /services/:name` | Its owner, or a manager | Deletes it, unless another service or an open window needs it |
 | `GET /services`, `GET /services/:name` | Any role | Shows services |
 | `POST /windows` | Any role | Requests a window, from `title`, `services`, `starts_at`, `ends_at` and optionally `latest_end` |
@@ -114,6 +116,20 @@ Then it moves each of the rest to its next safe slot, if that ends by its `lates
 all saved together. The whole call is refused for an unknown id (404), a withdrawn window (409
 `closed`), or a clash among the approved windows (409 `blocked`, with `at_risk` and `windows`).
 
+## Renaming a service
+
+    api POST /services/web-1/rename '{"name": "web-a"}'
+
+The new name takes the old one's place in every group, freeze and request, and in the approved windows
+that haven't ended. It's all saved together, and the old name is then free. Ended, canceled and
+rejected windows go on showing the name that they had, and the `service` filter goes by that. They
+still count for the renamed service, so it isn't a spare until it has restarted.
+
+A deleted service's name can be taken. Any freeze or open window that still has it then applies to the
+renamed service. So like a `PUT` of that name, the rename gets 409 `clash` if the approved windows
+would then cause an outage, or else `not_permitted` if one wouldn't be permitted. Those come after the
+other refusals. Lift the freeze or withdraw the window, and try again.
+
 ## What's proved and what's tested
 
 src/records.stet says what "down" means for the saved rows, minute by minute, and src/core/rules.stet
@@ -125,41 +141,48 @@ says the same of the services in layers. The two are proved to agree. src/core/p
 These are **proved** for every route, including any that's added later. The claims are in
 src/main.stet, with the list of the only functions that may write.
 
-- An approval, a schedule, or a new or changed service is only saved if the approved windows then take
-  no protected service down from now on. That's checked against rows loaded in the same transaction.
-  The windows that aren't loaded, because they ended long enough ago, can't change the answer.
-- A window is only approved or scheduled at a time when it's permitted. A freeze or a service is only
-  saved if every approved window that hasn't begun is then permitted.
+- An approval, a schedule, a rename, or a new or changed service is only saved if the approved windows
+  then take no protected service down from now on. That's checked against rows loaded in the same
+  transaction. The windows that aren't loaded, because they ended long enough ago, can't change the
+  answer.
+- A window is only approved or scheduled at a time when it's permitted. A freeze, a service or a rename
+  is only saved if every approved window that hasn't begun is then permitted.
 - Only scheduling changes a window's start, and only a request's. It's never earlier, in the past or
   past its `latest_end`, and it keeps its length and services. A preview saves nothing.
 - Unless a manager or an admin does it, adding, changing or deleting a service never brings any
   service back sooner. That goes by the approved windows at the time, and not by what's left if one
   is later withdrawn or finished early.
 - A service is only saved if all of its members exist, and it doesn't need itself through any layers.
+- A rename never takes another service's name. One to its own name saves nothing.
 - Canceling, rejecting or finishing a window only takes work away. Approved work that has begun
   still counts up to the end of this minute. A service is only deleted if no other needs it. None of
   those changes can cause an outage. A canceled or rejected window never changes again.
 - A new service belongs to whoever added it. Only its owner or a manager changes its description or
   deletes it, and only a manager lifts its protection or deletes a protected one. A window is only
   ended by its requester, a manager, or a route for managers. Who can call those routes, to approve,
-  reject or hand over, is only tested.
+  reject, rename or hand over, is only tested.
 
-It's also proved that the transactions of `approve`, `/schedule` and `PUT /services/:name` only
-report success for what has been saved, apart from a preview.
+It's also proved that the transactions of `approve`, `/schedule`, `rename` and `PUT /services/:name`
+only report success for what has been saved, apart from a preview.
 
 **These proofs stop at the SQL.** They trust that each query returns the rows that it should, that
 the listed functions write just what they're given, that a new window is only a request, and that
-handing a service over changes only its owner. They also trust that transactions are serializable,
-and that the clock doesn't go back. They don't cover migrations or another program's writes, though
-an assessment reports a clash that got in that way.
+handing a service over changes only its owner. They also trust that a rename finds and saves each row
+that it changes, that transactions are serializable, and that the clock doesn't go back. They don't
+cover migrations or another program's writes, though an assessment reports a clash that got in that
+way.
 
 ### What's worked out
 
 These are **proved** for any services and windows, once they've been loaded.
 
 - The layers have every recorded service and no other, each with its protection, restart time,
-  hours, members and `at_least`. A window takes down every recorded service that it names, for its
-  minutes.
+  hours, members and `at_least`. A window takes down every recorded service that it's for, under the
+  name that it has now, for its minutes.
+- Renaming changes nothing in a service, a freeze or a window but the names. It leaves the old one in
+  no group, freeze or open window, and doesn't change what any other window shows.
+- In every minute, whatever was down before a rename is down after it, restarts included. Nothing else
+  is, unless an open window already had the new name.
 - The check for an approval passes exactly when the window's start hasn't passed, and no protected
   service would be down from now on. The same test of outages decides on a change to a service.
   No approval passes it while the approved windows already have a clash.
@@ -195,14 +218,15 @@ or for an unknown member, the period and the requests that `/clashes` looks at, 
 reply's `windows`, the names in its `services`, a safe approved window's slot, the HTTP statuses, that
 valid calls succeed, and that the searches end. So are reading and showing hours, which requests a
 schedule favors, that it moves each no further than it must, that its reply lists every id in order,
-and that a preview's is the same. Requests that race are tested with lost replies and with two real
-copies.
+and that a preview's is the same. So is that a rename reaches every row or none, keeps the order of a
+freeze's or a window's names, and lists none twice. Requests that race are tested with lost replies
+and with two real copies.
 
 The whole server is compared with a separate minute-by-minute simulation, on generated histories.
-They record, change and delete services as an owner and as an admin, request, approve, withdraw and
-finish windows, set hours, add and lift freezes, schedule, let time pass and ask for `/clashes`. In
-some, another program saves clashes. Each reply is checked, down to the responsible windows, and so
-are the saved rows after every step.
+They record, change and delete services as an owner and as an admin, rename them, request, approve,
+withdraw and finish windows, set hours, add and lift freezes, schedule, let time pass and ask for
+`/clashes`. In some, another program saves clashes. Each reply is checked, down to the responsible
+windows, and so are the saved rows after every step.
 
 Inputs, the caller's role and arithmetic overflow are **checked at run time**.
 
@@ -217,3 +241,7 @@ Scheduling 600 requests on 700 services took 0.1 to 0.7 s, even when they all ha
 took 5 s when 350 services each had 350 members, and 8 s when each request named 350 services. 1,000
 requests among 5,000 services and 10,000 approved windows took 2.4 s. A schedule is worked out in its
 transaction, so it fails with a 5xx, and saves nothing, if one request's slot takes over 2 s to find.
+
+A rename among 5,000 services and 10,000 approved windows took 0.1 s, or 0.25 s when all of those
+services needed it. It took 2 s for a service with 20,000 windows, and 10 s with 100,000. One that
+needs over 30 s fails, and saves nothing.
