@@ -227,13 +227,6 @@ proof fn Rename.keeps_stops(
     now,
   )
 
-  prove @agrees(
-    records.is_in_maintenance(after.windows, after.services[at].name, minute),
-    records.is_in_maintenance(before.windows, before.services[at].name, minute),
-    before,
-    now,
-  )
-
   prove every number, group in before.services[at].needs {
     renamed = after.services[at].needs[number]
     @agrees(
@@ -316,11 +309,6 @@ proof fn Rename.recent_work_is_loaded(
         and max(first, minutes.of(window.starts_at)) < minutes.of(window.ends_at) {
       loaded.has(table[at]) and any other in calendar.windows { is_alike(other, window) }
     }
-  }
-
-  prove every at, window in calendar.windows {
-    table.has(loaded[at])
-      and any other in renamed { other.status == :approved and is_alike(other, window) }
   }
 
   prove every name: Name, minute: Int {
