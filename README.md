@@ -134,93 +134,105 @@ other refusals. Lift the freeze or withdraw the window, and try again.
 
 src/records.stet says what "down" means for the saved rows, minute by minute, and src/core/rules.stet
 says the same of the services in layers. The two are proved to agree. src/core/permits.stet says what
-"permitted" means.
+"permitted" means. It shares the code's test of whether a window's time overlaps a freeze's, so wherever
+a freeze counts below, that part is only tested.
 
 ### What's saved
 
 These are **proved** for every route, including any that's added later. The claims are in
 src/main.stet, with the list of the only functions that may write.
 
-- An approval, a schedule, a rename, or a new or changed service is only saved if the approved windows
-  then take no protected service down from now on. That's checked against rows loaded in the same
-  transaction. The windows that aren't loaded, because they ended long enough ago, can't change the
-  answer.
-- A window is only approved or scheduled at a time when it's permitted. A freeze, a service or a rename
-  is only saved if every approved window that hasn't begun is then permitted.
-- Only scheduling changes a window's start, and only a request's. It's never earlier, in the past or
-  past its `latest_end`, and it keeps its length and services. A preview saves nothing.
+- An approval, a schedule, or a new or changed service is only saved if the approved windows then take
+  no protected service down from now on. That includes restarts after windows that have ended.
+- A window is only approved or scheduled at a time when it's permitted. A freeze or a service is only
+  saved if every approved window that hasn't begun is then permitted.
+- A rename has to pass both of those checks, for outages and for permitted work. That it gives them
+  every service and freeze, correctly renamed, is only tested.
+- A rename never takes another service's name. One to its own name saves nothing.
+- Only scheduling changes a window's start, and only a request's. It never moves it earlier, into the
+  past or beyond its `latest_end`, and it keeps its length and services.
 - Unless a manager or an admin does it, adding, changing or deleting a service never brings any
   service back sooner. That goes by the approved windows at the time, and not by what's left if one
   is later withdrawn or finished early.
-- A service is only saved if all of its members exist, and it doesn't need itself through any layers.
-- A rename never takes another service's name. One to its own name saves nothing.
-- Canceling, rejecting or finishing a window only takes work away. Approved work that has begun
-  still counts up to the end of this minute. A service is only deleted if no other needs it. None of
-  those changes can cause an outage. A canceled or rejected window never changes again.
+- A service is only recorded if all of its members exist, and it doesn't need itself through any layers.
+  It's only deleted if no other needs it, so deleting can't cause an outage.
+- Canceling, rejecting or finishing a window only takes work away, so it can't cause one either.
+  Approved work that has begun still counts up to the end of this minute. A canceled or rejected window
+  stays that way.
 - A new service belongs to whoever added it. Only its owner or a manager changes its description or
-  deletes it, and only a manager lifts its protection or deletes a protected one. A window is only
-  ended by its requester, a manager, or a route for managers. Who can call those routes, to approve,
-  reject, rename or hand over, is only tested.
+  deletes it, and only a manager lifts its protection or deletes a protected one.
+- A window is only ended by its requester, by a manager, or through a route for managers.
 
-It's also proved that the transactions of `approve`, `/schedule`, `rename` and `PUT /services/:name`
-only report success for what has been saved, apart from a preview.
+It's also proved that `approve`, `/schedule`, `rename` and `PUT /services/:name` only report success
+for what has been saved, apart from a preview, which saves nothing.
 
-**These proofs stop at the SQL.** They trust that each query returns the rows that it should, that
-the listed functions write just what they're given, that a new window is only a request, and that
-handing a service over changes only its owner. They also trust that a rename finds and saves each row
-that it changes, that transactions are serializable, and that the clock doesn't go back. They don't
-cover migrations or another program's writes, though an assessment reports a clash that got in that
-way.
+**Who can call a route is only tested.** So it isn't proved that only a manager can approve, schedule,
+reject, rename, hand a service over, or add or lift a freeze.
+
+**These proofs stop at the SQL.** They trust that:
+
+- each query returns the rows that it should, and each write saves just what it's given
+- a new window is only a request, and handing a service over changes only its owner
+- a rename finds and saves every row that it should change
+- transactions behave as if they ran one at a time, and the clock doesn't go back.
+
+They don't cover migrations or another program's writes, though an assessment reports a clash that got
+in that way.
 
 ### What's worked out
 
 These are **proved** for any services and windows, once they've been loaded.
 
-- The layers have every recorded service and no other, each with its protection, restart time,
-  hours, members and `at_least`. A window takes down every recorded service that it's for, under the
-  name that it has now, for its minutes.
-- Renaming changes nothing in a service, a freeze or a window but the names. It leaves the old one in
-  no group, freeze or open window, and doesn't change what any other window shows.
-- In every minute, whatever was down before a rename is down after it, restarts included. Nothing else
-  is, unless an open window already had the new name.
-- The check for an approval passes exactly when the window's start hasn't passed, and no protected
-  service would be down from now on. The same test of outages decides on a change to a service.
-  No approval passes it while the approved windows already have a clash.
+- The checks go by every recorded service and no other, each with its protection, restart time, hours,
+  members and `at_least`. A window takes down each recorded service that it's for, for all its minutes.
+- Renaming changes nothing in a service, a freeze or a window but the names. It takes the old name out
+  of each group, freeze, request and unfinished approved window that it's given.
+- Once every row is renamed, whatever was down before is still down, in the same minutes, restarts
+  included. Nothing else is, unless a request or an unfinished approved window already had the new name.
+- A request is only refused approval if its start has passed, it isn't permitted, or a protected
+  service would be down from now on. That includes a clash that the approved windows already have.
 - The check for `still_down` finds exactly the services that would be back sooner.
 - The assessment route reports on the stored window, with the loaded services and approved windows.
-- A request's verdict is `safe` or `not_permitted` exactly when the check for an approval would pass,
-  and is then `safe` exactly when it's permitted. It's `too_late` exactly when its start has passed.
-  An approved window's is `safe` exactly when the approved windows cause no outage from now on.
-  Unless it's `too_late`, any window's is `blocked` exactly when they do cause one. It then lists just
-  their outages, and has no slot.
+- A request's verdict is the first of these that applies:
+  1. `too_late`, if its start has passed.
+  2. `blocked`, if the approved windows alone cause an outage from now on. It then lists just their
+     outages, and has no slot.
+  3. `clash`, if it adds an outage of its own.
+  4. `not_permitted`, if it's outside hours or in a freeze.
+  5. `safe`.
+- An approved window's verdict is `blocked` in that same case, and otherwise `safe`.
 - `outside_hours` and `freezes` have exactly what the window breaks, through any change of the clocks.
   That trusts the library for each zone's offsets.
-- A window is only called a `clash` if it adds an outage of its own.
-- The services at risk are exactly the protected ones that would be down, each listed once. Its
+- The services at risk are exactly the protected ones that would be down, each listed once. Each one's
   outages are in order, don't overlap, cover just the minutes in which it's down, and add up to its
   total. So no minute is counted twice. A request that's `too_late` lists none.
 - The responsible windows cause the whole of their outage by themselves. Leave out any one, and
   the rest of them don't cause its first minute.
-- A request's next safe slot is permitted and adds no outage. Every earlier start has an outage or isn't
-  permitted, from the requested one on, or from the next minute if that has passed. If it has no slot
-  and isn't `blocked`, no start is both safe and permitted, up to 366 days on where hours apply.
-- A schedule leaves no request unplaced that would still fit, as it stands or by its `latest_end`,
-  within those same 366 days.
+- A request's next safe slot is permitted and adds no outage, and no earlier start is both safe and
+  permitted. The search begins at the requested start, or at the next minute if that has passed. Where
+  hours apply, it ends 366 days on. Unless the request is `blocked`, it only has no slot if no such
+  start was there to find.
+- A schedule's plan leaves out no request that would still fit, as it stands or by its `latest_end`,
+  within that same search. That the plan is given every request that was listed is only tested.
 
-**These proofs stop at the reply's record,** before it's written as JSON. They're about calls that
-return, and a time after the year 9999 is given as the end of that year.
+**These proofs stop before the reply is written as JSON.** They don't say that a call finishes, or has
+enough time and memory. A time after the year 9999 is given as the end of that year.
 
 ### What isn't proved
 
-These are **only tested**: the SQL, which role each route asks for, signing in, that reading accounts
-shows nothing of a token, who can be handed a service, that a sound service isn't refused as a cycle
-or for an unknown member, the period and the requests that `/clashes` looks at, the details in a
-reply's `windows`, the names in its `services`, a safe approved window's slot, the HTTP statuses, that
-valid calls succeed, and that the searches end. So are reading and showing hours, which requests a
-schedule favors, that it moves each no further than it must, that its reply lists every id in order,
-and that a preview's is the same. So is that a rename reaches every row or none, keeps the order of a
-freeze's or a window's names, and lists none twice. Requests that race are tested with lost replies
-and with two real copies.
+These are **only tested** too:
+
+- **Every route:** the SQL, signing in, the HTTP statuses, that valid calls succeed, and the details in
+  a reply's `windows` and `services`. Calls that race are tested with lost replies and with two real
+  copies.
+- **Accounts:** that reading them shows nothing of a token, and who can be handed a service.
+- **Services:** reading and showing hours, that a sound one isn't refused as a cycle or for an unknown
+  member, and that one isn't deleted while a window still needs it.
+- **Reports:** the period and the requests that `/clashes` looks at, and a safe approved window's slot.
+- **Schedules:** which requests are favored, that each moves no further than it must, that the reply
+  lists every id in order, and that a preview's is the same.
+- **Renames:** that one reaches every row or none, keeps the order of a freeze's or a window's names and
+  lists none twice, and that ended, canceled and rejected windows go on showing the old name.
 
 The whole server is compared with a separate minute-by-minute simulation, on generated histories.
 They record, change and delete services as an owner and as an admin, rename them, request, approve,
