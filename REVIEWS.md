@@ -77,3 +77,55 @@ code has none of them.
 - A window's last minute may be in a freeze (`Span.overlaps`).
 - A schedule skips every request that has a `latest_end` (`try_to_schedule`).
 - Ended and withdrawn windows show the new name (`Window.view`).
+
+## 2027-01-08, at d7cbb65
+
+This looked where the review above didn't. I found one more bug, a report that runs out of time. I saw
+no lost data, wrong approval or panic.
+
+I tried these over HTTP, on Postgres:
+- Upgrading a database with data from the builds before hours and before renaming, with the second
+  still running. The data, tokens and an `Idempotency-Key` survived. The first build then wouldn't start.
+- Cutting two copies' database connections at random, while eight callers requested, approved and
+  scheduled 600 windows, with over 2,000 retries. Each was saved once, as its caller was told, and none
+  clashed. A few of the failures were 500 and not 503.
+- 4 to 32 callers at once who recorded, requested, approved, canceled or deleted, on up to 5,000
+  services. No call failed.
+- Paging through 272 odd names, and through over 100 windows and 100 freezes of 5,000 services each.
+  Odd cursors, filters, ids, zones and times of day, and one key from 16 callers at once.
+- `/clashes` and `/schedule` on about 70 estates, with pools that restart, shared switches, or many apps
+  on one pool. Every schedule of 600 requests took under 3 s.
+
+### Bug
+
+**`/clashes` gives no answer for one patch night on a shared pool.**
+- Input, all through the API: 600 hosts, `h0` to `h599`, which restart in 10 minutes. For each N from 0
+  to 29, the protected `appN` restarts in 5, and has one group of all 600, with `at_least` 400 + 3N.
+  Each `hI` has a request from 2040-03-05T00:00Z, for 30 + (I mod 150) minutes. Call `GET /clashes`.
+- Right answer: 200, with the 30 apps at risk and the windows responsible. The owner's trial month had
+  608 requests, and their ticket plans for 700 services. They let the limit on huge reports stay, but
+  README.md's example of that is 1,000 services with 1,000 windows each. This is 30, with at most 201.
+- What it did: 504, "the request took too long", after 30 s. With 20 apps (400 + 5N) it took 17 s, for
+  under 2 MB. With 100 (400 + N), narrowing it didn't help: four of the night's six half hours got 504.
+  `/schedule` placed all 600 there in 0.75 s. After that, approving ten hours from the same start on `h0`
+  to `h99` got 503 after 30 s, in place of a 409 with the next safe slot.
+
+### For the owner to decide
+
+I saw each of these happen. In them, the protected `shop` needs either of `w1` and `w2`.
+
+- **`finish` and `approve` ignore a body.** Finishing two hours on `w1` with an `ends_at` an hour ahead
+  gets 200, and ends it this minute, which can't be undone. Work on `w2` five minutes later is then
+  approved. Approving with other times, or with `"preview": true`, approves the window as it stands.
+  The replies show what was saved. Should a body get 400, as an unknown field does elsewhere?
+- **Work that runs late can't be recorded when it matters most.** NOTES.md says to request another
+  window. If `w2` is booked next, the one on `w1` is refused as a `clash`, and `w2`'s assessment still
+  says `safe`.
+- **One bad request hides the other clashes.** An engineer requests a month on `shop` itself, which
+  can't be approved. `/clashes` then blames that alone, and no longer shows that requests on `w1` and
+  `w2` overlap in that month. Approvals still check each one.
+- **A manager's stale `PUT` lifts a protection.** An owner protects `shop`, and a manager then changes its
+  restart time from an earlier copy. That gets 200, and it's unprotected. `If-Match` is ignored.
+- **Any owner can stop all work on another team's server,** by recording a protected service that needs
+  it. Requests on it are then a `clash` with no slot, until that owner or a manager changes it.
+- **`/healthz` says 200 while the database can't be reached,** though calls that need it get 503.
