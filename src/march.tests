@@ -47,3 +47,5 @@ pub fn assessment(id: Int) -> Reply { admin().get("/windows/{id}/assessment") }
 pub fn slot(from: Str, until: Str) -> Text {
   json.object().text("starts_at", at(from)).text("ends_at", at(until)).finish()
 }
+
+pub fn status_of(id: Int) -> Text { admin().get("/windows/{id}").text_at("status") }

@@ -1,0 +1,48 @@
+import keys
+import server/scenarios { anonymous }
+import ./march { at, request, status_of }
+import ./scene { act, admin, hire, is_refused, record, with_server }
+
+with scenarios
+with Keys, keys.KeyChecks = scene.test_keys()
+
+test "a call that asks for a preview in the wrong way is refused, and changes nothing" {
+  with_server(() => {
+    (mia, eve) = (hire("mia", :manager), hire("eve", :engineer))
+    for name in ["lab", "spare"] { expect record(mia, name).status() == 201 }
+    id = request("lab", "03-05T12:00", "03-05T14:00")
+    for (path, body) in [
+      ("/schedule?preview=true", `{"windows": [1]}`),
+      ("/windows/1/approve?preview=true", ""),
+      ("/windows/1/approve", `{"preview": true}`),
+      ("/windows/1/reject", `{"preview": true}`),
+      ("/windows/1/cancel", "junk"),
+    ] {
+      expect mia.post(path, body).status() == 400 and status_of(id) == "requested"
+    }
+
+    expect anonymous().post("/windows/1/approve?preview=true", "").status() == 401
+    expect eve.post("/windows/1/approve?preview=true", "").status() == 403
+    expect mia.delete("/services/spare?preview=true").status() == 400
+    expect mia.get("/services/spare?preview=true").status() == 200
+    expect mia.post("/windows/1/approve", `{}`).status() == 200
+  })
+}
+
+test "finishing a window at a later time is refused, and its spare stays needed" {
+  with_server(() => {
+    for name in ["w1", "w2"] { expect record(admin(), name).status() == 201 }
+    either = `[{"members":["w1","w2"],"at_least":1}]`
+    expect record(admin(), "shop", 0, either, protected: true).status() == 201
+    expect act(admin(), "approve", request("w1", "03-05T12:00", "03-05T14:00")).status() == 200
+
+    march.wait_until("03-05T12:10")
+    expect admin().post("/windows/1/finish", `{"ends_at": "2040-03-05T13:10:00Z"}`).status() == 400
+    expect admin().get("/windows/1").text_at("ends_at") == at("03-05T14:00")
+
+    refusal = act(admin(), "approve", request("w2", "03-05T12:15", "03-05T12:45"))
+    expect is_refused(refusal, 409, "clash")
+    expect refusal.json_at("next_safe_slot") == march.slot("03-05T14:00", "03-05T14:30")
+    expect act(admin(), "finish", 1).text_at("ends_at") == at("03-05T12:11")
+  })
+}
