@@ -31,6 +31,7 @@
 11. A rename is saved everywhere or nowhere. Even when it races with other calls, no group, freeze,
     request or approved window that hasn't ended is left with the old name.
 12. A rename never changes a window's times, status, requester or `decided_by`.
+13. A call never changes anything while ignoring part of its query or body.
 
 ## Other rules
 - Servers, databases and business services are all *services*. The business services are the

@@ -15,6 +15,7 @@ import ./core/permits { Permits }
 import ./database
 import ./failures
 import ./freezes
+import ./inputs
 import ./minutes
 import ./records { is_recent_part, keeps_rule_eight, keeps_rule_one, keeps_rule_seven }
 import ./renaming
@@ -308,6 +309,11 @@ claim before windows.save_reduced(_, _, window, reduced) inside db.change {
       and (user.role >= Int(Role.manager) or access.account_id(user) == window.requested_by)
       and (reduced.status != :rejected or window.status == :rejected))
 }
+
+// ## What was asked for
+
+// This is rule 13. A route only writes once it has read an `inputs.Only` or an `inputs.Nothing`.
+claim before Db.write inside http.run_route { inputs.check_no_query returned _ }
 
 // ## Starting up
 
