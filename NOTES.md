@@ -93,5 +93,7 @@
 - A changed service is judged as if it had always been that way. So a new need on something that was
   just worked on can be refused until the restarts would be over.
 - A service can't need itself through any layers, so members are recorded before what needs them.
+- A bare `?` isn't a query parameter. `{}` may have spaces in or around it, but a body of just spaces
+  isn't empty. A path whose id or name is malformed may get its 404 before the 400 for a query or a body.
 - A name has 1 to 100 of `a-z 0-9 - _ .`, and doesn't start with a dot. A title has up to 200
   characters, a restart takes up to a week, and a request's body has up to 256 KiB.

@@ -85,6 +85,10 @@ may. Every route but `GET /healthz` needs a bearer token.
 | `GET /freezes` | Any role | Shows freezes, in order of id |
 | `DELETE /freezes/:id` | Manager | Lifts it |
 
+A POST, PUT or DELETE gets 400, and changes nothing, if it has any query parameter, or a field that its
+route doesn't take. A route that takes no body only accepts an empty one, or `{}`. 401, and 403 for too
+low a role, come first. A GET ignores a parameter that it doesn't know.
+
 Another program could save approved windows that clash. While those would take a protected service
 down from now on, nothing is approved, and every verdict but `too_late` becomes `blocked`. `at_risk`
 and `windows` then describe just the approved windows' outages, which a manager has to clear.
@@ -142,6 +146,8 @@ a freeze counts below, that part is only tested.
 These are **proved** for every route, including any that's added later. The claims are in
 src/main.stet, with the list of the only functions that may write.
 
+- Nothing is saved until the call's query and body have passed their checks. What those refuse is only
+  tested.
 - An approval, a schedule, or a new or changed service is only saved if the approved windows then take
   no protected service down from now on. That includes restarts after windows that have ended.
 - A window is only approved or scheduled at a time when it's permitted. A freeze or a service is only

@@ -20,7 +20,8 @@ fn set_up_team(name: Str) -> Customer {
   expect scene.record(owner, shop, protected: true).status() == 201
   expect manager.put("/services/{name}-db/owner", "\{\"owner_id\":{manager_id}}").status() == 204
 
-  _ = request(manager, "{name}-db", "02:00", "03:00")
+  planned = request(manager, "{name}-db", "02:00", "03:00")
+  expect scene.send_batch(manager, [planned], preview: true).status() == 200
   _ = request(engineer, "{name}-db", "02:00", "03:00")
   running = scene.send_request(manager, ["{name}-db"], "2027-03-01T09:00:00Z", scene.at("01:00"))
   expect act(manager, "approve", running.int_at("id")).status() == 200

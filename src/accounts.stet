@@ -9,6 +9,7 @@ import server/owned
 import server/row
 import server/verbs { Verbs }
 import ./access { Account, Admin, Role, User }
+import ./inputs { Nothing, Only }
 
 pub fn add_routes(edit router: http.Router<Text>) {
   router.read("GET /accounts", list)
@@ -32,15 +33,15 @@ type Name = Text where 1 <= it.char_count() <= 100
 data NewAccount is Json { name: Name, role: Role }
 data Added is Json, Row { id: Int }
 
-fn add_account(admin: Admin, edit tx: Tx, new: NewAccount) -> Created<Added> {
+fn add_account(admin: Admin, edit tx: Tx, new: Only<NewAccount>) -> Created<Added> {
   Created(row.required(tx.execute_one<Added>("""
-    insert into {access.accounts(admin)} (name, role) values ({new.name}, {new.role})
+    insert into {access.accounts(admin)} (name, role) values ({new.body.name}, {new.body.role})
     returning *
     """)))
 }
 
 // The account's last token stops working. `must_change` fails with 404 if no row matches.
-fn replace_token(admin: Admin, edit tx: Tx, id: Int) -> http.Response {
+fn replace_token(admin: Admin, edit tx: Tx, id: Int, _: Nothing) -> http.Response {
   if id == access.first_admin_id {
     fail error.conflict("To replace this token, change ADMIN_TOKEN.", code: "token_is_a_setting")
   }

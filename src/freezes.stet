@@ -15,6 +15,7 @@ import ./core/catalog { Catalog }
 import ./core/permits { Ban, Permits }
 import ./core/spans { Span }
 import ./failures
+import ./inputs { Nothing, Only }
 import ./minutes { WholeMinute }
 import ./records { keeps_rule_eight }
 import ./reviews
@@ -94,13 +95,13 @@ data NewFreeze is Json {
   ends_at: WholeMinute,
 }
 
-fn add(manager: Manager, edit tx: Tx, new: NewFreeze) -> Created<Freeze> {
-  NewFreeze { title, starts_at, ends_at, .. } = new
+fn add(manager: Manager, edit tx: Tx, new: Only<NewFreeze>) -> Created<Freeze> {
+  NewFreeze { title, starts_at, ends_at, .. } = new.body
   error.check(starts_at < ends_at, "A freeze has to end after it starts.")
 
   // It gets its real id when it's saved.
   var freeze = Freeze { id: Id<Freezes>(0), title, services: none, starts_at, ends_at }
-  if new.services is some(names) {
+  if new.body.services is some(names) {
     freeze.services = windows.known_services(manager.caller, edit tx, names)
   }
 
@@ -123,6 +124,6 @@ fn insert(manager: Manager, edit tx: Tx, freeze: Freeze) -> Freeze {
 }
 
 // `must_change` fails with 404 if no row matches.
-fn lift(manager: Manager, edit tx: Tx, id: Id<Freezes>) {
+fn lift(manager: Manager, edit tx: Tx, id: Id<Freezes>, _: Nothing) {
   tx.must_change("delete from {access.freezes_to_change(manager)} where id = {id}")
 }

@@ -46,3 +46,50 @@ test "finishing a window at a later time is refused, and its spare stays needed"
     expect act(admin(), "finish", 1).text_at("ends_at") == at("03-05T12:11")
   })
 }
+
+fn everything() -> List<Text> {
+  paths: List<Text> = ["/accounts", "/services", "/windows", "/freezes"]
+  paths.map(path => admin().get(path).body)
+}
+
+test "every route that writes refuses any query, and any body that it wouldn't use" {
+  with_server(() => {
+    work = `{"title":"Patching","services":["lab"],`
+      + `"starts_at":"2027-03-01T09:00:00Z","ends_at":"2027-03-01T10:00:00Z"}`
+    calls: List<(Text, Text, Text)> = [
+      ("POST", "/accounts", `{"name":"olga","role":"owner"}`),
+      ("POST", "/accounts/2/token", `{}`),
+      ("PUT", "/services/lab", `{"protected":false,"restart_minutes":0,"needs":[]}`),
+      ("PUT", "/services/old", `{"protected":false,"restart_minutes":0,"needs":[]}`),
+      ("PUT", "/services/old/owner", `{"owner_id":2}`),
+      ("POST", "/services/old/rename", `{"name":"new"}`),
+      ("DELETE", "/services/new", `{}`),
+      ("POST", "/freezes", work),
+      ("DELETE", "/freezes/1", `{}`),
+      ("POST", "/windows", work),
+      ("POST", "/windows/1/cancel", `{}`),
+      ("POST", "/windows", work),
+      ("POST", "/windows/2/reject", `{}`),
+      ("POST", "/windows", work),
+      ("POST", "/windows/3/approve", ` { } `),
+      ("POST", "/windows/3/finish", `{}`),
+      ("POST", "/windows", work),
+      ("POST", "/schedule", `{"windows":[4]}`),
+    ]
+    for (method, path, body) in calls {
+      before = everything()
+      for query in ["preview=true", "preview=", "preview", "=", "%zz"] {
+        expect admin().call(method, "{path}?{query}", body).status() == 400
+      }
+
+      with_extra = body.replace("}", `,"extra":null}`).replace(`{,`, `{`)
+      for other in [with_extra[..], `{}{}`, "[]", "null", "junk", " "] {
+        expect admin().call(method, path, other).status() == 400
+        expect admin().call(method, path, other, :form).status() == 400
+      }
+
+      expect everything() == before
+      expect admin().call(method, "{path}?", body).status() is 200 | 201 | 204
+    }
+  })
+}

@@ -8,6 +8,7 @@ import ./access { Manager }
 import ./calendar { Calendar }
 import ./core/catalog { Name }
 import ./freezes { Freeze }
+import ./inputs { Only }
 import ./renames { Rename }
 import ./services { Service }
 import ./windows
@@ -25,9 +26,9 @@ fn rename_service(
   manager: Manager,
   request: http.Request,
   name: Str,
-  new: NewName,
+  new: Only<NewName>,
 ) -> http.Response {
-  match db.transaction(tx => try_to_rename(manager, edit tx, name, new.name)) {
+  match db.transaction(tx => try_to_rename(manager, edit tx, name, new.body.name)) {
     :renamed(service) => http.json(200, json.encode(service))
     :refused(calendar) => services.refuse_clash(request, calendar)
   }

@@ -12,6 +12,7 @@ import ./core/permits { Permits }
 import ./core/spans { Span }
 import ./failures
 import ./freezes
+import ./inputs { Nothing }
 import ./minutes { WholeMinute }
 import ./reports { Assessment, Clashes }
 import ./services
@@ -84,7 +85,7 @@ pub const blocked_message: Str =
 type Decision = approved(Window) | refused(Window, Calendar, Permits)
 
 // Approving twice is harmless, so a client can simply retry.
-fn approve(manager: Manager, request: http.Request, id: Id<Windows>) -> http.Response {
+fn approve(manager: Manager, request: http.Request, id: Id<Windows>, _: Nothing) -> http.Response {
   match db.transaction(tx => decide(manager, edit tx, id)) {
     :approved(window) => http.json(200, json.encode(window))
     :refused(window, calendar, permits) => {
@@ -139,7 +140,7 @@ fn save_approval(manager: Manager, edit tx: Tx, calendar: Calendar, window: Wind
 }
 
 // This also takes back an approval, until the window begins.
-fn reject(manager: Manager, edit tx: Tx, id: Id<Windows>) -> Window {
+fn reject(manager: Manager, edit tx: Tx, id: Id<Windows>, _: Nothing) -> Window {
   window = windows.find(manager.caller, edit tx, id)
   window.check_withdrawal(minutes.now())
   rejected = Window { ..window, status: :rejected, decided_by: access.account_id(manager.caller) }

@@ -8,6 +8,7 @@ import ./access { Manager }
 import ./calendar { Calendar }
 import ./failures
 import ./freezes
+import ./inputs { Only }
 import ./plans { Placement }
 import ./records
 import ./reports
@@ -29,8 +30,8 @@ data Schedule is Json { placed: List<Placed> = [], unplaced: List<Int> = [] }
 type Outcome = scheduled(Schedule) | blocked(Calendar)
 
 // An approved window stays where it is, so a client can simply retry.
-fn schedule(manager: Manager, request: http.Request, batch: Batch) -> http.Response {
-  match db.transaction(tx => try_to_schedule(manager, edit tx, batch)) {
+fn schedule(manager: Manager, request: http.Request, batch: Only<Batch>) -> http.Response {
+  match db.transaction(tx => try_to_schedule(manager, edit tx, batch.body)) {
     :scheduled(reply) => http.json(200, json.encode(reply))
     :blocked(calendar) => {
       clashes = request.compute(() => reports.clashes(calendar, calendar.future()))

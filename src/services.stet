@@ -12,6 +12,7 @@ import ./core/catalog { Catalog, Definition, Group, Name }
 import ./core/hours { Hours }
 import ./failures
 import ./freezes
+import ./inputs { Nothing, Only }
 import ./records
 import ./reports
 
@@ -115,14 +116,14 @@ fn record(
   by: SystemOwner,
   request: http.Request,
   name: Str,
-  description: Description,
+  description: Only<Description>,
 ) -> http.Response {
   valid_name = error.check_field(
     "name",
     Name.of(name),
     "must be 1 to 100 of a-z, 0-9, '-', '_' and '.', and not start with '.'",
   )
-  match db.transaction(tx => try_to_record(by, edit tx, valid_name, description)) {
+  match db.transaction(tx => try_to_record(by, edit tx, valid_name, description.body)) {
     :added(service) => http.json(201, json.encode(service))
     :replaced(service) => http.json(200, json.encode(service))
     :refused(calendar) => refuse_clash(request, calendar)
@@ -226,7 +227,8 @@ fn checked_catalog(changed: [Definition]) -> Catalog {
 
 data NewOwner is Json { owner_id: Int }
 
-fn hand_over(manager: Manager, edit tx: Tx, name: Name, new: NewOwner) {
+fn hand_over(manager: Manager, edit tx: Tx, name: Name, sent: Only<NewOwner>) {
+  new = sent.body
   _ = error.found(tx.find<Service>(access.services(manager.caller), name))
   heir = tx.find<Account>(access.directory(manager.caller), new.owner_id)
   if not (heir is some(account) and account.may_own_services()) {
@@ -240,7 +242,7 @@ fn hand_over(manager: Manager, edit tx: Tx, name: Name, new: NewOwner) {
   )
 }
 
-fn delete(by: SystemOwner, edit tx: Tx, name: Name) {
+fn delete(by: SystemOwner, edit tx: Tx, name: Name, _: Nothing) {
   services = load_all(by.caller, edit tx)
   service = services.first_where(each => each.name == name) else fail error.not_found()
   rows = access.services_to_change(by, service.owner_id, lifts_protection: service.protected)

@@ -14,6 +14,7 @@ import ./access { User, Windows }
 import ./core/catalog { Name }
 import ./core/spans { Span }
 import ./failures
+import ./inputs { Nothing, Only }
 import ./minutes { WholeMinute }
 
 pub fn add_routes(edit router: http.Router<Text>) {
@@ -147,7 +148,8 @@ data NewWindow is Json {
   latest_end: WholeMinute?,
 }
 
-fn request(user: User, edit tx: Tx, new: NewWindow) -> Created<Window> {
+fn request(user: User, edit tx: Tx, sent: Only<NewWindow>) -> Created<Window> {
+  new = sent.body
   error.check(new.starts_at < new.ends_at, "A window has to end after it starts.")
   if new.latest_end is some(latest) {
     error.check(new.ends_at <= latest, "A window's latest_end can't be before its ends_at.")
@@ -179,7 +181,7 @@ pub fn known_services(user: User, edit tx: Tx, names: Targets) -> List<Text> {
   services
 }
 
-fn cancel(user: User, edit tx: Tx, id: Id<Windows>) -> Window {
+fn cancel(user: User, edit tx: Tx, id: Id<Windows>, _: Nothing) -> Window {
   window = find(user, edit tx, id)
   rows = access.windows_to_end(user, window.requested_by)
   window.check_withdrawal(minutes.now())
@@ -189,7 +191,7 @@ fn cancel(user: User, edit tx: Tx, id: Id<Windows>) -> Window {
 }
 
 // Ends a window early, at the end of this minute. Its services still get their time to restart.
-fn finish(user: User, edit tx: Tx, id: Id<Windows>) -> Window {
+fn finish(user: User, edit tx: Tx, id: Id<Windows>, _: Nothing) -> Window {
   window = find(user, edit tx, id)
   rows = access.windows_to_end(user, window.requested_by)
   finished = Window { ..window, ends_at: minutes.timestamp(window.early_end(minutes.now())) }
