@@ -6,6 +6,7 @@ import server/test_db
 import ./access { Role }
 import ./database
 import ./main as server
+import ./march
 import ./scene {
   act, admin, hire, is_refused, record_shop, request, today, two_web_servers, with_server,
 }
@@ -138,6 +139,36 @@ test "a service is deleted once nothing needs it and no work on it is planned" {
     expect olga.delete("/services/web-1").status() == 204
     expect olga.get("/services/web-1").status() == 404
     expect olga.get("/windows/{id}/assessment").status() == 200
+  })
+}
+
+test "a request that's too late keeps its service until its latest_end" {
+  with_server(() => {
+    expect scene.record(admin(), "old").status() == 201
+    _ = march.request("old", "03-05T12:00", "03-05T13:00", "03-09T00:00")
+    for time in ["03-06T00:00", "03-08T23:59"] {
+      march.wait_until(time)
+      expect is_refused(admin().delete("/services/old"), 409, "has_window")
+    }
+
+    march.wait_until("03-09T00:00")
+    expect admin().delete("/services/old").status() == 204
+  })
+}
+
+test "a latest_end doesn't keep a service once its window is withdrawn, or approved and over" {
+  with_server(() => {
+    expect scene.record(admin(), "old").status() == 201
+    _ = march.request("old", "03-05T12:00", "03-05T13:00")
+    for action in ["cancel", "reject", "approve"] {
+      id = march.request("old", "03-05T12:00", "03-05T13:00", "03-09T00:00")
+      expect act(admin(), action, id).status() == 200
+    }
+
+    march.wait_until("03-05T12:59")
+    expect is_refused(admin().delete("/services/old"), 409, "has_window")
+    march.wait_until("03-06T00:00")
+    expect admin().delete("/services/old").status() == 204
   })
 }
 
