@@ -32,6 +32,7 @@
     request or approved window that hasn't ended is left with the old name.
 12. A rename never changes a window's times, status, requester or `decided_by`.
 13. A call never changes anything while ignoring part of its query or body.
+14. A service is never deleted while a request for it could still be scheduled.
 
 ## Other rules
 - Servers, databases and business services are all *services*. The business services are the

@@ -204,6 +204,32 @@ test "a history of hours, freezes and scheduling agrees with the simulation" (
   })
 }
 
+test "a service is never deleted while a request for it could still be scheduled" (seed: u64) {
+  set_time_limit(120s)
+  with_server(() => {
+    var office = Office(), rng = random.new(seed)
+    names = List.filled_by(3, number => model.name(number))
+    for name in names { office.record(system(name), by: :owner) }
+    for at in 0..5 {
+      services = List.filled_by(1 + rng.below(2), _ => model.name(rng.below(3)))
+      slack = if rng.below(4) == 0 { none } else { some(rng.below(8)) }
+      office.request(services, delay: rng.below(4), length: 1 + rng.below(3), slack: slack)
+      if rng.below(4) == 0 { office.approve(at) }
+      if rng.below(4) == 0 { office.withdraw(at, "cancel") }
+    }
+
+    for _ in 0..14 {
+      for name in names {
+        office.delete(name, if rng.below(2) == 0 { :owner } else { :admin })
+      }
+
+      office.pass(1)
+    }
+
+    expect office.services.is_empty()
+  })
+}
+
 fn some_free_name(office: Office, edit rng: random.Rng) -> Name? {
   names = List.filled_by(name_count, number => model.name(number))
   free = names.filter(name => not office.services.any(service => service.name == name))

@@ -352,6 +352,17 @@ pub fn Office.delete(edit self, name: Name, by: Caller = :admin) {
     expect reply.status() == 204
     @services = rest
     @owned.retain(other => other != name)
+    @check_none_can_be_scheduled(name)
+  }
+}
+
+// This is rule 14. It asks the scheduler, so it doesn't share a mistake in the rule for deleting.
+fn Office.check_none_can_be_scheduled(self, name: Name) {
+  for window in @windows {
+    if window.status == "requested" and window.work.services.has(name) {
+      reply = scene.send_batch(admin(), [window.work.id], preview: true)
+      expect is_refused(reply, 409, "blocked") or reply.json_at("placed") == "[]"
+    }
   }
 }
 
