@@ -58,8 +58,9 @@
   `latest_end`, or to run late, request another. Neither an offered slot nor a preview is reserved, and
   a slot takes no account of other requests.
 - A window that's moved keeps its `latest_end`, and no record of the time that was first asked for.
-- Once a request's own time is over, it doesn't keep its services from being deleted, whatever its
-  `latest_end`. It can still be scheduled.
+- A request keeps its services until its `latest_end`, even once it's too long to fit before then.
+- A request whose service an older build deleted can still be scheduled. It's for whatever has that
+  name by then.
 - An approved window's slot is its own time, even if it has begun and a freeze now covers it.
 - `PUT /services/:name` replaces the whole description, so leaving out `hours` removes them.
 - A period whose `until` is its `from` lasts 24 hours. A zone's name is case-sensitive.

@@ -70,7 +70,7 @@ may. Every route but `GET /healthz` needs a bearer token.
 | `PUT /services/:name` | Any owner adds one. Its owner or a manager changes it | Records `protected`, `restart_minutes`, `needs` and optionally `hours`. Every group has to be met, and one with no `at_least` needs all its members |
 | `PUT /services/:name/owner` | Manager | Hands it to `owner_id`, who has to be an owner, a manager or an admin. Any other id gets 422 `not_an_owner` |
 | `POST /services/:name/rename` | Manager | Gives it a new `name`, and replies with the service. Another service's name gets 409 `name_taken` |
-| `DELETE /services/:name` | Its owner, or a manager | Deletes it, unless another service or an open window needs it |
+| `DELETE /services/:name` | Its owner, or a manager | Deletes it, unless another service needs it (409 `needed`), or a window does (409 `has_window`). An approved window does until it ends, and a request until its `latest_end`, or else its end |
 | `GET /services`, `GET /services/:name` | Any role | Shows services |
 | `POST /windows` | Any role | Requests a window, from `title`, `services`, `starts_at`, `ends_at` and optionally `latest_end` |
 | `GET /windows`, `GET /windows/:id` | Any role | Shows windows. Filter by `status`, `service`, `from` and `until` |

@@ -258,6 +258,7 @@ fn leave_a_name_behind(edit office: Office, edit rng: random.Rng) {
 
   office.pass(2)
   office.delete(name)
+  office.force_deletion(name)
   office.schedule([at], preview: false)
 }
 

@@ -333,18 +333,32 @@ pub fn Office.record(edit self, service: Definition, by: Caller = :admin) {
   }
 }
 
+fn Booking.is_open(self, now: Int) -> Bool {
+  match @status {
+    "requested" => now < (@latest_end else @work.end)
+    "approved" => now < @work.end
+    else => false
+  }
+}
+
+// An older build deleted a service that a late request still named.
+pub fn Office.force_deletion(edit self, name: Name) {
+  scene.force_deletion(name)
+  @services.retain(other => other.name != name)
+  @owned.retain(other => other != name)
+}
+
 pub fn Office.delete(edit self, name: Name, by: Caller = :admin) {
   reply = @client(by).delete("/services/{name}")
   rest = @services.filter(other => other.name != name)
   sooner = model.back_sooner(@services, rest, @approved(), @now)
-  open = @windows.filter(window => window.status == "requested" or window.status == "approved")
   if not @has_service(name) {
     expect reply.status() == 404
   } else if @is_forbidden(by, name, stays_protected: false) {
     expect reply.status() == 403
   } else if @services.any(other => needs(other, name)) {
     expect is_refused(reply, 409, "needed")
-  } else if open.any(window => window.work.end > @now and window.work.services.has(name)) {
+  } else if @windows.any(window => window.is_open(@now) and window.work.services.has(name)) {
     expect is_refused(reply, 409, "has_window")
   } else if by == :owner and not sooner.is_empty() {
     check_still_down(reply, sooner)

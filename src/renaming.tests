@@ -192,7 +192,7 @@ test "a rename can't turn a deleted service's approved work into an outage, or w
     expect record(mia, "store").status() == 201
     id = request("store", "03-05T12:00", "03-05T13:00", "03-09T00:00")
     wait_until("03-07T12:00")
-    expect mia.delete("/services/store").status() == 204
+    scene.force_deletion("store")
     expect scene.send_batch(mia, [id]).int_at("placed.size") == 1
 
     before = everything()

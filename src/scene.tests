@@ -105,3 +105,10 @@ pub fn force_approval(id: Int) {
     )
   }
 }
+
+// Another program, or an older build, deletes the service with no check.
+pub fn force_deletion(name: Str) {
+  with db.Pool = db.new_pool(), db.Db = test_db.of_scene() {
+    _ = db.execute(db.unchecked("delete from service where name = {name}"))
+  }
+}

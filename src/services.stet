@@ -253,9 +253,11 @@ fn delete(by: SystemOwner, edit tx: Tx, name: Name, _: Nothing) {
     fail failures.about_services(failure, dependents.map(other => other.name))
   }
 
+  // A request can be scheduled until its `latest_end`, even once its own time is over.
   open_window = tx.one<Int>("""
     select id from {access.windows(by.caller)}
-    where status in ('requested', 'approved') and ends_at > {Clock.now()} and {name} = any(services)
+    where status in ('requested', 'approved') and {name} = any(services)
+      and {Clock.now()} < case status when 'requested' then coalesce(latest_end, ends_at) else ends_at end
     order by id limit 1
     """)
   if open_window is some(id) {
