@@ -75,9 +75,17 @@ def add_services(services):
         for name, each in services.items()))
 
 
-def add_windows(status, windows):
-    copy_into("maintenance_window (title, services, starts_at, ends_at, status, requested_by)", (
-        ("Patching", "{%s}" % name, at(start), at(end), status, 1) for name, start, end in windows))
+def add_windows(status, windows, latest_end=None):
+    latest = r"\N" if latest_end is None else at(latest_end)
+    copy_into("maintenance_window (title, services, starts_at, ends_at, latest_end, status, requested_by)", (
+        ("Patching", "{%s}" % name, at(start), at(end), latest, status, 1) for name, start, end in windows))
+
+
+@contextlib.contextmanager
+def within(seconds):
+    began = time.monotonic()
+    yield
+    assert time.monotonic() - began < seconds, f"it took over {seconds} s"
 
 
 def timed(label, *request):

@@ -1,0 +1,39 @@
+#!/usr/bin/env python3
+"""Reports arrive within 10 s when 600 hosts are patched, and each app on them can spare a different number."""
+from harness import add_services, add_windows, approve, at, expect, psql, server, service, timed, within
+
+HOSTS = [f"h{number}" for number in range(600)]
+ONE_NIGHT = [(host, 0, 30 + number % 150) for number, host in enumerate(HOSTS)]
+
+
+def add_pool(needed):
+    psql("truncate service, maintenance_window restart identity")
+    add_services({host: service(10) for host in HOSTS})
+    add_services({f"app{n}": service(5, [{"members": HOSTS, "at_least": count}], True) for n, count in enumerate(needed)})
+
+
+def all_at_once():
+    add_pool([400 + 3 * n for n in range(30)])
+    add_windows("requested", ONE_NIGHT)
+    with within(10):
+        report = timed("30 apps, with every host at once", 200, "GET", "/clashes")
+    minutes = {risk["service"]: risk["outage_minutes"] for risk in report["at_risk"]}
+    assert len(minutes) == 30 and minutes["app0"] == 144 and minutes["app29"] == 166
+    for risk in report["at_risk"]:
+        one_too_many = 201 - 3 * int(risk["service"][3:])
+        assert all(len(outage["responsible_windows"]) == one_too_many for outage in risk["outages"])
+
+
+def on_top_of_a_schedule():
+    add_pool([400 + n for n in range(100)])
+    add_windows("requested", ONE_NIGHT, latest_end=27 * 24 * 60)
+    assert len(expect(200, "POST", "/schedule", {"windows": list(range(1, 601))})["placed"]) == 600
+    with within(10):
+        refusal = approve("100 apps, with 100 hosts on top of a schedule", 409, HOSTS[:100], 0, 600)
+    assert refusal["code"] == "clash"
+    assert refusal["next_safe_slot"] == {"starts_at": at(12 * 60 + 58), "ends_at": at(22 * 60 + 58)}
+
+
+with server():
+    all_at_once()
+    on_top_of_a_schedule()
