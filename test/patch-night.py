@@ -1,5 +1,7 @@
 #!/usr/bin/env python3
 """Reports arrive within 10 s when 600 hosts are patched, and each app on them can spare a different number."""
+import random
+
 from harness import add_services, add_windows, approve, at, expect, psql, server, service, timed, within
 
 HOSTS = [f"h{number}" for number in range(600)]
@@ -34,6 +36,30 @@ def on_top_of_a_schedule():
     assert refusal["next_safe_slot"] == {"starts_at": at(12 * 60 + 58), "ends_at": at(22 * 60 + 58)}
 
 
+def drawn_night(seed):
+    """Apps run on some or all of the hosts. Requests may be staggered, repeated, or for several hosts."""
+    draw = random.Random(seed)
+    psql("truncate service, maintenance_window restart identity")
+    apps, pool_size = draw.choice([30, 100]), draw.choice([450, 600])
+    estate = {host: service(draw.choice([5, 10, 20])) for host in HOSTS}
+    for app in range(apps):
+        group = {"members": draw.sample(HOSTS, pool_size), "at_least": pool_size - draw.randint(50, 150)}
+        estate[f"pool{app}"] = service(draw.randrange(3), [group])
+        estate[f"app{app}"] = service(draw.randrange(10), [{"members": [f"pool{app}"]}], True)
+    add_services(estate)
+
+    spread, width, copies = [1, 60, 240][seed % 3], draw.choice([1, 1, 4]), draw.randint(1, 2)
+    batches = [",".join(HOSTS[first:first + width]) for first in range(0, 600, width)] * copies
+    starts = [draw.randrange(spread) for _ in batches]
+    add_windows("requested", ((batch, start, start + draw.randint(60, 180)) for batch, start in zip(batches, starts)))
+    with within(10):
+        report = timed(f"the night of seed {seed}, with {apps} apps", 200, "GET", "/clashes")
+    assert len(report["at_risk"]) == apps
+
+
 with server():
+    for seed in range(12):
+        drawn_night(seed)
+
     all_at_once()
     on_top_of_a_schedule()
