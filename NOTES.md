@@ -85,8 +85,8 @@
 - Approving a window that's already approved changes nothing and succeeds, even while it's `blocked`.
 - A call that began up to a few seconds before its token was replaced may still go through.
 - A manager may approve their own request.
-- If several combinations would each cause the same minutes of outage, one of them is named. So
-  assess again after withdrawing a window.
+- If several combinations would each cause the same minutes of outage, one of them is named, usually
+  the one that lasts longest. So assess again after withdrawing a window.
 - An owner may protect their service. Only a manager lifts that, or deletes a protected service.
 - A service that an engineer already holds stays theirs until it's handed on, and only a manager can
   change it.

@@ -349,7 +349,8 @@ test "services that share a large combination of windows each get a responsible 
     hosts = List.filled_by(11, number => model.name(number))
     for host in hosts { office.record(system(host)) }
 
-    // The first two go down with ten hosts, and the last with nine, so it mustn't blame all ten.
+    // The others go down with ten hosts, and the last with nine, so it mustn't blame all ten.
+    for number in 0..each(0, 20) { office.record(business("w{number}", 2, [any_of(2, hosts)])) }
     office.record(business("x", 0, [any_of(2, hosts)]))
     office.record(business("y", 3, [any_of(2, hosts)]))
     office.record(business("z", 1, [any_of(3, hosts)]))

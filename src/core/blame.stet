@@ -4,6 +4,7 @@ import ./downtime { downtimes, includes_its_support, with_support }
 import ./laws { same_work_same_outage }
 import ./rules { Job, is_down }
 import ./spans { Span, depth }
+import ./worst_case { could_take_down }
 
 // The culprits are among the jobs, take the service down together, and wouldn't if any one of them
 // were left out.
@@ -27,8 +28,48 @@ pub fn support_of(catalog: Catalog, service: Size) -> List<Bool> {
   with_support(catalog, wanted)
 }
 
-// If several combinations would each be enough, this returns one of them.
+// A quick trial supposes that the jobs all run at once. So it can wrongly say that they cause an
+// outage, but never wrongly that they don't.
+pub type Trials = quick | exact
+
+// If several combinations would each be enough, this returns one of them, and how it was found.
 pub fn responsible_jobs(
+  catalog: Catalog,
+  jobs: [Job],
+  scope: [Bool],
+  service: Size,
+  minute: Int,
+) -> (List<Job>, Trials) {
+  proved require includes_its_support(catalog, scope) and service < scope.size and scope[service]
+  proved require is_down(catalog, jobs, service, minute)
+  claim is_responsible(result.0, catalog, jobs, service, minute)
+
+  since = minute - catalog.recovery[service]
+  nearby = jobs.filter(job => {
+    job.span.start <= minute and since < job.span.end and job.services.any(target => scope[target])
+  })
+
+  // Those that last longest are kept, so that a long outage needs few combinations.
+  suspects = nearby.sorted_by(job => restarted_by(catalog, job))
+  proof same_work_same_outage(catalog, suspects, jobs, scope, since, minute, service, minute)
+
+  guess = without_bystanders(:quick, catalog, suspects, scope, service, minute)
+  if downtime_at(catalog, guess, scope, service, minute) is not none { return (guess, :quick) }
+  (without_bystanders(:exact, catalog, suspects, scope, service, minute), :exact)
+}
+
+fn restarted_by(catalog: Catalog, job: Job) -> Int {
+  var slowest = 0
+  for target in job.services {
+    slowest = max(slowest, catalog.services[target].restart_minutes)
+  }
+
+  job.span.end + slowest
+}
+
+// Leaves out each job that the trials say the outage doesn't need, starting from the first.
+fn without_bystanders(
+  trials: Trials,
   catalog: Catalog,
   jobs: [Job],
   scope: [Bool],
@@ -37,36 +78,34 @@ pub fn responsible_jobs(
 ) -> List<Job> {
   proved require includes_its_support(catalog, scope) and service < scope.size and scope[service]
   proved require is_down(catalog, jobs, service, minute)
-  claim is_responsible(result, catalog, jobs, service, minute)
-
-  since = minute - catalog.recovery[service]
-  var suspects = jobs.filter(job => {
-    job.span.start <= minute and since < job.span.end and job.services.any(target => scope[target])
-  })
-
-  proof same_work_same_outage(catalog, suspects, jobs, scope, since, minute, service, minute)
+  claim every job in result { jobs.has(job) }
+  claim trials == :quick or is_down(catalog, result, service, minute)
+  claim every at in 0..result.size { not is_down(catalog, result.without(at), service, minute) }
 
   // There may be thousands of bystanders, so try leaving out a whole batch of suspects at a time.
-  var needed = 0, batch = suspects.size / 2
+  var suspects = copy jobs, needed = 0, batch = jobs.size / 2
   while needed < suspects.size {
-    // The suspects still cause the outage.
-    invariant is_down(catalog, suspects, service, minute)
+    invariant trials == :quick or is_down(catalog, suspects, service, minute)
 
-    // Each of the first `needed` has a part in it.
+    // Each of the first `needed` has a part in the outage.
     invariant every at in 0..needed { not is_down(catalog, suspects.without(at), service, minute) }
 
     batch = batch.clamp(1, suspects.size - needed)
-    others = suspects[..needed] + suspects[needed + batch..]
-    if downtime_at(catalog, others, scope, service, minute) is none {
+    (kept, untried) = (suspects[..needed], suspects[needed + batch..])
+    is_still_down = could_take_down(catalog, kept, untried, scope, service)
+      and (trials == :quick
+        or downtime_at(catalog, kept + untried, scope, service, minute) is not none)
+    if not is_still_down {
       if batch == 1 { needed += 1 } else { batch /= 2 }
     } else {
+      others = kept + untried
       prove every at in 0..needed { not is_down(catalog, others.without(at), service, minute) } by {
         same_work_same_outage(
           catalog,
           suspects.without(at),
           others.without(at),
           scope,
-          since,
+          minute - catalog.recovery[service],
           minute,
           service,
           minute,

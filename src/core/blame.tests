@@ -5,7 +5,8 @@ fn blamed(plan: [Work], minute: Int) -> List<Int> {
   catalog = Catalog.of(samples.shop())
   shop = catalog.position("shop") else panic("no shop")
   jobs = plan.map(each => each.job(catalog))
-  responsible_jobs(catalog, jobs, support_of(catalog, shop), shop, minute).map(job => job.id)
+  (culprits, _) = responsible_jobs(catalog, jobs, support_of(catalog, shop), shop, minute)
+  culprits.map(job => job.id).sorted()
 }
 
 test "a job that has ended is blamed while the layers above it restart" {
@@ -21,4 +22,14 @@ test "a job that makes no difference isn't blamed" {
 test "a job can be responsible by itself" {
   both = Work { id: 2, services: ["web-1", "web-2"], start: 0, end: 1 }
   expect blamed([work(1, "web-1", 0, 60), both], 0) == [2]
+}
+
+test "of several combinations, the one that lasts longest is blamed" {
+  plan = [work(1, "web-1", 0, 60), work(2, "web-2", 0, 50), work(3, "web-3", 0, 10)]
+  expect blamed(plan, 0) == [1, 2]
+}
+
+test "a job whose service is back isn't blamed, though it would be enough if they all ran at once" {
+  plan = [work(1, "switch", 0, 60), work(2, "web-2", 0, 67), work(3, "web-1", 74, 90)]
+  expect blamed(plan, 74) == [1, 3]
 }

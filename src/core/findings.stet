@@ -1,6 +1,6 @@
 // Remembers the large combinations of jobs that have been blamed. It takes a trial for each job to
 // show that none is a bystander, and a thousand services on one cluster can share those trials.
-import ./blame { is_responsible, responsible_jobs }
+import ./blame { Trials, is_responsible, responsible_jobs }
 import ./catalog { Catalog }
 import ./downtime { downtimes, includes_its_support, protected_scope, with_support }
 import ./rules { Job, is_down }
@@ -50,55 +50,101 @@ pub fn Findings.blame(
     }
   }
 
-  culprits = Frozen.of(responsible_jobs(catalog, jobs, scope, service, minute))
-  if culprits.size >= worth_remembering { @remember(catalog, jobs, culprits) }
+  (found, trials) = responsible_jobs(catalog, jobs, scope, service, minute)
+  culprits = Frozen.of(found)
+  if culprits.size >= worth_remembering {
+    @remember(catalog, jobs, culprits, minute, worth_sharing(trials))
+  }
+
   culprits
 }
 
 // A smaller combination is quicker to find again than to try on every service.
 const worth_remembering = 10
 
-fn Findings.remember(edit self, catalog: Catalog, jobs: [Job], culprits: Culprits) {
+// Sharing takes exact trials, so it only pays among this many services.
+table worth_sharing(found_by: Trials) -> Int {
+  :quick => 20
+  :exact => 2
+}
+
+fn Findings.remember(
+  edit self,
+  catalog: Catalog,
+  jobs: [Job],
+  culprits: Culprits,
+  minute: Int,
+  fewest_sharers: Int,
+) {
   proved require @are_sound(catalog, jobs) and every job in culprits { jobs.has(job) }
   claim @are_sound(catalog, jobs)
 
   down = downtimes(catalog, culprits, protected_scope(catalog))
   is_hit =
     List.filled_by(down.size, at => catalog.services[at].protected and not down[at].is_empty())
-  if is_hit.count(hit => hit) < 2 { return }  // There's nobody to share the trials with.
-
-  by_fewer = downtimes_without_one(catalog, culprits, with_support(catalog, is_hit))
+  (sharers, by_fewer) =
+    downtimes_without_one(catalog, culprits, is_hit, minute, fewest_sharers) else return
   for service, caused in down {
-    if is_hit[service] {
+    if sharers[service] {
       @by_service[service].push(Finding { culprits, caused, caused_by_fewer: by_fewer[service] })
     }
   }
 }
 
-// Returns the minutes in which each service is down even if some one of the jobs is left out.
-fn downtimes_without_one(catalog: Catalog, jobs: [Job], scope: [Bool]) -> List<List<Span>> {
-  proved require includes_its_support(catalog, scope)
-  claim result.size == scope.size
-  claim every service, spans in result {
-    if scope[service] { covers_trials(spans, catalog, jobs, service, jobs.size) }
+// Returns the services that share the trials, and the minutes in which each is down even if some
+// one of the jobs is left out. One that's then down at this minute needs a smaller combination of
+// its own, so it drops out. It's none as soon as too few are left.
+fn downtimes_without_one(
+  catalog: Catalog,
+  jobs: [Job],
+  wanted: [Bool],
+  minute: Int,
+  fewest_sharers: Int,
+) -> (List<Bool>, List<List<Span>>)? {
+  require wanted.size == catalog.services.size
+  claim if result is some((sharers, all)) {
+    sharers.size == wanted.size and all.size == wanted.size and every service, spans in all {
+      if sharers[service] {
+        wanted[service] and covers_trials(spans, catalog, jobs, service, jobs.size)
+      }
+    }
   }
 
-  var all = List.filled(scope.size, List<Span>())
+  var sharers = copy wanted, all = List.filled(wanted.size, List<Span>())
   for at in 0..jobs.size {
-    // Each service has its downtime from all of the trials so far.
-    invariant all.size == scope.size and every service, spans in all {
-      if scope[service] { covers_trials(spans, catalog, jobs, service, at) }
-    }
+    // Each sharer has its downtime from all of the trials so far.
+    invariant sharers.size == wanted.size
+      and all.size == wanted.size
+      and every service, spans in all {
+        if sharers[service] {
+          wanted[service] and covers_trials(spans, catalog, jobs, service, at)
+        }
+      }
 
-    down = downtimes(catalog, jobs[..at] + jobs[at + 1..], scope)
-    for service, spans in down {
-      if spans.is_empty() { continue }
-      all[service].extend(spans)
-      all[service] = covered_by_at_least(1, all[service])
+    if sharers.count(shares => shares) < fewest_sharers { return none }
+    down = downtimes(catalog, jobs[..at] + jobs[at + 1..], with_support(catalog, sharers))
+    add_to_each(edit all, down)
+    sharers =
+      List.filled_by(down.size, service => sharers[service] and not includes(down[service], minute))
+  }
+
+  (sharers, all)
+}
+
+fn add_to_each(edit all: List<List<Span>>, more: [List<Span>]) {
+  require more.size == all.size
+  claim all.size == more.size and every service, spans in all {
+    every minute: Int {
+      (depth(spans, minute) > 0)
+        == (depth((old all)[service], minute) + depth(more[service], minute) > 0)
     }
   }
 
-  all
+  for service, spans in more {
+    if spans.is_empty() { continue }
+    all[service].extend(spans)
+    all[service] = covered_by_at_least(1, all[service])
+  }
 }
 
 // The spans have every minute in which the service is down without one of the first `count` jobs.

@@ -9,7 +9,7 @@ test "overlapping clashes are counted once, and each stretch has its own culprit
 
   expect risk.minutes == 60
   expect risk.outages.map(outage => (outage.span.start, outage.span.end)) == [(10, 50), (50, 70)]
-  expect risk.outages.map(outage => outage.culprits.map(job => job.id)) == [[1, 2], [1, 3]]
+  expect risk.outages.map(outage => outage.culprits.map(job => job.id).sorted()) == [[1, 2], [1, 3]]
 }
 
 test "the outages in a period agree with the simulation" (estate: Estate) {

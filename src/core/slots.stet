@@ -167,7 +167,7 @@ fn next_chance(catalog: Catalog, approved: [Job], job: Job, clash: Clash) -> Int
 
   Clash { service, minute, nearby } = clash
   support = support_of(catalog, service)
-  culprits = responsible_jobs(catalog, nearby, support, service, minute)
+  (culprits, _) = responsible_jobs(catalog, nearby, support, service, minute)
   others = culprits.filter(other => other != job)
   proof laws.more_work_keeps_outages(catalog, others + [job], culprits)
   recovery = next_recovery(catalog, others, support, job.span.start)
