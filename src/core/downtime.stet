@@ -193,12 +193,6 @@ fn with_restarts(stops: [Span], restart_minutes: Size) -> List<Span> {
   covered_by_at_least(1, extended)
 }
 
-pub fn keeps_protected_up(catalog: Catalog, jobs: [Job], from: Int) -> Bool {
-  claim result == is_safe(catalog, jobs, from)
-
-  first_outage(catalog, downtimes(catalog, jobs, protected_scope(catalog)), from) is none
-}
-
 // Returns the first minute from `from` on in which a protected service is down, and that service.
 pub fn first_outage(catalog: Catalog, down: [List<Span>], from: Int) -> (Size, Int)? {
   require down.size == catalog.services.size

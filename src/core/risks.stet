@@ -1,10 +1,11 @@
 // Lists the protected services that some jobs would take down: when, for how long, and why.
 import ./blame { downtime_at, is_responsible, support_of }
 import ./catalog { Catalog }
-import ./downtime { downtimes, is_downtime, protected_scope }
+import ./downtime
 import ./findings { Culprits, Findings }
 import ./laws
 import ./rules { Job, is_down, is_safe }
+import ./slices { is_downtime_in, protected_downtimes }
 import ./spans { Span, depth, first_minute }
 
 // The culprits keep a service down for the whole span.
@@ -88,7 +89,7 @@ pub fn risks_in(catalog: Catalog, jobs: [Job], period: Span) -> List<Risk> {
     result.is_empty() == is_safe(catalog, jobs, period.start)
   }
 
-  down = downtimes(catalog, jobs, protected_scope(catalog))
+  down = protected_downtimes(catalog, jobs, period.start, period.end)
   var risks = List<Risk>(), known = Findings(catalog)
   for service, spans in down {
     invariant known.are_sound(catalog, jobs)
@@ -113,7 +114,8 @@ fn explain(
   period: Span,
   edit known: Findings,
 ) -> Risk {
-  proved require is_downtime(down, catalog, jobs, service) and known.are_sound(catalog, jobs)
+  proved require is_downtime_in(down, catalog, jobs, service, period.start, period.end)
+  proved require known.are_sound(catalog, jobs)
   claim known.are_sound(catalog, jobs)
   claim result.service == service and is_accurate(result, catalog, jobs, period)
 

@@ -1,10 +1,11 @@
 // Finds the first time at which a job can be done safely.
 import ./blame { responsible_jobs, support_of }
 import ./catalog { Catalog }
-import ./downtime { downtimes, first_outage, includes_its_support, protected_scope }
+import ./downtime { downtimes, includes_its_support, protected_scope }
 import ./laws { delay_keeps_outage, nothing_recovers, same_work_same_outage }
 import ./limits { Limits }
 import ./rules { Job, is_delayed, is_down, is_safe }
+import ./slices { find_outage }
 import ./spans { Span, depth, is_shifted }
 import ./surveys { Survey }
 
@@ -143,11 +144,7 @@ fn first_clash(catalog: Catalog, approved: [Job], scope: [Bool], job: Job) -> Cl
   var nearby = approved.filter(other => other.span.start <= last and first < other.span.end)
   nearby.push(job)
 
-  (service, minute) = first_outage(
-    catalog,
-    downtimes(catalog, nearby, scope),
-    job.span.start,
-  ) else {
+  (service, minute) = find_outage(catalog, nearby, scope, job.span.start) else {
     proof if has_all_protected(catalog, scope) {
       nearby_jobs_decide(catalog, approved, nearby, scope, job)
     }

@@ -1,0 +1,33 @@
+import ./model { Estate, work }
+import ./samples
+import ./spans { includes }
+
+test "outages agree with the simulation, however thin the slices are" (estate: Estate) {
+  catalog = Catalog.of(estate.definitions())
+  jobs = estate.plan().map(each => each.job(catalog))
+  history = model.run(estate.definitions(), estate.plan())
+  for most_spans in [0, 7, 14, 1000] {
+    down = protected_downtimes(catalog, jobs, 3, 35, most_spans)
+    for at, service in catalog.services {
+      for minute in 3..=35 {
+        expect includes(down[at], minute)
+          == (service.protected and history[minute].has(service.name))
+      }
+    }
+
+    for from in [0, 10, 30] {
+      outage = find_outage(catalog, jobs, protected_scope(catalog), from, most_spans)
+      expect (outage is none) == model.is_harmless(estate.definitions(), estate.plan(), from)
+    }
+  }
+}
+
+test "a slice has only so many different starts, unless more than that may still be restarting" {
+  catalog = Catalog.of(samples.shop())
+  for (gap, starts) in [(100, 2), (3, 5)] {
+    jobs = List.filled_by(40, id => work(id, "web-1", 0, 1).moved_to(gap * (id / 2)).job(catalog))
+    slices = Slices.of(jobs, protected_scope(catalog), 0, 5000, most_spans: 12)
+    expect slices.last_from(catalog, 10 * gap) == (11 + starts) * gap - 1
+    expect slices.last_from(catalog, 17 * gap) == 5000
+  }
+}
