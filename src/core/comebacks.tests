@@ -27,6 +27,8 @@ type From = Int where 0 <= it <= 50
 test "every service's comeback agrees with the simulation" (estate: Estate, from: From) {
   catalog = Catalog.of(estate.definitions())
   history = model.run(estate.definitions(), estate.plan())
-  expect comebacks(catalog, estate.plan().map(each => each.job(catalog)), from)
-    == catalog.services.map(service => model.back_at(history, service.name, from))
+  for most_spans in [0, 7, spans_per_slice] {
+    expect comebacks(catalog, estate.plan().map(each => each.job(catalog)), from, most_spans)
+      == catalog.services.map(service => model.back_at(history, service.name, from))
+  }
 }

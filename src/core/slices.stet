@@ -10,7 +10,7 @@ import ./spans { Span, depth }
 // This only decides how much memory and time are used. No proof depends on it.
 
 // They take 16 bytes each.
-const spans_per_slice = 1_000_000
+pub const spans_per_slice = 1_000_000
 
 // A stretch of downtime always begins when some job does. So a service has at most one for each
 // different start.

@@ -9,6 +9,7 @@ import ./downtime {
 }
 import ./laws
 import ./rules { Job, is_delayed, is_down, is_safe, working }
+import ./slices { Slices }
 import ./spans { Span, covered_by_at_least, depth, first_gap }
 
 pub type Survey {
@@ -145,7 +146,9 @@ pub fn Survey.learn(
   if @horizons.get(length) is some(horizon) and start + length <= horizon { return }
 
   // Looking further as the search goes on keeps the cost in step with the distance to the slot.
-  period = Span { start, end: start + 4 * (start - job.span.start + length) }
+  furthest = start + 4 * (start - job.span.start + length) - 1
+  last = Slices.of(approved, @scope, minute, furthest).last_from(catalog, minute)
+  period = Span { start: minute, end: last + 1 }
   found = @clashing_starts(catalog, approved, job, length, period)
   @ruled_out = covered_by_at_least(1, @ruled_out + found)
   @horizons[length] = period.end
