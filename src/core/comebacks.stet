@@ -23,7 +23,8 @@ pub spec fn is_back_at(catalog: Catalog, jobs: [Job], service: Size, from: Int, 
 
 // Returns the minute at which each service is back.
 //
-// Each round only looks at the services that aren't back yet, in one more slice of time.
+// Each round only looks at the services that aren't back yet, in one more slice of time. Most are
+// back soon, so the slices start small.
 pub fn comebacks(
   catalog: Catalog,
   jobs: [Job],
@@ -34,7 +35,7 @@ pub fn comebacks(
   claim every service, back in result { is_back_at(catalog, jobs, service, from, back) }
 
   var earliest = List.filled(catalog.services.size, from), horizon = from - 1
-  slices = Slices.of(jobs, earliest.map(_ => true), from, Int.max_value(), most_spans)
+  slices = Slices.of(catalog, jobs, earliest.map(_ => true), from, Int.max_value(), most_spans)
   while earliest.filter(back => back > horizon).min() is some(next) {
     // A comeback is certain once its slice has been looked at.
     invariant earliest.size == catalog.services.size and every service, back in earliest {
@@ -43,7 +44,7 @@ pub fn comebacks(
     }
 
     scope = with_support(catalog, earliest.map(back => back > horizon))
-    horizon = slices.last_from(catalog, next)
+    horizon = min(next + (next - from), slices.last_from(catalog, next))
     down = downtimes_in(catalog, jobs, scope, next, horizon)
     earliest = List.filled_by(scope.size, at => first_gap(down[at], earliest[at]))
   }

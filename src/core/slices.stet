@@ -12,33 +12,67 @@ import ./spans { Span, depth }
 // They take 16 bytes each.
 pub const spans_per_slice = 1_000_000
 
-// A stretch of downtime always begins when some job does. So a service has at most one for each
-// different start.
-pub type Slices { starts: List<Int>, starts_per_slice: Int, last: Int }
+// `spans_before` bounds the stretches of downtime that begin before each of the jobs' `starts`.
+pub type Slices { starts: List<Int> = [], spans_before: List<Int> = [], most_spans: Int, last: Int }
 
 // They're for the minutes from `first` to `last`.
 pub fn Slices.of(
+  catalog: Catalog,
   jobs: [Job],
   scope: [Bool],
   first: Int,
   last: Int,
   most_spans: Int = spans_per_slice,
 ) -> Slices {
-  var starts = jobs.map(job => job.span.start)
-  starts.retain(start => first < start <= last)
-  starts.sort()
-  starts.dedup()
-  Slices { starts, starts_per_slice: most_spans / (1 + scope.count(is_in => is_in)), last }
+  if jobs.size * scope.size <= most_spans { return Slices { most_spans, last } }
+
+  // A stretch only begins at the start of a job that reaches its service.
+  reach = reach_of(catalog, scope)
+  var by_start = Map<Int, Int>()
+  for job in jobs {
+    if first < job.span.start <= last {
+      by_start.get_or_insert(job.span.start, 0) += job.services.sum(target => reach[target])
+    }
+  }
+
+  var slices = Slices { most_spans, last }, total = 0
+  for entry in by_start.entry_list().sorted_by(each => each.key) {
+    slices.starts.push(entry.key)
+    slices.spans_before.push(total)
+    total += min(entry.value, scope.size)
+  }
+
+  slices
+}
+
+// Returns a bound on how many services in the scope each one can take down, counting itself.
+fn reach_of(catalog: Catalog, scope: [Bool]) -> List<Int> {
+  var reach = List.filled(scope.size, 0)
+  for at, service in reverse catalog.services {
+    if not scope[at] { continue }
+    reach[at] = min(reach[at] + 1, scope.size)
+    for need in service.needs {
+      for member in need.members { reach[member] += reach[at] }
+    }
+  }
+
+  reach
 }
 
 // Returns the last minute of the slice that begins at `first`.
 pub fn Slices.last_from(self, catalog: Catalog, first: Int) -> Int {
-  begun = @starts.partition_point(start => start <= first)
+  so_far = @spans_by(first) else return @last
 
-  // Recent jobs are gone over again for their restarts, so a slice takes at least as many new ones.
-  recent = begun - @starts.partition_point(start => start <= first - catalog.longest_recovery)
-  next = @starts.get(begun + max(@starts_per_slice, recent)) else return @last
-  next - 1
+  // Recent jobs are gone over again for their restarts, so a slice takes at least as much that's
+  // new.
+  recent = so_far - (@spans_by(first - catalog.longest_recovery) else so_far)
+  full_at = @spans_before.partition_point(spans => spans <= so_far + max(@most_spans, recent))
+  if @starts.get(full_at) is some(next) { next - 1 } else { @last }
+}
+
+// It's none if no job starts after this minute.
+fn Slices.spans_by(self, minute: Int) -> Int? {
+  @spans_before.get(@starts.partition_point(start => start <= minute))
 }
 
 fn can_affect(catalog: Catalog, job: Job, first: Int, last: Int) -> Bool {
@@ -121,7 +155,7 @@ pub fn protected_downtimes(
   }
 
   scope = protected_scope(catalog)
-  slices = Slices.of(jobs, scope, first, last, most_spans)
+  slices = Slices.of(catalog, jobs, scope, first, last, most_spans)
   var all = List.filled(scope.size, List<Span>()), done = first - 1
   while done < last {
     invariant all.size == scope.size and every service, spans in all {
@@ -174,7 +208,7 @@ pub fn find_outage(
 
   claim if result is none { has_no_outage(catalog, jobs, scope, from, Int.max_value()) }
 
-  slices = Slices.of(jobs, scope, from, Int.max_value(), most_spans)
+  slices = Slices.of(catalog, jobs, scope, from, Int.max_value(), most_spans)
   var done = from - 1
   while done < Int.max_value() {
     invariant has_no_outage(catalog, jobs, scope, from, done)

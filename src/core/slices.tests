@@ -22,12 +22,11 @@ test "outages agree with the simulation, however thin the slices are" (estate: E
   }
 }
 
-test "a slice has only so many different starts, unless more than that may still be restarting" {
+test "a slice has fewer jobs if they reach more services, and more if they may still be restarting" {
   catalog = Catalog.of(samples.shop())
-  for (gap, starts) in [(100, 2), (3, 5)] {
-    jobs = List.filled_by(40, id => work(id, "web-1", 0, 1).moved_to(gap * (id / 2)).job(catalog))
-    slices = Slices.of(jobs, protected_scope(catalog), 0, 5000, most_spans: 12)
-    expect slices.last_from(catalog, 10 * gap) == (11 + starts) * gap - 1
-    expect slices.last_from(catalog, 17 * gap) == 5000
-  }
+  (service, gap, starts) = each(("web-1", 100, 4), ("switch", 100, 3), ("switch", 3, 6))
+  jobs = List.filled_by(20, id => work(id, service, gap * id, gap * id + 1).job(catalog))
+  slices = Slices.of(catalog, jobs.reversed(), protected_scope(catalog), 0, 5000, most_spans: 6)
+  expect slices.last_from(catalog, 10 * gap) == (11 + starts) * gap - 1
+  expect slices.last_from(catalog, each(17, 19) * gap) == 5000
 }

@@ -147,7 +147,7 @@ pub fn Survey.learn(
 
   // Looking further as the search goes on keeps the cost in step with the distance to the slot.
   furthest = start + 4 * (start - job.span.start + length) - 1
-  last = Slices.of(approved, @scope, minute, furthest).last_from(catalog, minute)
+  last = Slices.of(catalog, approved, @scope, minute, furthest).last_from(catalog, minute)
   period = Span { start: minute, end: last + 1 }
   found = @clashing_starts(catalog, approved, job, length, period)
   @ruled_out = covered_by_at_least(1, @ruled_out + found)
