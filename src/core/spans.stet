@@ -33,6 +33,8 @@ pub fn covered_by_at_least(count: Int, spans: [Span]) -> List<Span> {
   // Each such minute appears exactly once, and no other does.
   claim every minute: Int { depth(result, minute) == Int(depth(spans, minute) >= count) }
 
+  if count == 1 and are_apart(spans) { return copy spans }
+
   starts = spans.map(span => span.start).sorted()
   ends = spans.map(span => span.end).sorted()
 
@@ -66,6 +68,21 @@ pub fn covered_by_at_least(count: Int, spans: [Span]) -> List<Span> {
   }
 
   covered
+}
+
+// They're in order, with a gap after each, as a service's downtime is.
+fn are_apart(spans: [Span]) -> Bool {
+  claim every minute: Int { not result or depth(spans, minute) <= 1 }
+
+  var end = Int.min_value()
+  for at, span in spans {
+    invariant every minute: Int { depth(spans[..at], minute) <= Int(minute < end) }
+
+    if span.start <= end { return false }
+    end = span.end
+  }
+
+  true
 }
 
 fn append(edit spans: List<Span>, next: Span) {
