@@ -28,8 +28,8 @@ def call(method, path, body=None, token=TOKEN, port=PORT):
     return reply.status, json.loads(text) if text.startswith(b"{") else text
 
 
-def expect(status, method, path, body=None, token=TOKEN):
-    actual, reply = call(method, path, body, token)
+def expect(status, method, path, body=None, token=TOKEN, port=PORT):
+    actual, reply = call(method, path, body, token, port)
     assert actual == status, (method, path, actual, str(reply)[:500])
     return reply
 
