@@ -1,12 +1,14 @@
 #!/usr/bin/env python3
 """A large schedule succeeds while both copies take other calls, and so do those."""
 import itertools
+import random
 import time
 from concurrent.futures import ThreadPoolExecutor
 
 from harness import PORT, add_services, add_windows, at, expect, psql, server, service, timed, window
 
 BATCH = list(range(1, 1001))
+KINDS = ["approve", "reject", "cancel", "schedule", "freeze", "service"]
 
 
 def start_again():
@@ -45,5 +47,46 @@ def one_approval_a_second():
         each.result()
 
 
+def other_work(kind, name, draw):
+    """None of it can change a schedule's plan."""
+    def send(status, method, path, body=None):
+        return expect(status, method, path, body, port=PORT + draw.randrange(2))
+
+    if kind == "freeze":
+        freeze = send(201, "POST", "/freezes", window(["lab"], 100, 200))
+        send(204, "DELETE", f"/freezes/{freeze['id']}")
+    elif kind == "service":
+        send(201, "PUT", f"/services/{name}", service())
+        send(200, "POST", f"/services/{name}/rename", {"name": f"{name}-b"})
+        send(204, "DELETE", f"/services/{name}-b")
+    else:
+        window_id = send(201, "POST", "/windows", window(["lab"], 0, 60))["id"]
+        if kind == "schedule":
+            assert send(200, "POST", "/schedule", {"windows": [window_id]})["placed"]
+        else:
+            send(200, "POST", f"/windows/{window_id}/{kind}")
+
+
+def drawn_rivals(seed):
+    """Others write in every way, while two schedules are sent in a row."""
+    start_again()
+    rivals, longest_rest = [(1, 0), (4, 0.5), (8, 0)][seed % 3]
+    with ThreadPoolExecutor(1 + rivals) as pool:
+        label = f"a schedule beside the calls of seed {seed}"
+        schedules = pool.submit(lambda: [schedule(label, ids) for ids in (BATCH[:800], BATCH[800:])])
+
+        def rival(number):
+            draw = random.Random(f"{seed}-{number}")
+            while not schedules.done():
+                other_work(draw.choice(KINDS), f"printer-{number}", draw)
+                time.sleep(draw.uniform(0, longest_rest))
+
+        list(pool.map(rival, range(rivals)))
+        schedules.result()
+
+
 with server(PORT), server(PORT + 1):
+    for seed in range(3):
+        drawn_rivals(seed)
+
     one_approval_a_second()
