@@ -157,3 +157,10 @@ pub Freezes is row_ids.Table {
 
 pub fn freezes(_: User) -> sql.Rows<Freezes> { Freezes.rows().read_only() }
 pub fn freezes_to_change(_: Manager) -> sql.Writable<Freezes, sql.Everyone> { Freezes.rows() }
+
+// ## Turns
+
+pub type TurnMarker {}
+TurnMarker is tables.Shared { name = "turn_marker" }
+
+pub fn turn_marker(_: User) -> sql.Writable<TurnMarker, sql.Everyone> { TurnMarker.rows() }

@@ -72,5 +72,26 @@ pub Migrations is db.Schema {
       "add_window_former_names",
       "alter table maintenance_window add column former_names text[]",
     ),
+
+    // An older build's transactions are serializable, and don't take turns. Each turn rewrites this
+    // row, so before one of those writes, it starts again if a turn has come since it began.
+    db.step(
+      "create_turn_marker",
+      """
+        create table turn_marker (is_taken boolean primary key);
+        insert into turn_marker values (true);
+        create function check_turn_marker() returns trigger language plpgsql
+          as 'begin perform from turn_marker for share; return null; end';
+        create trigger between_turns before insert or update or delete on service
+          when (current_setting('transaction_isolation') = 'serializable')
+          execute function check_turn_marker();
+        create trigger between_turns before insert or update or delete on maintenance_window
+          when (current_setting('transaction_isolation') = 'serializable')
+          execute function check_turn_marker();
+        create trigger between_turns before insert or update or delete on change_freeze
+          when (current_setting('transaction_isolation') = 'serializable')
+          execute function check_turn_marker()
+        """,
+    ),
   ]
 }

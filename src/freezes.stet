@@ -19,6 +19,7 @@ import ./inputs { Nothing, Only }
 import ./minutes { WholeMinute }
 import ./records { keeps_rule_eight }
 import ./reviews
+import ./turns
 import ./windows { Targets, Title, Window }
 
 pub fn add_routes(edit router: http.Router<Text>) {
@@ -98,6 +99,7 @@ data NewFreeze is Json {
 fn add(manager: Manager, edit tx: Tx, new: Only<NewFreeze>) -> Created<Freeze> {
   NewFreeze { title, starts_at, ends_at, .. } = new.body
   error.check(starts_at < ends_at, "A freeze has to end after it starts.")
+  turns.wait(manager.caller, edit tx)
 
   // It gets its real id when it's saved.
   var freeze = Freeze { id: Id<Freezes>(0), title, services: none, starts_at, ends_at }
@@ -125,5 +127,6 @@ fn insert(manager: Manager, edit tx: Tx, freeze: Freeze) -> Freeze {
 
 // `must_change` fails with 404 if no row matches.
 fn lift(manager: Manager, edit tx: Tx, id: Id<Freezes>, _: Nothing) {
+  turns.wait(manager.caller, edit tx)
   tx.must_change("delete from {access.freezes_to_change(manager)} where id = {id}")
 }

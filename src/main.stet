@@ -22,6 +22,7 @@ import ./renaming
 import ./reviews
 import ./scheduling
 import ./services
+import ./turns
 import ./windows { Window }
 
 // ## What's saved
@@ -40,10 +41,25 @@ claim never uses Db.write except [
   services.hand_over,
   services.remove,
   services.save,
+  turns.wait,
   windows.request,
   windows.save_reduced,
   db.Database.migrate,
 ]
+
+// A route only writes during its turn, unless that's to an account, which takes one statement.
+claim before Db.write inside db.transaction, db.serializable, db.change {
+  turns.lock returned _ or access.accounts called
+}
+
+// It waits for that before it reads anything. A transaction that's run again waits again.
+claim before turns.lock(_) inside db.transaction, db.serializable, db.change {
+  turns.lock called
+    or not (access.services called
+      or access.windows called
+      or access.freezes called
+      or minutes.now called)
+}
 
 // An approval keeps rule 1, whatever else the table holds beside the rows that were loaded.
 claim before reviews.save_approval(_, _, _, window) inside db.transaction {
@@ -83,7 +99,7 @@ claim before reviews.save_approval(_, _, _, _) inside db.transaction {
 }
 
 // A schedule keeps rule 1, with all of its windows together.
-claim before scheduling.save_plan(_, _, placements) inside db.transaction {
+claim before scheduling.save_plan(_, _, placements) inside db.transaction, db.serializable {
   last services.load_all returned recorded
     and last minutes.now returned now
     and last windows.load_approved(_, _, since) returned loaded
@@ -96,7 +112,7 @@ claim before scheduling.save_plan(_, _, placements) inside db.transaction {
 }
 
 // Each is permitted.
-claim before scheduling.save_plan(_, _, placements) inside db.transaction {
+claim before scheduling.save_plan(_, _, placements) inside db.transaction, db.serializable {
   last services.load_all returned recorded
     and last freezes.load returned frozen
     and last Permits.of returned permits
@@ -108,7 +124,7 @@ claim before scheduling.save_plan(_, _, placements) inside db.transaction {
 }
 
 // None is too late, and the freezes that weren't loaded are already over.
-claim before scheduling.save_plan(_, _, placements) inside db.transaction {
+claim before scheduling.save_plan(_, _, placements) inside db.transaction, db.serializable {
   last minutes.now returned now
     and last freezes.load(_, _, since) returned _
     and minutes.of(since) <= now
@@ -116,18 +132,18 @@ claim before scheduling.save_plan(_, _, placements) inside db.transaction {
 }
 
 // Each is a stored request, and keeps rule 9.
-claim before scheduling.save_plan(_, _, placements) inside db.transaction {
+claim before scheduling.save_plan(_, _, placements) inside db.transaction, db.serializable {
   last windows.find_all returned listed and every each in placements {
     listed.has(each.request) and records.is_placement(each.window, each.request)
   }
 }
 
 // No earlier write has made the plan stale.
-claim before scheduling.save_plan(_, _, _) inside db.transaction {
+claim before scheduling.save_plan(_, _, _) inside db.transaction, db.serializable {
   after scheduling.save_plan(_, _, _) returned _ { windows.load_approved called }
 }
 
-claim before scheduling.save_plan(_, _, _) inside db.transaction {
+claim before scheduling.save_plan(_, _, _) inside db.transaction, db.serializable {
   not reviews.save_approval called and not services.save called and not renaming.save called
 }
 
@@ -349,9 +365,8 @@ fn main() {
   // Check the settings first, since a migration can't be undone.
   http_config.validate(host)
 
-  // Transactions behave as if they ran one at a time, across all copies of the server. So what a
-  // handler has checked is still true when it commits.
-  var opened = db.open_from_settings(db.all_serializable())
+  // At this level, a change that has waited for its turn sees all that was saved meanwhile.
+  var opened = db.open_from_settings(db.all_read_committed())
   opened.migrate<database.Migrations>()
 
   // Up to four cores serve requests. They share what's created above, and the database's

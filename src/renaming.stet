@@ -11,6 +11,7 @@ import ./freezes { Freeze }
 import ./inputs { Only }
 import ./renames { Rename }
 import ./services { Service }
+import ./turns
 import ./windows
 
 pub fn add_routes(edit router: http.Router<Text>) {
@@ -34,7 +35,7 @@ fn rename_service(
   }
 }
 
-// The transaction is serializable, so no call that races with it can save the old name.
+// Other changes wait for its turn to end, so none that races with it can save the old name.
 fn try_to_rename(manager: Manager, edit tx: Tx, name: Str, new_name: Name) -> Outcome {
   claim if succeeds and result is :refused(calendar) { not calendar.is_safe() and not save called }
   claim if new_name == name { save never called }
@@ -48,6 +49,7 @@ fn try_to_rename(manager: Manager, edit tx: Tx, name: Str, new_name: Name) -> Ou
           and rename.to == new_name))
   }
 
+  turns.wait(manager.caller, edit tx)
   recorded = services.load_all(manager.caller, edit tx)
   service = recorded.first_where(each => each.name == name) else fail error.not_found()
   if new_name == name { return :renamed(service) }

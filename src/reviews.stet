@@ -16,6 +16,7 @@ import ./inputs { Nothing }
 import ./minutes { WholeMinute }
 import ./reports { Assessment, Clashes }
 import ./services
+import ./turns
 import ./windows { Window }
 
 pub fn add_routes(edit router: http.Router<Text>) {
@@ -101,7 +102,7 @@ fn approve(manager: Manager, request: http.Request, id: Id<Windows>, _: Nothing)
   }
 }
 
-// The transaction is serializable, so the calendar that it checks is still current at the commit.
+// Other changes wait for its turn to end, so the calendar that it checks is current at the commit.
 fn decide(manager: Manager, edit tx: Tx, id: Id<Windows>) -> Decision {
   // A request is only refused if it's too late, blocked, a clash or not permitted.
   claim if succeeds and result is :refused(window, calendar, permits) {
@@ -115,6 +116,7 @@ fn decide(manager: Manager, edit tx: Tx, id: Id<Windows>) -> Decision {
       and (last save_approval returned window or last windows.find(_, _, id) returned window)
   }
 
+  turns.wait(manager.caller, edit tx)
   window = windows.find(manager.caller, edit tx, id)
   match window.status {
     :requested => {}
@@ -141,6 +143,7 @@ fn save_approval(manager: Manager, edit tx: Tx, calendar: Calendar, window: Wind
 
 // This also takes back an approval, until the window begins.
 fn reject(manager: Manager, edit tx: Tx, id: Id<Windows>, _: Nothing) -> Window {
+  turns.wait(manager.caller, edit tx)
   window = windows.find(manager.caller, edit tx, id)
   window.check_withdrawal(minutes.now())
   rejected = Window { ..window, status: :rejected, decided_by: access.account_id(manager.caller) }

@@ -13,6 +13,7 @@ import ./plans { Placement }
 import ./records
 import ./reports
 import ./reviews
+import ./turns
 import ./windows { Window }
 
 pub fn add_routes(edit router: http.Router<Text>) { router.write("POST /schedule", schedule) }
@@ -31,7 +32,14 @@ type Outcome = scheduled(Schedule) | blocked(Calendar)
 
 // An approved window stays where it is, so a client can simply retry.
 fn schedule(manager: Manager, request: http.Request, batch: Only<Batch>) -> http.Response {
-  match db.transaction(tx => try_to_schedule(manager, edit tx, batch.body)) {
+  // A preview takes no turn, so it has to see the rows as they were at one moment.
+  outcome = if batch.body.preview {
+    db.serializable(tx => try_to_schedule(manager, edit tx, batch.body))
+  } else {
+    db.transaction(tx => try_to_schedule(manager, edit tx, batch.body))
+  }
+
+  match outcome {
     :scheduled(reply) => http.json(200, json.encode(reply))
     :blocked(calendar) => {
       clashes = request.compute(() => reports.clashes(calendar, calendar.future()))
@@ -40,9 +48,9 @@ fn schedule(manager: Manager, request: http.Request, batch: Only<Batch>) -> http
   }
 }
 
-// The transaction is serializable, so what it plans around is still current at the commit.
+// Other changes wait for its turn to end, so what it plans around is still current at the commit.
 fn try_to_schedule(manager: Manager, edit tx: Tx, batch: Batch) -> Outcome {
-  claim if batch.preview { save_plan never called }
+  claim if batch.preview { save_plan never called and turns.wait never called }
 
   // Nobody is told to go ahead with a window unless it's saved as approved, at that time.
   claim if succeeds and result is :scheduled(reply) and not batch.preview {
@@ -51,6 +59,7 @@ fn try_to_schedule(manager: Manager, edit tx: Tx, batch: Batch) -> Outcome {
       and every shown in reply.placed { is_approved(shown, listed, placements) }
   }
 
+  if not batch.preview { turns.wait(manager.caller, edit tx) }
   listed = windows.find_all(manager.caller, edit tx, batch.windows)
   if listed.first_where(window => window.status is :rejected | :canceled) is some(withdrawn) {
     fail withdrawn.closed()

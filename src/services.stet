@@ -15,6 +15,7 @@ import ./freezes
 import ./inputs { Nothing, Only }
 import ./records
 import ./reports
+import ./turns
 
 pub fn add_routes(edit router: http.Router<Text>) {
   router.read("GET /services", list)
@@ -149,6 +150,7 @@ fn try_to_record(by: SystemOwner, edit tx: Tx, name: Name, description: Descript
   }
 
   Description { protected, restart_minutes, needs, hours } = description
+  turns.wait(by.caller, edit tx)
   services = load_all(by.caller, edit tx)
   existing = services.first_where(service => service.name == name)
   rows = if existing is some(before) {
@@ -229,6 +231,7 @@ data NewOwner is Json { owner_id: Int }
 
 fn hand_over(manager: Manager, edit tx: Tx, name: Name, sent: Only<NewOwner>) {
   new = sent.body
+  turns.wait(manager.caller, edit tx)
   _ = error.found(tx.find<Service>(access.services(manager.caller), name))
   heir = tx.find<Account>(access.directory(manager.caller), new.owner_id)
   if not (heir is some(account) and account.may_own_services()) {
@@ -243,6 +246,7 @@ fn hand_over(manager: Manager, edit tx: Tx, name: Name, sent: Only<NewOwner>) {
 }
 
 fn delete(by: SystemOwner, edit tx: Tx, name: Name, _: Nothing) {
+  turns.wait(by.caller, edit tx)
   services = load_all(by.caller, edit tx)
   service = services.first_where(each => each.name == name) else fail error.not_found()
   rows = access.services_to_change(by, service.owner_id, lifts_protection: service.protected)

@@ -16,6 +16,7 @@ import ./core/spans { Span }
 import ./failures
 import ./inputs { Nothing, Only }
 import ./minutes { WholeMinute }
+import ./turns
 
 pub fn add_routes(edit router: http.Router<Text>) {
   router.read("GET /windows", list)
@@ -155,6 +156,7 @@ fn request(user: User, edit tx: Tx, sent: Only<NewWindow>) -> Created<Window> {
     error.check(new.ends_at <= latest, "A window's latest_end can't be before its ends_at.")
   }
 
+  turns.wait(user, edit tx)
   if minutes.of(new.starts_at) < minutes.now() {
     fail error.new(422, "A window can't start in the past.", code: "in_the_past")
   }
@@ -182,6 +184,7 @@ pub fn known_services(user: User, edit tx: Tx, names: Targets) -> List<Text> {
 }
 
 fn cancel(user: User, edit tx: Tx, id: Id<Windows>, _: Nothing) -> Window {
+  turns.wait(user, edit tx)
   window = find(user, edit tx, id)
   rows = access.windows_to_end(user, window.requested_by)
   window.check_withdrawal(minutes.now())
@@ -192,6 +195,7 @@ fn cancel(user: User, edit tx: Tx, id: Id<Windows>, _: Nothing) -> Window {
 
 // Ends a window early, at the end of this minute. Its services still get their time to restart.
 fn finish(user: User, edit tx: Tx, id: Id<Windows>, _: Nothing) -> Window {
+  turns.wait(user, edit tx)
   window = find(user, edit tx, id)
   rows = access.windows_to_end(user, window.requested_by)
   finished = Window { ..window, ends_at: minutes.timestamp(window.early_end(minutes.now())) }

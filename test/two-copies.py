@@ -1,6 +1,8 @@
 #!/usr/bin/env python3
 """Two copies of the server race to approve more windows than a cluster can spare, to
 schedule work while it's frozen or its hours change, and to use a name while it's being changed."""
+import os
+import subprocess
 from concurrent.futures import ThreadPoolExecutor
 
 from harness import PORT, at, call, expect, server, service, window
@@ -74,3 +76,16 @@ with server(PORT), server(PORT + 1):
         assert sorted(status for status, _ in race(*rivals)) == [200, 409]
         rivals = (("POST", f"/services/new-{number + 2}/rename", {"name": f"{side}-{number}"}) for side in "ab")
         assert sorted(status for status, _ in race(*rivals)) == [200, 404]
+
+    # An older build takes no turn, so it mustn't save anything on what it read before this one's.
+    for table in "service", "maintenance_window", "change_freeze":
+        for is_overtaken in False, True:
+            command = ["psql", "-qAt", "-v", "VERBOSITY=sqlstate", os.environ["DATABASE_URL"]]
+            pipes = {name: subprocess.PIPE for name in ("stdin", "stdout", "stderr")}
+            with subprocess.Popen(command, text=True, **pipes) as older:
+                print("begin isolation level serializable; select 1;", file=older.stdin, flush=True)
+                assert older.stdout.readline() == "1\n"
+                if is_overtaken:
+                    expect(200, "PUT", "/services/node-0", service(5))
+                _, errors = older.communicate(f"delete from {table}; rollback;", timeout=60)
+            assert errors.split()[-1:] == ["40001"] * is_overtaken, errors
