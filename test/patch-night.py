@@ -37,13 +37,15 @@ def on_top_of_a_schedule():
 
 
 def drawn_night(seed):
-    """Apps run on some or all of the hosts. Requests may be staggered, repeated, or for several hosts."""
+    """Apps run on the hosts, or on a VM on each. Requests may be staggered, repeated, or for several hosts."""
     draw = random.Random(seed)
     psql("truncate service, maintenance_window restart identity")
     apps, pool_size = draw.choice([30, 100]), draw.choice([450, 600])
     estate = {host: service(draw.choice([5, 10, 20])) for host in HOSTS}
+    estate |= {f"vm-{host}": service(draw.randrange(120), [{"members": [host]}]) for host in HOSTS}
+    servers = [f"vm-{host}" for host in HOSTS] if seed >= 12 else HOSTS
     for app in range(apps):
-        group = {"members": draw.sample(HOSTS, pool_size), "at_least": pool_size - draw.randint(50, 150)}
+        group = {"members": draw.sample(servers, pool_size), "at_least": pool_size - draw.randint(50, 150)}
         estate[f"pool{app}"] = service(draw.randrange(3), [group])
         estate[f"app{app}"] = service(draw.randrange(10), [{"members": [f"pool{app}"]}], True)
     add_services(estate)
@@ -58,7 +60,7 @@ def drawn_night(seed):
 
 
 with server():
-    for seed in range(12):
+    for seed in range(18):
         drawn_night(seed)
 
     all_at_once()

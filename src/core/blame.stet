@@ -4,7 +4,7 @@ import ./downtime { downtimes, includes_its_support, with_support }
 import ./laws { same_work_same_outage }
 import ./rules { Job, is_down }
 import ./spans { Span, depth }
-import ./worst_case { could_take_down }
+import ./worst_case { bounds_restarts, could_take_down, restarts_above }
 
 // The culprits are among the jobs, take the service down together, and wouldn't if any one of them
 // were left out.
@@ -28,7 +28,7 @@ pub fn support_of(catalog: Catalog, service: Size) -> List<Bool> {
   with_support(catalog, wanted)
 }
 
-// A quick trial supposes that the jobs all run at once. So it can wrongly say that they cause an
+// A quick trial supposes that all recent jobs ran at once. So it can wrongly say that they cause an
 // outage, but never wrongly that they don't.
 pub type Trials = quick | exact
 
@@ -50,21 +50,19 @@ pub fn responsible_jobs(
   })
 
   // Those that last longest are kept, so that a long outage needs few combinations.
-  suspects = nearby.sorted_by(job => restarted_by(catalog, job))
+  restarts = restarts_above(catalog, scope)
+  suspects = nearby.sorted_by(job => felt_until(job, restarts))
   proof same_work_same_outage(catalog, suspects, jobs, scope, since, minute, service, minute)
 
-  guess = without_bystanders(:quick, catalog, suspects, scope, service, minute)
+  guess = without_bystanders(:quick, catalog, suspects, scope, restarts, service, minute)
   if downtime_at(catalog, guess, scope, service, minute) is not none { return (guess, :quick) }
-  (without_bystanders(:exact, catalog, suspects, scope, service, minute), :exact)
+  (without_bystanders(:exact, catalog, suspects, scope, restarts, service, minute), :exact)
 }
 
-fn restarted_by(catalog: Catalog, job: Job) -> Int {
-  var slowest = 0
-  for target in job.services {
-    slowest = max(slowest, catalog.services[target].restart_minutes)
-  }
-
-  job.span.end + slowest
+fn felt_until(job: Job, restarts: [Int]) -> Int {
+  var longest = 0
+  for target in job.services { longest = max(longest, restarts[target]) }
+  job.span.end + longest
 }
 
 // Leaves out each job that the trials say the outage doesn't need, starting from the first.
@@ -73,9 +71,11 @@ fn without_bystanders(
   catalog: Catalog,
   jobs: [Job],
   scope: [Bool],
+  restarts: [Int],
   service: Size,
   minute: Int,
 ) -> List<Job> {
+  proved require bounds_restarts(restarts, catalog, scope)
   proved require includes_its_support(catalog, scope) and service < scope.size and scope[service]
   proved require is_down(catalog, jobs, service, minute)
   claim every job in result { jobs.has(job) }
@@ -92,7 +92,7 @@ fn without_bystanders(
 
     batch = batch.clamp(1, suspects.size - needed)
     (kept, untried) = (suspects[..needed], suspects[needed + batch..])
-    is_still_down = could_take_down(catalog, kept, untried, scope, service)
+    is_still_down = could_take_down(catalog, kept, untried, scope, restarts, service, minute)
       and (trials == :quick
         or downtime_at(catalog, kept + untried, scope, service, minute) is not none)
     if not is_still_down {

@@ -1,8 +1,9 @@
+import ./catalog { Definition }
 import ./model { Work, work }
-import ./samples
+import ./samples { all_of, any_of, business, system }
 
-fn blamed(plan: [Work], minute: Int) -> List<Int> {
-  catalog = Catalog.of(samples.shop())
+fn blamed(plan: [Work], minute: Int, estate: List<Definition> = samples.shop()) -> List<Int> {
+  catalog = Catalog.of(estate)
   shop = catalog.position("shop") else panic("no shop")
   jobs = plan.map(each => each.job(catalog))
   (culprits, _) = responsible_jobs(catalog, jobs, support_of(catalog, shop), shop, minute)
@@ -29,7 +30,13 @@ test "of several combinations, the one that lasts longest is blamed" {
   expect blamed(plan, 0) == [1, 2]
 }
 
-test "a job whose service is back isn't blamed, though it would be enough if they all ran at once" {
-  plan = [work(1, "switch", 0, 60), work(2, "web-2", 0, 67), work(3, "web-1", 74, 90)]
-  expect blamed(plan, 74) == [1, 3]
+test "a job that would be enough if they all ran at once isn't blamed when it's over" {
+  estate = [
+    system("a"),
+    system("b"),
+    system("c"),
+    system("slow", 60, [any_of(1, ["a", "c"])]),
+    business("shop", 0, [all_of(["a", "b", "slow"])]),
+  ]
+  expect blamed([work(1, "a", 0, 10), work(2, "b", 20, 30)], 20, estate) == [2]
 }

@@ -83,7 +83,7 @@ fn Findings.remember(
   is_hit =
     List.filled_by(down.size, at => catalog.services[at].protected and not down[at].is_empty())
   (sharers, by_fewer) =
-    downtimes_without_one(catalog, culprits, is_hit, minute, fewest_sharers) else return
+    downtimes_without_one(catalog, culprits, is_hit, down, minute, fewest_sharers) else return
   for service, caused in down {
     if sharers[service] {
       @by_service[service].push(Finding { culprits, caused, caused_by_fewer: by_fewer[service] })
@@ -92,12 +92,12 @@ fn Findings.remember(
 }
 
 // Returns the services that share the trials, and the minutes in which each is down even if some
-// one of the jobs is left out. One that's then down at this minute needs a smaller combination of
-// its own, so it drops out. It's none as soon as too few are left.
+// one of the jobs is left out. It's none as soon as too few of them may need all the jobs.
 fn downtimes_without_one(
   catalog: Catalog,
   jobs: [Job],
   wanted: [Bool],
+  caused: [List<Span>],
   minute: Int,
   fewest_sharers: Int,
 ) -> (List<Bool>, List<List<Span>>)? {
@@ -124,11 +124,19 @@ fn downtimes_without_one(
     if sharers.count(shares => shares) < fewest_sharers { return none }
     down = downtimes(catalog, jobs[..at] + jobs[at + 1..], with_support(catalog, sharers))
     add_to_each(edit all, down)
-    sharers =
-      List.filled_by(down.size, service => sharers[service] and not includes(down[service], minute))
+    sharers = List.filled_by(
+      down.size,
+      service => sharers[service] and may_need_all(caused[service], down[service], minute),
+    )
   }
 
   (sharers, all)
+}
+
+// A service that goes down without one of the jobs probably needs a smaller combination of its own,
+// unless that job makes the difference at the minute for which they were blamed.
+fn may_need_all(caused: [Span], caused_by_fewer: [Span], minute: Int) -> Bool {
+  caused_by_fewer.is_empty() or (includes(caused, minute) and not includes(caused_by_fewer, minute))
 }
 
 fn add_to_each(edit all: List<List<Span>>, more: [List<Span>]) {
