@@ -98,7 +98,7 @@ fn without_bystanders(
     if not is_still_down {
       if batch == 1 { needed += 1 } else { batch /= 2 }
     } else {
-      others = kept + untried
+      spec others = kept + untried
       prove every at in 0..needed { not is_down(catalog, others.without(at), service, minute) } by {
         same_work_same_outage(
           catalog,
@@ -112,7 +112,8 @@ fn without_bystanders(
         )
       }
 
-      suspects = others
+      suspects.remove_range(needed, needed + batch)
+      prove suspects == others
       batch *= 2
     }
   }

@@ -11,7 +11,10 @@ pub type Culprits = Frozen<List<Job>>
 // When the culprits take a service down, and when they'd do so even without one of them.
 data Finding { culprits: Culprits, caused: List<Span>, caused_by_fewer: List<Span> }
 
-pub type Findings { by_service: List<List<Finding>> }
+pub type Findings {
+  by_service: List<List<Finding>>,
+  unshared: Int = 0,  // How many large combinations have been found since one was last shared.
+}
 
 pub fn Findings.new(catalog: Catalog) -> Findings {
   Findings { by_service: List.filled(catalog.services.size, List<Finding>()) }
@@ -53,7 +56,11 @@ pub fn Findings.blame(
   (found, trials) = responsible_jobs(catalog, jobs, scope, service, minute)
   culprits = Frozen.of(found)
   if culprits.size >= worth_remembering {
-    @remember(catalog, jobs, culprits, minute, worth_sharing(trials))
+    // Looking for sharers takes a trial of every service, so do it less often while it's in vain.
+    @unshared += 1
+    if @unshared < 10 or @unshared % 10 == 0 {
+      @remember(catalog, jobs, culprits, minute, worth_sharing(trials))
+    }
   }
 
   culprits
@@ -84,6 +91,7 @@ fn Findings.remember(
     List.filled_by(down.size, at => catalog.services[at].protected and not down[at].is_empty())
   (sharers, by_fewer) =
     downtimes_without_one(catalog, culprits, is_hit, down, minute, fewest_sharers) else return
+  @unshared = 0
   for service, caused in down {
     if sharers[service] {
       @by_service[service].push(Finding { culprits, caused, caused_by_fewer: by_fewer[service] })
