@@ -1,14 +1,12 @@
 # Notes
 
 ## Open questions for the owner
-- **Should a rename be refused for what still names a deleted service?** A freeze or an open window
-  that has the new name applies to the renamed service. Where that would break rule 1 or 8, the rename
-  gets 409 `clash` or `not_permitted`, though the ticket lists neither. The other choice is to strike
-  the deleted service's name from those freezes and windows.
+None.
 
 ## Rules that must always hold
 1. The approved windows never take a protected service down, even if two managers approve at the
-   same moment, or an owner changes what a service needs afterward.
+   same moment, or an owner changes what a service needs afterward. That holds however large the
+   estate, and whatever races with a schedule.
 2. A spare never counts as working while something that it needs has failed, or while it restarts,
    even if either is renamed meanwhile.
 3. A minute of downtime is counted once, however many windows overlap in it.
@@ -57,12 +55,16 @@
 - A window can't be edited, so a manager approves what they saw. To take an offered slot without a
   `latest_end`, or to run late, request another. Neither an offered slot nor a preview is reserved, and
   a slot takes no account of other requests.
+- A window for work that runs late is refused as a `clash` if the spare is booked next. The overrun then
+  isn't recorded, and the spare's window still says `safe`.
 - A window that's moved keeps its `latest_end`, and no record of the time that was first asked for.
 - A request keeps its services until its `latest_end`, even once it's too long to fit before then.
 - A request whose service an older build deleted can still be scheduled. It's for whatever has that
   name by then.
 - An approved window's slot is its own time, even if it has begun and a freeze now covers it.
-- `PUT /services/:name` replaces the whole description, so leaving out `hours` removes them.
+- `PUT /services/:name` replaces the whole description, so leaving out `hours` removes them. It ignores
+  `If-Match`, so a manager who sends an earlier copy can lift a protection that was added since.
+- After a rename, a `PUT` of the old name records a second service, and leaves the renamed one as it is.
 - A period whose `until` is its `from` lasts 24 hours. A zone's name is case-sensitive.
 - A null `hours`, `latest_end` or freeze's `services` counts as left out. An empty `services` gets 400.
 - A freeze may already be over, and is listed until it's lifted. It keeps the name of a service that's
@@ -86,8 +88,12 @@
 - A call that began up to a few seconds before its token was replaced may still go through.
 - A manager may approve their own request.
 - If several combinations would each cause the same minutes of outage, one of them is named, usually
-  the one that lasts longest. So assess again after withdrawing a window.
+  the one that lasts longest. So assess again after withdrawing a window. One long request on a
+  protected service itself hides that service's other clashes in `/clashes`, though approvals still
+  check each.
 - An owner may protect their service. Only a manager lifts that, or deletes a protected service.
+- Any owner can stop all work on another team's server, by recording a protected service that needs it.
+  Requests on it are then a `clash` with no slot, until that owner or a manager changes that service.
 - A service that an engineer already holds stays theirs until it's handed on, and only a manager can
   change it.
 - Deleting a service counts as a change under rule 7, since its name could be recorded again as one
@@ -95,6 +101,7 @@
 - A changed service is judged as if it had always been that way. So a new need on something that was
   just worked on can be refused until the restarts would be over.
 - A service can't need itself through any layers, so members are recorded before what needs them.
+- `/healthz` only says that this copy is running. It gives 200 even while the database can't be reached.
 - A bare `?` isn't a query parameter. `{}` may have spaces in or around it, but a body of just spaces
   isn't empty. A path whose id or name is malformed may get its 404 before the 400 for a query or a body.
 - A name has 1 to 100 of `a-z 0-9 - _ .`, and doesn't start with a dot. A title has up to 200

@@ -26,7 +26,8 @@ later). In production, run the program itself with `DATABASE_URL`, `ADMIN_TOKEN`
 `HOSTS` (the names that it answers to). Any number of copies can share a database, as long as their
 clocks agree. A build from before hours and freezes would ignore them, so stop those copies when you
 upgrade. They won't start again on the upgraded database. A build from before renaming judges windows
-correctly, but shows the new names in ended and withdrawn ones too.
+correctly, but shows the new names in ended and withdrawn ones too. A build from before changes took
+turns can't approve a clash by racing with this one, but its writes may get 503 while this one is busy.
 
 ## An example
 
@@ -124,6 +125,10 @@ all saved together. The whole call is refused for an unknown id (404), a withdra
 
     api POST /services/web-1/rename '{"name": "web-a"}'
 
+**A rename ignores `Idempotency-Key`, so repeating one can rename another service.** A repeat gets 404
+while the old name is free, but renames whatever has taken it since, as after a swap. If a reply is
+lost, look at the services before you send it again.
+
 The new name takes the old one's place in every group, freeze and request, and in the approved windows
 that haven't ended. It's all saved together, and the old name is then free. Ended, canceled and
 rejected windows go on showing the name that they had, and the `service` filter goes by that. They
@@ -148,6 +153,8 @@ src/main.stet, with the list of the only functions that may write.
 
 - Nothing is saved until the call's query and body have passed their checks. What those refuse is only
   tested.
+- A call that changes a service, a window or a freeze waits for its turn before it reads any of those.
+  A preview doesn't wait.
 - An approval, a schedule, or a new or changed service is only saved if the approved windows then take
   no protected service down from now on. That includes restarts after windows that have ended.
 - A window is only approved or scheduled at a time when it's permitted. A freeze or a service is only
@@ -180,7 +187,8 @@ reject, rename, hand a service over, or add or lift a freeze.
 - each query returns the rows that it should, and each write saves just what it's given
 - a new window is only a request, and handing a service over changes only its owner
 - a rename finds and saves every row that it should change
-- transactions behave as if they ran one at a time, and the clock doesn't go back.
+- only one transaction has the turn at a time, it sees all that was saved before, and the clock
+  doesn't go back.
 
 They don't cover migrations or another program's writes, though an assessment reports a clash that got
 in that way.
@@ -233,7 +241,8 @@ These are **only tested** too:
   copies.
 - **Accounts:** that reading them shows nothing of a token, and who can be handed a service.
 - **Services:** reading and showing hours, that a sound one isn't refused as a cycle or for an unknown
-  member, and that one isn't deleted while a window still needs it.
+  member, and that one isn't deleted while a window still needs it, or a request for it could still be
+  scheduled.
 - **Reports:** the period and the requests that `/clashes` looks at, and a safe approved window's slot.
 - **Schedules:** which requests are favored, that each moves no further than it must, that the reply
   lists every id in order, and that a preview's is the same.
@@ -248,17 +257,42 @@ windows, and so are the saved rows after every step.
 
 Inputs, the caller's role and arithmetic overflow are **checked at run time**.
 
-With 5,000 services and 10,000 approved windows, an approval took 20 ms, and a refusal with 1,000
+## Sizes and limits
+
+The times are from a machine with four cores. A call that passes a limit fails with a 5xx. It never
+skips a check, so size alone can't get an outage approved.
+
+With 5,000 services and 10,000 approved windows, an approval took 30 ms, and a refusal with 1,000
 services at risk 80 ms. Blaming the same 1,000 windows for each of 1,000 services took 0.5 s, and a
-slot behind 2,000 windows in a row took up to 2 s. A report fails if it needs over 30 s or 256 MiB,
-as when 1,000 services each have a different combination of 1,000 windows. An approval that's refused
-then gets a 5xx in place of its 409. An owner's change or deletion took about 0.1 s with 10,000
-services, 3,000 of which were down, and 30,000 approved windows.
+slot behind 2,000 windows in a row took up to 0.4 s. An owner's change or deletion took under 0.2 s with
+10,000 services, 3,000 of which were down, and 30,000 approved windows.
+
+**A report fails if it needs over 30 s or 256 MiB.** An approval that's refused then gets a 5xx in place
+of its 409. The cost goes with the number of outages, and of windows blamed for each. For one night's
+work on 600 shared hosts, `/clashes` took 0.1 s with 100 apps that each spare a different number, and 2 s
+with 500. A refusal with 1,400 outages took 0.5 s, and one with 3,700, through a VM on each host, took
+8 s. These failed: 1,000 apps that each list 3,000 hosts, and a request that clashes 4,500 times in each
+of 1,665 services.
+
+**Checking the approved windows may take 2 s.** The cost goes with the number of windows, times the
+services that each takes down. On switches with 1,665 servers each, an approval took 0.3 s among 9,000
+windows, 1.5 s among 50,000, and failed among 70,000. Past that limit, no approval, schedule, rename or
+new or changed service is saved until windows end or are withdrawn, and a schedule can still take the
+calendar past it. The check only holds a part of the calendar in memory at once, but that's at least as
+long as the estate's slowest chain of restarts. So it can also fail if several thousand such windows
+start within that time.
 
 Scheduling 600 requests on 700 services took 0.1 to 0.7 s, even when they all had to take turns. It
 took 5 s when 350 services each had 350 members, and 8 s when each request named 350 services. 1,000
 requests among 5,000 services and 10,000 approved windows took 2.4 s. A schedule is worked out in its
 transaction, so it fails with a 5xx, and saves nothing, if one request's slot takes over 2 s to find.
+
+**Changes take turns,** in order of arrival, across all copies. So every write to a service, a window or
+a freeze, even a new request, waits for a schedule that's under way, and can't make it start again. Each
+call has 30 s, which includes that wait, and gets 503 after that. A schedule of 1,000 took 1.7 s beside
+an approval a second, and under 3 s beside forty managers who approved without a pause. Reads and
+previews take no turn, but wait for a connection once 14 writes are queued on their copy. `SQL_POOL`
+raises that number.
 
 A rename among 5,000 services and 10,000 approved windows took 0.1 s, or 0.25 s when all of those
 services needed it. It took 2 s for a service with 20,000 windows, and 10 s with 100,000. One that
