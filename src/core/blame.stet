@@ -85,6 +85,7 @@ fn without_bystanders(
   // There may be thousands of bystanders, so try leaving out a whole batch of suspects at a time.
   var suspects = copy jobs, needed = 0, batch = jobs.size / 2
   while needed < suspects.size {
+    // With exact trials, the suspects still cause the outage.
     invariant trials == :quick or is_down(catalog, suspects, service, minute)
 
     // Each of the first `needed` has a part in the outage.
@@ -113,7 +114,6 @@ fn without_bystanders(
       }
 
       suspects.remove_range(needed, needed + batch)
-      prove suspects == others
       batch *= 2
     }
   }

@@ -92,6 +92,7 @@ pub fn risks_in(catalog: Catalog, jobs: [Job], period: Span) -> List<Risk> {
   down = protected_downtimes(catalog, jobs, period.start, period.end)
   var risks = List<Risk>(), known = Findings(catalog)
   for service, spans in down {
+    // What has been remembered and listed so far is right.
     invariant known.are_sound(catalog, jobs)
     invariant every risk in risks {
       is_at_risk(catalog, jobs, risk.service, period) and is_accurate(risk, catalog, jobs, period)

@@ -2,7 +2,7 @@
 // far quicker to work out than downtime, and a service that would be up even then really is.
 import ./catalog { Catalog, Need }
 import ./downtime { includes_its_support }
-import ./rules { Job, is_down, is_stopped, is_unmet, working }
+import ./rules { Job, is_down, is_stopped }
 
 // ## How long a stop is felt
 
@@ -148,31 +148,5 @@ proof fn keeps_running(catalog: Catalog, jobs: [Job], may_fall: [Bool], service:
 
   prove every minute: Int {
     if minute >= from { not is_stopped(catalog, jobs, service, minute) }
-  } by {
-    prove every need in catalog.services[service].needs {
-      not is_unmet(catalog, jobs, service, need, minute)
-    } by {
-      standing_members_work(catalog, jobs, may_fall, service, need.members, minute)
-    }
-  }
-}
-
-proof fn standing_members_work(
-  catalog: Catalog,
-  jobs: [Job],
-  may_fall: [Bool],
-  service: Size,
-  members: [Size],
-  minute: Int,
-) {
-  require every member in members {
-    member < may_fall.size and (may_fall[member] or not is_down(catalog, jobs, member, minute))
-  }
-
-  claim working(catalog, jobs, service, members, minute)
-    >= members.count(member => member < may_fall.size and not may_fall[member])
-
-  if members.size > 0 {
-    standing_members_work(catalog, jobs, may_fall, service, members[..members.size - 1], minute)
   }
 }
