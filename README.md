@@ -151,8 +151,8 @@ a freeze counts below, that part is only tested.
 These are **proved** for every route, including any that's added later. The claims are in
 src/main.stet, with the list of the only functions that may write.
 
-- Nothing is saved until the call's query and body have passed their checks. What those refuse is only
-  tested.
+- Nothing is saved until the call has passed the check for a query. That it refuses every query, and
+  that a body which wouldn't be used is refused with it, is only tested.
 - A call that changes a service, a window or a freeze waits for its turn before it reads any of those.
   A preview doesn't wait.
 - An approval, a schedule, or a new or changed service is only saved if the approved windows then take
@@ -270,7 +270,7 @@ slot behind 2,000 windows in a row took up to 0.4 s. An owner's change or deleti
 **A report fails if it needs over 30 s or 256 MiB.** An approval that's refused then gets a 5xx in place
 of its 409. The cost goes with the number of outages, and of windows blamed for each. For one night's
 work on 600 shared hosts, `/clashes` took 0.1 s with 100 apps that each spare a different number, and 2 s
-with 500. A refusal with 1,400 outages took 0.5 s, and one with 3,700, through a VM on each host, took
+with 500 apps. A refusal with 1,400 outages took 0.5 s, and one with 3,700, through a VM on each host, took
 8 s. These failed: 1,000 apps that each list 3,000 hosts, and a request that clashes 4,500 times in each
 of 1,665 services.
 
@@ -291,8 +291,8 @@ transaction, so it fails with a 5xx, and saves nothing, if one request's slot ta
 a freeze, even a new request, waits for a schedule that's under way, and can't make it start again. Each
 call has 30 s, which includes that wait, and gets 503 after that. A schedule of 1,000 took 1.7 s beside
 an approval a second, and under 3 s beside forty managers who approved without a pause. Reads and
-previews take no turn, but wait for a connection once 14 writes are queued on their copy. `SQL_POOL`
-raises that number.
+previews take no turn, but some wait for a connection once 14 writes are queued on their copy.
+`SQL_POOL` raises that number.
 
 A rename among 5,000 services and 10,000 approved windows took 0.1 s, or 0.25 s when all of those
 services needed it. It took 2 s for a service with 20,000 windows, and 10 s with 100,000. One that
