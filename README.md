@@ -6,9 +6,15 @@ manager can approve a window only if every protected service stays up. A refusal
 at risk, the windows responsible and the next safe slot. A manager can also schedule many requests
 together, within each service's hours and around freezes.
 
+Servers, databases and business services are all **services**. The business services are the protected
+ones, and only those are reported as being at risk. A service can't need itself through any layers, so
+members are recorded before what needs them. A change to a service that makes approved windows clash is
+refused. The reply names the windows, one of which has to be withdrawn first.
+
 A service is **down** while a window covers it or one of its groups has too few working members,
-and then for its `restart_minutes`. A member that's down for any reason isn't working. A service is
-**back** at the first minute, from this one on, in which the approved windows leave it up.
+and then for its `restart_minutes`. So restart times add up through the layers. A member that's down
+for any reason isn't working. A service is **back** at the first minute, from this one on, in which the
+approved windows leave it up.
 
 An owner can't change or delete a service if any service, in any layer, would then be back sooner.
 That gets a 409 with the code `still_down`, and their names in `services`. **A manager or an admin

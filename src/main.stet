@@ -328,7 +328,7 @@ claim before windows.save_reduced(_, _, window, reduced) inside db.change {
 
 // ## What was asked for
 
-// This is rule 13. A route only writes once it has read an `inputs.Only` or an `inputs.Nothing`.
+// This is rule 12. A route only writes once it has read an `inputs.Only` or an `inputs.Nothing`.
 claim before Db.write inside http.run_route { inputs.check_no_query returned _ }
 
 // ## Starting up

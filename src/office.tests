@@ -370,7 +370,7 @@ pub fn Office.delete(edit self, name: Name, by: Caller = :admin) {
   }
 }
 
-// This is rule 14. It asks the scheduler, so it doesn't share a mistake in the rule for deleting.
+// This is rule 13. It asks the scheduler, so it doesn't share a mistake in the rule for deleting.
 fn Office.check_none_can_be_scheduled(self, name: Name) {
   for window in @windows {
     if window.status == "requested" and window.work.services.has(name) {
