@@ -1,10 +1,7 @@
 import keys
 import sql
 import server/scenarios { TestClient }
-import server/test_db
-import ./database
-import ./main as server
-import ./scene { admin, hire, is_refused, with_server, with_token }
+import ./scene { admin, hire, is_refused, with_saved_rows, with_server, with_token }
 
 with scenarios
 with Keys, keys.KeyChecks = scene.test_keys()
@@ -33,7 +30,7 @@ test "of all the tokens that an account has had, only the latest works" {
 
 test "a token that's stored for the first admin doesn't work beside the setting" {
   inserts: List<Sql> = ["update account set token_hash = sha256('a token from an older build')"]
-  test_db.run(server.main, database.Migrations.steps, inserts: inserts, scene: () => {
+  with_saved_rows(inserts, () => {
     expect not is_signed_in(with_token("old", "a token from an older build"))
     expect is_signed_in(admin())
   })
@@ -56,7 +53,7 @@ test "accounts are listed in order of id, 100 to a page" {
   inserts: List<Sql> = [
     "insert into account (name, role) select 'eve', 'engineer' from generate_series(2, 101)",
   ]
-  test_db.run(server.main, database.Migrations.steps, inserts: inserts, scene: () => {
+  with_saved_rows(inserts, () => {
     expect admin().post("/accounts/2/token", "").status() == 201  // This moves its row to the end.
     first = admin().get("/accounts")
     expect first.int_at("items.size") == 100

@@ -1,7 +1,7 @@
 import keys
 import server/scenarios { anonymous }
 import ./march { at, request, status_of }
-import ./scene { act, admin, hire, is_refused, record, with_server }
+import ./scene { act, admin, everything, hire, is_refused, record, with_server }
 
 with scenarios
 with Keys, keys.KeyChecks = scene.test_keys()
@@ -45,11 +45,6 @@ test "finishing a window at a later time is refused, and its spare stays needed"
     expect refusal.json_at("next_safe_slot") == march.slot("03-05T14:00", "03-05T14:30")
     expect act(admin(), "finish", 1).text_at("ends_at") == at("03-05T12:11")
   })
-}
-
-fn everything() -> List<Text> {
-  paths: List<Text> = ["/accounts", "/services", "/windows", "/freezes"]
-  paths.map(path => admin().get(path).body)
 }
 
 test "every route that writes refuses any query, and any body that it wouldn't use" {

@@ -3,7 +3,7 @@ import keys
 import tasks
 import server/scenarios { Reply, TestClient }
 import ./march { assessment, freeze, request, slot, wait_until }
-import ./scene { act, admin, hire, is_refused, record, with_server }
+import ./scene { act, admin, everything, hire, is_refused, record, with_server }
 
 with scenarios
 with Keys, keys.KeyChecks = scene.test_keys()
@@ -18,10 +18,6 @@ fn set_up(web_hours: Str? = none) -> Team {
   for name in ["web-2", "web-3"] { expect record(olga, name, 10).status() == 201 }
   expect record(olga, "shop", 0, scene.two_web_servers, protected: true).status() == 201
   Team { manager: hire("mia", :manager), web_owner: walt }
-}
-
-fn everything() -> Text {
-  ["/services", "/windows", "/freezes"].map(path => admin().get(path).body).join("\n")
 }
 
 fn listed_for(name: Str) -> List<Int> {

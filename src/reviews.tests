@@ -2,10 +2,9 @@ import keys
 import sql
 import tasks
 import server/scenarios { kill, start, wait }
-import server/test_db
-import ./database
-import ./main as server
-import ./scene { act, at, hire, is_refused, record_shop, request, send_request, with_server }
+import ./scene {
+  act, at, hire, is_refused, record_shop, request, send_request, with_saved_rows, with_server,
+}
 
 with scenarios
 with Keys, keys.KeyChecks = scene.test_keys()
@@ -106,7 +105,7 @@ test "a clash that another program has saved isn't called safe, and can be withd
       """,
   ]
 
-  test_db.run(server.main, database.Migrations.steps, inserts: inserts, scene: () => {
+  with_saved_rows(inserts, () => {
     mia = hire("mia", :manager)
     assessment = mia.get("/windows/2/assessment")
     expect assessment.text_at("verdict") == "blocked"
@@ -139,7 +138,7 @@ fn with_saved_clash(steps: fn()) {
       """,
   ]
 
-  test_db.run(server.main, database.Migrations.steps, inserts: inserts, scene: steps)
+  with_saved_rows(inserts, steps)
 }
 
 fn request_next_day(services: List<Text>) -> Int {

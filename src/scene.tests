@@ -2,6 +2,7 @@
 // and clock. That clock starts on 2027-03-01, just after 09:00 UTC.
 import json
 import keys { FakeKeys }
+import sql
 import server/db { Schema }
 import server/scenarios { Reply, TestClient, as_user }
 import server/test_db
@@ -17,6 +18,15 @@ pub fn test_keys() -> FakeKeys {
 }
 
 pub fn with_server(scene: fn()) { test_db.run(server.main, database.Migrations.steps, scene) }
+
+// The database starts with these rows. An older build's has only had some of the migrations.
+pub fn with_saved_rows(
+  inserts: [Sql],
+  migrated: [db.Step] = database.Migrations.steps,
+  scene: fn(),
+) {
+  test_db.run(server.main, migrated, inserts: inserts, scene: scene)
+}
 
 pub fn with_token(name: Str, token: Str) -> TestClient {
   as_user(name).with_header("authorization", "Bearer {token}")
@@ -65,6 +75,11 @@ pub fn record_shop(owner: TestClient) {
 
 pub fn is_refused(reply: Reply, status: Int, code: Str) -> Bool {
   reply.status() == status and reply.text_at("code") == code
+}
+
+// All that's saved, as the lists show it.
+pub fn everything() -> Text {
+  ["/accounts", "/services", "/windows", "/freezes"].map(path => admin().get(path).body).join("\n")
 }
 
 pub fn today(time: Str) -> Text { "2027-03-01T{time}:00Z" }

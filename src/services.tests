@@ -2,13 +2,11 @@ import keys
 import sql
 import tasks
 import server/scenarios { Reply, TestClient, wait }
-import server/test_db
 import ./access { Role }
-import ./database
-import ./main as server
 import ./march
 import ./scene {
-  act, admin, hire, is_refused, record_shop, request, today, two_web_servers, with_server,
+  act, admin, hire, is_refused, record_shop, request, today, two_web_servers, with_saved_rows,
+  with_server,
 }
 
 with scenarios
@@ -370,7 +368,7 @@ test "a service that an engineer already holds stays theirs until it's handed on
       """,
   ]
 
-  test_db.run(server.main, database.Migrations.steps, inserts: inserts, scene: () => {
+  with_saved_rows(inserts, () => {
     expect scene.record(admin(), "web-1", 5).int_at("owner_id") == 2
     expect hand_to(admin(), "web-1", 1).status() == 204
     expect admin().get("/services/web-1").int_at("owner_id") == 1

@@ -1,11 +1,11 @@
 import keys
 import sql
 import server/scenarios { wait }
-import server/test_db
 import ./database
-import ./main as server
 import ./march
-import ./scene { act, at, hire, is_refused, record_shop, send_request, today, with_server }
+import ./scene {
+  act, at, hire, is_refused, record_shop, send_request, today, with_saved_rows, with_server,
+}
 
 with scenarios
 with Keys, keys.KeyChecks = scene.test_keys()
@@ -144,7 +144,7 @@ test "rows from before hours and latest_end are shown as they were, and can be a
       """,
   ]
 
-  test_db.run(server.main, database.Migrations.steps[..5], inserts: inserts, scene: () => {
+  with_saved_rows(inserts, database.Migrations.steps[..5], () => {
     expect scene.admin().get("/services/db").body
       == `{"name":"db","owner_id":1,"protected":false,"restart_minutes":5,"needs":[]}`
     expect act(scene.admin(), "approve", 1).body
@@ -162,7 +162,7 @@ test "a window with former names shows those, and is listed under them" {
       """,
   ]
 
-  test_db.run(server.main, database.Migrations.steps, inserts: inserts, scene: () => {
+  with_saved_rows(inserts, () => {
     shown = scene.admin().get("/windows/1")
     expect shown.json_at("services") == `["db"]` and not shown.contains("db-a")
     expect scene.admin().get("/windows?service=db").json_at("items") == "[{shown.body}]"
