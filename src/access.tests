@@ -2,8 +2,11 @@ import keys
 import server/access_test { Customer }
 import server/scenarios
 import server/test_db
-import ./march
-import ./scene { act, admin, hire, request, with_server }
+import ./core/catalog { Name }
+import ./scene {
+  act, admin, at, freeze, hire, record, rename, request, send_batch, send_request, today,
+  with_server,
+}
 
 with scenarios
 with Keys, keys.KeyChecks = scene.test_keys()
@@ -13,19 +16,19 @@ fn set_up_team(name: Str) -> Customer {
   owner = hire("{name}-owner", :owner)
   engineer = hire("{name}-engineer", :engineer)
 
-  manager_id = scene.record(manager, "{name}-db").int_at("owner_id")
-  expect scene.record(manager, "{name}-extra").status() == 201
-  expect scene.rename(manager, "{name}-extra", "{name}-spare").status() == 200
-  shop: Text = "{name}-shop"
-  expect scene.record(owner, shop, protected: true).status() == 201
+  manager_id = record(manager, "{name}-db").int_at("owner_id")
+  expect record(manager, "{name}-extra").status() == 201
+  expect rename(manager, "{name}-extra", "{name}-spare").status() == 200
+  shop: Name = "{name}-shop"
+  expect record(owner, shop, protected: true).status() == 201
   expect manager.put("/services/{name}-db/owner", "\{\"owner_id\":{manager_id}}").status() == 204
 
-  planned = request(manager, "{name}-db", "02:00", "03:00")
-  expect scene.send_batch(manager, [planned], preview: true).status() == 200
-  _ = request(engineer, "{name}-db", "02:00", "03:00")
-  running = scene.send_request(manager, ["{name}-db"], "2027-03-01T09:00:00Z", scene.at("01:00"))
+  planned = request("{name}-db", "03-02T02:00", "03-02T03:00", by: manager)
+  expect send_batch(manager, [planned], preview: true).status() == 200
+  _ = request("{name}-db", "03-02T02:00", "03-02T03:00", by: engineer)
+  running = send_request(manager, ["{name}-db"], today("09:00"), at("03-02T01:00"))
   expect act(manager, "approve", running.int_at("id")).status() == 200
-  expect march.freeze(manager, [shop], "03-03T00:00", "03-06T00:00").status() == 201
+  expect freeze(manager, [shop], "03-03T00:00", "03-06T00:00").status() == 201
 
   Customer {
     people: [manager, owner, engineer],

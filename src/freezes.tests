@@ -1,8 +1,10 @@
 import keys
 import tasks
 import server/scenarios { Reply }
-import ./march { freeze, record_estate, request }
-import ./scene { act, admin, hire, is_refused, record, saturday_nights, with_server }
+import ./scene {
+  act, admin, assessment, freeze, hire, is_refused, record, record_estate, record_shop, request,
+  saturday_nights, wait_until, with_server,
+}
 
 with scenarios
 with Keys, keys.KeyChecks = scene.test_keys()
@@ -13,18 +15,18 @@ test "a manager adds and lifts freezes, and any role lists them" {
     record_estate()
     named = freeze(mia, ["shop", "shop"], "03-03T00:00", "03-06T00:00")
     expect named.status() == 201 and named.json_at("services") == `["shop"]`
-    everything = freeze(mia, none, "03-05T00:00", "03-07T00:00")
-    expect everything.body
+    general = freeze(mia, none, "03-05T00:00", "03-07T00:00")
+    expect general.body
       == `{"id":2,"title":"Sale","starts_at":"2040-03-05T00:00:00Z","ends_at":"2040-03-07T00:00:00Z"}`
 
     expect freeze(olga, none, "03-05T00:00", "03-07T00:00").status() == 403
     expect olga.delete("/freezes/1").status() == 403
-    expect olga.get("/freezes").json_at("items") == "[{named.body},{everything.body}]"
+    expect olga.get("/freezes").json_at("items") == "[{named.body},{general.body}]"
     next = eve.get("/freezes?limit=1").text_at("next")
-    expect eve.get("/freezes?after={next}").json_at("items") == "[{everything.body}]"
+    expect eve.get("/freezes?after={next}").json_at("items") == "[{general.body}]"
 
     expect mia.delete("/freezes/1").status() == 204 and mia.delete("/freezes/1").status() == 404
-    expect eve.get("/freezes").json_at("items") == "[{everything.body}]"
+    expect eve.get("/freezes").json_at("items") == "[{general.body}]"
   })
 }
 
@@ -68,20 +70,20 @@ test "no freeze or change leaves an approved window unpermitted, until it has be
     expect is_refused_for(record(mia, "printer", hours: saturday_nights), [1])
     expect mia.get("/services").body == before
 
-    march.wait_until("03-05T11:59")
+    wait_until("03-05T11:59")
     expect is_refused_for(freeze(mia, none, "03-05T00:00", "03-06T00:00"), [1])
-    march.wait_until("03-05T12:00")
+    wait_until("03-05T12:00")
     expect freeze(mia, none, "03-05T00:00", "03-06T00:00").status() == 201
     expect mia.get("/windows/1").text_at("status") == "approved"
-    expect march.assessment(1).text_at("verdict") == "safe"
-    expect march.assessment(1).json_at("freezes") == "[2]"
+    expect assessment(1).text_at("verdict") == "safe"
+    expect assessment(1).json_at("freezes") == "[2]"
   })
 }
 
 test "a refusal lists each window that's affected in order of id, and other refusals come first" {
   with_server(() => {
     olga = hire("olga", :owner)
-    scene.record_shop(olga)
+    record_shop(olga)
     for (name, day) in [("web-1", "07"), ("web-2", "06"), ("web-1", "05")] {
       expect act(admin(), "approve", request(name, "03-{day}T12:00", "03-{day}T13:00")).status()
         == 200
@@ -89,7 +91,7 @@ test "a refusal lists each window that's affected in order of id, and other refu
 
     expect is_refused_for(record(olga, "web-1", 5, hours: saturday_nights), [1, 3])
     expect is_refused(record(olga, "web-1", 1440, hours: saturday_nights), 409, "clash")
-    march.wait_until("03-05T12:00")
+    wait_until("03-05T12:00")
     expect is_refused(record(olga, "web-1", 4, hours: saturday_nights), 409, "still_down")
     expect is_refused_for(record(olga, "web-1", 5, hours: saturday_nights), [1])
   })

@@ -1,7 +1,9 @@
 import keys
 import server/scenarios { anonymous }
-import ./march { at, request, status_of }
-import ./scene { act, admin, everything, hire, is_refused, record, with_server }
+import ./scene {
+  act, admin, at, everything, hire, is_refused, record, request, slot, status_of, wait_until,
+  with_server,
+}
 
 with scenarios
 with Keys, keys.KeyChecks = scene.test_keys()
@@ -36,13 +38,13 @@ test "finishing a window at a later time is refused, and its spare stays needed"
     expect record(admin(), "shop", 0, either, protected: true).status() == 201
     expect act(admin(), "approve", request("w1", "03-05T12:00", "03-05T14:00")).status() == 200
 
-    march.wait_until("03-05T12:10")
+    wait_until("03-05T12:10")
     expect admin().post("/windows/1/finish", `{"ends_at": "2040-03-05T13:10:00Z"}`).status() == 400
     expect admin().get("/windows/1").text_at("ends_at") == at("03-05T14:00")
 
     refusal = act(admin(), "approve", request("w2", "03-05T12:15", "03-05T12:45"))
     expect is_refused(refusal, 409, "clash")
-    expect refusal.json_at("next_safe_slot") == march.slot("03-05T14:00", "03-05T14:30")
+    expect refusal.json_at("next_safe_slot") == slot("03-05T14:00", "03-05T14:30")
     expect act(admin(), "finish", 1).text_at("ends_at") == at("03-05T12:11")
   })
 }

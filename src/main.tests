@@ -1,7 +1,7 @@
 import json
 import server/scenarios { anonymous }
 import ./core/model { Estate, Work }
-import ./scene { admin, hire, with_server }
+import ./scene { act, admin, hire, minutes_in, record, send_request, with_server }
 
 with scenarios
 with Keys, KeyChecks = scene.test_keys()
@@ -29,30 +29,21 @@ test "a stranger can read nothing but the health check" {
   })
 }
 
-fn model_time(minute: Int) -> Text {
-  scene.at("{(minute / 60).zero_pad(2)}:{(minute % 60).zero_pad(2)}")
-}
-
 test "approvals, outage minutes and slots agree with the simulation" (estate: Estate) {
   set_time_limit(120s)
   definitions = estate.definitions()
   with_server(() => {
     for _, service in reverse definitions {
       needs = json.encode(service.needs)
-      expect scene.record(admin(), service.name, service.restart_minutes, needs, service.protected)
+      expect record(admin(), service.name, service.restart_minutes, needs, service.protected)
           .status()
         == 201
     }
 
     var approved = List<Work>()
     for work in estate.plan() {
-      requested = scene.send_request(
-        admin(),
-        work.services.map(name => Text(name)),
-        model_time(work.start),
-        model_time(work.end),
-      )
-      reply = scene.act(admin(), "approve", requested.int_at("id"))
+      requested = send_request(admin(), work.services, minutes_in(work.start), minutes_in(work.end))
+      reply = act(admin(), "approve", requested.int_at("id"))
       var plan = copy approved
       plan.push(work)
       if model.is_harmless(definitions, plan) {
@@ -68,7 +59,7 @@ test "approvals, outage minutes and slots agree with the simulation" (estate: Es
         .map(risk => (Text(risk.at("service").text()), risk.at("outage_minutes").int()))
       expect Map.of_pairs(at_risk) == model.outage_minutes(definitions, plan)
       match model.first_safe_start(definitions, approved, work) {
-        some(start) => expect reply.text_at("next_safe_slot.starts_at") == model_time(start)
+        some(start) => expect reply.text_at("next_safe_slot.starts_at") == minutes_in(start)
         none => expect reply.json_at("next_safe_slot") == "null"
       }
     }

@@ -5,7 +5,7 @@ import time { Timestamp }
 import server/scenarios { Reply, TestClient, wait }
 import ./core/catalog { Definition, Group, Name }
 import ./core/model { Freeze, Work }
-import ./scene { act, admin, is_refused }
+import ./scene { act, admin, is_refused, minutes_in, scene_start }
 
 // `shown` has the names in replies, and the work has what those services are called now.
 data Booking { work: Work, shown: List<Name>, status: Text, latest_end: Int? }
@@ -19,32 +19,7 @@ pub type Office {
   owned: Set<Text> = Set(),  // The other services are the admin's.
 }
 
-const scene_start = 1_803_891_600  // 2027-03-01T09:00:00Z
-
-fn time_of(minute: Int) -> Text {
-  Timestamp.of(Moment.from_seconds(scene_start + 60 * minute)).text()
-}
-
 fn minute_of(time: Str) -> Int { (Timestamp.parse(time).to_parts().0 - scene_start) / 60 }
-
-data Body is Json {
-  title: Text,
-  services: List<Name>?,
-  starts_at: Text,
-  ends_at: Text,
-  latest_end: Text?,
-}
-
-fn body_for(services: List<Name>?, start: Int, end: Int, latest: Int? = none) -> Text {
-  latest_end = latest.map(minute => time_of(minute))
-  json.encode(Body {
-    title: "Patching",
-    services,
-    starts_at: time_of(start),
-    ends_at: time_of(end),
-    latest_end,
-  })
-}
 
 pub fn Office.new() -> Office { Office { owner: scene.hire("olga", :owner) } }
 pub fn Office.window_count(self) -> Size { @windows.size }
@@ -74,7 +49,8 @@ pub fn Office.request(
 ) {
   (start, end) = (@now + delay, @now + delay + length)
   latest_end = slack.map(minutes => end + minutes)
-  reply = admin().post("/windows", body_for(services, start, end, latest_end))
+  latest_time = latest_end.map(minute => minutes_in(minute))
+  reply = scene.send_request(admin(), services, minutes_in(start), minutes_in(end), latest_time)
   if delay < 0 {
     expect is_refused(reply, 422, "in_the_past")
   } else if not services.all(name => @has_service(name)) {
@@ -144,7 +120,7 @@ pub fn Office.list_clashes(self, period: (Int, Int)? = none) {
   plan = @approved() + hopeful.map(window => window.work)
   (first, last) = period else return @check_report(admin().get("/clashes"), @services, plan, @now)
   (from, until) = (@now + first, @now + last)
-  reply = admin().get("/clashes?from={time_of(from)}&until={time_of(until)}")
+  reply = admin().get("/clashes?from={minutes_in(from)}&until={minutes_in(until)}")
   if max(from, @now) < until {
     @check_report(reply, @services, plan, max(from, @now), until)
   } else {
@@ -194,7 +170,7 @@ fn check_schedule(reply: Reply, listed: [Booking]) {
 
 pub fn Office.freeze(edit self, services: List<Name>?, delay: Int, length: Int) {
   (start, end) = (@now + delay, @now + delay + length)
-  reply = admin().post("/freezes", body_for(services, start, end))
+  reply = scene.send_freeze(admin(), services, minutes_in(start), minutes_in(end))
   freeze = Freeze { id: 0, services, start, end }
   affected = @unpermitted(@services, @freezes + [freeze])
   if services is some(names) and not names.all(name => @has_service(name)) {
@@ -478,8 +454,8 @@ fn check_window(reply: Reply, path: Str, window: Booking) {
 }
 
 fn check_times(reply: Reply, path: Str, work: Work) {
-  expect reply.text_at("{path}.starts_at") == time_of(work.start)
-  expect reply.text_at("{path}.ends_at") == time_of(work.end)
+  expect reply.text_at("{path}.starts_at") == minutes_in(work.start)
+  expect reply.text_at("{path}.ends_at") == minutes_in(work.end)
 }
 
 fn Office.check_assessment(self, reply: Reply, window: Booking) {

@@ -2,8 +2,11 @@ import json
 import keys
 import tasks
 import server/scenarios { Reply, TestClient }
-import ./march { assessment, freeze, request, slot, wait_until }
-import ./scene { act, admin, everything, hire, is_refused, record, with_server }
+import ./scene {
+  act, admin, assessment, at, everything, force_deletion, freeze, hire, is_refused, record, rename,
+  request, saturday_nights, send_batch, send_request, slot, two_web_servers, wait_until,
+  with_server,
+}
 
 with scenarios
 with Keys, keys.KeyChecks = scene.test_keys()
@@ -16,7 +19,7 @@ fn set_up(web_hours: Str? = none) -> Team {
   expect record(olga, "switch").status() == 201
   expect record(walt, "web-1", 10, `[{"members":["switch"]}]`, hours: web_hours).status() == 201
   for name in ["web-2", "web-3"] { expect record(olga, name, 10).status() == 201 }
-  expect record(olga, "shop", 0, scene.two_web_servers, protected: true).status() == 201
+  expect record(olga, "shop", 0, two_web_servers, protected: true).status() == 201
   Team { manager: hire("mia", :manager), web_owner: walt }
 }
 
@@ -27,14 +30,14 @@ fn listed_for(name: Str) -> List<Int> {
 
 test "a renamed service keeps all but its name, and its place in other owners' groups" {
   with_server(() => {
-    mia = set_up(scene.saturday_nights.replace("UTC", "Europe/London")).manager
+    mia = set_up(saturday_nights.replace("UTC", "Europe/London")).manager
     (web, shop) = (mia.get("/services/web-1").body, mia.get("/services/shop").body)
-    reply = scene.rename(mia, "web-1", "web-a")
+    reply = rename(mia, "web-1", "web-a")
     expect reply.status() == 200 and reply.body == web.replace("web-1", "web-a")
     expect mia.get("/services/web-a").body == reply.body
     expect mia.get("/services/web-1").status() == 404
     expect mia.get("/services/shop").body == shop.replace("web-1", "web-a")
-    refusal = march.send_request("web-1", "03-05T12:00", "03-05T13:00")
+    refusal = send_request(admin(), ["web-1"], at("03-05T12:00"), at("03-05T13:00"))
     expect is_refused(refusal, 422, "unknown_service")
   })
 }
@@ -49,7 +52,7 @@ test "open windows follow a rename there and back, and still clash" {
     _ = request("web-1", "03-06T12:00", "03-06T13:00")
     before = mia.get("/windows").body
     wait_until("03-01T00:00")
-    expect scene.rename(mia, "web-1", "web-a").status() == 200
+    expect rename(mia, "web-1", "web-a").status() == 200
     expect mia.get("/windows").body == before.replace("web-1", "web-a")
     expect listed_for("web-a") == [1, 3] and listed_for("web-1").is_empty()
 
@@ -60,10 +63,10 @@ test "open windows follow a rename there and back, and still clash" {
     expect report.json_at("next_safe_slot") == slot("03-05T13:10", "03-05T14:10")
 
     expect record(mia, "web-1").status() == 201
-    expect is_refused(scene.rename(mia, "web-a", "web-1"), 409, "name_taken")
+    expect is_refused(rename(mia, "web-a", "web-1"), 409, "name_taken")
     expect mia.delete("/services/web-1").status() == 204
-    expect scene.rename(mia, "web-a", "web-1").status() == 200
-    expect mia.get("/services/shop").json_at("needs") == scene.two_web_servers
+    expect rename(mia, "web-a", "web-1").status() == 200
+    expect mia.get("/services/shop").json_at("needs") == two_web_servers
     expect mia.get("/windows").body == before
   })
 }
@@ -76,7 +79,7 @@ test "a freeze that had both names has the new one once, and still covers what i
     expect freeze(mia, ["shop"], "02-03T00:00", "02-06T00:00").status() == 201
     expect mia.delete("/services/store").status() == 204
     wait_until("03-01T00:00")
-    expect scene.rename(mia, "shop", "store").json_at("protected") == "true"
+    expect rename(mia, "shop", "store").json_at("protected") == "true"
     for at in 0..2 {
       expect mia.get("/freezes").json_at("items.{at}.services") == `["store"]`
     }
@@ -95,13 +98,13 @@ test "ended and canceled windows keep the old name, and a late request takes the
     _ = request("web-1", "03-05T14:00", "03-05T15:00", "03-09T00:00")
     wait_until("03-07T12:00")
     records = mia.get("/windows?limit=2").json_at("items")
-    expect scene.rename(mia, "web-1", "web-a").status() == 200
+    expect rename(mia, "web-1", "web-a").status() == 200
     expect mia.get("/windows?service=web-1").json_at("items") == records
     expect listed_for("web-a") == [3] and mia.get("/windows/3").json_at("services") == `["web-a"]`
 
-    reply = scene.send_batch(mia, [3])
-    expect reply.text_at("placed.0.starts_at") == march.at("03-07T12:01")
-    expect reply.text_at("placed.0.ends_at") == march.at("03-07T13:01")
+    reply = send_batch(mia, [3])
+    expect reply.text_at("placed.0.starts_at") == at("03-07T12:01")
+    expect reply.text_at("placed.0.ends_at") == at("03-07T13:01")
   })
 }
 
@@ -110,22 +113,18 @@ test "refusals come in order, and neither they nor a rename to the same name cha
     Team { manager, web_owner } = set_up()
     _ = request("web-1", "03-05T12:00", "03-05T13:00")
     before = everything()
-    for name in ["web-a", "Web-A"] {
-      expect scene.rename(web_owner, "web-1", name).status() == 403
-    }
+    for name in ["web-a", "Web-A"] { expect rename(web_owner, "web-1", name).status() == 403 }
 
     for service in ["web-1", "web-9", "Web-9"] {
-      for name in ["Web-A", ".a", ""] {
-        expect scene.rename(manager, service, name).status() == 400
-      }
+      for name in ["Web-A", ".a", ""] { expect rename(manager, service, name).status() == 400 }
 
       expect manager.post("/services/{service}/rename", `{}`).status() == 400
     }
 
-    for name in ["web-2", "web-9"] { expect scene.rename(manager, "web-9", name).status() == 404 }
-    expect scene.rename(manager, "Web-9", "web-a").status() == 404
-    expect is_refused(scene.rename(manager, "web-1", "web-2"), 409, "name_taken")
-    same = scene.rename(manager, "web-1", "web-1")
+    for name in ["web-2", "web-9"] { expect rename(manager, "web-9", name).status() == 404 }
+    expect rename(manager, "Web-9", "web-a").status() == 404
+    expect is_refused(rename(manager, "web-1", "web-2"), 409, "name_taken")
+    same = rename(manager, "web-1", "web-1")
     expect same.status() == 200 and same.body == manager.get("/services/web-1").body
     expect everything() == before
   })
@@ -141,8 +140,8 @@ test "a server that's renamed while it restarts isn't a spare, and a new one wit
     before = assessment(id)
     expect before.int_at("at_risk.0.outage_minutes") == 5
 
-    expect scene.rename(mia, name, "second").status() == 200
-    expect scene.rename(mia, "second", "third").status() == 200
+    expect rename(mia, name, "second").status() == 200
+    expect rename(mia, "second", "third").status() == 200
     expect record(mia, name, 10, protected: true).status() == 201
     expect assessment(id).body == before.body
     expect is_refused(act(mia, "approve", id), 409, "clash")
@@ -157,7 +156,7 @@ test "a service that takes a deleted one's name doesn't take its restart" {
     expect act(mia, "approve", request("store", "03-05T12:00", "03-05T13:00")).status() == 200
     wait_until("03-05T13:00")
     expect mia.delete("/services/store").status() == 204
-    expect scene.rename(mia, "till", "store").status() == 200
+    expect rename(mia, "till", "store").status() == 200
     expect mia.get("/clashes").json_at("at_risk") == "[]" and listed_for("store") == [1]
   })
 }
@@ -171,38 +170,38 @@ test "a rename can't bring approved work under a deleted service's freeze" {
     window = act(mia, "approve", request("switch", "03-05T12:00", "03-05T13:00"))
     before = everything()
     for name in ["shop", "switch"] {
-      reply = scene.rename(mia, name, "store")
+      reply = rename(mia, name, "store")
       expect is_refused(reply, 409, "not_permitted")
         and reply.json_at("windows") == "[{window.body}]"
     }
 
     expect everything() == before
-    expect scene.rename(mia, "web-2", "store").status() == 200
+    expect rename(mia, "web-2", "store").status() == 200
     expect assessment(request("store", "03-04T12:00", "03-04T13:00")).json_at("freezes") == "[1]"
   })
 }
 
 test "a rename can't turn a deleted service's approved work into an outage, or work out of hours" {
   with_server(() => {
-    mia = set_up(scene.saturday_nights).manager
+    mia = set_up(saturday_nights).manager
     expect record(mia, "store").status() == 201
     id = request("store", "03-05T12:00", "03-05T13:00", "03-09T00:00")
     wait_until("03-07T12:00")
-    scene.force_deletion("store")
-    expect scene.send_batch(mia, [id]).int_at("placed.size") == 1
+    force_deletion("store")
+    expect send_batch(mia, [id]).int_at("placed.size") == 1
 
     before = everything()
-    reply = scene.rename(mia, "shop", "store")
+    reply = rename(mia, "shop", "store")
     expect is_refused(reply, 409, "clash") and reply.int_at("windows.0.id") == id
-    expect is_refused(scene.rename(mia, "web-1", "store"), 409, "not_permitted")
+    expect is_refused(rename(mia, "web-1", "store"), 409, "not_permitted")
     expect everything() == before
-    expect scene.rename(mia, "web-2", "store").status() == 200
+    expect rename(mia, "web-2", "store").status() == 200
   })
 }
 
 fn use_old_name(engineer: TestClient, way: Int) -> Reply {
   match way {
-    0 => scene.send_request(engineer, ["web-1"], scene.at("12:00"), scene.at("13:00"))
+    0 => send_request(engineer, ["web-1"], at("03-02T12:00"), at("03-02T13:00"))
     1 => freeze(admin(), ["web-1"], "03-03T00:00", "03-06T00:00")
     else => record(admin(), "blog", 0, `[{"members":["web-1"]}]`)
   }
@@ -214,7 +213,7 @@ test "a request, a freeze or a need that races with a rename is refused, or is r
     (mia, eve) = (set_up().manager, hire("eve", :engineer))
     (way, renamer) = (each(0..3), each(0..2))
     replies = tasks.map_index(2, turn => {
-      if turn == renamer { scene.rename(mia, "web-1", "web-a") } else { use_old_name(eve, way) }
+      if turn == renamer { rename(mia, "web-1", "web-a") } else { use_old_name(eve, way) }
     })
 
     (rival, saved) = (replies[1 - renamer], everything())
@@ -231,7 +230,7 @@ test "a rename whose replies are lost is saved everywhere or nowhere" {
     expect act(mia, "approve", request("web-1", "03-07T12:00", "03-07T13:00")).status() == 200
     expect freeze(mia, ["web-1"], "03-03T00:00", "03-06T00:00").status() == 201
     before = everything()
-    reply = simulate(only: [:lost_reply], () => scene.rename(mia, "web-1", "web-0"))
+    reply = simulate(only: [:lost_reply], () => rename(mia, "web-1", "web-0"))
     after = everything()
     expect after == before.replace("web-1", "web-0")
       or (after == before and reply.end is not :status(200))

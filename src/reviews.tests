@@ -3,7 +3,8 @@ import sql
 import tasks
 import server/scenarios { kill, start, wait }
 import ./scene {
-  act, at, hire, is_refused, record_shop, request, send_request, with_saved_rows, with_server,
+  act, admin, at, hire, is_refused, record, record_shop, request, send_request, today,
+  with_saved_rows, with_server,
 }
 
 with scenarios
@@ -13,9 +14,10 @@ test "work on one spare is safe where it is" {
   with_server(() => {
     olga = hire("olga", :owner)
     record_shop(olga)
-    assessment = olga.get("/windows/{request(olga, "web-1", "02:00", "03:00")}/assessment")
+    id = request("web-1", "03-02T02:00", "03-02T03:00", by: olga)
+    assessment = olga.get("/windows/{id}/assessment")
     expect assessment.text_at("verdict") == "safe" and assessment.json_at("at_risk") == "[]"
-    expect assessment.text_at("next_safe_slot.starts_at") == at("02:00")
+    expect assessment.text_at("next_safe_slot.starts_at") == at("03-02T02:00")
   })
 }
 
@@ -23,8 +25,12 @@ test "a window that causes an outage by itself has no safe slot" {
   with_server(() => {
     olga = hire("olga", :owner)
     record_shop(olga)
-    both = send_request(olga, ["web-1", "switch"], at("02:00"), at("03:00")).int_at("id")
-    for (id, minutes) in [(both, 65), (request(olga, "shop", "02:00", "03:00"), 60)] {
+    both =
+      send_request(olga, ["web-1", "switch"], at("03-02T02:00"), at("03-02T03:00")).int_at("id")
+    for (id, minutes) in [
+      (both, 65),
+      (request("shop", "03-02T02:00", "03-02T03:00", by: olga), 60),
+    ] {
       assessment = olga.get("/windows/{id}/assessment")
       expect assessment.text_at("verdict") == "clash"
       expect assessment.int_at("at_risk.0.outage_minutes") == minutes
@@ -38,7 +44,7 @@ test "a request whose start has passed is offered a slot that's still to come" {
   with_server(() => {
     mia = hire("mia", :manager)
     record_shop(mia)
-    id = send_request(mia, ["web-1"], "2027-03-01T09:01:00Z", "2027-03-01T10:01:00Z").int_at("id")
+    id = send_request(mia, ["web-1"], today("09:01"), today("10:01")).int_at("id")
     wait(2m)
     expect is_refused(act(mia, "approve", id), 409, "too_late")
     assessment = mia.get("/windows/{id}/assessment")
@@ -52,8 +58,8 @@ test "two jobs that are harmless alone aren't both approved, and the offered slo
   with_server(() => {
     (eve, mia) = (hire("eve", :engineer), hire("mia", :manager))
     record_shop(mia)
-    first = request(eve, "switch", "02:00", "03:00")
-    second = request(eve, "web-1", "03:00", "04:00")
+    first = request("switch", "03-02T02:00", "03-02T03:00", by: eve)
+    second = request("web-1", "03-02T03:00", "03-02T04:00", by: eve)
     expect mia.get("/windows/{second}/assessment").text_at("verdict") == "safe"
     expect act(mia, "approve", first).int_at("decided_by") == 3
 
@@ -63,13 +69,15 @@ test "two jobs that are harmless alone aren't both approved, and the offered slo
     expect is_refused(refusal, 409, "clash")
     expect refusal.json_at("at_risk")
       == `[{"service":"shop","outage_minutes":15,"outages":[`
-        + `{"starts_at":"2027-03-02T03:00:00Z","ends_at":"2027-03-02T03:15:00Z","responsible_windows":[1,2]}]}]`
+        + `{"starts_at":"2040-03-02T03:00:00Z","ends_at":"2040-03-02T03:15:00Z","responsible_windows":[1,2]}]}]`
     expect refusal.json_at("windows.0") == mia.get("/windows/{first}").body
-    expect refusal.text_at("next_safe_slot.starts_at") == at("03:15")
+    expect refusal.text_at("next_safe_slot.starts_at") == at("03-02T03:15")
     expect mia.get("/windows/{second}").text_at("status") == "requested"
 
-    expect act(mia, "approve", request(eve, "web-1", "03:14", "04:14")).status() == 409
-    expect act(mia, "approve", request(eve, "web-1", "03:15", "04:15")).status() == 200
+    expect act(mia, "approve", request("web-1", "03-02T03:14", "03-02T04:14", by: eve)).status()
+      == 409
+    expect act(mia, "approve", request("web-1", "03-02T03:15", "03-02T04:15", by: eve)).status()
+      == 200
   })
 }
 
@@ -78,7 +86,7 @@ test "only a manager decides, and a withdrawn approval frees its time for good" 
   with_server(() => {
     (olga, mia) = (hire("olga", :owner), hire("mia", :manager))
     record_shop(olga)
-    first = request(olga, "web-1", "02:00", "03:00")
+    first = request("web-1", "03-02T02:00", "03-02T03:00", by: olga)
     expect act(olga, "approve", first).status() == 403
       and act(olga, "reject", first).status() == 403
     expect act(mia, "approve", first).status() == 200 and act(mia, "approve", first).status() == 200
@@ -86,7 +94,8 @@ test "only a manager decides, and a withdrawn approval frees its time for good" 
 
     expect act(mia, withdrawal, first).status() == 200
     expect is_refused(act(mia, "approve", first), 409, "closed")
-    expect act(mia, "approve", request(olga, "web-2", "02:00", "03:00")).status() == 200
+    expect act(mia, "approve", request("web-2", "03-02T02:00", "03-02T03:00", by: olga)).status()
+      == 200
   })
 }
 
@@ -100,8 +109,8 @@ test "a clash that another program has saved isn't called safe, and can be withd
       """,
     """
       insert into maintenance_window (title, services, starts_at, ends_at, status, requested_by) values
-        ('First', array['a'], '2027-03-02 02:00Z', '2027-03-02 03:00Z', 'approved', 1),
-        ('Second', array['b'], '2027-03-02 02:30Z', '2027-03-02 03:30Z', 'approved', 1)
+        ('First', array['a'], '2040-03-02 02:00Z', '2040-03-02 03:00Z', 'approved', 1),
+        ('Second', array['b'], '2040-03-02 02:30Z', '2040-03-02 03:30Z', 'approved', 1)
       """,
   ]
 
@@ -114,7 +123,7 @@ test "a clash that another program has saved isn't called safe, and can be withd
     expect assessment.json_at("next_safe_slot") == "null"
 
     expect act(mia, "reject", 2).status() == 200
-    expect mia.get("/windows/2/assessment").text_at("next_safe_slot.starts_at") == at("03:05")
+    expect mia.get("/windows/2/assessment").text_at("next_safe_slot.starts_at") == at("03-02T03:05")
     expect mia.get("/windows/1/assessment").text_at("verdict") == "safe"
   })
 }
@@ -141,14 +150,12 @@ fn with_saved_clash(steps: fn()) {
   with_saved_rows(inserts, steps)
 }
 
-fn request_next_day(services: List<Text>) -> Int {
-  send_request(scene.admin(), services, "2040-03-03T02:00:00Z", "2040-03-03T03:00:00Z").int_at("id")
-}
-
 test "a saved clash blocks every window, harmless or not, until a manager clears it" {
   with_saved_clash(() => {
     mia = hire("mia", :manager)
-    (harmless, harmful) = (request_next_day(["mail-1"]), request_next_day(["mail-1", "mail-2"]))
+    harmless = request("mail-1", "03-03T02:00", "03-03T03:00")
+    harmful =
+      send_request(admin(), ["mail-1", "mail-2"], at("03-03T02:00"), at("03-03T03:00")).int_at("id")
     assessments = [harmless, harmful, 1].map(id => mia.get("/windows/{id}/assessment"))
     refusals = [harmless, harmful].map(id => act(mia, "approve", id))
     for reply in assessments + refusals {
@@ -174,8 +181,8 @@ test "a saved clash blocks every window, harmless or not, until a manager clears
 
 test "a saved clash is still a clash to /clashes and to a change to a service" {
   with_saved_clash(() => {
-    expect scene.admin().get("/clashes").text_at("at_risk.0.service") == "pay"
-    expect is_refused(scene.record(scene.admin(), "mail-1", 5), 409, "clash")
+    expect admin().get("/clashes").text_at("at_risk.0.service") == "pay"
+    expect is_refused(record(admin(), "mail-1", 5), 409, "clash")
   })
 }
 
@@ -183,7 +190,9 @@ test "of three clashing windows that are approved at once, exactly one gets thro
   with_server(() => {
     mia = hire("mia", :manager)
     record_shop(mia)
-    ids = ["web-1", "web-2", "switch"].map(name => request(mia, name, "02:00", "03:00"))
+    ids = ["web-1", "web-2", "switch"].map(
+      name => request(name, "03-02T02:00", "03-02T03:00", by: mia)
+    )
     statuses = tasks.map_index(3, i => act(mia, "approve", ids[i]).status())
     expect statuses.sorted() == [200, 409, 409]
     expect mia.get("/windows?status=approved").int_at("items.size") == 1
@@ -193,9 +202,9 @@ test "of three clashing windows that are approved at once, exactly one gets thro
 test "lost replies and retries don't approve both of two clashing windows" {
   set_time_limit(120s)
   with_server(() => {
-    manager = scene.admin()
+    manager = admin()
     record_shop(manager)
-    ids = ["web-1", "web-2"].map(name => request(manager, name, "02:00", "03:00"))
+    ids = ["web-1", "web-2"].map(name => request(name, "03-02T02:00", "03-02T03:00", by: manager))
     _ = simulate(
       only: [:lost_reply],
       () => tasks.map_index(2, i => act(manager, "approve", ids[i])),
@@ -209,22 +218,22 @@ test "clashes between requests are listed before any of them is approved" {
     mia = hire("mia", :manager)
     record_shop(mia)
     any_web_server = `[{"members":["web-1","web-2","web-3"],"at_least":1}]`
-    expect scene.record(mia, "blog", 2, any_web_server, protected: true).status() == 201
-    _ = request(mia, "web-1", "02:00", "03:00")
+    expect record(mia, "blog", 2, any_web_server, protected: true).status() == 201
+    _ = request("web-1", "03-02T02:00", "03-02T03:00", by: mia)
     expect mia.get("/clashes").body == `{"at_risk":[],"windows":[]}`
 
-    _ = request(mia, "web-2", "02:30", "03:30")
-    third = request(mia, "switch", "02:45", "03:00")
+    _ = request("web-2", "03-02T02:30", "03-02T03:30", by: mia)
+    third = request("switch", "03-02T02:45", "03-02T03:00", by: mia)
     clashes = mia.get("/clashes")
     expect clashes.text_at("at_risk.0.service") == "blog"
       and clashes.int_at("at_risk.0.outage_minutes") == 22
     expect clashes.json_at("at_risk.0.outages.0.responsible_windows") == "[1,2,3]"
     expect clashes.text_at("at_risk.1.service") == "shop"
       and clashes.int_at("at_risk.1.outage_minutes") == 45
-    expect mia.get("/clashes?from={at("02:35")}&until={at("02:45")}")
+    expect mia.get("/clashes?from={at("03-02T02:35")}&until={at("03-02T02:45")}")
         .int_at("at_risk.0.outage_minutes")
       == 10
-    expect mia.get("/clashes?from={at("02:35")}&until={at("02:35")}").status() == 400
+    expect mia.get("/clashes?from={at("03-02T02:35")}&until={at("03-02T02:35")}").status() == 400
 
     expect act(mia, "cancel", third).status() == 200
     expect mia.get("/clashes").int_at("at_risk.size") == 1

@@ -1,14 +1,18 @@
 // Helpers for the tests that run the real server beside an empty database, on a simulated network
 // and clock. That clock starts on 2027-03-01, just after 09:00 UTC.
-import json
+import json { Json }
 import keys { FakeKeys }
 import sql
+import time { Timestamp }
 import server/db { Schema }
-import server/scenarios { Reply, TestClient, as_user }
+import server/scenarios { Reply, TestClient, as_user, kill, start, wait }
 import server/test_db
 import ./access { Role }
+import ./core/catalog { Name }
 import ./database
 import ./main as server
+
+// ## The server and its callers
 
 const admin_token: Str = "the admin's token for tests"
 
@@ -39,6 +43,30 @@ pub fn hire(name: Str, role: Role) -> TestClient {
   id = admin().post("/accounts", body).int_at("id")
   with_token(name, admin().post("/accounts/{id}/token", "").text_at("token"))
 }
+
+// ## Times
+
+// Most work is planned for 2040, when March 3 is a Saturday. A "date" here is a time in that year,
+// written like "03-05T12:00".
+pub fn at(date: Str) -> Text { "2040-{date}:00Z" }
+
+// A time on the day that the scene begins, such as "10:00".
+pub fn today(time: Str) -> Text { "2027-03-01T{time}:00Z" }
+
+pub const scene_start = 1_803_891_600  // 2027-03-01T09:00:00Z
+
+pub fn minutes_in(minutes: Int) -> Text {
+  Timestamp.of(Moment.from_seconds(scene_start + 60 * minutes)).text()
+}
+
+// The server is stopped meanwhile, so that it doesn't run thirteen years of its timers.
+pub fn wait_until(date: Str) {
+  kill()
+  wait(Moment.from_seconds(Timestamp.parse(at(date)).to_parts().0) - Clock.now())
+  start([])
+}
+
+// ## Services
 
 pub fn record(
   client: TestClient,
@@ -73,33 +101,60 @@ pub fn record_shop(owner: TestClient) {
   expect record(owner, "shop", 0, two_web_servers, protected: true).status() == 201
 }
 
-pub fn is_refused(reply: Reply, status: Int, code: Str) -> Bool {
-  reply.status() == status and reply.text_at("code") == code
+// The shop needs any two of three web servers, and only web-1 needs the switch.
+pub fn record_estate(web_hours: Str? = none) {
+  for name in ["switch", "printer", "db"] { expect record(admin(), name).status() == 201 }
+  for (name, needs) in [("web-1", `[{"members":["switch"]}]`), ("web-2", "[]"), ("web-3", "[]")] {
+    expect record(admin(), name, 10, needs, hours: web_hours).status() == 201
+  }
+
+  expect record(admin(), "shop", 0, two_web_servers, protected: true).status() == 201
 }
 
-// All that's saved, as the lists show it.
-pub fn everything() -> Text {
-  ["/accounts", "/services", "/windows", "/freezes"].map(path => admin().get(path).body).join("\n")
+// ## Windows and freezes
+// The `send_` helpers take times just as they're sent. The others take dates, as `at` does.
+
+data Body is Json {
+  title: Text,
+  services: List<Name>?,
+  starts_at: Text,
+  ends_at: Text,
+  latest_end: Text? = none,
 }
-
-pub fn today(time: Str) -> Text { "2027-03-01T{time}:00Z" }
-
-// A time on the day after the scene begins.
-pub fn at(time: Str) -> Text { "2027-03-02T{time}:00Z" }
 
 pub fn send_request(
   client: TestClient,
-  services: List<Text>,
+  services: List<Name>,
   starts_at: Str,
   ends_at: Str,
+  latest_end: Text? = none,
 ) -> Reply {
-  body = json.object().text("title", "Patching").put("services", services)
-  client.post("/windows", body.text("starts_at", starts_at).text("ends_at", ends_at).finish())
+  body = Body { title: "Patching", services, starts_at, ends_at, latest_end }
+  client.post("/windows", json.encode(body))
 }
 
 // Returns the window's id.
-pub fn request(client: TestClient, service: Str, start: Str, end: Str) -> Int {
-  send_request(client, [service], at(start), at(end)).int_at("id")
+pub fn request(
+  service: Str,
+  from: Str,
+  until: Str,
+  latest_end: Str? = none,
+  by: TestClient = admin(),
+) -> Int {
+  send_request(by, [service], at(from), at(until), latest_end.map(date => at(date))).int_at("id")
+}
+
+pub fn send_freeze(
+  client: TestClient,
+  services: List<Name>?,
+  starts_at: Str,
+  ends_at: Str,
+) -> Reply {
+  client.post("/freezes", json.encode(Body { title: "Sale", services, starts_at, ends_at }))
+}
+
+pub fn freeze(client: TestClient, services: List<Name>?, from: Str, until: Str) -> Reply {
+  send_freeze(client, services, at(from), at(until))
 }
 
 // Sends an action such as "approve" or "cancel".
@@ -111,6 +166,28 @@ pub fn send_batch(client: TestClient, ids: List<Int>, preview: Bool = false) -> 
   body = json.object().put("windows", ids)
   client.post("/schedule", (if preview { body.put("preview", true) } else { body }).finish())
 }
+
+// ## Reading back
+
+pub fn is_refused(reply: Reply, status: Int, code: Str) -> Bool {
+  reply.status() == status and reply.text_at("code") == code
+}
+
+// All that's saved, as the lists show it.
+pub fn everything() -> Text {
+  ["/accounts", "/services", "/windows", "/freezes"].map(path => admin().get(path).body).join("\n")
+}
+
+pub fn assessment(id: Int) -> Reply { admin().get("/windows/{id}/assessment") }
+
+pub fn status_of(id: Int) -> Text { admin().get("/windows/{id}").text_at("status") }
+
+// The JSON of a `next_safe_slot` between these dates.
+pub fn slot(from: Str, until: Str) -> Text {
+  json.object().text("starts_at", at(from)).text("ends_at", at(until)).finish()
+}
+
+// ## Writes that go around the server
 
 // Another program approves the window, with no check.
 pub fn force_approval(id: Int) {

@@ -2,8 +2,10 @@ import json
 import keys
 import tasks
 import server/scenarios { Reply, TestClient }
-import ./march { assessment, at, freeze, record_estate, request }
-import ./scene { act, admin, hire, is_refused, saturday_nights, send_batch, with_server }
+import ./scene {
+  act, admin, assessment, at, force_approval, freeze, hire, is_refused, record_estate, request,
+  saturday_nights, send_batch, slot, wait_until, with_server,
+}
 
 with scenarios
 with Keys, keys.KeyChecks = scene.test_keys()
@@ -58,7 +60,7 @@ test "scheduling saves what it placed, leaves the rest, and can be repeated" {
     }
 
     expect [5, 6].map(id => mia.get("/windows/{id}").body) == unplaced
-    expect assessment(5).json_at("next_safe_slot") == march.slot("03-11T00:10", "03-11T02:00")
+    expect assessment(5).json_at("next_safe_slot") == slot("03-11T00:10", "03-11T02:00")
 
     saved = mia.get("/windows").body
     expect send_batch(admin(), [1, 2, 3, 4, 5, 6]).body == reply_of(four_of_six, [5, 6])
@@ -87,7 +89,7 @@ fn request_two_that_are_too_late() {
   record_estate()
   _ = request("printer", "03-05T12:00", "03-05T13:00", "03-05T18:00")
   _ = request("printer", "03-05T12:00", "03-05T13:00")
-  march.wait_until("03-05T12:30")
+  wait_until("03-05T12:30")
 }
 
 test "a request that's too late is moved to the next minute, if it has a latest_end" {
@@ -100,9 +102,7 @@ test "a request that's too late is moved to the next minute, if it has a latest_
 test "nothing is scheduled or previewed while the approved windows clash" {
   with_server(() => {
     request_two_that_are_too_late()
-    for name in ["web-1", "web-2"] {
-      scene.force_approval(request(name, "03-06T12:00", "03-06T13:00"))
-    }
+    for name in ["web-1", "web-2"] { force_approval(request(name, "03-06T12:00", "03-06T13:00")) }
 
     for preview in [false, true] {
       refusal = send_batch(admin(), [1, 2], preview)

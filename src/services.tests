@@ -3,10 +3,9 @@ import sql
 import tasks
 import server/scenarios { Reply, TestClient, wait }
 import ./access { Role }
-import ./march
 import ./scene {
-  act, admin, hire, is_refused, record_shop, request, today, two_web_servers, with_saved_rows,
-  with_server,
+  act, admin, at, hire, is_refused, record_shop, request, saturday_nights, send_request, today,
+  two_web_servers, wait_until, with_saved_rows, with_server,
 }
 
 with scenarios
@@ -70,8 +69,8 @@ test "a new need, a longer restart or a new protection can't make approved windo
   with_server(() => {
     mia = hire("mia", :manager)
     record_shop(mia)
-    first = request(mia, "switch", "02:00", "03:00")
-    for id in [first, request(mia, "web-1", "03:15", "04:00")] {
+    first = request("switch", "03-02T02:00", "03-02T03:00", by: mia)
+    for id in [first, request("web-1", "03-02T03:15", "03-02T04:00", by: mia)] {
       expect act(mia, "approve", id).status() == 200
     }
 
@@ -94,7 +93,7 @@ test "when an approval races a change that makes it unsafe, only one is saved" {
   with_server(() => {
     (olga, mia) = (hire("olga", :owner), hire("mia", :manager))
     record_shop(olga)
-    id = request(olga, "switch", "02:00", "03:00")
+    id = request("switch", "03-02T02:00", "03-02T03:00", by: olga)
     statuses = tasks.map_index(2, i => {
       reply = if i == 0 {
         act(mia, "approve", id)
@@ -130,7 +129,7 @@ test "a service is deleted once nothing needs it and no work on it is planned" {
     expect olga.delete("/services/shop").status() == 403
     expect mia.delete("/services/shop").status() == 204
 
-    id = request(olga, "web-1", "02:00", "03:00")
+    id = request("web-1", "03-02T02:00", "03-02T03:00", by: olga)
     expect is_refused(olga.delete("/services/web-1"), 409, "has_window")
     expect act(olga, "cancel", id).status() == 200
     expect hire("omar", :owner).delete("/services/web-1").status() == 403
@@ -143,13 +142,13 @@ test "a service is deleted once nothing needs it and no work on it is planned" {
 test "a request that's too late keeps its service until its latest_end" {
   with_server(() => {
     expect scene.record(admin(), "old").status() == 201
-    _ = march.request("old", "03-05T12:00", "03-05T13:00", "03-09T00:00")
+    _ = request("old", "03-05T12:00", "03-05T13:00", "03-09T00:00")
     for time in ["03-06T00:00", "03-08T23:59"] {
-      march.wait_until(time)
+      wait_until(time)
       expect is_refused(admin().delete("/services/old"), 409, "has_window")
     }
 
-    march.wait_until("03-09T00:00")
+    wait_until("03-09T00:00")
     expect admin().delete("/services/old").status() == 204
   })
 }
@@ -157,15 +156,15 @@ test "a request that's too late keeps its service until its latest_end" {
 test "a latest_end doesn't keep a service once its window is withdrawn, or approved and over" {
   with_server(() => {
     expect scene.record(admin(), "old").status() == 201
-    _ = march.request("old", "03-05T12:00", "03-05T13:00")
+    _ = request("old", "03-05T12:00", "03-05T13:00")
     for action in ["cancel", "reject", "approve"] {
-      id = march.request("old", "03-05T12:00", "03-05T13:00", "03-09T00:00")
+      id = request("old", "03-05T12:00", "03-05T13:00", "03-09T00:00")
       expect act(admin(), action, id).status() == 200
     }
 
-    march.wait_until("03-05T12:59")
+    wait_until("03-05T12:59")
     expect is_refused(admin().delete("/services/old"), 409, "has_window")
-    march.wait_until("03-06T00:00")
+    wait_until("03-06T00:00")
     expect admin().delete("/services/old").status() == 204
   })
 }
@@ -179,7 +178,7 @@ test "when a deletion races a new need or a request for that service, only one i
       reply = if i == 0 {
         olga.delete("/services/switch")
       } else if is_request {
-        scene.send_request(olga, ["switch"], scene.at("02:00"), scene.at("03:00"))
+        send_request(olga, ["switch"], at("03-02T02:00"), at("03-02T03:00"))
       } else {
         scene.record(olga, "web-1", 5, the_switch)
       }
@@ -205,7 +204,7 @@ fn record_small_shop(owner: TestClient) {
 
 // The work begins an hour into the scene.
 fn approve_work_on_switch() {
-  id = scene.send_request(admin(), ["switch"], today("10:00"), today("11:00")).int_at("id")
+  id = send_request(admin(), ["switch"], today("10:00"), today("11:00")).int_at("id")
   expect act(admin(), "approve", id).status() == 200
 }
 
@@ -224,7 +223,7 @@ test "only a manager's change lets a server that's down pass for a spare" {
     expect is_still_down(scene.record(olga, "web-1", 30), `["web-1"]`)
     expect olga.get("/services").body == before
 
-    id = scene.send_request(olga, ["web-2"], today("10:02"), today("10:20")).int_at("id")
+    id = send_request(olga, ["web-2"], today("10:02"), today("10:20")).int_at("id")
     assessment = olga.get("/windows/{id}/assessment")
     expect assessment.text_at("verdict") == "clash"
     expect assessment.text_at("at_risk.0.service") == "shop"
@@ -378,8 +377,8 @@ test "a service that an engineer already holds stays theirs until it's handed on
 test "a service's hours are shown until a description leaves them out" {
   with_server(() => {
     olga = hire("olga", :owner)
-    added = scene.record(olga, "db", hours: scene.saturday_nights)
-    expect added.json_at("hours") == scene.saturday_nights
+    added = scene.record(olga, "db", hours: saturday_nights)
+    expect added.json_at("hours") == saturday_nights
     expect olga.get("/services/db").body == added.body
     expect scene.record(olga, "db").status() == 200
     expect not olga.get("/services/db").body.contains("hours")

@@ -2,9 +2,9 @@ import keys
 import sql
 import server/scenarios { wait }
 import ./database
-import ./march
 import ./scene {
-  act, at, hire, is_refused, record_shop, send_request, today, with_saved_rows, with_server,
+  act, admin, at, hire, is_refused, record, record_estate, record_shop, send_request, today,
+  with_saved_rows, with_server,
 }
 
 with scenarios
@@ -14,9 +14,9 @@ test "an engineer requests a window in any time zone, and it's kept in UTC" {
   with_server(() => {
     record_shop(hire("olga", :owner))
     eve = hire("eve", :engineer)
-    reply = send_request(eve, ["web-1"], "2027-03-02T03:00:00+01:00", at("04:00"))
+    reply = send_request(eve, ["web-1"], "2040-03-02T03:00:00+01:00", at("03-02T04:00"))
     expect reply.status() == 201 and reply.text_at("status") == "requested"
-    expect reply.text_at("starts_at") == at("02:00") and reply.int_at("requested_by") == 3
+    expect reply.text_at("starts_at") == at("03-02T02:00") and reply.int_at("requested_by") == 3
     expect eve.get("/windows/{reply.int_at("id")}").body == reply.body
   })
 }
@@ -26,21 +26,21 @@ test "a window needs known services, and whole minutes that are still to come" {
     olga = hire("olga", :owner)
     record_shop(olga)
     expect is_refused(
-      send_request(olga, ["web-9"], at("02:00"), at("03:00")),
+      send_request(olga, ["web-9"], at("03-02T02:00"), at("03-02T03:00")),
       422,
       "unknown_service",
     )
     expect is_refused(
-      send_request(olga, ["web-1"], "2027-03-01T08:59:00Z", at("03:00")),
+      send_request(olga, ["web-1"], today("08:59"), at("03-02T03:00")),
       422,
       "in_the_past",
     )
-    expect send_request(olga, [], at("02:00"), at("03:00")).status() == 400
+    expect send_request(olga, [], at("03-02T02:00"), at("03-02T03:00")).status() == 400
     for end in [
-      "2027-03-02T02:00:00Z", "2027-03-02T03:00:30Z", "2027-03-02T03:00:00.5Z",
+      "2040-03-02T02:00:00Z", "2040-03-02T03:00:30Z", "2040-03-02T03:00:00.5Z",
       "3000-01-01T00:00:00Z",
     ] {
-      expect send_request(olga, ["web-1"], at("02:00"), end).status() == 400
+      expect send_request(olga, ["web-1"], at("03-02T02:00"), end).status() == 400
     }
 
     expect olga.get("/windows").int_at("items.size") == 0
@@ -49,10 +49,10 @@ test "a window needs known services, and whole minutes that are still to come" {
 
 test "a service that a request lists twice is kept once" {
   with_server(() => {
-    record_shop(scene.admin())
-    reply = send_request(scene.admin(), ["web-1", "web-1"], at("02:00"), at("03:00"))
+    record_shop(admin())
+    reply = send_request(admin(), ["web-1", "web-1"], at("03-02T02:00"), at("03-02T03:00"))
     expect reply.json_at("services") == `["web-1"]`
-    expect act(scene.admin(), "approve", reply.int_at("id")).status() == 200
+    expect act(admin(), "approve", reply.int_at("id")).status() == 200
   })
 }
 
@@ -60,14 +60,14 @@ test "windows are listed by status, service and time" {
   with_server(() => {
     olga = hire("olga", :owner)
     record_shop(olga)
-    early = scene.request(olga, "web-1", "02:00", "03:00")
-    late = scene.request(olga, "web-2", "03:00", "04:00")
+    early = scene.request("web-1", "03-02T02:00", "03-02T03:00", by: olga)
+    late = scene.request("web-2", "03-02T03:00", "03-02T04:00", by: olga)
     expect olga.post("/windows/{late}/cancel", "").status() == 200
     cases: List<(Text, Int)> = [
       ("status=requested", early),
       ("service=web-2", late),
-      ("from={at("03:00")}", late),
-      ("until={at("03:00")}", early),
+      ("from={at("03-02T03:00")}", late),
+      ("until={at("03-02T03:00")}", early),
     ]
     for (query, id) in cases {
       listed = olga.get("/windows?{query}")
@@ -80,7 +80,7 @@ test "only whoever requested a window, or a manager, cancels it" {
   with_server(() => {
     (olga, eve, mia) = (hire("olga", :owner), hire("eve", :engineer), hire("mia", :manager))
     record_shop(olga)
-    id = scene.request(eve, "web-1", "02:00", "03:00")
+    id = scene.request("web-1", "03-02T02:00", "03-02T03:00", by: eve)
     expect olga.post("/windows/{id}/cancel", "").status() == 403
     expect mia.post("/windows/{id}/cancel", "").text_at("status") == "canceled"
     expect is_refused(eve.post("/windows/{id}/cancel", ""), 409, "closed")
@@ -89,10 +89,13 @@ test "only whoever requested a window, or a manager, cancels it" {
 
 test "a retry doesn't request twice, even if a reply is lost" {
   with_server(() => {
-    expect scene.record(scene.admin(), "web-1").status() == 201
+    expect record(admin(), "web-1").status() == 201
     eve = hire("eve", :engineer).with_header("idempotency-key", "k")
-    _ = simulate(only: [:lost_reply], () => send_request(eve, ["web-1"], at("02:00"), at("03:00")))
-    expect send_request(eve, ["web-1"], at("02:00"), at("03:00")).status() == 201
+    _ = simulate(
+      only: [:lost_reply],
+      () => send_request(eve, ["web-1"], at("03-02T02:00"), at("03-02T03:00")),
+    )
+    expect send_request(eve, ["web-1"], at("03-02T02:00"), at("03-02T03:00")).status() == 201
     expect eve.get("/windows").int_at("items.size") == 1
   })
 }
@@ -123,15 +126,16 @@ test "a window that has begun can only be finished, and its restarts still count
 
 test "a latest_end is a whole minute that's no earlier than the end, and is only shown if given" {
   with_server(() => {
-    march.record_estate()
+    record_estate()
+    (starts_at, ends_at) = (at("03-05T12:00"), at("03-05T13:00"))
     for latest in ["03-05T12:59", "03-05T24:00", ""] {
-      expect march.send_request("db", "03-05T12:00", "03-05T13:00", latest).status() == 400
+      expect send_request(admin(), ["db"], starts_at, ends_at, at(latest)).status() == 400
     }
 
-    reply = march.send_request("db", "03-05T12:00", "03-05T13:00", "03-05T13:00")
-    expect reply.text_at("latest_end") == march.at("03-05T13:00")
-    expect scene.admin().get("/windows/1").body == reply.body
-    expect not march.send_request("db", "03-05T12:00", "03-05T13:00").body.contains("latest_end")
+    reply = send_request(admin(), ["db"], starts_at, ends_at, latest_end: ends_at)
+    expect reply.text_at("latest_end") == ends_at
+    expect admin().get("/windows/1").body == reply.body
+    expect not send_request(admin(), ["db"], starts_at, ends_at).body.contains("latest_end")
   })
 }
 
@@ -145,9 +149,9 @@ test "rows from before hours and latest_end are shown as they were, and can be a
   ]
 
   with_saved_rows(inserts, database.Migrations.steps[..5], () => {
-    expect scene.admin().get("/services/db").body
+    expect admin().get("/services/db").body
       == `{"name":"db","owner_id":1,"protected":false,"restart_minutes":5,"needs":[]}`
-    expect act(scene.admin(), "approve", 1).body
+    expect act(admin(), "approve", 1).body
       == `{"id":1,"title":"Old","services":["db"],"starts_at":"2040-03-05T12:00:00Z",`
         + `"ends_at":"2040-03-05T13:00:00Z","status":"approved","requested_by":1,"decided_by":1}`
   })
@@ -163,9 +167,9 @@ test "a window with former names shows those, and is listed under them" {
   ]
 
   with_saved_rows(inserts, () => {
-    shown = scene.admin().get("/windows/1")
+    shown = admin().get("/windows/1")
     expect shown.json_at("services") == `["db"]` and not shown.contains("db-a")
-    expect scene.admin().get("/windows?service=db").json_at("items") == "[{shown.body}]"
-    expect scene.admin().get("/windows?service=db-a").json_at("items") == "[]"
+    expect admin().get("/windows?service=db").json_at("items") == "[{shown.body}]"
+    expect admin().get("/windows?service=db-a").json_at("items") == "[]"
   })
 }
