@@ -2,8 +2,8 @@ import keys
 import tasks
 import server/scenarios { Reply }
 import ./scene {
-  act, admin, assessment, freeze, hire, is_refused, record, record_estate, record_shop, request,
-  saturday_nights, wait_until, with_server,
+  act, admin, assessment, freeze, hire, is_refused, record, record_plain, record_shop, request,
+  saturday_nights, wait_until, web_1_on_switch, web_3_on_switch, with_server,
 }
 
 with scenarios
@@ -12,7 +12,7 @@ with Keys, keys.KeyChecks = scene.test_keys()
 test "a manager adds and lifts freezes, and any role lists them" {
   with_server(() => {
     (eve, olga, mia) = (hire("eve", :engineer), hire("olga", :owner), hire("mia", :manager))
-    record_estate()
+    record_shop(admin(), web_1_on_switch)
     named = freeze(mia, ["shop", "shop"], "03-03T00:00", "03-06T00:00")
     expect named.status() == 201 and named.json_at("services") == `["shop"]`
     general = freeze(mia, none, "03-05T00:00", "03-07T00:00")
@@ -32,7 +32,7 @@ test "a manager adds and lifts freezes, and any role lists them" {
 
 test "a freeze is checked like a window, except that it may have begun" {
   with_server(() => {
-    record_estate()
+    record_shop(admin(), web_1_on_switch)
     expect is_refused(
       freeze(admin(), ["web-9"], "03-03T00:00", "03-06T00:00"),
       422,
@@ -59,7 +59,8 @@ const needs_printer: Str = `[{"members":["printer"]}]`
 test "no freeze or change leaves an approved window unpermitted, until it has begun" {
   with_server(() => {
     mia = hire("mia", :manager)
-    record_estate()
+    record_shop(admin(), web_1_on_switch)
+    record_plain("printer")
     expect act(mia, "approve", request("printer", "03-05T12:00", "03-05T13:00")).status() == 200
     expect is_refused_for(freeze(mia, none, "03-05T00:00", "03-06T00:00"), [1])
     expect mia.get("/freezes").json_at("items") == "[]"
@@ -83,7 +84,7 @@ test "no freeze or change leaves an approved window unpermitted, until it has be
 test "a refusal lists each window that's affected in order of id, and other refusals come first" {
   with_server(() => {
     olga = hire("olga", :owner)
-    record_shop(olga)
+    record_shop(olga, web_3_on_switch)
     for (name, day) in [("web-1", "07"), ("web-2", "06"), ("web-1", "05")] {
       expect act(admin(), "approve", request(name, "03-{day}T12:00", "03-{day}T13:00")).status()
         == 200
@@ -99,7 +100,9 @@ test "a refusal lists each window that's affected in order of id, and other refu
 
 test "a freeze covers a service that's deleted and recorded again" {
   with_server(() => {
-    record_estate()
+    record_shop(admin(), web_1_on_switch)
+    record_plain("printer")
+    record_plain("db")
     expect freeze(admin(), ["db"], "03-05T00:00", "03-06T00:00").status() == 201
     expect admin().delete("/services/db").status() == 204
     expect act(admin(), "approve", request("printer", "03-05T12:00", "03-05T13:00")).status() == 200
@@ -109,7 +112,8 @@ test "a freeze covers a service that's deleted and recorded again" {
 
 test "of an approval, a freeze and a need that would join them, exactly two get through" {
   with_server(() => {
-    record_estate()
+    record_shop(admin(), web_1_on_switch)
+    record_plain("printer")
     id = request("printer", "03-05T12:00", "03-05T13:00")
     replies = tasks.map_index(3, turn => match turn {
       0 => act(admin(), "approve", id)

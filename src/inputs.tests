@@ -1,8 +1,8 @@
 import keys
 import server/scenarios { anonymous }
 import ./scene {
-  act, admin, at, everything, hire, is_refused, record, request, slot, status_of, wait_until,
-  with_server,
+  act, admin, at, everything, hire, is_refused, record, record_shop, request, slot, status_of,
+  w1_or_w2, wait_until, with_server,
 }
 
 with scenarios
@@ -33,9 +33,7 @@ test "a call that asks for a preview in the wrong way is refused, and changes no
 
 test "finishing a window at a later time is refused, and its spare stays needed" {
   with_server(() => {
-    for name in ["w1", "w2"] { expect record(admin(), name).status() == 201 }
-    either = `[{"members":["w1","w2"],"at_least":1}]`
-    expect record(admin(), "shop", 0, either, protected: true).status() == 201
+    record_shop(admin(), w1_or_w2)
     expect act(admin(), "approve", request("w1", "03-05T12:00", "03-05T14:00")).status() == 200
 
     wait_until("03-05T12:10")

@@ -3,9 +3,9 @@ import keys
 import tasks
 import server/scenarios { Reply, TestClient }
 import ./scene {
-  act, admin, assessment, at, everything, force_deletion, freeze, hire, is_refused, record, rename,
-  request, saturday_nights, send_batch, send_request, slot, two_web_servers, wait_until,
-  with_server,
+  act, admin, assessment, at, everything, force_deletion, freeze, hire, is_refused, record,
+  record_shop, rename, request, saturday_nights, send_batch, send_request, slot, the_switch,
+  two_web_servers, wait_until, web_1_on_switch, with_server,
 }
 
 with scenarios
@@ -13,14 +13,11 @@ with Keys, keys.KeyChecks = scene.test_keys()
 
 data Team { manager: TestClient, web_owner: TestClient }
 
-// The shop needs any two of three web servers. web-1 needs the switch, and has an owner of its own.
-fn set_up(web_hours: Str? = none) -> Team {
-  (olga, walt) = (hire("olga", :owner), hire("walt", :owner))
-  expect record(olga, "switch").status() == 201
-  expect record(walt, "web-1", 10, `[{"members":["switch"]}]`, hours: web_hours).status() == 201
-  for name in ["web-2", "web-3"] { expect record(olga, name, 10).status() == 201 }
-  expect record(olga, "shop", 0, two_web_servers, protected: true).status() == 201
-  Team { manager: hire("mia", :manager), web_owner: walt }
+// Gives web-1 an owner of its own, so that a rename has to reach another owner's group.
+fn hire_web_team() -> Team {
+  team = Team { web_owner: hire("walt", :owner), manager: hire("mia", :manager) }
+  expect admin().put("/services/web-1/owner", `{"owner_id":2}`).status() == 204
+  team
 }
 
 fn listed_for(name: Str) -> List<Int> {
@@ -30,7 +27,10 @@ fn listed_for(name: Str) -> List<Int> {
 
 test "a renamed service keeps all but its name, and its place in other owners' groups" {
   with_server(() => {
-    mia = set_up(saturday_nights.replace("UTC", "Europe/London")).manager
+    record_shop(admin(), web_1_on_switch)
+    mia = hire_web_team().manager
+    hours = saturday_nights.replace("UTC", "Europe/London")
+    expect record(mia, "web-1", 10, the_switch, hours: hours).status() == 200
     (web, shop) = (mia.get("/services/web-1").body, mia.get("/services/shop").body)
     reply = rename(mia, "web-1", "web-a")
     expect reply.status() == 200 and reply.body == web.replace("web-1", "web-a")
@@ -44,7 +44,8 @@ test "a renamed service keeps all but its name, and its place in other owners' g
 
 test "open windows follow a rename there and back, and still clash" {
   with_server(() => {
-    mia = set_up().manager
+    record_shop(admin(), web_1_on_switch)
+    mia = hire_web_team().manager
     expect act(hire("max", :manager), "approve", request("web-1", "03-05T12:00", "03-05T13:00"))
         .status()
       == 200
@@ -73,7 +74,8 @@ test "open windows follow a rename there and back, and still clash" {
 
 test "a freeze that had both names has the new one once, and still covers what it needs" {
   with_server(() => {
-    mia = set_up().manager
+    record_shop(admin(), web_1_on_switch)
+    mia = hire_web_team().manager
     expect record(mia, "store").status() == 201
     expect freeze(mia, ["shop", "store"], "03-03T00:00", "03-06T00:00").status() == 201
     expect freeze(mia, ["shop"], "02-03T00:00", "02-06T00:00").status() == 201
@@ -92,7 +94,8 @@ test "a freeze that had both names has the new one once, and still covers what i
 
 test "ended and canceled windows keep the old name, and a late request takes the new one" {
   with_server(() => {
-    mia = set_up().manager
+    record_shop(admin(), web_1_on_switch)
+    mia = hire_web_team().manager
     expect act(mia, "approve", request("web-1", "03-05T12:00", "03-05T13:00")).status() == 200
     expect act(mia, "cancel", request("web-1", "03-09T12:00", "03-09T13:00")).status() == 200
     _ = request("web-1", "03-05T14:00", "03-05T15:00", "03-09T00:00")
@@ -110,7 +113,8 @@ test "ended and canceled windows keep the old name, and a late request takes the
 
 test "refusals come in order, and neither they nor a rename to the same name change anything" {
   with_server(() => {
-    Team { manager, web_owner } = set_up()
+    record_shop(admin(), web_1_on_switch)
+    Team { manager, web_owner } = hire_web_team()
     _ = request("web-1", "03-05T12:00", "03-05T13:00")
     before = everything()
     for name in ["web-a", "Web-A"] { expect rename(web_owner, "web-1", name).status() == 403 }
@@ -132,7 +136,8 @@ test "refusals come in order, and neither they nor a rename to the same name cha
 
 test "a server that's renamed while it restarts isn't a spare, and a new one with its name is up" {
   with_server(() => {
-    mia = set_up().manager
+    record_shop(admin(), web_1_on_switch)
+    mia = hire_web_team().manager
     name = each("web-1", "switch")
     expect act(mia, "approve", request(name, "03-05T12:00", "03-05T13:00")).status() == 200
     id = request("web-2", "03-05T13:05", "03-05T14:05")
@@ -150,7 +155,8 @@ test "a server that's renamed while it restarts isn't a spare, and a new one wit
 
 test "a service that takes a deleted one's name doesn't take its restart" {
   with_server(() => {
-    mia = set_up().manager
+    record_shop(admin(), web_1_on_switch)
+    mia = hire_web_team().manager
     expect record(mia, "till", 10, protected: true).status() == 201
     expect record(mia, "store", 10).status() == 201
     expect act(mia, "approve", request("store", "03-05T12:00", "03-05T13:00")).status() == 200
@@ -163,7 +169,8 @@ test "a service that takes a deleted one's name doesn't take its restart" {
 
 test "a rename can't bring approved work under a deleted service's freeze" {
   with_server(() => {
-    mia = set_up().manager
+    record_shop(admin(), web_1_on_switch)
+    mia = hire_web_team().manager
     expect record(mia, "store").status() == 201
     expect freeze(mia, ["store"], "03-03T00:00", "03-06T00:00").status() == 201
     expect mia.delete("/services/store").status() == 204
@@ -183,7 +190,9 @@ test "a rename can't bring approved work under a deleted service's freeze" {
 
 test "a rename can't turn a deleted service's approved work into an outage, or work out of hours" {
   with_server(() => {
-    mia = set_up(saturday_nights).manager
+    record_shop(admin(), web_1_on_switch)
+    mia = hire_web_team().manager
+    expect record(mia, "web-1", 10, the_switch, hours: saturday_nights).status() == 200
     expect record(mia, "store").status() == 201
     id = request("store", "03-05T12:00", "03-05T13:00", "03-09T00:00")
     wait_until("03-07T12:00")
@@ -210,7 +219,8 @@ fn use_old_name(engineer: TestClient, way: Int) -> Reply {
 test "a request, a freeze or a need that races with a rename is refused, or is renamed too" {
   set_time_limit(120s)
   with_server(() => {
-    (mia, eve) = (set_up().manager, hire("eve", :engineer))
+    record_shop(admin(), web_1_on_switch)
+    (mia, eve) = (hire_web_team().manager, hire("eve", :engineer))
     (way, renamer) = (each(0..3), each(0..2))
     replies = tasks.map_index(2, turn => {
       if turn == renamer { rename(mia, "web-1", "web-a") } else { use_old_name(eve, way) }
@@ -226,7 +236,8 @@ test "a request, a freeze or a need that races with a rename is refused, or is r
 test "a rename whose replies are lost is saved everywhere or nowhere" {
   set_time_limit(120s)
   with_server(() => {
-    mia = set_up().manager
+    record_shop(admin(), web_1_on_switch)
+    mia = hire_web_team().manager
     expect act(mia, "approve", request("web-1", "03-07T12:00", "03-07T13:00")).status() == 200
     expect freeze(mia, ["web-1"], "03-03T00:00", "03-06T00:00").status() == 201
     before = everything()

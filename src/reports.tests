@@ -1,8 +1,8 @@
 import keys
 import server/scenarios { Reply }
 import ./scene {
-  act, admin, assessment, freeze, is_refused, record, record_estate, request, saturday_nights,
-  wait_until, with_server,
+  act, admin, assessment, freeze, is_refused, record, record_plain, record_shop, request,
+  saturday_nights, wait_until, web_1_on_switch, with_server,
 }
 
 with scenarios
@@ -14,7 +14,7 @@ fn summary(reply: Reply) -> Text {
 
 test "work outside a service's hours isn't permitted, and is offered a slot within them" {
   with_server(() => {
-    record_estate(saturday_nights)
+    record_shop(admin(), web_1_on_switch, saturday_nights)
     late = request("web-1", "03-04T01:01", "03-04T02:01")
     refusal = act(admin(), "approve", late)
     expect is_refused(refusal, 409, "not_permitted")
@@ -53,7 +53,8 @@ test "hours follow their zone's clocks forward and back" {
 
 test "work in a freeze isn't permitted until every one that covers it is over or lifted" {
   with_server(() => {
-    record_estate()
+    record_shop(admin(), web_1_on_switch)
+    record_plain("printer")
     expect freeze(admin(), ["shop"], "03-03T00:00", "03-06T00:00").status() == 201
     printer = request("printer", "03-05T12:00", "03-05T13:00")
     switch = request("switch", "03-05T12:00", "03-05T13:00")
@@ -76,7 +77,7 @@ test "work in a freeze isn't permitted until every one that covers it is over or
 
 test "a request that's too late still shows what it broke, even a freeze that's over" {
   with_server(() => {
-    record_estate(saturday_nights)
+    record_shop(admin(), web_1_on_switch, saturday_nights)
     expect freeze(admin(), none, "03-05T00:00", "03-06T00:00").status() == 201
     id = request("web-1", "03-05T12:00", "03-05T13:00")
     wait_until("03-10T22:30")

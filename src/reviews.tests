@@ -4,7 +4,7 @@ import tasks
 import server/scenarios { kill, start, wait }
 import ./scene {
   act, admin, at, hire, is_refused, record, record_shop, request, send_request, today,
-  with_saved_rows, with_server,
+  web_3_on_switch, with_saved_rows, with_server,
 }
 
 with scenarios
@@ -13,7 +13,7 @@ with Keys, keys.KeyChecks = scene.test_keys()
 test "work on one spare is safe where it is" {
   with_server(() => {
     olga = hire("olga", :owner)
-    record_shop(olga)
+    record_shop(olga, web_3_on_switch)
     id = request("web-1", "03-02T02:00", "03-02T03:00", by: olga)
     assessment = olga.get("/windows/{id}/assessment")
     expect assessment.text_at("verdict") == "safe" and assessment.json_at("at_risk") == "[]"
@@ -24,7 +24,7 @@ test "work on one spare is safe where it is" {
 test "a window that causes an outage by itself has no safe slot" {
   with_server(() => {
     olga = hire("olga", :owner)
-    record_shop(olga)
+    record_shop(olga, web_3_on_switch)
     both =
       send_request(olga, ["web-1", "switch"], at("03-02T02:00"), at("03-02T03:00")).int_at("id")
     for (id, minutes) in [
@@ -43,7 +43,7 @@ test "a window that causes an outage by itself has no safe slot" {
 test "a request whose start has passed is offered a slot that's still to come" {
   with_server(() => {
     mia = hire("mia", :manager)
-    record_shop(mia)
+    record_shop(mia, web_3_on_switch)
     id = send_request(mia, ["web-1"], today("09:01"), today("10:01")).int_at("id")
     wait(2m)
     expect is_refused(act(mia, "approve", id), 409, "too_late")
@@ -57,7 +57,7 @@ test "a request whose start has passed is offered a slot that's still to come" {
 test "two jobs that are harmless alone aren't both approved, and the offered slot is" {
   with_server(() => {
     (eve, mia) = (hire("eve", :engineer), hire("mia", :manager))
-    record_shop(mia)
+    record_shop(mia, web_3_on_switch)
     first = request("switch", "03-02T02:00", "03-02T03:00", by: eve)
     second = request("web-1", "03-02T03:00", "03-02T04:00", by: eve)
     expect mia.get("/windows/{second}/assessment").text_at("verdict") == "safe"
@@ -85,7 +85,7 @@ test "only a manager decides, and a withdrawn approval frees its time for good" 
   withdrawal = each("reject", "cancel")
   with_server(() => {
     (olga, mia) = (hire("olga", :owner), hire("mia", :manager))
-    record_shop(olga)
+    record_shop(olga, web_3_on_switch)
     first = request("web-1", "03-02T02:00", "03-02T03:00", by: olga)
     expect act(olga, "approve", first).status() == 403
       and act(olga, "reject", first).status() == 403
@@ -189,7 +189,7 @@ test "a saved clash is still a clash to /clashes and to a change to a service" {
 test "of three clashing windows that are approved at once, exactly one gets through" {
   with_server(() => {
     mia = hire("mia", :manager)
-    record_shop(mia)
+    record_shop(mia, web_3_on_switch)
     ids = ["web-1", "web-2", "switch"].map(
       name => request(name, "03-02T02:00", "03-02T03:00", by: mia)
     )
@@ -203,7 +203,7 @@ test "lost replies and retries don't approve both of two clashing windows" {
   set_time_limit(120s)
   with_server(() => {
     manager = admin()
-    record_shop(manager)
+    record_shop(manager, web_3_on_switch)
     ids = ["web-1", "web-2"].map(name => request(name, "03-02T02:00", "03-02T03:00", by: manager))
     _ = simulate(
       only: [:lost_reply],
@@ -216,7 +216,7 @@ test "lost replies and retries don't approve both of two clashing windows" {
 test "clashes between requests are listed before any of them is approved" {
   with_server(() => {
     mia = hire("mia", :manager)
-    record_shop(mia)
+    record_shop(mia, web_3_on_switch)
     any_web_server = `[{"members":["web-1","web-2","web-3"],"at_least":1}]`
     expect record(mia, "blog", 2, any_web_server, protected: true).status() == 201
     _ = request("web-1", "03-02T02:00", "03-02T03:00", by: mia)

@@ -90,25 +90,46 @@ pub fn rename(client: TestClient, name: Str, new_name: Str) -> Reply {
 pub const saturday_nights: Str =
   `{"zone":"UTC","weekly":[{"day":"sat","from":"22:00","until":"02:00"}]}`
 
+pub const the_switch: Str = `[{"members":["switch"]}]`
 pub const two_web_servers: Str = `[{"members":["web-1","web-2","web-3"],"at_least":2}]`
 
-// The shop needs any two of three web servers, and only web-3 needs the switch.
-pub fn record_shop(owner: TestClient) {
-  expect record(owner, "switch", 10).status() == 201
-  expect record(owner, "web-1", 5).status() == 201
-  expect record(owner, "web-2", 5).status() == 201
-  expect record(owner, "web-3", 5, `[{"members":["switch"]}]`).status() == 201
-  expect record(owner, "shop", 0, two_web_servers, protected: true).status() == 201
+// The admin adds a service that needs nothing, and restarts at once.
+pub fn record_plain(name: Str) { expect record(admin(), name).status() == 201 }
+
+// The protected "shop", which can spare any one of its servers. If one of those needs the "switch",
+// there's that too.
+pub data Shop {
+  servers: List<(Text, Int)>,  // Each one's name and restart time.
+  on_switch: Text? = none,
+  switch_restart: Int = 0,
 }
 
-// The shop needs any two of three web servers, and only web-1 needs the switch.
-pub fn record_estate(web_hours: Str? = none) {
-  for name in ["switch", "printer", "db"] { expect record(admin(), name).status() == 201 }
-  for (name, needs) in [("web-1", `[{"members":["switch"]}]`), ("web-2", "[]"), ("web-3", "[]")] {
-    expect record(admin(), name, 10, needs, hours: web_hours).status() == 201
+pub const web_1_on_switch = Shop {
+  servers: [("web-1", 10), ("web-2", 10), ("web-3", 10)],
+  on_switch: "web-1",
+}
+
+pub const web_3_on_switch = Shop {
+  servers: [("web-1", 5), ("web-2", 5), ("web-3", 5)],
+  on_switch: "web-3",
+  switch_restart: 10,
+}
+
+pub const w1_or_w2 = Shop { servers: [("w1", 0), ("w2", 0)] }
+
+pub fn record_shop(owner: TestClient, shop: Shop, server_hours: Str? = none) {
+  if shop.on_switch is not none {
+    expect record(owner, "switch", shop.switch_restart).status() == 201
   }
 
-  expect record(admin(), "shop", 0, two_web_servers, protected: true).status() == 201
+  for (name, restart_minutes) in shop.servers {
+    needs = if shop.on_switch == name { the_switch } else { "[]" }
+    expect record(owner, name, restart_minutes, needs, hours: server_hours).status() == 201
+  }
+
+  members = shop.servers.map(((name, _)) => name)
+  group = json.object().put("members", members).put("at_least", members.size - 1).finish()
+  expect record(owner, "shop", 0, "[{group}]", protected: true).status() == 201
 }
 
 // ## Windows and freezes

@@ -3,8 +3,8 @@ import keys
 import tasks
 import server/scenarios { Reply, TestClient }
 import ./scene {
-  act, admin, assessment, at, force_approval, freeze, hire, is_refused, record_estate, request,
-  saturday_nights, send_batch, slot, wait_until, with_server,
+  act, admin, assessment, at, force_approval, freeze, hire, is_refused, record_plain, record_shop,
+  request, saturday_nights, send_batch, slot, wait_until, web_1_on_switch, with_server,
 }
 
 with scenarios
@@ -19,7 +19,7 @@ fn reply_of(placed: List<(Int, Text, Text)>, unplaced: List<Int>) -> Text {
 }
 
 fn request_six() {
-  record_estate(saturday_nights)
+  record_shop(admin(), web_1_on_switch, saturday_nights)
   _ = request("web-1", "03-03T22:00", "03-03T23:00", "03-31T00:00")
   _ = request("web-2", "03-03T22:00", "03-03T23:00", "03-31T00:00")
   _ = request("web-3", "03-03T23:10", "03-04T00:10")
@@ -72,6 +72,7 @@ test "a call is refused whole, for its role, its fields, an unknown id or a with
   with_server(() => {
     request_six()
     expect act(admin(), "cancel", 6).status() == 200
+    record_plain("printer")
     expect request("printer", "03-05T12:00", "03-05T13:00") == 7
 
     expect send_batch(hire("olga", :owner), [7]).status() == 403
@@ -86,7 +87,8 @@ test "a call is refused whole, for its role, its fields, an unknown id or a with
 }
 
 fn request_two_that_are_too_late() {
-  record_estate()
+  record_shop(admin(), web_1_on_switch)
+  record_plain("printer")
   _ = request("printer", "03-05T12:00", "03-05T13:00", "03-05T18:00")
   _ = request("printer", "03-05T12:00", "03-05T13:00")
   wait_until("03-05T12:30")
@@ -120,7 +122,7 @@ test "of scheduling a request and freezing its time at once, just one takes effe
   first = each(0, 1)
   with_server(() => {
     (mia, max) = (hire("mia", :manager), hire("max", :manager))
-    record_estate()
+    record_shop(admin(), web_1_on_switch)
     id = request("web-1", "03-05T12:00", "03-05T13:00")
     replies = tasks.map_index(2, turn => {
       if turn == first {

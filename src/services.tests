@@ -4,8 +4,9 @@ import tasks
 import server/scenarios { Reply, TestClient, wait }
 import ./access { Role }
 import ./scene {
-  act, admin, at, hire, is_refused, record_shop, request, saturday_nights, send_request, today,
-  two_web_servers, wait_until, with_saved_rows, with_server,
+  Shop, act, admin, at, hire, is_refused, record_plain, record_shop, request, saturday_nights,
+  send_request, the_switch, today, two_web_servers, wait_until, web_3_on_switch, with_saved_rows,
+  with_server,
 }
 
 with scenarios
@@ -14,7 +15,7 @@ with Keys, keys.KeyChecks = scene.test_keys()
 test "an owner records services, and everyone can read them" {
   with_server(() => {
     (olga, eve) = (hire("olga", :owner), hire("eve", :engineer))
-    record_shop(olga)
+    record_shop(olga, web_3_on_switch)
     expect eve.get("/services").int_at("items.size") == 5
     expect eve.get("/services/shop").json_at("needs") == two_web_servers
     expect eve.get("/services/nothing").status() == 404
@@ -29,7 +30,7 @@ test "an owner records services, and everyone can read them" {
 test "only its owner or a manager changes a service, and only a manager lifts a protection" {
   with_server(() => {
     (olga, omar, mia) = (hire("olga", :owner), hire("omar", :owner), hire("mia", :manager))
-    record_shop(olga)
+    record_shop(olga, web_3_on_switch)
     expect scene.record(omar, "web-1").status() == 403
     expect scene.record(olga, "shop", 0, two_web_servers).status() == 403
     expect scene.record(mia, "shop", 0, two_web_servers).int_at("owner_id") == 2
@@ -45,7 +46,7 @@ test "only its owner or a manager changes a service, and only a manager lifts a 
 test "a cycle, an unknown member or a bad field is refused, and nothing is saved" {
   with_server(() => {
     olga = hire("olga", :owner)
-    record_shop(olga)
+    record_shop(olga, web_3_on_switch)
     before = olga.get("/services").body
 
     cycle = scene.record(olga, "switch", 0, `[{"members":["shop"]}]`)
@@ -63,12 +64,10 @@ test "a cycle, an unknown member or a bad field is refused, and nothing is saved
   })
 }
 
-const the_switch: Str = `[{"members":["switch"]}]`
-
 test "a new need, a longer restart or a new protection can't make approved windows clash" {
   with_server(() => {
     mia = hire("mia", :manager)
-    record_shop(mia)
+    record_shop(mia, web_3_on_switch)
     first = request("switch", "03-02T02:00", "03-02T03:00", by: mia)
     for id in [first, request("web-1", "03-02T03:15", "03-02T04:00", by: mia)] {
       expect act(mia, "approve", id).status() == 200
@@ -92,7 +91,7 @@ test "a new need, a longer restart or a new protection can't make approved windo
 test "when an approval races a change that makes it unsafe, only one is saved" {
   with_server(() => {
     (olga, mia) = (hire("olga", :owner), hire("mia", :manager))
-    record_shop(olga)
+    record_shop(olga, web_3_on_switch)
     id = request("switch", "03-02T02:00", "03-02T03:00", by: olga)
     statuses = tasks.map_index(2, i => {
       reply = if i == 0 {
@@ -111,7 +110,7 @@ test "when an approval races a change that makes it unsafe, only one is saved" {
 test "two changes at once can't make a cycle, or give a service two owners" {
   with_server(() => {
     owners = [hire("olga", :owner), hire("omar", :owner)]
-    record_shop(owners[0])
+    record_shop(owners[0], web_3_on_switch)
     changes = [("web-1", `[{"members":["web-2"]}]`), ("web-2", `[{"members":["web-1"]}]`)]
     statuses =
       tasks.map_index(2, i => scene.record(owners[0], changes[i].0, 5, changes[i].1).status())
@@ -123,7 +122,7 @@ test "two changes at once can't make a cycle, or give a service two owners" {
 test "a service is deleted once nothing needs it and no work on it is planned" {
   with_server(() => {
     (olga, mia) = (hire("olga", :owner), hire("mia", :manager))
-    record_shop(olga)
+    record_shop(olga, web_3_on_switch)
     needed = olga.delete("/services/web-1")
     expect is_refused(needed, 409, "needed") and needed.json_at("services") == `["shop"]`
     expect olga.delete("/services/shop").status() == 403
@@ -141,7 +140,7 @@ test "a service is deleted once nothing needs it and no work on it is planned" {
 
 test "a request that's too late keeps its service until its latest_end" {
   with_server(() => {
-    expect scene.record(admin(), "old").status() == 201
+    record_plain("old")
     _ = request("old", "03-05T12:00", "03-05T13:00", "03-09T00:00")
     for time in ["03-06T00:00", "03-08T23:59"] {
       wait_until(time)
@@ -155,7 +154,7 @@ test "a request that's too late keeps its service until its latest_end" {
 
 test "a latest_end doesn't keep a service once its window is withdrawn, or approved and over" {
   with_server(() => {
-    expect scene.record(admin(), "old").status() == 201
+    record_plain("old")
     _ = request("old", "03-05T12:00", "03-05T13:00")
     for action in ["cancel", "reject", "approve"] {
       id = request("old", "03-05T12:00", "03-05T13:00", "03-09T00:00")
@@ -192,15 +191,7 @@ test "when a deletion races a new need or a request for that service, only one i
 
 // ## Services that are down
 
-const either_web_server: Str = `[{"members":["web-1","web-2"],"at_least":1}]`
-
-// Only web-1 needs the switch, and it takes 30 minutes to restart.
-fn record_small_shop(owner: TestClient) {
-  expect scene.record(owner, "switch").status() == 201
-  expect scene.record(owner, "web-1", 30, the_switch).status() == 201
-  expect scene.record(owner, "web-2").status() == 201
-  expect scene.record(owner, "shop", 0, either_web_server, protected: true).status() == 201
-}
+const slow_web_1_on_switch = Shop { servers: [("web-1", 30), ("web-2", 0)], on_switch: "web-1" }
 
 // The work begins an hour into the scene.
 fn approve_work_on_switch() {
@@ -215,7 +206,7 @@ fn is_still_down(reply: Reply, services: Str) -> Bool {
 test "only a manager's change lets a server that's down pass for a spare" {
   with_server(() => {
     (olga, mia) = (hire("olga", :owner), hire("mia", :manager))
-    record_small_shop(olga)
+    record_shop(olga, slow_web_1_on_switch)
     approve_work_on_switch()
     wait(1h)
 
@@ -270,7 +261,7 @@ test "an owner's change is refused from the window's first minute until every la
 test "a window that has ended still counts against a change that would forget it" {
   with_server(() => {
     olga = hire("olga", :owner)
-    record_small_shop(olga)
+    record_shop(olga, slow_web_1_on_switch)
     approve_work_on_switch()
     wait(2h + 29m)
     expect is_still_down(scene.record(olga, "web-1", 0, the_switch), `["web-1"]`)
@@ -280,7 +271,7 @@ test "a window that has ended still counts against a change that would forget it
 test "an owner can't delete a server that's down, and so record it again as a spare" {
   with_server(() => {
     olga = hire("olga", :owner)
-    record_small_shop(olga)
+    record_shop(olga, slow_web_1_on_switch)
     approve_work_on_switch()
     wait(1h)
 
@@ -293,7 +284,7 @@ test "an owner can't delete a server that's down, and so record it again as a sp
 test "every other refusal comes before still_down" {
   with_server(() => {
     (olga, omar) = (hire("olga", :owner), hire("omar", :owner))
-    record_small_shop(olga)
+    record_shop(olga, slow_web_1_on_switch)
     approve_work_on_switch()
     wait(1h)
 

@@ -3,7 +3,7 @@ import sql
 import server/scenarios { wait }
 import ./database
 import ./scene {
-  act, admin, at, hire, is_refused, record, record_estate, record_shop, send_request, today,
+  act, admin, at, hire, is_refused, record_plain, record_shop, send_request, today, web_3_on_switch,
   with_saved_rows, with_server,
 }
 
@@ -12,7 +12,7 @@ with Keys, keys.KeyChecks = scene.test_keys()
 
 test "an engineer requests a window in any time zone, and it's kept in UTC" {
   with_server(() => {
-    record_shop(hire("olga", :owner))
+    record_shop(hire("olga", :owner), web_3_on_switch)
     eve = hire("eve", :engineer)
     reply = send_request(eve, ["web-1"], "2040-03-02T03:00:00+01:00", at("03-02T04:00"))
     expect reply.status() == 201 and reply.text_at("status") == "requested"
@@ -24,7 +24,7 @@ test "an engineer requests a window in any time zone, and it's kept in UTC" {
 test "a window needs known services, and whole minutes that are still to come" {
   with_server(() => {
     olga = hire("olga", :owner)
-    record_shop(olga)
+    record_shop(olga, web_3_on_switch)
     expect is_refused(
       send_request(olga, ["web-9"], at("03-02T02:00"), at("03-02T03:00")),
       422,
@@ -49,7 +49,7 @@ test "a window needs known services, and whole minutes that are still to come" {
 
 test "a service that a request lists twice is kept once" {
   with_server(() => {
-    record_shop(admin())
+    record_shop(admin(), web_3_on_switch)
     reply = send_request(admin(), ["web-1", "web-1"], at("03-02T02:00"), at("03-02T03:00"))
     expect reply.json_at("services") == `["web-1"]`
     expect act(admin(), "approve", reply.int_at("id")).status() == 200
@@ -59,7 +59,7 @@ test "a service that a request lists twice is kept once" {
 test "windows are listed by status, service and time" {
   with_server(() => {
     olga = hire("olga", :owner)
-    record_shop(olga)
+    record_shop(olga, web_3_on_switch)
     early = scene.request("web-1", "03-02T02:00", "03-02T03:00", by: olga)
     late = scene.request("web-2", "03-02T03:00", "03-02T04:00", by: olga)
     expect olga.post("/windows/{late}/cancel", "").status() == 200
@@ -79,7 +79,7 @@ test "windows are listed by status, service and time" {
 test "only whoever requested a window, or a manager, cancels it" {
   with_server(() => {
     (olga, eve, mia) = (hire("olga", :owner), hire("eve", :engineer), hire("mia", :manager))
-    record_shop(olga)
+    record_shop(olga, web_3_on_switch)
     id = scene.request("web-1", "03-02T02:00", "03-02T03:00", by: eve)
     expect olga.post("/windows/{id}/cancel", "").status() == 403
     expect mia.post("/windows/{id}/cancel", "").text_at("status") == "canceled"
@@ -89,7 +89,7 @@ test "only whoever requested a window, or a manager, cancels it" {
 
 test "a retry doesn't request twice, even if a reply is lost" {
   with_server(() => {
-    expect record(admin(), "web-1").status() == 201
+    record_plain("web-1")
     eve = hire("eve", :engineer).with_header("idempotency-key", "k")
     _ = simulate(
       only: [:lost_reply],
@@ -103,7 +103,7 @@ test "a retry doesn't request twice, even if a reply is lost" {
 test "a window that has begun can only be finished, and its restarts still count" {
   with_server(() => {
     (eve, ed, mia) = (hire("eve", :engineer), hire("ed", :engineer), hire("mia", :manager))
-    record_shop(mia)
+    record_shop(mia, web_3_on_switch)
     running = send_request(eve, ["switch"], today("09:01"), today("12:00")).int_at("id")
     expect act(mia, "approve", running).status() == 200
     expect is_refused(act(eve, "finish", running), 409, "not_under_way")
@@ -126,7 +126,7 @@ test "a window that has begun can only be finished, and its restarts still count
 
 test "a latest_end is a whole minute that's no earlier than the end, and is only shown if given" {
   with_server(() => {
-    record_estate()
+    record_plain("db")
     (starts_at, ends_at) = (at("03-05T12:00"), at("03-05T13:00"))
     for latest in ["03-05T12:59", "03-05T24:00", ""] {
       expect send_request(admin(), ["db"], starts_at, ends_at, at(latest)).status() == 400
