@@ -49,6 +49,20 @@ test "a freeze is checked like a window, except that it may have begun" {
   })
 }
 
+test "a freeze that's repeated with its key is saved once, and that key can't be used for another" {
+  with_server(() => {
+    mia = hire("mia", :manager).with_header("idempotency-key", "k")
+    sale = `{"title":"Sale","starts_at":"2040-03-20T00:00:00Z","ends_at":"2040-03-21T00:00:00Z"}`
+    for _ in 0..2 {
+      reply = mia.post("/freezes", sale)
+      expect reply.status() == 201 and reply.int_at("id") == 1
+    }
+
+    expect is_refused(mia.post("/freezes", sale.replace("Sale", "Audit")), 409, "key_reused")
+    expect mia.get("/freezes").int_at("items.size") == 1
+  })
+}
+
 fn is_refused_for(reply: Reply, ids: [Int]) -> Bool {
   windows = ids.map(id => admin().get("/windows/{id}").body)
   is_refused(reply, 409, "not_permitted") and reply.json_at("windows") == "[{windows.join(",")}]"

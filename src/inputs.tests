@@ -1,8 +1,8 @@
 import keys
 import server/scenarios { anonymous }
 import ./scene {
-  act, admin, at, everything, hire, is_refused, record, record_shop, request, slot, status_of,
-  w1_or_w2, wait_until, with_server,
+  act, admin, assessment, at, everything, hire, is_bad_field, is_refused, record, record_plain,
+  record_shop, request, saturday_nights, slot, status_of, w1_or_w2, wait_until, with_server,
 }
 
 with scenarios
@@ -86,5 +86,67 @@ test "every route that writes refuses any query, and any body that it wouldn't u
       expect everything() == before
       expect admin().call(method, "{path}?", body).status() is 200 | 201 | 204
     }
+  })
+}
+
+test "a repeated field is refused, and so is an unknown one at any depth" {
+  with_server(() => {
+    mia = hire("mia", :manager)
+    record_shop(mia, w1_or_w2)
+    record_plain("lab")
+    id = request("lab", "03-05T12:00", "03-05T13:00", by: mia)
+    expect mia.post("/schedule", `{"windows":[1],"preview":true,"preview":false}`).status() == 400
+    expect status_of(id) == "requested"
+
+    in_group = record(mia, "blog", 0, `[{"members":["w1","w2"],"atleast":1}]`)
+    expect is_bad_field(in_group, "needs[0].atleast")
+    hours = saturday_nights.replace(`"day"`, `"zone":"UTC","day"`)
+    expect is_bad_field(record(mia, "blog", hours: hours), "hours.weekly[0].zone")
+    expect mia.get("/services/blog").status() == 404
+  })
+}
+
+test "a name, a restart, a title and a body may each reach its limit, but not pass it" {
+  with_server(() => {
+    mia = hire("mia", :manager)
+    record_plain("lab")
+    expect [100, 101].map(size => record(mia, "a".repeat(size)).status()) == [201, 400]
+    expect [10_080, 10_081].map(minutes => record(mia, "db-{minutes}", minutes).status())
+      == [201, 400]
+
+    rest =
+      `","services":["lab"],"starts_at":"2040-03-05T12:00:00Z","ends_at":"2040-03-05T13:00:00Z"}`
+    titled = [200, 201].map(size => `{"title":"` + "é".repeat(size) + rest)
+    expect titled.map(body => mia.post("/windows", body).status()) == [201, 400]
+
+    description = `{"protected":false,"restart_minutes":0,"needs":[]}`
+    padded = [262_144, 262_145].map(size => description.pad_end(size))
+    expect padded.map(body => mia.put("/services/lab", body).status()) == [200, 413]
+  })
+}
+
+test "a null for hours, a latest_end or a freeze's services counts as left out" {
+  with_server(() => {
+    mia = hire("mia", :manager)
+    expect record(mia, "lab", hours: saturday_nights).status() == 201
+    lab = mia.put(
+      "/services/lab",
+      `{"protected":false,"restart_minutes":0,"needs":[],"hours":null}`,
+    )
+    expect lab.status() == 200 and not lab.body.contains("hours")
+
+    work = `{"title":"Patching","services":["lab"],"latest_end":null,`
+      + `"starts_at":"2040-03-20T12:00:00Z","ends_at":"2040-03-20T13:00:00Z"}`
+    window = mia.post("/windows", work)
+    expect window.status() == 201 and not window.body.contains("latest_end")
+
+    sale = `{"title":"Sale","services":null,`
+      + `"starts_at":"2040-03-20T00:00:00Z","ends_at":"2040-03-21T00:00:00Z"}`
+    frozen = mia.post("/freezes", sale)
+    expect frozen.status() == 201 and not frozen.body.contains("services")
+
+    report = assessment(window.int_at("id"))
+    expect report.text_at("verdict") == "not_permitted" and report.json_at("freezes") == "[1]"
+    expect report.json_at("next_safe_slot") == slot("03-21T00:00", "03-21T01:00")
   })
 }

@@ -4,8 +4,8 @@ import tasks
 import server/scenarios { Reply, TestClient }
 import ./scene {
   act, admin, assessment, at, everything, force_deletion, freeze, hire, is_refused, record,
-  record_shop, rename, request, saturday_nights, send_batch, send_request, slot, the_switch,
-  two_web_servers, wait_until, web_1_on_switch, with_server,
+  record_plain, record_shop, rename, request, saturday_nights, send_batch, send_request, slot,
+  the_switch, two_web_servers, wait_until, web_1_on_switch, with_server,
 }
 
 with scenarios
@@ -131,6 +131,15 @@ test "refusals come in order, and neither they nor a rename to the same name cha
     same = rename(manager, "web-1", "web-1")
     expect same.status() == 200 and same.body == manager.get("/services/web-1").body
     expect everything() == before
+  })
+}
+
+test "a rename that's repeated with its key finds no service of the old name" {
+  with_server(() => {
+    mia = hire("mia", :manager).with_header("idempotency-key", "k")
+    record_plain("lab")
+    expect rename(mia, "lab", "workshop").status() == 200
+    expect rename(mia, "lab", "workshop").status() == 404
   })
 }
 

@@ -3,8 +3,8 @@ import sql
 import tasks
 import server/scenarios { kill, start, wait }
 import ./scene {
-  act, admin, at, hire, is_refused, record, record_shop, request, send_request, today,
-  web_3_on_switch, with_saved_rows, with_server,
+  act, admin, at, hire, is_bad_field, is_refused, record, record_shop, request, send_request, slot,
+  today, w1_or_w2, web_3_on_switch, with_saved_rows, with_server,
 }
 
 with scenarios
@@ -78,6 +78,25 @@ test "two jobs that are harmless alone aren't both approved, and the offered slo
       == 409
     expect act(mia, "approve", request("web-1", "03-02T03:15", "03-02T04:15", by: eve)).status()
       == 200
+  })
+}
+
+test "a slot may be offered past the year 2999, and then can't be requested" {
+  with_server(() => {
+    mia = hire("mia", :manager)
+    record_shop(mia, w1_or_w2)
+    for name in ["w1", "w2"] {
+      expect send_request(mia, [name], "2999-12-31T22:59:00Z", "2999-12-31T23:59:00Z").status()
+        == 201
+    }
+
+    expect act(mia, "approve", 1).status() == 200
+    refusal = act(mia, "approve", 2)
+    (starts_at, ends_at) = ("2999-12-31T23:59:00Z", "3000-01-01T00:59:00Z")
+    expect is_refused(refusal, 409, "clash")
+    expect refusal.text_at("next_safe_slot.starts_at") == starts_at
+    expect refusal.text_at("next_safe_slot.ends_at") == ends_at
+    expect is_bad_field(send_request(mia, ["w2"], starts_at, ends_at), "ends_at")
   })
 }
 
@@ -237,5 +256,30 @@ test "clashes between requests are listed before any of them is approved" {
 
     expect act(mia, "cancel", third).status() == 200
     expect mia.get("/clashes").int_at("at_risk.size") == 1
+  })
+}
+
+test "a request on a protected service hides its other clashes in /clashes, but not from approvals" {
+  with_server(() => {
+    mia = hire("mia", :manager)
+    record_shop(mia, w1_or_w2)
+    _ = request("w1", "03-05T12:00", "03-05T13:00", by: mia)
+    _ = request("w2", "03-05T12:30", "03-05T13:30", by: mia)
+    pair = mia.get("/clashes")
+    expect pair.text_at("at_risk.0.service") == "shop"
+    expect pair.int_at("at_risk.0.outage_minutes") == 30
+    expect pair.json_at("at_risk.0.outages.0.responsible_windows") == "[1,2]"
+
+    _ = request("shop", "03-05T00:00", "03-06T00:00", by: mia)
+    whole_day = mia.get("/clashes")
+    expect whole_day.int_at("at_risk.0.outages.size") == 1
+    expect whole_day.int_at("at_risk.0.outage_minutes") == 1440
+    expect whole_day.json_at("at_risk.0.outages.0.responsible_windows") == "[3]"
+
+    expect act(mia, "approve", 1).status() == 200
+    refusal = act(mia, "approve", 2)
+    expect is_refused(refusal, 409, "clash")
+    expect refusal.json_at("at_risk.0.outages.0.responsible_windows") == "[1,2]"
+    expect refusal.json_at("next_safe_slot") == slot("03-05T13:00", "03-05T14:00")
   })
 }

@@ -194,6 +194,10 @@ pub fn is_refused(reply: Reply, status: Int, code: Str) -> Bool {
   reply.status() == status and reply.text_at("code") == code
 }
 
+pub fn is_bad_field(reply: Reply, field: Str) -> Bool {
+  reply.status() == 400 and reply.text_at("field") == field
+}
+
 // All that's saved, as the lists show it.
 pub fn everything() -> Text {
   ["/accounts", "/services", "/windows", "/freezes"].map(path => admin().get(path).body).join("\n")

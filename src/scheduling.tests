@@ -4,7 +4,7 @@ import tasks
 import server/scenarios { Reply, TestClient }
 import ./scene {
   act, admin, assessment, at, force_approval, freeze, hire, is_refused, record_plain, record_shop,
-  request, saturday_nights, send_batch, slot, wait_until, web_1_on_switch, with_server,
+  request, saturday_nights, send_batch, slot, w1_or_w2, wait_until, web_1_on_switch, with_server,
 }
 
 with scenarios
@@ -65,6 +65,23 @@ test "scheduling saves what it placed, leaves the rest, and can be repeated" {
     saved = mia.get("/windows").body
     expect send_batch(admin(), [1, 2, 3, 4, 5, 6]).body == reply_of(four_of_six, [5, 6])
     expect mia.get("/windows").body == saved
+  })
+}
+
+test "approving a window that was scheduled keeps its new time, and who decided it" {
+  with_server(() => {
+    (mia, max) = (hire("mia", :manager), hire("max", :manager))
+    record_shop(mia, w1_or_w2)
+    _ = request("w1", "03-05T12:00", "03-05T13:00", by: mia)
+    _ = request("w2", "03-05T12:00", "03-05T13:00", "03-05T14:00", by: mia)
+    expect send_batch(mia, [1, 2]).body
+      == reply_of([(1, "03-05T12:00", "03-05T13:00"), (2, "03-05T13:00", "03-05T14:00")], [])
+
+    window = act(max, "approve", 2)
+    expect window.status() == 200 and window.int_at("decided_by") == 2
+    expect window.text_at("starts_at") == at("03-05T13:00")
+    expect window.text_at("ends_at") == at("03-05T14:00")
+    expect window.text_at("latest_end") == at("03-05T14:00")
   })
 }
 
