@@ -6,7 +6,7 @@ import ./core/catalog { Catalog, Definition, Name, is_layering }
 import ./core/comebacks { comebacks }
 import ./core/laws
 import ./core/rules { Job, is_safe }
-import ./core/slices { keeps_protected_up }
+import ./core/safety { keeps_protected_up }
 import ./core/spans { Span }
 import ./minutes
 import ./records { approved_in, is_back_at, is_back_sooner, is_recent_part, keeps_rule_one }

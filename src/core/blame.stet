@@ -1,9 +1,10 @@
 // Finds the combination of jobs that's responsible for an outage.
 import ./catalog { Catalog }
-import ./downtime { downtimes, includes_its_support, with_support }
+import ./downtime { downtimes }
 import ./laws { same_work_same_outage }
 import ./rules { Job, is_down }
-import ./spans { Span, depth }
+import ./scopes { includes_its_support }
+import ./spans { Span }
 import ./worst_case { bounds_restarts, could_take_down, restarts_above }
 
 // The culprits are among the jobs, take the service down together, and wouldn't if any one of them
@@ -18,14 +19,6 @@ pub spec fn is_responsible(
   every job in culprits { jobs.has(job) }
     and is_down(catalog, culprits, service, minute)
     and every at in 0..culprits.size { not is_down(catalog, culprits.without(at), service, minute) }
-}
-
-pub fn support_of(catalog: Catalog, service: Size) -> List<Bool> {
-  claim includes_its_support(catalog, result) and service < result.size and result[service]
-
-  var wanted = List.filled(catalog.services.size, false)
-  wanted[service] = true
-  with_support(catalog, wanted)
 }
 
 // A quick trial supposes that all recent jobs ran at once. So it can wrongly say that they cause an

@@ -1,6 +1,7 @@
 import ./catalog { Definition }
 import ./model { Work, work }
 import ./samples { all_of, any_of, business, system }
+import ./scopes { support_of }
 
 fn blamed(plan: [Work], minute: Int, estate: List<Definition> = samples.shop()) -> List<Int> {
   catalog = Catalog.of(estate)

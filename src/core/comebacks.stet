@@ -1,7 +1,7 @@
 // Works out when each service is back: the first minute, from a given one on, in which it's up.
 import ./catalog { Catalog }
-import ./downtime { with_support }
 import ./rules { Job, is_down }
+import ./scopes { with_support }
 import ./slices { Slices, downtimes_in, spans_per_slice }
 import ./spans { first_gap }
 

@@ -1,62 +1,8 @@
 // Works out when each service is down, from the lowest layer up.
 import ./catalog { Catalog, Need, Service }
-import ./rules { Job, is_down, is_in_maintenance, is_safe, is_stopped, is_unmet, working }
-import ./spans { Span, covered_by_at_least, depth, first_minute }
-
-// ## Scopes
-// A scope has a flag for each service, which says whether its downtime is worth working out.
-
-pub spec fn includes_its_support(catalog: Catalog, scope: [Bool]) -> Bool {
-  scope.size == catalog.services.size and every service in 0..scope.size {
-    if scope[service] { includes_members(scope, catalog.services[service].needs) }
-  }
-}
-
-spec fn includes_members(scope: [Bool], needs: [Need]) -> Bool {
-  every need in needs {
-    every member in need.members { member < scope.size and scope[member] }
-  }
-}
-
-// Something in the scope has this service in one of its groups.
-pub spec fn is_member_in(catalog: Catalog, scope: [Bool], service: Size) -> Bool {
-  any above in service + 1..min(scope.size, catalog.services.size) {
-    scope[above] and any need in catalog.services[above].needs { need.members.has(service) }
-  }
-}
-
-// Returns these services along with everything that they need, through all the layers.
-pub fn with_support(catalog: Catalog, wanted: [Bool]) -> List<Bool> {
-  require wanted.size == catalog.services.size
-  claim includes_its_support(catalog, result)
-  claim every service in 0..wanted.size {
-    result[service] == (wanted[service] or is_member_in(catalog, result, service))
-  }
-
-  var scope = copy wanted
-  for service in reverse 0..wanted.size {
-    if scope[service] { add_members(edit scope, catalog.services[service].needs) }
-  }
-
-  scope
-}
-
-fn add_members(edit scope: List<Bool>, needs: [Need]) {
-  claim scope.size == old scope.size and includes_members(scope, needs)
-  claim every service in 0..scope.size {
-    scope[service] == ((old scope)[service] or any need in needs { need.members.has(service) })
-  }
-
-  for need in needs {
-    for member in need.members { scope[member] = true }
-  }
-}
-
-pub fn protected_scope(catalog: Catalog) -> List<Bool> {
-  with_support(catalog, catalog.services.map(service => service.protected))
-}
-
-// ## Downtime
+import ./rules { Job, is_down, is_in_maintenance, is_stopped, is_unmet, working }
+import ./scopes { includes_its_support }
+import ./spans { Span, covered_by_at_least, depth }
 
 // Each minute in which the service is down is in exactly one of the spans, and no other is in any.
 pub spec fn is_downtime(spans: [Span], catalog: Catalog, jobs: [Job], service: Size) -> Bool {
@@ -191,35 +137,6 @@ fn with_restarts(stops: [Span], restart_minutes: Size) -> List<Span> {
   }
 
   covered_by_at_least(1, extended)
-}
-
-// Returns the first minute from `from` on in which a protected service is down, and that service.
-pub fn first_outage(catalog: Catalog, down: [List<Span>], from: Int) -> (Size, Int)? {
-  require down.size == catalog.services.size
-  claim if result is some((service, minute)) {
-    service < down.size
-      and catalog.services[service].protected
-      and minute >= from
-      and depth(down[service], minute) > 0
-  }
-
-  claim every service, spans in down {
-    every minute: Int {
-      if catalog.services[service].protected and minute >= from and depth(spans, minute) > 0 {
-        result is some((_, first)) and first <= minute
-      }
-    }
-  }
-
-  var first: (Size, Int)? = none
-  for service, spans in down {
-    if not catalog.services[service].protected { continue }
-    minute = first_minute(spans, from) else continue
-    if first is some((_, earliest)) and earliest <= minute { continue }
-    first = (service, minute)
-  }
-
-  first
 }
 
 // ## Lemmas

@@ -1,5 +1,6 @@
 import ./model { Estate, Work, work }
 import ./samples
+import ./scopes { protected_scope }
 
 fn shop_downtime(plan: [Work]) -> List<(Int, Int)> {
   catalog = Catalog.of(samples.shop())

@@ -2,8 +2,9 @@
 // show that none is a bystander, and a thousand services on one cluster can share those trials.
 import ./blame { Trials, is_responsible, responsible_jobs }
 import ./catalog { Catalog }
-import ./downtime { downtimes, includes_its_support, protected_scope, with_support }
+import ./downtime { downtimes }
 import ./rules { Job, is_down }
+import ./scopes { includes_its_support, protected_scope, with_support }
 import ./spans { Span, covered_by_at_least, depth, includes }
 
 pub type Culprits = Frozen<List<Job>>

@@ -1,9 +1,7 @@
 // Facts that follow from rules.stet, which let the searches skip most of the calendar.
 import ./catalog { Catalog }
-import ./downtime { includes_its_support }
-import ./rules {
-  Job, is_delayed, is_down, is_in_maintenance, is_safe, is_stopped, is_unmet, working,
-}
+import ./rules { Job, is_delayed, is_down, is_in_maintenance, is_safe, is_stopped, is_unmet }
+import ./scopes { includes_its_support }
 
 // From the minute `first` to `last`, `more` takes down all that `fewer` does in this scope.
 pub spec fn has_same_work(more: [Job], fewer: [Job], scope: [Bool], first: Int, last: Int) -> Bool {

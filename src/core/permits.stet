@@ -1,9 +1,9 @@
 // Says whether work is permitted, given its services' hours and the freezes. This goes by names,
 // since a window or a freeze may name a service that has been deleted.
 import ./catalog { Catalog }
-import ./downtime { with_support }
 import ./hours { Hours, Timetable, Zones }
 import ./limits { Limits }
+import ./scopes { includes_its_support, is_member_in, with_support }
 import ./spans { Span }
 
 // What a freeze rules out. With no services, that's work on any of them.
@@ -169,9 +169,9 @@ fn Permits.ban_applies(self, number: Size, names: [Text]) -> Bool {
 }
 
 proof fn support_is_needed(catalog: Catalog, named: [Text], scope: [Bool], service: Size) {
-  require downtime.includes_its_support(catalog, scope), service < scope.size
+  require includes_its_support(catalog, scope), service < scope.size
   require every at, each in catalog.services {
-    scope[at] == (named.has(each.name) or downtime.is_member_in(catalog, scope, at))
+    scope[at] == (named.has(each.name) or is_member_in(catalog, scope, at))
   }
 
   decreases scope.size - service

@@ -1,12 +1,12 @@
 // Lists the protected services that some jobs would take down: when, for how long, and why.
-import ./blame { downtime_at, is_responsible, support_of }
+import ./blame { downtime_at, is_responsible }
 import ./catalog { Catalog }
-import ./downtime
 import ./findings { Culprits, Findings }
 import ./laws
 import ./rules { Job, is_down, is_safe }
+import ./scopes { includes_its_support, support_of }
 import ./slices { is_downtime_in, protected_downtimes }
-import ./spans { Span, depth, first_minute }
+import ./spans { Span, first_minute }
 
 // The culprits keep a service down for the whole span.
 pub data Outage { span: Span, culprits: Culprits }
@@ -156,9 +156,7 @@ fn outage_from(
   period: Span,
   edit known: Findings,
 ) -> Outage {
-  proved require downtime.includes_its_support(catalog, scope)
-    and service < scope.size
-    and scope[service]
+  proved require includes_its_support(catalog, scope) and service < scope.size and scope[service]
   proved require is_down(catalog, jobs, service, period.start) and known.are_sound(catalog, jobs)
   claim known.are_sound(catalog, jobs)
   claim result.span.start == period.start and result.span.end <= period.end

@@ -1,9 +1,10 @@
 // Every service's downtime for the whole calendar may not fit in memory, as when thousands of them
 // need a switch that has thousands of windows. So it's worked out for a slice of time at once.
 import ./catalog { Catalog }
-import ./downtime { downtimes, first_outage, includes_its_support, protected_scope }
+import ./downtime { downtimes }
 import ./laws
-import ./rules { Job, is_down, is_safe }
+import ./rules { Job, is_down }
+import ./scopes { includes_its_support, protected_scope }
 import ./spans { Span, depth }
 
 // ## Where to cut
@@ -180,54 +181,5 @@ fn add_protected(edit all: List<List<Span>>, catalog: Catalog, more: [List<Span>
 
   for service, spans in more {
     if catalog.services[service].protected { all[service].extend(spans) }
-  }
-}
-
-pub fn keeps_protected_up(catalog: Catalog, jobs: [Job], from: Int) -> Bool {
-  claim result == is_safe(catalog, jobs, from)
-
-  find_outage(catalog, jobs, protected_scope(catalog), from) is none
-}
-
-// Returns a protected service in the scope that's down at some minute from `from` on, and that
-// minute.
-pub fn find_outage(
-  catalog: Catalog,
-  jobs: [Job],
-  scope: [Bool],
-  from: Int,
-  most_spans: Int = spans_per_slice,
-) -> (Size, Int)? {
-  proved require includes_its_support(catalog, scope)
-  claim if result is some((service, minute)) {
-    service < scope.size
-      and catalog.services[service].protected
-      and minute >= from
-      and is_down(catalog, jobs, service, minute)
-  }
-
-  claim if result is none { has_no_outage(catalog, jobs, scope, from, Int.max_value()) }
-
-  slices = Slices.of(catalog, jobs, scope, from, Int.max_value(), most_spans)
-  var done = from - 1
-  while done < Int.max_value() {
-    invariant has_no_outage(catalog, jobs, scope, from, done)
-
-    until = slices.last_from(catalog, done + 1)
-    outage = first_outage(catalog, downtimes_in(catalog, jobs, scope, done + 1, until), from)
-    if outage is not none { return outage }
-    done = until
-  }
-
-  none
-}
-
-spec fn has_no_outage(catalog: Catalog, jobs: [Job], scope: [Bool], first: Int, last: Int) -> Bool {
-  every service in 0..min(scope.size, catalog.services.size) {
-    every minute: Int {
-      if scope[service] and catalog.services[service].protected and first <= minute <= last {
-        not is_down(catalog, jobs, service, minute)
-      }
-    }
   }
 }

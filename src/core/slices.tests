@@ -2,7 +2,7 @@ import ./model { Estate, work }
 import ./samples
 import ./spans { includes }
 
-test "outages agree with the simulation, however thin the slices are" (estate: Estate) {
+test "downtime agrees with the simulation, however thin the slices are" (estate: Estate) {
   catalog = Catalog.of(estate.definitions())
   jobs = estate.plan().map(each => each.job(catalog))
   history = model.run(estate.definitions(), estate.plan())
@@ -13,11 +13,6 @@ test "outages agree with the simulation, however thin the slices are" (estate: E
         expect includes(down[at], minute)
           == (service.protected and history[minute].has(service.name))
       }
-    }
-
-    for from in [0, 10, 30] {
-      outage = find_outage(catalog, jobs, protected_scope(catalog), from, most_spans)
-      expect (outage is none) == model.is_harmless(estate.definitions(), estate.plan(), from)
     }
   }
 }

@@ -1,12 +1,13 @@
 // Finds the first time at which a job can be done safely.
-import ./blame { responsible_jobs, support_of }
+import ./blame { responsible_jobs }
 import ./catalog { Catalog }
-import ./downtime { downtimes, includes_its_support, protected_scope }
+import ./downtime { downtimes }
 import ./laws { delay_keeps_outage, nothing_recovers, same_work_same_outage }
 import ./limits { Limits }
 import ./rules { Job, is_delayed, is_down, is_safe }
-import ./slices { find_outage }
-import ./spans { Span, depth, is_shifted }
+import ./safety { find_outage }
+import ./scopes { has_all_protected, includes_its_support, protected_scope, support_of }
+import ./spans { Span, is_shifted }
 import ./surveys { Survey }
 
 // Every start from the job's own until `limit` causes an outage. With no limit, all of them do.
@@ -123,12 +124,6 @@ spec fn is_clash(clash: Clash, catalog: Catalog, approved: [Job], job: Job) -> B
     and clash.minute >= job.span.start
     and every other in clash.nearby { other == job or approved.has(other) }
     and is_down(catalog, clash.nearby, clash.service, clash.minute)
-}
-
-spec fn has_all_protected(catalog: Catalog, scope: [Bool]) -> Bool {
-  every at, service in catalog.services {
-    if service.protected { at < scope.size and scope[at] }
-  }
 }
 
 // Only looks at the protected services that are in the scope.

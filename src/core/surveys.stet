@@ -4,11 +4,10 @@
 // they'd be down in a minute when the approved jobs can't spare them. That misses an outage which
 // needs the restart of something that the jobs only stop together, so other starts may clash too.
 import ./catalog { Catalog }
-import ./downtime {
-  downtimes, includes_its_support, is_listed, is_short, with_shortfalls, with_support,
-}
+import ./downtime { downtimes, is_short, with_shortfalls }
 import ./laws
-import ./rules { Job, is_delayed, is_down, is_safe, working }
+import ./rules { Job, is_delayed, is_down, is_safe }
+import ./scopes { includes_its_support, scope_around }
 import ./slices { Slices }
 import ./spans { Span, covered_by_at_least, depth, first_gap }
 
@@ -96,24 +95,6 @@ pub fn Survey.of(catalog: Catalog, job: Job) -> Survey? {
   }
 
   Survey { scope, minutes_down }
-}
-
-// Returns the protected services that the job could affect, along with all that they need.
-fn scope_around(catalog: Catalog, job: Job) -> List<Bool> {
-  claim includes_its_support(catalog, result)
-
-  var affected = List.filled(catalog.services.size, false)
-  for target in job.services { affected[target] = true }
-  for at, service in catalog.services {
-    if service.needs.any(need => need.members.any(member => affected[member])) {
-      affected[at] = true
-    }
-  }
-
-  with_support(
-    catalog,
-    List.filled_by(affected.size, at => affected[at] and catalog.services[at].protected),
-  )
 }
 
 // Returns the first start from this one on that hasn't been ruled out.

@@ -1,8 +1,8 @@
 // What some jobs would take down if all that could still be felt at some minute ran at once. That's
 // far quicker to work out than downtime, and a service that would be up even then really is.
 import ./catalog { Catalog, Need }
-import ./downtime { includes_its_support }
 import ./rules { Job, is_down, is_stopped }
+import ./scopes { includes_its_support }
 
 // ## How long a stop is felt
 
