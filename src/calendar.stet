@@ -7,7 +7,7 @@ import ./core/comebacks { comebacks }
 import ./core/laws
 import ./core/rules { Job, is_safe }
 import ./core/safety { keeps_protected_up }
-import ./core/spans { Span }
+import ./core/spans { Span, span_from }
 import ./minutes
 import ./records { approved_in, is_back_at, is_back_sooner, is_recent_part, keeps_rule_one }
 import ./windows { Window }
@@ -222,7 +222,7 @@ fn job_in(catalog: Catalog, window: Window) -> Job {
   Job { id: window.id.value, services, span: window.span() }
 }
 
-pub fn Calendar.future(self) -> Span { Span { start: @now, end: Int.max_value() } }
+pub fn Calendar.future(self) -> Span { span_from(@now) }
 
 // The calendar has the windows that were loaded, and then some that are about to be saved.
 pub proof fn Calendar.additions_keep_rule_one(self, loaded: [Window], added: [Window]) {

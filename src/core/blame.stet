@@ -45,7 +45,7 @@ pub fn responsible_jobs(
   // Those that last longest are kept, so that a long outage needs few combinations.
   restarts = restarts_above(catalog, scope)
   suspects = nearby.sorted_by(job => felt_until(job, restarts))
-  proof same_work_same_outage(catalog, suspects, jobs, scope, since, minute, service, minute)
+  proof same_work_same_outage(catalog, suspects, jobs, scope, since, minute + 1, service, minute)
 
   guess = without_bystanders(:quick, catalog, suspects, scope, restarts, service, minute)
   if downtime_at(catalog, guess, scope, service, minute) is not none { return (guess, :quick) }
@@ -100,7 +100,7 @@ fn without_bystanders(
           others.without(at),
           scope,
           minute - catalog.recovery[service],
-          minute,
+          minute + 1,
           service,
           minute,
         )

@@ -3,7 +3,7 @@ import ./catalog { Catalog }
 import ./rules { Job, is_down }
 import ./scopes { with_support }
 import ./slices { Slices, downtimes_in, spans_per_slice }
-import ./spans { first_gap }
+import ./spans { Span, first_gap, span_from }
 
 pub spec fn is_down_until(
   catalog: Catalog,
@@ -34,18 +34,18 @@ pub fn comebacks(
   claim result.size == catalog.services.size
   claim every service, back in result { is_back_at(catalog, jobs, service, from, back) }
 
-  var earliest = List.filled(catalog.services.size, from), horizon = from - 1
-  slices = Slices.of(catalog, jobs, earliest.map(_ => true), from, Int.max_value(), most_spans)
-  while earliest.filter(back => back > horizon).min() is some(next) {
+  var earliest = List.filled(catalog.services.size, from), horizon = from
+  slices = Slices.of(catalog, jobs, earliest.map(_ => true), span_from(from), most_spans)
+  while earliest.filter(back => back >= horizon).min() is some(next) {
     // A comeback is certain once its slice has been looked at.
     invariant earliest.size == catalog.services.size and every service, back in earliest {
       is_down_until(catalog, jobs, service, from, back)
-        and (back > horizon or not is_down(catalog, jobs, service, back))
+        and (back >= horizon or not is_down(catalog, jobs, service, back))
     }
 
-    scope = with_support(catalog, earliest.map(back => back > horizon))
-    horizon = min(next + (next - from), slices.last_from(catalog, next))
-    down = downtimes_in(catalog, jobs, scope, next, horizon)
+    scope = with_support(catalog, earliest.map(back => back >= horizon))
+    horizon = min(next + (next - from) + 1, slices.starting_at(catalog, next).end)
+    down = downtimes_in(catalog, jobs, scope, Span { start: next, end: horizon })
     earliest = List.filled_by(scope.size, at => first_gap(down[at], earliest[at]))
   }
 

@@ -3,11 +3,11 @@ import ./catalog { Catalog }
 import ./rules { Job, is_delayed, is_down, is_in_maintenance, is_safe, is_stopped, is_unmet }
 import ./scopes { includes_its_support }
 
-// From the minute `first` to `last`, `more` takes down all that `fewer` does in this scope.
-pub spec fn has_same_work(more: [Job], fewer: [Job], scope: [Bool], first: Int, last: Int) -> Bool {
+// From the minute `start` until `end`, `more` takes down all that `fewer` does in this scope.
+pub spec fn has_same_work(more: [Job], fewer: [Job], scope: [Bool], start: Int, end: Int) -> Bool {
   every service in 0..scope.size {
     every minute: Int {
-      if scope[service] and first <= minute <= last and is_in_maintenance(fewer, service, minute) {
+      if scope[service] and start <= minute < end and is_in_maintenance(fewer, service, minute) {
         is_in_maintenance(more, service, minute)
       }
     }
@@ -20,14 +20,14 @@ pub proof fn same_work_same_outage(
   more: [Job],
   fewer: [Job],
   scope: [Bool],
-  first: Int,
-  last: Int,
+  start: Int,
+  end: Int,
   service: Size,
   minute: Int,
 ) {
   require includes_its_support(catalog, scope), service < scope.size, scope[service]
-  require has_same_work(more, fewer, scope, first, last)
-  require first + catalog.recovery[service] <= minute <= last
+  require has_same_work(more, fewer, scope, start, end)
+  require start + catalog.recovery[service] <= minute < end
   decreases (service, 1)
   claim if is_down(catalog, fewer, service, minute) { is_down(catalog, more, service, minute) }
 
@@ -37,7 +37,7 @@ pub proof fn same_work_same_outage(
       is_stopped(catalog, more, service, earlier)
     }
   } by {
-    same_work_same_stop(catalog, more, fewer, scope, first, last, service, earlier)
+    same_work_same_stop(catalog, more, fewer, scope, start, end, service, earlier)
   }
 }
 
@@ -46,15 +46,15 @@ proof fn same_work_same_stop(
   more: [Job],
   fewer: [Job],
   scope: [Bool],
-  first: Int,
-  last: Int,
+  start: Int,
+  end: Int,
   service: Size,
   minute: Int,
 ) {
   require includes_its_support(catalog, scope), service < scope.size, scope[service]
-  require has_same_work(more, fewer, scope, first, last)
-  require first + catalog.recovery[service] - catalog.services[service].restart_minutes <= minute
-  require Int.min_value() <= minute <= min(last, Int.max_value())
+  require has_same_work(more, fewer, scope, start, end)
+  require start + catalog.recovery[service] - catalog.services[service].restart_minutes <= minute
+  require minute < end, Int.min_value() <= minute <= Int.max_value()
   decreases (service, 0)
   claim if is_stopped(catalog, fewer, service, minute) {
     is_stopped(catalog, more, service, minute)
@@ -68,7 +68,7 @@ proof fn same_work_same_stop(
     prove every member in need.members {
       if is_down(catalog, fewer, member, minute) { is_down(catalog, more, member, minute) }
     } by {
-      same_work_same_outage(catalog, more, fewer, scope, first, last, member, minute)
+      same_work_same_outage(catalog, more, fewer, scope, start, end, member, minute)
     }
   }
 }
@@ -85,7 +85,7 @@ pub proof fn more_work_keeps_outages(catalog: Catalog, more: [Job], fewer: [Job]
   } by {
     scope = catalog.services.map(_ => true)
     long_ago = minute - catalog.longest_recovery
-    same_work_same_outage(catalog, more, fewer, scope, long_ago, minute, service, minute)
+    same_work_same_outage(catalog, more, fewer, scope, long_ago, minute + 1, service, minute)
   }
 }
 
@@ -94,6 +94,39 @@ pub proof fn safe_without_job(catalog: Catalog, others: [Job], job: Job, from: I
   claim if is_safe(catalog, others + [job], from) { is_safe(catalog, others, from) }
 
   more_work_keeps_outages(catalog, others + [job], others)
+}
+
+// No Span includes the last minute that an Int can hold, but a search loses nothing by that.
+pub proof fn nothing_goes_down_last(catalog: Catalog, jobs: [Job]) {
+  last = Int.max_value()
+  claim every service in 0..catalog.services.size {
+    if is_down(catalog, jobs, service, last) { is_down(catalog, jobs, service, last - 1) }
+  } by {
+    downtime_begins_with_a_job(catalog, jobs, service, last)
+  }
+}
+
+proof fn downtime_begins_with_a_job(catalog: Catalog, jobs: [Job], service: Size, minute: Int) {
+  require Int.min_value() < minute, every job in jobs { job.span.start != minute }
+  require is_down(catalog, jobs, service, minute)
+  decreases service
+  claim is_down(catalog, jobs, service, minute - 1)
+
+  prove every need in catalog.services[service].needs {
+    if is_unmet(catalog, jobs, service, need, minute) {
+      is_unmet(catalog, jobs, service, need, minute - 1)
+    }
+  } by {
+    prove every member in need.members {
+      if is_down(catalog, jobs, member, minute) { is_down(catalog, jobs, member, minute - 1) }
+    } by {
+      downtime_begins_with_a_job(catalog, jobs, member, minute)
+    }
+  }
+
+  prove if is_stopped(catalog, jobs, service, minute) {
+    is_stopped(catalog, jobs, service, minute - 1)
+  }
 }
 
 // What a job takes down by itself goes down just the same if the job is put off.
@@ -134,18 +167,18 @@ pub proof fn downtime_moves_with_job(
   }
 }
 
-// Whatever is down at some minute from `first` to `last` is down at `last` too.
+// Whatever is down at some minute from `start` until `end` is still down at `end`.
 pub spec fn nothing_recovers(
   catalog: Catalog,
   jobs: [Job],
   scope: [Bool],
-  first: Int,
-  last: Int,
+  start: Int,
+  end: Int,
 ) -> Bool {
   every service in 0..scope.size {
     every minute: Int {
-      if scope[service] and first <= minute <= last and is_down(catalog, jobs, service, minute) {
-        is_down(catalog, jobs, service, last)
+      if scope[service] and start <= minute < end and is_down(catalog, jobs, service, minute) {
+        is_down(catalog, jobs, service, end)
       }
     }
   }
@@ -172,7 +205,16 @@ pub proof fn delay_keeps_outage(
   long_ago = minute - catalog.longest_recovery
   since = minute - catalog.services[service].restart_minutes
   if is_down(catalog, others, service, minute) {
-    same_work_same_outage(catalog, others + [later], others, scope, long_ago, then, service, then)
+    same_work_same_outage(
+      catalog,
+      others + [later],
+      others,
+      scope,
+      long_ago,
+      then + 1,
+      service,
+      then,
+    )
   } else {
     // The job has a part in whatever stopped the service, so that stop moves along with it.
     prove every stop: Int {
@@ -181,7 +223,16 @@ pub proof fn delay_keeps_outage(
       }
     } by {
       if stop < job.span.start {
-        same_work_same_stop(catalog, others, others + [job], scope, long_ago, stop, service, stop)
+        same_work_same_stop(
+          catalog,
+          others,
+          others + [job],
+          scope,
+          long_ago,
+          stop + 1,
+          service,
+          stop,
+        )
       }
 
       moved = max(stop, later.span.start)

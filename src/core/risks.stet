@@ -89,7 +89,7 @@ pub fn risks_in(catalog: Catalog, jobs: [Job], period: Span) -> List<Risk> {
     result.is_empty() == is_safe(catalog, jobs, period.start)
   }
 
-  down = protected_downtimes(catalog, jobs, period.start, period.end)
+  down = protected_downtimes(catalog, jobs, period)
   var risks = List<Risk>(), known = Findings(catalog)
   for service, spans in down {
     // What has been remembered and listed so far is right.
@@ -104,6 +104,7 @@ pub fn risks_in(catalog: Catalog, jobs: [Job], period: Span) -> List<Risk> {
     }
   }
 
+  proof laws.nothing_goes_down_last(catalog, jobs)
   risks
 }
 
@@ -177,7 +178,7 @@ fn outage_from(
       culprits,
       scope,
       minute - catalog.longest_recovery,
-      minute,
+      minute + 1,
       service,
       minute,
     )

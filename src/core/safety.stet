@@ -1,9 +1,10 @@
 // The check behind every approval: whether some jobs keep all of the protected services up.
 import ./catalog { Catalog }
+import ./laws
 import ./rules { Job, is_down, is_safe }
 import ./scopes { includes_its_support, protected_scope }
 import ./slices { Slices, downtimes_in, spans_per_slice }
-import ./spans { Span, depth, first_minute }
+import ./spans { Span, depth, first_minute, is_before, span_from }
 
 pub fn keeps_protected_up(catalog: Catalog, jobs: [Job], from: Int) -> Bool {
   claim result == is_safe(catalog, jobs, from)
@@ -28,26 +29,32 @@ pub fn find_outage(
       and is_down(catalog, jobs, service, minute)
   }
 
-  claim if result is none { has_no_outage(catalog, jobs, scope, from, Int.max_value()) }
+  claim if result is none { has_no_outage(catalog, jobs, scope, from, none) }
 
-  slices = Slices.of(catalog, jobs, scope, from, Int.max_value(), most_spans)
-  var done = from - 1
-  while done < Int.max_value() {
+  future = span_from(from)
+  slices = Slices.of(catalog, jobs, scope, future, most_spans)
+  var done = from
+  while done < future.end {
     invariant has_no_outage(catalog, jobs, scope, from, done)
 
-    until = slices.last_from(catalog, done + 1)
-    outage = first_outage(catalog, downtimes_in(catalog, jobs, scope, done + 1, until), from)
+    slice = slices.starting_at(catalog, done)
+    outage = first_outage(catalog, downtimes_in(catalog, jobs, scope, slice), from)
     if outage is not none { return outage }
-    done = until
+    done = slice.end
   }
 
+  proof laws.nothing_goes_down_last(catalog, jobs)
   none
 }
 
-spec fn has_no_outage(catalog: Catalog, jobs: [Job], scope: [Bool], first: Int, last: Int) -> Bool {
+// Nothing protected in the scope is down from `start` until `end`, or for good if that's none.
+spec fn has_no_outage(catalog: Catalog, jobs: [Job], scope: [Bool], start: Int, end: Int?) -> Bool {
   every service in 0..min(scope.size, catalog.services.size) {
     every minute: Int {
-      if scope[service] and catalog.services[service].protected and first <= minute <= last {
+      if scope[service]
+          and catalog.services[service].protected
+          and start <= minute
+          and is_before(minute, end) {
         not is_down(catalog, jobs, service, minute)
       }
     }

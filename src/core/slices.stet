@@ -14,29 +14,32 @@ import ./spans { Span, depth }
 pub const spans_per_slice = 1_000_000
 
 // `spans_before` bounds the stretches of downtime that begin before each of the jobs' `starts`.
-pub type Slices { starts: List<Int> = [], spans_before: List<Int> = [], most_spans: Int, last: Int }
+pub type Slices {
+  period: Span,
+  most_spans: Int,
+  starts: List<Int> = [],
+  spans_before: List<Int> = [],
+}
 
-// They're for the minutes from `first` to `last`.
 pub fn Slices.of(
   catalog: Catalog,
   jobs: [Job],
   scope: [Bool],
-  first: Int,
-  last: Int,
+  period: Span,
   most_spans: Int = spans_per_slice,
 ) -> Slices {
-  if jobs.size * scope.size <= most_spans { return Slices { most_spans, last } }
+  if jobs.size * scope.size <= most_spans { return Slices { period, most_spans } }
 
   // A stretch only begins at the start of a job that reaches its service.
   reach = reach_of(catalog, scope)
   var by_start = Map<Int, Int>()
   for job in jobs {
-    if first < job.span.start <= last {
+    if period.start < job.span.start < period.end {
       by_start.get_or_insert(job.span.start, 0) += job.services.sum(target => reach[target])
     }
   }
 
-  var slices = Slices { most_spans, last }, total = 0
+  var slices = Slices { period, most_spans }, total = 0
   for entry in by_start.entry_list().sorted_by(each => each.key) {
     slices.starts.push(entry.key)
     slices.spans_before.push(total)
@@ -60,15 +63,14 @@ fn reach_of(catalog: Catalog, scope: [Bool]) -> List<Int> {
   reach
 }
 
-// Returns the last minute of the slice that begins at `first`.
-pub fn Slices.last_from(self, catalog: Catalog, first: Int) -> Int {
-  so_far = @spans_by(first) else return @last
+pub fn Slices.starting_at(self, catalog: Catalog, start: Int) -> Span {
+  so_far = @spans_by(start) else return Span { start, end: @period.end }
 
   // Recent jobs are gone over again for their restarts, so a slice takes at least as much that's
   // new.
-  recent = so_far - (@spans_by(first - catalog.longest_recovery) else so_far)
+  recent = so_far - (@spans_by(start - catalog.longest_recovery) else so_far)
   full_at = @spans_before.partition_point(spans => spans <= so_far + max(@most_spans, recent))
-  if @starts.get(full_at) is some(next) { next - 1 } else { @last }
+  Span { start, end: @starts.get(full_at) else @period.end }
 }
 
 // It's none if no job starts after this minute.
@@ -76,27 +78,27 @@ fn Slices.spans_by(self, minute: Int) -> Int? {
   @spans_before.get(@starts.partition_point(start => start <= minute))
 }
 
-fn can_affect(catalog: Catalog, job: Job, first: Int, last: Int) -> Bool {
-  job.span.start <= last and first - catalog.longest_recovery < job.span.end
+fn can_affect(catalog: Catalog, job: Job, period: Span) -> Bool {
+  job.span.start < period.end and period.start - catalog.longest_recovery < job.span.end
 }
 
 // ## Downtime
 
-// The spans only have minutes in which the service is down, and all of those from `first` to
-// `last`.
+// The spans only have minutes in which the service is down, and all of those from `start` until
+// `end`.
 pub spec fn is_downtime_in(
   spans: [Span],
   catalog: Catalog,
   jobs: [Job],
   service: Size,
-  first: Int,
-  last: Int,
+  start: Int,
+  end: Int,
 ) -> Bool {
   every minute: Int {
     if depth(spans, minute) > 0 { is_down(catalog, jobs, service, minute) }
   }
     and every minute: Int {
-      if first <= minute <= last and is_down(catalog, jobs, service, minute) {
+      if start <= minute < end and is_down(catalog, jobs, service, minute) {
         depth(spans, minute) > 0
       }
     }
@@ -107,34 +109,33 @@ pub fn downtimes_in(
   catalog: Catalog,
   jobs: [Job],
   scope: [Bool],
-  first: Int,
-  last: Int,
+  period: Span,
 ) -> List<List<Span>> {
   proved require includes_its_support(catalog, scope)
   claim result.size == catalog.services.size
   claim every service, spans in result {
     if scope[service] {
-      is_downtime_in(spans, catalog, jobs, service, first, last)
+      is_downtime_in(spans, catalog, jobs, service, period.start, period.end)
     } else {
       spans.is_empty()
     }
   }
 
-  if jobs.all(job => can_affect(catalog, job, first, last)) {
-    return downtimes(catalog, jobs, scope)
-  }
+  if jobs.all(job => can_affect(catalog, job, period)) { return downtimes(catalog, jobs, scope) }
 
-  nearby = jobs.filter(job => can_affect(catalog, job, first, last))
+  nearby = jobs.filter(job => can_affect(catalog, job, period))
   proof laws.more_work_keeps_outages(catalog, jobs, nearby)
   prove every service in 0..scope.size {
     every minute: Int {
-      if scope[service] and first <= minute <= last and is_down(catalog, jobs, service, minute) {
+      if scope[service]
+          and period.start <= minute < period.end
+          and is_down(catalog, jobs, service, minute) {
         is_down(catalog, nearby, service, minute)
       }
     }
   } by {
-    long_ago = first - catalog.longest_recovery
-    laws.same_work_same_outage(catalog, nearby, jobs, scope, long_ago, last, service, minute)
+    long_ago = period.start - catalog.longest_recovery
+    laws.same_work_same_outage(catalog, nearby, jobs, scope, long_ago, period.end, service, minute)
   }
 
   downtimes(catalog, nearby, scope)
@@ -144,30 +145,29 @@ pub fn downtimes_in(
 pub fn protected_downtimes(
   catalog: Catalog,
   jobs: [Job],
-  first: Int,
-  last: Int,
+  period: Span,
   most_spans: Int = spans_per_slice,
 ) -> List<List<Span>> {
   claim result.size == catalog.services.size
   claim every service, spans in result {
     if catalog.services[service].protected {
-      is_downtime_in(spans, catalog, jobs, service, first, last)
+      is_downtime_in(spans, catalog, jobs, service, period.start, period.end)
     }
   }
 
   scope = protected_scope(catalog)
-  slices = Slices.of(catalog, jobs, scope, first, last, most_spans)
-  var all = List.filled(scope.size, List<Span>()), done = first - 1
-  while done < last {
+  slices = Slices.of(catalog, jobs, scope, period, most_spans)
+  var all = List.filled(scope.size, List<Span>()), done = period.start
+  while done < period.end {
     invariant all.size == scope.size and every service, spans in all {
       if catalog.services[service].protected {
-        is_downtime_in(spans, catalog, jobs, service, first, done)
+        is_downtime_in(spans, catalog, jobs, service, period.start, done)
       }
     }
 
-    until = slices.last_from(catalog, done + 1)
-    add_protected(edit all, catalog, downtimes_in(catalog, jobs, scope, done + 1, until))
-    done = until
+    slice = slices.starting_at(catalog, done)
+    add_protected(edit all, catalog, downtimes_in(catalog, jobs, scope, slice))
+    done = slice.end
   }
 
   all

@@ -7,9 +7,9 @@ test "downtime agrees with the simulation, however thin the slices are" (estate:
   jobs = estate.plan().map(each => each.job(catalog))
   history = model.run(estate.definitions(), estate.plan())
   for most_spans in [0, 7, 14, 1000] {
-    down = protected_downtimes(catalog, jobs, 3, 35, most_spans)
+    down = protected_downtimes(catalog, jobs, Span { start: 3, end: 36 }, most_spans)
     for at, service in catalog.services {
-      for minute in 3..=35 {
+      for minute in 3..36 {
         expect includes(down[at], minute)
           == (service.protected and history[minute].has(service.name))
       }
@@ -21,7 +21,8 @@ test "a slice has fewer jobs if they reach more services, and more if they may s
   catalog = Catalog.of(samples.shop())
   (service, gap, starts) = each(("web-1", 100, 4), ("switch", 100, 3), ("switch", 3, 6))
   jobs = List.filled_by(20, id => work(id, service, gap * id, gap * id + 1).job(catalog))
-  slices = Slices.of(catalog, jobs.reversed(), protected_scope(catalog), 0, 5000, most_spans: 6)
-  expect slices.last_from(catalog, 10 * gap) == (11 + starts) * gap - 1
-  expect slices.last_from(catalog, each(17, 19) * gap) == 5000
+  period = Span { start: 0, end: 5000 }
+  slices = Slices.of(catalog, jobs.reversed(), protected_scope(catalog), period, most_spans: 6)
+  expect slices.starting_at(catalog, 10 * gap).end == (11 + starts) * gap
+  expect slices.starting_at(catalog, each(17, 19) * gap).end == 5000
 }

@@ -7,7 +7,7 @@ import ./limits { Limits }
 import ./rules { Job, is_delayed, is_down, is_safe }
 import ./safety { find_outage }
 import ./scopes { has_all_protected, includes_its_support, protected_scope, support_of }
-import ./spans { Span, is_shifted }
+import ./spans { Span, is_before, is_shifted }
 import ./surveys { Survey }
 
 // Every start from the job's own until `limit` causes an outage. With no limit, all of them do.
@@ -17,10 +17,6 @@ spec fn clashes_until(catalog: Catalog, approved: [Job], job: Job, limit: Int?) 
       not is_safe(catalog, approved + [later], later.span.start)
     }
   }
-}
-
-spec fn is_before(minute: Int, limit: Int?) -> Bool {
-  if limit is some(end) { minute < end } else { true }
 }
 
 // Every start from the job's own until `end` is outside the limits, or causes an outage.
@@ -177,7 +173,7 @@ fn next_chance(catalog: Catalog, approved: [Job], job: Job, clash: Clash) -> Int
       others + [later],
       support,
       long_ago,
-      then,
+      then + 1,
       service,
       then,
     )
@@ -190,8 +186,8 @@ fn next_chance(catalog: Catalog, approved: [Job], job: Job, clash: Clash) -> Int
 fn next_recovery(catalog: Catalog, jobs: [Job], scope: [Bool], from: Int) -> Int? {
   proved require includes_its_support(catalog, scope)
   claim if result is some(minute) { minute > from }
-  claim every last: Int {
-    if is_before(last, result) { nothing_recovers(catalog, jobs, scope, from, last) }
+  claim every end: Int {
+    if is_before(end, result) { nothing_recovers(catalog, jobs, scope, from, end) }
   }
 
   down = downtimes(catalog, jobs, scope)
@@ -236,10 +232,28 @@ proof fn nearby_jobs_decide(
       }
     }
   } by {
-    if job.span.start <= minute <= job.span.end + reach {
-      same_work_same_outage(catalog, nearby, all, scope, minute - reach, minute, service, minute)
+    if job.span.start <= minute < job.span.end + reach {
+      same_work_same_outage(
+        catalog,
+        nearby,
+        all,
+        scope,
+        minute - reach,
+        minute + 1,
+        service,
+        minute,
+      )
     } else {
-      same_work_same_outage(catalog, approved, all, scope, minute - reach, minute, service, minute)
+      same_work_same_outage(
+        catalog,
+        approved,
+        all,
+        scope,
+        minute - reach,
+        minute + 1,
+        service,
+        minute,
+      )
     }
   }
 }

@@ -1,6 +1,7 @@
 // Stretches of whole minutes, which are numbered from the start of 1970.
 
 // It includes `start` and not `end`, so one span can begin as another ends without overlapping it.
+// A proof that needs an empty or unbounded stretch takes the two numbers, which mean the same.
 pub data Span { start: Int, end: Int } where start < end
 
 pub fn Span.minutes(self) -> Int { @end - @start }
@@ -8,6 +9,13 @@ pub fn Span.minutes(self) -> Int { @end - @start }
 pub fn Span.overlaps(self, other: Span) -> Bool { @start < other.end and other.start < @end }
 
 pub fn Span.moved_to(self, start: Int) -> Span { Span { start, end: start + @minutes() } }
+
+pub fn span_from(start: Int) -> Span { Span { start, end: Int.max_value() } }
+
+// With no limit, every minute is.
+pub spec fn is_before(minute: Int, limit: Int?) -> Bool {
+  if limit is some(end) { minute < end } else { true }
+}
 
 // It's as long, and starts no earlier.
 pub spec fn is_shifted(later: Span, span: Span) -> Bool {

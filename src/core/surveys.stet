@@ -127,9 +127,8 @@ pub fn Survey.learn(
   if @horizons.get(length) is some(horizon) and start + length <= horizon { return }
 
   // Looking further as the search goes on keeps the cost in step with the distance to the slot.
-  furthest = start + 4 * (start - job.span.start + length) - 1
-  last = Slices.of(catalog, approved, @scope, minute, furthest).last_from(catalog, minute)
-  period = Span { start: minute, end: last + 1 }
+  ahead = Span { start: minute, end: start + 4 * (start - job.span.start + length) }
+  period = Slices.of(catalog, approved, @scope, ahead).starting_at(catalog, minute)
   found = @clashing_starts(catalog, approved, job, length, period)
   @ruled_out = covered_by_at_least(1, @ruled_out + found)
   @horizons[length] = period.end
