@@ -1,6 +1,6 @@
 // Finds the combination of jobs that's responsible for an outage.
 import ./catalog { Catalog }
-import ./downtime { downtimes }
+import ./downtime { can_affect, downtimes }
 import ./laws { same_work_same_outage }
 import ./rules { Job, is_down }
 import ./scopes { includes_its_support }
@@ -37,15 +37,17 @@ pub fn responsible_jobs(
   proved require is_down(catalog, jobs, service, minute)
   claim is_responsible(result.0, catalog, jobs, service, minute)
 
-  since = minute - catalog.recovery[service]
+  // This is about one service, so only its own support and restarts count.
+  (period, recovery) = (Span { start: minute, end: minute + 1 }, catalog.recovery[service])
   nearby = jobs.filter(job => {
-    job.span.start <= minute and since < job.span.end and job.services.any(target => scope[target])
+    can_affect(job, period, recovery) and job.services.any(target => scope[target])
   })
 
   // Those that last longest are kept, so that a long outage needs few combinations.
   restarts = restarts_above(catalog, scope)
   suspects = nearby.sorted_by(job => felt_until(job, restarts))
-  proof same_work_same_outage(catalog, suspects, jobs, scope, since, minute + 1, service, minute)
+  spec since = minute - recovery
+  proof same_work_same_outage(catalog, suspects, jobs, scope, since, period.end, service, minute)
 
   guess = without_bystanders(:quick, catalog, suspects, scope, restarts, service, minute)
   if downtime_at(catalog, guess, scope, service, minute) is not none { return (guess, :quick) }

@@ -4,6 +4,12 @@ import ./rules { Job, is_down, is_in_maintenance, is_stopped, is_unmet, working 
 import ./scopes { includes_its_support }
 import ./spans { Span, covered_by_at_least, depth }
 
+// A job is felt from its start until the services above it have had `recovery` minutes to restart.
+// A search can leave out any job that isn't felt in the period that it's about.
+pub fn can_affect(job: Job, period: Span, recovery: Size) -> Bool {
+  job.span.start < period.end and period.start - recovery < job.span.end
+}
+
 // Each minute in which the service is down is in exactly one of the spans, and no other is in any.
 pub spec fn is_downtime(spans: [Span], catalog: Catalog, jobs: [Job], service: Size) -> Bool {
   every minute: Int {

@@ -1,7 +1,7 @@
 // Every service's downtime for the whole calendar may not fit in memory, as when thousands of them
 // need a switch that has thousands of windows. So it's worked out for a slice of time at once.
 import ./catalog { Catalog }
-import ./downtime { downtimes }
+import ./downtime { can_affect, downtimes }
 import ./laws
 import ./rules { Job, is_down }
 import ./scopes { includes_its_support, protected_scope }
@@ -78,10 +78,6 @@ fn Slices.spans_by(self, minute: Int) -> Int? {
   @spans_before.get(@starts.partition_point(start => start <= minute))
 }
 
-fn can_affect(catalog: Catalog, job: Job, period: Span) -> Bool {
-  job.span.start < period.end and period.start - catalog.longest_recovery < job.span.end
-}
-
 // ## Downtime
 
 // The spans only have minutes in which the service is down, and all of those from `start` until
@@ -121,9 +117,11 @@ pub fn downtimes_in(
     }
   }
 
-  if jobs.all(job => can_affect(catalog, job, period)) { return downtimes(catalog, jobs, scope) }
+  if jobs.all(job => can_affect(job, period, catalog.longest_recovery)) {
+    return downtimes(catalog, jobs, scope)
+  }
 
-  nearby = jobs.filter(job => can_affect(catalog, job, period))
+  nearby = jobs.filter(job => can_affect(job, period, catalog.longest_recovery))
   proof laws.more_work_keeps_outages(catalog, jobs, nearby)
   prove every service in 0..scope.size {
     every minute: Int {

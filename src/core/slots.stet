@@ -1,7 +1,7 @@
 // Finds the first time at which a job can be done safely.
 import ./blame { responsible_jobs }
 import ./catalog { Catalog }
-import ./downtime { downtimes }
+import ./downtime { can_affect, downtimes }
 import ./laws { delay_keeps_outage, nothing_recovers, same_work_same_outage }
 import ./limits { Limits }
 import ./rules { Job, is_delayed, is_down, is_safe }
@@ -130,9 +130,11 @@ fn first_clash(catalog: Catalog, approved: [Job], scope: [Bool], job: Job) -> Cl
     adds_no_outage(catalog, approved, job)
   }
 
-  first = job.span.start - catalog.longest_recovery
-  last = job.span.end + catalog.longest_recovery
-  var nearby = approved.filter(other => other.span.start <= last and first < other.span.end)
+  // This runs a minute past the last that the job can affect. That minute only shows beside a saved
+  // clash, where it decides which slot a request that's too late is offered.
+  recovery = catalog.longest_recovery
+  period = Span { start: job.span.start, end: job.span.end + recovery + 1 }
+  var nearby = approved.filter(other => can_affect(other, period, recovery))
   nearby.push(job)
 
   (service, minute) = find_outage(catalog, nearby, scope, job.span.start) else {

@@ -48,6 +48,13 @@ test "a job that causes an outage by itself has no slot" {
   expect slot(shop(), [work(1, "web-1", 0, 60)], work(2, "shop", 0, 30)) is none
 }
 
+test "a slot keeps a minute clear of a saved clash, after the slowest restarts" {
+  estate = shop() + [system("lab")]
+  clashing = [work(1, "web-1", 100, 160), work(2, "web-2", 100, 160)]
+  expect slot(estate, clashing, work(3, "lab", 0, 84)) == 0
+  expect slot(estate, clashing, work(3, "lab", 0, 85)) == 165
+}
+
 test "a long wait isn't searched minute by minute" {
   expect slot(shop(), [work(1, "web-1", 0, 1 << 40)], work(2, "web-2", 0, 1)) == (1 << 40) + 5
 }

@@ -4,7 +4,7 @@
 // they'd be down in a minute when the approved jobs can't spare them. That misses an outage which
 // needs the restart of something that the jobs only stop together, so other starts may clash too.
 import ./catalog { Catalog }
-import ./downtime { downtimes, is_short, with_shortfalls }
+import ./downtime { can_affect, downtimes, is_short, with_shortfalls }
 import ./laws
 import ./rules { Job, is_delayed, is_down, is_safe }
 import ./scopes { includes_its_support, scope_around }
@@ -201,8 +201,7 @@ fn losses(
   claim result.size == catalog.services.size
   claim every service, spans in result { is_loss(spans, catalog, approved, taken, service) }
 
-  recent = Span { start: period.start - catalog.longest_recovery, end: period.end }
-  nearby = approved.filter(job => job.span.overlaps(recent))
+  nearby = approved.filter(job => can_affect(job, period, catalog.longest_recovery))
   down = downtimes(catalog, nearby, scope)
   var lost = List<List<Span>>()
   for at in 0..catalog.services.size {
