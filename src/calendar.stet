@@ -8,6 +8,7 @@ import ./core/laws
 import ./core/rules { Job, is_safe }
 import ./core/safety { keeps_protected_up }
 import ./core/spans { Span, span_from }
+import ./inventory
 import ./minutes
 import ./records { approved_in, is_back_at, is_back_sooner, is_recent_part, keeps_rule_one }
 import ./windows { Window }
@@ -32,6 +33,11 @@ pub spec fn is_job_for(job: Job, window: Window, catalog: Catalog) -> Bool {
     and every at, service in catalog.services {
       job.services.has(at) == window.services.has(service.name)
     }
+}
+
+pub fn Calendar.load_saved(user: User, edit tx: Tx) -> Calendar {
+  catalog = inventory.saved_catalog(inventory.load_all(user, edit tx))
+  Calendar.load(user, edit tx, catalog)
 }
 
 // Loads the approved windows, including any that ended so lately that a service may be restarting.

@@ -18,7 +18,6 @@ import ./failures
 import ./inputs { Nothing, Only }
 import ./minutes { WholeMinute }
 import ./records { keeps_rule_eight }
-import ./reviews
 import ./turns
 import ./windows { Targets, Title, Window }
 
@@ -107,7 +106,7 @@ fn add(manager: Manager, edit tx: Tx, new: Only<NewFreeze>) -> Created<Freeze> {
     freeze.services = windows.known_services(manager.caller, edit tx, names)
   }
 
-  calendar = reviews.load_calendar(manager.caller, edit tx)
+  calendar = Calendar.load_saved(manager.caller, edit tx)
   check_all_permitted(
     calendar,
     bans(load(manager.caller, edit tx, calendar.since)) + [freeze.ban()],

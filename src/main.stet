@@ -16,6 +16,7 @@ import ./database
 import ./failures
 import ./freezes
 import ./inputs
+import ./inventory
 import ./minutes
 import ./records { is_recent_part, keeps_rule_eight, keeps_rule_one, keeps_rule_seven }
 import ./renaming
@@ -63,22 +64,22 @@ claim before turns.lock(_) inside db.transaction, db.serializable, db.change {
 
 // An approval keeps rule 1, whatever else the table holds beside the rows that were loaded.
 claim before reviews.save_approval(_, _, _, window) inside db.transaction {
-  last services.load_all returned recorded
+  last inventory.load_all returned recorded
     and last minutes.now returned now
     and last windows.load_approved(_, _, since) returned loaded
     and every table: List<Window> {
       if is_recent_part(loaded, table, since) {
         approved = Window { ..window, status: :approved }
-        keeps_rule_one(services.definitions(recorded), table + [approved], now)
+        keeps_rule_one(inventory.definitions(recorded), table + [approved], now)
       }
     }
 }
 
 // It's permitted. The freezes that weren't loaded are over before it starts.
 claim before reviews.save_approval(_, _, _, window) inside db.transaction {
-  last services.load_all returned recorded
+  last inventory.load_all returned recorded
     and last Catalog.of returned layers
-    and is_layering(layers, services.definitions(recorded))
+    and is_layering(layers, inventory.definitions(recorded))
     and last freezes.load(_, _, since) returned frozen
     and since == window.starts_at
     and records.is_permitted(window, layers, freezes.bans(frozen))
@@ -100,23 +101,23 @@ claim before reviews.save_approval(_, _, _, _) inside db.transaction {
 
 // A schedule keeps rule 1, with all of its windows together.
 claim before scheduling.save_plan(_, _, placements) inside db.transaction, db.serializable {
-  last services.load_all returned recorded
+  last inventory.load_all returned recorded
     and last minutes.now returned now
     and last windows.load_approved(_, _, since) returned loaded
     and every table: List<Window> {
       if is_recent_part(loaded, table, since) {
         placed = placements.map(each => each.window)
-        keeps_rule_one(services.definitions(recorded), table + placed, now)
+        keeps_rule_one(inventory.definitions(recorded), table + placed, now)
       }
     }
 }
 
 // Each is permitted.
 claim before scheduling.save_plan(_, _, placements) inside db.transaction, db.serializable {
-  last services.load_all returned recorded
+  last inventory.load_all returned recorded
     and last freezes.load returned frozen
     and last Permits.of returned permits
-    and is_layering(permits.catalog, services.definitions(recorded))
+    and is_layering(permits.catalog, inventory.definitions(recorded))
     and permits.bans == freezes.bans(frozen)
     and every each in placements {
       records.is_permitted(each.window, permits.catalog, permits.bans)
@@ -149,21 +150,21 @@ claim before scheduling.save_plan(_, _, _) inside db.transaction, db.serializabl
 
 // A new or changed service keeps rule 1 too.
 claim before services.save(_, _, _, service) inside db.transaction {
-  last services.load_all returned recorded
+  last inventory.load_all returned recorded
     and last minutes.now returned now
     and last windows.load_approved(_, _, since) returned loaded
     and every table: List<Window> {
       if is_recent_part(loaded, table, since) {
-        keeps_rule_one(services.definitions_with(recorded, service), table, now)
+        keeps_rule_one(inventory.definitions_with(recorded, service), table, now)
       }
     }
 }
 
 // It replaces the stored service of that name, and no earlier write has made the check stale.
 claim before services.save(_, _, existing, service) inside db.transaction {
-  last services.load_all returned recorded
+  last inventory.load_all returned recorded
     and existing == recorded.first_where(each => each.name == service.name)
-    and after services.save(_, _, _, _) returned _ { services.load_all called }
+    and after services.save(_, _, _, _) returned _ { inventory.load_all called }
     and not reviews.save_approval called
     and not scheduling.save_plan called
     and not renaming.save called
@@ -171,9 +172,9 @@ claim before services.save(_, _, existing, service) inside db.transaction {
 
 // The services still go into layers, so none needs itself, or a spare that doesn't exist.
 claim before services.save(_, _, _, service) inside db.transaction {
-  last services.load_all returned recorded
+  last inventory.load_all returned recorded
     and last Catalog.of returned layers
-    and is_layering(layers, services.definitions_with(recorded, service))
+    and is_layering(layers, inventory.definitions_with(recorded, service))
 }
 
 // Those layers keep rule 8. The windows and freezes that weren't loaded are already over.
@@ -188,9 +189,9 @@ claim before services.save(_, _, _, _) inside db.transaction {
 
 // So does a new freeze.
 claim before freezes.insert(_, _, freeze) inside db.change {
-  last services.load_all returned recorded
+  last inventory.load_all returned recorded
     and last Catalog.of returned layers
-    and is_layering(layers, services.definitions(recorded))
+    and is_layering(layers, inventory.definitions(recorded))
     and last minutes.now returned now
     and last windows.load_approved(_, _, since) returned loaded
     and last freezes.load(_, _, since) returned frozen
@@ -200,12 +201,12 @@ claim before freezes.insert(_, _, freeze) inside db.change {
 
 // A rename keeps rule 1, even if an approved window already had the new name.
 claim before renaming.save(_, _, rename, recorded, now) inside db.transaction {
-  last services.load_all returned recorded
+  last inventory.load_all returned recorded
     and last minutes.now returned now
     and last windows.load_approved(_, _, since) returned loaded
     and every table: List<Window>, renamed: List<Window> {
       if is_recent_part(loaded, table, since) and rename.has_same_windows(renamed, table, now) {
-        keeps_rule_one(services.definitions(rename.services(recorded)), renamed, now)
+        keeps_rule_one(inventory.definitions(rename.services(recorded)), renamed, now)
       }
     }
 }
@@ -213,7 +214,7 @@ claim before renaming.save(_, _, rename, recorded, now) inside db.transaction {
 // It keeps rule 8, even if a freeze did.
 claim before renaming.save(_, _, rename, recorded, now) inside db.transaction {
   last Catalog.of returned layers
-    and is_layering(layers, services.definitions(rename.services(recorded)))
+    and is_layering(layers, inventory.definitions(rename.services(recorded)))
     and last windows.load_approved(_, _, since) returned loaded
     and last freezes.load(_, _, since) returned frozen
     and minutes.of(since) <= now
@@ -233,7 +234,7 @@ claim before renaming.save(_, _, rename, recorded, _) inside db.transaction {
 
 // No earlier write has made its checks stale.
 claim before renaming.save(_, _, _, _, _) inside db.transaction {
-  after renaming.save(_, _, _, _, _) returned _ { services.load_all called }
+  after renaming.save(_, _, _, _, _) returned _ { inventory.load_all called }
     and not reviews.save_approval called
     and not scheduling.save_plan called
     and not services.save called
@@ -259,7 +260,7 @@ claim before windows.save_reduced(_, _, window, reduced) inside db.change {
 
 // Nothing needs a service that's deleted, so it can't go on to pass for a working spare.
 claim before services.remove(_, _, service) inside db.change {
-  last services.load_all returned recorded and every other in recorded {
+  last inventory.load_all returned recorded and every other in recorded {
     every group in other.needs.value { not group.members.has(service.name) }
   }
 }
@@ -267,13 +268,13 @@ claim before services.remove(_, _, service) inside db.change {
 // Only a manager's change to a service brings any service back sooner.
 claim before services.save(_, _, _, service) inside db.transaction {
   (last access.services_to_change(by, _, _) returned _ and by.caller.role >= Int(Role.manager))
-    or (last services.load_all returned recorded
+    or (last inventory.load_all returned recorded
       and last minutes.now returned now
       and last windows.load_approved(_, _, since) returned loaded
       and every table: List<Window> {
         if is_recent_part(loaded, table, since) {
-          changed = services.definitions_with(recorded, service)
-          keeps_rule_seven(services.definitions(recorded), changed, table, now)
+          changed = inventory.definitions_with(recorded, service)
+          keeps_rule_seven(inventory.definitions(recorded), changed, table, now)
         }
       })
 }
@@ -281,13 +282,13 @@ claim before services.save(_, _, _, service) inside db.transaction {
 // The same goes for a deletion, after which the name could be recorded again with no needs.
 claim before services.remove(_, _, service) inside db.change {
   (last access.services_to_change(by, _, _) returned _ and by.caller.role >= Int(Role.manager))
-    or (last services.load_all returned recorded
+    or (last inventory.load_all returned recorded
       and last minutes.now returned now
       and last windows.load_approved(_, _, since) returned loaded
       and every table: List<Window> {
         if is_recent_part(loaded, table, since) {
-          rest = services.definitions_without(recorded, service.name)
-          keeps_rule_seven(services.definitions(recorded), rest, table, now)
+          rest = inventory.definitions_without(recorded, service.name)
+          keeps_rule_seven(inventory.definitions(recorded), rest, table, now)
         }
       })
 }
@@ -311,7 +312,7 @@ claim before services.save(_, _, existing, service) inside db.transaction {
 
 // Deleting a protected service would lift its protection too.
 claim before services.remove(_, _, service) inside db.change {
-  last services.load_all returned recorded
+  last inventory.load_all returned recorded
     and recorded.has(service)
     and last access.services_to_change(by, _, _) returned _
     and (by.caller.role >= Int(Role.manager)

@@ -4,9 +4,9 @@ import ./calendar { Calendar }
 import ./core/catalog { Definition, Group, Name, is_layering }
 import ./core/rules { is_safe }
 import ./freezes { Freeze }
+import ./inventory { Service }
 import ./minutes
 import ./records { approved_in, is_down, is_recent_part, is_stopped, keeps_rule_one, working }
-import ./services { Service }
 import ./windows { Window }
 
 pub data Rename { from: Name, to: Name } where from != to

@@ -9,8 +9,9 @@ import ./calendar { Calendar }
 import ./core/catalog { Name }
 import ./freezes { Freeze }
 import ./inputs { Only }
+import ./inventory { Service }
 import ./renames { Rename }
-import ./services { Service }
+import ./services
 import ./turns
 import ./windows
 
@@ -50,7 +51,7 @@ fn try_to_rename(manager: Manager, edit tx: Tx, name: Str, new_name: Name) -> Ou
   }
 
   turns.wait(manager.caller, edit tx)
-  recorded = services.load_all(manager.caller, edit tx)
+  recorded = inventory.load_all(manager.caller, edit tx)
   service = recorded.first_where(each => each.name == name) else fail error.not_found()
   if new_name == name { return :renamed(service) }
   if recorded.any(other => other.name == new_name) {
@@ -59,7 +60,7 @@ fn try_to_rename(manager: Manager, edit tx: Tx, name: Str, new_name: Name) -> Ou
 
   // A freeze or an approved window may have the new name already, from a deleted service.
   rename = Rename { from: service.name, to: new_name }
-  catalog = services.saved_catalog(rename.services(recorded))
+  catalog = inventory.saved_catalog(rename.services(recorded))
   loaded = Calendar.load(manager.caller, edit tx, catalog)
   calendar = loaded.with_windows(rename.follow_all(loaded.windows, loaded.now))
   if not calendar.is_safe() { return :refused(calendar) }

@@ -13,9 +13,9 @@ import ./core/spans { Span }
 import ./failures
 import ./freezes
 import ./inputs { Nothing }
+import ./inventory
 import ./minutes { WholeMinute }
 import ./reports { Assessment, Clashes }
-import ./services
 import ./turns
 import ./windows { Window }
 
@@ -24,11 +24,6 @@ pub fn add_routes(edit router: http.Router<Text>) {
   router.read("GET /windows/:id/assessment", assess)
   router.write("POST /windows/:id/approve", approve)
   router.change("POST /windows/:id/reject", reject)
-}
-
-pub fn load_calendar(user: User, edit tx: Tx) -> Calendar {
-  catalog = services.load_catalog(user, edit tx)
-  Calendar.load(user, edit tx, catalog)
 }
 
 data Period is http.Query { from: WholeMinute?, until: WholeMinute? }
@@ -44,7 +39,7 @@ fn Period.part_in(self, future: Span) -> Span {
 // Says what would happen if every request were approved.
 fn list_clashes(user: User, request: http.Request, period: Period) -> Clashes {
   (calendar, span) = db.snapshot(tx => {
-    var supposed = load_calendar(user, edit tx)
+    var supposed = Calendar.load_saved(user, edit tx)
     wanted = period.part_in(supposed.future())
     supposed.add_requests(user, edit tx, wanted)
     (supposed, wanted)
@@ -57,9 +52,9 @@ fn assess(user: User, request: http.Request, id: Id<Windows>) -> Assessment {
   // What's assessed is the stored window, beside all of the services and just the approved windows.
   claim before reports.assess(calendar, _, window) {
     last windows.find(_, _, id) returned window
-      and last services.load_all returned recorded
+      and last inventory.load_all returned recorded
       and last windows.load_approved returned approved
-      and is_layering(calendar.catalog, services.definitions(recorded))
+      and is_layering(calendar.catalog, inventory.definitions(recorded))
       and calendar.windows == approved
   }
 
@@ -72,7 +67,7 @@ fn assess(user: User, request: http.Request, id: Id<Windows>) -> Assessment {
   }
 
   (window, calendar, permits) = db.snapshot(tx => {
-    (found, approved) = (windows.find(user, edit tx, id), load_calendar(user, edit tx))
+    (found, approved) = (windows.find(user, edit tx, id), Calendar.load_saved(user, edit tx))
     allowed = freezes.load_permits(user, edit tx, approved.catalog, found.starts_at)
     (found, approved, allowed)
   })
@@ -124,7 +119,7 @@ fn decide(manager: Manager, edit tx: Tx, id: Id<Windows>) -> Decision {
     :rejected | :canceled => fail window.closed()
   }
 
-  calendar = load_calendar(manager.caller, edit tx)
+  calendar = Calendar.load_saved(manager.caller, edit tx)
   permits = freezes.load_permits(manager.caller, edit tx, calendar.catalog, window.starts_at)
   if not (calendar.can_approve(window) and permits.allow(window.services, window.span())) {
     return :refused(window, calendar, permits)

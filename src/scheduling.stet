@@ -65,7 +65,7 @@ fn try_to_schedule(manager: Manager, edit tx: Tx, batch: Batch) -> Outcome {
     fail withdrawn.closed()
   }
 
-  var calendar = reviews.load_calendar(manager.caller, edit tx)
+  var calendar = Calendar.load_saved(manager.caller, edit tx)
   if not calendar.is_safe() { return :blocked(calendar) }
 
   permits = freezes.load_permits(manager.caller, edit tx, calendar.catalog, calendar.since)

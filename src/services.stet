@@ -1,7 +1,7 @@
 // System owners record their services, and what each of them needs.
 import error
 import json { Json }
-import sql { Row }
+import sql
 import server/db { Page, Tx }
 import server/http
 import server/owned
@@ -13,6 +13,9 @@ import ./core/hours { Hours }
 import ./failures
 import ./freezes
 import ./inputs { Nothing, Only }
+import ./inventory {
+  Service, definitions, definitions_with, definitions_without, load_all, saved_catalog,
+}
 import ./records
 import ./reports
 import ./turns
@@ -23,73 +26,6 @@ pub fn add_routes(edit router: http.Router<Text>) {
   router.write("PUT /services/:name", record)
   router.change("PUT /services/:name/owner", hand_over)
   router.change("DELETE /services/:name", delete)
-}
-
-pub data Service is Json {
-  name: Name,
-  owner_id: Int,
-  protected: Bool,
-  restart_minutes: Size,
-  needs: json.AsText<List<Group>>,
-  hours: json.AsText<Hours>?,
-}
-
-pub Service is Row { keyed_by = ["name"] }
-
-pub fn Service.definition(self) -> Definition {
-  claim result.name == @name and result.protected == @protected
-  claim result.restart_minutes == @restart_minutes and result.needs == @needs.value
-  claim result.hours == @hours?.value
-
-  Definition {
-    name: @name,
-    protected: @protected,
-    restart_minutes: @restart_minutes,
-    needs: @needs.value,
-    hours: @hours?.value,
-  }
-}
-
-pub fn definitions(services: [Service]) -> List<Definition> {
-  claim result.size == services.size
-  claim every at, service in services { result[at] == service.definition() }
-
-  services.map(service => service.definition())
-}
-
-// What will be recorded once this service has been deleted.
-pub fn definitions_without(services: [Service], name: Str) -> List<Definition> {
-  claim every other in services { other.name == name or result.has(other.definition()) }
-  claim every definition in result {
-    definition.name != name and any other in services { other.definition() == definition }
-  }
-
-  services.filter(other => other.name != name).map(other => other.definition())
-}
-
-// What will be recorded once this service has been saved.
-pub fn definitions_with(services: [Service], changed: Service) -> List<Definition> {
-  claim result.has(changed.definition())
-  claim every other in services { other.name == changed.name or result.has(other.definition()) }
-  claim every definition in result {
-    definition == changed.definition()
-      or (definition.name != changed.name
-        and any other in services { other.definition() == definition })
-  }
-
-  var all = definitions_without(services, changed.name)
-  all.push(changed.definition())
-  all
-}
-
-pub fn load_all(user: User, edit tx: Tx) -> List<Service> {
-  tx.all<Service>("select * from {access.services(user)} order by name")
-}
-
-pub fn load_catalog(user: User, edit tx: Tx) -> Catalog { saved_catalog(load_all(user, edit tx)) }
-
-pub fn saved_catalog(services: [Service]) -> Catalog {
-  Catalog.of(definitions(services)) catch _ { panic("a flawed catalog is never saved") }
 }
 
 fn list(user: User, paging: owned.Wanted<100>) -> Page<Service> {
