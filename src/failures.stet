@@ -1,6 +1,5 @@
 // Refusals that say more than a message and a code.
 import error
-import format
 import json { Json }
 import server/http
 import ./windows { Window }
@@ -26,12 +25,4 @@ pub fn respond(request: http.Request, failure: error.Error) -> http.Response {
   }
 
   http.json(failure.status, body.finish())
-}
-
-data Conflict<T> { error: Text, code: Text, details: format.Flat<T> }
-Conflict<T: Json> is Json
-
-// Returns a 409 that has the fields of `details` beside the usual ones.
-pub fn conflict<T: Json + Owned>(message: Str, code: Str, take details: T) -> http.Response {
-  http.json(409, json.encode(Conflict { error: message, code, details: format.Flat(details) }))
 }

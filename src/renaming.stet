@@ -6,12 +6,12 @@ import server/http
 import server/verbs { Verbs }
 import ./access { Manager }
 import ./calendar { Calendar }
+import ./conflicts
 import ./core/catalog { Name }
 import ./freezes { Freeze }
 import ./inputs { Only }
 import ./inventory { Service }
 import ./renames { Rename }
-import ./services
 import ./turns
 import ./windows
 
@@ -32,7 +32,7 @@ fn rename_service(
 ) -> http.Response {
   match db.transaction(tx => try_to_rename(manager, edit tx, name, new.body.name)) {
     :renamed(service) => http.json(200, json.encode(service))
-    :refused(calendar) => services.refuse_clash(request, calendar)
+    :refused(calendar) => conflicts.refuse_change(request, calendar)
   }
 }
 

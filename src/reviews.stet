@@ -7,10 +7,10 @@ import server/row_ids { Id }
 import server/verbs { Verbs }
 import ./access { Manager, User, Windows }
 import ./calendar { Calendar }
+import ./conflicts
 import ./core/catalog { is_layering }
 import ./core/permits { Permits }
 import ./core/spans { Span }
-import ./failures
 import ./freezes
 import ./inputs { Nothing }
 import ./inventory
@@ -75,25 +75,14 @@ fn assess(user: User, request: http.Request, id: Id<Windows>) -> Assessment {
   request.compute(() => reports.assess(calendar, permits, window))
 }
 
-pub const blocked_message: Str =
-  "Approved windows already clash, so nothing can be approved until that's cleared."
-
 type Decision = approved(Window) | refused(Window, Calendar, Permits)
 
 // Approving twice is harmless, so a client can simply retry.
 fn approve(manager: Manager, request: http.Request, id: Id<Windows>, _: Nothing) -> http.Response {
   match db.transaction(tx => decide(manager, edit tx, id)) {
     :approved(window) => http.json(200, json.encode(window))
-    :refused(window, calendar, permits) => {
-      assessment = request.compute(() => reports.assess(calendar, permits, window))
-      message: Str = if assessment.verdict == :blocked {
-        blocked_message
-      } else {
-        "This window can't go ahead at that time."
-      }
-
-      failures.conflict(message, assessment.verdict.name, assessment)
-    }
+    :refused(window, calendar, permits) =>
+      conflicts.refuse_approval(request, calendar, permits, window)
   }
 }
 

@@ -6,13 +6,10 @@ import server/http
 import server/verbs { Verbs }
 import ./access { Manager }
 import ./calendar { Calendar }
-import ./failures
+import ./conflicts
 import ./freezes
 import ./inputs { Only }
 import ./plans { Placement }
-import ./records
-import ./reports
-import ./reviews
 import ./turns
 import ./windows { Window }
 
@@ -41,10 +38,7 @@ fn schedule(manager: Manager, request: http.Request, batch: Only<Batch>) -> http
 
   match outcome {
     :scheduled(reply) => http.json(200, json.encode(reply))
-    :blocked(calendar) => {
-      clashes = request.compute(() => reports.clashes(calendar, calendar.future()))
-      failures.conflict(reviews.blocked_message, "blocked", clashes)
-    }
+    :blocked(calendar) => conflicts.refuse_schedule(request, calendar)
   }
 }
 

@@ -8,6 +8,7 @@ import server/owned
 import server/verbs { Verbs }
 import ./access { Account, Manager, Services, SystemOwner, User }
 import ./calendar { Calendar }
+import ./conflicts
 import ./core/catalog { Catalog, Definition, Group, Name }
 import ./core/hours { Hours }
 import ./failures
@@ -17,7 +18,6 @@ import ./inventory {
   Service, definitions, definitions_with, definitions_without, load_all, saved_catalog,
 }
 import ./records
-import ./reports
 import ./turns
 
 pub fn add_routes(edit router: http.Router<Text>) {
@@ -63,13 +63,8 @@ fn record(
   match db.transaction(tx => try_to_record(by, edit tx, valid_name, description.body)) {
     :added(service) => http.json(201, json.encode(service))
     :replaced(service) => http.json(200, json.encode(service))
-    :refused(calendar) => refuse_clash(request, calendar)
+    :refused(calendar) => conflicts.refuse_change(request, calendar)
   }
-}
-
-pub fn refuse_clash(request: http.Request, calendar: Calendar) -> http.Response {
-  clashes = request.compute(() => reports.clashes(calendar, calendar.future()))
-  failures.conflict("With this change, approved windows would cause an outage.", "clash", clashes)
 }
 
 fn try_to_record(by: SystemOwner, edit tx: Tx, name: Name, description: Description) -> Outcome {
