@@ -1,28 +1,22 @@
-// Refusals that say more than a message and a code.
+// Refusals that list the services or the windows at fault.
+//
+// A handler has to fail with the library's Error, which can't have fields of ours. So the list is
+// attached to it as JSON, under its field's name, and `respond` puts it in the reply.
 import error
 import json { Json }
 import server/http
-import ./windows { Window }
 
-pub fn about_services(take failure: error.Error, names: [Text]) -> error.Error {
-  error.with_sentence(failure, "services", names.map(name => (Text("name"), name)))
+pub fn with_list<T: Json>(take failure: error.Error, field: Str, items: [T]) -> error.Error {
+  error.with_attachment(failure, field, json.encode(items).into_bytes())
 }
 
 pub fn unknown_service(name: Text) -> error.Error {
-  about_services(error.new(422, "There's no such service.", code: "unknown_service"), [name])
-}
-
-pub fn about_windows(take failure: error.Error, windows: [Window]) -> error.Error {
-  error.with_sentence(failure, "windows", [(Text("json"), json.encode(windows))])
+  with_list(error.new(422, "There's no such service.", code: "unknown_service"), "services", [name])
 }
 
 pub fn respond(request: http.Request, failure: error.Error) -> http.Response {
+  [(field, encoded)] = failure.attachments() else return http.json_errors(request, failure)
+  items = encoded.utf8() else panic("only JSON is attached")
   usual = json.object().text("error", failure.public_message()).text("code", failure.code)
-  body = match failure.sentence() {
-    some(("services", names)) => usual.put("services", names.map(((_, name)) => name))
-    some(("windows", [(_, encoded)])) => usual.raw("windows", encoded)
-    else => return http.json_errors(request, failure)
-  }
-
-  http.json(failure.status, body.finish())
+  http.json(failure.status, usual.raw(field, items).finish())
 }

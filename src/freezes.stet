@@ -80,7 +80,7 @@ pub fn check_all_permitted(calendar: Calendar, frozen: [Ban]) {
   if not unpermitted.is_empty() {
     failure =
       error.conflict("Approved windows would no longer be permitted.", code: "not_permitted")
-    fail failures.about_windows(failure, unpermitted)
+    fail failures.with_list(failure, "windows", unpermitted)
   }
 }
 
@@ -116,6 +116,8 @@ fn add(manager: Manager, edit tx: Tx, new: Only<NewFreeze>) -> Created<Freeze> {
 
 // main.stet says what has to be true of each call.
 fn insert(manager: Manager, edit tx: Tx, freeze: Freeze) -> Freeze {
+  // A statement can't take an optional list, so none is sent as an empty one, and made null there.
+  // That loses nothing, since `Targets` is never empty.
   names = freeze.services else []
   row.required(tx.execute_one<Freeze>("""
     insert into {access.freezes_to_change(manager)} (title, services, starts_at, ends_at)

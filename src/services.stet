@@ -55,15 +55,19 @@ fn record(
   name: Str,
   description: Only<Description>,
 ) -> http.Response {
-  valid_name = error.check_field(
-    "name",
-    Name.of(name),
-    "must be 1 to 100 of a-z, 0-9, '-', '_' and '.', and not start with '.'",
-  )
+  valid_name = checked_name(name)
   match db.transaction(tx => try_to_record(by, edit tx, valid_name, description.body)) {
     :added(service) => http.json(201, json.encode(service))
     :replaced(service) => http.json(200, json.encode(service))
     :refused(calendar) => conflicts.refuse_change(request, calendar)
+  }
+}
+
+// The router would give 404 for a path that isn't a Name. Decoding it gives the type's own message,
+// which `Name.of` doesn't.
+fn checked_name(text: Str) -> Name {
+  json.decode<Name>(json.quote(text)) catch e {
+    fail error.with_field(error.new_with_cause(400, e.reason_as_sentence(), :invalid), "name")
   }
 }
 
@@ -135,7 +139,7 @@ fn check_none_back_sooner(calendar: Calendar, former: Catalog) {
       "Only a change manager can make a service that's down count as working sooner.",
       code: "still_down",
     )
-    fail failures.about_services(failure, sooner)
+    fail failures.with_list(failure, "services", sooner)
   }
 }
 
@@ -150,8 +154,9 @@ fn checked_catalog(changed: [Definition]) -> Catalog {
   Catalog.of(changed) catch flaw {
     fail match flaw {
       :unknown_service(name) => failures.unknown_service(name)
-      :cycle(names) => failures.about_services(
+      :cycle(names) => failures.with_list(
         error.new(422, "A service can't need itself, through any layers.", code: "cycle"),
+        "services",
         names,
       )
     }
@@ -185,7 +190,7 @@ fn delete(by: SystemOwner, edit tx: Tx, name: Name, _: Nothing) {
   dependents = services.filter(other => other.needs.value.any(group => group.members.has(name)))
   if not dependents.is_empty() {
     failure = error.conflict("Other services need this one.", code: "needed")
-    fail failures.about_services(failure, dependents.map(other => other.name))
+    fail failures.with_list(failure, "services", dependents.map(other => other.name))
   }
 
   // A request can be scheduled until its `latest_end`, even once its own time is over.
