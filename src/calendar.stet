@@ -10,7 +10,7 @@ import ./core/safety { keeps_protected_up }
 import ./core/spans { Span, span_from }
 import ./inventory
 import ./minutes
-import ./records { approved_in, is_back_at, is_back_sooner, is_recent_part, keeps_rule_one }
+import ./records { approved_in, is_back_at, is_back_sooner, is_recent_part, is_outage_free }
 import ./windows { Window }
 
 // There's a job for each window, in the same order. Windows that had ended by `since` are left out.
@@ -81,7 +81,7 @@ pub spec fn Calendar.shows(self, services: [Definition], table: [Window]) -> Boo
 pub fn Calendar.is_safe(self) -> Bool {
   claim result == is_safe(@catalog, @jobs, @now)
   claim every services: List<Definition>, table: List<Window> {
-    if @shows(services, table) { result == keeps_rule_one(services, table, @now) }
+    if @shows(services, table) { result == is_outage_free(services, table, @now) }
   } by {
     recent_windows_decide(self, @jobs, @windows, services, table)
   }
@@ -103,7 +103,7 @@ pub fn Calendar.can_approve(self, window: Window) -> Bool {
     if @shows(services, table) {
       result
         == (minutes.of(window.starts_at) >= @now
-          and keeps_rule_one(services, table + [approved], @now))
+          and is_outage_free(services, table + [approved], @now))
     }
   } by {
     jobs = @jobs + [@job_for(window)]
@@ -231,12 +231,12 @@ fn job_in(catalog: Catalog, window: Window) -> Job {
 pub fn Calendar.future(self) -> Span { span_from(@now) }
 
 // The calendar has the windows that were loaded, and then some that are about to be saved.
-pub proof fn Calendar.additions_keep_rule_one(self, loaded: [Window], added: [Window]) {
+pub proof fn Calendar.additions_are_outage_free(self, loaded: [Window], added: [Window]) {
   require is_safe(@catalog, @jobs, @now), @windows == loaded + added
   require every window in added { window.status == :approved }
   claim every services: List<Definition>, table: List<Window> {
     if is_layering(@catalog, services) and is_recent_part(loaded, table, @since) {
-      keeps_rule_one(services, table + added, @now)
+      is_outage_free(services, table + added, @now)
     }
   } by {
     recent_windows_decide(self, @jobs, @windows, services, table + added)
@@ -256,7 +256,7 @@ proof fn recent_windows_decide(
   require is_layering(catalog, services), is_recent_part(loaded, table, calendar.since)
   require jobs.size == loaded.size, every at, job in jobs { is_job_for(job, loaded[at], catalog) }
 
-  claim is_safe(catalog, jobs, calendar.now) == keeps_rule_one(services, table, calendar.now)
+  claim is_safe(catalog, jobs, calendar.now) == is_outage_free(services, table, calendar.now)
 
   recent_work_is_loaded(calendar, catalog, jobs, loaded, table)
   records.layers_decide(catalog, jobs, services, approved_in(table), calendar.now)

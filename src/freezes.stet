@@ -17,7 +17,7 @@ import ./core/spans { Span }
 import ./failures
 import ./inputs { Nothing, Only }
 import ./minutes { WholeMinute }
-import ./records { keeps_rule_eight }
+import ./records { permits_coming_work }
 import ./turns
 import ./windows { Targets, Title, Window }
 
@@ -63,13 +63,13 @@ pub fn load_permits(user: User, edit tx: Tx, catalog: Catalog, since: Timestamp)
 
 // Fails with 409 unless every approved window that hasn't begun is permitted.
 pub fn check_all_permitted(calendar: Calendar, frozen: [Ban]) {
-  claim succeeds == keeps_rule_eight(calendar.catalog, frozen, calendar.windows, calendar.now)
+  claim succeeds == permits_coming_work(calendar.catalog, frozen, calendar.windows, calendar.now)
 
   permits = Permits.of(calendar.catalog, frozen)
   var unpermitted = List<Window>()
   for at, window in calendar.windows {
     invariant unpermitted.is_empty()
-      == keeps_rule_eight(calendar.catalog, frozen, calendar.windows[..at], calendar.now)
+      == permits_coming_work(calendar.catalog, frozen, calendar.windows[..at], calendar.now)
 
     span = window.span()
     if span.start > calendar.now and not permits.allow(window.services, span) {

@@ -18,7 +18,7 @@ import ./freezes
 import ./inputs
 import ./inventory
 import ./minutes
-import ./records { is_recent_part, keeps_rule_eight, keeps_rule_one, keeps_rule_seven }
+import ./records { is_recent_part, permits_coming_work, is_outage_free, brings_none_back_sooner }
 import ./renaming
 import ./reviews
 import ./scheduling
@@ -70,7 +70,7 @@ claim before reviews.save_approval(_, _, _, window) inside db.transaction {
     and every table: List<Window> {
       if is_recent_part(loaded, table, since) {
         approved = Window { ..window, status: :approved }
-        keeps_rule_one(inventory.definitions(recorded), table + [approved], now)
+        is_outage_free(inventory.definitions(recorded), table + [approved], now)
       }
     }
 }
@@ -107,7 +107,7 @@ claim before scheduling.save_plan(_, _, placements) inside db.transaction, db.se
     and every table: List<Window> {
       if is_recent_part(loaded, table, since) {
         placed = placements.map(each => each.window)
-        keeps_rule_one(inventory.definitions(recorded), table + placed, now)
+        is_outage_free(inventory.definitions(recorded), table + placed, now)
       }
     }
 }
@@ -155,7 +155,7 @@ claim before services.save(_, _, _, service) inside db.transaction {
     and last windows.load_approved(_, _, since) returned loaded
     and every table: List<Window> {
       if is_recent_part(loaded, table, since) {
-        keeps_rule_one(inventory.definitions_with(recorded, service), table, now)
+        is_outage_free(inventory.definitions_with(recorded, service), table, now)
       }
     }
 }
@@ -184,7 +184,7 @@ claim before services.save(_, _, _, _) inside db.transaction {
     and last windows.load_approved(_, _, since) returned loaded
     and last freezes.load(_, _, since) returned frozen
     and minutes.of(since) <= now
-    and keeps_rule_eight(layers, freezes.bans(frozen), loaded, now)
+    and permits_coming_work(layers, freezes.bans(frozen), loaded, now)
 }
 
 // So does a new freeze.
@@ -196,7 +196,7 @@ claim before freezes.insert(_, _, freeze) inside db.change {
     and last windows.load_approved(_, _, since) returned loaded
     and last freezes.load(_, _, since) returned frozen
     and minutes.of(since) <= now
-    and keeps_rule_eight(layers, freezes.bans(frozen) + [freeze.ban()], loaded, now)
+    and permits_coming_work(layers, freezes.bans(frozen) + [freeze.ban()], loaded, now)
 }
 
 // A rename keeps rule 1, even if an approved window already had the new name.
@@ -206,7 +206,7 @@ claim before renaming.save(_, _, rename, recorded, now) inside db.transaction {
     and last windows.load_approved(_, _, since) returned loaded
     and every table: List<Window>, renamed: List<Window> {
       if is_recent_part(loaded, table, since) and rename.has_same_windows(renamed, table, now) {
-        keeps_rule_one(inventory.definitions(rename.services(recorded)), renamed, now)
+        is_outage_free(inventory.definitions(rename.services(recorded)), renamed, now)
       }
     }
 }
@@ -218,7 +218,7 @@ claim before renaming.save(_, _, rename, recorded, now) inside db.transaction {
     and last windows.load_approved(_, _, since) returned loaded
     and last freezes.load(_, _, since) returned frozen
     and minutes.of(since) <= now
-    and keeps_rule_eight(
+    and permits_coming_work(
       layers,
       freezes.bans(rename.freezes(frozen)),
       rename.follow_all(loaded, now),
@@ -274,7 +274,7 @@ claim before services.save(_, _, _, service) inside db.transaction {
       and every table: List<Window> {
         if is_recent_part(loaded, table, since) {
           changed = inventory.definitions_with(recorded, service)
-          keeps_rule_seven(inventory.definitions(recorded), changed, table, now)
+          brings_none_back_sooner(inventory.definitions(recorded), changed, table, now)
         }
       })
 }
@@ -288,7 +288,7 @@ claim before services.remove(_, _, service) inside db.change {
       and every table: List<Window> {
         if is_recent_part(loaded, table, since) {
           rest = inventory.definitions_without(recorded, service.name)
-          keeps_rule_seven(inventory.definitions(recorded), rest, table, now)
+          brings_none_back_sooner(inventory.definitions(recorded), rest, table, now)
         }
       })
 }

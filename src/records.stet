@@ -13,8 +13,8 @@ pub spec fn approved_in(table: [Window]) -> [Window] {
   table.filter(window => window.status == :approved)
 }
 
-// From the minute `now` on, the approved windows never take a protected service down.
-pub spec fn keeps_rule_one(services: [Definition], table: [Window], now: Int) -> Bool {
+// Rule 1. From the minute `now` on, the approved windows never take a protected service down.
+pub spec fn is_outage_free(services: [Definition], table: [Window], now: Int) -> Bool {
   stays_up(services, approved_in(table), now)
 }
 
@@ -29,8 +29,9 @@ pub spec fn stays_up(services: [Definition], windows: [Window], from: Int) -> Bo
   }
 }
 
-// No service is back sooner for the change from `before` to `after`, given the approved windows.
-pub spec fn keeps_rule_seven(
+// Rule 7. No service is back sooner for the change from `before` to `after`, given the approved
+// windows.
+pub spec fn brings_none_back_sooner(
   before: [Definition],
   after: [Definition],
   table: [Window],
@@ -147,8 +148,13 @@ pub spec fn is_recent_part(loaded: [Window], table: [Window], since: Timestamp) 
     }
 }
 
-// Each of the approved windows that hasn't begun by the minute `now` is permitted.
-pub spec fn keeps_rule_eight(catalog: Catalog, bans: [Ban], approved: [Window], now: Int) -> Bool {
+// Rule 8. Each of the approved windows that hasn't begun by the minute `now` is permitted.
+pub spec fn permits_coming_work(
+  catalog: Catalog,
+  bans: [Ban],
+  approved: [Window],
+  now: Int,
+) -> Bool {
   every window in approved {
     if minutes.of(window.starts_at) > now { is_permitted(window, catalog, bans) }
   }
@@ -186,7 +192,7 @@ pub spec fn is_reduction(reduced: Window, window: Window) -> Bool {
 
 // Once rule 1 holds, it goes on holding as time passes, services are deleted, requests are added,
 // and windows are withdrawn or cut short.
-pub proof fn less_keeps_rule_one(
+pub proof fn less_stays_outage_free(
   services: [Definition],
   table: [Window],
   now: Int,
@@ -194,13 +200,13 @@ pub proof fn less_keeps_rule_one(
   later_table: [Window],
   later: Int,
 ) {
-  require keeps_rule_one(services, table, now), later >= now
+  require is_outage_free(services, table, now), later >= now
   require every service in later_services { services.has(service) }
   require every reduced in later_table {
     reduced.status != :approved or any window in table { is_reduction(reduced, window) }
   }
 
-  claim keeps_rule_one(later_services, later_table, later)
+  claim is_outage_free(later_services, later_table, later)
 
   more = approved_in(table)
   fewer = approved_in(later_table)
@@ -216,9 +222,9 @@ pub proof fn less_keeps_rule_one(
 }
 
 // Whatever is down is still down once a service has been added.
-pub proof fn adding_keeps_rule_seven(before: [Definition], after: [Definition], now: Int) {
+pub proof fn adding_brings_none_back_sooner(before: [Definition], after: [Definition], now: Int) {
   require every service in before { after.has(service) }
-  claim every table: List<Window> { keeps_rule_seven(before, after, table, now) } by {
+  claim every table: List<Window> { brings_none_back_sooner(before, after, table, now) } by {
     approved = approved_in(table)
     prove every service in before {
       every minute: Int, layers: Int {

@@ -6,7 +6,7 @@ import ./core/rules { is_safe }
 import ./freezes { Freeze }
 import ./inventory { Service }
 import ./minutes
-import ./records { approved_in, is_down, is_recent_part, is_stopped, keeps_rule_one, working }
+import ./records { approved_in, is_down, is_recent_part, is_stopped, is_outage_free, working }
 import ./windows { Window }
 
 pub data Rename { from: Name, to: Name } where from != to
@@ -280,7 +280,7 @@ pub proof fn Rename.loaded_windows_decide(self, calendar: Calendar, loaded: [Win
     if is_layering(catalog, services)
         and is_recent_part(loaded, table, since)
         and @has_same_windows(renamed, table, now) {
-      keeps_rule_one(services, renamed, now)
+      is_outage_free(services, renamed, now)
     }
   } by {
     @recent_work_is_loaded(calendar, loaded, table, renamed)

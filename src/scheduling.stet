@@ -68,7 +68,7 @@ fn try_to_schedule(manager: Manager, edit tx: Tx, batch: Batch) -> Outcome {
   var idle_since = Clock.monotonic()
   placements =
     plans.place(edit calendar, permits, requests, () => keep_alive(edit tx, edit idle_since))
-  proof calendar.additions_keep_rule_one(approved, placements.map(each => each.window))
+  proof calendar.additions_are_outage_free(approved, placements.map(each => each.window))
   if not batch.preview { save_plan(manager, edit tx, placements) }
   :scheduled(describe(listed, placements))
 }

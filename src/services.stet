@@ -119,7 +119,7 @@ fn try_to_record(by: SystemOwner, edit tx: Tx, name: Name, description: Descript
   frozen = freezes.load(by.caller, edit tx, calendar.since)
   freezes.check_all_permitted(calendar, freezes.bans(frozen))
   proof if existing is none {
-    records.adding_keeps_rule_seven(
+    records.adding_brings_none_back_sooner(
       definitions(services),
       definitions_with(services, service),
       calendar.now,
