@@ -147,7 +147,7 @@ other refusals. Lift the freeze or withdraw the window, and try again.
 
 ## What's proved and what's tested
 
-src/records.stet says what "down" means for the saved rows, minute by minute, and src/core/rules.stet
+src/row_rules.stet says what "down" means for the saved rows, minute by minute, and src/core/rules.stet
 says the same of the services in layers. The two are proved to agree. src/core/permits.stet says what
 "permitted" means. It shares the code's test of whether a window's time overlaps a freeze's, so wherever
 a freeze counts below, that part is only tested.

@@ -10,7 +10,7 @@ import ./core/safety { keeps_protected_up }
 import ./core/spans { Span, span_from }
 import ./inventory
 import ./minutes
-import ./records { approved_in, is_back_at, is_back_sooner, is_recent_part, is_outage_free }
+import ./row_rules { approved_in, is_back_at, is_back_sooner, is_recent_part, is_outage_free }
 import ./windows { Window }
 
 // There's a job for each window, in the same order. Windows that had ended by `since` are left out.
@@ -146,7 +146,7 @@ pub fn Calendar.back_sooner(self, former: Catalog) -> List<Name> {
       }
     }
   } by {
-    records.comebacks_decide(before, after, approved_in(table), name, @now, was[at], will_be[at])
+    row_rules.comebacks_decide(before, after, approved_in(table), name, @now, was[at], will_be[at])
   }
 
   sooner.sorted()
@@ -174,7 +174,7 @@ fn Calendar.back_at(self, catalog: Catalog, names: [Name]) -> List<Int> {
     }
   } by {
     recent_work_is_loaded(self, catalog, jobs, @windows, table)
-    records.same_comeback(catalog, jobs, services, approved_in(table), at, @now, back[at])
+    row_rules.same_comeback(catalog, jobs, services, approved_in(table), at, @now, back[at])
   }
 
   names.map(name => if catalog.position(name) is some(at) { back[at] } else { @now })
@@ -259,7 +259,7 @@ proof fn recent_windows_decide(
   claim is_safe(catalog, jobs, calendar.now) == is_outage_free(services, table, calendar.now)
 
   recent_work_is_loaded(calendar, catalog, jobs, loaded, table)
-  records.layers_decide(catalog, jobs, services, approved_in(table), calendar.now)
+  row_rules.layers_decide(catalog, jobs, services, approved_in(table), calendar.now)
 }
 
 proof fn recent_work_is_loaded(
@@ -274,7 +274,7 @@ proof fn recent_work_is_loaded(
 
   approved = approved_in(table)
   first = calendar.now - catalog.longest_recovery
-  claim records.is_same_work(catalog, jobs, approved, first)
+  claim row_rules.is_same_work(catalog, jobs, approved, first)
 
   prove every window in approved {
     if max(first, minutes.of(window.starts_at)) < minutes.of(window.ends_at) { loaded.has(window) }

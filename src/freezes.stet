@@ -17,7 +17,7 @@ import ./core/spans { Span }
 import ./failures
 import ./inputs { Nothing, Only }
 import ./minutes { WholeMinute }
-import ./records { permits_coming_work }
+import ./row_rules { permits_coming_work }
 import ./turns
 import ./windows { Targets, Title, Window }
 

@@ -18,9 +18,9 @@ import ./freezes
 import ./inputs
 import ./inventory
 import ./minutes
-import ./records { is_recent_part, permits_coming_work, is_outage_free, brings_none_back_sooner }
 import ./renaming
 import ./reviews
+import ./row_rules { is_recent_part, permits_coming_work, is_outage_free, brings_none_back_sooner }
 import ./scheduling
 import ./services
 import ./turns
@@ -28,7 +28,7 @@ import ./windows { Window }
 
 // ## What's saved
 // These claims cover every route, including any that's added later. A check only counts if it's
-// about rows that were loaded in the same transaction. records.stet states the rules.
+// about rows that were loaded in the same transaction. row_rules.stet states the rules.
 
 // Only these functions write to the database.
 claim never uses Db.write except [
@@ -82,7 +82,7 @@ claim before reviews.save_approval(_, _, _, window) inside db.transaction {
     and is_layering(layers, inventory.definitions(recorded))
     and last freezes.load(_, _, since) returned frozen
     and since == window.starts_at
-    and records.is_permitted(window, layers, freezes.bans(frozen))
+    and row_rules.is_permitted(window, layers, freezes.bans(frozen))
 }
 
 // It's a stored request.
@@ -120,7 +120,7 @@ claim before scheduling.save_plan(_, _, placements) inside db.transaction, db.se
     and is_layering(permits.catalog, inventory.definitions(recorded))
     and permits.bans == freezes.bans(frozen)
     and every each in placements {
-      records.is_permitted(each.window, permits.catalog, permits.bans)
+      row_rules.is_permitted(each.window, permits.catalog, permits.bans)
     }
 }
 
@@ -135,7 +135,7 @@ claim before scheduling.save_plan(_, _, placements) inside db.transaction, db.se
 // Each is a stored request, and keeps rule 9.
 claim before scheduling.save_plan(_, _, placements) inside db.transaction, db.serializable {
   last windows.find_all returned listed and every each in placements {
-    listed.has(each.request) and records.is_placement(each.window, each.request)
+    listed.has(each.request) and row_rules.is_placement(each.window, each.request)
   }
 }
 
@@ -242,7 +242,7 @@ claim before renaming.save(_, _, _, _, _) inside db.transaction {
 
 // Any other change to a window only takes work away, which can't break rule 1.
 claim before windows.save_reduced(_, _, window, reduced) inside db.change {
-  last windows.find returned window and records.is_reduction(reduced, window)
+  last windows.find returned window and row_rules.is_reduction(reduced, window)
 }
 
 // A withdrawal is final, so nobody can undo a manager's rejection.

@@ -5,7 +5,7 @@ import ./core/permits { Permits, is_in_reach, is_permitted }
 import ./core/rules { Job, is_delayed, is_safe }
 import ./core/slots { is_harmless, next_safe_slot, soonest }
 import ./minutes
-import ./records
+import ./row_rules
 import ./windows { Window }
 
 // A request, and the approved window that it becomes.
@@ -17,9 +17,9 @@ type Round = as_it_stands | moved
 
 // It keeps rule 9, it isn't too late, and it's permitted.
 spec fn is_allowed(window: Window, request: Window, permits: Permits, now: Int) -> Bool {
-  records.is_placement(window, request)
+  row_rules.is_placement(window, request)
     and minutes.of(window.starts_at) >= now
-    and records.is_permitted(window, permits.catalog, permits.bans)
+    and row_rules.is_permitted(window, permits.catalog, permits.bans)
 }
 
 // The calendar has gained just these placements, which are all allowed, and it has no outage.

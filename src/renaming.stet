@@ -11,7 +11,7 @@ import ./core/catalog { Name }
 import ./freezes { Freeze }
 import ./inputs { Only }
 import ./inventory { Service }
-import ./renames { Rename }
+import ./renamed_rows { Rename }
 import ./turns
 import ./windows
 

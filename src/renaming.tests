@@ -100,9 +100,9 @@ test "ended and canceled windows keep the old name, and a late request takes the
     expect act(mia, "cancel", request("web-1", "03-09T12:00", "03-09T13:00")).status() == 200
     _ = request("web-1", "03-05T14:00", "03-05T15:00", "03-09T00:00")
     wait_until("03-07T12:00")
-    records = mia.get("/windows?limit=2").json_at("items")
+    over = mia.get("/windows?limit=2").json_at("items")
     expect rename(mia, "web-1", "web-a").status() == 200
-    expect mia.get("/windows?service=web-1").json_at("items") == records
+    expect mia.get("/windows?service=web-1").json_at("items") == over
     expect listed_for("web-a") == [3] and mia.get("/windows/3").json_at("services") == `["web-a"]`
 
     reply = send_batch(mia, [3])

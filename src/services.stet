@@ -17,7 +17,7 @@ import ./inputs { Nothing, Only }
 import ./inventory {
   Service, definitions, definitions_with, definitions_without, load_all, saved_catalog,
 }
-import ./records
+import ./row_rules
 import ./turns
 
 pub fn add_routes(edit router: http.Router<Text>) {
@@ -119,7 +119,7 @@ fn try_to_record(by: SystemOwner, edit tx: Tx, name: Name, description: Descript
   frozen = freezes.load(by.caller, edit tx, calendar.since)
   freezes.check_all_permitted(calendar, freezes.bans(frozen))
   proof if existing is none {
-    records.adding_brings_none_back_sooner(
+    row_rules.adding_brings_none_back_sooner(
       definitions(services),
       definitions_with(services, service),
       calendar.now,

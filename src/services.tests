@@ -12,6 +12,8 @@ import ./scene {
 with scenarios
 with Keys, keys.KeyChecks = scene.test_keys()
 
+// ## Recording
+
 test "an owner records services, and everyone can read them" {
   with_server(() => {
     (olga, eve) = (hire("olga", :owner), hire("eve", :engineer))
@@ -118,6 +120,8 @@ test "two changes at once can't make a cycle, or give a service two owners" {
     expect tasks.map_index(2, i => scene.record(owners[i], "db").status()).sorted() == [201, 403]
   })
 }
+
+// ## Deleting
 
 test "a service is deleted once nothing needs it and no work on it is planned" {
   with_server(() => {
@@ -364,6 +368,8 @@ test "a service that an engineer already holds stays theirs until it's handed on
     expect admin().get("/services/web-1").int_at("owner_id") == 1
   })
 }
+
+// ## Hours
 
 test "a service's hours are shown until a description leaves them out" {
   with_server(() => {

@@ -83,8 +83,8 @@ pub fn Window.span(self) -> Span {
   Span { start: minutes.of(@starts_at), end: minutes.of(@ends_at) }
 }
 
-// It's only the record of what was done, since it was withdrawn, or was approved and has ended.
-pub fn Window.is_record(self, now: Int) -> Bool {
+// It was withdrawn, or was approved and has ended. A request is never over, however late it is.
+pub fn Window.is_over(self, now: Int) -> Bool {
   claim result != (@status == :requested or (@status == :approved and now < minutes.of(@ends_at)))
 
   match @status {

@@ -88,10 +88,10 @@ fn without_bystanders(
 
     batch = batch.clamp(1, suspects.size - needed)
     (kept, untried) = (suspects[..needed], suspects[needed + batch..])
-    is_still_down = could_take_down(catalog, kept, untried, scope, restarts, service, minute)
+    are_enough = could_take_down(catalog, kept, untried, scope, restarts, service, minute)
       and (trials == :quick
         or downtime_at(catalog, kept + untried, scope, service, minute) is not none)
-    if not is_still_down {
+    if not are_enough {
       if batch == 1 { needed += 1 } else { batch /= 2 }
     } else {
       spec others = kept + untried

@@ -91,7 +91,7 @@ fn Findings.remember(
   is_hit =
     List.filled_by(down.size, at => catalog.services[at].protected and not down[at].is_empty())
   (sharers, by_fewer) =
-    downtimes_without_one(catalog, culprits, is_hit, down, minute, fewest_sharers) else return
+    share_trials(catalog, culprits, is_hit, down, minute, fewest_sharers) else return
   @unshared = 0
   for service, caused in down {
     if sharers[service] {
@@ -102,7 +102,7 @@ fn Findings.remember(
 
 // Returns the services that share the trials, and the minutes in which each is down even if some
 // one of the jobs is left out. It's none as soon as too few of them may need all the jobs.
-fn downtimes_without_one(
+fn share_trials(
   catalog: Catalog,
   jobs: [Job],
   wanted: [Bool],

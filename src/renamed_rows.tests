@@ -32,14 +32,14 @@ test "a request, or approved work in its last minute, shows the new name" {
   expect a_to_b.window(window_on(["b"], status, end), now) == window_on(["b"], status, end)
 }
 
-test "a record follows the service through two renames, and shows its first name" {
+test "a window that's over follows the service through two renames, and shows its first name" {
   (status, end) = each((Status.approved, 100), (Status.canceled, 200), (Status.rejected, 200))
   b_to_c = Rename { from: "b", to: "c" }
   renamed = b_to_c.window(a_to_b.window(window_on(["a", "x"], status, end), now), now)
   expect renamed.services == ["c", "x"] and renamed.shown_names() == ["a", "x"]
 }
 
-test "a deleted service's record doesn't pass to the one that takes its name" {
+test "a deleted service's ended window doesn't pass to the one that takes its name" {
   renamed = a_to_b.window(window_on(["b", "x"], :approved, 100), now)
   expect renamed.services == [nameless, "x"] and renamed.shown_names() == ["b", "x"]
 }

@@ -217,7 +217,7 @@ pub proof fn less_stays_outage_free(
       }
     }
   } by {
-    still_down(later_services, fewer, services, more, service.name, minute, layers)
+    more_keeps_it_down(later_services, fewer, services, more, service.name, minute, layers)
   }
 }
 
@@ -233,7 +233,7 @@ pub proof fn adding_brings_none_back_sooner(before: [Definition], after: [Defini
         }
       }
     } by {
-      still_down(before, approved, after, approved, service.name, minute, layers)
+      more_keeps_it_down(before, approved, after, approved, service.name, minute, layers)
     }
   }
 }
@@ -244,7 +244,7 @@ spec fn is_covered(fewer: [Window], more: [Window]) -> Bool {
   }
 }
 
-proof fn still_down(
+proof fn more_keeps_it_down(
   some_services: [Definition],
   fewer: [Window],
   services: [Definition],
@@ -292,7 +292,7 @@ proof fn no_more_working(
     <= working(some_services, fewer, members, minute, layers)
 
   if members.last() is some(last) {
-    still_down(some_services, fewer, services, more, last, minute, layers)
+    more_keeps_it_down(some_services, fewer, services, more, last, minute, layers)
     no_more_working(
       some_services,
       fewer,

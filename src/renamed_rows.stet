@@ -1,4 +1,4 @@
-// What each saved row becomes when a service is renamed.
+// What each saved row becomes when a service is renamed. renaming.stet has the route.
 import json
 import ./calendar { Calendar }
 import ./core/catalog { Definition, Group, Name, is_layering }
@@ -6,7 +6,7 @@ import ./core/rules { is_safe }
 import ./freezes { Freeze }
 import ./inventory { Service }
 import ./minutes
-import ./records { approved_in, is_down, is_recent_part, is_stopped, is_outage_free, working }
+import ./row_rules { approved_in, is_down, is_recent_part, is_stopped, is_outage_free, working }
 import ./windows { Window }
 
 pub data Rename { from: Name, to: Name } where from != to
@@ -50,7 +50,7 @@ pub spec fn Rename.is_same_work(self, after: Window, before: Window, now: Int) -
   (names, former) = (after.services, before.services)
   after == Window { ..before, services: names, former_names: after.former_names }
     and not names.has(@from)
-    and names.has(@to) == (former.has(@from) or (former.has(@to) and not before.is_record(now)))
+    and names.has(@to) == (former.has(@from) or (former.has(@to) and not before.is_over(now)))
     and every name: Name {
       name == @from or name == @to or names.has(name) == former.has(name)
     }
@@ -96,26 +96,27 @@ pub fn Rename.freeze(self, freeze: Freeze) -> Freeze {
   Freeze { ..freeze, services: freeze.services.map(names => @list(names)) }
 }
 
-// A window that's only a record goes on showing the names that it had.
+// A window that's over goes on showing the names that it had.
 pub fn Rename.window(self, window: Window, now: Int) -> Window {
   claim @is_same_work(result, window, now)
   claim result.services == @follow(window, now).services
   claim result.shown_names()
-    == if window.is_record(now) { window.shown_names() } else { result.services }
+    == if window.is_over(now) { window.shown_names() } else { result.services }
 
   followed = @follow(window, now)
-  if window.is_record(now) { followed } else { Window { ..followed, former_names: none } }
+  if window.is_over(now) { followed } else { Window { ..followed, former_names: none } }
 }
 
 // Stands for a deleted service whose name another has taken. No service can be called this.
 const nameless: Str = ""
 
-// Changes what the window takes down, but not what it shows. Even a record follows the service,
-// which may still be restarting from it. But a deleted service's record mustn't take it down.
+// Changes what the window takes down, but not what it shows. Even one that's over follows the
+// service, which may still be restarting from it. But if it's over and was for a deleted service,
+// it mustn't take down the one that gets that name.
 pub fn Rename.follow(self, window: Window, now: Int) -> Window {
   claim @is_same_work(result, window, now) and result.shown_names() == window.shown_names()
 
-  names = if window.is_record(now) {
+  names = if window.is_over(now) {
     substitute(window.services, @to, nameless)
   } else {
     window.services
@@ -171,7 +172,7 @@ pub spec fn Rename.agrees(
 }
 
 spec fn Rename.adopts_work(self, before: Estate, now: Int) -> Bool {
-  any window in before.windows { window.services.has(@to) and not window.is_record(now) }
+  any window in before.windows { window.services.has(@to) and not window.is_over(now) }
 }
 
 // Rule 2. This goes for every minute, so it includes restarts from windows that have ended.
@@ -284,7 +285,7 @@ pub proof fn Rename.loaded_windows_decide(self, calendar: Calendar, loaded: [Win
     }
   } by {
     @recent_work_is_loaded(calendar, loaded, table, renamed)
-    records.layers_decide(catalog, jobs, services, approved_in(renamed), now)
+    row_rules.layers_decide(catalog, jobs, services, approved_in(renamed), now)
   }
 }
 
@@ -302,7 +303,7 @@ proof fn Rename.recent_work_is_loaded(
 
   approved = approved_in(renamed)
   first = now - catalog.longest_recovery
-  claim records.is_same_work(catalog, jobs, approved, first)
+  claim row_rules.is_same_work(catalog, jobs, approved, first)
 
   prove every at, window in renamed {
     if window.status == :approved
@@ -313,8 +314,8 @@ proof fn Rename.recent_work_is_loaded(
 
   prove every name: Name, minute: Int {
     if minute >= first {
-      records.is_in_maintenance(approved, name, minute)
-        == records.is_in_maintenance(calendar.windows, name, minute)
+      row_rules.is_in_maintenance(approved, name, minute)
+        == row_rules.is_in_maintenance(calendar.windows, name, minute)
     }
   }
 }
