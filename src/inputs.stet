@@ -12,33 +12,39 @@ pub Only<T: Json + Owned + http.Input> is http.Input {
 
   fn read(request: http.Request, _name: Str) -> Only<T> {
     check_no_query(request)
-    Only { body: request.any_sent().read<T>() }
+    Only { body: read_body<T>(request) }
   }
 }
 
 // The call has no query, and its body is empty or `{}`.
 pub type Nothing {}
 
-data EmptyObject is Json {}
-
 pub Nothing is http.Input {
   source = :body
 
   fn read(request: http.Request, _name: Str) -> Nothing {
     check_no_query(request)
-    body = request.any_sent().body()
-    if not body.is_empty() {
-      _ = json.decode_strict<EmptyObject>(body) catch _ {
-        fail error.bad_request("This call takes no body.")
-      }
-    }
-
+    check_no_body(request)
     Nothing {}
   }
 }
 
-// main.stet takes a call of this to mean that the body was checked too.
 fn check_no_query(request: http.Request) {
   (_, query) = request.target().cut('?')
   error.check((query else "").is_empty(), "This call takes no query parameters.")
+}
+
+// The library refuses a field that T doesn't have.
+fn read_body<T: Json + Owned + http.Input>(request: http.Request) -> T {
+  request.any_sent().read<T>()
+}
+
+data EmptyObject is Json {}
+
+fn check_no_body(request: http.Request) {
+  body = request.any_sent().body()
+  if body.is_empty() { return }
+  _ = json.decode_strict<EmptyObject>(body) catch _ {
+    fail error.bad_request("This call takes no body.")
+  }
 }

@@ -329,8 +329,11 @@ claim before windows.save_reduced(_, _, window, reduced) inside db.change {
 
 // ## What was asked for
 
-// This is rule 12. A route only writes once it has read an `inputs.Only` or an `inputs.Nothing`.
-claim before Db.write inside http.run_route { inputs.check_no_query returned _ }
+// This is rule 12. A route only writes once both its query and its body have been checked.
+claim before Db.write inside http.run_route {
+  inputs.check_no_query returned _
+    and (inputs.read_body returned _ or inputs.check_no_body returned _)
+}
 
 // ## Starting up
 
