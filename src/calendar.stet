@@ -54,9 +54,10 @@ pub fn Calendar.load(
       and last windows.load_approved(_, _, since) returned loaded
       and result.now == now
       and result.since == since
-      and result.windows == loaded
+      and identical(result.windows, loaded)
   }
 
+  claim if succeeds { windows.load_approved called }
   claim if succeeds { minutes.of(result.since) <= result.now }
   claim if succeeds and former is some(other) { result.reaches_back_for(other) }
 
@@ -196,7 +197,7 @@ pub fn Calendar.add_requests(edit self, user: User, edit tx: Tx, period: Span) {
 
 // Supposes that these windows had been loaded instead. Nothing is saved.
 pub fn Calendar.with_windows(self, take windows: List<Window>) -> Calendar {
-  claim result.windows == old windows
+  claim identical(result.windows, old windows)
   claim identical(result.catalog, @catalog) and result.now == @now and result.since == @since
 
   var calendar = Calendar { catalog: @catalog, now: @now, since: @since }

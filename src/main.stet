@@ -26,9 +26,10 @@ import ./services
 import ./turns
 import ./windows { Window }
 
-// ## What's saved
-// These claims cover every route, including any that's added later. A check only counts if it's
-// about rows that were loaded in the same transaction. row_rules.stet states the rules.
+// ## Every write
+// The claims in this file cover every route, including any that's added later. Each later section
+// has all else that's promised of one write. A check only counts if it's about rows that were
+// loaded in the same transaction. row_rules.stet states the rules, and NOTES.md numbers them.
 
 // Only these functions write to the database.
 claim never uses Db.write except [
@@ -53,7 +54,7 @@ claim before Db.write inside db.transaction, db.serializable, db.change {
   turns.lock returned _ or access.accounts called
 }
 
-// It waits for that before it reads anything. A transaction that's run again waits again.
+// A route waits for its turn before it reads anything. A transaction that's run again waits again.
 claim before turns.lock(_) inside db.transaction, db.serializable, db.change {
   turns.lock called
     or not (access.services called
@@ -62,7 +63,34 @@ claim before turns.lock(_) inside db.transaction, db.serializable, db.change {
       or minutes.now called)
 }
 
-// An approval keeps rule 1, whatever else the table holds beside the rows that were loaded.
+// A route only writes once both its query and its body have been checked (rule 12).
+claim before Db.write inside http.run_route {
+  inputs.check_no_query returned _
+    and (inputs.read_body returned _ or inputs.check_no_body returned _)
+}
+
+// Each of these could cause an outage, so an earlier one mustn't have made its checks stale.
+type RiskyWrite = approval | schedule | service | rename
+
+spec fn follows_no_other_kind(write: RiskyWrite) -> Bool {
+  (write == :approval or not reviews.save_approval called)
+    and (write == :schedule or not scheduling.save_plan called)
+    and (write == :service or not services.save called)
+    and (write == :rename or not renaming.save called)
+}
+
+// One may follow its own kind, as when a transaction is run again, if this was done in between.
+spec fn has_loaded_rows() -> Bool { inventory.load_all called and windows.load_approved called }
+
+// ## Approving a window
+// Saving an approval takes a Manager, which only the router can make.
+
+// The window is a stored request.
+claim before reviews.save_approval(_, _, _, window) inside db.transaction {
+  last windows.find returned window and window.status == :requested
+}
+
+// The approval causes no outage (rule 1), whatever the table holds beside the loaded rows.
 claim before reviews.save_approval(_, _, _, window) inside db.transaction {
   last inventory.load_all returned recorded
     and last minutes.now returned now
@@ -75,7 +103,7 @@ claim before reviews.save_approval(_, _, _, window) inside db.transaction {
     }
 }
 
-// It's permitted. The freezes that weren't loaded are over before it starts.
+// The window is permitted (rule 8). The freezes that weren't loaded are over before it starts.
 claim before reviews.save_approval(_, _, _, window) inside db.transaction {
   last inventory.load_all returned recorded
     and last Catalog.of returned layers
@@ -85,21 +113,22 @@ claim before reviews.save_approval(_, _, _, window) inside db.transaction {
     and row_rules.is_permitted(window, layers, freezes.bans(frozen))
 }
 
-// It's a stored request.
-claim before reviews.save_approval(_, _, _, window) inside db.transaction {
-  last windows.find returned window and window.status == :requested
-}
-
-// No earlier write has made the check stale.
+// No earlier write has made the checks stale.
 claim before reviews.save_approval(_, _, _, _) inside db.transaction {
-  after reviews.save_approval(_, _, _, _) returned _ { windows.load_approved called }
+  follows_no_other_kind(:approval)
+    and after reviews.save_approval(_, _, _, _) returned _ { has_loaded_rows() }
 }
 
-claim before reviews.save_approval(_, _, _, _) inside db.transaction {
-  not services.save called and not scheduling.save_plan called and not renaming.save called
+// ## Scheduling windows
+
+// Each placement is of a stored request, which has only moved as far as it may (rule 9).
+claim before scheduling.save_plan(_, _, placements) inside db.transaction, db.serializable {
+  last windows.find_all returned listed and every each in placements {
+    listed.has(each.request) and row_rules.is_placement(each.window, each.request)
+  }
 }
 
-// A schedule keeps rule 1, with all of its windows together.
+// The placements cause no outage, even all together (rule 1).
 claim before scheduling.save_plan(_, _, placements) inside db.transaction, db.serializable {
   last inventory.load_all returned recorded
     and last minutes.now returned now
@@ -112,7 +141,7 @@ claim before scheduling.save_plan(_, _, placements) inside db.transaction, db.se
     }
 }
 
-// Each is permitted.
+// Each placement is permitted (rule 8).
 claim before scheduling.save_plan(_, _, placements) inside db.transaction, db.serializable {
   last inventory.load_all returned recorded
     and last freezes.load returned frozen
@@ -124,7 +153,7 @@ claim before scheduling.save_plan(_, _, placements) inside db.transaction, db.se
     }
 }
 
-// None is too late, and the freezes that weren't loaded are already over.
+// No placement is too late, and the freezes that weren't loaded are already over.
 claim before scheduling.save_plan(_, _, placements) inside db.transaction, db.serializable {
   last minutes.now returned now
     and last freezes.load(_, _, since) returned _
@@ -132,115 +161,23 @@ claim before scheduling.save_plan(_, _, placements) inside db.transaction, db.se
     and every each in placements { now <= minutes.of(each.window.starts_at) }
 }
 
-// Each is a stored request, and keeps rule 9.
-claim before scheduling.save_plan(_, _, placements) inside db.transaction, db.serializable {
-  last windows.find_all returned listed and every each in placements {
-    listed.has(each.request) and row_rules.is_placement(each.window, each.request)
-  }
-}
-
-// No earlier write has made the plan stale.
+// No earlier write has made the checks stale.
 claim before scheduling.save_plan(_, _, _) inside db.transaction, db.serializable {
-  after scheduling.save_plan(_, _, _) returned _ { windows.load_approved called }
+  follows_no_other_kind(:schedule)
+    and after scheduling.save_plan(_, _, _) returned _ { has_loaded_rows() }
 }
 
-claim before scheduling.save_plan(_, _, _) inside db.transaction, db.serializable {
-  not reviews.save_approval called and not services.save called and not renaming.save called
+// ## Canceling, rejecting or finishing a window
+
+// Whoever requested the saved window may end it, but only a manager rejects one (rule 6).
+claim before windows.save_reduced(_, _, window, reduced) inside db.change {
+  access.windows_to_decide called
+    or (last access.windows_to_end(user, _) returned _
+      and (user.role >= Int(Role.manager) or access.account_id(user) == window.requested_by)
+      and (reduced.status != :rejected or window.status == :rejected))
 }
 
-// A new or changed service keeps rule 1 too.
-claim before services.save(_, _, _, service) inside db.transaction {
-  last inventory.load_all returned recorded
-    and last minutes.now returned now
-    and last windows.load_approved(_, _, since) returned loaded
-    and every table: List<Window> {
-      if is_recent_part(loaded, table, since) {
-        is_outage_free(inventory.definitions_with(recorded, service), table, now)
-      }
-    }
-}
-
-// It replaces the stored service of that name, and no earlier write has made the check stale.
-claim before services.save(_, _, existing, service) inside db.transaction {
-  last inventory.load_all returned recorded
-    and existing == recorded.first_where(each => each.name == service.name)
-    and after services.save(_, _, _, _) returned _ { inventory.load_all called }
-    and not reviews.save_approval called
-    and not scheduling.save_plan called
-    and not renaming.save called
-}
-
-// The services still go into layers, so none needs itself, or a spare that doesn't exist.
-claim before services.save(_, _, _, service) inside db.transaction {
-  last inventory.load_all returned recorded
-    and last Catalog.of returned layers
-    and is_layering(layers, inventory.definitions_with(recorded, service))
-}
-
-// Those layers keep rule 8. The windows and freezes that weren't loaded are already over.
-claim before services.save(_, _, _, _) inside db.transaction {
-  last Catalog.of returned layers
-    and last minutes.now returned now
-    and last windows.load_approved(_, _, since) returned loaded
-    and last freezes.load(_, _, since) returned frozen
-    and minutes.of(since) <= now
-    and permits_coming_work(layers, freezes.bans(frozen), loaded, now)
-}
-
-// So does a new freeze.
-claim before freezes.insert(_, _, freeze) inside db.change {
-  last inventory.load_all returned recorded
-    and last Catalog.of returned layers
-    and is_layering(layers, inventory.definitions(recorded))
-    and last minutes.now returned now
-    and last windows.load_approved(_, _, since) returned loaded
-    and last freezes.load(_, _, since) returned frozen
-    and minutes.of(since) <= now
-    and permits_coming_work(layers, freezes.bans(frozen) + [freeze.ban()], loaded, now)
-}
-
-// A rename keeps rule 1, even if an approved window already had the new name.
-claim before renaming.save(_, _, rename, recorded, now) inside db.transaction {
-  last inventory.load_all returned recorded
-    and last minutes.now returned now
-    and last windows.load_approved(_, _, since) returned loaded
-    and every table: List<Window>, renamed: List<Window> {
-      if is_recent_part(loaded, table, since) and rename.has_same_windows(renamed, table, now) {
-        is_outage_free(inventory.definitions(rename.services(recorded)), renamed, now)
-      }
-    }
-}
-
-// It keeps rule 8, even if a freeze did.
-claim before renaming.save(_, _, rename, recorded, now) inside db.transaction {
-  last Catalog.of returned layers
-    and is_layering(layers, inventory.definitions(rename.services(recorded)))
-    and last windows.load_approved(_, _, since) returned loaded
-    and last freezes.load(_, _, since) returned frozen
-    and minutes.of(since) <= now
-    and permits_coming_work(
-      layers,
-      freezes.bans(rename.freezes(frozen)),
-      rename.follow_all(loaded, now),
-      now,
-    )
-}
-
-// It never merges two services.
-claim before renaming.save(_, _, rename, recorded, _) inside db.transaction {
-  any service in recorded { service.name == rename.from }
-    and every service in recorded { service.name != rename.to }
-}
-
-// No earlier write has made its checks stale.
-claim before renaming.save(_, _, _, _, _) inside db.transaction {
-  after renaming.save(_, _, _, _, _) returned _ { inventory.load_all called }
-    and not reviews.save_approval called
-    and not scheduling.save_plan called
-    and not services.save called
-}
-
-// Any other change to a window only takes work away, which can't break rule 1.
+// The change only takes work away from a stored window, so it can't cause an outage (rule 1).
 claim before windows.save_reduced(_, _, window, reduced) inside db.change {
   last windows.find returned window and row_rules.is_reduction(reduced, window)
 }
@@ -258,14 +195,48 @@ claim before windows.save_reduced(_, _, window, reduced) inside db.change {
     }
 }
 
-// Nothing needs a service that's deleted, so it can't go on to pass for a working spare.
-claim before services.remove(_, _, service) inside db.change {
-  last inventory.load_all returned recorded and every other in recorded {
-    every group in other.needs.value { not group.members.has(service.name) }
+// ## Recording a service
+
+// A service belongs to whoever added it, who may change it, but not lift its protection (rule 6).
+// This reads the saved row, so a handler can't check the wrong owner.
+claim before services.save(_, _, existing, service) inside db.transaction {
+  if existing is some(before) {
+    service.owner_id == before.owner_id
+      and last access.services_to_change(by, _, _) returned _
+      and (by.caller.role >= Int(Role.manager)
+        or (access.account_id(by.caller) == before.owner_id
+          and (service.protected or not before.protected)))
+  } else {
+    last access.services_to_add(by) returned _ and service.owner_id == access.account_id(by.caller)
   }
 }
 
-// Only a manager's change to a service brings any service back sooner.
+// The service replaces the stored one of that name.
+claim before services.save(_, _, existing, service) inside db.transaction {
+  last inventory.load_all returned recorded
+    and existing == recorded.first_where(each => each.name == service.name)
+}
+
+// The services still go into layers, so none needs itself, or a spare that doesn't exist.
+claim before services.save(_, _, _, service) inside db.transaction {
+  last inventory.load_all returned recorded
+    and last Catalog.of returned layers
+    and is_layering(layers, inventory.definitions_with(recorded, service))
+}
+
+// The new or changed service causes no outage (rule 1).
+claim before services.save(_, _, _, service) inside db.transaction {
+  last inventory.load_all returned recorded
+    and last minutes.now returned now
+    and last windows.load_approved(_, _, since) returned loaded
+    and every table: List<Window> {
+      if is_recent_part(loaded, table, since) {
+        is_outage_free(inventory.definitions_with(recorded, service), table, now)
+      }
+    }
+}
+
+// Only a manager's change brings any service back sooner (rule 7).
 claim before services.save(_, _, _, service) inside db.transaction {
   (last access.services_to_change(by, _, _) returned _ and by.caller.role >= Int(Role.manager))
     or (last inventory.load_all returned recorded
@@ -279,7 +250,44 @@ claim before services.save(_, _, _, service) inside db.transaction {
       })
 }
 
-// The same goes for a deletion, after which the name could be recorded again with no needs.
+// The approved windows stay permitted (rule 8). Any windows and freezes that weren't loaded are
+// already over.
+claim before services.save(_, _, _, _) inside db.transaction {
+  last Catalog.of returned layers
+    and last minutes.now returned now
+    and last windows.load_approved(_, _, since) returned loaded
+    and last freezes.load(_, _, since) returned frozen
+    and minutes.of(since) <= now
+    and permits_coming_work(layers, freezes.bans(frozen), loaded, now)
+}
+
+// No earlier write has made the checks stale.
+claim before services.save(_, _, _, _) inside db.transaction {
+  follows_no_other_kind(:service)
+    and after services.save(_, _, _, _) returned _ { has_loaded_rows() }
+}
+
+// ## Deleting a service
+
+// Its owner may delete a service, unless it's protected, since that would lift the protection
+// (rule 6). A manager may delete any.
+claim before services.remove(_, _, service) inside db.change {
+  last inventory.load_all returned recorded
+    and recorded.has(service)
+    and last access.services_to_change(by, _, _) returned _
+    and (by.caller.role >= Int(Role.manager)
+      or (access.account_id(by.caller) == service.owner_id and not service.protected))
+}
+
+// Nothing needs a service that's deleted, so it can't go on to pass for a working spare.
+claim before services.remove(_, _, service) inside db.change {
+  last inventory.load_all returned recorded and every other in recorded {
+    every group in other.needs.value { not group.members.has(service.name) }
+  }
+}
+
+// Only a manager's deletion brings any service back sooner (rule 7). The name could be recorded
+// again afterward, with no needs.
 claim before services.remove(_, _, service) inside db.change {
   (last access.services_to_change(by, _, _) returned _ and by.caller.role >= Int(Role.manager))
     or (last inventory.load_all returned recorded
@@ -293,46 +301,71 @@ claim before services.remove(_, _, service) inside db.change {
       })
 }
 
-// ## Who saves it
-// This is rule 6. The claims read the saved rows, so a handler can't check the wrong owner. Saving
-// an approval and handing a service over take a Manager, which only the router can make.
+// ## Renaming a service
 
-// A service belongs to whoever added it, who may change it, but not lift its protection.
-claim before services.save(_, _, existing, service) inside db.transaction {
-  if existing is some(before) {
-    service.owner_id == before.owner_id
-      and last access.services_to_change(by, _, _) returned _
-      and (by.caller.role >= Int(Role.manager)
-        or (access.account_id(by.caller) == before.owner_id
-          and (service.protected or not before.protected)))
-  } else {
-    last access.services_to_add(by) returned _ and service.owner_id == access.account_id(by.caller)
-  }
+// A rename never merges two services.
+claim before renaming.save(_, _, rename, recorded, _) inside db.transaction {
+  any service in recorded { service.name == rename.from }
+    and every service in recorded { service.name != rename.to }
 }
 
-// Deleting a protected service would lift its protection too.
-claim before services.remove(_, _, service) inside db.change {
+// The layers that are checked are those of the renamed services.
+claim before renaming.save(_, _, rename, recorded, _) inside db.transaction {
+  last Catalog.of returned layers
+    and is_layering(layers, inventory.definitions(rename.services(recorded)))
+}
+
+// A rename causes no outage (rule 1), even if an approved window already had the new name.
+claim before renaming.save(_, _, rename, recorded, now) inside db.transaction {
   last inventory.load_all returned recorded
-    and recorded.has(service)
-    and last access.services_to_change(by, _, _) returned _
-    and (by.caller.role >= Int(Role.manager)
-      or (access.account_id(by.caller) == service.owner_id and not service.protected))
+    and last minutes.now returned now
+    and last windows.load_approved(_, _, since) returned loaded
+    and every table: List<Window>, renamed: List<Window> {
+      if is_recent_part(loaded, table, since) and rename.has_same_windows(renamed, table, now) {
+        is_outage_free(inventory.definitions(rename.services(recorded)), renamed, now)
+      }
+    }
 }
 
-// Whoever requested a window may end it, but only a manager rejects one.
-claim before windows.save_reduced(_, _, window, reduced) inside db.change {
-  access.windows_to_decide called
-    or (last access.windows_to_end(user, _) returned _
-      and (user.role >= Int(Role.manager) or access.account_id(user) == window.requested_by)
-      and (reduced.status != :rejected or window.status == :rejected))
+// The approved windows stay permitted (rule 8), even if a freeze already had the new name.
+claim before renaming.save(_, _, rename, _, now) inside db.transaction {
+  last Catalog.of returned layers
+    and last windows.load_approved returned loaded
+    and last freezes.load returned frozen
+    and permits_coming_work(
+      layers,
+      freezes.bans(rename.freezes(frozen)),
+      rename.follow_all(loaded, now),
+      now,
+    )
 }
 
-// ## What was asked for
+// Any windows and freezes that weren't loaded are already over.
+claim before renaming.save(_, _, _, _, now) inside db.transaction {
+  last windows.load_approved(_, _, since) returned _
+    and last freezes.load(_, _, since) returned _
+    and minutes.of(since) <= now
+}
 
-// This is rule 12. A route only writes once both its query and its body have been checked.
-claim before Db.write inside http.run_route {
-  inputs.check_no_query returned _
-    and (inputs.read_body returned _ or inputs.check_no_body returned _)
+// No earlier write has made the checks stale.
+claim before renaming.save(_, _, _, _, _) inside db.transaction {
+  follows_no_other_kind(:rename)
+    and after renaming.save(_, _, _, _, _) returned _ { has_loaded_rows() }
+}
+
+// ## Adding a freeze
+
+// The approved windows stay permitted (rule 8). Any windows and freezes that weren't loaded are
+// already over.
+claim before freezes.insert(_, _, freeze) inside db.change {
+  last inventory.load_all returned recorded
+    and last Catalog.of returned layers
+    and is_layering(layers, inventory.definitions(recorded))
+    and last minutes.now returned now
+    and last windows.load_approved(_, _, since) returned loaded
+    and last freezes.load(_, _, since) returned frozen
+    and minutes.of(since) <= now
+    and permits_coming_work(layers, freezes.bans(frozen) + [freeze.ban()], loaded, now)
 }
 
 // ## Starting up

@@ -127,6 +127,7 @@ pub fn Rename.follow(self, window: Window, now: Int) -> Window {
 
 pub fn Rename.follow_all(self, all: [Window], now: Int) -> List<Window> {
   claim @has_same_windows(result, all, now)
+  claim every at, window in all { result[at] == @follow(window, now) }
 
   all.map(window => @follow(window, now))
 }
