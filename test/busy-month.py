@@ -2,13 +2,14 @@
 """Hundreds of requests are scheduled within seconds, however much they get in each other's way."""
 import json
 import random
-import time
 
-from harness import add_services, add_windows, at, copy_into, expect, psql, server, service, timed
+from harness import DAY, add_services, add_windows, at, expect, psql, run, server, service, timed, within
 
-YEAR = 366 * 24 * 60
+YEAR = 366 * DAY
+LATEST_END = 2 * YEAR
 DAYS = ["mon", "tue", "wed", "thu", "fri", "sat", "sun"]
 HOSTS = [f"host-{number}" for number in range(699)]
+ALL_AT_ONCE = [(host, 0, 60) for host in HOSTS[:600]]
 NIGHTS = [{"day": day, "from": "22:00", "until": "02:00"} for day in DAYS]
 
 
@@ -16,17 +17,10 @@ def set_hours(weekly):
     psql("update service set hours = '%s'" % json.dumps({"zone": "Europe/London", "weekly": weekly}))
 
 
-def add_requests(requests):
-    """They have to be the first windows. Returns their ids."""
-    copy_into("maintenance_window (title, services, starts_at, ends_at, latest_end, requested_by)", (
-        ("Patching", "{%s}" % name, at(start), at(end), at(2 * YEAR), 1) for name, start, end in requests))
-    return list(range(1, len(requests) + 1))
-
-
-def schedule(label, ids, seconds=5):
-    began = time.monotonic()
-    reply = timed(label, 200, "POST", "/schedule", {"windows": ids})
-    assert time.monotonic() - began < seconds, label
+def schedule(label, count, seconds=5):
+    """Schedules the first `count` windows, and returns the starts of those that are placed."""
+    with within(seconds):
+        reply = timed(label, 200, "POST", "/schedule", {"windows": list(range(1, count + 1))})
     assert expect(200, "GET", "/windows/1/assessment")["verdict"] != "blocked"
     return [each["starts_at"] for each in reply["placed"]]
 
@@ -55,28 +49,29 @@ def ordinary_month():
     for n in range(20):
         freeze = {"title": "Sale", "services": [f"app-{n}"], "starts_at": at(2000 * n), "ends_at": at(2000 * n + 5000)}
         expect(201, "POST", "/freezes", freeze)
-    starts = [draw.randrange(30 * 24 * 60) for _ in range(600)]
-    ids = add_requests([(draw.choice(HOSTS[:420]), start, start + draw.randint(30, 180)) for start in starts])
-    assert len(schedule("an ordinary month", ids)) == 600
+    starts = [draw.randrange(30 * DAY) for _ in range(600)]
+    requests = [(draw.choice(HOSTS[:420]), start, start + draw.randint(30, 180)) for start in starts]
+    add_windows("requested", requests, LATEST_END)
+    assert len(schedule("an ordinary month", 600)) == 600
 
 
 def one_spare():
     add_cluster(spares=1)
-    ids = add_requests([(host, 0, 60) for host in HOSTS[:600]])
-    assert schedule("600 that have to take turns", ids) == [at(70 * n) for n in range(600)]
+    add_windows("requested", ALL_AT_ONCE, LATEST_END)
+    assert schedule("600 that have to take turns", 600) == [at(70 * n) for n in range(600)]
 
 
 def one_spare_at_night():
     add_cluster(spares=1)
     set_hours(NIGHTS)
-    ids = add_requests([(host, 0, 60) for host in HOSTS[:600]])
-    assert len(schedule("600 that take turns for 200 nights", ids)) == 600
+    add_windows("requested", ALL_AT_ONCE, LATEST_END)
+    assert len(schedule("600 that take turns for 200 nights", 600)) == 600
 
 
 def many_spares():
     add_cluster(spares=200)
-    ids = add_requests([(host, 0, 60) for host in HOSTS[:600]])
-    assert schedule("600 in three waves", ids) == [at(70 * (n // 200)) for n in range(600)]
+    add_windows("requested", ALL_AT_ONCE, LATEST_END)
+    assert schedule("600 in three waves", 600) == [at(70 * (n // 200)) for n in range(600)]
 
 
 def narrow_gaps():
@@ -84,22 +79,25 @@ def narrow_gaps():
     add_apps(140)
     hosts = [f"host-{3 * app + 1}" for app in range(140) if 10 <= app % 30 < 20]
     requests = [(hosts[n % len(hosts)], 110 * n, 110 * n + 20) for n in range(300)] + [("switch", 0, 61)] * 300
-    starts = schedule("300 that fit none of 300 gaps", add_requests(requests))
+    add_windows("requested", requests, LATEST_END)
+    starts = schedule("300 that fit none of 300 gaps", 600)
     assert len(starts) == 600 and min(starts[300:]) > max(starts[:300])
 
 
 def no_period_is_long_enough():
     add_cluster(spares=1)
     set_hours([{"day": DAYS[n % 7], "from": f"{n // 7:02}:00", "until": f"{n // 7:02}:29"} for n in range(50)])
-    assert schedule("1,000 that fit none of 50 periods", add_requests([(",".join(HOSTS[:50]), 0, 60)] * 1000)) == []
+    add_windows("requested", [(",".join(HOSTS[:50]), 0, 60)] * 1000, LATEST_END)
+    assert schedule("1,000 that fit none of 50 periods", 1000) == []
 
 
 def large_estate():
     add_apps(1000)
-    ids = add_requests([(f"host-{3 * n + 1}", 50 * n, 50 * n + 60) for n in range(900)] + [("switch", 0, 60)] * 100)
+    requests = [(f"host-{3 * n + 1}", 50 * n, 50 * n + 60) for n in range(900)] + [("switch", 0, 60)] * 100
+    add_windows("requested", requests, LATEST_END)
     add_windows("approved", ((f"host-{3 * (n % 1000) + 2}", 50 * n, 50 * n + 60) for n in range(10_000)))
     set_hours([{"day": DAYS[n % 7], "from": f"{n // 7:02}:00", "until": f"{n // 7:02}:00"} for n in range(50)])
-    assert len(schedule("1,000 among 5,000 services and 10,000 windows", ids, seconds=30)) == 1000
+    assert len(schedule("1,000 among 5,000 services and 10,000 windows", 1000, seconds=30)) == 1000
 
     timed("an assessment there", 200, "GET", "/windows/1/assessment")
     timed("a change to a service there", 200, "PUT", "/services/switch", service(10))
@@ -111,5 +109,4 @@ def large_estate():
 with server():
     for case in (ordinary_month, one_spare, one_spare_at_night, many_spares, narrow_gaps,
                  no_period_is_long_enough, large_estate):
-        psql("truncate service, maintenance_window, change_freeze restart identity")
-        case()
+        run(case)

@@ -2,19 +2,19 @@
 """Reports arrive within the server's 30 s when hundreds of windows overlap."""
 import random
 
-from harness import add_services, add_windows, approve, at, expect, psql, server, service, timed
+from harness import DAY, add_services, add_windows, approve, at, expect, run, server, service, timed
 
 APPS = 1000
 HOSTS = [f"host-{number}" for number in range(3 * APPS)]
 
 
-def start_again():
-    psql("truncate service, maintenance_window restart identity")
+def add_hosts():
     add_services({host: service(5) for host in HOSTS})
 
 
 def one_host_too_many():
     """Every app runs on one cluster, and all of its spares are taken."""
+    add_hosts()
     add_services({"cluster": service(1, [{"members": HOSTS, "at_least": 2000}])})
     add_services({f"app-{n}": service(2, [{"members": ["cluster"]}], True) for n in range(APPS)})
     add_windows("approved", ((host, 0, 120) for host in HOSTS[:1000]))
@@ -26,6 +26,7 @@ def one_host_too_many():
 
 def repeated_requests():
     """An engineer's script has sent the same request again and again."""
+    add_hosts()
     add_services({f"app-{n}": service(2, [{"members": HOSTS[:2], "at_least": 1}], True) for n in range(APPS)})
     add_windows("requested", [(HOSTS[0], 0, 60)] * 2000 + [(HOSTS[1], 0, 60)])
     report = timed("2,000 copies of a request", 200, "GET", "/clashes")
@@ -35,9 +36,10 @@ def repeated_requests():
 
 def slow_restart():
     """A spare takes a week to restart, so a week's windows may have a part in each clash."""
+    add_hosts()
     add_services({
         "fleet": service(0, [{"members": HOSTS}]),
-        "spare": service(7 * 24 * 60),
+        "spare": service(7 * DAY),
         "backup": service(0, [{"members": ["fleet", "spare"], "at_least": 1}], True),
     })
     add_windows("approved", ((host, 10 * n, 10 * n + 10) for n, host in enumerate(HOSTS[:2000])))
@@ -47,6 +49,7 @@ def slow_restart():
 
 def busy_elsewhere():
     """There are more requests than one report can hold, but not in the period that's asked about."""
+    add_hosts()
     add_services({"app": service(0, [{"members": HOSTS[:2], "at_least": 1}], True)})
     add_windows("requested", [(HOSTS[0], 1000, 1060), (HOSTS[1], 1000, 1060)])
     for busy_from, period in (2000, f"until={at(2000)}"), (0, f"from={at(65)}&until={at(2000)}"):
@@ -58,6 +61,7 @@ def busy_elsewhere():
 
 def drawn_night(seed):
     """Apps share clusters, by way of their own servers, and every host is patched in one night."""
+    add_hosts()
     draw = random.Random(seed)
     size = draw.choice([300, 1000, 1000])
     clusters = {f"cluster-{n}": HOSTS[n * size:(n + 1) * size] for n in range(draw.randint(1, 3))}
@@ -79,9 +83,7 @@ def drawn_night(seed):
 
 with server():
     for case in one_host_too_many, repeated_requests, slow_restart, busy_elsewhere:
-        start_again()
-        case()
+        run(case)
 
     for seed in range(8):
-        start_again()
-        drawn_night(seed)
+        run(drawn_night, seed)

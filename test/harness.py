@@ -11,7 +11,8 @@ import time
 TOKEN = secrets.token_hex(16)
 PORT = int(os.environ["PORT"])
 TOMORROW = datetime.datetime.now(datetime.timezone.utc) + datetime.timedelta(days=1)
-NOW = -24 * 60  # Minutes are counted from this time tomorrow.
+DAY = 24 * 60
+NOW = -DAY  # Minutes are counted from this time tomorrow.
 
 
 def at(minute):
@@ -38,8 +39,20 @@ def service(restart_minutes=0, needs=(), protected=False):
     return {"protected": protected, "restart_minutes": restart_minutes, "needs": needs}
 
 
-def window(services, start, end):
-    return {"title": "Patching", "services": services, "starts_at": at(start), "ends_at": at(end)}
+def window(services, start, end, latest_end=None):
+    body = {"title": "Patching", "services": services, "starts_at": at(start), "ends_at": at(end)}
+    return body if latest_end is None else {**body, "latest_end": at(latest_end)}
+
+
+def request(services, start, end, latest_end=None, port=PORT):
+    """Returns the window's id."""
+    return expect(201, "POST", "/windows", window(services, start, end, latest_end), port=port)["id"]
+
+
+def add_owner():
+    """Returns the account's id and its token."""
+    owner_id = expect(201, "POST", "/accounts", {"name": "olga", "role": "owner"})["id"]
+    return owner_id, expect(201, "POST", f"/accounts/{owner_id}/token")["token"]
 
 
 @contextlib.contextmanager
@@ -65,6 +78,12 @@ def psql(statement, lines=""):
     subprocess.run(command, input=lines, text=True, check=True)
 
 
+def run(case, *arguments):
+    """Runs a case with no services, windows or freezes, so that its ids start from 1."""
+    psql("truncate service, maintenance_window, change_freeze restart identity")
+    case(*arguments)
+
+
 def copy_into(table, rows):
     psql(f"copy {table} from stdin", "".join("\t".join(map(str, row)) + "\n" for row in rows))
 
@@ -88,15 +107,15 @@ def within(seconds):
     assert time.monotonic() - began < seconds, f"it took over {seconds} s"
 
 
-def timed(label, *request):
+def timed(label, *arguments):
     began = time.monotonic()
-    reply = expect(*request)
+    reply = expect(*arguments)
     print(f"{time.monotonic() - began:6.2f} s  {label}", flush=True)
     return reply
 
 
 def approve(label, status, services, start, end):
-    window_id = expect(201, "POST", "/windows", window(services, start, end))["id"]
+    window_id = request(services, start, end)
     reply = timed(label, status, "POST", f"/windows/{window_id}/approve")
     if status == 409:  # A refused window is still a request, which /clashes would count.
         expect(200, "POST", f"/windows/{window_id}/reject")

@@ -5,14 +5,13 @@ import random
 import time
 from concurrent.futures import ThreadPoolExecutor
 
-from harness import PORT, add_services, add_windows, at, expect, psql, server, service, timed, window
+from harness import DAY, PORT, add_services, add_windows, at, expect, request, run, server, service, timed, window
 
 BATCH = list(range(1, 1001))
 KINDS = ["approve", "reject", "cancel", "schedule", "freeze", "service"]
 
 
-def start_again():
-    psql("truncate service, maintenance_window, change_freeze restart identity")
+def add_estate():
     estate = {"lab": service()}
     for n in range(1250):
         servers = [f"a{n}", f"b{n}", f"c{n}"]
@@ -20,7 +19,7 @@ def start_again():
         estate[f"s{n}"] = service(0, [{"members": servers, "at_least": 2}], True)
     add_services(estate)
     requests = ((",".join(f"b{n + more}" for more in range(30)), 0, 60) for n in range(1000))
-    add_windows("requested", requests, latest_end=297 * 24 * 60)
+    add_windows("requested", requests, latest_end=297 * DAY)
     add_windows("approved", ((f"a{n}", start, start + 60) for n in range(1250) for start in range(0, 900, 120)))
 
 
@@ -30,12 +29,12 @@ def schedule(label, ids):
 
 
 def approve_on_lab(port):
-    window_id = expect(201, "POST", "/windows", window(["lab"], 0, 60), port=port)["id"]
+    window_id = request(["lab"], 0, 60, port=port)
     expect(200, "POST", f"/windows/{window_id}/approve", port=port)
 
 
 def one_approval_a_second():
-    start_again()
+    add_estate()
     with ThreadPoolExecutor(30) as pool:
         calls = [pool.submit(schedule, "a schedule beside an approval a second", BATCH)]
         for port in itertools.cycle([PORT, PORT + 1]):
@@ -49,8 +48,11 @@ def one_approval_a_second():
 
 def other_work(kind, name, draw):
     """None of it can change a schedule's plan."""
+    def either_port():
+        return PORT + draw.randrange(2)
+
     def send(status, method, path, body=None):
-        return expect(status, method, path, body, port=PORT + draw.randrange(2))
+        return expect(status, method, path, body, port=either_port())
 
     if kind == "freeze":
         freeze = send(201, "POST", "/freezes", window(["lab"], 100, 200))
@@ -60,7 +62,7 @@ def other_work(kind, name, draw):
         send(200, "POST", f"/services/{name}/rename", {"name": f"{name}-b"})
         send(204, "DELETE", f"/services/{name}-b")
     else:
-        window_id = send(201, "POST", "/windows", window(["lab"], 0, 60))["id"]
+        window_id = request(["lab"], 0, 60, port=either_port())
         if kind == "schedule":
             assert send(200, "POST", "/schedule", {"windows": [window_id]})["placed"]
         else:
@@ -69,7 +71,7 @@ def other_work(kind, name, draw):
 
 def drawn_rivals(seed):
     """Others write in every way, while two schedules are sent in a row."""
-    start_again()
+    add_estate()
     rivals, longest_rest = [(1, 0), (4, 0.5), (8, 0)][seed % 3]
     with ThreadPoolExecutor(1 + rivals) as pool:
         label = f"a schedule beside the calls of seed {seed}"
@@ -87,6 +89,6 @@ def drawn_rivals(seed):
 
 with server(PORT), server(PORT + 1):
     for seed in range(3):
-        drawn_rivals(seed)
+        run(drawn_rivals, seed)
 
-    one_approval_a_second()
+    run(one_approval_a_second)

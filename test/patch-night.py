@@ -2,14 +2,13 @@
 """Reports arrive within 10 s when 600 hosts are patched, and each app on them can spare a different number."""
 import random
 
-from harness import add_services, add_windows, approve, at, expect, psql, server, service, timed, within
+from harness import DAY, add_services, add_windows, approve, at, expect, run, server, service, timed, within
 
 HOSTS = [f"h{number}" for number in range(600)]
 ONE_NIGHT = [(host, 0, 30 + number % 150) for number, host in enumerate(HOSTS)]
 
 
 def add_pool(needed):
-    psql("truncate service, maintenance_window restart identity")
     add_services({host: service(10) for host in HOSTS})
     add_services({f"app{n}": service(5, [{"members": HOSTS, "at_least": count}], True) for n, count in enumerate(needed)})
 
@@ -28,7 +27,7 @@ def all_at_once():
 
 def on_top_of_a_schedule():
     add_pool([400 + n for n in range(100)])
-    add_windows("requested", ONE_NIGHT, latest_end=27 * 24 * 60)
+    add_windows("requested", ONE_NIGHT, latest_end=27 * DAY)
     assert len(expect(200, "POST", "/schedule", {"windows": list(range(1, 601))})["placed"]) == 600
     with within(10):
         refusal = approve("100 apps, with 100 hosts on top of a schedule", 409, HOSTS[:100], 0, 600)
@@ -39,7 +38,6 @@ def on_top_of_a_schedule():
 def drawn_night(seed):
     """Apps run on the hosts, or on a VM on each. Requests may be staggered, repeated, or for several hosts."""
     draw = random.Random(seed)
-    psql("truncate service, maintenance_window restart identity")
     apps, pool_size = draw.choice([30, 100]), draw.choice([450, 600])
     estate = {host: service(draw.choice([5, 10, 20])) for host in HOSTS}
     estate |= {f"vm-{host}": service(draw.randrange(120), [{"members": [host]}]) for host in HOSTS}
@@ -61,7 +59,7 @@ def drawn_night(seed):
 
 with server():
     for seed in range(18):
-        drawn_night(seed)
+        run(drawn_night, seed)
 
-    all_at_once()
-    on_top_of_a_schedule()
+    run(all_at_once)
+    run(on_top_of_a_schedule)

@@ -2,13 +2,7 @@
 """Every call still works when thousands of services each feel thousands of windows."""
 import random
 
-from harness import NOW, add_services, add_windows, approve, at, expect, psql, server, service, timed, window
-
-DAY = 24 * 60
-
-
-def request(services, start, end):
-    return expect(201, "POST", "/windows", window(services, start, end))["id"]
+from harness import DAY, NOW, add_services, add_windows, approve, at, expect, request, run, server, service, timed
 
 
 def nine_schedules():
@@ -17,7 +11,6 @@ def nine_schedules():
         estate[f"a{n}"] = service(5, [{"members": ["sa"]}])
         estate[f"b{n}"] = service(5, [{"members": ["sb"]}])
         estate[f"s{n}"] = service(0, [{"members": [f"a{n}", f"b{n}"], "at_least": 1}], True)
-    psql("truncate service, maintenance_window restart identity")
     add_services(estate)
     add_windows("requested", ((["sa", "sb"][n % 2], 720 * n, 720 * n + 60) for n in range(9000)))
     for first in range(1, 9001, 1000):
@@ -49,7 +42,6 @@ def drawn_estate(seed):
         group = {"members": list(servers), "at_least": len(servers) - 1}
         estate |= {**servers, f"app{app}": service(draw.randrange(10), [group], True)}
     estate["monitor"] = service(0, [{"members": ["lab"] + [f"app{app}" for app in range(apps)]}])
-    psql("truncate service, maintenance_window restart identity")
     add_services(estate)
 
     starts = [gap * n + draw.randrange(30) for n in range(4500 * len(switches))]
@@ -76,6 +68,6 @@ def drawn_estate(seed):
 
 with server():
     for seed in range(3):
-        drawn_estate(seed)
+        run(drawn_estate, seed)
 
-    nine_schedules()
+    run(nine_schedules)
