@@ -87,8 +87,10 @@ None.
 - After a rename, a `PUT` of the old name records a second service. A window that goes on showing that
   name is still about the renamed one, in its restarts and its assessment.
 - A deleted service's name stays in its freezes and windows, and another service can take it.
-  - The freezes and the open windows then apply to that service. An open one only has such a name if an
-    older build deleted a late request's service, and that request can still be scheduled.
+  - The freezes and the open windows then apply to that service, as does a late request whose service an
+    older build deleted, which can still be scheduled. So the `PUT` or the rename gets 409 `clash` if the
+    approved windows would cause an outage, or else `not_permitted` if one wouldn't be permitted. Those
+    come after its other refusals. Lift the freeze or withdraw the window, and try again.
   - A service that's recorded under the name also takes on the ended and withdrawn windows, and so their
     restart. One that's renamed to it doesn't, and after that no service does.
   - In a list that has both of a rename's names, the new one takes the old one's position.

@@ -1,43 +1,33 @@
 # Maintenance Window Clashes
 
-An HTTP service on Postgres that finds maintenance windows which are harmless alone, but cause an
-outage together. Owners record what their services need, engineers request windows, and a change
-manager can approve a window only if every protected service stays up. A refusal names the services
-at risk, the windows responsible and the next safe slot. A manager can also schedule many requests
-together, within each service's hours and around freezes.
+Two teams can each take down a spare server, and find out too late that they took both. This is an HTTP
+service on Postgres that finds such maintenance windows, which are harmless alone but cause an outage
+together.
 
-Servers, databases and business services are all **services**. The business services are the protected
-ones, and only those are reported as being at risk. A service can't need itself through any layers, so
-members are recorded before what needs them. A change to a service that makes approved windows clash is
-refused. The reply names the windows, one of which has to be withdrawn first.
+Owners record what their services need, and engineers request windows. A change manager can approve a
+window only if every protected service stays up. A refusal names the services at risk, the windows
+responsible and the next safe slot. A manager can also schedule many requests together, within each
+service's hours and around freezes.
 
-A service is **down** while a window covers it or one of its groups has too few working members,
-and then for its `restart_minutes`. So restart times add up through the layers. A member that's down
-for any reason isn't working. A service is **back** at the first minute, from this one on, in which the
-approved windows leave it up.
-
-An owner can't change or delete a service if any service, in any layer, would then be back sooner.
-That gets a 409 with the code `still_down`, and their names in `services`. **A manager or an admin
-still can,** and it counts as a correction: the service is taken to have always been that way. So if
-it was really moved off a stopped switch, it may count as a spare while it's still restarting.
+It's proved that an approval is only saved if no protected service would go down, as long as the SQL
+reads and writes what it should. That SQL, and who may call each route, are only tested.
+[What's proved and what's tested](#whats-proved-and-whats-tested) has the whole account.
 
 ## Running it
+
+You need Stet, Postgres 14 or later, and curl. The last command waits until the server is ready.
 
     stet build
     export ADMIN_TOKEN=$(openssl rand -hex 16)
     kit/bin/with-database tmp/main &
+    curl -s --retry 30 --retry-delay 1 --retry-connrefused -o /dev/null 127.0.0.1:8080/healthz
 
-That listens on 127.0.0.1:8080, and starts a development database from the installed Postgres (14 or
-later). In production, run the program itself with `DATABASE_URL`, `ADMIN_TOKEN`, `HOST`, `PORT` and
-`HOSTS` (the names that it answers to). Any number of copies can share a database, as long as their
-clocks agree. A build from before hours and freezes would ignore them, so stop those copies when you
-upgrade. They won't start again on the upgraded database. A build from before renaming judges windows
-correctly, but shows the new names in ended and withdrawn ones too. A build from before changes took
-turns can't approve a clash by racing with this one, but its writes may get 503 while this one is busy.
+That listens on 127.0.0.1:8080, and starts a development database, which it keeps between runs.
 
 ## An example
 
-A shop needs any two of three web servers, and one of those needs a switch.
+A shop needs any two of three web servers, and one of those needs a switch. Run this in the same shell,
+on an empty database, so that the windows get the ids 1 and 2.
 
     api() { curl -s -w '\n' -X "$1" "127.0.0.1:8080$2" -H "Authorization: Bearer $ADMIN_TOKEN" ${3:+--json "$3"}; }
 
@@ -63,6 +53,26 @@ call gets a 409, in which `windows` has the details of both:
        {"starts_at": "2040-03-02T03:00:00Z", "ends_at": "2040-03-02T03:15:00Z", "responsible_windows": [1, 2]}]}],
      "windows": […],
      "next_safe_slot": {"starts_at": "2040-03-02T03:15:00Z", "ends_at": "2040-03-02T04:15:00Z"}}
+
+## Services and downtime
+
+Servers, databases and business services are all **services**. The business services are the
+**protected** ones, and only those are reported as being at risk. What a service needs is a list of
+groups, each of which has other services as its members. It can't need itself through any layers, so
+record the members first.
+
+A service is **down** while a window covers it or one of its groups has too few working members, and
+then for its `restart_minutes`. A member that's down for any reason isn't working, so restart times add
+up through the layers. A service is **back** at the first minute, from this one on, in which the approved
+windows leave it up.
+
+A change to a service is refused if it would make approved windows clash. The reply names them, and one
+has to be withdrawn first.
+
+An owner can't change or delete a service if any service, in any layer, would then be back sooner.
+That gets a 409 with the code `still_down`, and their names in `services`. **A manager or an admin
+still can,** and it counts as a correction: the service is taken to have always been that way. So if
+it was really moved off a stopped switch, it may count as a spare while it's still restarting.
 
 ## Routes
 
@@ -103,7 +113,7 @@ and `windows` then describe just the approved windows' outages, which a manager 
 The lists of accounts, services, windows and freezes have up to 100 `items`, and a `next` to pass as
 `after`. A failure has an `error`, and may have a `code`, and the `field`, `services` or `windows` at
 fault. To retry a request for a window or a freeze safely, send an `Idempotency-Key`. NOTES.md has the
-smaller rules, and the open questions.
+rules that must always hold, and the smaller ones.
 
 ## Hours, freezes and scheduling
 
@@ -138,12 +148,8 @@ lost, look at the services before you send it again.
 The new name takes the old one's place in every group, freeze and request, and in the approved windows
 that haven't ended. It's all saved together, and the old name is then free. Ended, canceled and
 rejected windows go on showing the name that they had, and the `service` filter goes by that. They
-still count for the renamed service, so it isn't a spare until it has restarted.
-
-A deleted service's name can be taken. Any freeze or open window that still has it then applies to the
-renamed service. So like a `PUT` of that name, the rename gets 409 `clash` if the approved windows
-would then cause an outage, or else `not_permitted` if one wouldn't be permitted. Those come after the
-other refusals. Lift the freeze or withdraw the window, and try again.
+still count for the renamed service, so it isn't a spare until it has restarted. NOTES.md says what
+happens if the new name was a deleted service's.
 
 ## What's proved and what's tested
 
@@ -157,8 +163,8 @@ a freeze counts below, that part is only tested.
 These are **proved** for every route, including any that's added later. The claims are in
 src/main.stet, with the list of the only functions that may write.
 
-- Nothing is saved until the call has passed the check for a query. That it refuses every query, and
-  that a body which wouldn't be used is refused with it, is only tested.
+- Nothing is saved until the call has passed the checks of its query and its body. That those refuse
+  every query, and every body that wouldn't be used, is only tested.
 - A call that changes a service, a window or a freeze waits for its turn before it reads any of those.
   A preview doesn't wait.
 - An approval, a schedule, or a new or changed service is only saved if the approved windows then take
@@ -240,20 +246,21 @@ enough time and memory. A time after the year 9999 is given as the end of that y
 
 ### What isn't proved
 
-These are **only tested** too:
+The rest is **only tested**.
 
-- **Every route:** the SQL, signing in, the HTTP statuses, that valid calls succeed, and the details in
-  a reply's `windows` and `services`. Calls that race are tested with lost replies and with two real
-  copies.
-- **Accounts:** that reading them shows nothing of a token, and who can be handed a service.
-- **Services:** reading and showing hours, that a sound one isn't refused as a cycle or for an unknown
-  member, and that one isn't deleted while a window still needs it, or a request for it could still be
-  scheduled.
-- **Reports:** the period and the requests that `/clashes` looks at, and a safe approved window's slot.
-- **Schedules:** which requests are favored, that each moves no further than it must, that the reply
-  lists every id in order, and that a preview's is the same.
-- **Renames:** that one reaches every row or none, keeps the order of a freeze's or a window's names and
-  lists none twice, and that ended, canceled and rejected windows go on showing the old name.
+- For every route, tests cover the SQL, signing in, the HTTP statuses, that valid calls succeed, and the
+  details in a reply's `windows` and `services`. Calls that race are tested with lost replies and with
+  two real copies.
+- For accounts, they check that reading one shows nothing of a token, and who can be handed a service.
+- For services, they check reading and showing hours, and that a sound one isn't refused as a cycle or
+  for an unknown member. They also check that one isn't deleted while a window still needs it, or a
+  request for it could still be scheduled.
+- For reports, they check the period and the requests that `/clashes` looks at, and a safe approved
+  window's slot.
+- For schedules, they check which requests are favored, that each moves no further than it must, that the
+  reply lists every id in order, and that a preview's is the same.
+- For renames, they check that one reaches every row or none, keeps the order of a freeze's or a window's
+  names and lists none twice, and that ended, canceled and rejected windows go on showing the old name.
 
 The whole server is compared with a separate minute-by-minute simulation, on generated histories.
 They record, change and delete services as an owner and as an admin, rename them, request, approve,
@@ -263,43 +270,43 @@ windows, and so are the saved rows after every step.
 
 Inputs, the caller's role and arithmetic overflow are **checked at run time**.
 
+## Deploying and upgrading
+
+In production, run the program itself with `DATABASE_URL`, `ADMIN_TOKEN`, `HOST`, `PORT` and `HOSTS`,
+which lists the names that it answers to. It upgrades the database as it starts. Any number of copies
+can share one, as long as their clocks agree.
+
+**When you upgrade, stop any copy from before hours and freezes,** since it would ignore them. It won't
+start again on the upgraded database. Later builds can go on running beside this one:
+
+- One from before renaming judges windows correctly, but shows the new names in ended and withdrawn
+  ones too.
+- One from before changes took turns can't approve a clash by racing with this one, but its writes may
+  get 503 while this one is busy.
+
 ## Sizes and limits
 
-The times are from a machine with four cores. A call that passes a limit fails with a 5xx. It never
-skips a check, so size alone can't get an outage approved.
+With 5,000 services and 10,000 approved windows, on four cores, an approval or a refusal usually takes
+a fraction of a second. A schedule of 1,000 requests takes a few seconds.
 
-With 5,000 services and 10,000 approved windows, an approval took 30 ms, and a refusal with 1,000
-services at risk 80 ms. Blaming the same 1,000 windows for each of 1,000 services took 0.5 s, and a
-slot behind 2,000 windows in a row took up to 0.4 s. An owner's change or deletion took under 0.2 s with
-10,000 services, 3,000 of which were down, and 30,000 approved windows.
+A call that passes one of the limits below fails with a 5xx, and saves nothing. It never skips a check,
+so size alone can't get an outage approved.
 
 **A report fails if it needs over 30 s or 256 MiB.** An approval that's refused then gets a 5xx in place
-of its 409. The cost goes with the number of outages, and of windows blamed for each. For one night's
-work on 600 shared hosts, `/clashes` took 0.1 s with 100 apps that each spare a different number, and 2 s
-with 500 apps. A refusal with 1,400 outages took 0.5 s, and one with 3,700, through a VM on each host, took
-8 s. These failed: 1,000 apps that each list 3,000 hosts, and a request that clashes 4,500 times in each
-of 1,665 services.
+of its 409. The cost goes with the number of outages, and of windows blamed for each. A report failed for
+1,000 apps that each list 3,000 hosts, and for a request that clashes 4,500 times in each of 1,665
+services.
 
 **Checking the approved windows may take 2 s.** The cost goes with the number of windows, times the
-services that each takes down. On switches with 1,665 servers each, an approval took 0.3 s among 9,000
-windows, 1.5 s among 50,000, and failed among 70,000. Past that limit, no approval, schedule, rename or
-new or changed service is saved until windows end or are withdrawn, and a schedule can still take the
-calendar past it. The check only holds a part of the calendar in memory at once, but that's at least as
-long as the estate's slowest chain of restarts. So it can also fail if several thousand such windows
-start within that time.
+services that each takes down. On switches with 1,665 servers each, 50,000 windows worked and 70,000
+didn't. Past that limit, no approval, schedule, rename or new or changed service is saved until windows
+end or are withdrawn, and a schedule can still take the calendar past it. The check can also run out of
+memory, if several thousand such windows start within the estate's slowest chain of restarts.
 
-Scheduling 600 requests on 700 services took 0.1 to 0.7 s, even when they all had to take turns. It
-took 5 s when 350 services each had 350 members, and 8 s when each request named 350 services. 1,000
-requests among 5,000 services and 10,000 approved windows took 2.4 s. A schedule is worked out in its
-transaction, so it fails with a 5xx, and saves nothing, if one request's slot takes over 2 s to find.
+**A schedule fails if one request's slot takes over 2 s to find.**
 
-**Changes take turns,** in order of arrival, across all copies. So every write to a service, a window or
-a freeze, even a new request, waits for a schedule that's under way, and can't make it start again. Each
-call has 30 s, which includes that wait, and gets 503 after that. A schedule of 1,000 took 1.7 s beside
-an approval a second, and under 3 s beside forty managers who approved without a pause. Reads and
-previews take no turn, but some wait for a connection once 14 writes are queued on their copy.
-`SQL_POOL` raises that number.
-
-A rename among 5,000 services and 10,000 approved windows took 0.1 s, or 0.25 s when all of those
-services needed it. It took 2 s for a service with 20,000 windows, and 10 s with 100,000. One that
-needs over 30 s fails, and saves nothing.
+**Changes take turns, and each call has 30 s, which includes its wait.** After that it gets 503. Every
+write to a service, a window or a freeze, even a new request, waits in order of arrival across all
+copies, so it waits for a schedule that's under way. A rename can be slow too: one took 10 s for a
+service with 100,000 windows. Reads and previews take no turn, but some wait for a connection once 14
+writes are queued on their copy. `SQL_POOL` raises that number.
